@@ -1,0 +1,35 @@
+# Notes
+
+## Open questions
+- **May a desk name one that isn't listed on the form?** The spec doesn't say. Here it may, and the named desk is put on the form and has to answer too. Otherwise a stamp could go while the one desk that needs it was never asked.
+- **May a coordinator take a silent desk off a form?** Here they may, since lists have mistakes, and the form's history says who did it. That can make a stamp ready to retire.
+- **Who decides who speaks for a desk?** Coordinators do. They can't seat themselves, but nothing stops one from inviting a second address of their own and seating that. Each answer and each seat shows who gave it.
+- **Should the screens be in Japanese?** They're in English, as the spec is. Names and reasons can be typed in Japanese.
+
+## Rules that must always hold
+| Who | May see | May do |
+|-|-|-|
+| A visitor | Nothing | Sign in, or ask for a new password |
+| A clerk | Every desk, form, answer and history | Answer for the desks that they sit at |
+| A coordinator | That, and email addresses | That too, and keep the desks and forms, invite and seat clerks, and retire stamps |
+| An admin | The same | That too, and give roles |
+
+1. A stamp is retired only when every desk that handles the form has answered, and none gives a reason of its own.
+2. A circle of referrals blocks nothing. Nor does a referral to a desk that has no need.
+3. Only someone who sits at a desk gives, changes or takes back its answer. Nobody else can get rid of one, even by taking the desk off the form or deleting the form.
+4. A newly saved reason stops a retirement from an older screen.
+5. Only a coordinator retires a stamp or brings it back, and nothing else about a form changes while its stamp is retired.
+6. Only a coordinator changes the desks, who sits at them, or a form's details. Nobody seats themselves.
+7. A form has at least one desk, and a referral names another desk on the same form.
+8. Every change to a form is recorded under the name of whoever made it, and that history is never changed.
+
+## Other rules
+- Nobody joins without an invitation.
+- A person can sit at several desks, and a desk can have several people. They share one answer, and none of them overwrites another's unseen.
+- A reason has a ground, such as a national law, and can't be blank. Every ground blocks a retirement alike.
+- A form with both a reason and a silent desk counts as having an objection, and not as waiting.
+- Any change to a form since the coordinator saw it stops their retirement once, even if the stamp can still go.
+- A reason that arrives after the retirement is refused. A coordinator can bring the stamp back, and has to say why. The answers then stand as they were.
+- A form may have a day to answer by, which ends at midnight in Japan and can't be set in the past. Late answers are taken, and silence never counts as an answer.
+- No two desks have the same name, and no two forms the same title, whatever their case or the width of their letters.
+- A desk can't be taken off a form while another desk names it, or deleted while it's on a form.
