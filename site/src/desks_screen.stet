@@ -1,0 +1,32 @@
+// Every desk in the town hall.
+import ../../src/account
+import ../../src/desks
+import ./layout { Shell }
+
+view DesksScreen() at "/desks" in Shell {
+  live all_desks = await Server.desks.list()
+  live is_staff = await Server.account.is_staff()
+
+  <title>"Desks"</title>
+  <header>
+    <h1>"Desks"</h1>
+    if @is_staff { <NewDeskForm/> }
+  </header>
+  if @all_desks.is_empty() { <p class="empty">"There are no desks yet."</p> }
+  <ul class="tiles">
+    for desk in @all_desks { <li class="card"><h2>{desk.name}</h2></li> }
+  </ul>
+}
+
+view NewDeskForm() {
+  <form
+    class="row"
+    on.submit={
+      _ = await Server.desks.add(form)
+      form.reset()
+    }
+  >
+    <div><input name="name" aria-label="New desk" placeholder="Name of a new desk" required/></div>
+    <button class="primary">"Add desk"</button>
+  </form>
+}
