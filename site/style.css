@@ -15,7 +15,11 @@ h2 { font-size: 1.3rem }
 
 .tiles { display: grid; grid-template-columns: repeat(auto-fill, minmax(16rem, 1fr)); gap: 1rem; padding: 0; list-style: none }
 
-.sign-in { width: 100%; max-width: 24rem; margin-inline: auto }
+.short-form { max-width: 36rem }
+
+.lobby { max-width: 28rem; padding-block-start: 10vh }
+.lobby .brand { display: flex; align-items: center; justify-content: center; gap: .6rem; font-size: 1.6rem; color: inherit; text-decoration: none }
+.brand svg { color: var(--vermilion) }
 .signed-out { visibility: hidden }
 .sign-in-again { width: 26rem; border: 0; background: none; box-shadow: none }
 .sign-in-again[open] { display: grid; gap: 1rem }

@@ -43,7 +43,7 @@ pub const store_options: saved_state.Options = saved_state.Options {
 pub State is saved_state.Stored {
   keeps_members = true
   keeps_jobs = true
-  staff_role = Role.staff.rank()  // The lowest rank for an export that takes `Staff`.
+  staff_role = Role.coordinator.rank()  // The lowest rank for an export that takes `Staff`.
 
   // This runs after every change, whichever mutation, job or sign-up made it. If a rule is broken,
   // nothing is saved. To add a rule, copy one of these, and test it in state.tests.
@@ -53,13 +53,14 @@ pub State is saved_state.Stored {
 
     only_own_name = names.all_changes(before.names, (member_id, _, _) => member_id == tx.user_id)
     tx.guard_rule(
-      "only staff can set someone else's name",
-      only_own_name or tx.role >= Role.staff.rank(),
+      "only a coordinator can set someone else's name",
+      only_own_name or tx.role >= Role.coordinator.rank(),
     )
 
-    is_staff = tx.role >= Role.staff.rank()
+    is_coordinator = tx.role >= Role.coordinator.rank()
     same_desks = desks.all_changes(before.desks, (_, _, _) => false)
-    kept_desks = tx.keeps_rule("only staff can change the desks", is_staff or same_desks)
+    kept_desks =
+      tx.keeps_rule("only a coordinator can change the desks", is_coordinator or same_desks)
     proved require kept_desks
   }
 }

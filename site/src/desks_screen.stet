@@ -5,12 +5,12 @@ import ./layout { Shell }
 
 view DesksScreen() at "/desks" in Shell {
   live all_desks = await Server.desks.list()
-  live is_staff = await Server.account.is_staff()
+  live is_coordinator = await Server.account.is_coordinator()
 
   <title>"Desks"</title>
   <header>
     <h1>"Desks"</h1>
-    if @is_staff { <NewDeskForm/> }
+    if @is_coordinator { <NewDeskForm/> }
   </header>
   if @all_desks.is_empty() { <p class="empty">"There are no desks yet."</p> }
   <ul class="tiles">

@@ -2,6 +2,7 @@
 import avatar { Avatar }
 import icons { Icon }
 import router
+import widgets/toasts
 import ../../src/account
 import ./sign_in { SignInAgain }
 
@@ -28,6 +29,7 @@ pub view Lobby(children: view()) in Layout {
 // Goes around the screens that need an account.
 pub view Shell(children: view()) in Layout {
   live name = await Server.account.my_name()
+  live is_coordinator = await Server.account.is_coordinator()
 
   task live { await Server.follow_changes() }
 
@@ -37,6 +39,9 @@ pub view Shell(children: view()) in Layout {
       <nav>
         <a href="/" aria-current={current("")}><Icon name={icons.gauge}/>"Overview"</a>
         <a href="/desks" aria-current={current("desks")}><Icon name={icons.landmark}/>"Desks"</a>
+        if @is_coordinator {
+          <a href="/people" aria-current={current("people")}><Icon name={icons.users}/>"People"</a>
+        }
       </nav>
       <div class="row">
         <a href="/account" class="account-link" aria-label="Your account">
@@ -50,6 +55,7 @@ pub view Shell(children: view()) in Layout {
     </header>
     <main class="flow">children()</main>
   </div>
+  <toasts.ToastList/>
 }
 
 fn current(section: Str) -> Literal? {
