@@ -15,6 +15,11 @@ h2 { font-size: 1.3rem }
 
 .tiles { display: grid; grid-template-columns: repeat(auto-fill, minmax(16rem, 1fr)); gap: 1rem; padding: 0; list-style: none }
 
+.with-aside { display: grid; grid-template-columns: minmax(0, 1fr); gap: 2rem; align-items: start }
+@media (width > 56rem) { .with-aside { grid-template-columns: minmax(0, 1fr) 23rem } }
+
+.picker { display: grid; grid-template-columns: minmax(0, 1fr) auto; gap: .5rem; align-items: start }
+.picker input { width: 100% }
 .short-form { max-width: 36rem }
 
 .lobby { max-width: 28rem; padding-block-start: 10vh }

@@ -29,6 +29,12 @@ test "only a coordinator can tell what a member's email address is" with scenari
 }
 
 // List what a lower role may use after `except`, so that a route that's added later is refused too.
+const only_for_coordinators: List<Text> = [
+  "/_calls/people/*",
+  "/_calls/desks/* except /_calls/desks/list /_calls/desks/one",
+  "/_calls/seats/* except /_calls/seats/at_desk /_calls/seats/mine",
+]
+
 const only_for_admins = """
   /_calls/people/* except /_calls/people/list /_calls/people/invite /_calls/people/withdraw
   /_calls/people/set_disabled
@@ -50,7 +56,7 @@ fn set_up_users(name: Str) -> Customer {
   Customer {
     people: [user],
     staff: [admin, copy coordinator],
-    staff_only: ["/_calls/people/*", "/_calls/desks/add"],
+    staff_only: only_for_coordinators,
     refused: [(signed_out, needs_account), (leaver, needs_account), (coordinator, only_for_admins)],
   }
 }

@@ -1,13 +1,20 @@
 // The town hall's desks.
-import calls
+import calls { Edit, Seen }
 import server/backend { Staff, Tx, User }
 import ../share/words { DeskName }
+import ./access
 import ./state { State, name_key }
 
 pub data Desk { key id: Text, name: DeskName }
 
-export query list(_: User, db: State) -> List<Desk> {
+pub fn by_name(db: State) -> List<Desk> {
   db.desks.all_by(it => it.name).map(row => Desk { id: row.key(), name: row.value().name })
+}
+
+export query list(_: User, db: State) -> List<Desk> { by_name(db) }
+
+export query one(_: User, db: State, id: Text) -> Desk {
+  Desk { id, name: access.desk(db, id).name }
 }
 
 export mutation add(_: Staff, edit db: State, edit tx: Tx, name: DeskName) -> Text {
@@ -15,6 +22,20 @@ export mutation add(_: Staff, edit db: State, edit tx: Tx, name: DeskName) -> Te
   check_name_is_free(db, id, name)
   db.desks.insert(id, state.Desk { name })
   id
+}
+
+export mutation rename(_: Staff, edit db: State, id: Text, change: Edit<DeskName>) -> DeskName {
+  name = change.over(access.desk(db, id).name)
+  check_name_is_free(db, id, name)
+  db.desks.put(id, state.Desk { name })
+  name
+}
+
+export mutation delete(_: Staff, edit db: State, seen: Seen<Desk>) {
+  id = seen.value.id
+  seen.check_unchanged(Desk { id, name: access.desk(db, id).name })
+  for key in db.seats.all().under(id).keys() { db.seats.remove(key) }
+  db.desks.remove(id)
 }
 
 fn check_name_is_free(db: State, id: Str, name: Str) {

@@ -18,6 +18,27 @@ test "desks are added, and listed by name" with test_tabs {
   })
 }
 
+test "a desk is renamed, but not to another's name, and then deleted" with test_tabs {
+  play(() => {
+    admin = signed_in("admin")
+    (tax, _) = (admin.send(Server.desks.add("Tax")), admin.send(Server.desks.add("Water")))
+    tab = admin.open_tab("/desks/{tax}")
+    tab.click("Change this desk")
+    tab.click("Rename")
+    tab.type("Name", "water")
+    tab.click("Save")
+    expect tab.is_visible("There's already a desk called Water.")
+    tab.type("Name", "TAX")
+    tab.click("Save")
+    expect tab.texts(css("h1")) == ["TAX"]
+
+    tab.click("Change this desk")
+    tab.click("Delete desk")
+    tab.click("Delete")
+    expect tab.texts(css("main li h2")) == ["Water"]
+  })
+}
+
 test "no two desks have the same name, however it's typed" {
   play(() => {
     admin = signed_in("admin")

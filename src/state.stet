@@ -18,14 +18,20 @@ pub DeskIndexes is store.Indexes<Text, Desk> {
   fn add_keys(edit self, _id: Text, desk: Desk) { @name.add_unique(name_key(desk.name)) }
 }
 
+// A person's right to answer for a desk, and the id of the coordinator who gave it.
+pub data Seat { given_by: Text }
+
 // Everyone who is signed in may see all of these rows.
 pub type State {
   // By user id. Show these to others, and not email addresses.
   pub names: store.Table<Text, UserName> = store.Table(),
   pub desks: store.Table<Text, Desk, store.InMemory, DeskIndexes> = store.Table(),
+  pub seats: store.Table<(Text, Text), Seat> = store.Table(),  // by desk id and user id
 }
 
 pub State is store.Tables
+
+pub fn State.sits_at(self, desk_id: Str, user_id: Str) -> Bool { @seats.has((desk_id, user_id)) }
 
 pub const database = saved_state.Database<State>.new()
 
@@ -49,7 +55,7 @@ pub State is saved_state.Stored {
   // nothing is saved. To add a rule, copy one of these, and test it in state.tests.
   fn rules(before: State, after: State, edit tx: saved_state.Tx) {
     // A new table won't compile until it's listed here. Give it a rule, or write `name: _`.
-    State { names, desks } = after
+    State { names, desks, seats } = after
 
     only_own_name = names.all_changes(before.names, (member_id, _, _) => member_id == tx.user_id)
     tx.guard_rule(
@@ -59,8 +65,19 @@ pub State is saved_state.Stored {
 
     is_coordinator = tx.role >= Role.coordinator.rank()
     same_desks = desks.all_changes(before.desks, (_, _, _) => false)
-    kept_desks =
-      tx.keeps_rule("only a coordinator can change the desks", is_coordinator or same_desks)
+      and seats.all_changes(before.seats, (_, _, _) => false)
+    kept_desks = tx.keeps_rule(
+      "only a coordinator changes the desks and their seats",
+      is_coordinator or same_desks,
+    )
     proved require kept_desks
+
+    seated_by_another = seats.all_changes(before.seats, (key, _, new_seat) => {
+      seat = new_seat else return true
+      seat.given_by == tx.user_id and key.1 != tx.user_id
+    })
+
+    kept_seats = tx.keeps_rule("nobody seats themselves", seated_by_another)
+    proved require kept_seats
   }
 }

@@ -22,3 +22,11 @@ test "only a coordinator can change the desks" {
   expect not is_allowed("ann", current => current.desks.remove("tax"))
   expect not is_allowed("ann", current => current.desks.put(each("tax", "new"), Desk { name: "X" }))
 }
+
+test "only a coordinator gives a seat, in their own name, and not to themselves" {
+  (rank, from_bo) = (Role.coordinator.rank(), Seat { given_by: "bo" })
+  expect is_allowed("bo", rank, current => current.seats.put(("tax", "cy"), from_bo))
+  expect not is_allowed("bo", current => current.seats.put(("tax", "cy"), from_bo))
+  expect not is_allowed("bo", rank, current => current.seats.put(("tax", "bo"), from_bo))
+  expect not is_allowed("di", rank, current => current.seats.put(("tax", "cy"), from_bo))
+}

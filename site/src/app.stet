@@ -4,6 +4,7 @@ import calls { CallError }
 import site
 import ./layout { Lobby }
 import ./account_screen
+import ./desk_screen
 import ./desks_screen
 import ./overview_screen
 import ./people_screen

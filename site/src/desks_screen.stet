@@ -14,7 +14,9 @@ view DesksScreen() at "/desks" in Shell {
   </header>
   if @all_desks.is_empty() { <p class="empty">"There are no desks yet."</p> }
   <ul class="tiles">
-    for desk in @all_desks { <li class="card"><h2>{desk.name}</h2></li> }
+    for desk in @all_desks {
+      <li class="card"><h2><a href="/desks/{desk.id}">{desk.name}</a></h2></li>
+    }
   </ul>
 }
 

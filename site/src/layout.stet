@@ -2,7 +2,9 @@
 import avatar { Avatar }
 import icons { Icon }
 import router
+import widgets/dialog
 import widgets/toasts
+import widgets/tooltips
 import ../../src/account
 import ./sign_in { SignInAgain }
 
@@ -48,14 +50,21 @@ pub view Shell(children: view()) in Layout {
           <Avatar name={@name}/>
           <span class="wide-only">{@name}</span>
         </a>
-        <button class="ghost icon" aria-label="Sign out" on.click={Server.sign_out("/")}>
+        <button
+          class="ghost icon"
+          aria-label="Sign out"
+          data-tip="Sign out"
+          on.click={Server.sign_out("/")}
+        >
           <Icon name={icons.log_out}/>
         </button>
       </div>
     </header>
     <main class="flow">children()</main>
   </div>
+  <dialog.ConfirmDialog/>
   <toasts.ToastList/>
+  <tooltips.Tooltips/>
 }
 
 fn current(section: Str) -> Literal? {

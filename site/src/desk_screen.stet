@@ -1,0 +1,69 @@
+// One desk.
+import calls
+import editing { Draft }
+import icons { Icon }
+import router
+import widgets/dialog
+import widgets/menus { Menu, MenuItem }
+import ../../src/account
+import ../../src/desks { Desk }
+import ../../src/seats
+import ./clerks { Clerks }
+import ./layout { Field, Shell }
+import ./parts { DialogButtons, TitledDialog }
+
+view DeskScreen(id: Text) at "/desks/{id}" in Shell {
+  live desk = await Server.desks.one(id)
+  live clerks = await Server.seats.at_desk(id)
+  live is_coordinator = await Server.account.is_coordinator()
+
+  <title>{@desk.name}</title>
+  <header>
+    <h1>{@desk.name}</h1>
+    if @is_coordinator { <DeskMenu desk={@desk}/> }
+  </header>
+  <div class="with-aside">
+    <Clerks desk_id={id} clerks={@clerks} may_change={@is_coordinator}/>
+  </div>
+}
+
+view DeskMenu(desk: Desk) {
+  live decision = calls.deciding_on(desk)
+  var is_renaming = false
+
+  action delete() {
+    skip if running
+
+    if await dialog.confirm("Delete {desk.name}?", accept: "Delete", is_destructive: true) {
+      await Server.desks.delete(@decision.seen)
+      router.push("/desks")
+    }
+  }
+
+  <Menu class="icon" aria-label="Change this desk">
+    view label() { <Icon name={icons.ellipsis}/> }
+    <MenuItem on.click={@is_renaming = true}>"Rename"</MenuItem>
+    <MenuItem on.click={delete()}>"Delete desk"</MenuItem>
+  </Menu>
+  if @is_renaming {
+    <RenameDialog desk={desk} on.close={@is_renaming = false}/>
+  }
+}
+
+view RenameDialog(desk: Desk, on.close) {
+  var draft = Draft.of(desk.name)
+
+  <TitledDialog title="Rename this desk" on.close={on.close()}>
+    <form
+      edits={edit @draft}
+      key={desk.id}
+      on.submit={
+        await Server.desks.rename(desk.id, form)
+        on.close()
+      }
+    >
+      <Field label="Name" value={edit @draft} required/>
+      <DialogButtons accept="Save" on.cancel={on.close()}/>
+    </form>
+  </TitledDialog>
+}

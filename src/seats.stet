@@ -1,0 +1,44 @@
+// Who sits at each desk, and so may answer for it.
+import calls
+import server/backend { Staff, User }
+import ./access
+import ./account
+import ./desks { Desk }
+import ./state { Seat, State }
+
+pub data Clerk { key id: Text, name: Text, seated_by: Text }
+pub data Candidate { key id: Text, name: Text, email: Text }
+
+export query at_desk(_: User, db: State, desk_id: Text) -> List<Clerk> {
+  db.seats.all().under(desk_id).map(row => Clerk {
+    id: row.key().1,
+    name: account.name_of(db, row.key().1),
+    seated_by: account.name_of(db, row.value().given_by),
+  })
+}
+
+export query mine(user: User, db: State) -> List<Desk> {
+  desks.by_name(db).filter(desk => db.sits_at(desk.id, user.id))
+}
+
+// The people whom this coordinator could seat. The address tells namesakes apart.
+export query candidates(staff: Staff) -> List<Candidate> {
+  others = state.database.members().list().items.filter(it => it.id != staff.id and not it.disabled)
+  others.map(member => Candidate {
+    id: member.id,
+    name: account.name_of(state.database.state(), member.id),
+    email: member.name,
+  })
+}
+
+export mutation give(staff: Staff, edit db: State, desk_id: Text, person_id: Text) {
+  _ = access.desk(db, desk_id)
+  access.check_may_seat(staff, person_id)
+  if not db.names.has(person_id) { fail calls.not_found("That person has no account.") }
+  if db.sits_at(desk_id, person_id) { return }
+  db.seats.insert((desk_id, person_id), Seat { given_by: staff.id })
+}
+
+export mutation take_away(_: Staff, edit db: State, desk_id: Text, person_id: Text) {
+  db.seats.remove((desk_id, person_id))
+}

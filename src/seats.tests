@@ -1,0 +1,55 @@
+import calls { Seen }
+import test_tabs { css }
+import server/scenarios
+import ./account { signed_in }
+import ./main { play }
+import ./people { id_of, invited }
+
+with scenarios
+
+test "a coordinator seats a clerk at a desk, and later takes the seat away" with test_tabs {
+  play(() => {
+    (admin, (ann, _)) = (signed_in("admin"), invited("ann"))
+    (tax, _) = (admin.send(Server.desks.add("Tax")), admin.send(Server.desks.add("Water")))
+    tab = admin.open_tab("/desks/{tax}")
+    tab.type("Someone to seat", "ann (ann@example.com)")
+    tab.click("Seat")
+    expect tab.texts(css(".clerks strong")) == ["ann"] and tab.is_visible("Seated by Admin")
+    expect ann.send(Server.seats.mine()).map(desk => desk.name) == ["Tax"]
+
+    tab.click("Unseat ann")
+    expect ann.send(Server.seats.mine()).is_empty()
+  })
+}
+
+test "nobody seats themselves, and a clerk changes no seats" with test_tabs {
+  play(() => {
+    (admin, (ann, ann_id), (_, bo_id)) = (signed_in("admin"), invited("ann"), invited("bo"))
+    tax = admin.send(Server.desks.add("Tax"))
+    expect admin.send(Server.seats.give(tax, id_of(admin, "admin"))) fails e
+      and e.message == "You can't seat yourself. Ask another coordinator to."
+    expect admin.send(Server.seats.give(tax, "nobody")) fails e and e.kind is :not_found
+
+    admin.send(Server.seats.give(tax, bo_id))
+    tab = ann.open_tab("/desks/{tax}")
+    expect not tab.is_visible("Seat") and not tab.is_visible("Unseat bo")
+    expect ann.send(Server.seats.give(tax, ann_id)) fails e and e.kind is :forbidden
+    expect ann.send(Server.seats.take_away(tax, bo_id)) fails e and e.kind is :forbidden
+  })
+}
+
+test "a seat goes when its invitation is withdrawn, or its desk is deleted" {
+  play(() => {
+    admin = signed_in("admin")
+    admin.send(Server.people.invite("ann", "ann@example.com", :clerk))
+    (tax, ann_id) = (admin.send(Server.desks.add("Tax")), id_of(admin, "ann"))
+    admin.send(Server.seats.give(tax, ann_id))
+    admin.send(
+      each(
+        Server.people.withdraw(ann_id),
+        Server.desks.delete(Seen.of(Desk { id: tax, name: "Tax" })),
+      )
+    )
+    expect admin.send(Server.seats.at_desk(tax)).is_empty()
+  })
+}
