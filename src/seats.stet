@@ -1,6 +1,6 @@
 // Who sits at each desk, and so may answer for it.
 import calls
-import server/backend { Staff, User }
+import server/backend { Staff, Tx, User }
 import ./access
 import ./account
 import ./desks { Desk }
@@ -31,12 +31,12 @@ export query candidates(staff: Staff) -> List<Candidate> {
   })
 }
 
-export mutation give(staff: Staff, edit db: State, desk_id: Text, person_id: Text) {
+export mutation give(_: Staff, edit db: State, edit tx: Tx, desk_id: Text, person_id: Text) {
   _ = access.desk(db, desk_id)
-  access.check_may_seat(staff, person_id)
+  access.check_may_seat(tx.user_id, person_id)
   if not db.names.has(person_id) { fail calls.not_found("That person has no account.") }
   if db.sits_at(desk_id, person_id) { return }
-  db.seats.insert((desk_id, person_id), Seat { given_by: staff.id })
+  db.seats.insert((desk_id, person_id), Seat { given_by: tx.user_id })
 }
 
 export mutation take_away(_: Staff, edit db: State, desk_id: Text, person_id: Text) {

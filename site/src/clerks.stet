@@ -46,6 +46,7 @@ view SeatForm(desk_id: Text, clerks: List<Clerk>) {
   <form
     class="picker"
     on.submit={
+      // allow(unchecked-edit): This only adds a seat, and its field starts out empty.
       await Server.seats.give(desk_id, form)
       form.reset()
       @search = ""
