@@ -34,6 +34,13 @@ export mutation rename(_: Staff, edit db: State, id: Text, change: Edit<DeskName
 export mutation delete(_: Staff, edit db: State, seen: Seen<Desk>) {
   id = seen.value.id
   seen.check_unchanged(Desk { id, name: access.desk(db, id).name })
+  count = db.forms.count_by(it => it.desk, id)
+  if count > 0 {
+    fail calls.invalid(
+      "This desk can't be deleted, since it's on {count.with_noun("form", "forms")}."
+    )
+  }
+
   for key in db.seats.all().under(id).keys() { db.seats.remove(key) }
   db.desks.remove(id)
 }

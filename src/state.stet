@@ -6,6 +6,7 @@ import server/saved_state
 import server/store
 import ../share/words { DeskName, UserName }
 import ./roles { Role }
+import ./saved_form { Form }
 
 pub data Desk { name: DeskName }
 
@@ -21,12 +22,27 @@ pub DeskIndexes is store.Indexes<Text, Desk> {
 // A person's right to answer for a desk, and the id of the coordinator who gave it.
 pub data Seat { given_by: Text }
 
+pub data FormIndexes { title: store.Index<Text>, desk: store.Index<Text> }
+
+pub FormIndexes is store.Indexes<Text, Form> {
+  fn add_keys(edit self, _id: Text, form: Form) {
+    @title.add_unique(name_key(form.details.title))
+    for desk_id, _ in form.answers { @desk.add(desk_id) }
+  }
+}
+
+// One line of a form's history. It's saved in words, so that it still says what happened after a
+// desk has been renamed or deleted. `answered_for` is a desk's id, if the line is about its answer.
+pub data Entry { author_id: Text, at: Moment, words: Text, answered_for: Text? = none }
+
 // Everyone who is signed in may see all of these rows.
 pub type State {
   // By user id. Show these to others, and not email addresses.
   pub names: store.Table<Text, UserName> = store.Table(),
   pub desks: store.Table<Text, Desk, store.InMemory, DeskIndexes> = store.Table(),
   pub seats: store.Table<(Text, Text), Seat> = store.Table(),  // by desk id and user id
+  pub forms: store.Table<Text, Form, store.InMemory, FormIndexes> = store.Table(),
+  pub history: store.Table<(Text, Text), Entry> = store.Table(),  // by form id, and then in order
 }
 
 pub State is store.Tables
@@ -55,15 +71,12 @@ pub State is saved_state.Stored {
   // nothing is saved. To add a rule, copy one of these, and test it in state.tests.
   fn rules(before: State, after: State, edit tx: saved_state.Tx) {
     // A new table won't compile until it's listed here. Give it a rule, or write `name: _`.
-    State { names, desks, seats } = after
+    State { names, desks, seats, forms, history } = after
+    is_coordinator = tx.role >= Role.coordinator.rank()
 
     only_own_name = names.all_changes(before.names, (member_id, _, _) => member_id == tx.user_id)
-    tx.guard_rule(
-      "only a coordinator can set someone else's name",
-      only_own_name or tx.role >= Role.coordinator.rank(),
-    )
+    tx.guard_rule("only a coordinator can set someone else's name", only_own_name or is_coordinator)
 
-    is_coordinator = tx.role >= Role.coordinator.rank()
     same_desks = desks.all_changes(before.desks, (_, _, _) => false)
       and seats.all_changes(before.seats, (_, _, _) => false)
     kept_desks = tx.keeps_rule(
@@ -79,5 +92,71 @@ pub State is saved_state.Stored {
 
     kept_seats = tx.keeps_rule("nobody seats themselves", seated_by_another)
     proved require kept_seats
+
+    // One direction finds an answer that was changed or lost, and the other one that was made up.
+    only_own_answers = forms.all_changes(before.forms, (_, old_form, new_form) => {
+      saved_form.has_others_answers(old_form, new_form, desk => before.sits_at(desk, tx.user_id))
+        and saved_form.has_others_answers(
+          new_form,
+          old_form,
+          desk => before.sits_at(desk, tx.user_id),
+        )
+    })
+
+    kept_answers = tx.keeps_rule("only a desk changes its answer", only_own_answers)
+    proved require kept_answers
+
+    only_answered = forms.all_changes(before.forms, (_, old_form, new_form) => {
+      saved_form.differs_only_in_answers(old_form, new_form)
+    })
+
+    kept_forms =
+      tx.keeps_rule("only a coordinator does more than answer", is_coordinator or only_answered)
+    proved require kept_forms
+
+    stays_retired = forms.all_changes(before.forms, (_, old_form, new_form) => {
+      saved_form.respects_retirement(old_form, new_form)
+    })
+
+    kept_retired = tx.keeps_rule("a form doesn't change while its stamp is retired", stays_retired)
+    proved require kept_retired
+
+    is_recorded = forms.all_changes(before.forms, (id, _, _) => {
+      history.count_under(id) > before.history.count_under(id)
+    })
+
+    kept_record = tx.keeps_rule("every change to a form is recorded", is_recorded)
+    proved require kept_record
+
+    is_truthful = history.all_old_rows(before.history, _ => false)
+      and history.all_new_values(before.history, entry => entry.author_id, id => id == tx.user_id)
+    kept_history = tx.keeps_rule("the history is only added to, in one's own name", is_truthful)
+    proved require kept_history
+  }
+
+  // These are true of the rows themselves, so a release also tests the rows that it starts with.
+  fn invariants(before: State, after: State, edit checks: saved_state.Checks) {
+    State { desks, forms, .. } = after
+
+    only_unneeded = forms.all_changes(before.forms, (_, _, new_form) => {
+      form = new_form else return true
+      not form.is_retired or form.nobody_needs_stamp()
+    })
+
+    kept_needed = checks.keeps_rule("no stamp is retired over a silence or a reason", only_unneeded)
+    proved require kept_needed
+
+    desks_exist = forms.all_new_values(
+      before.forms,
+      form => form.answers.keys(),
+      ids => { ids.all(id => desks.has(id)) },
+    )
+    checks.guard_rule("a form's desks exist", desks_exist)
+
+    none_orphaned = desks.all_changes(before.desks, (id, _, _) => {
+      desks.has(id) or forms.count_by(it => it.desk, id) == 0
+    })
+
+    checks.guard_rule("a desk that's on a form isn't deleted", none_orphaned)
   }
 }

@@ -1,32 +1,121 @@
 // These tests break each rule in `State.rules` on purpose. The mutations never do, so nothing else
 // would notice if a rule were weakened or removed. The same works for a rule that you add.
 
-// Returns whether the rules let `user_id` make this edit, starting from a State with one desk.
-fn is_allowed(user_id: Str, role: Int = 0, make_edit: fn(edit State)) -> Bool {
-  var before = State {}
-  before.desks.insert("tax", Desk { name: "Tax" })
+import ../share/answers { Answer, by_law, lettered }
+import ../share/details { Details }
+
+const coordinator = Role.coordinator.rank()
+
+// Ann sits at the desk a. Nobody sits at b, c or tax.
+fn sample_state() -> State {
+  var sample = State {}
+  for id in ["a", "b", "c", "tax"] { sample.desks.insert(id, Desk { name: id }) }
+  sample.seats.insert(("a", "ann"), Seat { given_by: "bo" })
+  sample.forms.insert("old", form_with([:no_need], title: "An old form"))
+  sample.history.insert(("old", "1"), entry_by("bo"))
+  sample
+}
+
+fn form_with(given: [Answer], is_retired: Bool = false, title: Str = "A form") -> Form {
+  Form { details: Details { title }, answers: lettered(given), is_retired }
+}
+
+fn entry_by(author_id: Str) -> Entry { Entry { author_id, at: Moment.epoch(), words: "did it" } }
+
+// Returns whether the rules let `user_id` make this edit.
+fn is_allowed(
+  user_id: Str,
+  role: Int = 0,
+  before: State = sample_state(),
+  make_edit: fn(edit State),
+) -> Bool {
   var after = copy before, tx = saved_state.fake_tx(user_id, Moment.epoch(), role)
   make_edit(edit after)
   saved_state.run_rules(before, after, edit tx)
   tx.broken_rule is none  // It's an Error, whose text() is the rule's message, or else its name.
 }
 
+// The same for a change to one form, which is duly recorded.
+fn may_change(user_id: Str, role: Int, from: Form?, to: Form?) -> Bool {
+  var before = sample_state()
+  if from is some(form) { before.forms.insert("f", form) }
+  is_allowed(user_id, role, before, current => {
+    if to is some(form) { current.forms.put("f", form) } else { current.forms.remove("f") }
+    current.history.insert(("f", "1"), entry_by(user_id))
+  })
+}
+
 test "only a coordinator can set someone else's name" {
   expect is_allowed("ann", current => current.names.put("ann", "Ann"))
   expect not is_allowed("bo", current => current.names.put("ann", "Ann"))
-  expect is_allowed("bo", Role.coordinator.rank(), current => current.names.put("ann", "Ann"))
+  expect is_allowed("bo", coordinator, current => current.names.put("ann", "Ann"))
 }
 
 test "only a coordinator can change the desks" {
-  expect is_allowed("bo", Role.coordinator.rank(), current => current.desks.remove("tax"))
+  expect is_allowed("bo", coordinator, current => current.desks.remove("tax"))
   expect not is_allowed("ann", current => current.desks.remove("tax"))
   expect not is_allowed("ann", current => current.desks.put(each("tax", "new"), Desk { name: "X" }))
 }
 
 test "only a coordinator gives a seat, in their own name, and not to themselves" {
-  (rank, from_bo) = (Role.coordinator.rank(), Seat { given_by: "bo" })
-  expect is_allowed("bo", rank, current => current.seats.put(("tax", "cy"), from_bo))
+  from_bo = Seat { given_by: "bo" }
+  expect is_allowed("bo", coordinator, current => current.seats.put(("tax", "cy"), from_bo))
   expect not is_allowed("bo", current => current.seats.put(("tax", "cy"), from_bo))
-  expect not is_allowed("bo", rank, current => current.seats.put(("tax", "bo"), from_bo))
-  expect not is_allowed("di", rank, current => current.seats.put(("tax", "cy"), from_bo))
+  expect not is_allowed("bo", coordinator, current => current.seats.put(("tax", "bo"), from_bo))
+  expect not is_allowed("di", coordinator, current => current.seats.put(("tax", "cy"), from_bo))
+}
+
+test "only a desk gives, changes or takes back its answer" {
+  (was, now) =
+    each((Answer.unanswered, Answer.no_need), (by_law, Answer.no_need), (by_law, Answer.unanswered))
+  expect may_change("ann", 0, form_with([was]), form_with([now]))
+  expect not may_change("ann", 0, form_with([:no_need, was]), form_with([:no_need, now]))
+  expect not may_change("bo", Role.admin.rank(), form_with([was]), form_with([now]))
+}
+
+test "an answer can't come or go along with its desk or its form" {
+  answer = each(Answer.unanswered, by_law)
+  (with_it, without) =
+    (form_with([:unanswered, answer]), each(none, some(form_with([:unanswered]))))
+  expect may_change("bo", coordinator, with_it, without) == (answer is :unanswered)
+  expect may_change("bo", coordinator, without, with_it) == (answer is :unanswered)
+}
+
+test "only a coordinator retires, retitles or deletes a form, or takes a desk off it" {
+  (from, to) = each<(Form, Form?)>(
+    (form_with([:no_need]), some(form_with([:no_need], is_retired: true))),
+    (form_with([:no_need], is_retired: true), some(form_with([:no_need]))),
+    (form_with([:no_need]), some(form_with([:no_need], title: "Another"))),
+    (form_with([:no_need, :unanswered]), some(form_with([:no_need]))),
+    (form_with([:unanswered]), none),
+  )
+  expect may_change("bo", coordinator, from, to) and not may_change("ann", 0, from, to)
+}
+
+test "no stamp is retired over a silence or a reason, but one is over a circle" {
+  answer = each(Answer.unanswered, by_law, :because_of("a"))
+  given: List<Answer> = [:because_of("b"), answer]
+  is_retired = may_change("bo", coordinator, form_with(given), form_with(given, is_retired: true))
+  expect is_retired == (answer is :because_of(_))
+}
+
+test "a form doesn't change while its stamp is retired" {
+  retired = form_with([:because_of("b"), :no_need], is_retired: true)
+  expect not may_change("ann", 0, retired, form_with([:no_need, :no_need], is_retired: true))
+  expect not may_change("bo", coordinator, retired, Form {
+    ..retired,
+    details: Details { title: "X" },
+  })
+}
+
+test "every change to a form is recorded, and the history is only added to, in one's own name" {
+  retitled = form_with([:no_need])
+  expect not is_allowed("bo", coordinator, current => current.forms.put("old", retitled))
+  expect not is_allowed("bo", coordinator, current => current.history.remove(("old", "1")))
+  expect not is_allowed("bo", current => current.history.insert(("old", "2"), entry_by("ann")))
+}
+
+test "a form's desks exist" {
+  expect not is_allowed("bo", coordinator, current => current.desks.remove("a"))
+  expect not may_change("bo", coordinator, none, form_with(List.filled(4, Answer.unanswered)))
 }

@@ -1,0 +1,44 @@
+// A form as it's saved, and the tests that `State.rules` makes of a change to one. In those, a form
+// is none before it's added and after it's deleted.
+import ../share/answers { Answers }
+import ../share/details { Details }
+
+pub data Form { details: Details, answers: Answers, is_retired: Bool = false }
+  where answers.size > 0 and referrals_stay_on_form(answers)
+
+fn referrals_stay_on_form(answers: Answers) -> Bool {
+  answers.all((desk, answer) => match answer {
+    :because_of(named) => named != desk and answers.has(named)
+    else => true
+  })
+}
+
+// This is the spec's own test. It's kept apart from `answers.standing`, which it judges.
+pub fn Form.nobody_needs_stamp(self) -> Bool {
+  @answers.all((_, answer) => answer is not :unanswered and answer is not :own_reason(_))
+}
+
+// Whether `to` has each answer that `from` has, apart from those of the desks that `is_own` picks.
+pub fn has_others_answers(from: Form?, to: Form?, is_own: fn(Str) -> Bool) -> Bool {
+  form = from else return true
+  form.answers.all((desk, answer) => {
+    answer is :unanswered
+      or is_own(desk)
+      or (to is some(other) and other.answers.get(desk) == answer)
+  })
+}
+
+// Whether the form is as it was, apart from its answers and any desk that a referral has brought.
+pub fn differs_only_in_answers(old_form: Form?, new_form: Form?) -> Bool {
+  (some(was), some(now)) = (old_form, new_form) else return false
+  was.details == now.details
+    and was.is_retired == now.is_retired
+    and was.answers.all((desk, _) => now.answers.has(desk))
+}
+
+// All that may happen to a retired stamp is that it's brought back.
+pub fn respects_retirement(old_form: Form?, new_form: Form?) -> Bool {
+  was = old_form else return true
+  not was.is_retired
+    or (new_form is some(now) and now.details == was.details and now.answers == was.answers)
+}
