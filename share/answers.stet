@@ -15,6 +15,20 @@ pub data Reason { ground: Ground, words: Explanation }
 // A referral, `because_of`, holds the id of the desk that it names.
 pub type Answer = unanswered | no_need | own_reason(Reason) | because_of(Text)
 
+pub table Kind | label: Str {
+  own_reason   | "Has its own reason"
+  referral     | "Only because of another desk"
+  no_need      | "No need"
+  unanswered   | "Yet to answer"
+}
+
+pub table Answer.kind(self) -> Kind {
+  :own_reason(_) => :own_reason
+  :because_of(_) => :referral
+  :no_need       => :no_need
+  :unanswered    => :unanswered
+}
+
 // Each desk that handles a form, by its id, with its answer.
 pub type Answers = Map<Text, Answer>
 

@@ -18,6 +18,19 @@ h2 { font-size: 1.3rem }
 .with-aside { display: grid; grid-template-columns: minmax(0, 1fr); gap: 2rem; align-items: start }
 @media (width > 56rem) { .with-aside { grid-template-columns: minmax(0, 1fr) 23rem } }
 
+.pair { display: grid; grid-template-columns: repeat(auto-fit, minmax(12rem, 1fr)); gap: 1rem }
+.second-line { display: block; font-weight: normal }
+
+/* Each kind of answer has its ink, wherever it's drawn. */
+.own_reason { --ink: var(--vermilion); --fill: var(--vermilion) }
+.referral { --ink: var(--primary-text); --fill: var(--selected) }
+.no_need { --ink: var(--success); --fill: var(--success-soft) }
+.unanswered { --ink: var(--warning-mark); --fill: var(--card); --line: dashed }
+
+.marks { display: inline-flex; align-items: center; gap: 3px }
+.marks > :first-child { margin-inline-end: .4rem }
+.mark { display: inline-block; flex: none; width: .9rem; height: .9rem; border: 1.5px var(--line, solid) var(--ink); border-radius: 50%; background: var(--fill); print-color-adjust: exact }
+
 .picker { display: grid; grid-template-columns: minmax(0, 1fr) auto; gap: .5rem; align-items: start }
 .picker input { width: 100% }
 .short-form { max-width: 36rem }

@@ -1,9 +1,11 @@
+import calls { Seen }
 import server/access_test { Customer }
-import server/scenarios { anonymous }
+import server/scenarios { TestClient, anonymous }
 import server/two_worlds
 import ./account { joined, signed_in }
 import ./main { play }
 import ./people { invited }
+import ./desks
 
 // The whole town hall works on the same forms, so this only keeps the roles apart. It finds each
 // export by itself.
@@ -31,6 +33,7 @@ test "only a coordinator can tell what a member's email address is" with scenari
 // List what a lower role may use after `except`, so that a route that's added later is refused too.
 const only_for_coordinators: List<Text> = [
   "/_calls/people/*",
+  "/_calls/forms/*",
   "/_calls/desks/* except /_calls/desks/list /_calls/desks/one",
   "/_calls/seats/* except /_calls/seats/at_desk /_calls/seats/mine",
 ]
@@ -53,10 +56,17 @@ fn set_up_users(name: Str) -> Customer {
   (coordinator, _) = invited("coordinator-{name}", :coordinator)
   (leaver, leaver_id) = invited("left-{name}", :coordinator)
   admin.send(Server.people.set_disabled(leaver_id, true))
+  use_each_route(coordinator, name)
   Customer {
     people: [user],
     staff: [admin, copy coordinator],
     staff_only: only_for_coordinators,
     refused: [(signed_out, needs_account), (leaver, needs_account), (coordinator, only_for_admins)],
   }
+}
+
+// The test copies these requests, where it can't find one that works by itself.
+fn use_each_route(coordinator: TestClient, name: Str) {
+  spare = coordinator.send(Server.desks.add("Spare {name}"))
+  coordinator.send(Server.desks.delete(Seen.of(coordinator.send(Server.desks.one(spare)))))
 }

@@ -7,6 +7,10 @@ import ./state { State, name_key }
 
 pub data Desk { key id: Text, name: DeskName }
 
+pub fn name_of(db: State, id: Str) -> Text {
+  db.desks.get(id)?.name else panic("a desk that's on a form isn't deleted")
+}
+
 pub fn by_name(db: State) -> List<Desk> {
   db.desks.all_by(it => it.name).map(row => Desk { id: row.key(), name: row.value().name })
 }

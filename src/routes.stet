@@ -4,7 +4,9 @@ import server/http
 import ./account
 import ./account_mail
 import ./desks
+import ./forms
 import ./people
+import ./register
 import ./reset
 import ./seats
 import ./state { database }
@@ -20,7 +22,9 @@ pub fn config() -> http.Config {
 pub fn add(edit router: backend.Router) {
   account.add_routes(edit router)
   desks.add_routes(edit router)
+  forms.add_routes(edit router)
   people.add_routes(edit router)
+  register.add_routes(edit router)
   reset.add_routes(edit router)
   seats.add_routes(edit router)
   backend.add_sign_out(edit router, database)

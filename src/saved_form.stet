@@ -1,7 +1,8 @@
 // A form as it's saved, and the tests that `State.rules` makes of a change to one. In those, a form
 // is none before it's added and after it's deleted.
-import ../share/answers { Answers }
+import ../share/answers { Answers, Standing, standing }
 import ../share/details { Details }
+import ./calendar
 
 pub data Form { details: Details, answers: Answers, is_retired: Bool = false }
   where answers.size > 0 and referrals_stay_on_form(answers)
@@ -11,6 +12,15 @@ fn referrals_stay_on_form(answers: Answers) -> Bool {
     :because_of(named) => named != desk and answers.has(named)
     else => true
   })
+}
+
+pub fn Form.standing(self) -> Standing {
+  if @is_retired { :retired } else { standing(@answers) }
+}
+
+pub fn Form.is_overdue(self, now: Moment) -> Bool {
+  day = @details.answer_by else return false
+  day < calendar.day_of(now) and @answers.any((_, answer) => answer is :unanswered)
 }
 
 // This is the spec's own test. It's kept apart from `answers.standing`, which it judges.

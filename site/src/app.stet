@@ -6,6 +6,8 @@ import ./layout { Lobby }
 import ./account_screen
 import ./desk_screen
 import ./desks_screen
+import ./form_editors
+import ./forms_screen
 import ./overview_screen
 import ./people_screen
 import ./reset_screens

@@ -1,0 +1,67 @@
+// Where a coordinator adds a form.
+import editing { Draft }
+import router
+import text_search
+import widgets/combobox { MultiSelect, Option }
+import ../../share/details { Details }
+import ../../src/desks { Desk }
+import ../../src/forms
+import ./layout { Field, Shell }
+import ./parts { DialogButtons }
+
+view NewFormScreen() at "/forms/new" in Shell {
+  live all_desks = await Server.forms.desks_to_ask()
+  var draft = Draft<Details>.blank()
+
+  <title>"Add a form"</title>
+  <h1>"Add a form"</h1>
+  if @all_desks.is_empty() {
+    <p class="alert">
+      "A form needs desks to handle it. " <a href="/desks">"Add the desks first."</a>
+    </p>
+  }
+  <form
+    class="card short-form"
+    edits={edit @draft}
+    key={1}
+    on.submit={
+      id = await Server.forms.add(form)
+      router.push("/forms/{id}")
+    }
+  >
+    <DetailsFields details={edit @draft}/>
+    <DeskPicker all_desks={@all_desks}/>
+    <DialogButtons accept="Add form" on.cancel={router.push("/forms")}/>
+  </form>
+}
+
+view DetailsFields(edit details: Draft<Details>) {
+  <Field label="Title" value={edit @details.title} required/>
+  <div>
+    <label>"Note for the desks (optional)" <textarea value={edit @details.note}></textarea></label>
+  </div>
+  <div class="pair">
+    <Field label="Forms a year (optional)" inputmode="numeric" value={edit @details.yearly_count}/>
+    <Field label="Answer by (optional)" type="date" value={edit @details.answer_by}/>
+  </div>
+}
+
+view DeskPicker(all_desks: List<Desk>) {
+  var search = ""
+  var chosen: List<Option> = []
+  live options = all_desks
+    .filter(desk => text_search.contains(desk.name, @search))
+    .map(desk => Option { value: desk.id, label: desk.name })
+
+  <div class="stack" style.--gap=".4rem">
+    <label for="desk-ids">"Desks that handle it"</label>
+    <MultiSelect
+      id="desk-ids"
+      name="desk_ids"
+      chosen={@chosen}
+      options={@options}
+      on.search={@search = value}
+      on.change={@chosen = value}
+    />
+  </div>
+}

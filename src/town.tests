@@ -1,0 +1,51 @@
+// A small town hall for the scenes to play in.
+import time
+import server/scenarios { TestClient }
+import ../share/details { Details }
+import ./desks
+import ./forms
+import ./people { invited }
+import ./seats
+
+// `desk_ids` and `clerks` are by the desk's name.
+pub data Town {
+  coordinator: TestClient,
+  desk_ids: Map<Text, Text> = Map(),
+  clerks: Map<Text, TestClient> = Map(),
+}
+
+// Kondo coordinates. Each desk has one clerk, whose name begins with the same letter as the desk's.
+pub fn open_town() -> Town {
+  var town = Town { coordinator: invited("Kondo", :coordinator).0 }
+  town.add_desk("Accounts", "Abe")
+  town.add_desk("Housing", "Hara")
+  town.add_desk("Tax", "Tanaka")
+  town.add_desk("Water", "Wada")
+  town
+}
+
+pub fn Town.add_desk(edit self, name: Str, clerk_name: Str) {
+  @desk_ids[name] = @coordinator.send(Server.desks.add(name))
+  @clerks[name] = @seat(name, clerk_name)
+}
+
+// Invites someone, and seats them at that desk.
+pub fn Town.seat(self, desk: Str, name: Str) -> TestClient {
+  (clerk, id) = invited(name)
+  @coordinator.send(Server.seats.give(@id(desk), id))
+  clerk
+}
+
+pub fn Town.id(self, desk: Str) -> Text { @desk_ids.get(desk) else panic("no such desk") }
+pub fn Town.clerk(self, desk: Str) -> TestClient { @clerks.get(desk) else panic("no such desk") }
+
+pub fn Town.add_form(
+  self,
+  title: Str,
+  desks: [Str],
+  yearly_count: Int? = none,
+  answer_by: Str = "",
+) -> Text {
+  details = Details { title, yearly_count, answer_by: time.Date.parse(answer_by) }
+  @coordinator.send(Server.forms.add(details, desks.map(desk => @id(desk))))
+}
