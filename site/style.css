@@ -31,6 +31,23 @@ h2 { font-size: 1.3rem }
 .marks > :first-child { margin-inline-end: .4rem }
 .mark { display: inline-block; flex: none; width: .9rem; height: .9rem; border: 1.5px var(--line, solid) var(--ink); border-radius: 50%; background: var(--fill); print-color-adjust: exact }
 
+.sections { display: grid; grid-template-columns: minmax(0, 1fr); gap: 2rem }
+.facts { display: flex; flex-wrap: wrap; gap: .2rem 1.4rem }
+.typed { white-space: pre-wrap; overflow-wrap: anywhere }
+.more { justify-self: start; align-self: start }
+.ground { color: var(--vermilion) }
+
+.list p { margin: 0 }
+.list a:not(.button) { color: inherit; font-weight: 600; text-decoration: none }
+.list a:not(.button):hover { text-decoration: underline }
+.positions > li { align-items: start }
+.positions .mark { margin-block-start: .25rem }
+
+.answer-form { border-color: var(--primary-text) }
+.choices { display: grid; gap: .4rem }
+.choices label { width: auto; padding: .6rem .75rem; border: 1px solid var(--border); border-radius: var(--radius); cursor: pointer }
+.choices label:has(:checked) { border-color: var(--primary-text); background: var(--selected) }
+
 .picker { display: grid; grid-template-columns: minmax(0, 1fr) auto; gap: .5rem; align-items: start }
 .picker input { width: 100% }
 .short-form { max-width: 36rem }

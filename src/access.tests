@@ -1,11 +1,16 @@
-import calls { Seen }
+import calls { Edit, Seen }
 import server/access_test { Customer }
 import server/scenarios { TestClient, anonymous }
 import server/two_worlds
+import ../share/answers { Answer }
+import ../share/details { Details }
 import ./account { joined, signed_in }
 import ./main { play }
-import ./people { invited }
+import ./people { id_of, invited }
 import ./desks
+import ./seats
+import ./forms
+import ./answering
 
 // The whole town hall works on the same forms, so this only keeps the roles apart. It finds each
 // export by itself.
@@ -56,7 +61,7 @@ fn set_up_users(name: Str) -> Customer {
   (coordinator, _) = invited("coordinator-{name}", :coordinator)
   (leaver, leaver_id) = invited("left-{name}", :coordinator)
   admin.send(Server.people.set_disabled(leaver_id, true))
-  use_each_route(coordinator, name)
+  use_each_route(coordinator, user, name)
   Customer {
     people: [user],
     staff: [admin, copy coordinator],
@@ -66,7 +71,12 @@ fn set_up_users(name: Str) -> Customer {
 }
 
 // The test copies these requests, where it can't find one that works by itself.
-fn use_each_route(coordinator: TestClient, name: Str) {
+fn use_each_route(coordinator: TestClient, clerk: TestClient, name: Str) {
   spare = coordinator.send(Server.desks.add("Spare {name}"))
   coordinator.send(Server.desks.delete(Seen.of(coordinator.send(Server.desks.one(spare)))))
+
+  desk = coordinator.send(Server.desks.add("Desk {name}"))
+  coordinator.send(Server.seats.give(desk, id_of(coordinator, name)))
+  form = coordinator.send(Server.forms.add(Details { title: "Form {name}" }, [desk]))
+  _ = clerk.send(Server.answering.save(form, desk, Edit.of(Answer.unanswered, Answer.no_need)))
 }

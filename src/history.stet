@@ -1,9 +1,29 @@
 // What has happened to each form.
 import server/backend { Tx }
+import ./account
 import ./state { Entry, State }
 
 // `words` go on from the person's name, as in "retired the stamp".
 pub fn record(edit db: State, edit tx: Tx, form_id: Str, words: Str, answered_for: Text? = none) {
   entry = Entry { author_id: tx.user_id, at: tx.now, words, answered_for }
   db.history.insert((form_id, tx.new_id()), entry)
+}
+
+pub data Line { author: Text, at: Moment, words: Text }
+
+fn shown(db: State, entry: Entry) -> Line {
+  Line { author: account.name_of(db, entry.author_id), at: entry.at, words: entry.words }
+}
+
+// The newest line comes first.
+pub fn of_form(db: State, form_id: Str) -> List<Line> {
+  db.history.all().under(form_id).reversed().map(row => shown(db, row.value()))
+}
+
+pub fn last_answer(db: State, form_id: Str, desk_id: Str) -> Line? {
+  for row in db.history.all().under(form_id).reversed() {
+    if row.value().answered_for == desk_id { return shown(db, row.value()) }
+  }
+
+  none
 }

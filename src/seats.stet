@@ -18,7 +18,7 @@ export query at_desk(_: User, db: State, desk_id: Text) -> List<Clerk> {
 }
 
 export query mine(user: User, db: State) -> List<Desk> {
-  desks.by_name(db).filter(desk => db.sits_at(desk.id, user.id))
+  desks.by_name(db).filter(desk => access.may_answer(db, user, desk.id))
 }
 
 // The people whom this coordinator could seat. The address tells namesakes apart.

@@ -1,10 +1,14 @@
 // A small town hall for the scenes to play in.
+import calls { Edit, ExportCall }
 import time
 import server/scenarios { TestClient }
+import ../share/answers { Answer, Reason }
 import ../share/details { Details }
+import ./answering
 import ./desks
 import ./forms
 import ./people { invited }
+import ./review { Review }
 import ./seats
 
 // `desk_ids` and `clerks` are by the desk's name.
@@ -49,3 +53,25 @@ pub fn Town.add_form(
   details = Details { title, yearly_count, answer_by: time.Date.parse(answer_by) }
   @coordinator.send(Server.forms.add(details, desks.map(desk => @id(desk))))
 }
+
+pub fn Town.review(self, form: Str) -> Review { @coordinator.send(Server.review.of_form(form)) }
+
+pub fn Town.answer_of(self, form: Str, desk: Str) -> Answer? {
+  @review(form).positions.first_where(position => position.desk == desk)?.answer
+}
+
+// The call that a screen which is up to date would make.
+pub fn Town.answering(self, form: Str, desk: Str, answer: Answer) -> ExportCall<Answer> {
+  Server.answering.save(form, @id(desk), Edit.of(@answer_of(form, desk) else :unanswered, answer))
+}
+
+pub fn Town.answer(self, form: Str, desk: Str, answer: Answer) {
+  _ = @clerk(desk).send(@answering(form, desk, answer))
+}
+
+// The first desk says that it needs the stamp only because the second does.
+pub fn Town.refer(self, form: Str, desk: Str, named: Str) {
+  @answer(form, desk, :because_of(@id(named)))
+}
+
+pub fn reason(words: Str) -> Answer { :own_reason(Reason { ground: :national_law, words }) }

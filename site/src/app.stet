@@ -7,6 +7,7 @@ import ./account_screen
 import ./desk_screen
 import ./desks_screen
 import ./form_editors
+import ./form_screen
 import ./forms_screen
 import ./overview_screen
 import ./people_screen

@@ -2,6 +2,7 @@
 import locale
 import time
 import widgets/dialog
+import widgets/relative_time { RelativeTime }
 import ../../share/answers { Standing }
 
 pub view TitledDialog(title: Str, children: view(), on.close) {
@@ -34,4 +35,28 @@ pub view DueDay(day: time.Date, is_overdue: Bool) {
     {locale.date(day)}
     if is_overdue { " (overdue)" }
   </span>
+}
+
+pub view When(at: Moment) { <RelativeTime at={at} is_past={true}/> }
+
+const shortlist_size = 5
+
+// A list that shows its first few rows, and the rest when it's asked to.
+pub view Shortlist<T: Copy + Equal + Owned>(items: List<T>, empty: Str = "", row: view(T)) {
+  var shows_all = false
+
+  if items.is_empty() {
+    <p class="muted">{empty}</p>
+  } else {
+    <ul class="list">
+      for index, item in items if @shows_all or index < shortlist_size key index {
+        <li>row(item)</li>
+      }
+    </ul>
+  }
+  if items.size > shortlist_size {
+    <button class="link more" aria-expanded={@shows_all} on.click={@shows_all = not @shows_all}>
+      if @shows_all { "Show fewer" } else { "Show all {items.size}" }
+    </button>
+  }
 }

@@ -1,0 +1,109 @@
+// Where a clerk answers for their desk.
+import editing { Draft }
+import locale
+import widgets/toasts
+import ../../share/answers { Answer, Ground, Reason }
+import ../../src/answering
+import ../../src/desks { Desk }
+import ../../src/review { Position }
+
+pub view AnswerForm(
+  form_id: Text,
+  own: Position,
+  positions: List<Position>,
+  all_desks: List<Desk>,
+) {
+  var draft = Draft.of(own.answer)
+  live naming_us = positions.filter(it => it.answer == :because_of(own.desk_id)).map(it => it.desk)
+
+  <form
+    class="card answer-form"
+    aria-label="Answer for {own.desk}"
+    edits={edit @draft}
+    key="{form_id} {own.desk_id}"
+    on.submit={
+      await Server.answering.save(form_id, own.desk_id, form)
+      toasts.show("Saved for {own.desk}.", kind: :success)
+    }
+  >
+    <h2>"Does {own.desk} need this stamp?"</h2>
+    if not @naming_us.is_empty() {
+      <p class="muted">"{locale.list(@naming_us)} would keep it only for your sake."</p>
+    }
+    <div class="choices" role="radiogroup" aria-label="Your answer">
+      <label>
+        <input type="radio" name="answer" value="no_need" checked={edit @draft} required/>
+        "We have no need of it"
+      </label>
+      <label>
+        <input type="radio" name="answer" value="because_of" checked={edit @draft}/>
+        "Only because another desk does"
+      </label>
+      <label>
+        <input type="radio" name="answer" value="own_reason" checked={edit @draft}/>
+        "We have a reason of our own"
+      </label>
+      if own.answer is not :unanswered {
+        <label>
+          <input type="radio" name="answer" value="unanswered" checked={edit @draft}/>
+          "Take back our answer"
+        </label>
+      }
+    </div>
+    if @draft.because_of.is_on() {
+      <ReferralField
+        named={edit @draft.because_of}
+        others={all_desks.filter(desk => desk.id != own.desk_id)}
+        on_form={positions.map(it => it.desk_id)}
+      />
+    }
+    if @draft.own_reason.is_on() { <ReasonFields reason={edit @draft.own_reason}/> }
+    <footer><button class="primary">"Save answer"</button></footer>
+  </form>
+}
+
+view ReferralField(edit named: Draft<Text>, others: List<Desk>, on_form: List<Text>) {
+  <div>
+    <label>
+      "Which desk?"
+      <select value={edit @named} required>
+        <option value="">"Choose a desk"</option>
+        <DeskOptions label="On this form" offered={others.filter(desk => on_form.has(desk.id))}/>
+        <DeskOptions
+          label="Not yet on this form, and would be asked too"
+          offered={others.filter(desk => not on_form.has(desk.id))}
+        />
+      </select>
+    </label>
+  </div>
+}
+
+view DeskOptions(label: Str, offered: List<Desk>) {
+  if not offered.is_empty() {
+    <optgroup label={label}>
+      for desk in offered { <option value={desk.id}>{desk.name}</option> }
+    </optgroup>
+  }
+}
+
+view ReasonFields(edit reason: Draft<Reason>) {
+  <div>
+    <label>
+      "What does it rest on?"
+      <select value={edit @reason.ground} required>
+        <option value="">"Choose a ground"</option>
+        for ground in Ground.all { <option value={ground.name}>{ground.label}</option> }
+      </select>
+    </label>
+  </div>
+  <div>
+    <label>
+      "Your reason"
+      <textarea
+        value={edit @reason.words}
+        placeholder="Name the rule, or say what would go wrong without the stamp."
+        required
+      ></textarea>
+    </label>
+  </div>
+}

@@ -1,0 +1,58 @@
+// One form, with what each desk says about its stamp.
+import locale
+import ../../src/desks
+import ../../src/review { Review }
+import ./answer_form { AnswerForm }
+import ./layout { Shell }
+import ./parts { DueDay, Shortlist, When }
+import ./positions { PositionRow }
+
+view FormScreen(id: Text) at "/forms/{id}" in Shell {
+  live form = await Server.review.of_form(id)
+  live all_desks = await Server.desks.list()
+
+  <title>{@form.details.title}</title>
+  <header>
+    <hgroup><h1>{@form.details.title}</h1><Facts form={@form}/></hgroup>
+  </header>
+  if not @form.details.note.is_blank() { <p class="typed">{@form.details.note}</p> }
+  <div class="with-aside">
+    <div class="sections">
+      <section class="stack">
+        <h2>"What each desk says"</h2>
+        <ul class="list positions">
+          for position in @form.positions { <PositionRow position={position}/> }
+        </ul>
+      </section>
+    </div>
+    <aside class="sections">
+      for position in @form.positions if position.may_answer {
+        <AnswerForm form_id={id} own={position} positions={@form.positions} all_desks={@all_desks}/>
+      }
+      <section class="stack history">
+        <h2>"History"</h2>
+        <Shortlist items={@form.history}>
+          view row(line) {
+            <div>
+              <p><strong>{line.author}</strong>" {line.words}"</p>
+              <small><When at={line.at}/></small>
+            </div>
+          }
+        </Shortlist>
+      </section>
+    </aside>
+  </div>
+}
+
+view Facts(form: Review) {
+  <p class="facts">
+    answered = form.positions.count(position => position.answer is not :unanswered)
+    <span>"{answered} of {form.positions.size.with_noun("desk", "desks")} answered"</span>
+    if form.details.yearly_count is some(count) {
+      <span>"{locale.number(count)} handed in a year"</span>
+    }
+    if form.details.answer_by is some(day) {
+      <span>"Answer by " <DueDay day={day} is_overdue={form.is_overdue}/></span>
+    }
+  </p>
+}

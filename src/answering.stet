@@ -1,0 +1,51 @@
+// A desk gives, changes or takes back its answer.
+import calls { Edit }
+import server/backend { Tx, User }
+import ../share/answers { Answer }
+import ./access
+import ./history
+import ./saved_form { Form }
+import ./state { State }
+
+// The Edit keeps a clerk from overwriting what a colleague has saved meanwhile.
+export mutation save(
+  user: User,
+  edit db: State,
+  edit tx: Tx,
+  form_id: Text,
+  desk_id: Text,
+  change: Edit<Answer>,
+) -> Answer {
+  desk = access.own_desk(db, user, desk_id)
+  form = access.open_form(db, form_id)
+  saved = form.answers.get(desk_id) else fail calls.invalid("{desk.name} isn't on this form.")
+  answer = change.over(saved)
+  if answer == saved { return answer }
+
+  var answers = copy form.answers
+  answers[desk_id] = answer
+  history.record(edit db, edit tx, form_id, describe(db, desk.name, answer), answered_for: desk_id)
+
+  if answer is :because_of(named_id) {
+    if named_id == desk_id { fail calls.invalid("Name a desk other than your own.") }
+
+    // The desk that's said to need the stamp has to be heard before it can go.
+    if not answers.has(named_id) {
+      answers[named_id] = :unanswered
+      words = "brought in {access.desk(db, named_id).name}, by naming it"
+      history.record(edit db, edit tx, form_id, words)
+    }
+  }
+
+  db.forms.put(form_id, Form { ..form, answers })
+  answer
+}
+
+fn describe(db: State, desk: Str, answer: Answer) -> Text {
+  match answer {
+    :unanswered => "took back the answer of {desk}"
+    :no_need => "answered that {desk} has no need of the stamp"
+    :own_reason(reason) => "gave a reason for {desk} ({reason.ground.label}): “{reason.words}”"
+    :because_of(id) => "answered that {desk} needs it only because {access.desk(db, id).name} does"
+  }
+}

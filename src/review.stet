@@ -1,0 +1,56 @@
+// All that's shown about one form.
+import server/backend { Now, User }
+import ../share/answers { Answer, Standing }
+import ../share/details { Details }
+import ../share/trails { Ending }
+import ./access
+import ./desks
+import ./history { Line }
+import ./saved_form { Form }
+import ./state { State }
+
+// Where one desk stands. `leads_to` names the desks that its referral passes, in order, and
+// `given` says who last set its answer.
+pub data Position {
+  key desk_id: Text,
+  desk: Text,
+  answer: Answer,
+  leads_to: List<Text>,
+  ending: Ending,
+  given: Line?,
+  may_answer: Bool,
+}
+
+pub data Review {
+  details: Details,
+  standing: Standing,
+  is_overdue: Bool,
+  positions: List<Position>,
+  history: List<Line>,
+}
+
+export query of_form(user: User, db: State, now: Now, id: Text) -> Review {
+  form = access.form(db, id)
+  Review {
+    details: form.details,
+    standing: form.standing(),
+    is_overdue: form.is_overdue(now),
+    positions: positions(db, user, id, form),
+    history: history.of_form(db, id),
+  }
+}
+
+fn positions(db: State, user: User, form_id: Str, form: Form) -> List<Position> {
+  form.answers.map((desk_id, answer) => {
+    trail = trails.follow(form.answers, desk_id)
+    Position {
+      desk_id,
+      desk: desks.name_of(db, desk_id),
+      answer,
+      leads_to: trail.desks[1..].map(id => desks.name_of(db, id)),
+      ending: trail.ending,
+      given: history.last_answer(db, form_id, desk_id),
+      may_answer: access.may_answer(db, user, desk_id) and not form.is_retired,
+    }
+  })
+}
