@@ -7,10 +7,12 @@ import ../share/details { Details }
 import ./account { joined, signed_in }
 import ./main { play }
 import ./people { id_of, invited }
+import ./town { Town, reason }
 import ./desks
 import ./seats
 import ./forms
 import ./answering
+import ./retiring
 
 // The whole town hall works on the same forms, so this only keeps the roles apart. It finds each
 // export by itself.
@@ -39,6 +41,7 @@ test "only a coordinator can tell what a member's email address is" with scenari
 const only_for_coordinators: List<Text> = [
   "/_calls/people/*",
   "/_calls/forms/*",
+  "/_calls/retiring/*",
   "/_calls/desks/* except /_calls/desks/list /_calls/desks/one",
   "/_calls/seats/* except /_calls/seats/at_desk /_calls/seats/mine",
 ]
@@ -75,8 +78,16 @@ fn use_each_route(coordinator: TestClient, clerk: TestClient, name: Str) {
   spare = coordinator.send(Server.desks.add("Spare {name}"))
   coordinator.send(Server.desks.delete(Seen.of(coordinator.send(Server.desks.one(spare)))))
 
-  desk = coordinator.send(Server.desks.add("Desk {name}"))
-  coordinator.send(Server.seats.give(desk, id_of(coordinator, name)))
-  form = coordinator.send(Server.forms.add(Details { title: "Form {name}" }, [desk]))
-  _ = clerk.send(Server.answering.save(form, desk, Edit.of(Answer.unanswered, Answer.no_need)))
+  desk_ids = ["Tax", "Water"].map(desk => coordinator.send(Server.desks.add("{desk} {name}")))
+  form = coordinator.send(Server.forms.add(Details { title: "Form {name}" }, desk_ids))
+  for index, desk in desk_ids {
+    coordinator.send(Server.seats.give(desk, id_of(coordinator, name)))
+    referral = Answer.because_of(desk_ids[1 - index])
+    _ = clerk.send(Server.answering.save(form, desk, Edit.of(Answer.unanswered, reason(name))))
+    _ = clerk.send(Server.answering.save(form, desk, Edit.of(reason(name), referral)))
+  }
+
+  town = Town { coordinator }
+  town.retire(form)
+  coordinator.send(Server.retiring.bring_back(town.seen(form), "Asked by {name}"))
 }

@@ -1,14 +1,21 @@
 // The town hall's desks.
 import calls { Edit, Seen }
 import server/backend { Staff, Tx, User }
+import ../share/answers { Kind }
 import ../share/words { DeskName }
 import ./access
+import ./saved_form { Form }
 import ./state { State, name_key }
 
 pub data Desk { key id: Text, name: DeskName }
 
 pub fn name_of(db: State, id: Str) -> Text {
   db.desks.get(id)?.name else panic("a desk that's on a form isn't deleted")
+}
+
+// The names of the form's desks that give this kind of answer.
+pub fn names_with(db: State, form: Form, kind: Kind) -> List<Text> {
+  form.answers.filter((_, answer) => answer.kind() == kind).map((id, _) => name_of(db, id))
 }
 
 pub fn by_name(db: State) -> List<Desk> {

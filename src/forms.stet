@@ -1,7 +1,7 @@
 // How a coordinator puts forms under review.
 import calls
 import server/backend { Staff, Tx }
-import ../share/answers { Answer, Answers }
+import ../share/answers { Answer }
 import ../share/details { Details }
 import ./access
 import ./calendar
@@ -25,8 +25,7 @@ export mutation add(
   check_title_is_free(db, id, details.title)
   check_day(details, tx.now)
 
-  var answers = Answers()
-  for desk_id in desk_ids { answers[desk_id] = Answer.unanswered }
+  answers = Map.of(desk_ids, desk_id => (desk_id, Answer.unanswered))
   desk_names = answers.keys().map(desk_id => Text(access.desk(db, desk_id).name))
   db.forms.insert(id, Form { details, answers })
   history.record(edit db, edit tx, id, "added the form, and asked {desk_names.join(", ")}")

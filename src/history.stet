@@ -9,6 +9,13 @@ pub fn record(edit db: State, edit tx: Tx, form_id: Str, words: Str, answered_fo
   db.history.insert((form_id, tx.new_id()), entry)
 }
 
+// A form as someone saw it. Each change adds to its history, whose length is the revision.
+pub data Version { key id: Text, revision: Int }
+
+pub fn version(db: State, form_id: Str) -> Version {
+  Version { id: form_id, revision: db.history.count_under(form_id) }
+}
+
 pub data Line { author: Text, at: Moment, words: Text }
 
 fn shown(db: State, entry: Entry) -> Line {

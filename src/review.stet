@@ -5,7 +5,7 @@ import ../share/details { Details }
 import ../share/trails { Ending }
 import ./access
 import ./desks
-import ./history { Line }
+import ./history { Line, Version }
 import ./saved_form { Form }
 import ./state { State }
 
@@ -22,6 +22,7 @@ pub data Position {
 }
 
 pub data Review {
+  version: Version,
   details: Details,
   standing: Standing,
   is_overdue: Bool,
@@ -32,6 +33,7 @@ pub data Review {
 export query of_form(user: User, db: State, now: Now, id: Text) -> Review {
   form = access.form(db, id)
   Review {
+    version: history.version(db, id),
     details: form.details,
     standing: form.standing(),
     is_overdue: form.is_overdue(now),

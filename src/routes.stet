@@ -9,6 +9,7 @@ import ./forms
 import ./people
 import ./register
 import ./reset
+import ./retiring
 import ./review
 import ./seats
 import ./state { database }
@@ -29,6 +30,7 @@ pub fn add(edit router: backend.Router) {
   people.add_routes(edit router)
   register.add_routes(edit router)
   reset.add_routes(edit router)
+  retiring.add_routes(edit router)
   review.add_routes(edit router)
   seats.add_routes(edit router)
   backend.add_sign_out(edit router, database)

@@ -1,5 +1,5 @@
 // A small town hall for the scenes to play in.
-import calls { Edit, ExportCall }
+import calls { Edit, ExportCall, Seen }
 import time
 import server/scenarios { TestClient }
 import ../share/answers { Answer, Reason }
@@ -7,7 +7,9 @@ import ../share/details { Details }
 import ./answering
 import ./desks
 import ./forms
+import ./history { Version }
 import ./people { invited }
+import ./retiring
 import ./review { Review }
 import ./seats
 
@@ -73,5 +75,8 @@ pub fn Town.answer(self, form: Str, desk: Str, answer: Answer) {
 pub fn Town.refer(self, form: Str, desk: Str, named: Str) {
   @answer(form, desk, :because_of(@id(named)))
 }
+
+pub fn Town.seen(self, form: Str) -> Seen<Version> { Seen.of(@review(form).version) }
+pub fn Town.retire(self, form: Str) { @coordinator.send(Server.retiring.retire(@seen(form))) }
 
 pub fn reason(words: Str) -> Answer { :own_reason(Reason { ground: :national_law, words }) }

@@ -1,21 +1,25 @@
 // One form, with what each desk says about its stamp.
 import locale
+import ../../src/account
 import ../../src/desks
 import ../../src/review { Review }
 import ./answer_form { AnswerForm }
 import ./layout { Shell }
 import ./parts { DueDay, Shortlist, When }
 import ./positions { PositionRow }
+import ./verdict { Verdict }
 
 view FormScreen(id: Text) at "/forms/{id}" in Shell {
   live form = await Server.review.of_form(id)
   live all_desks = await Server.desks.list()
+  live is_coordinator = await Server.account.is_coordinator()
 
   <title>{@form.details.title}</title>
   <header>
     <hgroup><h1>{@form.details.title}</h1><Facts form={@form}/></hgroup>
   </header>
   if not @form.details.note.is_blank() { <p class="typed">{@form.details.note}</p> }
+  <Verdict review={@form} is_coordinator={@is_coordinator}/>
   <div class="with-aside">
     <div class="sections">
       <section class="stack">

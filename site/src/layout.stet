@@ -40,6 +40,7 @@ pub view Shell(children: view()) in Layout {
       <Brand/>
       <nav>
         <a href="/" aria-current={current("")}><Icon name={icons.gauge}/>"Overview"</a>
+        <a href="/forms" aria-current={current("forms")}><Icon name={icons.files}/>"Forms"</a>
         <a href="/desks" aria-current={current("desks")}><Icon name={icons.landmark}/>"Desks"</a>
         if @is_coordinator {
           <a href="/people" aria-current={current("people")}><Icon name={icons.users}/>"People"</a>
