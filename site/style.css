@@ -9,13 +9,14 @@
 }
 
 h1 { font-size: 2rem; overflow-wrap: anywhere }
-h2 { font-size: 1.3rem }
+h2 { font-size: 1.1rem }
 .brand { font-family: var(--font-heading); font-size: 1.15rem }
+.brand svg { box-sizing: content-box; padding: .4rem; width: 1.15rem; height: 1.15rem; border-radius: 50%; color: var(--card); background: var(--vermilion) }
 .account-link { display: flex; align-items: center; gap: .5rem; color: inherit; text-decoration: none }
 
 .tiles { display: grid; grid-template-columns: repeat(auto-fill, minmax(16rem, 1fr)); gap: 1rem; padding: 0; list-style: none }
 
-.with-aside { display: grid; grid-template-columns: minmax(0, 1fr); gap: 2rem; align-items: start }
+.with-aside { display: grid; grid-template-columns: minmax(0, 1fr); gap: 2rem; align-items: start; margin-block-start: 1.75rem }
 @media (width > 56rem) { .with-aside { grid-template-columns: minmax(0, 1fr) 23rem } }
 
 .pair { display: grid; grid-template-columns: repeat(auto-fit, minmax(12rem, 1fr)); gap: 1rem }
@@ -29,9 +30,10 @@ h2 { font-size: 1.3rem }
 
 .marks { display: inline-flex; align-items: center; gap: 3px }
 .marks > :first-child { margin-inline-end: .4rem }
-.mark { display: inline-block; flex: none; width: .9rem; height: .9rem; border: 1.5px var(--line, solid) var(--ink); border-radius: 50%; background: var(--fill); print-color-adjust: exact }
+.mark { display: inline-block; flex: none; width: .875rem; height: .875rem; border: 1.5px var(--line, solid) var(--ink); border-radius: 50%; background: var(--fill); print-color-adjust: exact }
 
 .sections { display: grid; grid-template-columns: minmax(0, 1fr); gap: 2rem }
+.sections > section { --gap: .6rem }
 .facts { display: flex; flex-wrap: wrap; gap: .2rem 1.4rem }
 .typed { white-space: pre-wrap; overflow-wrap: anywhere }
 .more { justify-self: start; align-self: start }
@@ -44,6 +46,11 @@ h2 { font-size: 1.3rem }
 .positions .mark { margin-block-start: .25rem }
 
 .answer-form { border-color: var(--primary-text) }
+/* On a phone, the question comes before the drawing. */
+@media (width <= 56rem) {
+  .with-aside > .sections { display: contents }
+  .answer-form { order: -1 }
+}
 .choices { display: grid; gap: .4rem }
 .choices label { width: auto; padding: .6rem .75rem; border: 1px solid var(--border); border-radius: var(--radius); cursor: pointer }
 .choices label:has(:checked) { border-color: var(--primary-text); background: var(--selected) }
@@ -54,7 +61,6 @@ h2 { font-size: 1.3rem }
 
 .lobby { max-width: 28rem; padding-block-start: 10vh }
 .lobby .brand { display: flex; align-items: center; justify-content: center; gap: .6rem; font-size: 1.6rem; color: inherit; text-decoration: none }
-.brand svg { color: var(--vermilion) }
 .signed-out { visibility: hidden }
 .sign-in-again { width: 26rem; border: 0; background: none; box-shadow: none }
 .sign-in-again[open] { display: grid; gap: 1rem }

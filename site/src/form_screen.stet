@@ -4,6 +4,7 @@ import ../../src/account
 import ../../src/desks
 import ../../src/review { Review }
 import ./answer_form { AnswerForm }
+import ./drawing { Drawing }
 import ./layout { Shell }
 import ./parts { DueDay, Shortlist, When }
 import ./positions { PositionRow }
@@ -22,6 +23,10 @@ view FormScreen(id: Text) at "/forms/{id}" in Shell {
   <Verdict review={@form} is_coordinator={@is_coordinator}/>
   <div class="with-aside">
     <div class="sections">
+      <section class="stack">
+        <h2>"Who is waiting on whom"</h2>
+        <Drawing positions={@form.positions}/>
+      </section>
       <section class="stack">
         <h2>"What each desk says"</h2>
         <ul class="list positions">

@@ -1,0 +1,64 @@
+// Points and arrows for the drawings. Each desk is a round seal, and y grows downward.
+
+pub const seal_radius = 50.0
+pub const full_turn = 6.283185307179586
+
+// The least distance between the centers of two seals.
+pub const spacing = 116.0
+
+pub data Point { x: F64, y: F64 }
+
+pub const origin = Point { x: 0.0, y: 0.0 }
+
+pub fn Point.moved(self, angle: F64, length: F64) -> Point {
+  Point { x: @x + length * angle.cos(), y: @y + length * angle.sin() }
+}
+
+pub fn Point.angle_to(self, other: Point) -> F64 { (other.y - @y).atan2(other.x - @x) }
+pub fn Point.distance_to(self, other: Point) -> F64 { (other.x - @x).hypot(other.y - @y) }
+
+fn Point.text(self) -> Text { "{@x.to_fixed(1)} {@y.to_fixed(1)}" }
+
+// The radius at which points that are `angle` apart on a ring are `distance` from each other.
+pub fn ring_radius(angle: F64, distance: F64) -> F64 { distance / (2.0 * (angle / 2.0).sin()) }
+
+// `shaft` and `head` are SVG paths.
+pub data Arrow { shaft: Text, head: Text, middle: Point }
+
+// An arrow from the edge of one seal to the edge of another. It bows to its left by `bend` times
+// its length, so two that go opposite ways don't lie on each other.
+pub fn arrow(from: Point, to: Point, bend: F64) -> Arrow {
+  (direction, length) = (from.angle_to(to), from.distance_to(to))
+  control = from.moved(direction, length / 2.0).moved(direction - full_turn / 4.0, bend * length)
+  start = from.moved(from.angle_to(control), seal_radius + 3.0)
+  backward = to.angle_to(control)
+  tip = to.moved(backward, seal_radius + 4.0)
+  end = tip.moved(backward, 10.0)
+  Arrow {
+    shaft: "M {start.text()} Q {control.text()} {end.text()}",
+    head: "M {tip.text()} L {tip.moved(backward - 0.45, 14.0).text()} L {tip.moved(backward + 0.45, 14.0).text()} Z",
+    middle: halfway(halfway(start, end), control),
+  }
+}
+
+fn halfway(a: Point, b: Point) -> Point { Point { x: (a.x + b.x) / 2.0, y: (a.y + b.y) / 2.0 } }
+
+pub data Frame { left: F64, top: F64, width: F64, height: F64 }
+
+// The smallest frame that has a seal at each of these points.
+pub fn frame_around(centers: [Point]) -> Frame {
+  margin = seal_radius + 6.0
+  (xs, ys) = (centers.map(it => it.x), centers.map(it => it.y))
+  (left, top) = ((xs.min() else 0.0) - margin, (ys.min() else 0.0) - margin)
+  (right, bottom) = ((xs.max() else 0.0) + margin, (ys.max() else 0.0) + margin)
+  Frame { left, top, width: right - left, height: bottom - top }
+}
+
+test "an arrow runs between the seals' edges, and points at the second" {
+  straight = arrow(origin, Point { x: 200.0, y: 0.0 }, 0.0)
+  expect straight.shaft == "M 53.0 0.0 Q 100.0 0.0 136.0 0.0"
+  expect straight.head.starts_with("M 146.0 0.0 L 133.4")
+}
+
+expect frame_around([origin, Point { x: -100.0, y: 20.0 }])
+  == Frame { left: -156.0, top: -56.0, width: 212.0, height: 132.0 }

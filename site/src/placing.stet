@@ -1,0 +1,61 @@
+// Decides where each desk of a group is drawn.
+import ../../share/trails { Group }
+import ./geometry { Point, full_turn, origin, ring_radius, spacing }
+
+// The distance between two seals that have an arrow between them.
+const step = 150.0
+
+// The followers of a head form a tree. Each desk that nobody names gets a lane of its own, and any
+// other is in the middle of the lanes that lead to it. `depth` counts the referrals to the head.
+data Slot { desk: Text, depth: Int, lane: F64 }
+
+// Returns each desk's center, by its id.
+pub fn place(group: Group) -> Map<Text, Point> {
+  if group.ending is :circle { place_in_ring(group) } else { place_in_columns(group) }
+}
+
+// The head is on the right, so that a chain reads as its sentence does.
+fn place_in_columns(group: Group) -> Map<Text, Point> {
+  (slots, _) = tree(group, group.heads[0])
+  Map.of(slots, slot => (slot.desk, Point { x: -F64(slot.depth) * step, y: slot.lane * spacing }))
+}
+
+// The circle runs clockwise from the left, and each of its desks has an equal wedge for those that
+// lead to it.
+fn place_in_ring(group: Group) -> Map<Text, Point> {
+  wedge = full_turn / F64(group.heads.size)
+  inner_radius = ring_radius(wedge, step + 10.0)
+  var centers = Map<Text, Point>()
+  for index, head in group.heads {
+    (slots, lanes) = tree(group, head)
+    lane_angle = wedge / F64(lanes + 1)
+    wedge_start = full_turn / 2.0 + (F64(index) - 0.5) * wedge
+    outer_radius = max(inner_radius + step, ring_radius(lane_angle, spacing))
+    for slot in slots {
+      radius = if slot.depth == 0 {
+        inner_radius
+      } else {
+        outer_radius + F64(slot.depth - 1) * step
+      }
+
+      centers[slot.desk] = origin.moved(wedge_start + (slot.lane + 1.0) * lane_angle, radius)
+    }
+  }
+
+  centers
+}
+
+// Returns the slots of `desk` and of all that lead to it, and how many lanes they take.
+fn tree(group: Group, desk: Str, depth: Int = 0, first_lane: Int = 0) -> (List<Slot>, Int) {
+  var slots = List<Slot>(), lanes = 0
+  for follower in group.followers {
+    if follower.named != desk { continue }
+    (branch, branch_lanes) = tree(group, follower.desk, depth + 1, first_lane + lanes)
+    slots.append(branch)
+    lanes += branch_lanes
+  }
+
+  lanes = max(lanes, 1)
+  slots.push(Slot { desk, depth, lane: F64(first_lane) + F64(lanes - 1) / 2.0 })
+  (slots, lanes)
+}
