@@ -2,6 +2,7 @@
 // `Staff` is only for coordinators. The other tests of who is calling are here.
 import calls
 import server/backend { User }
+import ./roles { Role }
 import ./saved_form { Form }
 import ./state { Desk, State }
 
@@ -21,6 +22,10 @@ pub fn open_form(db: State, id: Str) -> Form {
   }
 
   saved
+}
+
+pub fn may_edit(user: User, saved: Form) -> Bool {
+  user.role >= Role.coordinator.rank() and not saved.is_retired
 }
 
 // No role counts here, not even an admin's.

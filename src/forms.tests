@@ -1,7 +1,8 @@
+import calls { Edit }
 import test_tabs { css }
 import server/scenarios { wait }
 import ./main { play }
-import ./town { open_town }
+import ./town { open_town, reason }
 import ./register
 
 with scenarios
@@ -53,6 +54,99 @@ test "the day to answer by is Japan's, and can't have passed" {
     expect town.coordinator.send(Server.register.rows())[0].is_overdue
     expect town.add_form("Moving out", ["Tax"], answer_by: "2027-03-01") fails e
       and e.message == "The day to answer by has already passed."
+  })
+}
+
+test "a coordinator corrects an overdue form and its desks, and the history says how"
+    with test_tabs {
+  play(() => {
+    town = open_town()
+    form = town.add_form("Moving in", ["Tax"], answer_by: "2027-03-01")
+    wait(7h)
+    tab = town.coordinator.open_tab("/forms/{form}")
+    for label in ["Change this form", "Edit details"] { tab.click(label) }
+    tab.type("Title", "Moving out")
+    tab.type("Note for the desks (optional)", "The green one.")
+    tab.click("Save")
+    for label in ["Change this form", "Ask another desk", "Water"] { tab.click(label) }
+    for label in ["Take Tax off", "Take it off"] { tab.click(label) }
+    expect tab.texts(css("h1, .positions a")) == ["Moving out", "Water"]
+    expect tab.is_visible("The green one.")
+    expect tab.texts(css(".history p")) == [
+      "Kondo took Tax off the form, without an answer from it",
+      "Kondo asked Water too",
+      "Kondo changed the title from “Moving in” to “Moving out” and the note",
+      "Kondo added the form, and asked Tax",
+    ]
+
+    for label in ["Change this form", "Delete form", "Delete"] { tab.click(label) }
+    expect tab.is_visible("No forms are under review yet.")
+    tab.visit("/forms/{form}")
+    expect tab.is_visible("There's no such form. It may have been deleted.")
+  })
+}
+
+test "a coordinator has no way to get rid of a desk's reason" with test_tabs {
+  play(() => {
+    town = open_town()
+    (form, tax, kondo) =
+      (town.add_form("Refund", ["Tax", "Water"]), town.id("Tax"), copy town.coordinator)
+    town.answer(form, "Tax", reason("Article 9"))
+    tab = kondo.open_tab("/forms/{form}")
+    expect tab.is_visible("Take Water off") and not tab.is_visible("Take Tax off")
+    tab.click("Change this form")
+    expect not tab.is_visible("Delete form")
+
+    expect kondo.send(Server.forms.remove_desk(form, tax)) fails e
+      and e.message == "Tax can't be taken off, since it has answered."
+    expect kondo.send(Server.forms.delete(town.seen(form))) fails e
+      and e.message == "This form can't be deleted, since a desk has answered."
+    expect kondo.send(Server.desks.delete(Seen.of(Desk { id: tax, name: "Tax" }))) fails e
+      and e.message == "This desk can't be deleted, since it's on 1 form."
+    kondo.send(Server.forms.add_desk(form, tax))
+    expect town.answer_of(form, "Tax") == reason("Article 9")
+  })
+}
+
+test "a silent desk stays on a form if it's the only one, or if another names it" {
+  play(() => {
+    town = open_town()
+    (form, kondo) = (town.add_form("Refund", ["Tax"]), copy town.coordinator)
+    expect kondo.send(Server.forms.remove_desk(form, town.id("Tax"))) fails e
+      and e.message == "Tax can't be taken off, since it's the form's only desk."
+    town.refer(form, "Tax", "Water")
+    expect kondo.send(Server.forms.remove_desk(form, town.id("Water"))) fails e
+      and e.message == "Water can't be taken off, since another desk names it."
+  })
+}
+
+test "an edit from an older screen doesn't undo a newer one" {
+  play(() => {
+    town = open_town()
+    form = town.add_form("Refund", ["Tax"])
+    seen = town.review(form).details
+    _ = town.coordinator.send(Server.forms.update(form, Edit.of(seen, Details { title: "First" })))
+    late = Server.forms.update(form, Edit.of(seen, Details { title: "Second" }))
+    expect town.coordinator.send(late) fails e and e.code == "changed_elsewhere"
+  })
+}
+
+test "a clerk can't change a form, and nor can anyone once it's retired" with test_tabs {
+  play(() => {
+    town = open_town()
+    form = town.add_form("Refund", ["Tax"])
+    town.answer(form, "Tax", :no_need)
+    is_retired = each(false, true)
+    if is_retired { town.retire(form) }
+    person = if is_retired { copy town.coordinator } else { town.clerk("Tax") }
+    kind: calls.CallErrorKind = if is_retired { :invalid } else { :forbidden }
+
+    expect not person.open_tab("/forms/{form}").is_visible("Change this form")
+    change = Edit.of(town.review(form).details, Details { title: "Other" })
+    expect person.send(Server.forms.update(form, change)) fails e and e.kind == kind
+    expect person.send(Server.forms.add_desk(form, town.id("Water"))) fails e and e.kind == kind
+    expect person.send(Server.forms.remove_desk(form, town.id("Tax"))) fails e and e.kind == kind
+    expect person.send(Server.forms.delete(town.seen(form))) fails e and e.kind == kind
   })
 }
 

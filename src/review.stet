@@ -19,6 +19,7 @@ pub data Position {
   ending: Ending,
   given: Line?,
   may_answer: Bool,
+  may_remove: Bool,
 }
 
 pub data Review {
@@ -28,6 +29,8 @@ pub data Review {
   is_overdue: Bool,
   positions: List<Position>,
   history: List<Line>,
+  may_edit: Bool,
+  may_delete: Bool,
 }
 
 export query of_form(user: User, db: State, now: Now, id: Text) -> Review {
@@ -39,6 +42,8 @@ export query of_form(user: User, db: State, now: Now, id: Text) -> Review {
     is_overdue: form.is_overdue(now),
     positions: positions(db, user, id, form),
     history: history.of_form(db, id),
+    may_edit: access.may_edit(user, form),
+    may_delete: access.may_edit(user, form) and not form.has_an_answer(),
   }
 }
 
@@ -53,6 +58,7 @@ fn positions(db: State, user: User, form_id: Str, form: Form) -> List<Position> 
       ending: trail.ending,
       given: history.last_answer(db, form_id, desk_id),
       may_answer: access.may_answer(db, user, desk_id) and not form.is_retired,
+      may_remove: access.may_edit(user, form) and form.why_desk_stays(desk_id) is none,
     }
   })
 }

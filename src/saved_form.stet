@@ -23,6 +23,16 @@ pub fn Form.is_overdue(self, now: Moment) -> Bool {
   day < calendar.day_of(now) and @answers.any((_, answer) => answer is :unanswered)
 }
 
+pub fn Form.has_an_answer(self) -> Bool { @answers.any((_, answer) => answer is not :unanswered) }
+
+// Returns none if that desk can be taken off the form.
+pub fn Form.why_desk_stays(self, desk_id: Str) -> Str? {
+  if @answers.get(desk_id) is not some(:unanswered) { return "it has answered" }
+  if @answers.any((_, answer) => answer == :because_of(desk_id)) { return "another desk names it" }
+  if @answers.size == 1 { return "it's the form's only desk" }
+  none
+}
+
 // This is the spec's own test. It's kept apart from `answers.standing`, which it judges.
 pub fn Form.nobody_needs_stamp(self) -> Bool {
   @answers.all((_, answer) => answer is not :unanswered and answer is not :own_reason(_))

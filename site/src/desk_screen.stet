@@ -40,8 +40,8 @@ view DeskMenu(desk: Desk) {
     }
   }
 
-  <Menu class="icon" aria-label="Change this desk">
-    view label() { <Icon name={icons.ellipsis}/> }
+  <Menu class="icon" aria-label="Change this desk" data-tip="Change this desk">
+    view label() { <Icon name={icons.pencil}/> }
     <MenuItem on.click={@is_renaming = true}>"Rename"</MenuItem>
     <MenuItem on.click={delete()}>"Delete desk"</MenuItem>
   </Menu>

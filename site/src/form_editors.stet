@@ -1,4 +1,4 @@
-// Where a coordinator adds a form.
+// Where a coordinator adds a form, or edits its details.
 import editing { Draft }
 import router
 import text_search
@@ -7,7 +7,7 @@ import ../../share/details { Details }
 import ../../src/desks { Desk }
 import ../../src/forms
 import ./layout { Field, Shell }
-import ./parts { DialogButtons }
+import ./parts { DialogButtons, TitledDialog }
 
 view NewFormScreen() at "/forms/new" in Shell {
   live all_desks = await Server.forms.desks_to_ask()
@@ -33,6 +33,24 @@ view NewFormScreen() at "/forms/new" in Shell {
     <DeskPicker all_desks={@all_desks}/>
     <DialogButtons accept="Add form" on.cancel={router.push("/forms")}/>
   </form>
+}
+
+pub view DetailsDialog(id: Text, details: Details, on.close) {
+  var draft = Draft.of(details)
+
+  <TitledDialog title="Edit this form" on.close={on.close()}>
+    <form
+      edits={edit @draft}
+      key={id}
+      on.submit={
+        await Server.forms.update(id, form)
+        on.close()
+      }
+    >
+      <DetailsFields details={edit @draft}/>
+      <DialogButtons accept="Save" on.cancel={on.close()}/>
+    </form>
+  </TitledDialog>
 }
 
 view DetailsFields(edit details: Draft<Details>) {

@@ -5,6 +5,7 @@ import ../../src/desks
 import ../../src/review { Review }
 import ./answer_form { AnswerForm }
 import ./drawing { Drawing }
+import ./form_menu { FormMenu }
 import ./layout { Shell }
 import ./parts { DueDay, Shortlist, When }
 import ./positions { PositionRow }
@@ -18,6 +19,7 @@ view FormScreen(id: Text) at "/forms/{id}" in Shell {
   <title>{@form.details.title}</title>
   <header>
     <hgroup><h1>{@form.details.title}</h1><Facts form={@form}/></hgroup>
+    if @form.may_edit { <FormMenu review={@form} all_desks={@all_desks}/> }
   </header>
   if not @form.details.note.is_blank() { <p class="typed">{@form.details.note}</p> }
   <Verdict review={@form} is_coordinator={@is_coordinator}/>
@@ -30,7 +32,7 @@ view FormScreen(id: Text) at "/forms/{id}" in Shell {
       <section class="stack">
         <h2>"What each desk says"</h2>
         <ul class="list positions">
-          for position in @form.positions { <PositionRow position={position}/> }
+          for position in @form.positions { <PositionRow form_id={id} position={position}/> }
         </ul>
       </section>
     </div>

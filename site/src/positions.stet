@@ -1,10 +1,21 @@
 // What one desk says about a form, in words.
+import widgets/dialog
 import ../../share/answers { Reason }
 import ../../share/trails { Ending }
+import ../../src/forms
 import ../../src/review { Position }
 import ./parts { When }
 
-pub view PositionRow(position: Position) {
+pub view PositionRow(form_id: Text, position: Position) {
+  action take_off() {
+    skip if running
+
+    detail = "Do this only if it doesn't handle the form, since the stamp could then go without its answer."
+    if await dialog.confirm("Take {position.desk} off this form?", detail, accept: "Take it off") {
+      await Server.forms.remove_desk(form_id, position.desk_id)
+    }
+  }
+
   <li>
     <span class="mark {position.answer.kind().name}"></span>
     <div>
@@ -19,6 +30,11 @@ pub view PositionRow(position: Position) {
         <small>"{line.author}, " <When at={line.at}/></small>
       }
     </div>
+    if position.may_remove {
+      <button class="ghost small" aria-label="Take {position.desk} off" on.click={take_off()}>
+        "Take off"
+      </button>
+    }
   </li>
 }
 
