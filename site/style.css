@@ -14,8 +14,6 @@ h2 { font-size: 1.1rem }
 .brand svg { box-sizing: content-box; padding: .4rem; width: 1.15rem; height: 1.15rem; border-radius: 50%; color: var(--card); background: var(--vermilion) }
 .account-link { display: flex; align-items: center; gap: .5rem; color: inherit; text-decoration: none }
 
-.tiles { display: grid; grid-template-columns: repeat(auto-fill, minmax(16rem, 1fr)); gap: 1rem; padding: 0; list-style: none }
-
 .with-aside { display: grid; grid-template-columns: minmax(0, 1fr); gap: 2rem; align-items: start; margin-block-start: 1.75rem }
 @media (width > 56rem) { .with-aside { grid-template-columns: minmax(0, 1fr) 23rem } }
 

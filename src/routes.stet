@@ -13,6 +13,7 @@ import ./retiring
 import ./review
 import ./seats
 import ./state { database }
+import ./workload
 
 // To keep one user from filling the server, add `calls_per_tenant` (`stet doc OVERLOAD`).
 pub fn config() -> http.Config {
@@ -33,6 +34,7 @@ pub fn add(edit router: backend.Router) {
   retiring.add_routes(edit router)
   review.add_routes(edit router)
   seats.add_routes(edit router)
+  workload.add_routes(edit router)
   backend.add_sign_out(edit router, database)
   router.background(() => account_mail.send_codes(database))
   router.background(() => account_mail.send_links(database))

@@ -6,6 +6,7 @@ import ../../share/answers { Answer, Ground, Reason }
 import ../../src/answering
 import ../../src/desks { Desk }
 import ../../src/review { Position }
+import ./duties { NextDuty }
 
 pub view AnswerForm(
   form_id: Text,
@@ -59,6 +60,7 @@ pub view AnswerForm(
     }
     if @draft.own_reason.is_on() { <ReasonFields reason={edit @draft.own_reason}/> }
     <footer><button class="primary">"Save answer"</button></footer>
+    if own.answer is not :unanswered { <NextDuty desk_id={own.desk_id}/> }
   </form>
 }
 

@@ -8,12 +8,15 @@ import widgets/menus { Menu, MenuItem }
 import ../../src/account
 import ../../src/desks { Desk }
 import ../../src/seats
+import ../../src/workload
 import ./clerks { Clerks }
+import ./duties { Duties }
 import ./layout { Field, Shell }
 import ./parts { DialogButtons, TitledDialog }
 
 view DeskScreen(id: Text) at "/desks/{id}" in Shell {
   live desk = await Server.desks.one(id)
+  live duties = await Server.workload.of_desk(id)
   live clerks = await Server.seats.at_desk(id)
   live is_coordinator = await Server.account.is_coordinator()
 
@@ -23,6 +26,7 @@ view DeskScreen(id: Text) at "/desks/{id}" in Shell {
     if @is_coordinator { <DeskMenu desk={@desk}/> }
   </header>
   <div class="with-aside">
+    <Duties duties={@duties}/>
     <Clerks desk_id={id} clerks={@clerks} may_change={@is_coordinator}/>
   </div>
 }

@@ -1,0 +1,62 @@
+import test_tabs { css }
+import server/scenarios { wait }
+import ./busy_town { busy_town }
+import ./main { play }
+
+with scenarios
+
+test "each desk's tile counts its forms, apart from the retired ones" with test_tabs {
+  play(() => {
+    town = busy_town()
+    _ = town.coordinator.send(Server.desks.add("Library"))
+    wait(7h)
+    tab = town.clerk("Tax").open_tab("/desks")
+    expect tab.texts(css(".tiles h2, .tiles p, .tiles .badge")).join("; ")
+      == [
+        "Tax; 3 of 5 answered; Your desk; 1 overdue",
+        "Accounts; 3 of 3 answered",
+        "Childcare; 1 of 3 answered",
+        "Elderly Care; 2 of 2 answered",
+        "Housing; 2 of 2 answered",
+        "Library; No forms under review; Nobody sits here",
+        "National Health Insurance; 1 of 1 answered",
+        "Residents; 3 of 3 answered",
+        "Water; 1 of 2 answered",
+      ].join("; ")
+  })
+}
+
+test "a desk's page lists its forms, the most urgent first, with who waits on it" with test_tabs {
+  play(() => {
+    town = busy_town()
+    tab = town.coordinator.open_tab("/desks/{town.id("Tax")}")
+    expect tab.texts(css(".to-answer a, .to-answer small")) == [
+      "Child allowance claim",
+      "Waiting on this desk: Childcare",
+      "After-school club application",
+    ]
+    tab.visit("/desks/{town.id("Housing")}")
+    expect tab.is_visible("Nothing is waiting for this desk.")
+    expect tab.texts(css(".answered a, .answered small, .answered .muted")) == [
+      "Public housing lease", "Waiting on this desk: Tax and Water", "Has its own reason",
+      "Overpaid tax refund", "Only because of another desk",
+    ]
+  })
+}
+
+test "a clerk works through their forms one after another" with test_tabs {
+  play(() => {
+    town = busy_town()
+    tab = town.clerk("Childcare").open_tab("/desks/{town.id("Childcare")}")
+    expect tab.texts(css(".to-answer a"))
+      == ["After-school club application", "Public housing lease"]
+    for link in ["After-school club application", "Next: Public housing lease"] {
+      tab.click(link)
+      expect not tab.is_checked("We have no need of it")
+      tab.click("We have no need of it")
+      tab.click("Save answer")
+    }
+
+    expect tab.is_visible("Your desk has answered every form.")
+  })
+}
