@@ -6,6 +6,7 @@ import ./account_mail
 import ./answering
 import ./desks
 import ./forms
+import ./overview
 import ./people
 import ./register
 import ./reset
@@ -28,6 +29,7 @@ pub fn add(edit router: backend.Router) {
   answering.add_routes(edit router)
   desks.add_routes(edit router)
   forms.add_routes(edit router)
+  overview.add_routes(edit router)
   people.add_routes(edit router)
   register.add_routes(edit router)
   reset.add_routes(edit router)
