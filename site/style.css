@@ -41,7 +41,7 @@ h2 { font-size: 1.1rem }
 .list a:not(.button) { color: inherit; font-weight: 600; text-decoration: none }
 .list a:not(.button):hover { text-decoration: underline }
 .positions > li { align-items: start }
-.positions .mark { margin-block-start: .25rem }
+.list .mark { align-self: start; margin-block-start: .2rem }
 
 .answer-form { border-color: var(--primary-text) }
 /* On a phone, the question comes before the drawing. */

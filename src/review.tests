@@ -6,7 +6,7 @@ import ./town { open_town, reason }
 with scenarios
 
 // Whether that arrow's tip touches the seal of the desk that's named.
-fn points_at(tab: BrowserTab, desk: Str, named: Str) -> Bool {
+pub fn points_at(tab: BrowserTab, desk: Str, named: Str) -> Bool {
   head = tab.attribute(css("[aria-label='{desk} names {named}'] .head"), "d") else return false
   tip = head.split(' ').list().filter_map(word => word.to_float())
   seal = css("foreignObject", text: named)

@@ -8,6 +8,7 @@ import ./desks
 import ./forms
 import ./overview
 import ./people
+import ./referrals
 import ./register
 import ./reset
 import ./retiring
@@ -31,6 +32,7 @@ pub fn add(edit router: backend.Router) {
   forms.add_routes(edit router)
   overview.add_routes(edit router)
   people.add_routes(edit router)
+  referrals.add_routes(edit router)
   register.add_routes(edit router)
   reset.add_routes(edit router)
   retiring.add_routes(edit router)

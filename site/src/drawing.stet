@@ -44,7 +44,7 @@ view Figure(group: Group, positions: List<Position>) {
   </figure>
 }
 
-table heading(ending: Ending) -> Str {
+pub table heading(ending: Ending) -> Str {
   :reason  => "A real reason"
   :circle  => "An empty circle"
   :silence => "No answer yet"

@@ -28,8 +28,19 @@ pub data Arrow { shaft: Text, head: Text, middle: Point }
 // An arrow from the edge of one seal to the edge of another. It bows to its left by `bend` times
 // its length, so two that go opposite ways don't lie on each other.
 pub fn arrow(from: Point, to: Point, bend: F64) -> Arrow {
-  (direction, length) = (from.angle_to(to), from.distance_to(to))
-  control = from.moved(direction, length / 2.0).moved(direction - full_turn / 4.0, bend * length)
+  curve(from, halfway(from, to).moved(leftward(from, to), bend * from.distance_to(to)), to)
+}
+
+// An arrow across a ring round the origin. It dips inward, to clear the seals that it passes.
+pub fn chord(from: Point, to: Point) -> Arrow {
+  middle = halfway(from, to)
+  dip = Point { x: 0.75 * middle.x, y: 0.75 * middle.y }
+  curve(from, dip.moved(leftward(from, to), 32.0), to)
+}
+
+fn leftward(from: Point, to: Point) -> F64 { from.angle_to(to) - full_turn / 4.0 }
+
+fn curve(from: Point, control: Point, to: Point) -> Arrow {
   start = from.moved(from.angle_to(control), seal_radius + 3.0)
   backward = to.angle_to(control)
   tip = to.moved(backward, seal_radius + 4.0)

@@ -41,6 +41,7 @@ pub view Shell(children: view()) in Layout {
       <nav>
         <a href="/" aria-current={current("")}><Icon name={icons.gauge}/>"Overview"</a>
         <a href="/forms" aria-current={current("forms")}><Icon name={icons.files}/>"Forms"</a>
+        <a href="/map" aria-current={current("map")}><Icon name={icons.waypoints}/>"Map"</a>
         <a href="/desks" aria-current={current("desks")}><Icon name={icons.landmark}/>"Desks"</a>
         if @is_coordinator {
           <a href="/people" aria-current={current("people")}><Icon name={icons.users}/>"People"</a>

@@ -1,4 +1,4 @@
-// Decides where each desk of a group is drawn.
+// Decides where each desk is drawn.
 import ../../share/trails { Group }
 import ./geometry { Point, full_turn, origin, ring_radius, spacing }
 
@@ -12,6 +12,18 @@ data Slot { desk: Text, depth: Int, lane: F64 }
 // Returns each desk's center, by its id.
 pub fn place(group: Group) -> Map<Text, Point> {
   if group.ending is :circle { place_in_ring(group) } else { place_in_columns(group) }
+}
+
+// Puts the desks round a ring that has room for arrows inside it.
+pub fn place_evenly(desks: [Text]) -> Map<Text, Point> {
+  angle = full_turn / F64(max(desks.size, 2))
+  radius = max(step, ring_radius(angle, step + 30.0))
+  var centers = Map<Text, Point>()
+  for index, desk in desks {
+    centers[desk] = origin.moved(full_turn / 2.0 + F64(index) * angle, radius)
+  }
+
+  centers
 }
 
 // The head is on the right, so that a chain reads as its sentence does.

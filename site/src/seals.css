@@ -11,4 +11,5 @@ svg { display: block; max-width: 100%; height: auto; margin-inline: auto; overfl
 .face span { display: -webkit-box; -webkit-box-orient: vertical; -webkit-line-clamp: 3; overflow: hidden; overflow-wrap: anywhere }
 
 .shaft { fill: none; stroke: var(--primary-text) }
-.head { fill: var(--primary-text) }
+.head, .arrow circle { fill: var(--primary-text) }
+.arrow text { fill: var(--card); font-size: 12px; font-weight: 600; text-anchor: middle; dominant-baseline: central }

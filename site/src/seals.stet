@@ -49,9 +49,14 @@ pub view Seal(name: Str, kind: Kind, center: Point, is_faded: Bool = false) {
   </g>
 }
 
-pub view ArrowShape(arrow: Arrow, label: Str, thickness: F64 = 2.0) {
+// An arrow that stands for several referrals is thicker, and says how many.
+pub view ArrowShape(arrow: Arrow, label: Str, count: Int = 1) {
   <g class="arrow" aria-label={label}>
-    <path class="shaft" d={arrow.shaft} stroke-width={thickness}/>
+    <path class="shaft" d={arrow.shaft} stroke-width={1 + min(count, 4)}/>
     <path class="head" d={arrow.head}/>
+    if count > 1 {
+      <circle cx={arrow.middle.x} cy={arrow.middle.y} r="12"/>
+      <text x={arrow.middle.x} y={arrow.middle.y}>"{count}"</text>
+    }
   </g>
 }
