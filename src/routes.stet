@@ -10,6 +10,7 @@ import ./overview
 import ./people
 import ./referrals
 import ./register
+import ./report
 import ./reset
 import ./retiring
 import ./review
@@ -34,6 +35,7 @@ pub fn add(edit router: backend.Router) {
   people.add_routes(edit router)
   referrals.add_routes(edit router)
   register.add_routes(edit router)
+  report.add_route(edit router)
   reset.add_routes(edit router)
   retiring.add_routes(edit router)
   review.add_routes(edit router)

@@ -1,4 +1,5 @@
 // Every form under review.
+import icons { Icon }
 import locale
 import extra/data_table { DataTable, FilterOption, Query, column }
 import ../../share/answers { Standing }
@@ -44,7 +45,12 @@ view FormsScreen(
   <title>"Forms"</title>
   <header>
     <hgroup><h1>"Forms"</h1><p>"Everything that residents have been asked to stamp."</p></hgroup>
-    if @is_coordinator { <a class="button primary" href="/forms/new">"Add a form"</a> }
+    <div class="row">
+      <a class="button ghost" href="/answers.csv" download>
+        <Icon name={icons.download}/>"Download answers"
+      </a>
+      if @is_coordinator { <a class="button primary" href="/forms/new">"Add a form"</a> }
+    </div>
   </header>
   <DataTable table={@table} label="Forms" empty="No forms are under review yet.">
     view cell(row, field) { <FormCell row={row} field={field}/> }
