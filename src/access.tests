@@ -1,5 +1,6 @@
 import calls { Edit, Seen }
 import server/access_test { Customer }
+import server/request_search
 import server/scenarios { TestClient, anonymous }
 import server/two_worlds
 import ../share/answers { Answer }
@@ -22,9 +23,8 @@ test "each route refuses those who may not use it" with scenarios {
 }
 
 // The test above lets a `:shared` route send anything. This one plays a scene twice, changing only
-// a secret, and fails if any route then sends an outsider something different. Copy it for each
-// thing that your app hides, such as a private title or a bid.
-test "only a coordinator can tell what a member's email address is" with scenarios {
+// a secret, and fails if any route then sends an outsider something different.
+test "only a coordinator can tell what a colleague's email address is" with scenarios {
   set_time_limit(5m)
   two_worlds.run(play, worlds => {
     (admin, (bo, _)) = (signed_in("admin"), invited("bo"))
@@ -37,13 +37,20 @@ test "only a coordinator can tell what a member's email address is" with scenari
   })
 }
 
+// This sends made-up requests as each person, and fails if one breaks a rule or gets no proper
+// refusal.
+test "no request breaks a rule" (seed: request_search.Seed) with scenarios {
+  set_time_limit(10m)
+  request_search.run(play, seed, set_up_users, requests: 250)
+}
+
 // List what a lower role may use after `except`, so that a route that's added later is refused too.
 const only_for_coordinators: List<Text> = [
   "/_calls/people/*",
   "/_calls/forms/*",
   "/_calls/retiring/*",
   "/_calls/desks/* except /_calls/desks/list /_calls/desks/one",
-  "/_calls/seats/* except /_calls/seats/at_desk /_calls/seats/mine",
+  "/_calls/seats/* except /_calls/seats/at_desk",
 ]
 
 const only_for_admins = """
@@ -64,7 +71,8 @@ fn set_up_users(name: Str) -> Customer {
   (coordinator, _) = invited("coordinator-{name}", :coordinator)
   (leaver, leaver_id) = invited("left-{name}", :coordinator)
   admin.send(Server.people.set_disabled(leaver_id, true))
-  use_each_route(coordinator, user, name)
+  review_a_form(coordinator, user, name)
+  correct_mistakes(coordinator, name)
   Customer {
     people: [user],
     staff: [admin, copy coordinator],
@@ -73,11 +81,8 @@ fn set_up_users(name: Str) -> Customer {
   }
 }
 
-// The test copies these requests, where it can't find one that works by itself.
-fn use_each_route(coordinator: TestClient, clerk: TestClient, name: Str) {
-  spare = coordinator.send(Server.desks.add("Spare {name}"))
-  coordinator.send(Server.desks.delete(Seen.of(coordinator.send(Server.desks.one(spare)))))
-
+// The tests copy the requests below, where they can't find one that works by themselves.
+fn review_a_form(coordinator: TestClient, clerk: TestClient, name: Str) {
   desk_ids = ["Tax", "Water"].map(desk => coordinator.send(Server.desks.add("{desk} {name}")))
   form = coordinator.send(Server.forms.add(Details { title: "Form {name}" }, desk_ids))
   for index, desk in desk_ids {
@@ -90,4 +95,18 @@ fn use_each_route(coordinator: TestClient, clerk: TestClient, name: Str) {
   town = Town { coordinator }
   town.retire(form)
   coordinator.send(Server.retiring.bring_back(town.seen(form), "Asked by {name}"))
+}
+
+fn correct_mistakes(coordinator: TestClient, name: Str) {
+  desk = coordinator.send(Server.desks.add("Spare {name}"))
+  _ = coordinator.send(Server.desks.rename(desk, Edit.of("Spare {name}", "Extra {name}")))
+  form = coordinator.send(Server.forms.add(Details { title: "Spare {name}" }, [desk]))
+  coordinator.send(Server.forms.delete(Town { coordinator }.seen(form)))
+
+  coordinator.send(Server.people.invite(name, "spare-{name}@example.com", :clerk))
+  invitee = id_of(coordinator, "spare-{name}")
+  coordinator.send(Server.seats.give(desk, invitee))
+  coordinator.send(Server.seats.take_away(desk, invitee))
+  coordinator.send(Server.people.withdraw(invitee))
+  coordinator.send(Server.desks.delete(Seen.of(coordinator.send(Server.desks.one(desk)))))
 }

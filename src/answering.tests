@@ -1,3 +1,4 @@
+import tasks
 import test_tabs { css }
 import server/scenarios { wait }
 import ./account { signed_in }
@@ -145,5 +146,34 @@ test "an answer is saved once, whatever the network does" with test_tabs {
     wait(45s)
     expect tab.texts(css(positions_shown)) == ["Has no need of the stamp."]
     expect town.review(form).history.size == 2
+  })
+}
+
+test "someone who sits at two desks answers for each by itself" with test_tabs {
+  play(() => {
+    town = open_town()
+    form = town.add_form("Refund", ["Tax", "Water"])
+    town.coordinator.send(Server.seats.give(town.id("Water"), id_of(town.coordinator, "Tanaka")))
+    town.answer(form, "Tax", reason("Article 9"))
+    tab = town.clerk("Tax").open_tab("/forms/{form}")
+    tab.click(css("[aria-label='Answer for Water'] [value=no_need]"))
+    tab.click(css("[aria-label='Answer for Water'] button"))
+    expect tab.texts(css(positions_shown))
+      == ["National law: Article 9", "Has no need of the stamp."]
+    expect tab.value("Your reason") == "Article 9"
+  })
+}
+
+test "desks that answer at the same time are all heard" {
+  play(() => {
+    town = open_town()
+    names: [Str] = ["Housing", "Tax", "Water"]
+    form = town.add_form("Refund", names)
+    referrals = names.map(desk => town.answering(form, desk, :because_of(town.id("Accounts"))))
+    simulate(only: [], () => {
+      _ = tasks.map_index(names.size, index => town.clerk(names[index]).send(referrals[index]))
+      kinds = town.review(form).positions.map(position => position.answer.kind())
+      expect kinds == [:referral, :referral, :referral, :unanswered]
+    })
   })
 }

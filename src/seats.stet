@@ -3,7 +3,6 @@ import calls
 import server/backend { Staff, Tx, User }
 import ./access
 import ./account
-import ./desks { Desk }
 import ./state { Seat, State }
 
 pub data Clerk { key id: Text, name: Text, seated_by: Text }
@@ -15,10 +14,6 @@ export query at_desk(_: User, db: State, desk_id: Text) -> List<Clerk> {
     name: account.name_of(db, row.key().1),
     seated_by: account.name_of(db, row.value().given_by),
   })
-}
-
-export query mine(user: User, db: State) -> List<Desk> {
-  desks.by_name(db).filter(desk => access.may_answer(db, user, desk.id))
 }
 
 // The people whom this coordinator could seat. The address tells namesakes apart.

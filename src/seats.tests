@@ -1,11 +1,17 @@
 import calls { Seen }
 import test_tabs { css }
-import server/scenarios
+import server/scenarios { TestClient }
 import ./account { signed_in }
+import ./desks { Desk }
 import ./main { play }
 import ./people { id_of, invited }
+import ./workload
 
 with scenarios
+
+fn own_desks(clerk: TestClient) -> List<Text> {
+  clerk.send(Server.workload.tallies()).filter(tally => tally.is_mine).map(tally => tally.desk)
+}
 
 test "a coordinator seats a clerk at a desk, and later takes the seat away" with test_tabs {
   play(() => {
@@ -15,10 +21,10 @@ test "a coordinator seats a clerk at a desk, and later takes the seat away" with
     tab.type("Someone to seat", "ann (ann@example.com)")
     tab.click("Seat")
     expect tab.texts(css(".clerks strong")) == ["ann"] and tab.is_visible("Seated by Admin")
-    expect ann.send(Server.seats.mine()).map(desk => desk.name) == ["Tax"]
+    expect own_desks(ann) == ["Tax"]
 
     tab.click("Unseat ann")
-    expect ann.send(Server.seats.mine()).is_empty()
+    expect own_desks(ann).is_empty()
   })
 }
 
