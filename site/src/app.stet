@@ -2,7 +2,7 @@
 // import that file here.
 import calls { CallError }
 import site
-import ./layout { Lobby }
+import ./layout { Entrance, Shell }
 import ./account_screen
 import ./desk_screen
 import ./desks_screen
@@ -19,11 +19,11 @@ import ./sign_in { SignInForm }
 const config = site.Config {}
 
 // This takes a screen's place if there's no such address, or if a query that the screen awaits is
-// refused.
-view ErrorPage(error: CallError) at else in Lobby {
+// refused. A visitor is refused the Shell's queries too, so for them it's drawn without that.
+view ErrorPage(error: CallError) at else in Shell {
   // If a session has just ended, the layout is already offering a sign-in.
   if error.kind is :signed_out and not Server.session_ended {
-    <SignInForm/>
+    <Entrance><SignInForm/></Entrance>
   } else {
     <h1>{error.message}</h1>
     <a href="/">"Go to the overview"</a>

@@ -22,7 +22,7 @@ pub view Duties(duties: List<Duty>) {
       <Shortlist items={@answered} empty="There are none.">
         view row(duty) {
           <DutyRow duty={duty}/>
-          <span class="muted">{duty.kind.label}</span>
+          <span class="muted wide-only">{duty.kind.label}</span>
         }
       </Shortlist>
     </section>
