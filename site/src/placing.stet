@@ -28,8 +28,11 @@ pub fn place_evenly(desks: [Text]) -> Map<Text, Point> {
 
 // The head is on the right, so that a chain reads as its sentence does.
 fn place_in_columns(group: Group) -> Map<Text, Point> {
-  (slots, _) = tree(group, group.heads[0])
-  Map.of(slots, slot => (slot.desk, Point { x: -F64(slot.depth) * step, y: slot.lane * spacing }))
+  (slots, lanes) = tree(group, group.heads[0])
+
+  // In a wide fan, a short step would have the outer arrows cut through the other seals.
+  width = max(step, 0.3 * F64(lanes) * spacing)
+  Map.of(slots, slot => (slot.desk, Point { x: -F64(slot.depth) * width, y: slot.lane * spacing }))
 }
 
 // The circle runs clockwise from the left, and each of its desks has an equal wedge for those that
