@@ -26,6 +26,7 @@
 ## Other rules
 - Nobody joins without an invitation.
 - A person can sit at several desks, and a desk can have several people. They share one answer, and none of them overwrites another's unseen.
+- Someone whose account is disabled loses their seats. The answers that they gave stand.
 - A reason has a ground, such as a national law, and can't be blank. Every ground blocks a retirement alike.
 - A form with both a reason and a silent desk counts as having an objection, and not as waiting.
 - Any change to a form since the coordinator saw it stops their retirement once, even if the stamp can still go.
@@ -33,3 +34,4 @@
 - A form may have a day to answer by, which ends at midnight in Japan and can't be set in the past. Late answers are taken, and silence never counts as an answer.
 - No two desks have the same name, and no two forms the same title, whatever their case or the width of their letters.
 - A desk can't be taken off a form while another desk names it, or deleted while it's on a form.
+- The map, the desks' counts and the overview's lists leave out retired stamps. The list of forms and the spreadsheet have them.

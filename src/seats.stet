@@ -37,3 +37,7 @@ export mutation give(_: Staff, edit db: State, edit tx: Tx, desk_id: Text, perso
 export mutation take_away(_: Staff, edit db: State, desk_id: Text, person_id: Text) {
   db.seats.remove((desk_id, person_id))
 }
+
+pub fn vacate_all(edit db: State, person_id: Str) {
+  for desk_id in db.desks.all().keys() { db.seats.remove((desk_id, person_id)) }
+}

@@ -44,7 +44,7 @@ test "nobody seats themselves, and a clerk changes no seats" with test_tabs {
   })
 }
 
-test "a seat goes when its invitation is withdrawn, or its desk is deleted" {
+test "a seat goes when its clerk is uninvited or disabled, or its desk is deleted" {
   play(() => {
     admin = signed_in("admin")
     admin.send(Server.people.invite("ann", "ann@example.com", :clerk))
@@ -53,6 +53,7 @@ test "a seat goes when its invitation is withdrawn, or its desk is deleted" {
     admin.send(
       each(
         Server.people.withdraw(ann_id),
+        Server.people.set_disabled(ann_id, true),
         Server.desks.delete(Seen.of(Desk { id: tax, name: "Tax" })),
       )
     )
