@@ -6,14 +6,14 @@ import server/two_worlds
 import ../share/answers { Answer }
 import ../share/details { Details }
 import ./account { joined, signed_in }
+import ./answering
+import ./desks
+import ./forms
 import ./main { play }
 import ./people { id_of, invited }
-import ./town { Town, reason }
-import ./desks
-import ./seats
-import ./forms
-import ./answering
 import ./retiring
+import ./seats
+import ./town { Town, reason }
 
 // The whole town hall works on the same forms, so this only keeps the roles apart. It finds each
 // export by itself.

@@ -16,6 +16,11 @@ export mutation save(
   desk_id: Text,
   change: Edit<Answer>,
 ) -> Answer {
+  // A clerk is never told that an answer was saved, while the form holds another.
+  claim if succeeds {
+    db.forms.row(form_id) is some(now) and now.answers.get(desk_id) == result and not now.is_retired
+  }
+
   desk = access.own_desk(db, user, desk_id)
   form = access.open_form(db, form_id)
   saved = form.answers.get(desk_id) else fail calls.invalid("{desk.name} isn't on this form.")

@@ -15,6 +15,7 @@ export mutation retire(_: Staff, edit db: State, edit tx: Tx, seen: Seen<Version
       and not saved.is_retired
       and every _, answer in saved.answers { answer is :no_need | :because_of(_) }
       and seen.value.revision == (old db).history.count_under(seen.value.id))
+  claim if succeeds { db.forms.row(seen.value.id)?.is_retired == true }
 
   id = seen.value.id
   form = access.open_form(db, id)

@@ -38,8 +38,13 @@ pub fn Form.nobody_needs_stamp(self) -> Bool {
   @answers.all((_, answer) => answer is not :unanswered and answer is not :own_reason(_))
 }
 
-// Whether `to` has each answer that `from` has, apart from those of the desks that `is_own` picks.
-pub fn has_others_answers(from: Form?, to: Form?, is_own: fn(Str) -> Bool) -> Bool {
+// Whether every answer is as it was, apart from those of the desks that `is_own` picks. One
+// direction finds an answer that was changed or lost, and the other one that was made up.
+pub fn changes_only_own(old_form: Form?, new_form: Form?, is_own: fn(Str) -> Bool) -> Bool {
+  has_others_answers(old_form, new_form, is_own) and has_others_answers(new_form, old_form, is_own)
+}
+
+fn has_others_answers(from: Form?, to: Form?, is_own: fn(Str) -> Bool) -> Bool {
   form = from else return true
   form.answers.all((desk, answer) => {
     answer is :unanswered

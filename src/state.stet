@@ -47,7 +47,12 @@ pub type State {
 
 pub State is store.Tables
 
-pub fn State.sits_at(self, desk_id: Str, user_id: Str) -> Bool { @seats.has((desk_id, user_id)) }
+pub fn State.sits_at(self, desk_id: Str, user_id: Str) -> Bool {
+  // The rules and the mutations both call this, so only this claim would notice a mistake in it.
+  claim result == (@seats.row((desk_id, user_id)) is not none)
+
+  @seats.has((desk_id, user_id))
+}
 
 pub const database = saved_state.Database<State>.new()
 
@@ -56,8 +61,7 @@ pub const store_options: saved_state.Options = saved_state.Options {
   members: members.Options {
     token_transport: :cookie,
     names: :confirmed_emails,
-    // So that an admin who leaves can be removed by another. Any admin can then demote or disable
-    // the rest, so say that in your README.
+    // So that an admin who leaves can be removed by another.
     top_role: Role.admin.rank(),
   },
 }
@@ -68,9 +72,8 @@ pub State is saved_state.Stored {
   staff_role = Role.coordinator.rank()  // The lowest rank for an export that takes `Staff`.
 
   // This runs after every change, whichever mutation, job or sign-up made it. If a rule is broken,
-  // nothing is saved. To add a rule, copy one of these, and test it in state.tests.
+  // nothing is saved. state.tests breaks each on purpose.
   fn rules(before: State, after: State, edit tx: saved_state.Tx) {
-    // A new table won't compile until it's listed here. Give it a rule, or write `name: _`.
     State { names, desks, seats, forms, history } = after
     is_coordinator = tx.role >= Role.coordinator.rank()
 
@@ -93,14 +96,8 @@ pub State is saved_state.Stored {
     kept_seats = tx.keeps_rule("nobody seats themselves", seated_by_another)
     proved require kept_seats
 
-    // One direction finds an answer that was changed or lost, and the other one that was made up.
     only_own_answers = forms.all_changes(before.forms, (_, old_form, new_form) => {
-      saved_form.has_others_answers(old_form, new_form, desk => before.sits_at(desk, tx.user_id))
-        and saved_form.has_others_answers(
-          new_form,
-          old_form,
-          desk => before.sits_at(desk, tx.user_id),
-        )
+      saved_form.changes_only_own(old_form, new_form, desk => before.sits_at(desk, tx.user_id))
     })
 
     kept_answers = tx.keeps_rule("only a desk changes its answer", only_own_answers)

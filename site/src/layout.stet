@@ -21,7 +21,7 @@ pub view Layout(children: view()) {
 }
 
 // Goes around the screens that a visitor can open.
-pub view Lobby(children: view()) in Layout {<Entrance>children()</Entrance>}
+pub view Lobby(children: view()) in Layout { <Entrance>children()</Entrance> }
 
 pub view Entrance(children: view()) {
   <main class="flow narrow lobby">
