@@ -101,6 +101,9 @@ fn correct_mistakes(coordinator: TestClient, name: Str) {
   desk = coordinator.send(Server.desks.add("Spare {name}"))
   _ = coordinator.send(Server.desks.rename(desk, Edit.of("Spare {name}", "Extra {name}")))
   form = coordinator.send(Server.forms.add(Details { title: "Spare {name}" }, [desk]))
+  other_desk = coordinator.send(Server.desks.add("Other {name}"))
+  coordinator.send(Server.forms.add_desk(form, other_desk))
+  coordinator.send(Server.forms.remove_desk(form, other_desk))
   coordinator.send(Server.forms.delete(Town { coordinator }.seen(form)))
 
   coordinator.send(Server.people.invite(name, "spare-{name}@example.com", :clerk))

@@ -177,3 +177,14 @@ test "desks that answer at the same time are all heard" {
     })
   })
 }
+
+test "an answer is shown under the name of the clerk who last changed it" with test_tabs {
+  play(() => {
+    town = open_town()
+    form = town.add_form("Refund", ["Tax"])
+    town.answer(form, "Tax", reason("Article 9"))
+    _ = town.seat("Tax", "Toda").send(town.answering(form, "Tax", :no_need))
+    expect town.coordinator.open_tab("/forms/{form}").texts(css(".positions small"))
+      == ["Toda, now"]
+  })
+}

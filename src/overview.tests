@@ -17,6 +17,7 @@ test "the overview counts the forms, and each count leads to its own" with test_
     // That's 4,200 changes of address, 2,600 for water, and 1,800 refunds.
     expect tab.is_visible("3 of 9 stamps retired, which spares residents 8,600 stampings a year.")
     expect tab.texts(css(".shares strong")) == ["1", "3", "2", "3"]
+    expect (tab.attribute(css(".bar .waiting"), "style") else "").replace(";", "").ends_with(" 3")
     tab.click(css(".shares a.objected"))
     expect tab.texts(css("tbody a")) == ["Direct debit request", "Public housing lease"]
     expect tab.texts(css(".marks")) == ["4 of 4", "5 of 6"]

@@ -2,6 +2,7 @@ import test_tabs { css }
 import server/scenarios { wait }
 import ./busy_town { busy_town }
 import ./main { play }
+import ./town { open_town }
 
 with scenarios
 
@@ -58,5 +59,17 @@ test "a clerk works through their forms one after another" with test_tabs {
     }
 
     expect tab.is_visible("Your desk has answered every form.")
+  })
+}
+
+test "a form that's due sooner comes first, even if it was added later" {
+  play(() => {
+    town = open_town()
+    for (title, day) in [("Whenever", ""), ("Later", "2027-10-01"), ("Sooner", "2027-09-30")] {
+      _ = town.add_form(title, ["Tax"], answer_by: day)
+    }
+
+    duties = town.coordinator.send(Server.workload.of_desk(town.id("Tax")))
+    expect duties.map(duty => duty.title) == ["Sooner", "Later", "Whenever"]
   })
 }
