@@ -61,6 +61,16 @@ pub fn differs_only_in_answers(old_form: Form?, new_form: Form?) -> Bool {
     and was.answers.all((desk, _) => now.answers.has(desk))
 }
 
+// A retirement is judged by the form as it was, and changes nothing else. Otherwise one change
+// could take a silent desk off a form, and retire a stamp that nobody had seen was ready.
+pub fn retires_only_as_it_stood(old_form: Form?, new_form: Form?) -> Bool {
+  now = new_form else return true
+  if not now.is_retired { return true }
+  was = old_form else return false
+  was.is_retired
+    or (was.nobody_needs_stamp() and now.details == was.details and now.answers == was.answers)
+}
+
 // All that may happen to a retired stamp is that it's brought back.
 pub fn respects_retirement(old_form: Form?, new_form: Form?) -> Bool {
   was = old_form else return true

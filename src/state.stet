@@ -111,6 +111,13 @@ pub State is saved_state.Stored {
       tx.keeps_rule("only a coordinator does more than answer", is_coordinator or only_answered)
     proved require kept_forms
 
+    was_ready = forms.all_changes(before.forms, (_, old_form, new_form) => {
+      saved_form.retires_only_as_it_stood(old_form, new_form)
+    })
+
+    kept_ready = tx.keeps_rule("a stamp is only retired if it was already ready", was_ready)
+    proved require kept_ready
+
     stays_retired = forms.all_changes(before.forms, (_, old_form, new_form) => {
       saved_form.respects_retirement(old_form, new_form)
     })

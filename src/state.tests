@@ -99,6 +99,18 @@ test "no stamp is retired over a silence or a reason, but one is over a circle" 
   expect is_retired == (answer is :because_of(_))
 }
 
+test "the change that retires a stamp can't also clear the way for it" {
+  from = each<Form?>(
+    some(form_with([:no_need, :unanswered])),  // A silent desk is taken off.
+    some(form_with([:unanswered])),            // Ann answers for her own desk.
+    some(form_with([by_law])),
+    some(form_with([:no_need], title: "Another")),
+    none,
+  )
+  expect may_change("ann", coordinator, from, form_with([:no_need]))
+  expect not may_change("ann", coordinator, from, form_with([:no_need], is_retired: true))
+}
+
 test "a form doesn't change while its stamp is retired" {
   retired = form_with([:because_of("b"), :no_need], is_retired: true)
   expect not may_change("ann", 0, retired, form_with([:no_need, :no_need], is_retired: true))
