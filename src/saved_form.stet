@@ -59,6 +59,12 @@ pub fn differs_only_in_answers(old_form: Form?, new_form: Form?) -> Bool {
   was.details == now.details
     and was.is_retired == now.is_retired
     and was.answers.all((desk, _) => now.answers.has(desk))
+    and now.answers.all((desk, _) => was.answers.has(desk) or is_named_and_silent(now, desk))
+}
+
+fn is_named_and_silent(form: Form, desk: Str) -> Bool {
+  form.answers.get(desk) is some(:unanswered)
+    and form.answers.any((_, answer) => answer == :because_of(desk))
 }
 
 // A retirement is judged by the form as it was, and changes nothing else. Otherwise one change

@@ -92,6 +92,25 @@ test "only a coordinator retires, retitles or deletes a form, or takes a desk of
   expect may_change("bo", coordinator, from, to) and not may_change("ann", 0, from, to)
 }
 
+test "a clerk only puts a desk on a form by naming it" {
+  (was, naming_b) = (form_with([:unanswered]), Answer.because_of("b"))
+  expect may_change("ann", 0, was, form_with([naming_b, :unanswered]))
+
+  with_stray_desk = each(
+    form_with([:unanswered, :unanswered]),
+    form_with([:no_need, :unanswered]),
+    form_with([naming_b, :unanswered, :unanswered]),
+  )
+  expect not may_change("ann", 0, was, with_stray_desk)
+  expect may_change("ann", coordinator, was, with_stray_desk)
+}
+
+test "a clerk can't put their own desk on a form, to object to its retirement" {
+  now = form_with([by_law, :no_need])
+  was = Form { ..now, answers: now.answers.filter((desk, _) => desk != "a") }
+  expect not may_change("ann", 0, was, now) and may_change("ann", coordinator, was, now)
+}
+
 test "no stamp is retired over a silence or a reason, but one is over a circle" {
   answer = each(Answer.unanswered, by_law, :because_of("a"))
   given: List<Answer> = [:because_of("b"), answer]
