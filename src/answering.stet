@@ -16,10 +16,40 @@ export mutation save(
   desk_id: Text,
   change: Edit<Answer>,
 ) -> Answer {
-  // A clerk is never told that an answer was saved, while the form holds another.
+  spec sent = change.stand_in()  // `was` is what the clerk saw, and `now` is what they chose.
+
+  // The rules would all hold if every answer were refused, so this says just when one isn't.
+  claim succeeds
+    == ((old db).desks.row(desk_id) is not none
+      and (old db).seats.row((desk_id, user.id)) is not none
+      and (old db).forms.row(form_id) is some(was)
+      and not was.is_retired
+      and was.answers.get(desk_id) == sent.was
+      and if sent.now != sent.was and sent.now is :because_of(named) {
+        named != desk_id and (old db).desks.row(named) is not none
+      })
+
+  // The form holds the clerk's own choice, and that's what they're sent back.
+  claim if succeeds { result == sent.now }
   claim if succeeds {
     db.forms.row(form_id) is some(now) and now.answers.get(desk_id) == result and not now.is_retired
   }
+
+  // No other answer changes, not even that of another desk where they sit.
+  claim if succeeds {
+    (old db).forms.row(form_id) is some(was)
+      and db.forms.row(form_id) is some(now)
+      and now.details == was.details
+      and every other: Text {
+        other == desk_id
+          or now.answers.get(other) == was.answers.get(other)
+          or (sent.now == :because_of(other)
+            and not was.answers.has(other)
+            and now.answers.get(other) is some(:unanswered))
+      }
+  }
+
+  claim db.keeps_other_forms(old db, form_id)
 
   desk = access.own_desk(db, user, desk_id)
   form = access.open_form(db, form_id)

@@ -54,6 +54,11 @@ pub fn State.sits_at(self, desk_id: Str, user_id: Str) -> Bool {
   @seats.has((desk_id, user_id))
 }
 
+// Whether every form but this one is as it was.
+pub spec fn State.keeps_other_forms(self, before: State, form_id: Str) -> Bool {
+  every id: Text { id == form_id or identical(@forms.row(id), before.forms.row(id)) }
+}
+
 pub const database = saved_state.Database<State>.new()
 
 // Users sign in with an email address that they've shown is theirs. Their session is in a cookie.
