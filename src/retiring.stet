@@ -1,8 +1,10 @@
 // A coordinator retires a stamp, or brings it back.
-import calls { Seen }
-import server/backend { Staff, Tx }
+import calls { Edit, Seen }
+import server/backend { Staff, Tx, User }
+import ../share/answers { Answer }
 import ../share/words { Explanation }
 import ./access
+import ./answering
 import ./desks
 import ./history { Version }
 import ./saved_form { Form }
@@ -16,6 +18,7 @@ export mutation retire(_: Staff, edit db: State, edit tx: Tx, seen: Seen<Version
       and every _, answer in saved.answers { answer is :no_need | :because_of(_) }
       and seen.value.revision == (old db).history.count_under(seen.value.id))
   claim if succeeds { db.forms.row(seen.value.id)?.is_retired == true }
+  claim db.keeps_other_forms(old db, seen.value.id)
 
   id = seen.value.id
   form = access.open_form(db, id)
@@ -42,6 +45,29 @@ fn check_nobody_needs(db: State, form: Form) {
   }
 }
 
+// Once a clerk has been told that their reason is saved, a retirement that comes next is refused,
+// whichever revision it's sent with. Nothing calls this, which is only here to be proved.
+pub fn reason_stops_retirement(
+  clerk: User,
+  coordinator: Staff,
+  edit db: State,
+  edit clerk_tx: Tx,
+  edit coordinator_tx: Tx,
+  desk_id: Text,
+  change: Edit<Answer>,
+  seen: Seen<Version>,
+) -> Bool fails nothing {
+  claim result
+
+  if change.stand_in().now is not :own_reason(_) { return true }
+  _ = answering.save(clerk, edit db, edit clerk_tx, seen.value.id, desk_id, change) catch _ {
+    return true
+  }
+
+  retire(coordinator, edit db, edit coordinator_tx, seen) catch _ { return true }
+  false
+}
+
 export mutation bring_back(
   _: Staff,
   edit db: State,
@@ -49,6 +75,26 @@ export mutation bring_back(
   seen: Seen<Version>,
   why: Explanation,
 ) {
+  claim succeeds
+    == ((old db).forms.row(seen.value.id)?.is_retired == true
+      and seen.value.revision == (old db).history.count_under(seen.value.id))
+
+  // The stamp is under review again, and the details and answers stand as they were.
+  claim if succeeds {
+    (old db).forms.row(seen.value.id) is some(was)
+      and db.forms.row(seen.value.id) == Form { ..was, is_retired: false }
+  }
+
+  claim db.keeps_other_forms(old db, seen.value.id)
+
+  // The history says why.
+  claim if succeeds {
+    any line_id: Text {
+      db.history.row((seen.value.id, line_id))?.words == "brought the stamp back: “{why}”"
+        and (old db).history.row((seen.value.id, line_id)) is none
+    }
+  }
+
   id = seen.value.id
   form = access.form(db, id)
   if not form.is_retired { fail calls.invalid("This stamp is already under review.") }

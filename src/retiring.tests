@@ -136,6 +136,16 @@ test "a late retirement doesn't undo a stamp's being brought back, or the other 
   })
 }
 
+test "a stamp that's under review can't be brought back" {
+  play(() => {
+    town = open_town()
+    form = add_circle(town)
+    expect town.coordinator.send(Server.retiring.bring_back(town.seen(form), "Why not")) fails e
+      and e.message == "This stamp is already under review."
+    expect town.review(form).history.size == 3
+  })
+}
+
 test "when a reason races a retirement, just one of them is saved" {
   set_time_limit(2m)
   play(() => {
