@@ -22,11 +22,12 @@
 6. Only a coordinator changes the desks, who sits at them, or a form's details. Nobody seats themselves.
 7. A form has at least one desk, and a referral names another desk on the same form.
 8. Every change to a form is recorded under the name of whoever made it, and that history is never changed.
+9. Someone whose account is disabled, or whose invitation is withdrawn, loses their seats and can't be given one.
 
 ## Other rules
 - Nobody joins without an invitation.
 - A person can sit at several desks, and a desk can have several people. They share one answer, and none of them overwrites another's unseen.
-- Someone whose account is disabled loses their seats. The answers that they gave stand.
+- The answers of someone whose account is disabled stand. Enabling it again doesn't give their seats back.
 - A reason has a ground, such as a national law, and can't be blank. Every ground blocks a retirement alike.
 - A form with both a reason and a silent desk counts as having an objection, and not as waiting.
 - Any change to a form since the coordinator saw it stops their retirement once, even if the stamp can still go.

@@ -27,17 +27,34 @@ export query candidates(staff: Staff) -> List<Candidate> {
 }
 
 export mutation give(_: Staff, edit db: State, edit tx: Tx, desk_id: Text, person_id: Text) {
+  claim succeeds
+    == ((old db).desks.row(desk_id) is not none
+      and person_id != (old tx).user_id
+      and (old tx).members.get(person_id)?.disabled == false)
+  claim if succeeds { db.sits_at(desk_id, person_id) }
+  claim db.keeps_other_seats(old db, (desk_id, person_id))
+
   _ = access.desk(db, desk_id)
   access.check_may_seat(tx.user_id, person_id)
-  if not db.names.has(person_id) { fail calls.not_found("That person has no account.") }
+  person = tx.members.get(person_id) else fail calls.not_found("That person has no account.")
+  if person.disabled { fail calls.invalid("That person's account is disabled.") }
   if db.sits_at(desk_id, person_id) { return }
   db.seats.insert((desk_id, person_id), Seat { given_by: tx.user_id })
 }
 
 export mutation take_away(_: Staff, edit db: State, desk_id: Text, person_id: Text) {
+  claim succeeds and not db.sits_at(desk_id, person_id)
+  claim db.keeps_other_seats(old db, (desk_id, person_id))
+
   db.seats.remove((desk_id, person_id))
 }
 
 pub fn vacate_all(edit db: State, person_id: Str) {
-  for desk_id in db.desks.all().keys() { db.seats.remove((desk_id, person_id)) }
+  claim every key: (Text, Text) {
+    db.seats.row(key) == if key.1 == person_id { none } else { (old db).seats.row(key) }
+  }
+
+  for key in db.seats.all().keys() {
+    if key.1 == person_id { db.seats.remove(key) }
+  }
 }

@@ -1,4 +1,5 @@
 import calls { Seen }
+import tasks
 import test_tabs { css }
 import server/scenarios { TestClient }
 import ./account { signed_in }
@@ -58,5 +59,39 @@ test "a seat goes when its clerk is uninvited or disabled, or its desk is delete
       )
     )
     expect admin.send(Server.seats.at_desk(tax)).is_empty()
+  })
+}
+
+test "someone who is disabled can't be seated until they're enabled" {
+  play(() => {
+    (admin, (_, ann_id)) = (signed_in("admin"), invited("ann"))
+    tax = admin.send(Server.desks.add("Tax"))
+    admin.send(Server.people.set_disabled(ann_id, true))
+    expect admin.send(Server.seats.give(tax, ann_id)) fails e
+      and e.message == "That person's account is disabled."
+    expect not admin.send(Server.workload.tallies())[0].has_clerks
+
+    admin.send(Server.people.set_disabled(ann_id, false))
+    admin.send(Server.seats.give(tax, ann_id))
+    expect own_desks(signed_in("ann")) == ["Tax"]
+  })
+}
+
+test "when a seat is given as its clerk is disabled, they end up without it" {
+  set_time_limit(2m)
+  play(() => {
+    (admin, (_, ann_id), (bo, _)) =
+      (signed_in("admin"), invited("ann"), invited("bo", :coordinator))
+    tax = admin.send(Server.desks.add("Tax"))
+    simulate(only: [], () => {
+      _ = tasks.map_index(2, index => {
+        if index == 0 { return admin.send(Server.people.set_disabled(ann_id, true)) }
+        bo.send(Server.seats.give(tax, ann_id)) catch e {
+          expect e.message == "That person's account is disabled."
+        }
+      })
+
+      expect admin.send(Server.seats.at_desk(tax)).is_empty()
+    })
   })
 }

@@ -56,7 +56,13 @@ pub fn State.sits_at(self, desk_id: Str, user_id: Str) -> Bool {
 
 // Whether every form but this one is as it was.
 pub spec fn State.keeps_other_forms(self, before: State, form_id: Str) -> Bool {
-  every id: Text { id == form_id or identical(@forms.row(id), before.forms.row(id)) }
+  every id: Text {
+    id == form_id or identical(@forms.row(id), before.forms.row(id))
+  }
+}
+
+pub spec fn State.keeps_other_seats(self, before: State, seat: (Text, Text)) -> Bool {
+  every key: (Text, Text) { key == seat or @seats.row(key) == before.seats.row(key) }
 }
 
 pub const database = saved_state.Database<State>.new()
@@ -100,6 +106,13 @@ pub State is saved_state.Stored {
 
     kept_seats = tx.keeps_rule("nobody seats themselves", seated_by_another)
     proved require kept_seats
+
+    seated_can_answer = seats.all_changes(before.seats, (key, _, new_seat) => {
+      new_seat is none or tx.members.get(key.1)?.disabled == false
+    })
+
+    kept_enabled = tx.keeps_rule("a seat only goes to an account that's enabled", seated_can_answer)
+    proved require kept_enabled
 
     only_own_answers = forms.all_changes(before.forms, (_, old_form, new_form) => {
       saved_form.changes_only_own(old_form, new_form, desk => before.sits_at(desk, tx.user_id))

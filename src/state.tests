@@ -57,12 +57,40 @@ test "only a coordinator can change the desks" {
   expect not is_allowed("ann", current => current.desks.put(each("tax", "new"), Desk { name: "X" }))
 }
 
+type Holder = colleague | giver | disabled | no_account
+
+// Returns whether the rules let Bo, who has this role, give a seat to that holder.
+fn may_seat(role: Int, holder: Holder, given_by: Text? = none) -> Bool {
+  var setup = saved_state.fake_tx("", Moment.epoch())
+  bo = members.add_account(edit setup, "bo", members.no_password(), database).to_member().id
+  cy = members.add_account(edit setup, "cy", members.no_password(), database).to_member().id
+  if holder is :disabled {
+    members.disable(edit setup, cy, members.allowed_by_app(), database)
+  }
+
+  holder_id: Text = match holder {
+    :colleague | :disabled => cy
+    :giver => bo
+    :no_account => "nobody"
+  }
+
+  before = sample_state()
+  var after = copy before, tx = saved_state.fake_tx(bo, Moment.epoch(), role)
+  tx.members = setup.members
+  after.seats.put(("tax", holder_id), Seat { given_by: given_by else bo })
+  saved_state.run_rules(before, after, edit tx)
+  tx.broken_rule is none
+}
+
 test "only a coordinator gives a seat, in their own name, and not to themselves" {
-  from_bo = Seat { given_by: "bo" }
-  expect is_allowed("bo", coordinator, current => current.seats.put(("tax", "cy"), from_bo))
-  expect not is_allowed("bo", current => current.seats.put(("tax", "cy"), from_bo))
-  expect not is_allowed("bo", coordinator, current => current.seats.put(("tax", "bo"), from_bo))
-  expect not is_allowed("di", coordinator, current => current.seats.put(("tax", "cy"), from_bo))
+  expect may_seat(coordinator, :colleague)
+  expect not may_seat(0, :colleague)
+  expect not may_seat(coordinator, :giver)
+  expect not may_seat(coordinator, :colleague, given_by: "di")
+}
+
+test "a seat only goes to an account that's enabled" {
+  expect not may_seat(coordinator, each(Holder.disabled, :no_account))
 }
 
 test "only a desk gives, changes or takes back its answer" {
