@@ -115,6 +115,19 @@ pub fn groups(answers: Answers) -> List<Group> {
     every j in 0..result.size { i == j or are_apart(result[i].heads, result[j].heads) }
   }
 
+  // So no reason and no circle is hidden among another group's followers.
+  claim every desk, answer in answers {
+    if answer is :own_reason(_) {
+      any group in result { group.ending is :reason and group.heads[0] == desk }
+    }
+  }
+
+  claim every desks: List<Text> {
+    if is_circle(answers, desks) {
+      any group in result { group.ending is :circle and group.heads.has(desks[0]) }
+    }
+  }
+
   claim every i in 1..result.size { Int(result[i - 1].ending) <= Int(result[i].ending) }
 
   var found = List<Group>()
@@ -149,6 +162,22 @@ pub fn groups(answers: Answers) -> List<Group> {
     }
 
     prove found[at].has(desk)
+  }
+
+  prove every desk, answer in answers {
+    if answer is :own_reason(_) {
+      any group in found { group.ending is :reason and group.heads[0] == desk }
+    }
+  } by {
+    reason_is_grouped(answers, found, desk)
+  }
+
+  prove every desks: List<Text> {
+    if is_circle(answers, desks) {
+      any group in found { group.ending is :circle and group.heads.has(desks[0]) }
+    }
+  } by {
+    circle_is_grouped(answers, found, desks)
   }
 
   found.sorted_by(group => Int(group.ending))

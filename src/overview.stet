@@ -1,4 +1,6 @@
 // The whole review at a glance.
+part overview_spec
+
 import server/backend { User }
 import ../share/answers { Reason, Standing }
 import ../share/trails
@@ -26,9 +28,21 @@ pub data Summary {
 }
 
 export query summary(_: User, db: State) -> Summary {
+  // The three lists make nothing up, and leave nothing out.
+  claim succeeds and result.makes_nothing_up(db)
+  claim succeeds and every id: Text {
+    if db.forms.row(id) is some(form) and not form.is_retired { result.covers(db, id, form) }
+  }
+
   forms = db.forms.all().values()
   var found = Summary { shares: Standing.all.map(standing => share_of(forms, standing)) }
-  for (id, form) in db.forms.all().to_list().sorted_by(((_, it)) => -yearly_count(it)) {
+  busiest_first = db.forms.all().to_list().sorted_by(((_, it)) => -yearly_count(it))
+  for at, (id, form) in busiest_first {
+    invariant found.makes_nothing_up(db)
+    invariant every done in busiest_first[..at] {
+      done.1.is_retired or found.covers(db, done.0, done.1)
+    }
+
     if not form.is_retired { found.add(db, id, form) }
   }
 
@@ -43,6 +57,14 @@ fn share_of(forms: [Form], standing: Standing) -> Share {
 }
 
 fn Summary.add(edit self, db: State, id: Str, saved: Form) {
+  proved require identical(db.forms.row(id), some(saved)) and not saved.is_retired
+  proved require @makes_nothing_up(db)
+  claim @makes_nothing_up(db)
+  claim @covers(db, id, saved)
+  claim @ready.starts_with(old @ready)
+    and @objections.starts_with(old @objections)
+    and @circles.starts_with(old @circles)
+
   details = saved.details
   form = Heading {
     id,
@@ -52,7 +74,22 @@ fn Summary.add(edit self, db: State, id: Str, saved: Form) {
   }
 
   if form.standing is :ready { @ready.push(form) }
-  for group in trails.groups(saved.answers) {
+  groups = trails.groups(saved.answers)
+  for at, group in groups {
+    invariant @objections.all(it => it.is_real(db)) and @objections.starts_with(old @objections)
+    invariant @circles.all(it => it.is_real(db)) and @circles.starts_with(old @circles)
+    invariant every done in groups[..at] {
+      if done.ending is :reason { lists_reason(db, @objections, id, saved, done.heads[0]) }
+    }
+
+    invariant every done in groups[..at] {
+      if done.ending is :circle {
+        any circle in @circles {
+          circle.form.id == id and shows_circle(db, circle, saved, done.heads)
+        }
+      }
+    }
+
     names = group.heads.map(desk_id => desks.name_of(db, desk_id))
     if group.ending is :circle { @circles.push(Circle { form, desks: names }) }
     if saved.answers.get(group.heads[0]) is some(:own_reason(reason)) {

@@ -74,7 +74,9 @@ Invitation is backend.Change {
 
 // Removes someone who hasn't accepted, which ends their link and frees their address.
 export mutation withdraw(staff: Staff, edit db: State, edit tx: Tx, id: Text) {
-  claim if succeeds { every desk_id: Text { not db.sits_at(desk_id, id) } }
+  claim if succeeds {
+    every desk_id: Text { not db.sits_at(desk_id, id) }
+  }
 
   members.withdraw_invitation(edit tx, id, members.as_staff(staff), database)
   db.names.remove(id)
@@ -96,7 +98,9 @@ export mutation set_disabled(
   is_disabled: Bool,
 ) {
   claim before members.disable(id: disabled_id) { is_disabled and disabled_id == id }
-  claim if succeeds and is_disabled { every desk_id: Text { not db.sits_at(desk_id, id) } }
+  claim if succeeds and is_disabled {
+    every desk_id: Text { not db.sits_at(desk_id, id) }
+  }
 
   if is_disabled {
     members.disable(edit tx, id, members.as_staff(staff), database)

@@ -105,3 +105,45 @@ proof fn leads_to_one_end(
     }
   }
 }
+
+// A desk with a reason names nobody, so it can only be its group's one head.
+proof fn reason_is_grouped(answers: Answers, found: [Group], desk: Text) {
+  require every group in found { is_end(answers, group.heads, group.ending) }
+  require every group in found {
+    group.followers.all(it => waits_on(answers, it, group.heads))
+  }
+
+  require answers.get(desk) is some(:own_reason(_)) and any group in found { group.has(desk) }
+  claim any group in found { group.ending is :reason and group.heads[0] == desk }
+
+  if found.first_where(it => it.has(desk)) is some(group) and group.heads.find(desk) is some(at) {
+    prove if group.ending is :circle and at + 1 < group.heads.size {
+      names(answers, desk, group.heads[at + 1])
+    }
+  }
+}
+
+// A desk in a circle leads nowhere else, so it can only be among its group's heads.
+proof fn circle_is_grouped(answers: Answers, found: [Group], desks: [Text]) {
+  require every group in found { is_end(answers, group.heads, group.ending) }
+  require every group in found {
+    group.followers.all(it => waits_on(answers, it, group.heads))
+  }
+
+  require every desk, _ in answers {
+    any group in found { group.has(desk) }
+  }
+
+  require is_circle(answers, desks)
+  claim any group in found { group.ending is :circle and group.heads.has(desks[0]) }
+
+  prove names(answers, desks[0], desks[min(1, desks.size - 1)])
+
+  if found.first_where(it => it.has(desks[0])) is some(group) {
+    alone: List<Text> = [desks[0]]
+    prove goes(answers, alone, desks[0], desks)
+    member_leads_to_heads(answers, group, desks[0])
+    leads_to_one_end(answers, desks[0], desks, :circle, group.heads, group.ending)
+    end_has_all_or_none(answers, group.heads, group.ending, desks, :circle)
+  }
+}
