@@ -1,4 +1,6 @@
 // A desk gives, changes or takes back its answer.
+must only panic explicitly
+
 import calls { Edit }
 import server/backend { Tx, User }
 import ../share/answers { Answer }

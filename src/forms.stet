@@ -1,4 +1,6 @@
 // How a coordinator puts forms under review, and corrects them.
+must only panic explicitly
+
 import calls { Edit, Seen }
 import server/backend { Staff, Tx }
 import ../share/answers { Answer }

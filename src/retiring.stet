@@ -1,4 +1,6 @@
 // A coordinator retires a stamp, or brings it back.
+must only panic explicitly
+
 import calls { Edit, Seen }
 import server/backend { Staff, Tx, User }
 import ../share/answers { Answer }

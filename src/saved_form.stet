@@ -4,6 +4,7 @@ import ../share/answers { Answers, Standing, standing }
 import ../share/details { Details }
 import ./calendar
 
+// Each file that builds one says `must only panic explicitly`, so it has to prove the `where`.
 pub data Form { details: Details, answers: Answers, is_retired: Bool = false }
   where answers.size > 0 and referrals_stay_on_form(answers)
 

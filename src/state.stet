@@ -89,7 +89,11 @@ pub State is saved_state.Stored {
     is_coordinator = tx.role >= Role.coordinator.rank()
 
     only_own_name = names.all_changes(before.names, (member_id, _, _) => member_id == tx.user_id)
-    tx.guard_rule("only a coordinator can set someone else's name", only_own_name or is_coordinator)
+    kept_names = tx.keeps_rule(
+      "only a coordinator can set someone else's name",
+      only_own_name or is_coordinator,
+    )
+    proved require kept_names
 
     same_desks = desks.all_changes(before.desks, (_, _, _) => false)
       and seats.all_changes(before.seats, (_, _, _) => false)
@@ -168,17 +172,20 @@ pub State is saved_state.Stored {
     kept_needed = checks.keeps_rule("no stamp is retired over a silence or a reason", only_unneeded)
     proved require kept_needed
 
-    desks_exist = forms.all_new_values(
-      before.forms,
-      form => form.answers.keys(),
-      ids => { ids.all(id => desks.has(id)) },
-    )
-    checks.guard_rule("a form's desks exist", desks_exist)
+    // This tests each desk as it's put on a form, and the next rule keeps it from then on.
+    desks_exist = forms.all_changes(before.forms, (_, old_form, new_form) => {
+      form = new_form else return true
+      form.answers.all((id, _) => desks.has(id) or old_form?.answers.has(id) == true)
+    })
+
+    kept_desks = checks.keeps_rule("a form's desks exist", desks_exist)
+    proved require kept_desks
 
     none_orphaned = desks.all_changes(before.desks, (id, _, _) => {
       desks.has(id) or forms.count_by(it => it.desk, id) == 0
     })
 
-    checks.guard_rule("a desk that's on a form isn't deleted", none_orphaned)
+    kept_used = checks.keeps_rule("a desk that's on a form isn't deleted", none_orphaned)
+    proved require kept_used
   }
 }

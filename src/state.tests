@@ -175,6 +175,8 @@ test "every change to a form is recorded, and the history is only added to, in o
 }
 
 test "a form's desks exist" {
+  with_d = form_with(List.filled(4, Answer.unanswered))
   expect not is_allowed("bo", coordinator, current => current.desks.remove("a"))
-  expect not may_change("bo", coordinator, none, form_with(List.filled(4, Answer.unanswered)))
+  expect not may_change("bo", coordinator, none, with_d)
+  expect not may_change("bo", coordinator, form_with([:unanswered]), with_d)
 }
