@@ -95,6 +95,10 @@ pub State is saved_state.Stored {
     )
     proved require kept_names
 
+    // This one is only checked. No proof of it was found, even for a change that sets no role.
+    only_clerks = tx.members.new_roles().all(it => it.role == Role.clerk.rank())
+    tx.guard_rule("only an admin promotes", only_clerks or tx.role >= Role.admin.rank())
+
     same_desks = desks.all_changes(before.desks, (_, _, _) => false)
       and seats.all_changes(before.seats, (_, _, _) => false)
     kept_desks = tx.keeps_rule(
@@ -158,6 +162,17 @@ pub State is saved_state.Stored {
       and history.all_new_values(before.history, entry => entry.author_id, id => id == tx.user_id)
     kept_history = tx.keeps_rule("the history is only added to, in one's own name", is_truthful)
     proved require kept_history
+
+    // A screen says who gave a desk's answer, and when, from these.
+    is_credited = history.all_changes(before.history, (_, _, new_entry) => {
+      entry = new_entry else return true
+      entry.at == tx.now
+        and (entry.answered_for.map(desk => before.sits_at(desk, tx.user_id)) else true)
+    })
+
+    kept_credit =
+      tx.keeps_rule("a line has the time, and only speaks for one's own desk", is_credited)
+    proved require kept_credit
   }
 
   // These are true of the rows themselves, so a release also tests the rows that it starts with.

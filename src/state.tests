@@ -51,6 +51,15 @@ test "only a coordinator can set someone else's name" {
   expect is_allowed("bo", coordinator, current => current.names.put("ann", "Ann"))
 }
 
+test "only an admin promotes" {
+  (giver, given) = (each(Role.coordinator, :admin), each(Role.clerk, :coordinator, :admin))
+  var tx = saved_state.fake_tx("bo", Moment.epoch(), giver.rank())
+  cy = members.add_account(edit tx, "cy", members.no_password(), database).to_member().id
+  members.set_role(edit tx, cy, given.rank(), members.allowed_by_app(), database)
+  saved_state.run_rules(State {}, State {}, edit tx)
+  expect (tx.broken_rule is none) == (giver is :admin or given is :clerk)
+}
+
 test "only a coordinator can change the desks" {
   expect is_allowed("bo", coordinator, current => current.desks.remove("tax"))
   expect not is_allowed("ann", current => current.desks.remove("tax"))
@@ -171,7 +180,19 @@ test "every change to a form is recorded, and the history is only added to, in o
   retitled = form_with([:no_need])
   expect not is_allowed("bo", coordinator, current => current.forms.put("old", retitled))
   expect not is_allowed("bo", coordinator, current => current.history.remove(("old", "1")))
+  reworded = Entry { ..entry_by("bo"), words: "didn't" }
+  expect not is_allowed("bo", coordinator, current => current.history.put(("old", "1"), reworded))
   expect not is_allowed("bo", current => current.history.insert(("old", "2"), entry_by("ann")))
+}
+
+test "a line has the time, and only speaks for one's own desk" {
+  (entry, is_fair) = each(
+    (entry_by("ann"), true),
+    (Entry { ..entry_by("ann"), answered_for: "a" }, true),
+    (Entry { ..entry_by("ann"), answered_for: "b" }, false),
+    (Entry { ..entry_by("ann"), at: Moment.epoch() + 1h }, false),
+  )
+  expect is_allowed("ann", current => current.history.insert(("old", "2"), entry)) == is_fair
 }
 
 test "a form's desks exist" {
