@@ -21,6 +21,14 @@ export mutation add(
   details: Details,
   desk_ids: List<Text>,
 ) -> Text {
+  // Each desk that was chosen is asked, or the stamp could go without its being heard.
+  claim if succeeds {
+    db.forms.row(result) is some(added) and added.details == details and every desk_id: Text {
+      added.answers.get(desk_id)
+        == if desk_ids.has(desk_id) { some(Answer.unanswered) } else { none }
+    }
+  }
+
   if desk_ids.is_empty() { fail calls.invalid("Choose at least one desk.") }
 
   id = tx.new_id()
@@ -41,6 +49,16 @@ export mutation update(
   id: Text,
   change: Edit<Details>,
 ) -> Details {
+  // What was typed is saved, and only over the details that the coordinator saw.
+  claim if succeeds {
+    (old db).forms.row(id) is some(was)
+      and was.details == change.stand_in().was
+      and result == change.stand_in().now
+      and db.forms.row(id) == Form { ..was, details: result }
+  }
+
+  claim db.keeps_other_forms(old db, id)
+
   form = access.open_form(db, id)
   details = change.over(form.details)
   if details == form.details { return details }
@@ -61,7 +79,22 @@ fn describe_change(was: Details, now: Details) -> Text {
   "changed {parts.join(" and ")}"
 }
 
+// Whether every desk but this one is on the form just if it was, with the answer that it had.
+spec fn keeps_other_desks(before: State, after: State, id: Text, desk_id: Text) -> Bool {
+  before.forms.row(id) is some(was) and after.forms.row(id) is some(now) and every other: Text {
+    other == desk_id or now.answers.get(other) == was.answers.get(other)
+  }
+}
+
 export mutation add_desk(_: Staff, edit db: State, edit tx: Tx, id: Text, desk_id: Text) {
+  claim succeeds
+    == ((old db).forms.row(id)?.is_retired == false and (old db).desks.row(desk_id) is not none)
+  claim if succeeds {
+    db.forms.row(id)?.answers.has(desk_id) == true and keeps_other_desks(old db, db, id, desk_id)
+  }
+
+  claim db.keeps_other_forms(old db, id)
+
   (form, desk) = (access.open_form(db, id), access.desk(db, desk_id))
   if form.answers.has(desk_id) { return }
 
@@ -72,6 +105,12 @@ export mutation add_desk(_: Staff, edit db: State, edit tx: Tx, id: Text, desk_i
 }
 
 export mutation remove_desk(_: Staff, edit db: State, edit tx: Tx, id: Text, desk_id: Text) {
+  claim if succeeds {
+    db.forms.row(id)?.answers.has(desk_id) == false and keeps_other_desks(old db, db, id, desk_id)
+  }
+
+  claim db.keeps_other_forms(old db, id)
+
   (form, desk) = (access.open_form(db, id), access.desk(db, desk_id))
   if not form.answers.has(desk_id) { return }
   if form.why_desk_stays(desk_id) is some(why) {

@@ -34,6 +34,22 @@ pub data Review {
 }
 
 export query of_form(user: User, db: State, now: Now, id: Text) -> Review {
+  claim succeeds == (db.forms.row(id) is not none)
+
+  // A coordinator decides on this, so it has the saved answers, and the revision that they belong
+  // to.
+  claim if succeeds {
+    result.version == Version { id, revision: db.history.count_under(id) }
+  }
+
+  claim if succeeds and db.forms.row(id) is some(saved) {
+    result.positions.map(it => it.desk_id) == saved.answers.keys()
+      and result.positions.all(it => saved.answers.get(it.desk_id) == it.answer)
+      and result.positions.all(it => db.desks.row(it.desk_id)?.name == it.desk)
+      and (result.standing is :ready) == (saved.nobody_needs_stamp() and not saved.is_retired)
+      and (result.standing is :retired) == saved.is_retired
+  }
+
   form = access.form(db, id)
   Review {
     version: history.version(db, id),
