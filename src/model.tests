@@ -1,0 +1,219 @@
+// Plays generated steps on the real server and on a plain model of one form's review, which is
+// written from SPEC.md and NOTES.md. They have to accept the same steps, and show the same things.
+import calls { Seen }
+import server/scenarios { TestClient, kill, start }
+import ../share/answers { Answer, Standing }
+import ./account { signed_in }
+import ./history { Version }
+import ./main { play }
+import ./overview
+import ./people { id_of, invited }
+import ./town { Town, reason }
+import ./workload
+import ./retiring
+import ./forms
+import ./seats
+
+// A clerk goes by the desk that they start at.
+type Desk = housing | tax | water
+type Choice = silence | no_need | own_reason | refer(Desk)
+
+type Step =
+  | answer(clerk: Desk, desk: Desk, choice: Choice)
+  | answer_own(Desk, Choice)
+  | retire(is_fresh: Bool)  // If it isn't fresh, it comes from the coordinator's last screen.
+  | bring_back(is_fresh: Bool)
+  | ask(Desk)
+  | take_off(Desk)
+  | seat(clerk: Desk, desk: Desk)
+  | unseat(clerk: Desk, desk: Desk)
+  | toggle_account(Desk)
+  | crash
+
+type Steps = List<Step> where it.size <= 24
+
+data Model {
+  answers: Map<Desk, Choice> = Map(),
+  seats: Set<(Desk, Desk)> = Set.of(Desk.all.map(desk => (desk, desk))),
+  disabled: Set<Desk> = Set(),
+  is_retired: Bool = false,
+  changes: Int = 0,
+  changes_seen: Int = 0,
+}
+
+// Returns whether the step is accepted.
+fn Model.apply(edit self, step: Step) -> Bool {
+  (answers_before, was_retired) = (copy @answers, @is_retired)
+  match step {
+    :answer_own(desk, choice) => return @apply(:answer(desk, desk, choice))
+    :answer(clerk, desk, choice) => {
+      if @is_retired or not @seats.has((clerk, desk)) or not @answers.has(desk) { return false }
+      if choice == :refer(desk) { return false }
+      @answers[desk] = choice
+      if choice is :refer(named) and not @answers.has(named) { @answers[named] = :silence }
+    }
+    :retire(is_fresh) | :bring_back(is_fresh) => {
+      if is_fresh { @changes_seen = @changes }
+      needed: Standing = if step is :retire(_) { :ready } else { :retired }
+      if @standing() != needed or @changes_seen != @changes { return false }
+      @is_retired = not @is_retired
+    }
+    :ask(desk) => {
+      if @is_retired { return false }
+      if not @answers.has(desk) { @answers[desk] = :silence }
+    }
+    :take_off(desk) => {
+      if @is_retired { return false }
+      choice = @answers.get(desk) else return true
+      if choice is not :silence or @answers.size == 1 or @giving(:refer(desk)).size > 0 {
+        return false
+      }
+
+      _ = @answers.swap_remove(desk)
+    }
+    :seat(clerk, desk) => {
+      if @disabled.has(clerk) { return false }
+      _ = @seats.add((clerk, desk))
+    }
+    :unseat(clerk, desk) => _ = @seats.swap_remove((clerk, desk))
+    :toggle_account(clerk) => {
+      if @disabled.has(clerk) { _ = @disabled.swap_remove(clerk) } else { _ = @disabled.add(clerk) }
+      for desk in Desk.all { _ = @seats.swap_remove((clerk, desk)) }
+    }
+    :crash => {}
+  }
+
+  if @answers != answers_before or @is_retired != was_retired { @changes += 1 }
+  true
+}
+
+fn Model.giving(self, choice: Choice) -> List<Desk> {
+  Desk.all.filter(desk => @answers.get(desk) == choice)
+}
+
+fn Model.standing(self) -> Standing {
+  if @is_retired { return :retired }
+  if @giving(:own_reason).size > 0 { return :objected }
+  if @giving(:silence).size > 0 { :waiting } else { :ready }
+}
+
+// Where this many referrals lead, if there are that many.
+fn Model.after(self, desk: Desk, referrals: Int) -> Desk? {
+  if referrals == 0 { return desk }
+  some(:refer(named)) = @answers.get(desk) else return none
+  @after(named, referrals - 1)
+}
+
+fn Model.leads(self, from: Desk, to: Desk) -> Bool {
+  [1, 2, 3].any(referrals => @after(from, referrals) == to)
+}
+
+data Real { town: Town, form: Text, screen: Seen<Version> }
+
+fn Real.answer(self, choice: Choice) -> Answer {
+  match choice {
+    :silence => :unanswered
+    :no_need => :no_need
+    :own_reason => reason("Article 9")
+    :refer(named) => :because_of(@town.id(named.name))
+  }
+}
+
+// Returns the reply's status.
+fn Real.apply(edit self, step: Step, model: Model) -> Int {
+  kondo = copy @town.coordinator
+  if step is :retire(true) | :bring_back(true) { @screen = @town.seen(@form) }
+  reply = match step {
+    :answer_own(desk, choice) => return @apply(:answer(desk, desk, choice), model)
+    :answer(clerk, desk, choice) => {
+      @town.clerk(clerk.name).post_call(@town.answering(@form, desk.name, @answer(choice)))
+    }
+    :retire(_) => kondo.post_call(Server.retiring.retire(@screen))
+    :bring_back(_) => kondo.post_call(Server.retiring.bring_back(@screen, "Let's ask again."))
+    :ask(desk) => kondo.post_call(Server.forms.add_desk(@form, @town.id(desk.name)))
+    :take_off(desk) => kondo.post_call(Server.forms.remove_desk(@form, @town.id(desk.name)))
+    :seat(clerk, desk) => {
+      kondo.post_call(Server.seats.give(@town.id(desk.name), id_of(kondo, clerk.name)))
+    }
+    :unseat(clerk, desk) => {
+      kondo.post_call(Server.seats.take_away(@town.id(desk.name), id_of(kondo, clerk.name)))
+    }
+    :toggle_account(clerk) => {
+      was_disabled = model.disabled.has(clerk)
+      kondo.send(Server.people.set_disabled(id_of(kondo, clerk.name), not was_disabled))
+      if was_disabled { @town.clerks[clerk.name] = signed_in(clerk.name) }
+      return 200
+    }
+    :crash => {
+      kill()
+      start([])
+      return 200
+    }
+  }
+
+  reply.status()
+}
+
+fn Real.expect_to_show(self, model: Model) {
+  review = @town.review(@form)
+  expect review.standing == model.standing()
+  expect Map.of(review.positions, it => (it.desk, it.answer))
+    == Map.of(model.answers.keys(), desk => (Text(desk.name), @answer(model.answers[desk])))
+
+  summary = @town.coordinator.send(Server.overview.summary())
+  expect summary.ready.size == if model.standing() is :ready { 1 } else { 0 }
+  expect summary.objections.map(it => (it.desk, it.followers)).sorted()
+    == model.giving(:own_reason).map(desk => {
+      (Text(desk.name), Int(Desk.all.count(other => model.leads(other, desk))))
+    })
+
+  // Three desks can't make two circles.
+  circle = Desk.all.filter(desk => model.leads(desk, desk) and not model.is_retired)
+  expect summary.circles.flat_map(it => it.desks).sorted() == circle.map(desk => Text(desk.name))
+
+  tallies = @town.coordinator.send(Server.workload.tallies())
+  expect tallies.map(it => (it.has_clerks, it.unanswered == 1)) == Desk.all.map(desk => {
+    (Desk.all.any(clerk => model.seats.has((clerk, desk))), model.giving(:silence).has(desk))
+  })
+}
+
+// Returns the model as it ends up. The form starts with Tax alone on it.
+fn compare(steps: [Step]) -> Model {
+  var town = Town { coordinator: invited("Kondo", :coordinator).0 }
+  for desk in Desk.all { town.add_desk(desk.name, desk.name) }
+  form = town.add_form("Refund", ["tax"])
+  var real = Real { screen: town.seen(form), town, form }, model = Model {}
+  model.answers[:tax] = :silence
+  for step in steps {
+    status = real.apply(step, model)
+    if model.apply(step) { expect status == 200 } else { expect 400 <= status < 500 }
+    real.expect_to_show(model)
+  }
+
+  model
+}
+
+const make_circle: List<Step> = [
+  :answer_own(:tax, :refer(:water)), :answer_own(:water, :refer(:tax)),
+]
+
+// Each run begins with a circle, since generated steps would seldom get as far as a retirement.
+test "the server agrees with a plain model of a review" (steps: Steps) with scenarios {
+  set_time_limit(5m)
+  play(() => { _ = compare(make_circle + steps) })
+}
+
+test "a reason that's given and taken back still stops an older screen's retirement"
+    with scenarios {
+  play(() => {
+    is_fresh = each(false, true)
+    steps: List<Step> = [
+      :bring_back(true),  // This is refused, but the coordinator has now seen the circle.
+      :answer_own(:tax, :own_reason),
+      :crash,
+      :answer_own(:tax, :refer(:water)),
+      :retire(is_fresh),
+    ]
+    expect compare(make_circle + steps).is_retired == is_fresh
+  })
+}
