@@ -28,12 +28,18 @@ test "only a coordinator can tell what a colleague's email address is" with scen
   set_time_limit(5m)
   two_worlds.run(play, worlds => {
     (admin, (bo, _)) = (signed_in("admin"), invited("bo"))
+    desk = admin.send(Server.desks.add("Tax"))
     _ = worlds.secretly_either(
       owner: admin,
       outsiders: [bo, anonymous()],
       () => admin.post_call(Server.people.invite("Ann", "ann@example.com", :clerk)),
       () => admin.post_call(Server.people.invite("Ann", "amy@example.com", :clerk)),
     )
+
+    // Until she has a seat, no clerk's screen mentions her.
+    ann = admin.send(Server.seats.candidates()).first_where(it => it.name == "Ann")
+    admin.send(Server.seats.give(desk, ann?.id else panic("she was invited")))
+    _ = admin.send(Server.forms.add(Details { title: "Refund" }, [desk]))
   })
 }
 

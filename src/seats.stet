@@ -1,6 +1,7 @@
 // Who sits at each desk, and so may answer for it.
 import calls
 import server/backend { Staff, Tx, User }
+import server/members
 import ./access
 import ./account
 import ./state { Seat, State }
@@ -9,6 +10,10 @@ pub data Clerk { key id: Text, name: Text, seated_by: Text }
 pub data Candidate { key id: Text, name: Text, email: Text }
 
 export query at_desk(_: User, db: State, desk_id: Text) -> List<Clerk> {
+  // A clerk can call this, and an account has an email address.
+  claim never uses members.Members.get
+  claim never uses members.Members.list
+
   db.seats.all().under(desk_id).map(row => Clerk {
     id: row.key().1,
     name: account.name_of(db, row.key().1),
