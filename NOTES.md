@@ -14,14 +14,14 @@
 | A coordinator | That, and email addresses | That too, and keep the desks and forms, invite and seat clerks, and retire stamps |
 | An admin | The same | That too, and give roles |
 
-1. A stamp is retired only when every desk that handles the form has answered, and none gives a reason of its own.
+1. A stamp is retired only when every desk that handles the form has answered, and none gives a reason of its own. That has to be so before the change that retires it, which does nothing else to the form.
 2. A circle of referrals blocks nothing. Nor does a referral to a desk that has no need.
 3. Only someone who sits at a desk gives, changes or takes back its answer. Nobody else can get rid of one, even by taking the desk off the form or deleting the form.
 4. A newly saved reason stops a retirement from an older screen.
 5. Only a coordinator retires a stamp or brings it back, and nothing else about a form changes while its stamp is retired.
-6. Only a coordinator changes the desks, who sits at them, or a form's details. Nobody seats themselves.
+6. Only a coordinator changes the desks, who sits at them, or a form's details. Nobody seats themselves. A clerk only puts a desk on a form by naming it.
 7. A form has at least one desk, and a referral names another desk on the same form.
-8. Every change to a form is recorded under the name of whoever made it, and that history is never changed.
+8. Every change to a form is recorded with its time, under the name of whoever made it, and that history is never changed.
 9. Someone whose account is disabled, or whose invitation is withdrawn, loses their seats and can't be given one.
 
 ## Other rules

@@ -10,24 +10,41 @@ Sign in, add the desks, invite and seat their clerks, and add the forms. Nobody 
     stet prove --thorough
     stet test --thorough --scripts    # This also needs Chromium and Python 3.
 
+A proof covers the calls that return, and takes Stet's store and accounts at their word. A call that panics saves nothing.
+
 **Proved for every mutation,** and also checked as each change is saved (src/state.stet):
-- No stamp is retired while a desk on its form is silent or has a reason of its own.
-- Only someone who sits at a desk gives, changes or removes its answer, and nobody seats their own account.
-- Only a coordinator or an admin retires a stamp or brings it back, changes the desks, the seats or a form's details, or takes a desk off a form.
+- No stamp is retired while a desk on its form is silent or has a reason of its own. The form has to be ready before the change that retires it, and that change leaves its desks, answers and details alone.
+- Only someone who sits at a desk gives, changes or removes its answer.
+- Nobody seats their own account, and a seat is only given to an account that's enabled.
+- Only a coordinator or an admin retires a stamp or brings it back, changes the desks, the seats, a form's details or someone else's name, or takes a desk off a form. A clerk can only put a desk on a form by naming it in a referral, and it starts out silent.
 - A form's details and answers don't change while its stamp is retired.
-- Each change to a form adds a line to its history, under the name of whoever made it, and no line is ever changed. What the line says is only tested.
+- A desk that's put on a form exists, and isn't deleted while it's there.
+- Each change to a form adds a line to its history, with the time and whoever made it, and no line is ever changed. A line only counts as a desk's answer if its author sits there. A line's words are only tested, except when a stamp is brought back.
 
-**Proved for one function:**
-- A coordinator's retirement goes through exactly when the stamp is still in use, every desk has answered "no need" or with a referral, and the form is at the revision that they sent. So a circle blocks nothing, and a newer reason always does (src/retiring.stet). That the page sends the revision that it showed is only tested.
-- When a desk's answer is accepted, the form holds the answer that its clerk is sent back (src/answering.stet). That this is the one that they chose is only tested.
-- A trail follows the desks' own referrals, and is called a circle only if it leads back into itself, past nothing but referrals (share/trails.stet). Grouping the trails and drawing them are only tested.
+**Proved for the calls that change things:**
+- A clerk's answer is accepted exactly when they sit at the desk, it's on a form whose stamp is still in use, its saved answer is the one that they saw, and any new referral names another desk that exists. The form then holds the answer that they sent, and no other answer changes (src/answering.stet).
+- A coordinator's retirement goes through exactly when the stamp is still in use, every desk has answered "no need" or with a referral, and the form is at the revision that they sent. So a circle blocks nothing. Once a reason is accepted, a retirement that comes next is refused, whatever its revision (src/retiring.stet).
+- A stamp is brought back exactly when it's retired and at the revision that was sent. Its answers stand, and the history has the coordinator's explanation. None of these three calls changes another form.
+- A new form has just the desks that were chosen, an edit saves the details that were sent, and putting a desk on or taking one off leaves the others alone (src/forms.stet). When these are refused is only tested, except for putting a desk on.
+- A form has a desk, and each referral names another desk on it. That's proved in the three files above, which are the ones that build forms, and it's checked at run time anywhere else.
+- A coordinator can seat anyone else whose account is enabled, and take any seat away (src/seats.stet). Disabling an account or withdrawing its invitation frees all its seats, and no other call can do either (src/people.stet and src/main.stet). An earlier build could seat someone who was already disabled, and such a seat stays until a coordinator takes it away.
 
-**Checked on every change, and not proved:** a form has a desk, its desks exist, and each referral names another desk on it.
+**Proved for what's shown,** as far as the server's reply or the groups that a drawing starts from:
+- A trail follows the desks' own referrals. Each desk on a form is in just one group, whose heads are the reason, the circle, the silence or the "no need" that its referrals lead to (share/trails.stet).
+- The overview lists every reason, every circle and every ready form among the stamps still in use, under the right titles and desks, and no others (src/overview.stet). That each comes once, their order and the overview's counts are only tested.
+- A form's screen is sent its saved desks and answers with their revision, and is told that it's ready exactly when it is (src/review.stet). The rest of that reply is only tested.
 
-**Only tested:** everything on the page, the counts and the spreadsheet, days to answer by, that visitors see nothing, and that clerks can't learn email addresses. The scenes include older screens, races, lost replies and crashes, and test/large_town.py runs the built server with 2,000 forms.
+**Checked on every change, and not proved:** only an admin makes someone a coordinator or an admin. That only an admin demotes is only tested.
+
+**Only tested:**
+- Everything on the page, including where a drawing puts things, and that the page sends the answer that was chosen and the revision that it showed.
+- The counts, the map, the work lists and the spreadsheet, days to answer by, and that visitors see nothing.
+- That clerks can't learn email addresses. A scene is played with two different addresses, and every reply to a clerk has to be the same. The compiler also limits which files can look an account up (package.stet).
+
+The scenes include older screens, races, lost replies and crashes. src/model.tests compares the server with a plain model over generated steps, and test/large_town.py runs the built server with 2,000 forms.
 
 ## Reading the code
-- share/answers.stet and share/trails.stet say what the answers add up to.
+- share/answers.stet and share/trails.stet say what the answers add up to. The lemmas about trails are in share/proofs/.
 - src/state.stet has the saved data and its rules, and src/access.stet says who may do what. The other files in src/ export what the screens call. No table is private, since everyone who is signed in may read the whole review.
 - site/src/app.stet imports each screen. placing.stet lays the drawings out.
 - src/town.tests and src/busy_town.tests set the scenes up. To look at a screen with data in it, give `stet eval src/main.stet` the line `busy_town().coordinator.open_tab("/").screenshot("overview")`.
