@@ -9,6 +9,7 @@ Sign in, add the desks, invite and seat their clerks, and add the forms. Nobody 
 ## What's proved, and what's tested
     stet prove --thorough
     stet test --thorough --scripts    # This also needs Chromium and Python 3.
+    slow/release.py                   # This makes the whole release from the last commit, and starts it.
 
 A proof covers the calls that return, and takes Stet's store and accounts at their word. A call that panics saves nothing.
 
@@ -26,7 +27,7 @@ A proof covers the calls that return, and takes Stet's store and accounts at the
 - A coordinator's retirement goes through exactly when the stamp is still in use, every desk has answered "no need" or with a referral, and the form is at the revision that they sent. So a circle blocks nothing. Once a reason is accepted, a retirement that comes next is refused, whatever its revision (src/retiring.stet).
 - A stamp is brought back exactly when it's retired and at the revision that was sent. Its answers stand, and the history has the coordinator's explanation. None of these three calls changes another form.
 - A new form has just the desks that were chosen, an edit saves the details that were sent, and putting a desk on or taking one off leaves the others alone (src/forms.stet). When these are refused is only tested, except for putting a desk on.
-- A form has a desk, and each referral names another desk on it. That's proved in the three files above, which are the ones that build forms, and it's checked at run time anywhere else.
+- A form has a desk, and each referral names another desk on it. That's proved for each of the calls above, which are all that build forms, and it's also checked on every change (src/saved_form.stet).
 - A coordinator can seat anyone else whose account is enabled, and take any seat away (src/seats.stet). Disabling an account or withdrawing its invitation frees all its seats, and no other call can do either (src/people.stet and src/main.stet). An earlier build could seat someone who was already disabled, and such a seat stays until a coordinator takes it away.
 
 **Proved for what's shown,** as far as the server's reply or the groups that a drawing starts from:
@@ -41,7 +42,7 @@ A proof covers the calls that return, and takes Stet's store and accounts at the
 - The counts, the map, the work lists and the spreadsheet, days to answer by, and that visitors see nothing.
 - That clerks can't learn email addresses. A scene is played with two different addresses, and every reply to a clerk has to be the same. The compiler also limits which files can look an account up (package.stet).
 
-The scenes include older screens, races, lost replies and crashes. src/model.tests compares the server with a plain model over generated steps, and test/large_town.py runs the built server with 2,000 forms.
+The scenes include older screens, races, lost replies and crashes. src/model.tests compares the server with a plain model over generated steps, test/large_town.py runs the built server with 2,000 forms, and test/release.sh builds a release.
 
 ## Reading the code
 - share/answers.stet and share/trails.stet say what the answers add up to. The lemmas about trails are in share/proofs/.

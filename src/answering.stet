@@ -6,7 +6,6 @@ import server/backend { Tx, User }
 import ../share/answers { Answer }
 import ./access
 import ./history
-import ./saved_form { Form }
 import ./state { State }
 
 // The Edit keeps a clerk from overwriting what a colleague has saved meanwhile.
@@ -74,7 +73,7 @@ export mutation save(
     }
   }
 
-  db.forms.put(form_id, Form { ..form, answers })
+  db.forms.put(form_id, form.with_answers(answers))
   answer
 }
 

@@ -37,7 +37,7 @@ export mutation add(
 
   answers = Map.of(desk_ids, desk_id => (desk_id, Answer.unanswered))
   desk_names = answers.keys().map(desk_id => Text(access.desk(db, desk_id).name))
-  db.forms.insert(id, Form { details, answers })
+  db.forms.insert(id, Form(details, answers))
   history.record(edit db, edit tx, id, "added the form, and asked {desk_names.join(", ")}")
   id
 }
@@ -100,7 +100,7 @@ export mutation add_desk(_: Staff, edit db: State, edit tx: Tx, id: Text, desk_i
 
   var answers = copy form.answers
   answers[desk_id] = :unanswered
-  db.forms.put(id, Form { ..form, answers })
+  db.forms.put(id, form.with_answers(answers))
   history.record(edit db, edit tx, id, "asked {desk.name} too")
 }
 
@@ -119,7 +119,7 @@ export mutation remove_desk(_: Staff, edit db: State, edit tx: Tx, id: Text, des
 
   var answers = copy form.answers
   answers.retain((other_id, _) => other_id != desk_id)
-  db.forms.put(id, Form { ..form, answers })
+  db.forms.put(id, form.with_answers(answers))
   history.record(edit db, edit tx, id, "took {desk.name} off the form, without an answer from it")
 }
 

@@ -4,9 +4,23 @@ import ../share/answers { Answers, Standing, standing }
 import ../share/details { Details }
 import ./calendar
 
-// Each file that builds one says `must only panic explicitly`, so it has to prove the `where`.
+// The `where` is checked on every change. To have it proved too, set `answers` through the two
+// functions below. A `must` line can't do that, since a release won't let it rest on claims in a
+// file that the page imports.
 pub data Form { details: Details, answers: Answers, is_retired: Bool = false }
   where answers.size > 0 and referrals_stay_on_form(answers)
+
+pub fn Form.new(take details: Details, take answers: Answers) -> Form {
+  proved require answers.size > 0 and referrals_stay_on_form(answers)
+
+  Form { details, answers }
+}
+
+pub fn Form.with_answers(self, take answers: Answers) -> Form {
+  proved require answers.size > 0 and referrals_stay_on_form(answers)
+
+  Form { ..self, answers }
+}
 
 fn referrals_stay_on_form(answers: Answers) -> Bool {
   answers.all((desk, answer) => match answer {
