@@ -1,16 +1,14 @@
 # Notes
 
 ## Open questions
-- **May a desk name one that isn't listed on the form?** The spec doesn't say. Here it may, and the named desk is put on the form and has to answer too. Otherwise a stamp could go while the one desk that needs it was never asked.
-- **May a coordinator take a silent desk off a form?** Here they may, since lists have mistakes, and the form's history says who did it. That can make a stamp ready to retire.
-- **Who decides who speaks for a desk?** Coordinators do. They can't seat themselves, but nothing stops one from inviting a second address of their own and seating that. Each answer and each seat shows who gave it.
-- **Should the screens be in Japanese?** They're in English, as the spec is. Names and reasons can be typed in Japanese.
+- **Where should a deleted desk's seat changes be read?** Deleting a desk records the loss of its seats, and all its lines are kept. But its page is gone, so no screen shows them. Only a desk that's on no form can be deleted.
+- **Should deleting a form need an explanation too?** Here it doesn't count as taking its desks off, so it needs none. A form can only be deleted while all its desks are silent.
 
 ## Rules that must always hold
 | Who | May see | May do |
 |-|-|-|
 | A visitor | Nothing | Sign in, or ask for a new password |
-| A clerk | Every desk, form, answer and history | Answer for the desks that they sit at |
+| A clerk | Every desk, form, answer, history and seat change | Answer for the desks that they sit at |
 | A coordinator | That, and email addresses | That too, and keep the desks and forms, invite and seat clerks, and retire stamps |
 | An admin | The same | That too, and give roles |
 
@@ -19,13 +17,18 @@
 3. Only someone who sits at a desk gives, changes or takes back its answer. Nobody else can get rid of one, even by taking the desk off the form or deleting the form.
 4. A newly saved reason stops a retirement from an older screen.
 5. Only a coordinator retires a stamp or brings it back, and nothing else about a form changes while its stamp is retired.
-6. Only a coordinator changes the desks, who sits at them, or a form's details. Nobody seats themselves. A clerk only puts a desk on a form by naming it.
+6. Only a coordinator changes the desks, who sits at them, or a form's details. Nobody seats themselves. A clerk only puts a desk on a form by naming it, and it then has to answer too.
 7. A form has at least one desk, and a referral names another desk on the same form.
 8. Every change to a form is recorded with its time, under the name of whoever made it, and that history is never changed.
 9. Someone whose account is disabled, or whose invitation is withdrawn, loses their seats and can't be given one.
+10. No desk is taken off a form without an explanation in the form's history.
+11. No seat is given or lost without a line that says when, who did it and whose seat it was, and nobody can change that line. That includes seats lost by disabling an account, withdrawing an invitation or deleting a desk.
+12. The app can be released as README.md says, and the release starts on data that's already saved.
 
 ## Other rules
+- The screens are in English. Names and reasons can be typed in Japanese.
 - Nobody joins without an invitation.
+- A desk's page lists its seat changes, newest first, with no email addresses. A line keeps the names that both people had at the time. An action that changes no seat adds no line, and nothing is listed from before the list was added.
 - A person can sit at several desks, and a desk can have several people. They share one answer, and none of them overwrites another's unseen.
 - The answers of someone whose account is disabled stand. Enabling it again doesn't give their seats back.
 - A reason has a ground, such as a national law, and can't be blank. Every ground blocks a retirement alike.
@@ -34,5 +37,6 @@
 - A reason that arrives after the retirement is refused. A coordinator can bring the stamp back, and has to say why. The answers then stand as they were.
 - A form may have a day to answer by, which ends at midnight in Japan and can't be set in the past. Late answers are taken, and silence never counts as an answer.
 - No two desks have the same name, and no two forms the same title, whatever their case or the width of their letters.
+- A coordinator can take a silent desk off a form, and has to say why. As when a stamp is brought back, that can't be blank or over 1,000 characters.
 - A desk can't be taken off a form while another desk names it, or deleted while it's on a form.
 - The map, the desks' counts and the overview's lists leave out retired stamps. The list of forms and the spreadsheet have them.
