@@ -18,6 +18,7 @@ A proof covers the calls that return, and takes Stet's store and accounts at the
 - Only someone who sits at a desk gives, changes or removes its answer.
 - Nobody seats their own account, and a seat is only given to an account that's enabled.
 - Only a coordinator or an admin retires a stamp or brings it back, changes the desks, the seats, a form's details or someone else's name, or takes a desk off a form. A clerk can only put a desk on a form by naming it in a referral, and it starts out silent.
+- No desk is taken off a form unless the same change adds a line to that form's history, with the desk and an explanation that isn't blank.
 - A form's details and answers don't change while its stamp is retired.
 - A desk that's put on a form exists, and isn't deleted while it's there.
 - Each change to a form adds a line to its history, with the time and whoever made it, and no line is ever changed. A line only counts as a desk's answer if its author sits there. A line's words are only tested, except when a stamp is brought back.
@@ -26,7 +27,7 @@ A proof covers the calls that return, and takes Stet's store and accounts at the
 - A clerk's answer is accepted exactly when they sit at the desk, it's on a form whose stamp is still in use, its saved answer is the one that they saw, and any new referral names another desk that exists. The form then holds the answer that they sent, and no other answer changes (src/answering.stet).
 - A coordinator's retirement goes through exactly when the stamp is still in use, every desk has answered "no need" or with a referral, and the form is at the revision that they sent. So a circle blocks nothing. Once a reason is accepted, a retirement that comes next is refused, whatever its revision (src/retiring.stet).
 - A stamp is brought back exactly when it's retired and at the revision that was sent. Its answers stand, and the history has the coordinator's explanation. None of these three calls changes another form.
-- A new form has just the desks that were chosen, an edit saves the details that were sent, and putting a desk on or taking one off leaves the others alone (src/forms.stet). When these are refused is only tested, except for putting a desk on.
+- A new form has just the desks that were chosen, an edit saves the details that were sent, and putting a desk on or taking one off leaves the others alone (src/forms.stet). The explanation that's saved for taking one off is the coordinator's own. When these are refused is only tested, except for putting a desk on.
 - A form has a desk, and each referral names another desk on it. That's proved for each of the calls above, which are all that build forms, and it's also checked on every change (src/saved_form.stet).
 - A coordinator can seat anyone else whose account is enabled, and take any seat away (src/seats.stet). Disabling an account or withdrawing its invitation frees all its seats, and no other call can do either (src/people.stet and src/main.stet). An earlier build could seat someone who was already disabled, and such a seat stays until a coordinator takes it away.
 

@@ -109,7 +109,7 @@ fn correct_mistakes(coordinator: TestClient, name: Str) {
   form = coordinator.send(Server.forms.add(Details { title: "Spare {name}" }, [desk]))
   other_desk = coordinator.send(Server.desks.add("Other {name}"))
   coordinator.send(Server.forms.add_desk(form, other_desk))
-  coordinator.send(Server.forms.remove_desk(form, other_desk))
+  coordinator.send(Server.forms.remove_desk(form, other_desk, "Listed by {name}"))
   coordinator.send(Server.forms.delete(Town { coordinator }.seen(form)))
 
   coordinator.send(Server.people.invite(name, "spare-{name}@example.com", :clerk))

@@ -5,12 +5,13 @@ import calls { Edit, Seen }
 import server/backend { Staff, Tx }
 import ../share/answers { Answer }
 import ../share/details { Details }
+import ../share/words { Explanation }
 import ./access
 import ./calendar
 import ./desks { Desk }
 import ./history { Version }
 import ./saved_form { Form }
-import ./state { State, name_key }
+import ./state { Removal, State, name_key }
 
 export query desks_to_ask(_: Staff, db: State) -> List<Desk> { desks.by_name(db) }
 
@@ -104,23 +105,39 @@ export mutation add_desk(_: Staff, edit db: State, edit tx: Tx, id: Text, desk_i
   history.record(edit db, edit tx, id, "asked {desk.name} too")
 }
 
-export mutation remove_desk(_: Staff, edit db: State, edit tx: Tx, id: Text, desk_id: Text) {
+export mutation remove_desk(
+  _: Staff,
+  edit db: State,
+  edit tx: Tx,
+  id: Text,
+  desk_id: Text,
+  why: Explanation,
+) {
   claim if succeeds {
     db.forms.row(id)?.answers.has(desk_id) == false and keeps_other_desks(old db, db, id, desk_id)
   }
 
   claim db.keeps_other_forms(old db, id)
 
+  // The history has the coordinator's own explanation.
+  claim if succeeds and (old db).forms.row(id)?.answers.has(desk_id) == true {
+    any line_id: Text {
+      db.history.row((id, line_id))?.removal == Removal { desk_id, why }
+        and (old db).history.row((id, line_id)) is none
+    }
+  }
+
   (form, desk) = (access.open_form(db, id), access.desk(db, desk_id))
   if not form.answers.has(desk_id) { return }
-  if form.why_desk_stays(desk_id) is some(why) {
-    fail calls.invalid("{desk.name} can't be taken off, since {why}.")
+  if form.why_desk_stays(desk_id) is some(obstacle) {
+    fail calls.invalid("{desk.name} can't be taken off, since {obstacle}.")
   }
 
   var answers = copy form.answers
   answers.retain((other_id, _) => other_id != desk_id)
   db.forms.put(id, form.with_answers(answers))
-  history.record(edit db, edit tx, id, "took {desk.name} off the form, without an answer from it")
+  words = "took {desk.name} off the form, without an answer from it"
+  history.record(edit db, edit tx, id, words, removal: Removal { desk_id, why })
 }
 
 export mutation delete(_: Staff, edit db: State, edit tx: Tx, seen: Seen<Version>) {

@@ -69,11 +69,13 @@ test "a coordinator corrects an overdue form and its desks, and the history says
     tab.type("Note for the desks (optional)", "The green one.")
     tab.click("Save")
     for label in ["Change this form", "Ask another desk", "Water"] { tab.click(label) }
-    for label in ["Take Tax off", "Take it off"] { tab.click(label) }
+    tab.click("Take Tax off")
+    tab.type("Why?", "Water handles it.")
+    tab.click("Take it off")
     expect tab.texts(css("h1, .positions a")) == ["Moving out", "Water"]
     expect tab.is_visible("The green one.")
     expect tab.texts(css(".history p")) == [
-      "Kondo took Tax off the form, without an answer from it",
+      "Kondo took Tax off the form, without an answer from it: “Water handles it.”",
       "Kondo asked Water too",
       "Kondo changed the title from “Moving in” to “Moving out” and the note",
       "Kondo added the form, and asked Tax",
@@ -97,7 +99,7 @@ test "a coordinator has no way to get rid of a desk's reason" with test_tabs {
     tab.click("Change this form")
     expect not tab.is_visible("Delete form")
 
-    expect kondo.send(Server.forms.remove_desk(form, tax)) fails e
+    expect kondo.send(Server.forms.remove_desk(form, tax, "A mistake")) fails e
       and e.message == "Tax can't be taken off, since it has answered."
     expect kondo.send(Server.forms.delete(town.seen(form))) fails e
       and e.message == "This form can't be deleted, since a desk has answered."
@@ -108,14 +110,60 @@ test "a coordinator has no way to get rid of a desk's reason" with test_tabs {
   })
 }
 
+test "a coordinator has to say why they take a silent desk off, and the history shows it"
+    with test_tabs {
+  play(() => {
+    var town = open_town()
+    town.add_desk("Welfare", "Watanabe")
+    form = town.add_form("Refund", ["Tax", "Welfare"])
+    town.answer(form, "Tax", :no_need)
+    tab = town.coordinator.open_tab("/forms/{form}")
+    tab.click("Take Welfare off")
+    for why in ["", "   "] {
+      tab.type("Why?", why)
+      tab.click("Take it off")
+      expect town.review(form).standing is :waiting
+      expect town.answer_of(form, "Welfare") is some(:unanswered)
+    }
+
+    expect tab.is_visible("Say why, in up to 1,000 characters.")
+    tab.type("Why?", "Listed by mistake")
+    tab.click("Take it off")
+    expect tab.texts(css(".history p"))[0]
+      == "Kondo took Welfare off the form, without an answer from it: “Listed by mistake”"
+    for label in ["Retire the stamp", "Retire it"] { tab.click(label) }
+    expect town.review(form).standing is :retired
+  })
+}
+
+test "the server itself refuses an explanation that's missing, blank or too long" {
+  play(() => {
+    town = open_town()
+    form = town.add_form("Refund", ["Tax", "Water"])
+    (why, is_fair) = each<(Text, Bool)>(
+      ("null", false),
+      (`""`, false),
+      (`"   "`, false),
+      ("\"\u{3000}\"", false),
+      ("\"{"印".repeat(1_001)}\"", false),
+      ("\"{"印".repeat(1_000)}\"", true),
+    )
+    body = "\{\"id\": \"{form}\", \"desk_id\": \"{town.id("Water")}\", \"why\": {why}}"
+    expect town.coordinator.post("/_calls/forms/remove_desk", body).status()
+      == if is_fair { 200 } else { 400 }
+    expect (town.answer_of(form, "Water") is none) == is_fair
+    expect town.review(form).history.size == if is_fair { 2 } else { 1 }
+  })
+}
+
 test "a silent desk stays on a form if it's the only one, or if another names it" {
   play(() => {
     town = open_town()
     (form, kondo) = (town.add_form("Refund", ["Tax"]), copy town.coordinator)
-    expect kondo.send(Server.forms.remove_desk(form, town.id("Tax"))) fails e
+    expect kondo.send(Server.forms.remove_desk(form, town.id("Tax"), "A mistake")) fails e
       and e.message == "Tax can't be taken off, since it's the form's only desk."
     town.refer(form, "Tax", "Water")
-    expect kondo.send(Server.forms.remove_desk(form, town.id("Water"))) fails e
+    expect kondo.send(Server.forms.remove_desk(form, town.id("Water"), "A mistake")) fails e
       and e.message == "Water can't be taken off, since another desk names it."
   })
 }
@@ -145,7 +193,8 @@ test "a clerk can't change a form, and nor can anyone once it's retired" with te
     change = Edit.of(town.review(form).details, Details { title: "Other" })
     expect person.send(Server.forms.update(form, change)) fails e and e.kind == kind
     expect person.send(Server.forms.add_desk(form, town.id("Water"))) fails e and e.kind == kind
-    expect person.send(Server.forms.remove_desk(form, town.id("Tax"))) fails e and e.kind == kind
+    expect person.send(Server.forms.remove_desk(form, town.id("Tax"), "A mistake")) fails e
+      and e.kind == kind
     expect person.send(Server.forms.delete(town.seen(form))) fails e and e.kind == kind
   })
 }

@@ -36,6 +36,7 @@ data Model {
   answers: Map<Desk, Choice> = Map(),
   seats: Set<(Desk, Desk)> = Set.of(Desk.all.map(desk => (desk, desk))),
   disabled: Set<Desk> = Set(),
+  taken_off: List<Desk> = [],
   is_retired: Bool = false,
   changes: Int = 0,
   changes_seen: Int = 0,
@@ -70,6 +71,7 @@ fn Model.apply(edit self, step: Step) -> Bool {
       }
 
       _ = @answers.swap_remove(desk)
+      @taken_off.push(desk)
     }
     :seat(clerk, desk) => {
       if @disabled.has(clerk) { return false }
@@ -131,7 +133,8 @@ fn Real.apply(edit self, step: Step, model: Model) -> Int {
     :retire(_) => kondo.post_call(Server.retiring.retire(@screen))
     :bring_back(_) => kondo.post_call(Server.retiring.bring_back(@screen, "Let's ask again."))
     :ask(desk) => kondo.post_call(Server.forms.add_desk(@form, @town.id(desk.name)))
-    :take_off(desk) => kondo.post_call(Server.forms.remove_desk(@form, @town.id(desk.name)))
+    :take_off(desk) =>
+      kondo.post_call(Server.forms.remove_desk(@form, @town.id(desk.name), "Not {desk.name}"))
     :seat(clerk, desk) => {
       kondo.post_call(Server.seats.give(@town.id(desk.name), id_of(kondo, clerk.name)))
     }
@@ -159,6 +162,10 @@ fn Real.expect_to_show(self, model: Model) {
   expect review.standing == model.standing()
   expect Map.of(review.positions, it => (it.desk, it.answer))
     == Map.of(model.answers.keys(), desk => (Text(desk.name), @answer(model.answers[desk])))
+  expect review.history.map(it => it.words).filter(it => it.contains(" off the form")).reversed()
+    == model.taken_off.map(desk => {
+      "took {desk.name} off the form, without an answer from it: “Not {desk.name}”"
+    })
 
   summary = @town.coordinator.send(Server.overview.summary())
   expect summary.ready.size == if model.standing() is :ready { 1 } else { 0 }

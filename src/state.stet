@@ -4,7 +4,7 @@ import unicode
 import server/members
 import server/saved_state
 import server/store
-import ../share/words { DeskName, UserName }
+import ../share/words { DeskName, Explanation, UserName }
 import ./roles { Role }
 import ./saved_form { Form }
 
@@ -33,7 +33,16 @@ pub FormIndexes is store.Indexes<Text, Form> {
 
 // One line of a form's history. It's saved in words, so that it still says what happened after a
 // desk has been renamed or deleted. `answered_for` is a desk's id, if the line is about its answer.
-pub data Entry { author_id: Text, at: Moment, words: Text, answered_for: Text? = none }
+pub data Entry {
+  author_id: Text,
+  at: Moment,
+  words: Text,
+  answered_for: Text? = none,
+  removal: Removal? = none,
+}
+
+// Which desk was taken off the form, and why. The history shows `why` after the line's words.
+pub data Removal { desk_id: Text, why: Explanation }
 
 // Everyone who is signed in may see all of these rows.
 pub type State {
@@ -52,6 +61,13 @@ pub fn State.sits_at(self, desk_id: Str, user_id: Str) -> Bool {
   claim result == (@seats.row((desk_id, user_id)) is not none)
 
   @seats.has((desk_id, user_id))
+}
+
+// Whether the form's history has gained a line that says why this desk was taken off.
+fn State.explains_removal(self, before: State, form_id: Str, desk_id: Str) -> Bool {
+  @history.all().under(form_id).keys().any(key => {
+    not before.history.has(key) and @history.get(key)?.removal?.desk_id == desk_id
+  })
 }
 
 // Whether every form but this one is as it was.
@@ -157,6 +173,16 @@ pub State is saved_state.Stored {
 
     kept_record = tx.keeps_rule("every change to a form is recorded", is_recorded)
     proved require kept_record
+
+    is_explained = forms.all_changes(before.forms, (id, old_form, new_form) => {
+      (some(was), some(now)) = (old_form, new_form) else return true
+      was.answers.all(
+        (desk, _) => now.answers.has(desk) or after.explains_removal(before, id, desk)
+      )
+    })
+
+    kept_explained = tx.keeps_rule("a desk is only taken off with an explanation", is_explained)
+    proved require kept_explained
 
     is_truthful = history.all_old_rows(before.history, _ => false)
       and history.all_new_values(before.history, entry => entry.author_id, id => id == tx.user_id)

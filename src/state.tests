@@ -22,6 +22,10 @@ fn form_with(given: [Answer], is_retired: Bool = false, title: Str = "A form") -
 
 fn entry_by(author_id: Str) -> Entry { Entry { author_id, at: Moment.epoch(), words: "did it" } }
 
+fn removal_by(author_id: Str, desk_id: Str) -> Entry {
+  Entry { ..entry_by(author_id), removal: Removal { desk_id, why: "A mistake" } }
+}
+
 // Returns whether the rules let `user_id` make this edit.
 fn is_allowed(
   user_id: Str,
@@ -35,13 +39,15 @@ fn is_allowed(
   tx.broken_rule is none  // It's an Error, whose text() is the rule's message, or else its name.
 }
 
-// The same for a change to one form, which is duly recorded.
+// The same for a change to one form, which is duly recorded and explained.
 fn may_change(user_id: Str, role: Int, from: Form?, to: Form?) -> Bool {
   var before = sample_state()
   if from is some(form) { before.forms.insert("f", form) }
   is_allowed(user_id, role, before, current => {
     if to is some(form) { current.forms.put("f", form) } else { current.forms.remove("f") }
-    current.history.insert(("f", "1"), entry_by(user_id))
+    for desk in ["a", "b", "c"] {
+      current.history.insert(("f", desk), removal_by(user_id, desk))
+    }
   })
 }
 
@@ -183,6 +189,23 @@ test "every change to a form is recorded, and the history is only added to, in o
   reworded = Entry { ..entry_by("bo"), words: "didn't" }
   expect not is_allowed("bo", coordinator, current => current.history.put(("old", "1"), reworded))
   expect not is_allowed("bo", current => current.history.insert(("old", "2"), entry_by("ann")))
+}
+
+test "a desk is only taken off with a new explanation, for that desk and on that form" {
+  var before = sample_state()
+  before.forms.insert("f", form_with([:no_need, :unanswered]))
+  before.history.insert(("f", "1"), removal_by("bo", "b"))  // It was taken off once before.
+  (form_id, entry, is_fair) = each(
+    ("f", removal_by("bo", "b"), true),
+    ("f", entry_by("bo"), false),
+    ("f", removal_by("bo", "a"), false),
+    ("old", removal_by("bo", "b"), false),
+  )
+  expect is_fair == is_allowed("bo", coordinator, before, current => {
+    current.forms.put("f", form_with([:no_need]))
+    current.history.insert(("f", "2"), entry_by("bo"))
+    current.history.insert((form_id, "3"), entry)
+  })
 }
 
 test "a line has the time, and only speaks for one's own desk" {

@@ -1,20 +1,12 @@
 // What one desk says about a form, in words.
-import widgets/dialog
 import ../../share/answers { Reason }
 import ../../share/trails { Ending }
 import ../../src/forms
 import ../../src/review { Position }
-import ./parts { When }
+import ./parts { DialogButtons, TitledDialog, When }
 
 pub view PositionRow(form_id: Text, position: Position) {
-  action take_off() {
-    skip if running
-
-    detail = "Do this only if it doesn't handle the form, since the stamp could then go without its answer."
-    if await dialog.confirm("Take {position.desk} off this form?", detail, accept: "Take it off") {
-      await Server.forms.remove_desk(form_id, position.desk_id)
-    }
-  }
+  var is_taking_off = false
 
   <li>
     <span class="mark {position.answer.kind().name}"></span>
@@ -31,11 +23,31 @@ pub view PositionRow(form_id: Text, position: Position) {
       }
     </div>
     if position.may_remove {
-      <button class="ghost small" aria-label="Take {position.desk} off" on.click={take_off()}>
+      <button class="ghost small" aria-label="Take {position.desk} off" on.click={@is_taking_off = true}>
         "Take off"
       </button>
     }
+    if @is_taking_off {
+      <TakeOffDialog form_id={form_id} position={position} on.close={@is_taking_off = false}/>
+    }
   </li>
+}
+
+view TakeOffDialog(form_id: Text, position: Position, on.close) {
+  <TitledDialog title="Take {position.desk} off this form" on.close={on.close()}>
+    <form
+      on.submit={
+        await Server.forms.remove_desk(form_id, position.desk_id, form)
+        on.close()
+      }
+    >
+      <p class="muted">
+        "Do this only if it doesn't handle the form, since the stamp could then go without its answer."
+      </p>
+      <div><label>"Why?" <textarea name="why" required></textarea></label></div>
+      <DialogButtons accept="Take it off" on.cancel={on.close()}/>
+    </form>
+  </TitledDialog>
 }
 
 pub view ReasonQuote(reason: Reason) {
