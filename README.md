@@ -17,6 +17,7 @@ A proof covers the calls that return, and takes Stet's store and accounts at the
 - No stamp is retired while a desk on its form is silent or has a reason of its own. The form has to be ready before the change that retires it, and that change leaves its desks, answers and details alone.
 - Only someone who sits at a desk gives, changes or removes its answer.
 - Nobody seats their own account, and a seat is only given to an account that's enabled.
+- No seat is given or lost without a new line for that desk and person. It has the time, who did it, both their names and whether the seat was given or lost. No such line is made up, changed or removed.
 - Only a coordinator or an admin retires a stamp or brings it back, changes the desks, the seats, a form's details or someone else's name, or takes a desk off a form. A clerk can only put a desk on a form by naming it in a referral, and it starts out silent.
 - No desk is taken off a form unless the same change adds a line to that form's history, with the desk and an explanation that isn't blank.
 - A form's details and answers don't change while its stamp is retired.
@@ -40,7 +41,7 @@ A proof covers the calls that return, and takes Stet's store and accounts at the
 
 **Only tested:**
 - Everything on the page, including where a drawing puts things, and that the page sends the answer that was chosen and the revision that it showed.
-- The counts, the map, the work lists and the spreadsheet, days to answer by, and that visitors see nothing.
+- The counts, the map, the work lists, the spreadsheet, how the saved histories and seat changes are listed and worded, days to answer by, and that visitors see nothing.
 - That clerks can't learn email addresses. A scene is played with two different addresses, and every reply to a clerk has to be the same. The compiler also limits which files can look an account up (package.stet).
 
 The scenes include older screens, races, lost replies and crashes. src/model.tests compares the server with a plain model over generated steps, test/large_town.py runs the built server with 2,000 forms, and test/release.sh builds a release.

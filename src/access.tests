@@ -56,7 +56,7 @@ const only_for_coordinators: List<Text> = [
   "/_calls/forms/*",
   "/_calls/retiring/*",
   "/_calls/desks/* except /_calls/desks/list /_calls/desks/one",
-  "/_calls/seats/* except /_calls/seats/at_desk",
+  "/_calls/seats/* except /_calls/seats/at_desk /_calls/seats/changes",
 ]
 
 const only_for_admins = """

@@ -5,6 +5,7 @@ import ../share/answers { Kind }
 import ../share/words { DeskName }
 import ./access
 import ./saved_form { Form }
+import ./seats
 import ./state { State, name_key }
 
 pub data Desk { key id: Text, name: DeskName }
@@ -42,7 +43,7 @@ export mutation rename(_: Staff, edit db: State, id: Text, change: Edit<DeskName
   name
 }
 
-export mutation delete(_: Staff, edit db: State, seen: Seen<Desk>) {
+export mutation delete(_: Staff, edit db: State, edit tx: Tx, seen: Seen<Desk>) {
   id = seen.value.id
   seen.check_unchanged(Desk { id, name: access.desk(db, id).name })
   count = db.forms.count_by(it => it.desk, id)
@@ -52,7 +53,7 @@ export mutation delete(_: Staff, edit db: State, seen: Seen<Desk>) {
     )
   }
 
-  for key in db.seats.all().under(id).keys() { db.seats.remove(key) }
+  seats.vacate(edit db, edit tx, db.seats.all().under(id).keys())
   db.desks.remove(id)
 }
 

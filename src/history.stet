@@ -4,7 +4,14 @@ import ./account
 import ./state { Entry, Removal, State }
 
 // `words` go on from the person's name, as in "retired the stamp".
-pub fn record(edit db: State, edit tx: Tx, form_id: Str, words: Str, answered_for: Text? = none, removal: Removal? = none) {
+pub fn record(
+  edit db: State,
+  edit tx: Tx,
+  form_id: Str,
+  words: Str,
+  answered_for: Text? = none,
+  removal: Removal? = none,
+) {
   entry = Entry { author_id: tx.user_id, at: tx.now, words, answered_for, removal }
   db.history.insert((form_id, tx.new_id()), entry)
 }
@@ -19,7 +26,12 @@ pub fn version(db: State, form_id: Str) -> Version {
 pub data Line { author: Text, at: Moment, words: Text }
 
 fn shown(db: State, entry: Entry) -> Line {
-  words = if entry.removal is some(removal) { "{entry.words}: “{removal.why}”" } else { entry.words }
+  words = if entry.removal is some(removal) {
+    "{entry.words}: “{removal.why}”"
+  } else {
+    entry.words
+  }
+
   Line { author: account.name_of(db, entry.author_id), at: entry.at, words }
 }
 

@@ -35,6 +35,7 @@ type Steps = List<Step> where it.size <= 24
 data Model {
   answers: Map<Desk, Choice> = Map(),
   seats: Set<(Desk, Desk)> = Set.of(Desk.all.map(desk => (desk, desk))),
+  seat_lines: List<(Desk, Text)> = Desk.all.map(desk => (desk, "Kondo seated {desk.name}")),
   disabled: Set<Desk> = Set(),
   taken_off: List<Desk> = [],
   is_retired: Bool = false,
@@ -44,7 +45,7 @@ data Model {
 
 // Returns whether the step is accepted.
 fn Model.apply(edit self, step: Step) -> Bool {
-  (answers_before, was_retired) = (copy @answers, @is_retired)
+  (answers_before, seats_before, was_retired) = (copy @answers, copy @seats, @is_retired)
   match step {
     :answer_own(desk, choice) => return @apply(:answer(desk, desk, choice))
     :answer(clerk, desk, choice) => {
@@ -86,6 +87,14 @@ fn Model.apply(edit self, step: Step) -> Bool {
   }
 
   if @answers != answers_before or @is_retired != was_retired { @changes += 1 }
+  for (clerk, desk) in @seats {
+    if not seats_before.has((clerk, desk)) { @seat_lines.push((desk, "Kondo seated {clerk.name}")) }
+  }
+
+  for (clerk, desk) in seats_before {
+    if not @seats.has((clerk, desk)) { @seat_lines.push((desk, "Kondo unseated {clerk.name}")) }
+  }
+
   true
 }
 
@@ -177,6 +186,12 @@ fn Real.expect_to_show(self, model: Model) {
   // Three desks can't make two circles.
   circle = Desk.all.filter(desk => model.leads(desk, desk) and not model.is_retired)
   expect summary.circles.flat_map(it => it.desks).sorted() == circle.map(desk => Text(desk.name))
+
+  for desk in Desk.all {
+    lines = @town.coordinator.send(Server.seats.changes(@town.id(desk.name)))
+    expect lines.map(it => "{it.author} {it.words}").reversed()
+      == model.seat_lines.filter(it => it.0 == desk).map(it => it.1)
+  }
 
   tallies = @town.coordinator.send(Server.workload.tallies())
   expect tallies.map(it => (it.has_clerks, it.unanswered == 1)) == Desk.all.map(desk => {

@@ -79,8 +79,8 @@ export mutation withdraw(staff: Staff, edit db: State, edit tx: Tx, id: Text) {
   }
 
   members.withdraw_invitation(edit tx, id, members.as_staff(staff), database)
+  seats.vacate_all(edit db, edit tx, id)  // This comes first, since its lines need the name.
   db.names.remove(id)
-  seats.vacate_all(edit db, id)
 }
 
 export mutation set_role(staff: Staff, edit _db: State, edit tx: Tx, id: Text, role: Role) {
@@ -104,7 +104,7 @@ export mutation set_disabled(
 
   if is_disabled {
     members.disable(edit tx, id, members.as_staff(staff), database)
-    seats.vacate_all(edit db, id)
+    seats.vacate_all(edit db, edit tx, id)
   } else {
     members.enable(edit tx, id, members.as_staff(staff), database)
   }

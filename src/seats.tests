@@ -6,12 +6,17 @@ import ./account { signed_in }
 import ./desks { Desk }
 import ./main { play }
 import ./people { id_of, invited }
+import ./town { open_town }
 import ./workload
 
 with scenarios
 
 fn own_desks(clerk: TestClient) -> List<Text> {
   clerk.send(Server.workload.tallies()).filter(tally => tally.is_mine).map(tally => tally.desk)
+}
+
+fn lines_at(reader: TestClient, desk_id: Str) -> List<Text> {
+  reader.send(Server.seats.changes(desk_id)).map(line => "{line.author} {line.words}")
 }
 
 test "a coordinator seats a clerk at a desk, and later takes the seat away" with test_tabs {
@@ -42,6 +47,7 @@ test "nobody seats themselves, and a clerk changes no seats" with test_tabs {
     expect not tab.is_visible("Seat") and not tab.is_visible("Unseat bo")
     expect ann.send(Server.seats.give(tax, ann_id)) fails e and e.kind is :forbidden
     expect ann.send(Server.seats.take_away(tax, bo_id)) fails e and e.kind is :forbidden
+    expect lines_at(ann, tax) == ["Admin seated bo"]
   })
 }
 
@@ -59,6 +65,7 @@ test "a seat goes when its clerk is uninvited or disabled, or its desk is delete
       )
     )
     expect admin.send(Server.seats.at_desk(tax)).is_empty()
+    expect lines_at(admin, tax) == ["Admin unseated ann", "Admin seated ann"]
   })
 }
 
@@ -84,14 +91,70 @@ test "when a seat is given as its clerk is disabled, they end up without it" {
       (signed_in("admin"), invited("ann"), invited("bo", :coordinator))
     tax = admin.send(Server.desks.add("Tax"))
     simulate(only: [], () => {
-      _ = tasks.map_index(2, index => {
-        if index == 0 { return admin.send(Server.people.set_disabled(ann_id, true)) }
+      were_given = tasks.map_index(2, index => {
+        if index == 0 {
+          admin.send(Server.people.set_disabled(ann_id, true))
+          return false
+        }
+
         bo.send(Server.seats.give(tax, ann_id)) catch e {
           expect e.message == "That person's account is disabled."
+          return false
         }
+
+        true
       })
 
       expect admin.send(Server.seats.at_desk(tax)).is_empty()
+      expected: List<Text> = if were_given[1] {
+        ["Admin unseated ann", "bo seated ann"]
+      } else {
+        []
+      }
+
+      expect lines_at(admin, tax) == expected
     })
+  })
+}
+
+test "disabling an account leaves a line at each of its desks, and enabling it leaves none" {
+  play(() => {
+    (admin, (kondo, _), (_, ann_id)) =
+      (signed_in("admin"), invited("Kondo", :coordinator), invited("Ann"))
+    desk_ids = ["Tax", "Welfare"].map(name => kondo.send(Server.desks.add(name)))
+    for desk in desk_ids { kondo.send(Server.seats.give(desk, ann_id)) }
+    for is_disabled in [true, true, false] {
+      admin.send(Server.people.set_disabled(ann_id, is_disabled))
+      for desk in desk_ids {
+        expect lines_at(kondo, desk) == ["Admin unseated Ann", "Kondo seated Ann"]
+      }
+    }
+  })
+}
+
+test "a line keeps its name when the invitation is withdrawn, or sent again under another" {
+  play(() => {
+    (kondo, _) = invited("Kondo", :coordinator)
+    tax = kondo.send(Server.desks.add("Tax"))
+    kondo.send(Server.people.invite("Ann", "ann@example.com", :clerk))
+    ann_id = id_of(kondo, "ann")
+    kondo.send(Server.seats.give(tax, ann_id))
+    last_name = each("Ann", "Amy")
+    if last_name != "Ann" {
+      kondo.send(Server.people.invite(last_name, "ann@example.com", :clerk))
+    }
+
+    kondo.send(Server.people.withdraw(ann_id))
+    expect lines_at(kondo, tax) == ["Kondo unseated {last_name}", "Kondo seated Ann"]
+  })
+}
+
+test "a coordinator can't seat themselves, nor a clerk a colleague, and neither adds a line" {
+  play(() => {
+    town = open_town()
+    (kondo, tax) = (copy town.coordinator, town.id("Tax"))
+    (caller, name) = each((copy kondo, "Kondo"), (town.clerk("Tax"), "Wada"))
+    expect caller.send(Server.seats.give(tax, id_of(kondo, name))) fails e and e.kind is :forbidden
+    expect lines_at(kondo, tax) == ["Kondo seated Tanaka"]
   })
 }

@@ -22,6 +22,10 @@ pub DeskIndexes is store.Indexes<Text, Desk> {
 // A person's right to answer for a desk, and the id of the coordinator who gave it.
 pub data Seat { given_by: Text }
 
+// A seat that was given or lost. It has the names that both people had then, since an invitation
+// can be withdrawn, or sent again under another name.
+pub data SeatChange { author_id: Text, author: Text, at: Moment, holder: Text, is_given: Bool }
+
 pub data FormIndexes { title: store.Index<Text>, desk: store.Index<Text> }
 
 pub FormIndexes is store.Indexes<Text, Form> {
@@ -50,6 +54,8 @@ pub type State {
   pub names: store.Table<Text, UserName> = store.Table(),
   pub desks: store.Table<Text, Desk, store.InMemory, DeskIndexes> = store.Table(),
   pub seats: store.Table<(Text, Text), Seat> = store.Table(),  // by desk id and user id
+  // By desk id and user id, and then in order. These stay when their desk is deleted.
+  pub seat_changes: store.Table<(Text, Text, Text), SeatChange> = store.Table(),
   pub forms: store.Table<Text, Form, store.InMemory, FormIndexes> = store.Table(),
   pub history: store.Table<(Text, Text), Entry> = store.Table(),  // by form id, and then in order
 }
@@ -61,6 +67,16 @@ pub fn State.sits_at(self, desk_id: Str, user_id: Str) -> Bool {
   claim result == (@seats.row((desk_id, user_id)) is not none)
 
   @seats.has((desk_id, user_id))
+}
+
+// Whether this seat has gained a line.
+pub fn State.traces_seat(self, before: State, seat: (Text, Text)) -> Bool {
+  claim result == any line_id: Text {
+    line = (seat.0, seat.1, line_id)
+    @seat_changes.row(line) is not none and before.seat_changes.row(line) is none
+  }
+
+  @seat_changes.all().under(seat).keys().any(line => not before.seat_changes.has(line))
 }
 
 // Whether the form's history has gained a line that says why this desk was taken off.
@@ -101,7 +117,7 @@ pub State is saved_state.Stored {
   // This runs after every change, whichever mutation, job or sign-up made it. If a rule is broken,
   // nothing is saved. state.tests breaks each on purpose.
   fn rules(before: State, after: State, edit tx: saved_state.Tx) {
-    State { names, desks, seats, forms, history } = after
+    State { names, desks, seats, seat_changes, forms, history } = after
     is_coordinator = tx.role >= Role.coordinator.rank()
 
     only_own_name = names.all_changes(before.names, (member_id, _, _) => member_id == tx.user_id)
@@ -137,6 +153,24 @@ pub State is saved_state.Stored {
 
     kept_enabled = tx.keeps_rule("a seat only goes to an account that's enabled", seated_can_answer)
     proved require kept_enabled
+
+    is_traced = seats.all_changes(before.seats, (key, _, _) => after.traces_seat(before, key))
+    kept_trace = tx.keeps_rule("every seat that's given or lost has a line", is_traced)
+    proved require kept_trace
+
+    is_true_trace = seat_changes.all_changes(before.seat_changes, (key, old_line, new_line) => {
+      (none, some(line)) = (old_line, new_line) else return false
+      (desk_id, holder_id, _) = key
+      line.author_id == tx.user_id
+        and line.author == (before.names.get(tx.user_id) else "")
+        and line.holder == (before.names.get(holder_id) else "")
+        and line.at == tx.now
+        and line.is_given == after.sits_at(desk_id, holder_id)
+        and line.is_given != before.sits_at(desk_id, holder_id)
+    })
+
+    kept_true = tx.keeps_rule("a seat's line says what happened, and never changes", is_true_trace)
+    proved require kept_true
 
     only_own_answers = forms.all_changes(before.forms, (_, old_form, new_form) => {
       saved_form.changes_only_own(old_form, new_form, desk => before.sits_at(desk, tx.user_id))

@@ -75,7 +75,7 @@ test "only a coordinator can change the desks" {
 type Holder = colleague | giver | disabled | no_account
 
 // Returns whether the rules let Bo, who has this role, give a seat to that holder.
-fn may_seat(role: Int, holder: Holder, given_by: Text? = none) -> Bool {
+fn may_seat(role: Int, holder: Holder, given_by: Text? = none, is_recorded: Bool = true) -> Bool {
   var setup = saved_state.fake_tx("", Moment.epoch())
   bo = members.add_account(edit setup, "bo", members.no_password(), database).to_member().id
   cy = members.add_account(edit setup, "cy", members.no_password(), database).to_member().id
@@ -93,6 +93,8 @@ fn may_seat(role: Int, holder: Holder, given_by: Text? = none) -> Bool {
   var after = copy before, tx = saved_state.fake_tx(bo, Moment.epoch(), role)
   tx.members = setup.members
   after.seats.put(("tax", holder_id), Seat { given_by: given_by else bo })
+  line = SeatChange { author_id: bo, author: "", at: Moment.epoch(), holder: "", is_given: true }
+  if is_recorded { after.seat_changes.insert(("tax", holder_id, "1"), line) }
   saved_state.run_rules(before, after, edit tx)
   tx.broken_rule is none
 }
@@ -106,6 +108,63 @@ test "only a coordinator gives a seat, in their own name, and not to themselves"
 
 test "a seat only goes to an account that's enabled" {
   expect not may_seat(coordinator, each(Holder.disabled, :no_account))
+}
+
+const unseating = SeatChange {
+  author_id: "bo",
+  author: "Bo",
+  at: Moment.epoch(),
+  holder: "Ann",
+  is_given: false,
+}
+
+// Ann lost her seat once before, and has been given it again.
+fn named_state() -> State {
+  var sample = sample_state()
+  for (id, name) in [("ann", "Ann"), ("bo", "Bo")] { sample.names.insert(id, name) }
+  sample.seat_changes.insert(("a", "ann", "1"), unseating)
+  sample
+}
+
+// Returns whether the rules let Bo take Ann's seat away, with this line at this desk.
+fn may_unseat(line: SeatChange?, desk_id: Str = "a") -> Bool {
+  is_allowed("bo", coordinator, named_state(), current => {
+    current.seats.remove(("a", "ann"))
+    if line is some(written) { current.seat_changes.insert((desk_id, "ann", "2"), written) }
+  })
+}
+
+test "no seat is given or lost without a new line at its desk" {
+  expect not may_seat(coordinator, :colleague, is_recorded: false)
+  expect may_unseat(unseating) and not may_unseat(none) and not may_unseat(unseating, desk_id: "b")
+}
+
+test "a seat's line says who did what to whom, and when" {
+  expect not may_unseat(
+    each(
+      SeatChange { ..unseating, author_id: "cy" },
+      SeatChange { ..unseating, author: "Cy" },
+      SeatChange { ..unseating, at: Moment.epoch() + 1h },
+      SeatChange { ..unseating, holder: "" },
+      SeatChange { ..unseating, is_given: true },
+    )
+  )
+}
+
+test "not even an admin makes a seat's line up, changes one or removes one" {
+  line = SeatChange { ..unseating, is_given: each(false, true) }
+  (key, new_line) = each<((Text, Text, Text), SeatChange?)>(
+    (("a", "ann", "2"), some(line)),
+    (("a", "ann", "1"), some(SeatChange { ..line, holder: "Amy" })),
+    (("a", "ann", "1"), none),
+  )
+  expect not is_allowed("bo", Role.admin.rank(), named_state(), current => {
+    if new_line is some(written) {
+      current.seat_changes.put(key, written)
+    } else {
+      current.seat_changes.remove(key)
+    }
+  })
 }
 
 test "only a desk gives, changes or takes back its answer" {

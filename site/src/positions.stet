@@ -23,7 +23,11 @@ pub view PositionRow(form_id: Text, position: Position) {
       }
     </div>
     if position.may_remove {
-      <button class="ghost small" aria-label="Take {position.desk} off" on.click={@is_taking_off = true}>
+      <button
+        class="ghost small"
+        aria-label="Take {position.desk} off"
+        on.click={@is_taking_off = true}
+      >
         "Take off"
       </button>
     }
