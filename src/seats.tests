@@ -1,7 +1,7 @@
 import calls { Seen }
 import tasks
-import test_tabs { css }
-import server/scenarios { TestClient }
+import test_tabs { css, role }
+import server/scenarios { TestClient, wait }
 import ./account { signed_in }
 import ./desks { Desk }
 import ./main { play }
@@ -34,6 +34,24 @@ test "a coordinator seats a clerk at a desk, and later takes the seat away" with
   })
 }
 
+test "a desk's page shows anyone each seat that was given or lost there, newest first"
+    with test_tabs {
+  play(() => {
+    town = open_town()
+    (kondo, (_, ann_id)) = (copy town.coordinator, invited("Ann"))
+    desk = kondo.send(Server.desks.add("Welfare"))
+    tab = town.clerk("Water").open_tab("/desks/{desk}")
+    expect tab.texts(css(".history p")) == ["None have been recorded."]
+
+    for _ in 0..2 { kondo.send(Server.seats.give(desk, ann_id)) }
+    wait(2h)
+    for _ in 0..2 { kondo.send(Server.seats.take_away(desk, ann_id)) }
+    wait(5m)
+    expect tab.texts(css(".history p, .history time"))
+      == ["Kondo unseated Ann", "5 minutes ago", "Kondo seated Ann", "2 hours ago"]
+  })
+}
+
 test "nobody seats themselves, and a clerk changes no seats" with test_tabs {
   play(() => {
     (admin, (ann, ann_id), (_, bo_id)) = (signed_in("admin"), invited("ann"), invited("bo"))
@@ -44,7 +62,7 @@ test "nobody seats themselves, and a clerk changes no seats" with test_tabs {
 
     admin.send(Server.seats.give(tax, bo_id))
     tab = ann.open_tab("/desks/{tax}")
-    expect not tab.is_visible("Seat") and not tab.is_visible("Unseat bo")
+    expect not tab.is_visible(role(:button, "Seat")) and not tab.is_visible("Unseat bo")
     expect ann.send(Server.seats.give(tax, ann_id)) fails e and e.kind is :forbidden
     expect ann.send(Server.seats.take_away(tax, bo_id)) fails e and e.kind is :forbidden
     expect lines_at(ann, tax) == ["Admin seated bo"]

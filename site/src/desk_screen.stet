@@ -12,12 +12,13 @@ import ../../src/workload
 import ./clerks { Clerks }
 import ./duties { Duties }
 import ./layout { Field, Shell }
-import ./parts { DialogButtons, TitledDialog }
+import ./parts { DialogButtons, History, TitledDialog }
 
 view DeskScreen(id: Text) at "/desks/{id}" in Shell {
   live desk = await Server.desks.one(id)
   live duties = await Server.workload.of_desk(id)
   live clerks = await Server.seats.at_desk(id)
+  live seat_changes = await Server.seats.changes(id)
   live is_coordinator = await Server.account.is_coordinator()
 
   <title>{@desk.name}</title>
@@ -27,7 +28,10 @@ view DeskScreen(id: Text) at "/desks/{id}" in Shell {
   </header>
   <div class="with-aside">
     <Duties duties={@duties}/>
-    <Clerks desk_id={id} clerks={@clerks} may_change={@is_coordinator}/>
+    <div class="sections">
+      <Clerks desk_id={id} clerks={@clerks} may_change={@is_coordinator}/>
+      <History title="Seat changes" lines={@seat_changes} empty="None have been recorded."/>
+    </div>
   </div>
 }
 

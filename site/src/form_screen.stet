@@ -7,7 +7,7 @@ import ./answer_form { AnswerForm }
 import ./drawing { Drawing }
 import ./form_menu { FormMenu }
 import ./layout { Shell }
-import ./parts { DueDay, Shortlist, When }
+import ./parts { DueDay, History }
 import ./positions { PositionRow }
 import ./verdict { Verdict }
 
@@ -40,17 +40,7 @@ view FormScreen(id: Text) at "/forms/{id}" in Shell {
       for position in @form.positions if position.may_answer {
         <AnswerForm form_id={id} own={position} positions={@form.positions} all_desks={@all_desks}/>
       }
-      <section class="stack history">
-        <h2>"History"</h2>
-        <Shortlist items={@form.history}>
-          view row(line) {
-            <div>
-              <p><strong>{line.author}</strong>" {line.words}"</p>
-              <small><When at={line.at}/></small>
-            </div>
-          }
-        </Shortlist>
-      </section>
+      <History title="History" lines={@form.history}/>
     </aside>
   </div>
 }

@@ -4,6 +4,7 @@ import time
 import widgets/dialog
 import widgets/relative_time { RelativeTime }
 import ../../share/answers { Standing }
+import ../../src/history { Line }
 
 pub view TitledDialog(title: Str, children: view(), on.close) {
   <dialog.Dialog aria-label={title} on.close={on.close()}>
@@ -38,6 +39,20 @@ pub view DueDay(day: time.Date, is_overdue: Bool) {
 }
 
 pub view When(at: Moment) { <RelativeTime at={at} is_past={true}/> }
+
+pub view History(title: Str, lines: List<Line>, empty: Str = "") {
+  <section class="stack history">
+    <h2>{title}</h2>
+    <Shortlist items={lines} empty={empty}>
+      view row(line) {
+        <div>
+          <p><strong>{line.author}</strong>" {line.words}"</p>
+          <small><When at={line.at}/></small>
+        </div>
+      }
+    </Shortlist>
+  </section>
+}
 
 const shortlist_size = 5
 
