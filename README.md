@@ -9,7 +9,7 @@ Sign in, add the desks, invite and seat their clerks, and add the forms. Nobody 
 ## What's proved, and what's tested
     stet prove --thorough
     stet test --thorough --scripts    # This also needs Chromium and Python 3.
-    slow/release.py                   # This makes the whole release from the last commit, and starts it.
+    slow/release.py                   # This releases the last commit, and starts that on an earlier build's data.
 
 A proof covers the calls that return, and takes Stet's store and accounts at their word. A call that panics saves nothing.
 

@@ -7,7 +7,7 @@ from pathlib import Path
 
 from built_server import Client, Server, seat_one_clerk
 
-DESKS, FORMS = 40, 2000
+DESKS, FORMS, RESEATINGS = 40, 2000, 500
 
 
 def fill(server):
@@ -25,8 +25,14 @@ def fill(server):
             change = {"was": "unanswered", "now": answer}
             clerk.call("answering/save", form_id=form, desk_id=desk, change=change)
 
+    [person] = admin.call("seats/candidates")
+    for _ in range(RESEATINGS):
+        for export in ["seats/take_away", "seats/give"]:
+            admin.call(export, desk_id=desks[0], person_id=person["id"])
+    return desks
 
-def read_back(server):
+
+def read_back(server, desks):
     clerk = Client(server, "tanaka")
     started = time.monotonic()
     summary = clerk.call("overview/summary")
@@ -36,11 +42,13 @@ def read_back(server):
     assert sum(tally["unanswered"] for tally in clerk.call("workload/tallies")) == 500
     assert sum(len(pair["forms"]) for pair in clerk.call("referrals/all")) == 3000
     print(f"The four largest queries took {time.monotonic() - started:.2f} seconds in all.")
+    lines = [line["words"] for line in clerk.call("seats/changes", desk_id=desks[0])]
+    assert lines == ["seated 田中", "unseated 田中"] * RESEATINGS + ["seated 田中"]
 
 
 with tempfile.TemporaryDirectory() as temporary:
     town_hall = Server(os.environ["PROGRAM"], int(os.environ["PORT"]), Path(temporary))
     with town_hall:
-        fill(town_hall)
+        desk_ids = fill(town_hall)
     with town_hall:
-        read_back(town_hall)
+        read_back(town_hall, desk_ids)
