@@ -2,7 +2,6 @@
 """Runs README.md's release command on a fresh copy of what's committed, and starts the release,
 both on an empty folder and on what an earlier build saved."""
 import re
-import socket
 import subprocess
 import sys
 import tempfile
@@ -10,7 +9,7 @@ from pathlib import Path
 
 PROJECT = Path(__file__).resolve().parent.parent
 sys.path.insert(0, str(PROJECT / "test"))
-from built_server import Client, Server, seat_one_clerk
+from built_server import Client, Server, free_port, seat_one_clerk
 
 EARLIER = "b46a4fb"  # The last commit that saved no seat changes, and no explanations for removals.
 
@@ -31,12 +30,6 @@ def build_earlier(project):
     subprocess.run(["git", "checkout", "--quiet", EARLIER], cwd=project, check=True)
     subprocess.run(["stet", "build"], cwd=project, check=True)
     return project / "tmp/main"
-
-
-def free_port():
-    with socket.socket() as probe:
-        probe.bind(("127.0.0.1", 0))
-        return probe.getsockname()[1]
 
 
 def start_empty(program, folder):

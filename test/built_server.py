@@ -17,6 +17,12 @@ def wait_for(find):
     raise TimeoutError("the server took over a minute")
 
 
+def free_port():
+    with socket.socket() as probe:
+        probe.bind(("127.0.0.1", 0))
+        return probe.getsockname()[1]
+
+
 class Server:
     def __init__(self, program, port, folder):
         self.program, self.port = program, port
