@@ -50,6 +50,9 @@ export query of_form(user: User, db: State, now: Now, id: Text) -> Review {
       and (result.standing is :retired) == saved.is_retired
   }
 
+  // A clerk can make the history as long as they like, and this still has to open.
+  claim if succeeds { result.history.size <= 100 }
+
   form = access.form(db, id)
   Review {
     version: history.version(db, id),
