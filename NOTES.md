@@ -28,6 +28,7 @@
 ## Other rules
 - The screens are in English. Names and reasons can be typed in Japanese.
 - Nobody joins without an invitation.
+- A form's page has the newest 100 lines of its history, and links to the rest, which come 100 at a time.
 - A desk's page lists its seat changes, newest first, with no email addresses. A line keeps the names that both people had at the time. An action that changes no seat adds no line, and nothing is listed from before the list was added.
 - A person can sit at several desks, and a desk can have several people. They share one answer, and none of them overwrites another's unseen.
 - The answers of someone whose account is disabled stand. Enabling it again doesn't give their seats back.

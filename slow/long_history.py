@@ -33,6 +33,11 @@ def read_back(server, form):
     print(f"The form's screen took {time.monotonic() - started:.3f} seconds.")
     assert review["version"]["revision"] == REASONS + 2
     assert review["positions"][0]["given"]["words"] == "answered that 第0課 has no need of the stamp"
+    lines, cursor = 0, ""
+    while cursor is not None:
+        page = admin.call("history/of_form", id=form, cursor=cursor)["page"]
+        lines, cursor = lines + len(page["lines"]), page.get("earlier")
+    assert lines == REASONS + 2
 
 
 subprocess.run(["stet", "build"], cwd=PROJECT, check=True)

@@ -1,5 +1,6 @@
 // What has happened to each form.
-import server/backend { Tx }
+import server/backend { Tx, User }
+import ./access
 import ./account
 import ./state { Entry, Removal, State }
 
@@ -35,15 +36,24 @@ fn shown(db: State, entry: Entry) -> Line {
   Line { author: account.name_of(db, entry.author_id), at: entry.at, words }
 }
 
-// The newest line comes first.
-pub fn of_form(db: State, form_id: Str) -> List<Line> {
-  db.history.all().under(form_id).reversed().map(row => shown(db, row.value()))
+// `earlier` is the cursor of the lines that came before these, if any did.
+pub data Page { lines: List<Line>, earlier: Text? }
+
+// The newest line comes first, and the first cursor is "". A history can grow without limit, so no
+// reply has all of it.
+pub fn page(db: State, form_id: Str, cursor: Str = "") -> Page {
+  newest_first = db.history.all().under(form_id).reversed()
+  found = newest_first.page(cursor, 100, (_, entry) => some(shown(db, entry)))
+  Page { lines: found.items, earlier: found.next }
+}
+
+pub data FormHistory { title: Text, page: Page }
+
+export query of_form(_: User, db: State, id: Text, cursor: Text) -> FormHistory {
+  FormHistory { title: access.form(db, id).details.title, page: page(db, id, cursor) }
 }
 
 pub fn last_answer(db: State, form_id: Str, desk_id: Str) -> Line? {
-  for row in db.history.all().under(form_id).reversed() {
-    if row.value().answered_for == desk_id { return shown(db, row.value()) }
-  }
-
-  none
+  answers = db.history.all_with_key(it => it.answer, (form_id, desk_id))
+  answers.reversed().limit(1).values().first().map(entry => shown(db, entry))
 }

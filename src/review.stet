@@ -28,7 +28,7 @@ pub data Review {
   standing: Standing,
   is_overdue: Bool,
   positions: List<Position>,
-  history: List<Line>,
+  history: List<Line>,  // The newest lines. There are `version.revision` in all.
   may_edit: Bool,
   may_delete: Bool,
 }
@@ -60,7 +60,7 @@ export query of_form(user: User, db: State, now: Now, id: Text) -> Review {
     standing: form.standing(),
     is_overdue: form.is_overdue(now),
     positions: positions(db, user, id, form),
-    history: history.of_form(db, id),
+    history: history.page(db, id).lines,
     may_edit: access.may_edit(user, form),
     may_delete: access.may_edit(user, form) and not form.has_an_answer(),
   }

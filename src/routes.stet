@@ -6,6 +6,7 @@ import ./account_mail
 import ./answering
 import ./desks
 import ./forms
+import ./history
 import ./overview
 import ./people
 import ./referrals
@@ -31,6 +32,7 @@ pub fn add(edit router: backend.Router) {
   answering.add_routes(edit router)
   desks.add_routes(edit router)
   forms.add_routes(edit router)
+  history.add_routes(edit router)
   overview.add_routes(edit router)
   people.add_routes(edit router)
   referrals.add_routes(edit router)

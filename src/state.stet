@@ -48,6 +48,15 @@ pub data Entry {
 // Which desk was taken off the form, and why. The history shows `why` after the line's words.
 pub data Removal { desk_id: Text, why: Explanation }
 
+// The lines about each desk's answer, by form id and desk id.
+pub data EntryIndexes { answer: store.Index<(Text, Text)> }
+
+pub EntryIndexes is store.Indexes<(Text, Text), Entry> {
+  fn add_keys(edit self, key: (Text, Text), entry: Entry) {
+    if entry.answered_for is some(desk_id) { @answer.add((key.0, desk_id)) }
+  }
+}
+
 // Everyone who is signed in may see all of these rows.
 pub type State {
   // By user id. Show these to others, and not email addresses.
@@ -57,7 +66,8 @@ pub type State {
   // By desk id and user id, and then in order. These stay when their desk is deleted.
   pub seat_changes: store.Table<(Text, Text, Text), SeatChange> = store.Table(),
   pub forms: store.Table<Text, Form, store.InMemory, FormIndexes> = store.Table(),
-  pub history: store.Table<(Text, Text), Entry> = store.Table(),  // by form id, and then in order
+  // By form id, and then in order.
+  pub history: store.Table<(Text, Text), Entry, store.InMemory, EntryIndexes> = store.Table(),
 }
 
 pub State is store.Tables

@@ -9,6 +9,7 @@ import ./desks_screen
 import ./form_editors
 import ./form_screen
 import ./forms_screen
+import ./history_screen
 import ./map_screen
 import ./overview_screen
 import ./people_screen

@@ -40,7 +40,12 @@ view FormScreen(id: Text) at "/forms/{id}" in Shell {
       for position in @form.positions if position.may_answer {
         <AnswerForm form_id={id} own={position} positions={@form.positions} all_desks={@all_desks}/>
       }
-      <History title="History" lines={@form.history}/>
+      if @form.history.size == @form.version.revision {
+        <History title="History" lines={@form.history}/>
+      } else {
+        <History title="Recent history" lines={@form.history}/>
+        <a href="/forms/{id}/history">"The whole history"</a>
+      }
     </aside>
   </div>
 }

@@ -44,14 +44,16 @@ pub view History(title: Str, lines: List<Line>, empty: Str = "") {
   <section class="stack history">
     <h2>{title}</h2>
     <Shortlist items={lines} empty={empty}>
-      view row(line) {
-        <div>
-          <p><strong>{line.author}</strong>" {line.words}"</p>
-          <small><When at={line.at}/></small>
-        </div>
-      }
+      view row(line) { <HistoryLine line={line}/> }
     </Shortlist>
   </section>
+}
+
+pub view HistoryLine(line: Line) {
+  <div>
+    <p><strong>{line.author}</strong>" {line.words}"</p>
+    <small><When at={line.at}/></small>
+  </div>
 }
 
 const shortlist_size = 5
