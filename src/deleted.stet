@@ -1,0 +1,1 @@
+// What is left of the desks and forms that have been deleted.
