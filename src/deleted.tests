@@ -1,10 +1,12 @@
 import calls { Seen }
-import test_tabs { css }
+import test_tabs { BrowserTab, css }
 import server/scenarios
 import ./main { play }
-import ./town { open_town, reason }
+import ./people { invited }
+import ./town { Town, open_town, reason }
 import ./forms
 import ./desks
+import ./seats
 
 with scenarios
 
@@ -36,5 +38,57 @@ test "deleting a desk and its form doesn't hide how its reason was got rid of" w
       "Tanaka gave a reason for Tax (National law): “Article 9”",
       "Kondo added the form, and asked Tax",
     ]
+  })
+}
+
+// Every line of a history or of seat changes that can be reached by following links.
+fn reachable_lines(tab: BrowserTab) -> List<Text> {
+  var to_visit: List<Text> = ["/desks", "/forms"], visited = Set<Text>(), lines = List<Text>()
+  while to_visit.pop() is some(address) {
+    if address == "/answers.csv" or not visited.add(address) { continue }
+    tab.visit(address)
+    lines.append(tab.texts(css(".history li p")))
+    for label in tab.texts(css("main a")) {
+      link = css("main a", text: label)
+      if tab.count(link) == 1 and tab.attribute(link, "href") is some(href) { to_visit.push(href) }
+    }
+  }
+
+  lines
+}
+
+// `open` adds a desk with a clerk and a form. The others are about the oldest that's left.
+type Step = open | unseat | delete_form | delete_desk
+type Steps = List<Step> where it.size <= 7
+
+test "whatever is deleted, a clerk can still find every line" (steps: Steps) with test_tabs {
+  set_time_limit(5m)
+  play(() => {
+    ((kondo, _), (ann, ann_id)) = (invited("Kondo", :coordinator), invited("Ann"))
+    var town = Town { coordinator: copy kondo }, written = List<Text>()
+    var desks_left = List<Text>(), forms_left = List<(Text, Text)>(), is_seated = true
+    for index, step in [Step.open] + steps {
+      if step is :open {
+        name = "No. {index}"
+        town.desk_ids[name] = kondo.send(Server.desks.add(name))
+        kondo.send(Server.seats.give(town.id(name), ann_id))
+        desks_left.push(town.id(name))
+        forms_left.push((town.add_form("Form {index}", [name]), "Form {index}"))
+        written += ["Kondo seated Ann", "Kondo added the form, and asked {name}"]
+      } else if step is :delete_form and not forms_left.is_empty() {
+        (id, title) = forms_left.remove(0)
+        kondo.send(Server.forms.delete(town.seen(id)))
+        written.push("Kondo deleted the form “{title}”")
+      } else if step is :unseat and not desks_left.is_empty() {
+        kondo.send(Server.seats.take_away(desks_left[0], ann_id))
+        if replace(edit is_seated, false) { written.push("Kondo unseated Ann") }
+      } else if step is :delete_desk and desks_left.size > forms_left.size {
+        desk = kondo.send(Server.desks.one(desks_left.remove(0)))
+        kondo.send(Server.desks.delete(Seen.of(desk)))
+        if replace(edit is_seated, true) { written.push("Kondo unseated Ann") }
+      }
+    }
+
+    expect reachable_lines(ann.open_tab("/")).sorted() == written.sorted()
   })
 }
