@@ -1,7 +1,6 @@
 # Notes
 
 ## Open questions
-- **Where should a deleted desk's seat changes be read?** Deleting a desk records the loss of its seats, and all its lines are kept. But its page is gone, so no screen shows them. Only a desk that's on no form can be deleted.
 - **Should deleting a form need an explanation too?** Here it doesn't count as taking its desks off, so it needs none. A form can only be deleted while all its desks are silent.
 
 ## Rules that must always hold
@@ -30,6 +29,7 @@
 - Nobody joins without an invitation.
 - A form's page has the newest 100 lines of its history, and links to the rest, which come 100 at a time.
 - A desk's page lists its seat changes, newest first, with no email addresses. A line keeps the names that both people had at the time. An action that changes no seat adds no line, and nothing is listed from before the list was added.
+- A deleted form's history is under "Deleted forms", and a deleted desk's seat changes are under "Deleted desks". A desk that an earlier build deleted is listed there without its name.
 - A person can sit at several desks, and a desk can have several people. They share one answer, and none of them overwrites another's unseen.
 - The answers of someone whose account is disabled stand. Enabling it again doesn't give their seats back.
 - A reason has a ground, such as a national law, and can't be blank. Every ground blocks a retirement alike.

@@ -1,1 +1,36 @@
-// What is left of the desks and forms that have been deleted.
+// What's left of the desks and forms that have been deleted. The most recently added come first.
+import server/backend { User }
+import ./history { Line }
+import ./seats
+import ./state { State }
+
+// An earlier build didn't keep the name of a desk that it deleted.
+pub data DeletedDesk { key id: Text, name: Text?, seat_changes: List<Line> }
+
+// Only those where someone once sat.
+export query desks(_: User, db: State) -> List<DeletedDesk> {
+  ids = Set.of(db.seat_changes.all().reversed().keys().map(key => key.0)).keys()
+  ids.filter(id => not db.desks.has(id)).map(id => DeletedDesk {
+    id,
+    name: db.deleted_desks.get(id)?.name,
+    seat_changes: seats.changes_at(db, id),
+  })
+}
+
+// `deletion` is the last line of its history.
+pub data DeletedForm { key id: Text, deletion: Line }
+
+export query forms(_: User, db: State) -> List<DeletedForm> {
+  var found = List<DeletedForm>(), passed: Text? = none
+
+  // This reads just the last line of each history, however long that is.
+  while db.history.all().before(passed).reversed().limit(1).to_list() is [((id, _), entry)] {
+    if not db.forms.has(id) {
+      found.push(DeletedForm { id, deletion: history.shown(db, entry) })
+    }
+
+    passed = id
+  }
+
+  found
+}

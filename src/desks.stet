@@ -45,7 +45,8 @@ export mutation rename(_: Staff, edit db: State, id: Text, change: Edit<DeskName
 
 export mutation delete(_: Staff, edit db: State, edit tx: Tx, seen: Seen<Desk>) {
   id = seen.value.id
-  seen.check_unchanged(Desk { id, name: access.desk(db, id).name })
+  saved = access.desk(db, id)
+  seen.check_unchanged(Desk { id, name: saved.name })
   count = db.forms.count_by(it => it.desk, id)
   if count > 0 {
     fail calls.invalid(
@@ -55,6 +56,7 @@ export mutation delete(_: Staff, edit db: State, edit tx: Tx, seen: Seen<Desk>) 
 
   seats.vacate(edit db, edit tx, db.seats.all().under(id).keys())
   db.desks.remove(id)
+  db.deleted_desks.insert(id, saved)
 }
 
 fn check_name_is_free(db: State, id: Str, name: Str) {

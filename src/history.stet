@@ -1,6 +1,6 @@
 // What has happened to each form.
+import calls
 import server/backend { Tx, User }
-import ./access
 import ./account
 import ./state { Entry, Removal, State }
 
@@ -26,7 +26,7 @@ pub fn version(db: State, form_id: Str) -> Version {
 
 pub data Line { author: Text, at: Moment, words: Text }
 
-fn shown(db: State, entry: Entry) -> Line {
+pub fn shown(db: State, entry: Entry) -> Line {
   words = if entry.removal is some(removal) {
     "{entry.words}: “{removal.why}”"
   } else {
@@ -47,10 +47,12 @@ pub fn page(db: State, form_id: Str, cursor: Str = "") -> Page {
   Page { lines: found.items, earlier: found.next }
 }
 
-pub data FormHistory { title: Text, page: Page }
+// A deleted form has no title.
+pub data FormHistory { title: Text?, page: Page }
 
 export query of_form(_: User, db: State, id: Text, cursor: Text) -> FormHistory {
-  FormHistory { title: access.form(db, id).details.title, page: page(db, id, cursor) }
+  if db.history.count_under(id) == 0 { fail calls.not_found("There's no such form.") }
+  FormHistory { title: db.forms.get(id)?.details.title, page: page(db, id, cursor) }
 }
 
 pub fn last_answer(db: State, form_id: Str, desk_id: Str) -> Line? {

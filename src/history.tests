@@ -11,6 +11,7 @@ import ./seats
 import ./workload
 import ../share/answers { Answer }
 import ./answering
+import ./deleted
 
 with scenarios
 
@@ -37,6 +38,7 @@ fn reply_sizes(reader: TestClient, form: Str, desk: Str) -> List<Int> {
   replies = [
     reader.post_call(Server.review.of_form(form)),
     reader.post_call(Server.history.of_form(form, "")),
+    reader.post_call(Server.deleted.forms()),
     reader.post_call(Server.overview.summary()),
     reader.post_call(Server.referrals.all()),
     reader.post_call(Server.register.rows()),

@@ -4,6 +4,7 @@ import server/http
 import ./account
 import ./account_mail
 import ./answering
+import ./deleted
 import ./desks
 import ./forms
 import ./history
@@ -30,6 +31,7 @@ pub fn config() -> http.Config {
 pub fn add(edit router: backend.Router) {
   account.add_routes(edit router)
   answering.add_routes(edit router)
+  deleted.add_routes(edit router)
   desks.add_routes(edit router)
   forms.add_routes(edit router)
   history.add_routes(edit router)

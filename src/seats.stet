@@ -22,11 +22,15 @@ export query at_desk(_: User, db: State, desk_id: Text) -> List<Clerk> {
   })
 }
 
-// Each seat that was given or lost at this desk. The newest comes first.
 export query changes(_: User, db: State, desk_id: Text) -> List<Line> {
   claim never uses members.Members.get
   claim never uses members.Members.list
 
+  changes_at(db, desk_id)
+}
+
+// Each seat that was given or lost at this desk. The newest comes first.
+pub fn changes_at(db: State, desk_id: Str) -> List<Line> {
   oldest_first = db.seat_changes.all().under(desk_id).to_list().sorted_by(((key, _)) => key.2)
   oldest_first.reversed().map(((_, change)) => Line {
     author: change.author,

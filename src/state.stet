@@ -62,6 +62,7 @@ pub type State {
   // By user id. Show these to others, and not email addresses.
   pub names: store.Table<Text, UserName> = store.Table(),
   pub desks: store.Table<Text, Desk, store.InMemory, DeskIndexes> = store.Table(),
+  pub deleted_desks: store.Table<Text, Desk> = store.Table(),  // to name their seat changes by
   pub seats: store.Table<(Text, Text), Seat> = store.Table(),  // by desk id and user id
   // By desk id and user id, and then in order. These stay when their desk is deleted.
   pub seat_changes: store.Table<(Text, Text, Text), SeatChange> = store.Table(),
@@ -127,7 +128,7 @@ pub State is saved_state.Stored {
   // This runs after every change, whichever mutation, job or sign-up made it. If a rule is broken,
   // nothing is saved. state.tests breaks each on purpose.
   fn rules(before: State, after: State, edit tx: saved_state.Tx) {
-    State { names, desks, seats, seat_changes, forms, history } = after
+    State { names, desks, deleted_desks, seats, seat_changes, forms, history } = after
     is_coordinator = tx.role >= Role.coordinator.rank()
 
     only_own_name = names.all_changes(before.names, (member_id, _, _) => member_id == tx.user_id)
@@ -148,6 +149,14 @@ pub State is saved_state.Stored {
       is_coordinator or same_desks,
     )
     proved require kept_desks
+
+    is_remembered = deleted_desks.all_old_rows(before.deleted_desks, _ => false)
+      and desks.all_changes(before.desks, (id, old_desk, new_desk) => {
+        new_desk is not none or deleted_desks.get(id) == old_desk
+      })
+
+    kept_remembered = tx.keeps_rule("a deleted desk's name is kept", is_remembered)
+    proved require kept_remembered
 
     seated_by_another = seats.all_changes(before.seats, (key, _, new_seat) => {
       seat = new_seat else return true

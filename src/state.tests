@@ -66,9 +66,23 @@ test "only an admin promotes" {
   expect (tx.broken_rule is none) == (giver is :admin or given is :clerk)
 }
 
+fn delete_desk(edit current: State, id: Str, kept_name: Str) {
+  current.desks.remove(id)
+  current.deleted_desks.insert(id, Desk { name: kept_name })
+}
+
+test "a deleted desk's name is kept, and never changed" {
+  expect not is_allowed("bo", coordinator, current => current.desks.remove("tax"))
+  expect not is_allowed("bo", coordinator, current => delete_desk(edit current, "tax", "water"))
+
+  var before = sample_state()
+  delete_desk(edit before, "tax", "tax")
+  expect not is_allowed("bo", coordinator, before, current => current.deleted_desks.remove("tax"))
+}
+
 test "only a coordinator can change the desks" {
-  expect is_allowed("bo", coordinator, current => current.desks.remove("tax"))
-  expect not is_allowed("ann", current => current.desks.remove("tax"))
+  expect is_allowed("bo", coordinator, current => delete_desk(edit current, "tax", "tax"))
+  expect not is_allowed("ann", current => delete_desk(edit current, "tax", "tax"))
   expect not is_allowed("ann", current => current.desks.put(each("tax", "new"), Desk { name: "X" }))
 }
 
@@ -279,7 +293,7 @@ test "a line has the time, and only speaks for one's own desk" {
 
 test "a form's desks exist" {
   with_d = form_with(List.filled(4, Answer.unanswered))
-  expect not is_allowed("bo", coordinator, current => current.desks.remove("a"))
+  expect not is_allowed("bo", coordinator, current => delete_desk(edit current, "a", "a"))
   expect not may_change("bo", coordinator, none, with_d)
   expect not may_change("bo", coordinator, form_with([:unanswered]), with_d)
 }

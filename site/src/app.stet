@@ -4,6 +4,7 @@ import calls { CallError }
 import site
 import ./layout { Entrance, Shell }
 import ./account_screen
+import ./deleted_screen
 import ./desk_screen
 import ./desks_screen
 import ./form_editors

@@ -17,6 +17,7 @@ view DesksScreen() at "/desks" in Shell {
   <ul class="tiles">
     for tally in @tallies.sorted_by(it => not it.is_mine) { <DeskTile tally={tally}/> }
   </ul>
+  <p><a href="/desks/deleted">"Deleted desks"</a></p>
 }
 
 view DeskTile(tally: Tally) {

@@ -55,6 +55,7 @@ view FormsScreen(
   <DataTable table={@table} label="Forms" empty="No forms are under review yet.">
     view cell(row, field) { <FormCell row={row} field={field}/> }
   </DataTable>
+  <p><a href="/forms/deleted">"Deleted forms"</a></p>
 }
 
 view FormCell(row: Row, field: Str) {
