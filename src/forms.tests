@@ -207,3 +207,13 @@ test "a clerk can't add a form" with test_tabs {
     expect town.clerk("Tax").send(adding) fails e and e.kind is :forbidden
   })
 }
+
+test "an explanation that nobody can see doesn't take a desk off" {
+  play(() => {
+    town = open_town()
+    form = town.add_form("Refund", ["Tax", "Water"])
+    taking_off = Server.forms.remove_desk(form, town.id("Water"), "\u{200b}")
+    expect town.coordinator.send(taking_off) fails e and e.kind is :invalid
+    expect town.answer_of(form, "Water") is some(:unanswered)
+  })
+}
