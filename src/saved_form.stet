@@ -3,6 +3,7 @@
 import ../share/answers { Answers, Standing, standing }
 import ../share/details { Details }
 import ./calendar
+import ./wording { is_visible }
 
 // The `where` is checked on every change. To have it proved too, set `answers` through the two
 // functions below. A `must` line can't do that, since a release won't let it rest on claims in a
@@ -97,4 +98,13 @@ pub fn respects_retirement(old_form: Form?, new_form: Form?) -> Bool {
   was = old_form else return true
   not was.is_retired
     or (new_form is some(now) and now.details == was.details and now.answers == was.answers)
+}
+
+pub fn has_visible_new_reasons(old_form: Form?, new_form: Form?) -> Bool {
+  now = new_form else return true
+  now.answers.all((desk, answer) => match answer {
+    :own_reason(reason) =>
+      is_visible(reason.words) or (old_form is some(was) and was.answers.get(desk) == answer)
+    else => true
+  })
 }

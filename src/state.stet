@@ -7,6 +7,7 @@ import server/store
 import ../share/words { DeskName, Explanation, UserName }
 import ./roles { Role }
 import ./saved_form { Form }
+import ./wording { is_visible }
 
 pub data Desk { name: DeskName }
 
@@ -252,6 +253,20 @@ pub State is saved_state.Stored {
     kept_credit =
       tx.keeps_rule("a line has the time, and only speaks for one's own desk", is_credited)
     proved require kept_credit
+
+    can_be_read = names.all_new_values(before.names, name => name, name => is_visible(name))
+      and desks.all_new_values(before.desks, desk => desk.name, name => is_visible(name))
+      and forms.all_new_values(before.forms, form => form.details.title, title => is_visible(title))
+      and forms.all_changes(before.forms, (_, old_form, new_form) => {
+        saved_form.has_visible_new_reasons(old_form, new_form)
+      })
+      and history.all_changes(before.history, (_, _, new_entry) => {
+        removal = new_entry?.removal else return true
+        is_visible(removal.why)
+      })
+
+    kept_readable = tx.keeps_rule("no new name, title or reason is invisible", can_be_read)
+    proved require kept_readable
   }
 
   // These are true of the rows themselves, so a release also tests the rows that it starts with.

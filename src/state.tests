@@ -1,7 +1,7 @@
 // These tests break each rule in `State.rules` on purpose. The mutations never do, so nothing else
 // would notice if a rule were weakened or removed. The same works for a rule that you add.
 
-import ../share/answers { Answer, by_law, lettered }
+import ../share/answers { Answer, Reason, by_law, lettered }
 import ../share/details { Details }
 
 const coordinator = Role.coordinator.rank()
@@ -289,6 +289,27 @@ test "a line has the time, and only speaks for one's own desk" {
     (Entry { ..entry_by("ann"), at: Moment.epoch() + 1h }, false),
   )
   expect is_allowed("ann", current => current.history.insert(("old", "2"), entry)) == is_fair
+}
+
+test "no new name, title or reason is invisible" {
+  (text, is_fair) = each(("X", true), ("\u{200b}", false))
+  objection = Answer.own_reason(Reason { ground: :other, words: text })
+  removal = Entry { ..entry_by("bo"), removal: Removal { desk_id: "b", why: text } }
+  verdicts = [
+    is_allowed("ann", current => current.names.put("ann", text)),
+    is_allowed("bo", coordinator, current => current.desks.put("tax", Desk { name: text })),
+    may_change("bo", coordinator, none, form_with([:unanswered], title: text)),
+    may_change("ann", 0, form_with([by_law]), form_with([objection])),
+    is_allowed("bo", coordinator, current => current.history.insert(("old", "2"), removal)),
+  ]
+  expect verdicts.all(it => it == is_fair)
+
+  // What an earlier build saved doesn't stop another desk from answering.
+  (was, now) = (
+    form_with([:unanswered, objection], title: text),
+    form_with([:no_need, objection], title: text),
+  )
+  expect may_change("ann", 0, was, now)
 }
 
 test "a form's desks exist" {
