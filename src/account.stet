@@ -1,11 +1,13 @@
 // Joining, signing in, and a user's own account.
 import calls
+import error
 import server/backend { Password, Session, User }
 import ../share/joining { anyone_may_join }
 import ../share/words
 import ./account_mail
 import ./roles { Role }
 import ./state { database, State }
+import ./wording
 
 pub type UserName = words.UserName
 
@@ -32,6 +34,7 @@ export mutation join(
   if not anyone_may_join { fail calls.forbidden("You need an invitation to join.") }
   account_mail.check_can_send()
   backend.sign_up_with_code(edit session, email, password, code, database, (draft, user) => {
+    if not wording.is_visible(name) { fail error.new(400, "Enter a name.") }
     draft.state.names.insert(user.id, name)
   })
 }

@@ -7,6 +7,7 @@ import ../share/answers { Answer }
 import ./access
 import ./history
 import ./state { State }
+import ./wording
 
 // The Edit keeps a clerk from overwriting what a colleague has saved meanwhile.
 export mutation save(
@@ -26,6 +27,9 @@ export mutation save(
       and (old db).forms.row(form_id) is some(was)
       and not was.is_retired
       and was.answers.get(desk_id) == sent.was
+      and (if sent.now != sent.was and sent.now is :own_reason(reason) {
+        wording.is_visible(reason.words)
+      })
       and if sent.now != sent.was and sent.now is :because_of(named) {
         named != desk_id and (old db).desks.row(named) is not none
       })
@@ -57,6 +61,7 @@ export mutation save(
   saved = form.answers.get(desk_id) else fail calls.invalid("{desk.name} isn't on this form.")
   answer = change.over(saved)
   if answer == saved { return answer }
+  if answer is :own_reason(reason) { wording.check_visible(reason.words) }
 
   var answers = copy form.answers
   answers[desk_id] = answer

@@ -7,6 +7,7 @@ import ./access
 import ./saved_form { Form }
 import ./seats
 import ./state { State, name_key }
+import ./wording
 
 pub data Desk { key id: Text, name: DeskName }
 
@@ -31,6 +32,7 @@ export query one(_: User, db: State, id: Text) -> Desk {
 
 export mutation add(_: Staff, edit db: State, edit tx: Tx, name: DeskName) -> Text {
   id = tx.new_id()
+  wording.check_visible(name)
   check_name_is_free(db, id, name)
   db.desks.insert(id, state.Desk { name })
   id
@@ -38,6 +40,7 @@ export mutation add(_: Staff, edit db: State, edit tx: Tx, name: DeskName) -> Te
 
 export mutation rename(_: Staff, edit db: State, id: Text, change: Edit<DeskName>) -> DeskName {
   name = change.over(access.desk(db, id).name)
+  wording.check_visible(name)
   check_name_is_free(db, id, name)
   db.desks.put(id, state.Desk { name })
   name

@@ -12,6 +12,7 @@ import ./desks { Desk }
 import ./history { Version }
 import ./saved_form { Form }
 import ./state { Removal, State, name_key }
+import ./wording
 
 export query desks_to_ask(_: Staff, db: State) -> List<Desk> { desks.by_name(db) }
 
@@ -33,6 +34,7 @@ export mutation add(
   if desk_ids.is_empty() { fail calls.invalid("Choose at least one desk.") }
 
   id = tx.new_id()
+  wording.check_visible(details.title)
   check_title_is_free(db, id, details.title)
   check_day(details, tx.now)
 
@@ -63,6 +65,7 @@ export mutation update(
   form = access.open_form(db, id)
   details = change.over(form.details)
   if details == form.details { return details }
+  if details.title != form.details.title { wording.check_visible(details.title) }
   check_title_is_free(db, id, details.title)
   if details.answer_by != form.details.answer_by { check_day(details, tx.now) }
 
@@ -132,6 +135,8 @@ export mutation remove_desk(
   if form.why_desk_stays(desk_id) is some(obstacle) {
     fail calls.invalid("{desk.name} can't be taken off, since {obstacle}.")
   }
+
+  wording.check_visible(why)
 
   var answers = copy form.answers
   answers.retain((other_id, _) => other_id != desk_id)

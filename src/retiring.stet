@@ -11,6 +11,7 @@ import ./desks
 import ./history { Version }
 import ./saved_form { Form }
 import ./state { State }
+import ./wording
 
 export mutation retire(_: Staff, edit db: State, edit tx: Tx, seen: Seen<Version>) {
   // The rules would all hold if every retirement were refused, so this says just when one isn't.
@@ -79,6 +80,7 @@ export mutation bring_back(
 ) {
   claim succeeds
     == ((old db).forms.row(seen.value.id)?.is_retired == true
+      and wording.is_visible(why)
       and seen.value.revision == (old db).history.count_under(seen.value.id))
 
   // The stamp is under review again, and the details and answers stand as they were.
@@ -100,6 +102,7 @@ export mutation bring_back(
   id = seen.value.id
   form = access.form(db, id)
   if not form.is_retired { fail calls.invalid("This stamp is already under review.") }
+  wording.check_visible(why)
   seen.check_unchanged(history.version(db, id))
 
   db.forms.put(id, Form { ..form, is_retired: false })

@@ -1,5 +1,6 @@
 // How a text looks to its reader. The types in share/words.stet can't test this, since a stricter
 // `where` would refuse what's already saved.
+import calls
 import unicode
 
 // Whether a reader would see anything at all.
@@ -8,4 +9,10 @@ pub fn is_visible(text: Str) -> Bool { text.chars.any(c => not c.is_space() and 
 // U+2800 is a braille cell with no dots.
 fn is_hidden(c: Char) -> Bool {
   unicode.is_default_ignorable(c) or unicode.category(c) is :control or c == '\u{2800}'
+}
+
+pub fn check_visible(text: Str) {
+  if not is_visible(text) {
+    fail calls.invalid("That's blank. Type something that can be seen.")
+  }
 }
