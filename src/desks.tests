@@ -50,6 +50,15 @@ test "no two desks have the same name, however it's typed" {
   })
 }
 
+test "a doubled space or a pasted zero-width one doesn't make a second desk of the same name" {
+  play(() => {
+    admin = signed_in("admin")
+    _ = admin.send(Server.desks.add("Elderly Care"))
+    expect admin.send(Server.desks.add(each("Elderly  Care", "Elderly Care\u{200b}"))) fails e
+      and e.message == "There's already a desk called Elderly Care."
+  })
+}
+
 test "a clerk can't add a desk" with test_tabs {
   play(() => {
     clerk = joined("ann")
