@@ -52,3 +52,47 @@ test "a text is taken just if some of it can be seen" (first: Blank, more: Blank
 
 // A town hall writes some names with characters of its own, from the private use area.
 expect is_visible(each("a", "。", "𠮷", "\u{e000}", "葛\u{e0100}"))
+
+// A way to type a name that leaves it looking the same.
+type Disguise = hide(Blank, at: u8) | double_spaces | break_lines | pad | capitals | widen
+type Disguises = List<Disguise> where it.size <= 4
+
+fn disguised(name: Str, disguises: [Disguise]) -> Text {
+  var text = Text(name)
+  for disguise in disguises {
+    text = match disguise {
+      :hide(blank, at) => {
+        start = text.first_bytes(Int(at) % (text.size + 1))
+        start + blank.text + text[start.size..]
+      }
+      :double_spaces => text.replace(" ", "  ")
+      :break_lines => text.replace(" ", "\n")
+      :pad => " {text}\u{3000}"
+      :capitals => unicode.upper(text)
+      :widen => text.replace("A", "Ａ").replace(" ", "\u{3000}")
+    }
+  }
+
+  text
+}
+
+test "a desk or a form can't take a name that looks like another's" (disguises: Disguises)
+    with scenarios {
+  set_time_limit(2m)
+  play(() => {
+    town = open_town()
+    (kondo, tax, form) = (copy town.coordinator, town.id("Tax"), town.add_form("Refund", ["Tax"]))
+    _ = (kondo.send(Server.desks.add("Annex 2")), town.add_form("Annex 2", ["Tax"]))
+
+    (name, is_free) = each(("Annex 2", false), ("Annex 3", true))
+    (text, other_text) = (disguised(name, disguises), disguised(name.replace("3", "4"), disguises))
+    retitling = Edit.of(Details { title: "Refund" }, Details { title: other_text })
+    replies = [
+      kondo.post_call(Server.desks.add(text)),
+      kondo.post_call(Server.desks.rename(tax, Edit.of("Tax", other_text))),
+      kondo.post_call(Server.forms.add(Details { title: text }, [tax])),
+      kondo.post_call(Server.forms.update(form, retitling)),
+    ]
+    expect replies.map(it => it.status()) == List.filled(4, if is_free { 200 } else { 400 })
+  })
+}
