@@ -38,7 +38,7 @@
 - A reason that arrives after the retirement is refused. A coordinator can bring the stamp back, and has to say why. The answers then stand as they were.
 - A form may have a day to answer by, which ends at midnight in Japan and can't be set in the past. Late answers are taken, and silence never counts as an answer.
 - A name, a title, a reason or an explanation counts as blank if none of it can be seen, as with a zero-width space. Any that an earlier build saved stay as they are.
-- No two desks have the same name, and no two forms the same title, whatever their case or the width of their letters.
+- No two desks have the same name, and no two forms the same title, whatever their case, the width of their letters, the length of their spaces or any invisible characters. Two that an earlier build let in can stay.
 - A coordinator can take a silent desk off a form, and has to say why. As when a stamp is brought back, that can't be blank or over 1,000 characters.
 - A desk can't be taken off a form while another desk names it, or deleted while it's on a form.
 - The map, the desks' counts and the overview's lists leave out retired stamps. The list of forms and the spreadsheet have them.

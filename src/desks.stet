@@ -6,7 +6,7 @@ import ../share/words { DeskName }
 import ./access
 import ./saved_form { Form }
 import ./seats
-import ./state { State, name_key }
+import ./state { State }
 import ./wording
 
 pub data Desk { key id: Text, name: DeskName }
@@ -32,16 +32,14 @@ export query one(_: User, db: State, id: Text) -> Desk {
 
 export mutation add(_: Staff, edit db: State, edit tx: Tx, name: DeskName) -> Text {
   id = tx.new_id()
-  wording.check_visible(name)
-  check_name_is_free(db, id, name)
+  check_name(db, id, name)
   db.desks.insert(id, state.Desk { name })
   id
 }
 
 export mutation rename(_: Staff, edit db: State, id: Text, change: Edit<DeskName>) -> DeskName {
   name = change.over(access.desk(db, id).name)
-  wording.check_visible(name)
-  check_name_is_free(db, id, name)
+  check_name(db, id, name)
   db.desks.put(id, state.Desk { name })
   name
 }
@@ -62,8 +60,11 @@ export mutation delete(_: Staff, edit db: State, edit tx: Tx, seen: Seen<Desk>) 
   db.deleted_desks.insert(id, saved)
 }
 
-fn check_name_is_free(db: State, id: Str, name: Str) {
-  if db.desks.find(it => it.name, name_key(name)) is some((other_id, other)) and other_id != id {
-    fail calls.invalid("There's already a desk called {other.name}.")
+fn check_name(db: State, id: Str, name: Str) {
+  wording.check_visible(name)
+  for (other_id, other) in db.desks.all_with_key(it => it.name, wording.name_key(name)).to_list() {
+    if other_id != id {
+      fail calls.invalid("There's already a desk called {other.name}.")
+    }
   }
 }

@@ -11,7 +11,7 @@ import ./calendar
 import ./desks { Desk }
 import ./history { Version }
 import ./saved_form { Form }
-import ./state { Removal, State, name_key }
+import ./state { Removal, State }
 import ./wording
 
 export query desks_to_ask(_: Staff, db: State) -> List<Desk> { desks.by_name(db) }
@@ -34,8 +34,7 @@ export mutation add(
   if desk_ids.is_empty() { fail calls.invalid("Choose at least one desk.") }
 
   id = tx.new_id()
-  wording.check_visible(details.title)
-  check_title_is_free(db, id, details.title)
+  check_title(db, id, details.title)
   check_day(details, tx.now)
 
   answers = Map.of(desk_ids, desk_id => (desk_id, Answer.unanswered))
@@ -65,8 +64,7 @@ export mutation update(
   form = access.open_form(db, id)
   details = change.over(form.details)
   if details == form.details { return details }
-  if details.title != form.details.title { wording.check_visible(details.title) }
-  check_title_is_free(db, id, details.title)
+  if details.title != form.details.title { check_title(db, id, details.title) }
   if details.answer_by != form.details.answer_by { check_day(details, tx.now) }
 
   db.forms.put(id, Form { ..form, details })
@@ -158,9 +156,14 @@ export mutation delete(_: Staff, edit db: State, edit tx: Tx, seen: Seen<Version
   history.record(edit db, edit tx, id, "deleted the form “{form.details.title}”")
 }
 
-fn check_title_is_free(db: State, id: Str, title: Str) {
-  if db.forms.find(it => it.title, name_key(title)) is some((other_id, other)) and other_id != id {
-    fail calls.invalid("There's already a form called {other.details.title}.")
+fn check_title(db: State, id: Str, title: Str) {
+  wording.check_visible(title)
+  for (other_id, other) in db.forms
+      .all_with_key(it => it.title, wording.name_key(title))
+      .to_list() {
+    if other_id != id {
+      fail calls.invalid("There's already a form called {other.details.title}.")
+    }
   }
 }
 

@@ -1,23 +1,21 @@
 // What the server saves, and the rules that it follows. Rows are held in memory, and each change is
 // synced to a log on disk before the reply is sent.
-import unicode
 import server/members
 import server/saved_state
 import server/store
 import ../share/words { DeskName, Explanation, UserName }
 import ./roles { Role }
 import ./saved_form { Form }
-import ./wording { is_visible }
+import ./wording { is_visible, name_key }
 
 pub data Desk { name: DeskName }
 
-// Two names have the same key if a reader would take them for the same, as with Tax and ｔａｘ.
-pub fn name_key(name: Str) -> Text { unicode.name_key(unicode.nfkc(name)) }
-
+// An earlier build let in some names and titles that look alike. So a rule keeps new ones apart,
+// and not a unique index, which would refuse that data.
 pub data DeskIndexes { name: store.Index<Text> }
 
 pub DeskIndexes is store.Indexes<Text, Desk> {
-  fn add_keys(edit self, _id: Text, desk: Desk) { @name.add_unique(name_key(desk.name)) }
+  fn add_keys(edit self, _id: Text, desk: Desk) { @name.add(name_key(desk.name)) }
 }
 
 // A person's right to answer for a desk, and the id of the coordinator who gave it.
@@ -31,7 +29,7 @@ pub data FormIndexes { title: store.Index<Text>, desk: store.Index<Text> }
 
 pub FormIndexes is store.Indexes<Text, Form> {
   fn add_keys(edit self, _id: Text, form: Form) {
-    @title.add_unique(name_key(form.details.title))
+    @title.add(name_key(form.details.title))
     for desk_id, _ in form.answers { @desk.add(desk_id) }
   }
 }
@@ -267,6 +265,20 @@ pub State is saved_state.Stored {
 
     kept_readable = tx.keeps_rule("no new name, title or reason is invisible", can_be_read)
     proved require kept_readable
+
+    // This one is only checked.
+    are_apart = desks.all_new_values(
+      before.desks,
+      desk => desk.name,
+      name => { desks.count_by(it => it.name, name_key(name)) == 1 },
+    )
+      and forms.all_new_values(
+        before.forms,
+        form => form.details.title,
+        title => { forms.count_by(it => it.title, name_key(title)) == 1 },
+      )
+
+    tx.guard_rule("no new name or title looks like another", are_apart)
   }
 
   // These are true of the rows themselves, so a release also tests the rows that it starts with.

@@ -312,6 +312,13 @@ test "no new name, title or reason is invisible" {
   expect may_change("ann", 0, was, now)
 }
 
+test "no new name or title looks like another, but earlier ones may stay" {
+  expect not is_allowed("bo", coordinator, current => current.desks.put("c", Desk { name: "TAX" }))
+  twin = form_with([:unanswered], title: "An  old form")
+  expect not may_change("bo", coordinator, each(none, some(form_with([:unanswered]))), twin)
+  expect may_change("ann", 0, twin, Form { ..twin, answers: lettered([:no_need]) })
+}
+
 test "a form's desks exist" {
   with_d = form_with(List.filled(4, Answer.unanswered))
   expect not is_allowed("bo", coordinator, current => delete_desk(edit current, "a", "a"))

@@ -11,6 +11,17 @@ fn is_hidden(c: Char) -> Bool {
   unicode.is_default_ignorable(c) or unicode.category(c) is :control or c == '\u{2800}'
 }
 
+// Two names have the same key if a reader would take them for the same, as with Tax and ｔａｘ. The
+// page draws any run of spaces as one.
+pub fn name_key(name: Str) -> Text {
+  var shown = ""
+  for c in name.chars {
+    if c.is_space() or not is_hidden(c) { shown.push_char(c) }
+  }
+
+  unicode.words(unicode.name_key(unicode.nfkc(shown))).join(" ")
+}
+
 pub fn check_visible(text: Str) {
   if not is_visible(text) {
     fail calls.invalid("That's blank. Type something that can be seen.")
