@@ -1,0 +1,78 @@
+#!/usr/bin/env python3
+"""Has earlier builds save what today's would refuse, and starts today's build on that."""
+import subprocess
+import sys
+import tempfile
+from pathlib import Path
+
+PROJECT = Path(__file__).resolve().parent.parent
+sys.path.insert(0, str(PROJECT / "test"))
+from built_server import Client, Server, free_port, seat_one_clerk
+
+SEATS_THE_DISABLED = "7f514f8"
+FORGETS_DELETED_DESKS = "43b86dd"  # It also takes invisible texts, and names that look alike.
+
+
+def build(project):
+    subprocess.run(["stet", "build"], cwd=project, check=True)
+    return project / "tmp/main"
+
+
+def build_at(commit, top):
+    subprocess.run(["git", "clone", "--quiet", PROJECT, top / commit], check=True)
+    subprocess.run(["git", "checkout", "--quiet", commit], cwd=top / commit, check=True)
+    return build(top / commit)
+
+
+def seat_someone_disabled(server):
+    admin = Client(server, "admin")
+    seat_one_clerk(server, admin, [])
+    [person] = admin.call("seats/candidates")
+    tax = admin.call("desks/add", name="Tax")
+    admin.call("people/set_disabled", id=person["id"], is_disabled=True)
+    admin.call("seats/give", desk_id=tax, person_id=person["id"])
+    return tax, person["id"]
+
+
+def save_odd_rows(server, tax):
+    admin = Client(server, "admin")
+    twins = [admin.call("desks/add", name=name) for name in ["Elderly Care", "Elderly  Care"]]
+    for title in ["Refund", "\u200b", "Refund\u200b"]:
+        form = admin.call("forms/add", details={"title": title}, desk_ids=[tax, *twins])
+    admin.call("forms/remove_desk", id=form, desk_id=tax, why="\u200b")
+
+    gone = admin.call("desks/add", name="Gone")
+    admin.call("people/invite", name="Ann", email="ann@example.com", role="clerk")
+    admin.call("seats/give", desk_id=gone, person_id=admin.call("seats/candidates")[0]["id"])
+    admin.call("desks/delete", seen=admin.call("desks/one", id=gone))
+    return form
+
+
+def use_odd_rows(admin, form):
+    assert (len(admin.call("desks/list")), len(admin.call("register/rows"))) == (3, 3)
+    was = admin.call("review/of_form", id=form)["details"]
+    admin.call("forms/update", id=form, change={"was": was, "now": {**was, "note": "The green one."}})
+    [gone] = admin.call("deleted/desks")
+    assert "name" not in gone
+    assert [line["words"] for line in gone["seat_changes"]] == ["unseated Ann", "seated Ann"]
+
+
+def enable(admin, tax, person):
+    admin.call("people/set_disabled", id=person, is_disabled=False)
+    assert admin.call("seats/at_desk", desk_id=tax) == [], "enabling an account gave it a seat"
+    assert [line["words"] for line in admin.call("seats/changes", desk_id=tax)] == ["unseated 田中"]
+
+
+with tempfile.TemporaryDirectory() as temporary:
+    top = Path(temporary)
+    town_hall = Server(build_at(SEATS_THE_DISABLED, top), free_port(), top)
+    with town_hall:
+        tax_id, person_id = seat_someone_disabled(town_hall)
+    town_hall.program = build_at(FORGETS_DELETED_DESKS, top)
+    with town_hall:
+        form_id = save_odd_rows(town_hall, tax_id)
+    town_hall.program = build(PROJECT)
+    with town_hall:
+        use_odd_rows(Client(town_hall, "admin"), form_id)
+        enable(Client(town_hall, "admin"), tax_id, person_id)
+    print("Today's build works on what earlier ones saved.")
