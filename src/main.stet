@@ -16,9 +16,10 @@ import ./people
 import ./routes
 import ./state { database }
 
-// `State.rules` can't see which accounts a change has closed. So only these two may close one, and
-// each claims that it frees that person's seats.
+// `State.rules` can't see which accounts a change has closed. So only these two may close or reopen
+// one, and each claims that it frees that person's seats.
 claim never uses members.disable except [people.set_disabled]
+claim never uses members.enable except [people.set_disabled]
 claim never uses members.withdraw_invitation except [people.withdraw]
 claim never uses members.remove_account except [people.withdraw]
 claim never uses members.delete_account

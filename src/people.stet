@@ -100,7 +100,9 @@ export mutation set_disabled(
   is_disabled: Bool,
 ) {
   claim before members.disable(id: disabled_id) { is_disabled and disabled_id == id }
-  claim if succeeds and is_disabled {
+
+  // Whatever was saved before, an account has no seat once it's disabled, or newly enabled.
+  claim if succeeds and (is_disabled or (old tx).members.get(id)?.disabled == true) {
     every desk_id: Text { not db.sits_at(desk_id, id) }
   }
 
