@@ -106,10 +106,13 @@ export mutation set_disabled(
     every desk_id: Text { not db.sits_at(desk_id, id) }
   }
 
+  was_disabled = tx.members.get(id)?.disabled == true
   if is_disabled {
     members.disable(edit tx, id, members.as_staff(staff), database)
-    seats.vacate_all(edit db, edit tx, id)
   } else {
     members.enable(edit tx, id, members.as_staff(staff), database)
   }
+
+  // An earlier build could seat someone who was disabled.
+  if is_disabled or was_disabled { seats.vacate_all(edit db, edit tx, id) }
 }

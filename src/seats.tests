@@ -102,6 +102,14 @@ test "someone who is disabled can't be seated until they're enabled" {
   })
 }
 
+test "enabling an account that's already enabled, as from an older screen, leaves its seats" {
+  play(() => {
+    town = open_town()
+    town.coordinator.send(Server.people.set_disabled(id_of(town.coordinator, "Tanaka"), false))
+    expect own_desks(town.clerk("Tax")) == ["Tax"]
+  })
+}
+
 test "when a seat is given as its clerk is disabled, they end up without it" {
   set_time_limit(2m)
   play(() => {
