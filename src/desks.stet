@@ -62,7 +62,8 @@ export mutation delete(_: Staff, edit db: State, edit tx: Tx, seen: Seen<Desk>) 
 
 fn check_name(db: State, id: Str, name: Str) {
   wording.check_visible(name)
-  for (other_id, other) in db.desks.all_with_key(it => it.name, wording.name_key(name)).to_list() {
+  alike = db.desks.all_with_key(it => it.name, wording.name_key(name)).to_list()
+  for (other_id, other) in alike {
     if other_id != id {
       fail calls.invalid("There's already a desk called {other.name}.")
     }

@@ -158,9 +158,8 @@ export mutation delete(_: Staff, edit db: State, edit tx: Tx, seen: Seen<Version
 
 fn check_title(db: State, id: Str, title: Str) {
   wording.check_visible(title)
-  for (other_id, other) in db.forms
-      .all_with_key(it => it.title, wording.name_key(title))
-      .to_list() {
+  alike = db.forms.all_with_key(it => it.title, wording.name_key(title)).to_list()
+  for (other_id, other) in alike {
     if other_id != id {
       fail calls.invalid("There's already a form called {other.details.title}.")
     }

@@ -267,18 +267,17 @@ pub State is saved_state.Stored {
     proved require kept_readable
 
     // This one is only checked.
-    are_apart = desks.all_new_values(
+    names_apart = desks.all_new_values(
       before.desks,
       desk => desk.name,
-      name => { desks.count_by(it => it.name, name_key(name)) == 1 },
+      name => desks.count_by(it => it.name, name_key(name)) == 1,
     )
-      and forms.all_new_values(
-        before.forms,
-        form => form.details.title,
-        title => { forms.count_by(it => it.title, name_key(title)) == 1 },
-      )
-
-    tx.guard_rule("no new name or title looks like another", are_apart)
+    titles_apart = forms.all_new_values(
+      before.forms,
+      form => form.details.title,
+      title => forms.count_by(it => it.title, name_key(title)) == 1,
+    )
+    tx.guard_rule("no new name or title looks like another", names_apart and titles_apart)
   }
 
   // These are true of the rows themselves, so a release also tests the rows that it starts with.
