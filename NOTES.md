@@ -1,7 +1,11 @@
 # Notes
 
 ## Open questions
-- **Should deleting a form need an explanation too?** Here it doesn't count as taking its desks off, so it needs none. A form can only be deleted while all its desks are silent.
+- **Should a form's answers stand when it's retitled?** Here they do. So a coordinator can retitle a ready form as one that its desks were never asked about, and retire that stamp. They can also retitle a form that has a reason, add it again under its old title without the desk that objects, and retire that. Each retitling is in its own form's history, but the new form doesn't point to the old. A title could instead be fixed once a desk has answered.
+- **Should renaming a desk leave a trace?** Here it leaves none, and its answers show under the new name, even on a retired stamp. By renaming two desks, a coordinator can make Water's "no need" read as Tax's, in the spreadsheet too. Only the history's lines keep the old name. A rename could instead add a line to the desk's page and to each of its forms.
+- **Should deleting a form need an explanation too?** Here it needs none, and a form can be deleted while all its desks are silent. So deleting it and adding it again drops a silent desk with no explanation. The old history stays under "Deleted forms".
+- **Should two people be able to have the same name?** Here they can, and a clerk sees no addresses. So a coordinator's second account can answer under a real clerk's name, and only the extra seat change gives it away. An invitee who is seated as Ann and then invited again as Tanaka keeps the seat, and its line still says Ann. Names could instead have to differ, and be fixed while someone has a seat.
+- **Should there be a limit on how often a clerk changes an answer?** Here there's none, and every line of a history stays in the server's memory. One clerk's script can add about 1 MB a second, and once memory is full nobody can save. A daily limit would stop that, but could also refuse a real reason.
 
 ## Rules that must always hold
 | Who | May see | May do |

@@ -10,6 +10,8 @@ Sign in, add the desks, invite and seat their clerks, and add the forms. Nobody 
     stet prove --thorough
     stet test --thorough --scripts    # This also needs Chromium and Python 3.
     slow/release.py                   # This releases the last commit, and starts that on an earlier build's data.
+    slow/earlier_data.py              # This starts today's build on earlier data that it would refuse to save.
+    slow/long_history.py              # This opens a form that has 40,000 long lines of history.
 
 A proof covers the calls that return, and takes Stet's store and accounts at their word. A call that panics saves nothing.
 
@@ -21,27 +23,29 @@ A proof covers the calls that return, and takes Stet's store and accounts at the
 - Only a coordinator or an admin retires a stamp or brings it back, changes the desks, the seats, a form's details or someone else's name, or takes a desk off a form. A clerk can only put a desk on a form by naming it in a referral, and it starts out silent.
 - No desk is taken off a form unless the same change adds a line to that form's history, with the desk and an explanation that isn't blank.
 - A form's details and answers don't change while its stamp is retired.
-- A desk that's put on a form exists, and isn't deleted while it's there.
+- A desk that's put on a form exists, and isn't deleted while it's there. A deleted desk's name is kept.
+- No new name, title or reason is wholly invisible, and nor is the explanation for taking a desk off. Which characters count as invisible is only tested (src/wording.stet).
 - Each change to a form adds a line to its history, with the time and whoever made it, and no line is ever changed. A line only counts as a desk's answer if its author sits there. A line's words are only tested, except when a stamp is brought back.
 
 **Proved for the calls that change things:**
-- A clerk's answer is accepted exactly when they sit at the desk, it's on a form whose stamp is still in use, its saved answer is the one that they saw, and any new referral names another desk that exists. The form then holds the answer that they sent, and no other answer changes (src/answering.stet).
+- A clerk's answer is accepted exactly when they sit at the desk, it's on a form whose stamp is still in use, its saved answer is the one that they saw, any new reason can be seen, and any new referral names another desk that exists. The form then holds the answer that they sent, and no other answer changes (src/answering.stet).
 - A coordinator's retirement goes through exactly when the stamp is still in use, every desk has answered "no need" or with a referral, and the form is at the revision that they sent. So a circle blocks nothing. Once a reason is accepted, a retirement that comes next is refused, whatever its revision (src/retiring.stet).
-- A stamp is brought back exactly when it's retired and at the revision that was sent. Its answers stand, and the history has the coordinator's explanation. None of these three calls changes another form.
+- A stamp is brought back exactly when it's retired, it's at the revision that was sent, and the explanation can be seen. Its answers stand, and the history has the coordinator's explanation. None of these three calls changes another form.
 - A new form has just the desks that were chosen, an edit saves the details that were sent, and putting a desk on or taking one off leaves the others alone (src/forms.stet). When these are refused is only tested, except for putting a desk on. The explanation that's saved for taking one off is the one that was sent.
 - A form has a desk, and each referral names another desk on it. That's proved for each of the calls above, which are all that build forms, and it's also checked on every change (src/saved_form.stet).
-- A coordinator can seat anyone else whose account is enabled, and take any seat away (src/seats.stet). Disabling an account or withdrawing its invitation frees all its seats, and no other call can do either (src/people.stet and src/main.stet). An earlier build could seat someone who was already disabled, and such a seat stays until a coordinator takes it away.
+- A coordinator can seat anyone else whose account is enabled, and take any seat away (src/seats.stet). Disabling an account or withdrawing its invitation frees all its seats, and no other call can do either (src/people.stet and src/main.stet). An earlier build could seat someone who was already disabled, and such a seat is still listed until a coordinator takes it away or enables the account. An account that's newly enabled has no seat.
 
 **Proved for what's shown,** as far as the server's reply or the groups that a drawing starts from:
 - A trail follows the desks' own referrals. Each desk on a form is in just one group, whose heads are the reason, the circle, the silence or the "no need" that its referrals lead to (share/trails.stet).
 - The overview lists every reason, every circle and every ready form among the stamps still in use, under the right titles and desks, and no others (src/overview.stet). That each comes once, their order and the overview's counts are only tested.
-- A form's screen is sent its saved desks and answers with their revision, and is told that it's ready exactly when it is (src/review.stet). The rest of that reply is only tested.
+- A form's screen is sent its saved desks and answers with their revision, and is told that it's ready exactly when it is (src/review.stet). It's sent at most 100 lines of history. The rest of that reply is only tested.
 
-**Checked on every change, and not proved:** only an admin makes someone a coordinator or an admin. That only an admin demotes is only tested.
+**Checked on every change, and not proved:** only an admin makes someone a coordinator or an admin, and no new name of a desk or title of a form looks like another's. That only an admin demotes, and which names look alike, are only tested. Letters from different alphabets count as different, however alike they look.
 
 **Only tested:**
 - Everything on the page, including where a drawing puts things, and that the page sends the answer that was chosen and the revision that it showed.
-- The counts, the map, the work lists, the spreadsheet, how the saved histories and seat changes are listed and worded, days to answer by, and that visitors see nothing.
+- The counts, the map, the work lists, the spreadsheet, how the saved histories and seat changes are listed and worded, that they can still be found after a deletion, days to answer by, and that visitors see nothing.
+- That a history keeps showing each author's name. A line is saved with their id, and no call can rename someone who has signed in, but no rule forbids one.
 - That clerks can't learn email addresses. A scene is played with two different addresses, and every reply to a clerk has to be the same. The compiler also limits which files can look an account up (package.stet).
 
 The scenes include older screens, races, lost replies and crashes. src/model.tests compares the server with a plain model over generated steps, test/large_town.py runs the built server with 2,000 forms, and test/release.sh builds a release.
@@ -60,6 +64,6 @@ Stet's pages are experimental, and `stet doc KNOWN.pages` lists their known bugs
 For a hosting service, run `stet release --verify --target x86_64-linux-gnu` and then `stet deploy docker`, which adds a Dockerfile and out/backup. Ship everything in out/, and give it these settings. `stet doc DEPLOY BACKUPS` has the rest.
 - HOST=0.0.0.0 serves other machines, and PORT is 8080 by default. HOSTS lists the names that people call it by, separated by commas, such as notes.example.com or a router's nas.lan or nas.fritz.box. The server refuses any other, apart from an address or a local name such as localhost.
 - STET_BEHIND_PROXY=https says that a proxy in front of it handles TLS. With no proxy, as on a local network, set it to `none`. Passwords and cookies then travel unencrypted.
-- DATA is the folder that it saves in, which has to be on a disk that lasts. After the first start, set DATA_THERE=1, so that it won't start empty if that disk is missing. Back it up with `out/backup --from FOLDER --to NEW_FOLDER`, and never with cp. Do that before an upgrade too, since a release from before seat changes were recorded won't start on data that has them.
+- DATA is the folder that it saves in, which has to be on a disk that lasts. After the first start, set DATA_THERE=1, so that it won't start empty if that disk is missing. Back it up with `out/backup --from FOLDER --to NEW_FOLDER`, and never with cp. Do that before an upgrade too, since an earlier release may not start on a later one's data, as when that has a seat change or a deleted desk.
 - ADMIN_EMAIL and ADMIN_PASSWORD add an admin. Use an address that's yours, since its mail can reset the password. If no admin can sign in, a new address adds another.
 - SMTP is the mail relay's HOST:PORT, and SMTP_LOGIN is user:password@HOST if it needs a login. MAIL_FROM is the sender's address, and SITE_URL is where a mail's links lead. Without them nobody can be invited, unless SMTP=log, which prints the mail.
