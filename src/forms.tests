@@ -217,3 +217,54 @@ test "an explanation that nobody can see doesn't take a desk off" {
     expect town.answer_of(form, "Water") is some(:unanswered)
   })
 }
+
+const title_is_fixed = """
+  Nothing was saved. The title is fixed, since a desk has answered. A correction can go in the note.
+  """
+
+test "a title is fixed until every answer is taken back, and the other details aren't" {
+  play(() => {
+    town = open_town()
+    form = town.add_form("Bulky waste", ["Tax", "Water"])
+    town.edit_details(form, Details { title: "Bulky refuse" })
+    town.answer(
+      form,
+      "Water",
+      each(Answer.no_need, reason("Article 9"), :because_of(town.id("Tax"))),
+    )
+    before = town.review(form)
+    expect before.details.title == "Bulky refuse"
+
+    expect town.edit_details(form, Details { title: "Refund", note: "The green one." }) fails e
+      and e.message == title_is_fixed
+    expect town.review(form) == before
+
+    corrected = Details { title: "Bulky refuse", note: "The green one.", yearly_count: 40 }
+    town.edit_details(form, corrected)
+    expect town.review(form).details == corrected
+
+    town.answer(form, "Water", :unanswered)
+    town.edit_details(form, Details { title: "Refund" })
+    expect town.review(form).details.title == "Refund"
+  })
+}
+
+test "a reason that's saved while the edit dialog is open stops a new title" with test_tabs {
+  play(() => {
+    town = open_town()
+    form = town.add_form("Refund", ["Tax", "Water"])
+    tab = town.coordinator.open_tab("/forms/{form}")
+    for label in ["Change this form", "Edit details"] { tab.click(label) }
+    tab.type("Title", "Refund (old)")
+    tab.type("Note for the desks (optional)", "The green one.")
+    town.answer(form, "Tax", reason("Article 9"))
+    wait(each(0s, 5s))  // The dialog may or may not have heard of the reason.
+    tab.click("Save")
+    expect tab.is_visible(title_is_fixed)
+    expect town.review(form).details == Details { title: "Refund" }
+
+    tab.type("Title", "Refund")
+    tab.click("Save")
+    expect town.review(form).details == Details { title: "Refund", note: "The green one." }
+  })
+}

@@ -58,6 +58,10 @@ pub fn Town.add_form(
 
 pub fn Town.review(self, form: Str) -> Review { @coordinator.send(Server.review.of_form(form)) }
 
+pub fn Town.edit_details(self, form: Str, details: Details) {
+  _ = @coordinator.send(Server.forms.update(form, Edit.of(@review(form).details, details)))
+}
+
 pub fn Town.answer_of(self, form: Str, desk: Str) -> Answer? {
   @review(form).positions.first_where(position => position.desk == desk)?.answer
 }
