@@ -1,8 +1,9 @@
 // Plays generated steps on the real server and on a plain model of one form's review, which is
 // written from SPEC.md and NOTES.md. They have to accept the same steps, and show the same things.
-import calls { Seen }
+import calls { Edit, Seen }
 import server/scenarios { TestClient, kill, start }
 import ../share/answers { Answer, Standing }
+import ../share/details { Details }
 import ./account { signed_in }
 import ./history { Version }
 import ./main { play }
@@ -17,12 +18,14 @@ import ./seats
 // A clerk goes by the desk that they start at.
 type Desk = housing | tax | water
 type Choice = silence | no_need | own_reason | refer(Desk)
+type Title = refund | rebate
 
 type Step =
   | answer(clerk: Desk, desk: Desk, choice: Choice)
   | answer_own(Desk, Choice)
   | retire(is_fresh: Bool)  // If it isn't fresh, it comes from the coordinator's last screen.
   | bring_back(is_fresh: Bool)
+  | edit_details(title: Title, has_note: Bool)
   | ask(Desk)
   | take_off(Desk)
   | seat(clerk: Desk, desk: Desk)
@@ -33,6 +36,7 @@ type Step =
 type Steps = List<Step> where it.size <= 24
 
 data Model {
+  details: (Title, Bool) = (:refund, false),
   answers: Map<Desk, Choice> = Map(),
   seats: Set<(Desk, Desk)> = Set.of(Desk.all.map(desk => (desk, desk))),
   seat_lines: List<(Desk, Text)> = Desk.all.map(desk => (desk, "Kondo seated {desk.name}")),
@@ -59,6 +63,12 @@ fn Model.apply(edit self, step: Step) -> Bool {
       needed: Standing = if step is :retire(_) { :ready } else { :retired }
       if @standing() != needed or @changes_seen != @changes { return false }
       @is_retired = not @is_retired
+    }
+    :edit_details(title, has_note) => {
+      if @is_retired { return false }
+      if title != @details.0 and @giving(:silence).size < @answers.size { return false }
+      if @details != (title, has_note) { @changes += 1 }
+      @details = (title, has_note)
     }
     :ask(desk) => {
       if @is_retired { return false }
@@ -130,6 +140,10 @@ fn Real.answer(self, choice: Choice) -> Answer {
   }
 }
 
+fn details_of(title: Title, has_note: Bool) -> Details {
+  Details { title: title.name, note: if has_note { "The green one." } else { "" } }
+}
+
 // Returns the reply's status.
 fn Real.apply(edit self, step: Step, model: Model) -> Int {
   kondo = copy @town.coordinator
@@ -141,6 +155,10 @@ fn Real.apply(edit self, step: Step, model: Model) -> Int {
     }
     :retire(_) => kondo.post_call(Server.retiring.retire(@screen))
     :bring_back(_) => kondo.post_call(Server.retiring.bring_back(@screen, "Let's ask again."))
+    :edit_details(title, has_note) => {
+      change = Edit.of(@town.review(@form).details, details_of(title, has_note))
+      kondo.post_call(Server.forms.update(@form, change))
+    }
     :ask(desk) => kondo.post_call(Server.forms.add_desk(@form, @town.id(desk.name)))
     :take_off(desk) =>
       kondo.post_call(Server.forms.remove_desk(@form, @town.id(desk.name), "Not {desk.name}"))
@@ -169,6 +187,7 @@ fn Real.apply(edit self, step: Step, model: Model) -> Int {
 fn Real.expect_to_show(self, model: Model) {
   review = @town.review(@form)
   expect review.standing == model.standing()
+  expect review.details == details_of(model.details.0, model.details.1)
   expect Map.of(review.positions, it => (it.desk, it.answer))
     == Map.of(model.answers.keys(), desk => (Text(desk.name), @answer(model.answers[desk])))
   expect review.history.map(it => it.words).filter(it => it.contains(" off the form")).reversed()
@@ -203,7 +222,7 @@ fn Real.expect_to_show(self, model: Model) {
 fn compare(steps: [Step]) -> Model {
   var town = Town { coordinator: invited("Kondo", :coordinator).0 }
   for desk in Desk.all { town.add_desk(desk.name, desk.name) }
-  form = town.add_form("Refund", ["tax"])
+  form = town.add_form("refund", ["tax"])
   var real = Real { screen: town.seen(form), town, form }, model = Model {}
   model.answers[:tax] = :silence
   for step in steps {

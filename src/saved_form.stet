@@ -100,6 +100,16 @@ pub fn respects_retirement(old_form: Form?, new_form: Form?) -> Bool {
     or (new_form is some(now) and now.details == was.details and now.answers == was.answers)
 }
 
+// An answer is about the title that its desk saw. So no change both retitles a form and gives or
+// takes back an answer, either.
+pub fn retitles_only_in_silence(old_form: Form?, new_form: Form?) -> Bool {
+  (some(was), some(now)) = (old_form, new_form) else return true
+  now.details.title == was.details.title or (is_silent(was) and is_silent(now))
+}
+
+// This is kept apart from `has_an_answer`, which it judges.
+fn is_silent(form: Form) -> Bool { form.answers.all((_, answer) => answer is :unanswered) }
+
 pub fn has_visible_new_reasons(old_form: Form?, new_form: Form?) -> Bool {
   now = new_form else return true
   now.answers.all((desk, answer) => match answer {

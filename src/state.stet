@@ -219,6 +219,13 @@ pub State is saved_state.Stored {
     kept_retired = tx.keeps_rule("a form doesn't change while its stamp is retired", stays_retired)
     proved require kept_retired
 
+    keeps_title = forms.all_changes(before.forms, (_, old_form, new_form) => {
+      saved_form.retitles_only_in_silence(old_form, new_form)
+    })
+
+    kept_title = tx.keeps_rule("a title doesn't change while an answer stands", keeps_title)
+    proved require kept_title
+
     is_recorded = forms.all_changes(before.forms, (id, _, _) => {
       history.count_under(id) > before.history.count_under(id)
     })

@@ -20,6 +20,10 @@ fn form_with(given: [Answer], is_retired: Bool = false, title: Str = "A form") -
   Form { details: Details { title }, answers: lettered(given), is_retired }
 }
 
+fn with_note(form: Form) -> Form {
+  Form { ..form, details: Details { ..form.details, note: "The green one." } }
+}
+
 fn entry_by(author_id: Str) -> Entry { Entry { author_id, at: Moment.epoch(), words: "did it" } }
 
 fn removal_by(author_id: Str, desk_id: Str) -> Entry {
@@ -201,7 +205,8 @@ test "only a coordinator retires, retitles or deletes a form, or takes a desk of
   (from, to) = each<(Form, Form?)>(
     (form_with([:no_need]), some(form_with([:no_need], is_retired: true))),
     (form_with([:no_need], is_retired: true), some(form_with([:no_need]))),
-    (form_with([:no_need]), some(form_with([:no_need], title: "Another"))),
+    (form_with([:unanswered]), some(form_with([:unanswered], title: "Another"))),
+    (form_with([:no_need]), some(with_note(form_with([:no_need])))),
     (form_with([:no_need, :unanswered]), some(form_with([:no_need]))),
     (form_with([:unanswered]), none),
   )
@@ -239,7 +244,7 @@ test "the change that retires a stamp can't also clear the way for it" {
     some(form_with([:no_need, :unanswered])),  // A silent desk is taken off.
     some(form_with([:unanswered])),            // Ann answers for her own desk.
     some(form_with([by_law])),
-    some(form_with([:no_need], title: "Another")),
+    some(with_note(form_with([:no_need]))),
     none,
   )
   expect may_change("ann", coordinator, from, form_with([:no_need]))
@@ -249,15 +254,21 @@ test "the change that retires a stamp can't also clear the way for it" {
 test "a form doesn't change while its stamp is retired" {
   retired = form_with([:because_of("b"), :no_need], is_retired: true)
   expect not may_change("ann", 0, retired, form_with([:no_need, :no_need], is_retired: true))
-  expect not may_change("bo", coordinator, retired, Form {
-    ..retired,
-    details: Details { title: "X" },
-  })
+  retitled = Form { ..retired, details: Details { title: "X" } }
+  expect not may_change("bo", coordinator, retired, each(retitled, with_note(retired)))
+}
+
+test "a title doesn't change while an answer stands, nor as one is given or taken back" {
+  answers = [Answer.unanswered, :no_need, by_law, :because_of("b")]
+  (was, now) = (each(answers), each(answers))
+  (from, to) = (form_with([was, :unanswered]), form_with([now, :unanswered], title: "Another"))
+  expect may_change("ann", Role.admin.rank(), from, to)
+    == (was is :unanswered and now is :unanswered)
 }
 
 test "every change to a form is recorded, and the history is only added to, in one's own name" {
-  retitled = form_with([:no_need])
-  expect not is_allowed("bo", coordinator, current => current.forms.put("old", retitled))
+  edited = with_note(form_with([:no_need], title: "An old form"))
+  expect not is_allowed("bo", coordinator, current => current.forms.put("old", edited))
   expect not is_allowed("bo", coordinator, current => current.history.remove(("old", "1")))
   reworded = Entry { ..entry_by("bo"), words: "didn't" }
   expect not is_allowed("bo", coordinator, current => current.history.put(("old", "1"), reworded))
