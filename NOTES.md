@@ -1,7 +1,6 @@
 # Notes
 
 ## Open questions
-- **Should a form's answers stand when it's retitled?** Here they do. So a coordinator can retitle a ready form as one that its desks were never asked about, and retire that stamp. They can also retitle a form that has a reason, add it again under its old title without the desk that objects, and retire that. Each retitling is in its own form's history, but the new form doesn't point to the old. A title could instead be fixed once a desk has answered.
 - **Should renaming a desk leave a trace?** Here it leaves none, and its answers show under the new name, even on a retired stamp. By renaming two desks, a coordinator can make Water's "no need" read as Tax's, in the spreadsheet too. Only the history's lines keep the old name. A rename could instead add a line to the desk's page and to each of its forms.
 - **Should deleting a form need an explanation too?** Here it needs none, and a form can be deleted while all its desks are silent. So deleting it and adding it again drops a silent desk with no explanation. The old history stays under "Deleted forms".
 - **Should two people be able to have the same name?** Here they can, and a clerk sees no addresses. So a coordinator's second account can answer under a real clerk's name, and only the extra seat change gives it away. An invitee who is seated as Ann and then invited again as Tanaka keeps the seat, and its line still says Ann. Names could instead have to differ, and be fixed while someone has a seat.
@@ -27,6 +26,7 @@
 10. No desk is taken off a form without an explanation in the form's history.
 11. No seat is given or lost without a line that says when, who did it and whose seat it was, and nobody can change that line. That includes seats lost by disabling an account, withdrawing an invitation or deleting a desk.
 12. The app can be released as README.md says, and the release starts on data that's already saved.
+13. A form's title never changes while an answer of any kind stands on it.
 
 ## Other rules
 - The screens are in English. Names and reasons can be typed in Japanese.
@@ -37,6 +37,7 @@
 - A person can sit at several desks, and a desk can have several people. They share one answer, and none of them overwrites another's unseen.
 - The answers of someone whose account is disabled stand. Enabling it again doesn't give their seats back.
 - A reason has a ground, such as a national law, and can't be blank. Every ground blocks a retirement alike.
+- An edit that changes a fixed title is refused whole. The other details can still be edited, and the title can be again once every answer has been taken back.
 - A form with both a reason and a silent desk counts as having an objection, and not as waiting.
 - Any change to a form since the coordinator saw it stops their retirement once, even if the stamp can still go.
 - A reason that arrives after the retirement is refused. A coordinator can bring the stamp back, and has to say why. The answers then stand as they were.

@@ -22,6 +22,7 @@ A proof covers the calls that return, and takes Stet's store and accounts at the
 - No seat is given or lost without a new line for that desk and person. It has the time, who did it, both their names and whether the seat was given or lost. No such line is made up, changed or removed.
 - Only a coordinator or an admin retires a stamp or brings it back, changes the desks, the seats, a form's details or someone else's name, or takes a desk off a form. A clerk can only put a desk on a form by naming it in a referral, and it starts out silent.
 - No desk is taken off a form unless the same change adds a line to that form's history, with the desk and an explanation that isn't blank.
+- A form's title doesn't change while any desk on it has an answer, nor in a change that gives or takes back one.
 - A form's details and answers don't change while its stamp is retired.
 - A desk that's put on a form exists, and isn't deleted while it's there. A deleted desk's name is kept.
 - No new name, title or reason is wholly invisible, and nor is the explanation for taking a desk off. Which characters count as invisible is only tested (src/wording.stet).

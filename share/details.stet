@@ -14,3 +14,6 @@ pub data Details {
   yearly_count: YearlyCount? = none,  // How many of these forms residents hand in.
   answer_by: time.Date? = none,
 }
+
+pub const why_title_is_fixed =
+  "The title is fixed, since a desk has answered. A correction can go in the note."

@@ -4,7 +4,7 @@ must only panic explicitly
 import calls { Edit, Seen }
 import server/backend { Staff, Tx }
 import ../share/answers { Answer }
-import ../share/details { Details }
+import ../share/details { Details, why_title_is_fixed }
 import ../share/words { Explanation }
 import ./access
 import ./calendar
@@ -64,7 +64,14 @@ export mutation update(
   form = access.open_form(db, id)
   details = change.over(form.details)
   if details == form.details { return details }
-  if details.title != form.details.title { check_title(db, id, details.title) }
+  if details.title != form.details.title {
+    if form.has_an_answer() {
+      fail calls.invalid("Nothing was saved. {why_title_is_fixed}")
+    }
+
+    check_title(db, id, details.title)
+  }
+
   if details.answer_by != form.details.answer_by { check_day(details, tx.now) }
 
   db.forms.put(id, Form { ..form, details })

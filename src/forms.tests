@@ -1,4 +1,5 @@
 import calls { Edit }
+import tasks
 import test_tabs { css }
 import server/scenarios { wait }
 import ./main { play }
@@ -266,5 +267,43 @@ test "a reason that's saved while the edit dialog is open stops a new title" wit
     tab.type("Title", "Refund")
     tab.click("Save")
     expect town.review(form).details == Details { title: "Refund", note: "The green one." }
+  })
+}
+
+test "the edit dialog says beforehand that the title is fixed, and still saves a note"
+    with test_tabs {
+  play(() => {
+    (town, is_answered) = (open_town(), each(false, true))
+    form = town.add_form("Refund", ["Tax", "Water"])
+    if is_answered { town.answer(form, "Water", :no_need) }
+    tab = town.coordinator.open_tab("/forms/{form}")
+    for label in ["Change this form", "Edit details"] { tab.click(label) }
+    warning = "The title is fixed, since a desk has answered. A correction can go in the note."
+    expect tab.is_visible(warning) == is_answered
+    expect (tab.attribute("Title", "readonly") is not none) == is_answered
+
+    tab.type("Note for the desks (optional)", "It's the tax refund.")
+    tab.click("Save")
+    expect town.review(form).details == Details { title: "Refund", note: "It's the tax refund." }
+  })
+}
+
+test "when a new title and an answer cross, the title is only saved if it came first" {
+  set_time_limit(2m)
+  play(() => {
+    town = open_town()
+    form = town.add_form("Refund", ["Tax"])
+    answering = town.answering(form, "Tax", :no_need)
+    retitling = Edit.of(Details { title: "Refund" }, Details { title: "Rebate" })
+    simulate(only: [], () => {
+      statuses = tasks.map_index(2, index => {
+        if index == 0 { return town.clerk("Tax").post_call(answering).status() }
+        town.coordinator.post_call(Server.forms.update(form, retitling)).status()
+      })
+
+      review = town.review(form)
+      expect review.history[0].words == "answered that Tax has no need of the stamp"
+      expect statuses == [200, if review.details.title == "Rebate" { 200 } else { 400 }]
+    })
   })
 }

@@ -3,7 +3,7 @@ import editing { Draft }
 import router
 import text_search
 import widgets/combobox { MultiSelect, Option }
-import ../../share/details { Details }
+import ../../share/details { Details, why_title_is_fixed }
 import ../../src/desks { Desk }
 import ../../src/forms
 import ./layout { Field, Shell }
@@ -35,8 +35,12 @@ view NewFormScreen() at "/forms/new" in Shell {
   </form>
 }
 
-pub view DetailsDialog(id: Text, details: Details, on.close) {
+pub view DetailsDialog(id: Text, details: Details, has_an_answer: Bool, on.close) {
   var draft = Draft.of(details)
+
+  // If an answer comes in after a new title was typed, the field stays open so that it can be put
+  // back.
+  live is_title_locked = has_an_answer and @draft.title.text() == details.title
 
   <TitledDialog title="Edit this form" on.close={on.close()}>
     <form
@@ -47,14 +51,15 @@ pub view DetailsDialog(id: Text, details: Details, on.close) {
         on.close()
       }
     >
-      <DetailsFields details={edit @draft}/>
+      if has_an_answer { <p class="muted">{why_title_is_fixed}</p> }
+      <DetailsFields details={edit @draft} is_title_locked={@is_title_locked}/>
       <DialogButtons accept="Save" on.cancel={on.close()}/>
     </form>
   </TitledDialog>
 }
 
-view DetailsFields(edit details: Draft<Details>) {
-  <Field label="Title" value={edit @details.title} required/>
+view DetailsFields(edit details: Draft<Details>, is_title_locked: Bool = false) {
+  <Field label="Title" value={edit @details.title} readonly={is_title_locked} required/>
   <div>
     <label>"Note for the desks (optional)" <textarea value={edit @details.note}></textarea></label>
   </div>

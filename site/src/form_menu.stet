@@ -42,6 +42,6 @@ pub view FormMenu(review: Review, all_desks: List<Desk>) {
     if review.may_delete { <MenuItem on.click={delete()}>"Delete form"</MenuItem> }
   </Menu>
   if @is_editing {
-    <DetailsDialog id={@id} details={review.details} on.close={@is_editing = false}/>
+    <DetailsDialog id={@id} details={review.details} has_an_answer={review.positions.any(it => it.answer is not :unanswered)} on.close={@is_editing = false}/>
   }
 }
