@@ -35,6 +35,12 @@ pub fn Town.add_desk(edit self, name: Str, clerk_name: Str) {
   @clerks[name] = @seat(name, clerk_name)
 }
 
+// The town's other helpers go on knowing the desk by its first name.
+pub fn Town.rename(self, desk: Str, name: Str) {
+  was = @coordinator.send(Server.desks.one(@id(desk))).name
+  _ = @coordinator.send(Server.desks.rename(@id(desk), Edit.of(was, name)))
+}
+
 // Invites someone, and seats them at that desk.
 pub fn Town.seat(self, desk: Str, name: Str) -> TestClient {
   (clerk, id) = invited(name)
@@ -63,7 +69,7 @@ pub fn Town.edit_details(self, form: Str, details: Details) {
 }
 
 pub fn Town.answer_of(self, form: Str, desk: Str) -> Answer? {
-  @review(form).positions.first_where(position => position.desk == desk)?.answer
+  @review(form).positions.first_where(position => position.desk_id == @id(desk))?.answer
 }
 
 // The call that a screen which is up to date would make.
