@@ -5,6 +5,7 @@ import server/scenarios { TestClient, kill, start }
 import ../share/answers { Answer, Standing }
 import ../share/details { Details }
 import ./account { signed_in }
+import ./desks
 import ./history { Version }
 import ./main { play }
 import ./overview
@@ -18,6 +19,7 @@ import ./seats
 // A clerk goes by the desk that they start at.
 type Desk = housing | tax | water
 type Choice = silence | no_need | own_reason | refer(Desk)
+type Name = housing | tax | water | revenue | works
 type Title = refund | rebate
 
 type Step =
@@ -28,6 +30,7 @@ type Step =
   | edit_details(title: Title, has_note: Bool)
   | ask(Desk)
   | take_off(Desk)
+  | rename(Desk, Name)
   | seat(clerk: Desk, desk: Desk)
   | unseat(clerk: Desk, desk: Desk)
   | toggle_account(Desk)
@@ -38,10 +41,12 @@ type Steps = List<Step> where it.size <= 24
 data Model {
   details: (Title, Bool) = (:refund, false),
   answers: Map<Desk, Choice> = Map(),
+  names: Map<Desk, Text> = Map.of(Desk.all, desk => (desk, Text(desk.name))),
+  names_at_answer: Map<Desk, Text> = Map(),
   seats: Set<(Desk, Desk)> = Set.of(Desk.all.map(desk => (desk, desk))),
   seat_lines: List<(Desk, Text)> = Desk.all.map(desk => (desk, "Kondo seated {desk.name}")),
   disabled: Set<Desk> = Set(),
-  taken_off: List<Desk> = [],
+  taken_off: List<(Desk, Text)> = [],  // with the name that it had
   is_retired: Bool = false,
   changes: Int = 0,
   changes_seen: Int = 0,
@@ -55,6 +60,7 @@ fn Model.apply(edit self, step: Step) -> Bool {
     :answer(clerk, desk, choice) => {
       if @is_retired or not @seats.has((clerk, desk)) or not @answers.has(desk) { return false }
       if choice == :refer(desk) { return false }
+      if @answers[desk] != choice { @names_at_answer[desk] = @names[desk] }
       @answers[desk] = choice
       if choice is :refer(named) and not @answers.has(named) { @answers[named] = :silence }
     }
@@ -82,7 +88,13 @@ fn Model.apply(edit self, step: Step) -> Bool {
       }
 
       _ = @answers.swap_remove(desk)
-      @taken_off.push(desk)
+      @taken_off.push((desk, @names[desk]))
+    }
+    :rename(desk, name) => {
+      if @names[desk] == name.name { return true }
+      if @names.values().has(name.name) { return false }
+      @seat_lines.push((desk, "Kondo renamed the desk from “{@names[desk]}” to “{name.name}”"))
+      @names[desk] = name.name
     }
     :seat(clerk, desk) => {
       if @disabled.has(clerk) { return false }
@@ -110,6 +122,11 @@ fn Model.apply(edit self, step: Step) -> Bool {
 
 fn Model.giving(self, choice: Choice) -> List<Desk> {
   Desk.all.filter(desk => @answers.get(desk) == choice)
+}
+
+fn Model.answered_as(self, desk: Desk) -> Text {
+  if @answers[desk] is :silence or @names_at_answer[desk] == @names[desk] { return "" }
+  @names_at_answer[desk]
 }
 
 fn Model.standing(self) -> Standing {
@@ -162,6 +179,11 @@ fn Real.apply(edit self, step: Step, model: Model) -> Int {
     :ask(desk) => kondo.post_call(Server.forms.add_desk(@form, @town.id(desk.name)))
     :take_off(desk) =>
       kondo.post_call(Server.forms.remove_desk(@form, @town.id(desk.name), "Not {desk.name}"))
+    :rename(desk, name) => {
+      kondo.post_call(
+        Server.desks.rename(@town.id(desk.name), Edit.of(model.names[desk], Text(name.name)))
+      )
+    }
     :seat(clerk, desk) => {
       kondo.post_call(Server.seats.give(@town.id(desk.name), id_of(kondo, clerk.name)))
     }
@@ -189,22 +211,29 @@ fn Real.expect_to_show(self, model: Model) {
   expect review.standing == model.standing()
   expect review.details == details_of(model.details.0, model.details.1)
   expect Map.of(review.positions, it => (it.desk, it.answer))
-    == Map.of(model.answers.keys(), desk => (Text(desk.name), @answer(model.answers[desk])))
+    == Map.of(model.answers.keys(), desk => (model.names[desk], @answer(model.answers[desk])))
   expect review.history.map(it => it.words).filter(it => it.contains(" off the form")).reversed()
-    == model.taken_off.map(desk => {
-      "took {desk.name} off the form, without an answer from it: “Not {desk.name}”"
+    == model.taken_off.map(((desk, name)) => {
+      "took {name} off the form, without an answer from it: “Not {desk.name}”"
     })
+
+  rows = @town.coordinator.get("/answers.csv").body.lines()[1..].map(row => row.split(',').list())
+  expect Map.of(rows, cells => (Text(cells[2]), Text(cells[cells.size - 1])))
+    == Map.of(model.answers.keys(), desk => (model.names[desk], model.answered_as(desk)))
 
   summary = @town.coordinator.send(Server.overview.summary())
   expect summary.ready.size == if model.standing() is :ready { 1 } else { 0 }
   expect summary.objections.map(it => (it.desk, it.followers)).sorted()
-    == model.giving(:own_reason).map(desk => {
-      (Text(desk.name), Int(Desk.all.count(other => model.leads(other, desk))))
-    })
+    == model.giving(:own_reason)
+      .map(desk => {
+        (model.names[desk], Int(Desk.all.count(other => model.leads(other, desk))))
+      })
+      .sorted()
 
   // Three desks can't make two circles.
   circle = Desk.all.filter(desk => model.leads(desk, desk) and not model.is_retired)
-  expect summary.circles.flat_map(it => it.desks).sorted() == circle.map(desk => Text(desk.name))
+  expect summary.circles.flat_map(it => it.desks).sorted()
+    == circle.map(desk => model.names[desk]).sorted()
 
   for desk in Desk.all {
     lines = @town.coordinator.send(Server.seats.changes(@town.id(desk.name)))
@@ -213,7 +242,8 @@ fn Real.expect_to_show(self, model: Model) {
   }
 
   tallies = @town.coordinator.send(Server.workload.tallies())
-  expect tallies.map(it => (it.has_clerks, it.unanswered == 1)) == Desk.all.map(desk => {
+  by_name = Desk.all.sorted_by(desk => model.names[desk])
+  expect tallies.map(it => (it.has_clerks, it.unanswered == 1)) == by_name.map(desk => {
     (Desk.all.any(clerk => model.seats.has((clerk, desk))), model.giving(:silence).has(desk))
   })
 }
@@ -256,5 +286,20 @@ test "a reason that's given and taken back still stops an older screen's retirem
       :retire(is_fresh),
     ]
     expect compare(make_circle + steps).is_retired == is_fresh
+  })
+}
+
+test "an answer keeps the name that it was saved under, through any number of renames"
+    with scenarios {
+  play(() => {
+    steps: List<Step> = [
+      :rename(:tax, :revenue),
+      :rename(:water, :tax),
+      :answer_own(:tax, each(Choice.silence, :no_need, :refer(:water))),
+      :rename(:water, :works),
+      :rename(:tax, :tax),
+      :crash,
+    ]
+    expect compare(make_circle + steps).answered_as(:water) == "water"
   })
 }

@@ -25,6 +25,14 @@ pub data Seat { given_by: Text }
 // can be withdrawn, or sent again under another name.
 pub data SeatChange { author_id: Text, author: Text, at: Moment, holder: Text, is_given: Bool }
 
+pub data Rename {
+  author_id: Text,
+  author: Text,
+  at: Moment,
+  old_name: DeskName,
+  new_name: DeskName,
+}
+
 pub data FormIndexes { title: store.Index<Text>, desk: store.Index<Text> }
 
 pub FormIndexes is store.Indexes<Text, Form> {
@@ -65,6 +73,8 @@ pub type State {
   pub seats: store.Table<(Text, Text), Seat> = store.Table(),  // by desk id and user id
   // By desk id and user id, and then in order. These stay when their desk is deleted.
   pub seat_changes: store.Table<(Text, Text, Text), SeatChange> = store.Table(),
+  // By desk id, and then in order. These stay too.
+  pub renames: store.Table<(Text, Text), Rename> = store.Table(),
   pub forms: store.Table<Text, Form, store.InMemory, FormIndexes> = store.Table(),
   // By form id, and then in order.
   pub history: store.Table<(Text, Text), Entry, store.InMemory, EntryIndexes> = store.Table(),
@@ -127,7 +137,7 @@ pub State is saved_state.Stored {
   // This runs after every change, whichever mutation, job or sign-up made it. If a rule is broken,
   // nothing is saved. state.tests breaks each on purpose.
   fn rules(before: State, after: State, edit tx: saved_state.Tx) {
-    State { names, desks, deleted_desks, seats, seat_changes, forms, history } = after
+    State { names, desks, deleted_desks, seats, seat_changes, renames, forms, history } = after
     is_coordinator = tx.role >= Role.coordinator.rank()
 
     only_own_name = names.all_changes(before.names, (member_id, _, _) => member_id == tx.user_id)
@@ -156,6 +166,28 @@ pub State is saved_state.Stored {
 
     kept_remembered = tx.keeps_rule("a deleted desk's name is kept", is_remembered)
     proved require kept_remembered
+
+    has_rename_line = desks.all_changes(before.desks, (id, old_desk, new_desk) => {
+      (some(was), some(now)) = (old_desk, new_desk) else return true
+      now.name == was.name or renames.count_under(id) > before.renames.count_under(id)
+    })
+
+    kept_renames = tx.keeps_rule("every rename of a desk has a line", has_rename_line)
+    proved require kept_renames
+
+    is_true_rename = renames.all_changes(before.renames, (key, old_line, new_line) => {
+      (none, some(line)) = (old_line, new_line) else return false
+      line.author_id == tx.user_id
+        and line.author == (before.names.get(tx.user_id) else "")
+        and line.at == tx.now
+        and before.desks.get(key.0)?.name == line.old_name
+        and desks.get(key.0)?.name == line.new_name
+        and line.new_name != line.old_name
+    })
+
+    kept_true_rename =
+      tx.keeps_rule("a rename's line says what happened, and never changes", is_true_rename)
+    proved require kept_true_rename
 
     seated_by_another = seats.all_changes(before.seats, (key, _, new_seat) => {
       seat = new_seat else return true

@@ -87,7 +87,16 @@ test "a deleted desk's name is kept, and never changed" {
 test "only a coordinator can change the desks" {
   expect is_allowed("bo", coordinator, current => delete_desk(edit current, "tax", "tax"))
   expect not is_allowed("ann", current => delete_desk(edit current, "tax", "tax"))
-  expect not is_allowed("ann", current => current.desks.put(each("tax", "new"), Desk { name: "X" }))
+  expect not is_allowed("ann", current => current.desks.put("new", Desk { name: "X" }))
+  expect is_allowed("bo", coordinator, current => rename_desk(edit current, "bo", "X"))
+  expect not is_allowed("ann", current => rename_desk(edit current, "ann", "X"))
+}
+
+// Renames the desk tax, with its line.
+fn rename_desk(edit current: State, author_id: Str, name: Str) {
+  current.desks.put("tax", Desk { name })
+  line = Rename { author_id, author: "", at: Moment.epoch(), old_name: "tax", new_name: name }
+  current.renames.insert(("tax", "1"), line)
 }
 
 type Holder = colleague | giver | disabled | no_account
@@ -183,6 +192,57 @@ test "not even an admin makes a seat's line up, changes one or removes one" {
       current.seat_changes.remove(key)
     }
   })
+}
+
+const renaming = Rename {
+  author_id: "bo",
+  author: "Bo",
+  at: Moment.epoch(),
+  old_name: "tax",
+  new_name: "Revenue",
+}
+
+// Returns whether the rules let Bo give the desk tax this name, and put this line under this key.
+// It has been renamed like that once before, and back.
+fn may_rename(name: Str, line: Rename?, key: (Text, Text) = ("tax", "2")) -> Bool {
+  var before = named_state()
+  before.renames.insert(("tax", "1"), renaming)
+  is_allowed("bo", Role.admin.rank(), before, current => {
+    current.desks.put("tax", Desk { name })
+    if line is some(written) {
+      current.renames.put(key, written)
+    } else {
+      current.renames.remove(key)
+    }
+  })
+}
+
+test "no desk is renamed without a new line of its own" {
+  expect may_rename("Revenue", renaming) and may_rename("tax", none)
+  expect not may_rename("Revenue", none)
+  expect not may_rename("Revenue", renaming, key: each(("a", "2"), ("tax", "1")))
+}
+
+test "a rename's line says who did it, when, and both names" {
+  expect not may_rename(
+    "Revenue",
+    each(
+      Rename { ..renaming, author_id: "cy" },
+      Rename { ..renaming, author: "Cy" },
+      Rename { ..renaming, at: Moment.epoch() + 1h },
+      Rename { ..renaming, old_name: "Water" },
+      Rename { ..renaming, new_name: "Water" },
+    ),
+  )
+}
+
+test "not even an admin makes a rename's line up, changes one or removes one" {
+  expect not may_rename("tax", each(renaming, Rename { ..renaming, new_name: "tax" }))
+  expect not may_rename(
+    "tax",
+    each(none, some(Rename { ..renaming, author: "Cy" })),
+    key: ("tax", "1"),
+  )
 }
 
 test "only a desk gives, changes or takes back its answer" {
@@ -308,7 +368,7 @@ test "no new name, title or reason is invisible" {
   removal = Entry { ..entry_by("bo"), removal: Removal { desk_id: "b", why: text } }
   verdicts = [
     is_allowed("ann", current => current.names.put("ann", text)),
-    is_allowed("bo", coordinator, current => current.desks.put("tax", Desk { name: text })),
+    is_allowed("bo", coordinator, current => rename_desk(edit current, "bo", text)),
     may_change("bo", coordinator, none, form_with([:unanswered], title: text)),
     may_change("ann", 0, form_with([by_law]), form_with([objection])),
     is_allowed("bo", coordinator, current => current.history.insert(("old", "2"), removal)),
@@ -324,7 +384,7 @@ test "no new name, title or reason is invisible" {
 }
 
 test "no new name or title looks like another, but earlier ones may stay" {
-  expect not is_allowed("bo", coordinator, current => current.desks.put("c", Desk { name: "TAX" }))
+  expect not is_allowed("bo", coordinator, current => rename_desk(edit current, "bo", "C"))
   twin = form_with([:unanswered], title: "An  old form")
   expect not may_change("bo", coordinator, each(none, some(form_with([:unanswered]))), twin)
   expect may_change("ann", 0, twin, Form { ..twin, answers: lettered([:no_need]) })
