@@ -1,7 +1,6 @@
 # Notes
 
 ## Open questions
-- **Should renaming a desk leave a trace?** Here it leaves none, and its answers show under the new name, even on a retired stamp. By renaming two desks, a coordinator can make Water's "no need" read as Tax's, in the spreadsheet too. Only the history's lines keep the old name. A rename could instead add a line to the desk's page and to each of its forms.
 - **Should deleting a form need an explanation too?** Here it needs none, and a form can be deleted while all its desks are silent. So deleting it and adding it again drops a silent desk with no explanation. The old history stays under "Deleted forms".
 - **Should two people be able to have the same name?** Here they can, and a clerk sees no addresses. So a coordinator's second account can answer under a real clerk's name, and only the extra seat change gives it away. An invitee who is seated as Ann and then invited again as Tanaka keeps the seat, and its line still says Ann. Names could instead have to differ, and be fixed while someone has a seat.
 - **Should there be a limit on how often a clerk changes an answer?** Here there's none, and every line of a history stays in the server's memory. One clerk's script can add about 1 MB a second, and once memory is full nobody can save. A daily limit would stop that, but could also refuse a real reason.
@@ -27,13 +26,16 @@
 11. No seat is given or lost without a line that says when, who did it and whose seat it was, and nobody can change that line. That includes seats lost by disabling an account, withdrawing an invitation or deleting a desk.
 12. The app can be released as README.md says, and the release starts on data that's already saved.
 13. A form's title never changes while an answer of any kind stands on it.
+14. No desk is renamed without a line that says when, who did it, the old name and the new. Nobody can change that line, and it stays when the desk is deleted.
 
 ## Other rules
 - The screens are in English. Names and reasons can be typed in Japanese.
 - Nobody joins without an invitation.
 - A form's page has the newest 100 lines of its history, and links to the rest, which come 100 at a time.
-- A desk's page lists its seat changes, newest first, with no email addresses. A line keeps the names that both people had at the time. An action that changes no seat adds no line, and nothing is listed from before the list was added.
-- A deleted form's history is under "Deleted forms", and a deleted desk's seat changes are under "Deleted desks". A desk that an earlier build deleted is listed there without its name.
+- A desk's page lists its seat changes and its renames together, newest first, with no email addresses. A line keeps the names that both people had at the time. An action that changes no seat or name adds no line, and nothing is listed from before such lines were kept.
+- If an answer was saved while its desk had a name other than today's, even in its case alone, the desk's card says "answered as" that name, and the spreadsheet's last column has it. That goes for retired stamps too. A rename by an earlier build isn't known, so an answer from before one counts as saved under the name that the desk had at the upgrade. Its line in the history has the true name.
+- A rename changes no form, and stops no retirement.
+- A deleted form's history is under "Deleted forms", and a deleted desk's seat changes and renames are under "Deleted desks". A desk that an earlier build deleted is listed there without its name.
 - A person can sit at several desks, and a desk can have several people. They share one answer, and none of them overwrites another's unseen.
 - The answers of someone whose account is disabled stand. Enabling it again doesn't give their seats back.
 - A reason has a ground, such as a national law, and can't be blank. Every ground blocks a retirement alike.

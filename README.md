@@ -20,6 +20,7 @@ A proof covers the calls that return, and takes Stet's store and accounts at the
 - Only someone who sits at a desk gives, changes or removes its answer.
 - Nobody seats their own account, and a seat is only given to an account that's enabled.
 - No seat is given or lost without a new line for that desk and person. It has the time, who did it, both their names and whether the seat was given or lost. No such line is made up, changed or removed.
+- No desk is renamed without a new line for that desk, which has the time, who did it, the old name and the new. No such line is made up, changed or removed.
 - Only a coordinator or an admin retires a stamp or brings it back, changes the desks, the seats, a form's details or someone else's name, or takes a desk off a form. A clerk can only put a desk on a form by naming it in a referral, and it starts out silent.
 - No desk is taken off a form unless the same change adds a line to that form's history, with the desk and an explanation that isn't blank.
 - A form's title doesn't change while any desk on it has an answer, nor in a change that gives or takes back one.
@@ -33,7 +34,8 @@ A proof covers the calls that return, and takes Stet's store and accounts at the
 - A coordinator's retirement goes through exactly when the stamp is still in use, every desk has answered "no need" or with a referral, and the form is at the revision that they sent. So a circle blocks nothing. Once a reason is accepted, a retirement that comes next is refused, whatever its revision (src/retiring.stet).
 - A stamp is brought back exactly when it's retired, it's at the revision that was sent, and the explanation can be seen. Its answers stand, and the history has the coordinator's explanation. None of these three calls changes another form.
 - A new form has just the desks that were chosen, an edit saves the details that were sent, and putting a desk on or taking one off leaves the others alone (src/forms.stet). When these are refused is only tested, except for putting a desk on. The explanation that's saved for taking one off is the one that was sent.
-- A form has a desk, and each referral names another desk on it. That's proved for each of the calls above, which are all that build forms, and it's also checked on every change (src/saved_form.stet).
+- Renaming a desk changes no form and no form's history, so it stops no retirement (src/desks.stet).
+- A form has a desk, and each referral names another desk on it. That's proved for each call that builds a form, and it's also checked on every change (src/saved_form.stet).
 - A coordinator can seat anyone else whose account is enabled, and take any seat away (src/seats.stet). Disabling an account or withdrawing its invitation frees all its seats, and no other call can do either (src/people.stet and src/main.stet). An earlier build could seat someone who was already disabled, and such a seat is still listed until a coordinator takes it away or enables the account. An account that's newly enabled has no seat.
 
 **Proved for what's shown,** as far as the server's reply or the groups that a drawing starts from:
@@ -45,7 +47,7 @@ A proof covers the calls that return, and takes Stet's store and accounts at the
 
 **Only tested:**
 - Everything on the page, including where a drawing puts things, and that the page sends the answer that was chosen and the revision that it showed.
-- The counts, the map, the work lists, the spreadsheet, how the saved histories and seat changes are listed and worded, that they can still be found after a deletion, days to answer by, and that visitors see nothing.
+- The counts, the map, the work lists, the spreadsheet, how the saved histories, seat changes and renames are listed and worded, that they can still be found after a deletion, which name an answer is shown to have been given under, days to answer by, and that visitors see nothing.
 - That a history keeps showing each author's name. A line is saved with their id, and no call can rename someone who has signed in, but no rule forbids one.
 - That clerks can't learn email addresses. A scene is played with two different addresses, and every reply to a clerk has to be the same. The compiler also limits which files can look an account up (package.stet).
 
@@ -65,6 +67,6 @@ Stet's pages are experimental, and `stet doc KNOWN.pages` lists their known bugs
 For a hosting service, run `stet release --verify --target x86_64-linux-gnu` and then `stet deploy docker`, which adds a Dockerfile and out/backup. Ship everything in out/, and give it these settings. `stet doc DEPLOY BACKUPS` has the rest.
 - HOST=0.0.0.0 serves other machines, and PORT is 8080 by default. HOSTS lists the names that people call it by, separated by commas, such as notes.example.com or a router's nas.lan or nas.fritz.box. The server refuses any other, apart from an address or a local name such as localhost.
 - STET_BEHIND_PROXY=https says that a proxy in front of it handles TLS. With no proxy, as on a local network, set it to `none`. Passwords and cookies then travel unencrypted.
-- DATA is the folder that it saves in, which has to be on a disk that lasts. After the first start, set DATA_THERE=1, so that it won't start empty if that disk is missing. Back it up with `out/backup --from FOLDER --to NEW_FOLDER`, and never with cp. Do that before an upgrade too, since an earlier release may not start on a later one's data, as when that has a seat change or a deleted desk.
+- DATA is the folder that it saves in, which has to be on a disk that lasts. After the first start, set DATA_THERE=1, so that it won't start empty if that disk is missing. Back it up with `out/backup --from FOLDER --to NEW_FOLDER`, and never with cp. Do that before an upgrade too, since an earlier release may not start on a later one's data, as when that has a seat change, a rename or a deleted desk.
 - ADMIN_EMAIL and ADMIN_PASSWORD add an admin. Use an address that's yours, since its mail can reset the password. If no admin can sign in, a new address adds another.
 - SMTP is the mail relay's HOST:PORT, and SMTP_LOGIN is user:password@HOST if it needs a login. MAIL_FROM is the sender's address, and SITE_URL is where a mail's links lead. Without them nobody can be invited, unless SMTP=log, which prints the mail.

@@ -7,9 +7,11 @@ import ./state { State }
 // An earlier build didn't keep the name of a desk that it deleted.
 pub data DeletedDesk { key id: Text, name: Text?, seat_changes: List<Line> }
 
-// Only those where someone once sat.
+// Only those that were renamed, or where someone once sat.
 export query desks(_: User, db: State) -> List<DeletedDesk> {
-  ids = Set.of(db.seat_changes.all().reversed().keys().map(key => key.0)).keys()
+  seated = db.seat_changes.all().keys().map(key => key.0)
+  renamed = db.renames.all().keys().map(key => key.0)
+  ids = Set.of(seated + renamed).keys().sorted().reversed()
   ids.filter(id => not db.desks.has(id)).map(id => DeletedDesk {
     id,
     name: db.deleted_desks.get(id)?.name,

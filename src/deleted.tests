@@ -1,4 +1,4 @@
-import calls { Seen }
+import calls { Edit, Seen }
 import test_tabs { BrowserTab, css }
 import server/scenarios
 import ./main { play }
@@ -41,6 +41,27 @@ test "deleting a desk and its form doesn't hide how its reason was got rid of" w
   })
 }
 
+test "a deleted desk keeps its renames, even if nobody ever sat there" with test_tabs {
+  play(() => {
+    var town = open_town()
+    kondo = copy town.coordinator
+    town.desk_ids["Parks"] = kondo.send(Server.desks.add("Parks"))
+    for desk in ["Parks", "Water"] {
+      town.rename(desk, "Old {desk}")
+      kondo.send(Server.desks.delete(Seen.of(kondo.send(Server.desks.one(town.id(desk))))))
+    }
+
+    expect town.clerk("Tax").open_tab("/desks/deleted").texts(css(".history h2, .history p")) == [
+      "Seat changes at Old Parks",
+      "Kondo renamed the desk from “Parks” to “Old Parks”",
+      "Seat changes at Old Water",
+      "Kondo unseated Wada",
+      "Kondo renamed the desk from “Water” to “Old Water”",
+      "Kondo seated Wada",
+    ]
+  })
+}
+
 // Every line of a history or of seat changes that can be reached by following links.
 fn reachable_lines(tab: BrowserTab) -> List<Text> {
   var to_visit: List<Text> = ["/desks", "/forms"], visited = Set<Text>(), lines = List<Text>()
@@ -58,7 +79,7 @@ fn reachable_lines(tab: BrowserTab) -> List<Text> {
 }
 
 // `open` adds a desk with a clerk and a form. The others are about the oldest that's left.
-type Step = open | unseat | delete_form | delete_desk
+type Step = open | unseat | rename | delete_form | delete_desk
 type Steps = List<Step> where it.size <= 7
 
 test "whatever is deleted, a clerk can still find every line" (steps: Steps) with test_tabs {
@@ -82,6 +103,10 @@ test "whatever is deleted, a clerk can still find every line" (steps: Steps) wit
       } else if step is :unseat and not desks_left.is_empty() {
         kondo.send(Server.seats.take_away(desks_left[0], ann_id))
         if replace(edit is_seated, false) { written.push("Kondo unseated Ann") }
+      } else if step is :rename and not desks_left.is_empty() {
+        was = kondo.send(Server.desks.one(desks_left[0])).name
+        _ = kondo.send(Server.desks.rename(desks_left[0], Edit.of(was, "No. {index}")))
+        written.push("Kondo renamed the desk from “{was}” to “No. {index}”")
       } else if step is :delete_desk and desks_left.size > forms_left.size {
         desk = kondo.send(Server.desks.one(desks_left.remove(0)))
         kondo.send(Server.desks.delete(Seen.of(desk)))

@@ -4,9 +4,10 @@ import server/backend { Staff, Tx, User }
 import ../share/answers { Kind }
 import ../share/words { DeskName }
 import ./access
+import ./account
 import ./saved_form { Form }
 import ./seats
-import ./state { State }
+import ./state { Rename, State }
 import ./wording
 
 pub data Desk { key id: Text, name: DeskName }
@@ -37,10 +38,31 @@ export mutation add(_: Staff, edit db: State, edit tx: Tx, name: DeskName) -> Te
   id
 }
 
-export mutation rename(_: Staff, edit db: State, id: Text, change: Edit<DeskName>) -> DeskName {
-  name = change.over(access.desk(db, id).name)
+export mutation rename(
+  _: Staff,
+  edit db: State,
+  edit tx: Tx,
+  id: Text,
+  change: Edit<DeskName>,
+) -> DeskName {
+  // No form gets a new revision, so a rename stops no retirement.
+  claim identical(db.forms, (old db).forms) and identical(db.history, (old db).history)
+
+  old_name = access.desk(db, id).name
+  name = change.over(old_name)
   check_name(db, id, name)
+  if name == old_name { return name }
+
   db.desks.put(id, state.Desk { name })
+  line = Rename {
+    author_id: tx.user_id,
+    author: account.name_of(db, tx.user_id),
+    at: tx.now,
+    old_name,
+    new_name: name,
+  }
+
+  db.renames.insert((id, tx.new_id()), line)
   name
 }
 

@@ -1,6 +1,7 @@
 // What has happened to each form.
 import calls
 import server/backend { Tx, User }
+import ../share/answers { Answer }
 import ./account
 import ./state { Entry, Removal, State }
 
@@ -56,6 +57,20 @@ export query of_form(_: User, db: State, id: Text, cursor: Text) -> FormHistory 
 }
 
 pub fn last_answer(db: State, form_id: Str, desk_id: Str) -> Line? {
-  answers = db.history.all_with_key(it => it.answer, (form_id, desk_id))
-  answers.reversed().limit(1).values().first().map(entry => shown(db, entry))
+  last_answer_row(db, form_id, desk_id).map(((_, entry)) => shown(db, entry))
+}
+
+// The name that the desk had when it saved this answer, unless that's its name today.
+pub fn answered_as(db: State, form_id: Str, desk_id: Str, answer: Answer) -> Text? {
+  if answer is :unanswered { return none }
+  ((_, line_id), _) = try last_answer_row(db, form_id, desk_id)
+
+  // Ids are in the order that they were made, which times aren't if the clock is set back.
+  later_renames = db.renames.all().under(desk_id).after((desk_id, line_id))
+  name = (try later_renames.limit(1).values().first()).old_name
+  if db.desks.get(desk_id)?.name == name { none } else { name }
+}
+
+fn last_answer_row(db: State, form_id: Str, desk_id: Str) -> ((Text, Text), Entry)? {
+  db.history.all_with_key(it => it.answer, (form_id, desk_id)).reversed().limit(1).to_list().first()
 }

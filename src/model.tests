@@ -217,9 +217,10 @@ fn Real.expect_to_show(self, model: Model) {
       "took {name} off the form, without an answer from it: “Not {desk.name}”"
     })
 
+  answered_as = Map.of(model.answers.keys(), desk => (model.names[desk], model.answered_as(desk)))
+  expect Map.of(review.positions, it => (it.desk, Text(it.answered_as else ""))) == answered_as
   rows = @town.coordinator.get("/answers.csv").body.lines()[1..].map(row => row.split(',').list())
-  expect Map.of(rows, cells => (Text(cells[2]), Text(cells[cells.size - 1])))
-    == Map.of(model.answers.keys(), desk => (model.names[desk], model.answered_as(desk)))
+  expect Map.of(rows, cells => (Text(cells[2]), Text(cells[cells.size - 1]))) == answered_as
 
   summary = @town.coordinator.send(Server.overview.summary())
   expect summary.ready.size == if model.standing() is :ready { 1 } else { 0 }

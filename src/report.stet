@@ -10,7 +10,9 @@ import ./desks
 import ./history
 import ./state { database, State }
 
-const headings: List<Text> = ["Form", "Stamp", "Desk", "Answer", "Detail", "Given by", "Given on"]
+const headings: List<Text> = [
+  "Form", "Stamp", "Desk", "Answer", "Detail", "Given by", "Given on", "Answered as",
+]
 
 pub fn add_route(edit router: backend.Router) {
   router.read("GET /answers.csv", (_: SignedIn<Text>, request: Request) => {
@@ -19,7 +21,8 @@ pub fn add_route(edit router: backend.Router) {
 }
 
 fn sheet_of(db: State) -> csv.Writer {
-  var sheet = csv.Writer.for_people(',', [:words, :words, :words, :words, :words, :words, :general])
+  var sheet =
+    csv.Writer.for_people(',', [:words, :words, :words, :words, :words, :words, :general, :words])
   sheet.write_row(headings)
   for row in db.forms.all_by(it => it.title) {
     form = row.value()
@@ -33,6 +36,7 @@ fn sheet_of(db: State) -> csv.Writer {
         detail(db, answer),
         given?.author else "",
         given.map(line => "{calendar.day_of(line.at)}") else "",
+        history.answered_as(db, row.key(), desk_id, answer) else "",
       ])
     }
   }

@@ -11,9 +11,9 @@ test "the spreadsheet has each desk's answer, and isn't for visitors" with scena
     town.answer(form, "Housing", :no_need)
     town.answer(form, "Housing", :unanswered)
     expect town.clerk("Tax").get("/answers.csv").body.replace("\"", "").lines()[1..] == [
-      "還付請求書,Real objection,Tax,Has its own reason,National law: Article 9,Tanaka,2027-03-01",
-      "還付請求書,Real objection,Water,Only because of another desk,Tax,Wada,2027-03-01",
-      "還付請求書,Real objection,Housing,Yet to answer,,,",
+      "還付請求書,Real objection,Tax,Has its own reason,National law: Article 9,Tanaka,2027-03-01,",
+      "還付請求書,Real objection,Water,Only because of another desk,Tax,Wada,2027-03-01,",
+      "還付請求書,Real objection,Housing,Yet to answer,,,,",
     ]
     expect anonymous().get("/answers.csv").status() == 401
   })

@@ -18,6 +18,7 @@ pub data Position {
   leads_to: List<Text>,
   ending: Ending,
   given: Line?,
+  answered_as: Text?,  // The desk's name when it answered, unless that's still its name.
   may_answer: Bool,
   may_remove: Bool,
 }
@@ -76,6 +77,7 @@ fn positions(db: State, user: User, form_id: Str, form: Form) -> List<Position> 
       leads_to: trail.desks[1..].map(id => desks.name_of(db, id)),
       ending: trail.ending,
       given: history.last_answer(db, form_id, desk_id),
+      answered_as: history.answered_as(db, form_id, desk_id, answer),
       may_answer: access.may_answer(db, user, desk_id) and not form.is_retired,
       may_remove: access.may_edit(user, form) and form.why_desk_stays(desk_id) is none,
     }

@@ -29,14 +29,19 @@ export query changes(_: User, db: State, desk_id: Text) -> List<Line> {
   changes_at(db, desk_id)
 }
 
-// Each seat that was given or lost at this desk. The newest comes first.
+// Each seat that was given or lost at this desk, and each of its renames. The newest comes first.
 pub fn changes_at(db: State, desk_id: Str) -> List<Line> {
-  oldest_first = db.seat_changes.all().under(desk_id).to_list().sorted_by(((key, _)) => key.2)
-  oldest_first.reversed().map(((_, change)) => Line {
-    author: change.author,
-    at: change.at,
-    words: if change.is_given { "seated {change.holder}" } else { "unseated {change.holder}" },
+  seatings = db.seat_changes.all().under(desk_id).to_list().map(((key, change)) => {
+    words = if change.is_given { "seated {change.holder}" } else { "unseated {change.holder}" }
+    (key.2, Line { author: change.author, at: change.at, words })
   })
+
+  renames = db.renames.all().under(desk_id).to_list().map(((key, rename)) => {
+    words = "renamed the desk from “{rename.old_name}” to “{rename.new_name}”"
+    (key.1, Line { author: rename.author, at: rename.at, words })
+  })
+
+  (seatings + renames).sorted_by(((id, _)) => id).reversed().map(((_, line)) => line)
 }
 
 // The people whom this coordinator could seat. The address tells namesakes apart.

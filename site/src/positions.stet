@@ -12,6 +12,9 @@ pub view PositionRow(form_id: Text, position: Position) {
     <span class="mark {position.answer.kind().name}"></span>
     <div>
       <a href="/desks/{position.desk_id}">{position.desk}</a>
+      if position.answered_as is some(name) {
+        " " <span class="answered-as warning">"answered as {name}"</span>
+      }
       match position.answer {
         :unanswered => <p>"Has yet to answer."</p>
         :no_need => <p>"Has no need of the stamp."</p>
