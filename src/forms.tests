@@ -307,3 +307,23 @@ test "when a new title and an answer cross, the title is only saved if it came f
     })
   })
 }
+
+test "a form isn't deleted without an explanation that can be seen, of up to 1,000 characters" {
+  play(() => {
+    town = open_town()
+    form = town.add_form("Dog licence", ["Tax", "Water"])
+    (why, is_fair) = each<(Text?, Bool)>(
+      (none, false),
+      (some(""), false),
+      (some("\u{3000}"), false),
+      (some("\u{200b}"), false),
+      (some("印".repeat(1_001)), false),
+      (some("印".repeat(1_000)), true),
+    )
+    field = why.map(it => ", \"why\": \"{it}\"") else ""
+    body = "\{\"seen\": \{\"id\": \"{form}\", \"revision\": 1}{field}}"
+    expect town.coordinator.post("/_calls/forms/delete", body).status()
+      == if is_fair { 200 } else { 400 }
+    expect town.coordinator.send(Server.register.rows()).is_empty() == is_fair
+  })
+}
