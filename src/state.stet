@@ -50,6 +50,7 @@ pub data Entry {
   words: Text,
   answered_for: Text? = none,
   removal: Removal? = none,
+  why_deleted: Explanation? = none,  // The history shows this after the line's words.
 }
 
 // Which desk was taken off the form, and why. The history shows `why` after the line's words.
@@ -99,10 +100,10 @@ pub fn State.traces_seat(self, before: State, seat: (Text, Text)) -> Bool {
   @seat_changes.all().under(seat).keys().any(line => not before.seat_changes.has(line))
 }
 
-// Whether the form's history has gained a line that says why this desk was taken off.
-fn State.explains_removal(self, before: State, form_id: Str, desk_id: Str) -> Bool {
+// Whether the form's history has gained such a line.
+fn State.gains_line(self, before: State, form_id: Str, fits: fn(Entry) -> Bool) -> Bool {
   @history.all().under(form_id).keys().any(key => {
-    not before.history.has(key) and @history.get(key)?.removal?.desk_id == desk_id
+    not before.history.has(key) and @history.get(key) is some(entry) and fits(entry)
   })
 }
 
@@ -266,13 +267,17 @@ pub State is saved_state.Stored {
     proved require kept_record
 
     is_explained = forms.all_changes(before.forms, (id, old_form, new_form) => {
-      (some(was), some(now)) = (old_form, new_form) else return true
-      was.answers.all(
-        (desk, _) => now.answers.has(desk) or after.explains_removal(before, id, desk)
-      )
+      was = old_form else return true
+      now = new_form else return after.gains_line(before, id, line => line.why_deleted is not none)
+      was.answers.all((desk, _) => {
+        now.answers.has(desk) or after.gains_line(before, id, line => line.removal?.desk_id == desk)
+      })
     })
 
-    kept_explained = tx.keeps_rule("a desk is only taken off with an explanation", is_explained)
+    kept_explained = tx.keeps_rule(
+      "a desk is only taken off, or a form deleted, with an explanation",
+      is_explained,
+    )
     proved require kept_explained
 
     is_truthful = history.all_old_rows(before.history, _ => false)
@@ -298,8 +303,9 @@ pub State is saved_state.Stored {
         saved_form.has_visible_new_reasons(old_form, new_form)
       })
       and history.all_changes(before.history, (_, _, new_entry) => {
-        removal = new_entry?.removal else return true
-        is_visible(removal.why)
+        entry = new_entry else return true
+        (entry.removal.map(removal => is_visible(removal.why)) else true)
+          and (entry.why_deleted.map(why => is_visible(why)) else true)
       })
 
     kept_readable = tx.keeps_rule("no new name, title or reason is invisible", can_be_read)

@@ -30,6 +30,10 @@ fn removal_by(author_id: Str, desk_id: Str) -> Entry {
   Entry { ..entry_by(author_id), removal: Removal { desk_id, why: "A mistake" } }
 }
 
+fn deletion_by(author_id: Str, why: Str = "Listed twice") -> Entry {
+  Entry { ..entry_by(author_id), why_deleted: why }
+}
+
 // Returns whether the rules let `user_id` make this edit.
 fn is_allowed(
   user_id: Str,
@@ -49,6 +53,7 @@ fn may_change(user_id: Str, role: Int, from: Form?, to: Form?) -> Bool {
   if from is some(form) { before.forms.insert("f", form) }
   is_allowed(user_id, role, before, current => {
     if to is some(form) { current.forms.put("f", form) } else { current.forms.remove("f") }
+    if to is none { current.history.insert(("f", "z"), deletion_by(user_id)) }
     for desk in ["a", "b", "c"] {
       current.history.insert(("f", desk), removal_by(user_id, desk))
     }
@@ -347,6 +352,24 @@ test "a desk is only taken off with a new explanation, for that desk and on that
   )
   expect is_fair == is_allowed("bo", coordinator, before, current => {
     current.forms.put("f", form_with([:no_need]))
+    current.history.insert(("f", "2"), entry_by("bo"))
+    current.history.insert((form_id, "3"), entry)
+  })
+}
+
+test "a form is only deleted with a new explanation for that, in its own history" {
+  var before = sample_state()
+  before.forms.insert("f", form_with([:unanswered]))
+  before.history.insert(("f", "1"), deletion_by("bo"))
+  (form_id, entry, is_fair) = each(
+    ("f", deletion_by("bo"), true),
+    ("f", deletion_by("bo", why: "\u{200b}"), false),
+    ("f", entry_by("bo"), false),
+    ("f", removal_by("bo", "a"), false),
+    ("old", deletion_by("bo"), false),
+  )
+  expect is_fair == is_allowed("bo", coordinator, before, current => {
+    current.forms.remove("f")
     current.history.insert(("f", "2"), entry_by("bo"))
     current.history.insert((form_id, "3"), entry)
   })
