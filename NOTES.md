@@ -1,7 +1,6 @@
 # Notes
 
 ## Open questions
-- **Should deleting a form need an explanation too?** Here it needs none, and a form can be deleted while all its desks are silent. So deleting it and adding it again drops a silent desk with no explanation. The old history stays under "Deleted forms".
 - **Should two people be able to have the same name?** Here they can, and a clerk sees no addresses. So a coordinator's second account can answer under a real clerk's name, and only the extra seat change gives it away. An invitee who is seated as Ann and then invited again as Tanaka keeps the seat, and its line still says Ann. Names could instead have to differ, and be fixed while someone has a seat.
 - **Should there be a limit on how often a clerk changes an answer?** Here there's none, and every line of a history stays in the server's memory. One clerk's script can add about 1 MB a second, and once memory is full nobody can save. A daily limit would stop that, but could also refuse a real reason.
 
@@ -22,7 +21,7 @@
 7. A form has at least one desk, and a referral names another desk on the same form.
 8. Every change to a form is recorded with its time, under the name of whoever made it, and that history is never changed.
 9. Someone whose account is disabled, or whose invitation is withdrawn, loses their seats and can't be given one.
-10. No desk is taken off a form without an explanation in the form's history.
+10. No desk is taken off a form, and no form is deleted, without an explanation in the form's history.
 11. No seat is given or lost without a line that says when, who did it and whose seat it was, and nobody can change that line. That includes seats lost by disabling an account, withdrawing an invitation or deleting a desk.
 12. The app can be released as README.md says, and the release starts on data that's already saved.
 13. A form's title never changes while an answer of any kind stands on it.
@@ -46,6 +45,6 @@
 - A form may have a day to answer by, which ends at midnight in Japan and can't be set in the past. Late answers are taken, and silence never counts as an answer.
 - A name, a title, a reason or an explanation counts as blank if none of it can be seen, as with a zero-width space. Any that an earlier build saved stay as they are.
 - No two desks have the same name, and no two forms the same title, whatever their case, the width of their letters, the length of their spaces or any invisible characters. Two that an earlier build let in can stay.
-- A coordinator can take a silent desk off a form, and has to say why. As when a stamp is brought back, that can't be blank or over 1,000 characters.
+- A coordinator can take a silent desk off a form, or delete a form whose desks are all silent, and has to say why. As when a stamp is brought back, that can't be blank or over 1,000 characters. "Deleted forms" shows the explanation, though an earlier build's deletions have none.
 - A desk can't be taken off a form while another desk names it, or deleted while it's on a form.
 - The map, the desks' counts and the overview's lists leave out retired stamps. The list of forms and the spreadsheet have them.

@@ -22,18 +22,18 @@ A proof covers the calls that return, and takes Stet's store and accounts at the
 - No seat is given or lost without a new line for that desk and person. It has the time, who did it, both their names and whether the seat was given or lost. No such line is made up, changed or removed.
 - No desk is renamed without a new line for that desk, which has the time, who did it, the old name and the new. No such line is made up, changed or removed.
 - Only a coordinator or an admin retires a stamp or brings it back, changes the desks, the seats, a form's details or someone else's name, or takes a desk off a form. A clerk can only put a desk on a form by naming it in a referral, and it starts out silent.
-- No desk is taken off a form unless the same change adds a line to that form's history, with the desk and an explanation that isn't blank.
+- No desk is taken off a form unless the same change adds a line to that form's history, with the desk and an explanation that isn't blank. Nor is a form deleted without a line that has an explanation.
 - A form's title doesn't change while any desk on it has an answer, nor in a change that gives or takes back one.
 - A form's details and answers don't change while its stamp is retired.
 - A desk that's put on a form exists, and isn't deleted while it's there. A deleted desk's name is kept.
-- No new name, title or reason is wholly invisible, and nor is the explanation for taking a desk off. Which characters count as invisible is only tested (src/wording.stet).
+- No new name, title or reason is wholly invisible, and nor is the explanation for taking a desk off or deleting a form. Which characters count as invisible is only tested (src/wording.stet).
 - Each change to a form adds a line to its history, with the time and whoever made it, and no line is ever changed. A line only counts as a desk's answer if its author sits there. A line's words are only tested, except when a stamp is brought back.
 
 **Proved for the calls that change things:**
 - A clerk's answer is accepted exactly when they sit at the desk, it's on a form whose stamp is still in use, its saved answer is the one that they saw, any new reason can be seen, and any new referral names another desk that exists. The form then holds the answer that they sent, and no other answer changes (src/answering.stet).
 - A coordinator's retirement goes through exactly when the stamp is still in use, every desk has answered "no need" or with a referral, and the form is at the revision that they sent. So a circle blocks nothing. Once a reason is accepted, a retirement that comes next is refused, whatever its revision (src/retiring.stet).
 - A stamp is brought back exactly when it's retired, it's at the revision that was sent, and the explanation can be seen. Its answers stand, and the history has the coordinator's explanation. None of these three calls changes another form.
-- A new form has just the desks that were chosen, an edit saves the details that were sent, and putting a desk on or taking one off leaves the others alone (src/forms.stet). When these are refused is only tested, except for putting a desk on. The explanation that's saved for taking one off is the one that was sent.
+- A new form has just the desks that were chosen, an edit saves the details that were sent, and putting a desk on or taking one off leaves the others alone (src/forms.stet). When these are refused is only tested, except for putting a desk on. The explanation that's saved for taking one off, or for deleting a form, is the one that was sent.
 - Renaming a desk changes no form and no form's history, so it stops no retirement (src/desks.stet).
 - A form has a desk, and each referral names another desk on it. That's proved for each call that builds a form, and it's also checked on every change (src/saved_form.stet).
 - A coordinator can seat anyone else whose account is enabled, and take any seat away (src/seats.stet). Disabling an account or withdrawing its invitation frees all its seats, and no other call can do either (src/people.stet and src/main.stet). An earlier build could seat someone who was already disabled, and such a seat is still listed until a coordinator takes it away or enables the account. An account that's newly enabled has no seat.
@@ -67,6 +67,6 @@ Stet's pages are experimental, and `stet doc KNOWN.pages` lists their known bugs
 For a hosting service, run `stet release --verify --target x86_64-linux-gnu` and then `stet deploy docker`, which adds a Dockerfile and out/backup. Ship everything in out/, and give it these settings. `stet doc DEPLOY BACKUPS` has the rest.
 - HOST=0.0.0.0 serves other machines, and PORT is 8080 by default. HOSTS lists the names that people call it by, separated by commas, such as notes.example.com or a router's nas.lan or nas.fritz.box. The server refuses any other, apart from an address or a local name such as localhost.
 - STET_BEHIND_PROXY=https says that a proxy in front of it handles TLS. With no proxy, as on a local network, set it to `none`. Passwords and cookies then travel unencrypted.
-- DATA is the folder that it saves in, which has to be on a disk that lasts. After the first start, set DATA_THERE=1, so that it won't start empty if that disk is missing. Back it up with `out/backup --from FOLDER --to NEW_FOLDER`, and never with cp. Do that before an upgrade too, since an earlier release may not start on a later one's data, as when that has a seat change, a rename or a deleted desk.
+- DATA is the folder that it saves in, which has to be on a disk that lasts. After the first start, set DATA_THERE=1, so that it won't start empty if that disk is missing. Back it up with `out/backup --from FOLDER --to NEW_FOLDER`, and never with cp. Do that before an upgrade too, since an earlier release may not start on a later one's data, as when that has a seat change, a rename, a deleted form or a deleted desk.
 - ADMIN_EMAIL and ADMIN_PASSWORD add an admin. Use an address that's yours, since its mail can reset the password. If no admin can sign in, a new address adds another.
 - SMTP is the mail relay's HOST:PORT, and SMTP_LOGIN is user:password@HOST if it needs a login. MAIL_FROM is the sender's address, and SITE_URL is where a mail's links lead. Without them nobody can be invited, unless SMTP=log, which prints the mail.

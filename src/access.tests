@@ -110,7 +110,7 @@ fn correct_mistakes(coordinator: TestClient, name: Str) {
   other_desk = coordinator.send(Server.desks.add("Other {name}"))
   coordinator.send(Server.forms.add_desk(form, other_desk))
   coordinator.send(Server.forms.remove_desk(form, other_desk, "Listed by {name}"))
-  coordinator.send(Server.forms.delete(Town { coordinator }.seen(form)))
+  coordinator.send(Server.forms.delete(Town { coordinator }.seen(form), "Listed by {name}"))
 
   coordinator.send(Server.people.invite(name, "spare-{name}@example.com", :clerk))
   invitee = id_of(coordinator, "spare-{name}")

@@ -1,6 +1,6 @@
 import calls { Edit, Seen }
 import test_tabs { BrowserTab, css }
-import server/scenarios
+import server/scenarios { wait }
 import ./main { play }
 import ./people { invited }
 import ./town { Town, open_town, reason }
@@ -17,7 +17,7 @@ test "deleting a desk and its form doesn't hide how its reason was got rid of" w
     form = town.add_form("Refund", ["Tax"])
     town.answer(form, "Tax", reason("Article 9"))
     _ = town.seat("Tax", "Toda").send(town.answering(form, "Tax", :unanswered))
-    kondo.send(Server.forms.delete(town.seen(form)))
+    kondo.send(Server.forms.delete(town.seen(form), "A mistake"))
     kondo.send(Server.desks.delete(Seen.of(kondo.send(Server.desks.one(tax)))))
     _ = kondo.send(Server.desks.add("Tax"))
 
@@ -31,9 +31,12 @@ test "deleting a desk and its form doesn't hide how its reason was got rid of" w
       "Kondo seated Tanaka",
     ]
 
-    for label in ["Forms", "Deleted forms", "Kondo deleted the form “Refund”"] { tab.click(label) }
+    for label in ["Forms", "Deleted forms", "Kondo deleted the form “Refund”: “A mistake”"] {
+      tab.click(label)
+    }
+
     expect tab.texts(css(".history p")) == [
-      "Kondo deleted the form “Refund”",
+      "Kondo deleted the form “Refund”: “A mistake”",
       "Toda took back the answer of Tax",
       "Tanaka gave a reason for Tax (National law): “Article 9”",
       "Kondo added the form, and asked Tax",
@@ -58,6 +61,22 @@ test "a coordinator has to say why they delete a form, and a clerk sees that" wi
     line = "Kondo deleted the form “Dog licence”: “Listed twice”"
     for label in ["Deleted forms", line] { tab.click(label) }
     expect tab.texts(css(".history p")) == [line, "Kondo added the form, and asked Tax, Water"]
+  })
+}
+
+test "a change while the coordinator is explaining stops the deletion once" with test_tabs {
+  play(() => {
+    town = open_town()
+    form = town.add_form("Dog licence", ["Tax"])
+    tab = town.coordinator.open_tab("/forms/{form}")
+    for label in ["Change this form", "Delete form"] { tab.click(label) }
+    tab.type("Why?", "Listed twice")
+    town.coordinator.send(Server.forms.add_desk(form, town.id("Water")))
+    wait(5s)
+    tab.click("Delete")
+    expect tab.has_text(css("body"), "has changed since") and town.review(form).positions.size == 2
+    tab.click("Delete")
+    expect tab.is_visible("No forms are under review yet.")
   })
 }
 
@@ -118,8 +137,8 @@ test "whatever is deleted, a clerk can still find every line" (steps: Steps) wit
         written += ["Kondo seated Ann", "Kondo added the form, and asked {name}"]
       } else if step is :delete_form and not forms_left.is_empty() {
         (id, title) = forms_left.remove(0)
-        kondo.send(Server.forms.delete(town.seen(id)))
-        written.push("Kondo deleted the form “{title}”")
+        kondo.send(Server.forms.delete(town.seen(id), "A mistake"))
+        written.push("Kondo deleted the form “{title}”: “A mistake”")
       } else if step is :unseat and not desks_left.is_empty() {
         kondo.send(Server.seats.take_away(desks_left[0], ann_id))
         if replace(edit is_seated, false) { written.push("Kondo unseated Ann") }

@@ -150,17 +150,34 @@ export mutation remove_desk(
   history.record(edit db, edit tx, id, words, removal: Removal { desk_id, why })
 }
 
-export mutation delete(_: Staff, edit db: State, edit tx: Tx, seen: Seen<Version>) {
+export mutation delete(
+  _: Staff,
+  edit db: State,
+  edit tx: Tx,
+  seen: Seen<Version>,
+  why: Explanation,
+) {
+  // The history has the coordinator's own explanation.
+  claim if succeeds {
+    db.forms.row(seen.value.id) is none and any line_id: Text {
+      db.history.row((seen.value.id, line_id))?.why_deleted == why
+        and (old db).history.row((seen.value.id, line_id)) is none
+    }
+  }
+
+  claim db.keeps_other_forms(old db, seen.value.id)
+
   id = seen.value.id
   form = access.open_form(db, id)
   if form.has_an_answer() {
     fail calls.invalid("This form can't be deleted, since a desk has answered.")
   }
 
+  wording.check_visible(why)
   seen.check_unchanged(history.version(db, id))
 
   db.forms.remove(id)
-  history.record(edit db, edit tx, id, "deleted the form “{form.details.title}”")
+  history.record(edit db, edit tx, id, "deleted the form “{form.details.title}”", why_deleted: why)
 }
 
 fn check_title(db: State, id: Str, title: Str) {

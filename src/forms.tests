@@ -82,7 +82,9 @@ test "a coordinator corrects an overdue form and its desks, and the history says
       "Kondo added the form, and asked Tax",
     ]
 
-    for label in ["Change this form", "Delete form", "Delete"] { tab.click(label) }
+    for label in ["Change this form", "Delete form"] { tab.click(label) }
+    tab.type("Why?", "Listed twice")
+    tab.click("Delete")
     expect tab.is_visible("No forms are under review yet.")
     tab.visit("/forms/{form}")
     expect tab.is_visible("There's no such form. It may have been deleted.")
@@ -102,7 +104,7 @@ test "a coordinator has no way to get rid of a desk's reason" with test_tabs {
 
     expect kondo.send(Server.forms.remove_desk(form, tax, "A mistake")) fails e
       and e.message == "Tax can't be taken off, since it has answered."
-    expect kondo.send(Server.forms.delete(town.seen(form))) fails e
+    expect kondo.send(Server.forms.delete(town.seen(form), "A mistake")) fails e
       and e.message == "This form can't be deleted, since a desk has answered."
     expect kondo.send(Server.desks.delete(Seen.of(Desk { id: tax, name: "Tax" }))) fails e
       and e.message == "This desk can't be deleted, since it's on 1 form."
@@ -196,7 +198,7 @@ test "a clerk can't change a form, and nor can anyone once it's retired" with te
     expect person.send(Server.forms.add_desk(form, town.id("Water"))) fails e and e.kind == kind
     expect person.send(Server.forms.remove_desk(form, town.id("Tax"), "A mistake")) fails e
       and e.kind == kind
-    expect person.send(Server.forms.delete(town.seen(form))) fails e and e.kind == kind
+    expect person.send(Server.forms.delete(town.seen(form), "A mistake")) fails e and e.kind == kind
   })
 }
 

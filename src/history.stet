@@ -2,6 +2,7 @@
 import calls
 import server/backend { Tx, User }
 import ../share/answers { Answer }
+import ../share/words { Explanation }
 import ./account
 import ./state { Entry, Removal, State }
 
@@ -13,8 +14,9 @@ pub fn record(
   words: Str,
   answered_for: Text? = none,
   removal: Removal? = none,
+  why_deleted: Explanation? = none,
 ) {
-  entry = Entry { author_id: tx.user_id, at: tx.now, words, answered_for, removal }
+  entry = Entry { author_id: tx.user_id, at: tx.now, words, answered_for, removal, why_deleted }
   db.history.insert((form_id, tx.new_id()), entry)
 }
 
@@ -28,12 +30,8 @@ pub fn version(db: State, form_id: Str) -> Version {
 pub data Line { author: Text, at: Moment, words: Text }
 
 pub fn shown(db: State, entry: Entry) -> Line {
-  words = if entry.removal is some(removal) {
-    "{entry.words}: “{removal.why}”"
-  } else {
-    entry.words
-  }
-
+  explanation = entry.removal?.why else entry.why_deleted
+  words = if explanation is some(why) { "{entry.words}: “{why}”" } else { entry.words }
   Line { author: account.name_of(db, entry.author_id), at: entry.at, words }
 }
 

@@ -21,7 +21,7 @@ table Blank      | text: Str {
 }
 
 // Sends this text as each thing that someone has to type.
-fn type_everywhere(town: Town, text: Str, form: Str, retired: Str) -> List<Reply> {
+fn type_everywhere(town: Town, text: Str, form: Str, retired: Str, spare: Str) -> List<Reply> {
   (kondo, details) = (copy town.coordinator, Details { title: text })
   [
     kondo.post_call(Server.people.invite(text, "ann@example.com", :clerk)),
@@ -30,6 +30,7 @@ fn type_everywhere(town: Town, text: Str, form: Str, retired: Str) -> List<Reply
     kondo.post_call(Server.forms.add(Details { title: text + text }, [town.id("Tax")])),
     kondo.post_call(Server.forms.update(form, Edit.of(town.review(form).details, details))),
     kondo.post_call(Server.forms.remove_desk(form, town.id("Water"), text)),
+    kondo.post_call(Server.forms.delete(town.seen(spare), text)),
     kondo.post_call(Server.retiring.bring_back(town.seen(retired), text)),
     town.clerk("Tax").post_call(town.answering(form, "Tax", reason(text))),
   ]
@@ -42,11 +43,13 @@ test "a text is taken just if some of it can be seen" (first: Blank, more: Blank
   play(() => {
     town = open_town()
     (form, retired) = (town.add_form("Refund", ["Tax", "Water"]), town.add_form("Old", ["Tax"]))
+    spare = town.add_form("Spare", ["Tax"])
     town.answer(retired, "Tax", :no_need)
     town.retire(retired)
     blank = "{first.text} {more.map(it => it.text).join("")}"
-    expect type_everywhere(town, blank, form, retired).map(it => it.status()) == List.filled(8, 400)
-    expect type_everywhere(town, "{blank}印", form, retired).all(it => it.status() == 200)
+    expect type_everywhere(town, blank, form, retired, spare).map(it => it.status())
+      == List.filled(9, 400)
+    expect type_everywhere(town, "{blank}印", form, retired, spare).all(it => it.status() == 200)
   })
 }
 

@@ -2,31 +2,18 @@
 import calls
 import icons { Icon }
 import router
-import widgets/dialog
 import widgets/menus { Menu, MenuItem, Submenu }
 import ../../src/desks { Desk }
 import ../../src/forms
 import ../../src/review { Review }
 import ./form_editors { DetailsDialog }
+import ./parts { DialogButtons, TitledDialog }
 
 pub view FormMenu(review: Review, all_desks: List<Desk>) {
   live id = review.version.id
-  live decision = calls.deciding_on(review.version)
   live unasked = all_desks.filter(desk => not review.positions.any(it => it.desk_id == desk.id))
   var is_editing = false
-
-  action delete() {
-    skip if running
-
-    if await dialog.confirm(
-      "Delete “{review.details.title}”?",
-      accept: "Delete",
-      is_destructive: true,
-    ) {
-      await Server.forms.delete(@decision.seen)
-      router.push("/forms")
-    }
-  }
+  var is_deleting = false
 
   <Menu class="icon" aria-label="Change this form" data-tip="Change this form">
     view label() { <Icon name={icons.pencil}/> }
@@ -39,9 +26,27 @@ pub view FormMenu(review: Review, all_desks: List<Desk>) {
         }
       </Submenu>
     }
-    if review.may_delete { <MenuItem on.click={delete()}>"Delete form"</MenuItem> }
+    if review.may_delete { <MenuItem on.click={@is_deleting = true}>"Delete form"</MenuItem> }
   </Menu>
   if @is_editing {
     <DetailsDialog id={@id} details={review.details} has_an_answer={review.positions.any(it => it.answer is not :unanswered)} on.close={@is_editing = false}/>
   }
+  if @is_deleting { <DeleteDialog review={review} on.close={@is_deleting = false}/> }
+}
+
+view DeleteDialog(review: Review, on.close) {
+  live decision = calls.deciding_on(review.version)
+
+  <TitledDialog title="Delete “{review.details.title}”" on.close={on.close()}>
+    <form
+      on.submit={
+        await Server.forms.delete(@decision.seen, form)
+        router.push("/forms")
+      }
+    >
+      <p class="muted">"Everyone will see your explanation under “Deleted forms”."</p>
+      <div><label>"Why?" <textarea name="why" required></textarea></label></div>
+      <DialogButtons accept="Delete" is_destructive={true} on.cancel={on.close()}/>
+    </form>
+  </TitledDialog>
 }

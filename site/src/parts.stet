@@ -13,10 +13,10 @@ pub view TitledDialog(title: Str, children: view(), on.close) {
   </dialog.Dialog>
 }
 
-pub view DialogButtons(accept: Str, on.cancel) {
+pub view DialogButtons(accept: Str, is_destructive: Bool = false, on.cancel) {
   <footer>
     <button type="button" on.click={on.cancel()}>"Cancel"</button>
-    <button class="primary">{accept}</button>
+    <button class="primary" class.danger={is_destructive}>{accept}</button>
   </footer>
 }
 
