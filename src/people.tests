@@ -1,5 +1,5 @@
 import test_tabs { open_tab }
-import server/scenarios { TestClient, anonymous, checkpoint }
+import server/scenarios { TestClient, anonymous, checkpoint, start, wait }
 import ./account { mailed_code, signed_in }
 import ./main { play }
 import ./people
@@ -60,5 +60,49 @@ test "an admin can disable another, even the first, but not themselves" with sce
     ann.send(Server.people.set_disabled(id_of(ann, "admin"), true))
     expect first.send(Server.people.list()) fails e and e.kind is :signed_out
     expect ann.send(Server.people.set_disabled(ann_id, true)) fails e and e.kind is :forbidden
+  })
+}
+
+fn names_seen_by(staff: TestClient) -> List<Text> {
+  staff.send(Server.people.list()).map(person => person.name).sorted()
+}
+
+const abe_is_taken = "There's already someone called Abe. Add something, as in “Sato (Tax)”."
+
+type Account = invitee | clerk | disabled
+
+test "nobody is invited under a name that looks like another account's" with scenarios {
+  play(() => {
+    ((kondo, _), account) = (invited("Kondo", :coordinator), each(Account.all))
+    if account is :invitee {
+      kondo.send(Server.people.invite("Abe", "abe@example.com", :clerk))
+    } else {
+      kondo.send(Server.people.set_disabled(invited("Abe").1, account is :disabled))
+    }
+
+    since = checkpoint()
+    for name in ["Abe", "abe", "Ａｂｅ"] {
+      expect kondo.send(Server.people.invite(name, "other@example.com", :clerk)) fails e
+        and e.message == abe_is_taken
+    }
+
+    wait(1m)
+    expect since.outgoing_calls("MAIL other@example.com").is_empty()
+    expect names_seen_by(kondo) == ["Abe", "Admin", "Kondo"]
+
+    kondo.send(Server.people.invite("Abe (Tax)", "other@example.com", :clerk))
+    _ = mailed_code("other", since)
+    expect names_seen_by(kondo) == ["Abe", "Abe (Tax)", "Admin", "Kondo"]
+  })
+}
+
+test "an admin who is added at a start gets in, under the first name that's free" with scenarios {
+  play(() => {
+    signed_in("admin").send(Server.people.invite("ａｄｍｉｎ  3", "ann@example.com", :clerk))
+    for (address, name) in [("second", "Admin 2"), ("third", "Admin 4"), ("admin", "Admin")] {
+      start(["ADMIN_EMAIL={address}@example.com"])
+      expect signed_in(address).send(Server.account.my_name()) == name
+      expect signed_in(address).send(Server.account.is_admin())
+    }
   })
 }
