@@ -8,10 +8,16 @@ import ./roles { Role }
 import ./saved_form { Form }
 import ./wording { is_visible, name_key }
 
-pub data Desk { name: DeskName }
-
 // An earlier build let in some names and titles that look alike. So a rule keeps new ones apart,
 // and not a unique index, which would refuse that data.
+pub data NameIndexes { name: store.Index<Text> }
+
+pub NameIndexes is store.Indexes<Text, UserName> {
+  fn add_keys(edit self, _user_id: Text, name: UserName) { @name.add(name_key(name)) }
+}
+
+pub data Desk { name: DeskName }
+
 pub data DeskIndexes { name: store.Index<Text> }
 
 pub DeskIndexes is store.Indexes<Text, Desk> {
@@ -68,7 +74,7 @@ pub EntryIndexes is store.Indexes<(Text, Text), Entry> {
 // Everyone who is signed in may see all of these rows.
 pub type State {
   // By user id. Show these to others, and not email addresses.
-  pub names: store.Table<Text, UserName> = store.Table(),
+  pub names: store.Table<Text, UserName, store.InMemory, NameIndexes> = store.Table(),
   pub desks: store.Table<Text, Desk, store.InMemory, DeskIndexes> = store.Table(),
   pub deleted_desks: store.Table<Text, Desk> = store.Table(),  // to name their seat changes by
   pub seats: store.Table<(Text, Text), Seat> = store.Table(),  // by desk id and user id
@@ -147,6 +153,14 @@ pub State is saved_state.Stored {
       only_own_name or is_coordinator,
     )
     proved require kept_names
+
+    people_apart = names.all_new_values(
+      before.names,
+      name => name,
+      name => names.count_by(it => it.name, name_key(name)) == 1,
+    )
+    kept_apart = tx.keeps_rule("nobody's new name looks like another's", people_apart)
+    proved require kept_apart
 
     // This one is only checked. No proof of it was found, even for a change that sets no role.
     only_clerks = tx.members.new_roles().all(it => it.role == Role.clerk.rank())

@@ -66,6 +66,15 @@ test "only a coordinator can set someone else's name" {
   expect is_allowed("bo", coordinator, current => current.names.put("ann", "Ann"))
 }
 
+test "nobody's new name looks like another's, but an earlier pair may stay" {
+  var before = named_state()
+  before.names.insert("twin", "ANN")
+  (name, is_fair) = each(("Cy", true), ("Bo", false), ("ｂｏ", false), ("Ann", false))
+  expect is_allowed("bo", coordinator, before, current => current.names.insert("cy", name))
+    == is_fair
+  expect is_allowed("bo", coordinator, before, current => current.names.put("twin", "ANN"))
+}
+
 test "only an admin promotes" {
   (giver, given) = (each(Role.coordinator, :admin), each(Role.clerk, :coordinator, :admin))
   var tx = saved_state.fake_tx("bo", Moment.epoch(), giver.rank())

@@ -79,23 +79,25 @@ fn disguised(name: Str, disguises: [Disguise]) -> Text {
   text
 }
 
-test "a desk or a form can't take a name that looks like another's" (disguises: Disguises)
+test "a person, a desk or a form can't take a name that looks like another's" (disguises: Disguises)
     with scenarios {
   set_time_limit(2m)
   play(() => {
     town = open_town()
     (kondo, tax, form) = (copy town.coordinator, town.id("Tax"), town.add_form("Refund", ["Tax"]))
     _ = (kondo.send(Server.desks.add("Annex 2")), town.add_form("Annex 2", ["Tax"]))
+    kondo.send(Server.people.invite("Annex 2", "ann@example.com", :clerk))
 
     (name, is_free) = each(("Annex 2", false), ("Annex 3", true))
     (text, other_text) = (disguised(name, disguises), disguised(name.replace("3", "4"), disguises))
     retitling = Edit.of(Details { title: "Refund" }, Details { title: other_text })
     replies = [
+      kondo.post_call(Server.people.invite(text, "amy@example.com", :clerk)),
       kondo.post_call(Server.desks.add(text)),
       kondo.post_call(Server.desks.rename(tax, Edit.of("Tax", other_text))),
       kondo.post_call(Server.forms.add(Details { title: text }, [tax])),
       kondo.post_call(Server.forms.update(form, retitling)),
     ]
-    expect replies.map(it => it.status()) == List.filled(4, if is_free { 200 } else { 400 })
+    expect replies.map(it => it.status()) == List.filled(5, if is_free { 200 } else { 400 })
   })
 }
