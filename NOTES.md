@@ -26,6 +26,7 @@
 12. The app can be released as README.md says, and the release starts on data that's already saved.
 13. A form's title never changes while an answer of any kind stands on it.
 14. No desk is renamed without a line that says when, who did it, the old name and the new. Nobody can change that line, and it stays when the desk is deleted.
+15. No new name of a person looks like another account's, even one that's invited or disabled.
 
 ## Other rules
 - The screens are in English. Names and reasons can be typed in Japanese.
@@ -44,7 +45,8 @@
 - A reason that arrives after the retirement is refused. A coordinator can bring the stamp back, and has to say why. The answers then stand as they were.
 - A form may have a day to answer by, which ends at midnight in Japan and can't be set in the past. Late answers are taken, and silence never counts as an answer.
 - A name, a title, a reason or an explanation counts as blank if none of it can be seen, as with a zero-width space. Any that an earlier build saved stay as they are.
-- No two desks have the same name, and no two forms the same title, whatever their case, the width of their letters, the length of their spaces or any invisible characters. Two that an earlier build let in can stay.
+- No two people or desks have the same name, and no two forms the same title, whatever their case, the width of their letters, the length of their spaces or any invisible characters. Two that an earlier build let in can stay, and either of two such invitees can be invited again.
+- An admin who is added at a start gets the first free name of "Admin", "Admin 2" and so on.
 - A coordinator can take a silent desk off a form, or delete a form whose desks are all silent, and has to say why. As when a stamp is brought back, that can't be blank or over 1,000 characters. "Deleted forms" shows the explanation, though an earlier build's deletions have none.
 - A desk can't be taken off a form while another desk names it, or deleted while it's on a form.
 - The map, the desks' counts and the overview's lists leave out retired stamps. The list of forms and the spreadsheet have them.

@@ -112,7 +112,7 @@ fn correct_mistakes(coordinator: TestClient, name: Str) {
   coordinator.send(Server.forms.remove_desk(form, other_desk, "Listed by {name}"))
   coordinator.send(Server.forms.delete(Town { coordinator }.seen(form), "Listed by {name}"))
 
-  coordinator.send(Server.people.invite(name, "spare-{name}@example.com", :clerk))
+  coordinator.send(Server.people.invite("spare-{name}", "spare-{name}@example.com", :clerk))
   invitee = id_of(coordinator, "spare-{name}")
   coordinator.send(Server.seats.give(desk, invitee))
   coordinator.send(Server.seats.take_away(desk, invitee))

@@ -13,6 +13,11 @@ pub type UserName = words.UserName
 
 pub fn name_of(db: State, user_id: Str) -> Text { db.names.get(user_id) else "" }
 
+// The name of an account that looks like this one, even if it's only invited or is disabled.
+pub fn namesake(db: State, name: Str) -> Text? {
+  db.names.all_with_key(it => it.name, wording.name_key(name)).values().first()
+}
+
 export query my_name(user: User, db: State) -> Text { name_of(db, user.id) }
 
 export query is_coordinator(user: User) -> Bool { user.role >= Role.coordinator.rank() }
@@ -35,6 +40,7 @@ export mutation join(
   account_mail.check_can_send()
   backend.sign_up_with_code(edit session, email, password, code, database, (draft, user) => {
     if not wording.is_visible(name) { fail error.new(400, "Enter a name.") }
+    if namesake(draft.state, name) is not none { fail error.new(400, "That name is taken. Add something, as in “Sato (Tax)”.") }
     draft.state.names.insert(user.id, name)
   })
 }

@@ -4,6 +4,7 @@
 //
 // Nothing here sets a password or an address, since whoever can do that can sign in as anyone, and
 // read what's private to them. People choose their own passwords, by a link that's mailed to them.
+import calls
 import fields
 import server/backend { After, Staff, Tx }
 import server/members
@@ -25,8 +26,23 @@ pub fn add_first_admin() {
     "ADMIN_PASSWORD",
     database,
     Role.admin.rank(),
-    (draft, admin) => { draft.state.names.insert(admin.id, "Admin") },
+    (draft, admin) => {
+      draft.state.names.insert(admin.id, free_admin_name(draft.state))
+    },
   )
+}
+
+// The first of Admin, Admin 2 and so on that looks like nobody's name.
+fn free_admin_name(db: State) -> UserName {
+  var name: UserName = "Admin", number = 1
+  while account.namesake(db, name) is not none {
+    invariant wording.is_visible(name)
+
+    number += 1
+    name = "Admin {number}"
+  }
+
+  name
 }
 
 pub data Person {
@@ -70,6 +86,13 @@ Invitation is backend.Change {
     wording.check_visible(@name)
     member = password_reset.invite(edit tx, @email, members.as_staff(staff), database)
     members.set_role(edit tx, member.id, @role.rank(), members.as_staff(staff), database)
+    if db.names.get(member.id) == @name { return }
+    if account.namesake(db, @name) is some(taken) {
+      fail calls.invalid(
+        "There's already someone called {taken}. Add something, as in “Sato (Tax)”."
+      )
+    }
+
     db.names.put(member.id, @name)
   }
 }

@@ -1,3 +1,4 @@
+import tasks
 import test_tabs { open_tab }
 import server/scenarios { TestClient, anonymous, checkpoint, start, wait }
 import ./account { mailed_code, signed_in }
@@ -104,5 +105,22 @@ test "an admin who is added at a start gets in, under the first name that's free
       expect signed_in(address).send(Server.account.my_name()) == name
       expect signed_in(address).send(Server.account.is_admin())
     }
+  })
+}
+
+test "when two coordinators invite someone of one name at once, just one is invited"
+    with scenarios {
+  set_time_limit(2m)
+  play(() => {
+    staff = [signed_in("admin"), invited("Kondo", :coordinator).0]
+    simulate(only: [], () => {
+      statuses = tasks.map_index(2, index => {
+        inviting = Server.people.invite("Abe", "abe{index}@example.com", :clerk)
+        staff[index].post_call(inviting).status()
+      })
+
+      expect statuses.sorted() == [200, 400]
+      expect names_seen_by(staff[0]) == ["Abe", "Admin", "Kondo"]
+    })
   })
 }
