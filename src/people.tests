@@ -2,10 +2,12 @@ import tasks
 import test_tabs { open_tab }
 import server/scenarios { TestClient, anonymous, checkpoint, start, wait }
 import ./account { mailed_code, signed_in }
+import ./desks
 import ./main { play }
 import ./people
 import ./reset
 import ./roles { Role }
+import ./seats
 
 // Returns someone whom the admin has invited, and their account's id.
 pub fn invited(name: Str, role: Role = :clerk) -> (TestClient, Text) {
@@ -122,5 +124,49 @@ test "when two coordinators invite someone of one name at once, just one is invi
       expect statuses.sorted() == [200, 400]
       expect names_seen_by(staff[0]) == ["Abe", "Admin", "Kondo"]
     })
+  })
+}
+
+// Kondo has invited Ann, and seated her at Tax.
+data Invitee { kondo: TestClient, tax: Text, code: Text }
+
+fn seat_invitee() -> Invitee {
+  ((kondo, _), since) = (invited("Kondo", :coordinator), checkpoint())
+  tax = kondo.send(Server.desks.add("Tax"))
+  kondo.send(Server.people.invite("Ann", "ann@example.com", :clerk))
+  kondo.send(Server.seats.give(tax, id_of(kondo, "ann")))
+  Invitee { kondo, tax, code: mailed_code("ann", since) }
+}
+
+test "an address is only invited again under the same name, and keeps its seat" with scenarios {
+  play(() => {
+    Invitee { kondo, tax, code } = seat_invitee()
+    since = checkpoint()
+    kondo.send(Server.people.invite("Ann", "ann@example.com", :clerk))
+    last_code = mailed_code("ann", since)
+    expect last_code != code
+
+    address = each("ann@example.com", "ANN@example.com")
+    for name in ["Tanaka", "Kondo", "ANN"] {
+      expect kondo.send(Server.people.invite(name, address, :clerk)) fails e
+        and e.message
+          == "That address was invited as Ann. To use another name, withdraw the invitation first."
+    }
+
+    wait(1m)
+    expect since.outgoing_calls("MAIL ann@example.com").size == 1
+    anonymous().send(Server.reset.set_password(last_code, "a-password"))
+    expect signed_in("ann").send(Server.seats.at_desk(tax)).map(clerk => clerk.name) == ["Ann"]
+  })
+}
+
+test "withdrawing an invitation frees its address and its name" with scenarios {
+  play(() => {
+    Invitee { kondo, tax, .. } = seat_invitee()
+    kondo.send(Server.people.withdraw(id_of(kondo, "ann")))
+    kondo.send(Server.people.invite("Tanaka", "ann@example.com", :clerk))
+    kondo.send(Server.people.invite("Ann", "other@example.com", :clerk))
+    expect names_seen_by(kondo) == ["Admin", "Ann", "Kondo", "Tanaka"]
+    expect kondo.send(Server.seats.at_desk(tax)).is_empty()
   })
 }

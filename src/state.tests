@@ -66,6 +66,28 @@ test "only a coordinator can set someone else's name" {
   expect is_allowed("bo", coordinator, current => current.names.put("ann", "Ann"))
 }
 
+test "nobody's name changes, whoever asks" {
+  (user_id, role) = each(("ann", 0), ("bo", coordinator), ("bo", Role.admin.rank()))
+  name = each("Amy", "ANN")
+  expect not is_allowed(user_id, role, named_state(), current => current.names.put("ann", name))
+}
+
+test "a name is only removed along with its account" {
+  var tx = saved_state.fake_tx("bo", Moment.epoch(), Role.admin.rank())
+  cy = members.add_account(edit tx, "cy", members.no_password(), database).to_member().id
+  is_removed = each(false, true)
+  if is_removed {
+    members.remove_account(edit tx, cy, members.allowed_by_app(), database)
+  }
+
+  var before = State {}
+  before.names.insert(cy, "Cy")
+  var after = copy before
+  after.names.remove(cy)
+  saved_state.run_rules(before, after, edit tx)
+  expect (tx.broken_rule is none) == is_removed
+}
+
 test "nobody's new name looks like another's, but an earlier pair may stay" {
   var before = named_state()
   before.names.insert("twin", "ANN")
