@@ -154,6 +154,15 @@ pub State is saved_state.Stored {
     )
     proved require kept_names
 
+    // A history finds its authors' names here. The only account that's ever removed is one whose
+    // invitation is withdrawn (main.stet), which has never signed in.
+    names_stay = names.all_changes(before.names, (member_id, old_name, new_name) => {
+      old_name is none or (new_name is none and tx.members.get(member_id) is none)
+    })
+
+    kept_fixed = tx.keeps_rule("a name never changes, and only goes with its account", names_stay)
+    proved require kept_fixed
+
     people_apart = names.all_new_values(
       before.names,
       name => name,
