@@ -1,7 +1,6 @@
 # Notes
 
 ## Open questions
-- **Should two people be able to have the same name?** Here they can, and a clerk sees no addresses. So a coordinator's second account can answer under a real clerk's name, and only the extra seat change gives it away. An invitee who is seated as Ann and then invited again as Tanaka keeps the seat, and its line still says Ann. Names could instead have to differ, and be fixed while someone has a seat.
 - **Should there be a limit on how often a clerk changes an answer?** Here there's none, and every line of a history stays in the server's memory. One clerk's script can add about 1 MB a second, and once memory is full nobody can save. A daily limit would stop that, but could also refuse a real reason.
 
 ## Rules that must always hold
@@ -26,11 +25,12 @@
 12. The app can be released as README.md says, and the release starts on data that's already saved.
 13. A form's title never changes while an answer of any kind stands on it.
 14. No desk is renamed without a line that says when, who did it, the old name and the new. Nobody can change that line, and it stays when the desk is deleted.
-15. No new name of a person looks like another account's, even one that's invited or disabled.
+15. A person's name never changes, so a history keeps its authors' names. No new one looks like another account's, even one that's invited or disabled.
 
 ## Other rules
 - The screens are in English. Names and reasons can be typed in Japanese.
 - Nobody joins without an invitation.
+- An address is only invited again under exactly the same name, and keeps its seats. For another name, the invitation has to be withdrawn, which frees the address and the name. A refused invitation sends no mail, and the last link still works.
 - A form's page has the newest 100 lines of its history, and links to the rest, which come 100 at a time.
 - A desk's page lists its seat changes and its renames together, newest first, with no email addresses. A line keeps the names that both people had at the time. An action that changes no seat or name adds no line, and nothing is listed from before such lines were kept.
 - If an answer was saved while its desk had a name other than today's, even in its case alone, the desk's card says "answered as" that name, and the spreadsheet's last column has it. That goes for retired stamps too. A rename by an earlier build isn't known, so an answer from before one counts as saved under the name that the desk had at the upgrade. Its line in the history has the true name.

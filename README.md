@@ -18,11 +18,12 @@ A proof covers the calls that return, and takes Stet's store and accounts at the
 **Proved for every mutation,** and also checked as each change is saved (src/state.stet):
 - No stamp is retired while a desk on its form is silent or has a reason of its own. The form has to be ready before the change that retires it, and that change leaves its desks, answers and details alone.
 - Only someone who sits at a desk gives, changes or removes its answer.
+- A person's name never changes, and is only removed along with their account. Only a withdrawn invitee's account is removed, so a history keeps its authors' names. That a withdrawal did remove the account is checked on every call.
 - Nobody's new name looks like another account's, even one that's invited or disabled. Which names look alike is only tested.
 - Nobody seats their own account, and a seat is only given to an account that's enabled.
 - No seat is given or lost without a new line for that desk and person. It has the time, who did it, both their names and whether the seat was given or lost. No such line is made up, changed or removed.
 - No desk is renamed without a new line for that desk, which has the time, who did it, the old name and the new. No such line is made up, changed or removed.
-- Only a coordinator or an admin retires a stamp or brings it back, changes the desks, the seats, a form's details or someone else's name, or takes a desk off a form. A clerk can only put a desk on a form by naming it in a referral, and it starts out silent.
+- Only a coordinator or an admin retires a stamp or brings it back, changes the desks, the seats or a form's details, gives someone else a name, or takes a desk off a form. A clerk can only put a desk on a form by naming it in a referral, and it starts out silent.
 - No desk is taken off a form unless the same change adds a line to that form's history, with the desk and an explanation that isn't blank. Nor is a form deleted without a line that has an explanation.
 - A form's title doesn't change while any desk on it has an answer, nor in a change that gives or takes back one.
 - A form's details and answers don't change while its stamp is retired.
@@ -49,7 +50,7 @@ A proof covers the calls that return, and takes Stet's store and accounts at the
 **Only tested:**
 - Everything on the page, including where a drawing puts things, and that the page sends the answer that was chosen and the revision that it showed.
 - The counts, the map, the work lists, the spreadsheet, how the saved histories, seat changes and renames are listed and worded, that they can still be found after a deletion, which name an answer is shown to have been given under, days to answer by, and that visitors see nothing.
-- That a history keeps showing each author's name. A line is saved with their id, and no call can rename someone who has signed in, but no rule forbids one.
+- That someone who has signed in can't be withdrawn, that a refused invitation sends no mail, and that an admin who is added at a start gets a free name.
 - That clerks can't learn email addresses. A scene is played with two different addresses, and every reply to a clerk has to be the same. The compiler also limits which files can look an account up (package.stet).
 
 The scenes include older screens, races, lost replies and crashes. src/model.tests compares the server with a plain model over generated steps, test/large_town.py runs the built server with 2,000 forms, and test/release.sh builds a release.

@@ -86,18 +86,24 @@ Invitation is backend.Change {
     wording.check_visible(@name)
     member = password_reset.invite(edit tx, @email, members.as_staff(staff), database)
     members.set_role(edit tx, member.id, @role.rank(), members.as_staff(staff), database)
-    if db.names.get(member.id) == @name { return }
+    if db.names.get(member.id) is some(saved) {
+      if saved == @name { return }
+      fail calls.invalid(
+        "That address was invited as {saved}. To use another name, withdraw the invitation first."
+      )
+    }
+
     if account.namesake(db, @name) is some(taken) {
       fail calls.invalid(
         "There's already someone called {taken}. Add something, as in “Sato (Tax)”."
       )
     }
 
-    db.names.put(member.id, @name)
+    db.names.insert(member.id, @name)
   }
 }
 
-// Removes someone who hasn't accepted, which ends their link and frees their address.
+// Removes someone who hasn't accepted, which ends their link and frees their address and name.
 export mutation withdraw(staff: Staff, edit db: State, edit tx: Tx, id: Text) {
   claim if succeeds {
     every desk_id: Text { not db.sits_at(desk_id, id) }
@@ -105,6 +111,9 @@ export mutation withdraw(staff: Staff, edit db: State, edit tx: Tx, id: Text) {
 
   members.withdraw_invitation(edit tx, id, members.as_staff(staff), database)
   seats.vacate_all(edit db, edit tx, id)  // This comes first, since its lines need the name.
+
+  // A name may only go with its account, and the library doesn't tell the prover that it has gone.
+  if tx.members.get(id) is not none { panic("withdrawing an invitation removes its account") }
   db.names.remove(id)
 }
 

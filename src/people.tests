@@ -160,6 +160,17 @@ test "an address is only invited again under the same name, and keeps its seat" 
   })
 }
 
+test "someone who has signed in can't be withdrawn or invited again, and keeps their name"
+    with scenarios {
+  play(() => {
+    (admin, (_, abe_id)) = (signed_in("admin"), invited("Abe"))
+    admin.send(Server.people.set_disabled(abe_id, each(false, true)))
+    expect admin.post_call(Server.people.withdraw(abe_id)).status() == 409
+    expect admin.post_call(Server.people.invite("Sato", "abe@example.com", :clerk)).status() == 409
+    expect names_seen_by(admin) == ["Abe", "Admin"]
+  })
+}
+
 test "withdrawing an invitation frees its address and its name" with scenarios {
   play(() => {
     Invitee { kondo, tax, .. } = seat_invitee()

@@ -44,7 +44,8 @@ pub fn changes_at(db: State, desk_id: Str) -> List<Line> {
   (seatings + renames).sorted_by(((id, _)) => id).reversed().map(((_, line)) => line)
 }
 
-// The people whom this coordinator could seat. The address tells apart any namesakes that an earlier build let in.
+// The people whom this coordinator could seat. The address tells apart any namesakes that an
+// earlier build let in.
 export query candidates(staff: Staff) -> List<Candidate> {
   others = state.database.members().list().items.filter(it => it.id != staff.id and not it.disabled)
   others.map(member => Candidate {

@@ -158,20 +158,20 @@ test "disabling an account leaves a line at each of its desks, and enabling it l
   })
 }
 
-test "a line keeps its name when the invitation is withdrawn, or sent again under another" {
+test "a line keeps its name when the invitation is withdrawn" {
   play(() => {
     (kondo, _) = invited("Kondo", :coordinator)
     tax = kondo.send(Server.desks.add("Tax"))
     kondo.send(Server.people.invite("Ann", "ann@example.com", :clerk))
     ann_id = id_of(kondo, "ann")
     kondo.send(Server.seats.give(tax, ann_id))
-    last_name = each("Ann", "Amy")
-    if last_name != "Ann" {
-      kondo.send(Server.people.invite(last_name, "ann@example.com", :clerk))
+    if each(false, true) {
+      expect kondo.send(Server.people.invite("Amy", "ann@example.com", :clerk)) fails e
+        and e.kind is :invalid
     }
 
     kondo.send(Server.people.withdraw(ann_id))
-    expect lines_at(kondo, tax) == ["Kondo unseated {last_name}", "Kondo seated Ann"]
+    expect lines_at(kondo, tax) == ["Kondo unseated Ann", "Kondo seated Ann"]
   })
 }
 

@@ -28,7 +28,7 @@ pub DeskIndexes is store.Indexes<Text, Desk> {
 pub data Seat { given_by: Text }
 
 // A seat that was given or lost. It has the names that both people had then, since an invitation
-// can be withdrawn, or sent again under another name.
+// can be withdrawn.
 pub data SeatChange { author_id: Text, author: Text, at: Moment, holder: Text, is_given: Bool }
 
 pub data Rename {
