@@ -11,6 +11,7 @@ from built_server import Client, Server, free_port, seat_one_clerk
 
 SEATS_THE_DISABLED = "7f514f8"
 FORGETS_DELETED_DESKS = "43b86dd"  # It also takes invisible texts, and names that look alike.
+LETS_NAMESAKES_IN = "4e00215"  # It also keeps no renames, and deletes a form with no explanation.
 
 
 def build(project):
@@ -63,6 +64,33 @@ def enable(admin, tax, person):
     assert [line["words"] for line in admin.call("seats/changes", desk_id=tax)] == ["unseated 田中"]
 
 
+def save_untraced_changes(server):
+    admin = Client(server, "admin")
+    water = admin.call("desks/add", name="Wells")
+    admin.call("desks/rename", id=water, change={"was": "Wells", "now": "Water"})
+    clerk = seat_one_clerk(server, admin, [water])
+    meter, dog = (admin.call("forms/add", details={"title": it}, desk_ids=[water]) for it in ["Meter", "Dog"])
+    clerk.call("answering/save", form_id=meter, desk_id=water, change={"was": "unanswered", "now": "no_need"})
+    admin.call("retiring/retire", seen=admin.call("review/of_form", id=meter)["version"])
+    admin.call("forms/delete", seen=admin.call("review/of_form", id=dog)["version"])
+    invite_namesakes(admin)
+    return water, meter
+
+
+def invite_namesakes(admin):
+    for address in ["ann", "amy"]:
+        admin.call("people/invite", name="Ann", email=f"{address}@example.com", role="clerk")
+
+
+def use_untraced_changes(admin, water, meter):
+    invite_namesakes(admin)
+    assert sorted(it["name"] for it in admin.call("people/list")) == ["Admin", "Ann", "Ann", "田中"]
+    assert [it["deletion"]["words"] for it in admin.call("deleted/forms")] == ["deleted the form “Dog”"]
+    assert "answered_as" not in admin.call("review/of_form", id=meter)["positions"][0]
+    admin.call("desks/rename", id=water, change={"was": "Water", "now": "Tax"})
+    assert admin.call("review/of_form", id=meter)["positions"][0]["answered_as"] == "Water"
+
+
 with tempfile.TemporaryDirectory() as temporary:
     top = Path(temporary)
     town_hall = Server(build_at(SEATS_THE_DISABLED, top), free_port(), top)
@@ -75,4 +103,12 @@ with tempfile.TemporaryDirectory() as temporary:
     with town_hall:
         use_odd_rows(Client(town_hall, "admin"), form_id)
         enable(Client(town_hall, "admin"), tax_id, person_id)
+
+    (top / "later").mkdir()
+    later_hall = Server(build_at(LETS_NAMESAKES_IN, top), free_port(), top / "later")
+    with later_hall:
+        water_id, meter_id = save_untraced_changes(later_hall)
+    later_hall.program = town_hall.program
+    with later_hall:
+        use_untraced_changes(Client(later_hall, "admin"), water_id, meter_id)
     print("Today's build works on what earlier ones saved.")

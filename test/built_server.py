@@ -63,6 +63,10 @@ class Client:
             self.headers["cookie"] = "; ".join(cookie.split(";")[0] for cookie in cookies)
         return json.loads(body)
 
+    def download(self, path):
+        self.connection.request("GET", path, headers=self.headers)
+        return self.connection.getresponse().read().decode("utf-8-sig")
+
 
 def seat_one_clerk(server, admin, desks):
     admin.call("people/invite", name="田中", email="tanaka@example.com", role="clerk")

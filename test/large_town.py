@@ -1,5 +1,6 @@
 #!/usr/bin/env python3
 """Runs the built server at the size of a large town hall, kills it, and reads its counts back."""
+import csv
 import os
 import tempfile
 import time
@@ -7,7 +8,7 @@ from pathlib import Path
 
 from built_server import Client, Server, seat_one_clerk
 
-DESKS, FORMS, RESEATINGS = 40, 2000, 500
+DESKS, FORMS, RESEATINGS, RENAMES = 40, 2000, 500, 1000
 
 
 def fill(server):
@@ -29,6 +30,10 @@ def fill(server):
     for _ in range(RESEATINGS):
         for export in ["seats/take_away", "seats/give"]:
             admin.call(export, desk_id=desks[0], person_id=person["id"])
+
+    names = ["第1課"] + [str(number).rjust(40, "𠮷") for number in range(RENAMES)]
+    for was, now in zip(names, names[1:]):
+        admin.call("desks/rename", id=desks[1], change={"was": was, "now": now})
     return desks
 
 
@@ -44,6 +49,16 @@ def read_back(server, desks):
     print(f"The four largest queries took {time.monotonic() - started:.2f} seconds in all.")
     lines = [line["words"] for line in clerk.call("seats/changes", desk_id=desks[0])]
     assert lines == ["seated 田中", "unseated 田中"] * RESEATINGS + ["seated 田中"]
+    assert len(clerk.call("seats/changes", desk_id=desks[1])) == RENAMES + 1
+
+    started = time.monotonic()
+    rows = list(csv.DictReader(clerk.download("/answers.csv").splitlines()))
+    print(f"The spreadsheet took {time.monotonic() - started:.2f} seconds.")
+    assert len(rows) == 2 * FORMS
+    for row in rows:
+        is_renamed = row["Desk"].startswith("𠮷") and row["Answer"] != "Yet to answer"
+        assert row["Answered as"] == ("第1課" if is_renamed else "")
+    assert any(row["Answered as"] for row in rows)
 
 
 with tempfile.TemporaryDirectory() as temporary:
