@@ -1,7 +1,8 @@
 # Notes
 
 ## Open questions
-- **Should there be a limit on how often a clerk changes an answer?** Here there's none, and every line of a history stays in the server's memory. One clerk's script can add about 1 MB a second, and once memory is full nobody can save. A daily limit would stop that, but could also refuse a real reason.
+- **Should an answer be refused if the form was retitled after its clerk last saw it?** Here it's taken. An open page shows the new title within moments, but a first answer that's already on its way, or that a clerk sends without looking up, then stands under a title that they never read. The history has the retitling just before it. Refusing it once would stop that, but would also make a clerk send a real reason twice.
+- **Should retitling a silent form need an explanation?** Here it needs none. So a coordinator can retitle Dog licence while its desks are all silent, and add Dog licence again with fewer desks. The old form stays listed with the change in its history, and can only be deleted with an explanation, but the new one doesn't point to it.
 
 ## Rules that must always hold
 | Who | May see | May do |
@@ -38,6 +39,7 @@
 - A deleted form's history is under "Deleted forms", and a deleted desk's seat changes and renames are under "Deleted desks". A desk that an earlier build deleted is listed there without its name.
 - A person can sit at several desks, and a desk can have several people. They share one answer, and none of them overwrites another's unseen.
 - The answers of someone whose account is disabled stand. Enabling it again doesn't give their seats back.
+- There's no limit on how often a clerk answers, since one could refuse a real reason.
 - A reason has a ground, such as a national law, and can't be blank. Every ground blocks a retirement alike.
 - An edit that changes a fixed title is refused whole. The other details can still be edited, and the title can be again once every answer has been taken back.
 - A form with both a reason and a silent desk counts as having an objection, and not as waiting.

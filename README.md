@@ -11,14 +11,14 @@ Sign in, add the desks, invite and seat their clerks, and add the forms. Nobody 
     stet test --thorough --scripts    # This also needs Chromium and Python 3.
     slow/release.py                   # This releases the last commit, and starts that on an earlier build's data.
     slow/earlier_data.py              # This starts today's build on earlier data that it would refuse to save.
-    slow/long_history.py              # This opens a form that has 40,000 long lines of history.
+    slow/long_history.py              # This opens and deletes a form that has 40,000 long lines of history.
 
 A proof covers the calls that return, and takes Stet's store and accounts at their word. A call that panics saves nothing.
 
 **Proved for every mutation,** and also checked as each change is saved (src/state.stet):
 - No stamp is retired while a desk on its form is silent or has a reason of its own. The form has to be ready before the change that retires it, and that change leaves its desks, answers and details alone.
 - Only someone who sits at a desk gives, changes or removes its answer.
-- A person's name never changes, and is only removed along with their account. Only a withdrawn invitee's account is removed, so a history keeps its authors' names. That a withdrawal did remove the account is checked on every call.
+- A person's name never changes, and is only removed along with their account. Only withdrawing an invitation removes an account, so a history keeps its authors' names. That a withdrawal did remove the account is checked on every call, and that it's refused for someone who has signed in is only tested.
 - Nobody's new name looks like another account's, even one that's invited or disabled. Which names look alike is only tested.
 - Nobody seats their own account, and a seat is only given to an account that's enabled.
 - No seat is given or lost without a new line for that desk and person. It has the time, who did it, both their names and whether the seat was given or lost. No such line is made up, changed or removed.
@@ -50,7 +50,7 @@ A proof covers the calls that return, and takes Stet's store and accounts at the
 **Only tested:**
 - Everything on the page, including where a drawing puts things, and that the page sends the answer that was chosen and the revision that it showed.
 - The counts, the map, the work lists, the spreadsheet, how the saved histories, seat changes and renames are listed and worded, that they can still be found after a deletion, which name an answer is shown to have been given under, days to answer by, and that visitors see nothing.
-- That someone who has signed in can't be withdrawn, that a refused invitation sends no mail, and that an admin who is added at a start gets a free name.
+- When an invitation is refused, that it then sends no mail, and that an admin who is added at a start gets in under the first free name.
 - That clerks can't learn email addresses. A scene is played with two different addresses, and every reply to a clerk has to be the same. The compiler also limits which files can look an account up (package.stet).
 
 The scenes include older screens, races, lost replies and crashes. src/model.tests compares the server with a plain model over generated steps, test/large_town.py runs the built server with 2,000 forms, and test/release.sh builds a release.
@@ -65,6 +65,8 @@ The page uses Stet's look, data table, zoomable picture, comboboxes, dialogs, me
 
 ## Putting it online
 Stet's pages are experimental, and `stet doc KNOWN.pages` lists their known bugs.
+
+Histories are kept in the server's memory, and nothing limits how often a clerk answers. If someone floods one, the remedy is to disable their account under People. The lines that they've added stay.
 
 For a hosting service, run `stet release --verify --target x86_64-linux-gnu` and then `stet deploy docker`, which adds a Dockerfile and out/backup. Ship everything in out/, and give it these settings. `stet doc DEPLOY BACKUPS` has the rest.
 - HOST=0.0.0.0 serves other machines, and PORT is 8080 by default. HOSTS lists the names that people call it by, separated by commas, such as notes.example.com or a router's nas.lan or nas.fritz.box. The server refuses any other, apart from an address or a local name such as localhost.
