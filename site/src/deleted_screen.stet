@@ -25,7 +25,9 @@ view DeletedDesksScreen() at "/desks/deleted" in Shell {
   live desks = await Server.deleted.desks()
 
   <title>"Deleted desks"</title>
-  <header><hgroup><h1>"Deleted desks"</h1><p>"Each keeps its seat changes and renames."</p></hgroup></header>
+  <header>
+    <hgroup><h1>"Deleted desks"</h1><p>"Each keeps its seat changes and renames."</p></hgroup>
+  </header>
   if @desks.is_empty() {
     <p class="empty">"No desk that had a clerk or was renamed has been deleted."</p>
   }

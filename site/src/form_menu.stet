@@ -26,12 +26,21 @@ pub view FormMenu(review: Review, all_desks: List<Desk>) {
         }
       </Submenu>
     }
-    if review.may_delete { <MenuItem on.click={@is_deleting = true}>"Delete form"</MenuItem> }
+    if review.may_delete {
+      <MenuItem on.click={@is_deleting = true}>"Delete form"</MenuItem>
+    }
   </Menu>
   if @is_editing {
-    <DetailsDialog id={@id} details={review.details} has_an_answer={review.positions.any(it => it.answer is not :unanswered)} on.close={@is_editing = false}/>
+    <DetailsDialog
+      id={@id}
+      details={review.details}
+      has_an_answer={review.positions.any(it => it.answer is not :unanswered)}
+      on.close={@is_editing = false}
+    />
   }
-  if @is_deleting { <DeleteDialog review={review} on.close={@is_deleting = false}/> }
+  if @is_deleting {
+    <DeleteDialog review={review} on.close={@is_deleting = false}/>
+  }
 }
 
 view DeleteDialog(review: Review, on.close) {
