@@ -101,12 +101,15 @@ test "a deleted desk keeps its renames, even if nobody ever sat there" with test
   })
 }
 
-// Every line of a history or of seat changes that can be reached by following links.
+// Every line of a history or of seat changes that can be reached by following links, and pressing
+// "Show all".
 fn reachable_lines(tab: BrowserTab) -> List<Text> {
   var to_visit: List<Text> = ["/desks", "/forms"], visited = Set<Text>(), lines = List<Text>()
   while to_visit.pop() is some(address) {
     if address == "/answers.csv" or not visited.add(address) { continue }
     tab.visit(address)
+    show_all = css("button.more[aria-expanded=false]")
+    while tab.count(show_all) > 0 { tab.click(show_all) }
     lines.append(tab.texts(css(".history li p")))
     for label in tab.texts(css("main a")) {
       link = css("main a", text: label)
@@ -121,8 +124,7 @@ fn reachable_lines(tab: BrowserTab) -> List<Text> {
 type Step = open | unseat | rename | delete_form | delete_desk
 type Steps = List<Step> where it.size <= 7
 
-test "whatever is deleted, a clerk can still find every line" (steps: Steps) with test_tabs {
-  set_time_limit(5m)
+fn expect_every_line_found(steps: [Step]) {
   play(() => {
     ((kondo, _), (ann, ann_id)) = (invited("Kondo", :coordinator), invited("Ann"))
     var town = Town { coordinator: copy kondo }, written = List<Text>()
@@ -155,4 +157,14 @@ test "whatever is deleted, a clerk can still find every line" (steps: Steps) wit
 
     expect reachable_lines(ann.open_tab("/")).sorted() == written.sorted()
   })
+}
+
+test "whatever is deleted, a clerk can still find every line" (steps: Steps) with test_tabs {
+  set_time_limit(5m)
+  expect_every_line_found(steps)
+}
+
+test "a clerk finds every line of a desk that has more than fit in its short list" with test_tabs {
+  deletions = each<List<Step>>([], [:delete_form, :delete_desk])
+  expect_every_line_found(List.filled(5, Step.rename) + deletions)
 }
