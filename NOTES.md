@@ -1,8 +1,7 @@
 # Notes
 
 ## Open questions
-- **Should an answer be refused if the form was retitled after its clerk last saw it?** Here it's taken. An open page shows the new title within moments, but a first answer that's already on its way, or that a clerk sends without looking up, then stands under a title that they never read. The history has the retitling just before it. Refusing it once would stop that, but would also make a clerk send a real reason twice.
-- **Should retitling a silent form need an explanation?** Here it needs none. So a coordinator can retitle Dog licence while its desks are all silent, and add Dog licence again with fewer desks. The old form stays listed with the change in its history, and can only be deleted with an explanation, but the new one doesn't point to it.
+None.
 
 ## Rules that must always hold
 | Who | May see | May do |
@@ -27,6 +26,8 @@
 13. A form's title never changes while an answer of any kind stands on it.
 14. No desk is renamed without a line that says when, who did it, the old name and the new. Nobody can change that line, and it stays when the desk is deleted.
 15. A person's name never changes, so a history keeps its authors' names. No new one looks like another account's, even one that's invited or disabled.
+16. A batch is saved whole or not at all, even in a crash, and changes no form that its confirmation or preview didn't show.
+17. A batch does nothing that the same person couldn't do one form at a time, and leaves each form with the same answers and lines of history.
 
 ## Other rules
 - The screens are in English. Names and reasons can be typed in Japanese.
@@ -42,6 +43,7 @@
 - There's no limit on how often a clerk answers, since one could refuse a real reason.
 - A reason has a ground, such as a national law, and can't be blank. Every ground blocks a retirement alike.
 - An edit that changes a fixed title is refused whole. The other details can still be edited, and the title can be again once every answer has been taken back.
+- Retitling a silent form needs no explanation, and a single answer is taken even if the form was retitled after its clerk last saw it.
 - A form with both a reason and a silent desk counts as having an objection, and not as waiting.
 - Any change to a form since the coordinator saw it stops their retirement once, even if the stamp can still go.
 - A reason that arrives after the retirement is refused. A coordinator can bring the stamp back, and has to say why. The answers then stand as they were.
@@ -52,3 +54,22 @@
 - A coordinator can take a silent desk off a form, or delete a form whose desks are all silent, and has to say why. As when a stamp is brought back, that can't be blank or over 1,000 characters. "Deleted forms" shows the explanation, though an earlier build's deletions have none.
 - A desk can't be taken off a form while another desk names it, or deleted while it's on a form.
 - The map, the desks' counts and the overview's lists leave out retired stamps. The list of forms and the spreadsheet have them.
+- On a form's page, the silent desks that nobody waits on share one small card. The map's names can be read without zooming, however many desks it has.
+
+### Batches
+- A batch imports, answers or retires up to 1,000 forms, and says how many it changed. A larger one is refused whole.
+- A refused batch names each form that stopped it, and says why. Those lose their ticks. The other ticks stay, and so does whatever was typed or pasted.
+- A tick stays through a search, a change of page and any change to its form, and the confirmation shows the form as it was when it was ticked.
+- A desk's page lists its answer on each form under review, with those that it has yet to answer first. A search finds the forms that have each of its words in their title or in the desk's reason.
+- Someone who sits at a desk can give the ticked forms one answer, or take their answers back. The confirmation quotes each reason that would go. A form that already has that answer gains no line, and isn't counted as changed.
+- Those answers are refused if a form was retired, deleted or retitled since it was ticked, or lost the desk, even if that has been undone. They're also refused if the desk's own answer now differs. Other desks' answers don't stop them.
+- A coordinator can only tick a form that's ready. Any change to it since then refuses the retirements, whose confirmation adds up the forms a year.
+
+### Importing
+- A coordinator pastes rows with tabs between the cells, and a cell with a line break in quotes. Empty rows and spaces around a cell are ignored. A line break in a title becomes a space.
+- The headings are Form, one or more of Desk, and optionally Note, Forms a year and Answer by, spelled just so and in any order. Any other is refused, and so is a second of any but Desk. A column with no heading has to be empty.
+- A desk is found by any name that looks like its own, and is never created. Of two that an earlier build let in, only the exact name finds one.
+- A number may have commas or wide digits. A day reads 2027-03-01 or 2027/3/1.
+- The preview saves nothing. It has every problem, by the spreadsheet's row: an unknown desk, a title that looks like an earlier row's, or whatever would stop the form being added singly. Any problem blocks the import.
+- A row whose title looks like a saved form's, even a retired one's, is "already listed". It's skipped unchecked, and doesn't count toward the 1,000.
+- Confirming is refused if the forms to be added, or their desks, would differ from the preview.
