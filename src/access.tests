@@ -101,6 +101,8 @@ fn review_a_form(coordinator: TestClient, clerk: TestClient, name: Str) {
   town = Town { coordinator }
   town.retire(form)
   coordinator.send(Server.retiring.bring_back(town.seen(form), "Asked by {name}"))
+  _ = coordinator.send(town.retiring_all([form]))
+  coordinator.send(Server.retiring.bring_back(town.seen(form), "Asked again by {name}"))
 }
 
 fn correct_mistakes(coordinator: TestClient, name: Str) {

@@ -1,9 +1,10 @@
-// A coordinator retires a stamp, or brings it back.
+// A coordinator retires a stamp or a batch of them, or brings one back.
 must only panic explicitly
 
 import calls { Edit, Seen }
 import server/backend { Staff, Tx, User }
 import ../share/answers { Answer }
+import ../share/batches { Outcome, Stop }
 import ../share/words { Explanation }
 import ./access
 import ./answering
@@ -46,6 +47,44 @@ fn check_nobody_needs(db: State, form: Form) {
     }
     :ready | :retired => {}
   }
+}
+
+// A ready form, as it was when it was ticked.
+pub data Tick { version: Version, title: Text }
+
+// Each stamp goes through `retire`, so a batch can do nothing that that can't.
+export mutation retire_all(staff: Staff, edit db: State, edit tx: Tx, ticks: List<Tick>) -> Outcome {
+  batches.check_size(ticks.size)
+  stops = ticks.filter_map(tick => {
+    some(Stop { id: tick.version.id, title: tick.title, why: try obstacle(db, tick.version) })
+  })
+
+  if not stops.is_empty() { return :refused(stops) }
+
+  for tick in ticks { retire(staff, edit db, edit tx, Seen.of(tick.version)) }
+  :saved(ticks.size)
+}
+
+fn obstacle(db: State, seen: Version) -> Text? {
+  form = db.forms.get(seen.id) else return "It has been deleted."
+  match form.standing() {
+    :retired => "Its stamp has already been retired."
+    :objected => quote_reasons(db, form)
+    :waiting => "It still needs an answer from {desks.names_with(db, form, :unanswered).join(", ")}."
+    :ready if seen != history.version(db, seen.id) => "It has changed since it was ticked."
+    :ready => none
+  }
+}
+
+fn quote_reasons(db: State, form: Form) -> Text {
+  var quotes = List<Text>()
+  for desk_id, answer in form.answers {
+    if answer is :own_reason(reason) {
+      quotes.push("{desks.name_of(db, desk_id)} has given a reason: “{reason.words}”")
+    }
+  }
+
+  quotes.join(" ")
 }
 
 // Once a clerk has been told that their reason is saved, a retirement that comes next is refused,

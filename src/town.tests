@@ -3,6 +3,7 @@ import calls { Edit, ExportCall, Seen }
 import time
 import server/scenarios { TestClient }
 import ../share/answers { Answer, Reason }
+import ../share/batches { Outcome }
 import ../share/details { Details }
 import ./answering
 import ./desks
@@ -88,5 +89,26 @@ pub fn Town.refer(self, form: Str, desk: Str, named: Str) {
 
 pub fn Town.seen(self, form: Str) -> Seen<Version> { Seen.of(@review(form).version) }
 pub fn Town.retire(self, form: Str) { @coordinator.send(Server.retiring.retire(@seen(form))) }
+
+// The call that a coordinator would make, who ticked these forms just now.
+pub fn Town.retiring_all(self, forms: [Text]) -> ExportCall<Outcome> {
+  ticks = forms.map(form => {
+    review = @review(form)
+    retiring.Tick { version: review.version, title: review.details.title }
+  })
+
+  Server.retiring.retire_all(ticks)
+}
+
+// A form's history, oldest first.
+pub fn Town.lines(self, form: Str) -> List<Text> {
+  @review(form).history.map(line => "{line.author} {line.words}").reversed()
+}
+
+// Each form that stopped a batch, and why.
+pub fn stops(outcome: Outcome) -> List<Text> {
+  :refused(found) = outcome else return []
+  found.map(stop => "{stop.title}: {stop.why}")
+}
 
 pub fn reason(words: Str) -> Answer { :own_reason(Reason { ground: :national_law, words }) }
