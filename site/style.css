@@ -53,6 +53,15 @@ h2 { font-size: 1.1rem }
 .choices label { width: auto; padding: .6rem .75rem; border: 1px solid var(--border); border-radius: var(--radius); cursor: pointer }
 .choices label:has(:checked) { border-color: var(--primary-text); background: var(--selected) }
 
+/* A row's link covers the row, so its box is raised, and has a margin that a near miss lands on. */
+.ticked { display: flex; align-items: start; gap: .6rem }
+.ticked > label { position: relative; z-index: 1; flex: none; width: auto; margin: -.6rem; padding: .7rem .6rem .6rem }
+.batch { max-height: 40vh; margin: 0; padding: 0; overflow-y: auto; overflow-wrap: anywhere; list-style: none }
+.batch > li { margin: 0; padding-block: .4rem; border-block-start: 1px solid var(--border) }
+.batch p { margin: 0 }
+.refusal { padding: .75rem 1rem .4rem; border: 1px solid var(--vermilion); border-radius: var(--radius) }
+.refusal > p { margin: 0 0 .5rem }
+
 .picker { display: grid; grid-template-columns: minmax(0, 1fr) auto; gap: .5rem; align-items: start }
 .picker input { width: 100% }
 .short-form { max-width: 36rem }

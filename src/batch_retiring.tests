@@ -1,5 +1,6 @@
 import tasks
-import server/scenarios { kill, start }
+import test_tabs { css }
+import server/scenarios { kill, start, wait }
 import ../share/answers { Standing }
 import ../share/details { Details }
 import ./forms
@@ -106,5 +107,76 @@ test "a crash or a disk's failure leaves all of a batch's stamps retired, or non
     found = ids.map(id => (town.review(id).standing, Int(town.lines(id).size)))
     is_saved = reply.end is :status(200) or found[0].0 is :retired
     expect found.all(it => it == if is_saved { (:retired, 4) } else { (:ready, 3) })
+  })
+}
+
+test "a change since a form was ticked refuses the batch, and the rest can then go" with test_tabs {
+  play(() => {
+    town = open_town()
+    ids = add_four_forms(town)
+
+    // Under the filter, B leaves the list once it has a reason, and D joins it.
+    (address, is_changed_back) = (each("/forms", "/forms?filter=standing:ready"), each(false, true))
+    tab = town.coordinator.open_tab(address)
+    if address == "/forms" {
+      expect tab.is_disabled("Tick D") and tab.is_enabled("Tick A")
+    }
+
+    tab.click("Tick all the ready ones that match")
+    tab.click("Retire the ticked stamps")
+    expect tab.texts(css("dialog p, dialog li")) == [
+      "Residents will no longer have to stamp 3 forms, with 350 handed in a year. That leaves out 1 form with no number.",
+      "A 100 a year",
+      "B 250 a year",
+      "C",
+    ]
+
+    town.answer(ids[1], "Tax", reason("Article 9"))
+    if is_changed_back { town.refer(ids[1], "Tax", "Water") }
+    town.answer(ids[3], "Water", :no_need)
+    wait(5s)
+    tab.click("Retire them")
+    why = if is_changed_back {
+      "It has changed since it was ticked."
+    } else {
+      "Tax has given a reason: “Article 9”"
+    }
+
+    expect tab.texts(css(".refusal li")) == ["B: {why}"]
+    expect not standings(town, ids).has(:retired)
+
+    tab.click("Retire the ticked stamps")
+    expect tab.texts(css("dialog li strong")) == ["A", "C"]
+    tab.click("Retire them")
+    expect tab.is_visible("2 forms retired.") and tab.is_visible("0 forms ticked")
+    expect tab.count(css(".refusal")) == 0
+    expect standings(town, ids).map(it => it is :retired) == [true, false, true, false]
+  })
+}
+
+test "a coordinator ticks the ready forms that match on every page, or one at a time"
+    with test_tabs {
+  play(() => {
+    town = open_town()
+    ids = add_four_forms(town)
+    permits = List.filled_by(12, n => town.add_form("Permit {n}", ["Housing"]))
+    for form in permits[1..] { town.answer(form, "Housing", :no_need) }
+    expect town.clerk("Tax").open_tab("/forms").count(css("tbody input, .tick-bar")) == 0
+
+    tab = town.coordinator.open_tab("/forms?page_size=10")
+    expect tab.is_disabled("Retire the ticked stamps")
+    tab.click("Tick A")
+    tab.click("Untick all")
+    tab.click("Tick B")
+    tab.type("Search", "permit")
+    wait(1s)
+    expect tab.count(css("tbody a")) == 10
+    tab.click("Tick all the ready ones that match")
+    tab.click("Tick Permit 1")
+    expect tab.is_visible("11 forms ticked")
+    tab.click("Retire the ticked stamps")
+    tab.click("Retire them")
+    expect (ids + permits).filter(id => town.review(id).standing is :retired)
+      == [ids[1]] + permits[2..]
   })
 }

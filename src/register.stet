@@ -4,6 +4,7 @@ import time
 import server/backend { Now, User }
 import ../share/answers { Kind, Standing }
 import ./desks
+import ./history
 import ./saved_form { Form }
 import ./state { State }
 
@@ -11,6 +12,7 @@ pub data Mark { key desk: Text, kind: Kind }
 
 pub data Row {
   key id: Text,
+  revision: Int,
   title: Text,
   standing: Standing,
   desk_names: Text,
@@ -35,6 +37,7 @@ fn row_for(db: State, id: Str, form: Form, now: Moment) -> Row {
 
   Row {
     id,
+    revision: history.version(db, id).revision,
     title: form.details.title,
     standing: form.standing(),
     desk_names: marks.map(mark => mark.desk).join(", "),

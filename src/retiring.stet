@@ -53,7 +53,12 @@ fn check_nobody_needs(db: State, form: Form) {
 pub data Tick { version: Version, title: Text }
 
 // Each stamp goes through `retire`, so a batch can do nothing that that can't.
-export mutation retire_all(staff: Staff, edit db: State, edit tx: Tx, ticks: List<Tick>) -> Outcome {
+export mutation retire_all(
+  staff: Staff,
+  edit db: State,
+  edit tx: Tx,
+  ticks: List<Tick>,
+) -> Outcome {
   batches.check_size(ticks.size)
   stops = ticks.filter_map(tick => {
     some(Stop { id: tick.version.id, title: tick.title, why: try obstacle(db, tick.version) })
@@ -70,7 +75,8 @@ fn obstacle(db: State, seen: Version) -> Text? {
   match form.standing() {
     :retired => "Its stamp has already been retired."
     :objected => quote_reasons(db, form)
-    :waiting => "It still needs an answer from {desks.names_with(db, form, :unanswered).join(", ")}."
+    :waiting =>
+      "It still needs an answer from {desks.names_with(db, form, :unanswered).join(", ")}."
     :ready if seen != history.version(db, seen.id) => "It has changed since it was ticked."
     :ready => none
   }

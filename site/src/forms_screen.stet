@@ -5,8 +5,10 @@ import extra/data_table { DataTable, FilterOption, Query, column }
 import ../../share/answers { Standing }
 import ../../src/account
 import ../../src/register { Row }
+import ./batch_retiring { BatchRetiring }
 import ./layout { Shell }
 import ./parts { DueDay, StandingBadge }
+import ./ticking { TickBox }
 
 view FormsScreen(
   edit search: Text = "",
@@ -41,6 +43,7 @@ view FormsScreen(
     default_sort: "title",
     on.query: (@search, @filter, @sort, @page, @page_size) = value.parts(),
   )
+  live ticks = ticking.ticks<Row>(row => row.id)
 
   <title>"Forms"</title>
   <header>
@@ -52,8 +55,23 @@ view FormsScreen(
       if @is_coordinator { <a class="button primary" href="/forms/new">"Add a form"</a> }
     </div>
   </header>
+  if @is_coordinator {
+    <BatchRetiring
+      ticks={@ticks}
+      on.tick_all={@ticks.add(@table.matching_rows().filter(row => row.standing is :ready))}
+    />
+  }
   <DataTable table={@table} label="Forms" empty="No forms are under review yet.">
-    view cell(row, field) { <FormCell row={row} field={field}/> }
+    view cell(row, field) {
+      if @is_coordinator and field == "title" {
+        <div class="ticked">
+          <TickBox ticks={@ticks} row={row} title={row.title} may_tick={row.standing is :ready}/>
+          <div><FormCell row={row} field={field}/></div>
+        </div>
+      } else {
+        <FormCell row={row} field={field}/>
+      }
+    }
   </DataTable>
   <p><a href="/forms/deleted">"Deleted forms"</a></p>
 }
