@@ -98,11 +98,13 @@ fn review_a_form(coordinator: TestClient, clerk: TestClient, name: Str) {
     _ = clerk.send(Server.answering.save(form, desk, Edit.of(reason(name), referral)))
   }
 
-  town = Town { coordinator }
+  var town = Town { coordinator }
   town.retire(form)
   coordinator.send(Server.retiring.bring_back(town.seen(form), "Asked by {name}"))
   _ = coordinator.send(town.retiring_all([form]))
   coordinator.send(Server.retiring.bring_back(town.seen(form), "Asked again by {name}"))
+  town.desk_ids["Tax"] = desk_ids[0]
+  _ = clerk.send(town.answering_all([form], "Tax", :no_need))
 }
 
 fn correct_mistakes(coordinator: TestClient, name: Str) {

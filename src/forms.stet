@@ -81,6 +81,8 @@ export mutation update(
 
 fn describe_change(was: Details, now: Details) -> Text {
   var parts = List<Text>()
+
+  // This comes first, so that the line begins with `history.retitled`.
   if now.title != was.title { parts.push("the title from “{was.title}” to “{now.title}”") }
   if now.note != was.note { parts.push("the note") }
   if now.yearly_count != was.yearly_count { parts.push("the number a year") }

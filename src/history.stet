@@ -27,6 +27,18 @@ pub fn version(db: State, form_id: Str) -> Version {
   Version { id: form_id, revision: db.history.count_under(form_id) }
 }
 
+// The lines that a form has gained since it was seen.
+pub fn since(db: State, seen: Version) -> List<Entry> {
+  count = db.history.count_under(seen.id)
+  if seen.revision < 0 or seen.revision > count { fail calls.invalid("There's no such revision.") }
+  db.history.all().under(seen.id).reversed().limit(count - seen.revision).values()
+}
+
+// A batch of answers knows these two kinds of line by how they begin. No line begins with anything
+// that a person has typed.
+pub const retired = "retired the stamp"
+pub const retitled = "changed the title"
+
 pub data Line { author: Text, at: Moment, words: Text }
 
 pub fn shown(db: State, entry: Entry) -> Line {

@@ -32,7 +32,7 @@ export mutation retire(_: Staff, edit db: State, edit tx: Tx, seen: Seen<Version
   seen.check_unchanged(history.version(db, id))
 
   db.forms.put(id, Form { ..form, is_retired: true })
-  history.record(edit db, edit tx, id, "retired the stamp")
+  history.record(edit db, edit tx, id, history.retired)
 }
 
 fn check_nobody_needs(db: State, form: Form) {

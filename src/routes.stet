@@ -4,6 +4,7 @@ import server/http
 import ./account
 import ./account_mail
 import ./answering
+import ./batch_answering
 import ./deleted
 import ./desks
 import ./forms
@@ -27,6 +28,9 @@ pub fn config() -> http.Config {
   }
 }
 
+// A batch may quote 1,000 reasons of 1,000 characters, each of which JSON may write as six bytes.
+const for_batches = http.Options { max_body: 16 << 20 }
+
 // A file's add_routes serves its queries and mutations.
 pub fn add(edit router: backend.Router) {
   account.add_routes(edit router)
@@ -45,6 +49,7 @@ pub fn add(edit router: backend.Router) {
   review.add_routes(edit router)
   seats.add_routes(edit router)
   workload.add_routes(edit router)
+  router.with(for_batches, group => batch_answering.add_routes(edit group))
   backend.add_sign_out(edit router, database)
   router.background(() => account_mail.send_codes(database))
   router.background(() => account_mail.send_links(database))

@@ -6,6 +6,7 @@ import ../share/answers { Answer, Reason }
 import ../share/batches { Outcome }
 import ../share/details { Details }
 import ./answering
+import ./batch_answering
 import ./desks
 import ./forms
 import ./history { Version }
@@ -89,6 +90,17 @@ pub fn Town.refer(self, form: Str, desk: Str, named: Str) {
 
 pub fn Town.seen(self, form: Str) -> Seen<Version> { Seen.of(@review(form).version) }
 pub fn Town.retire(self, form: Str) { @coordinator.send(Server.retiring.retire(@seen(form))) }
+
+// The call that someone at this desk would make, who ticked these forms just now.
+pub fn Town.answering_all(self, forms: [Text], desk: Str, answer: Answer) -> ExportCall<Outcome> {
+  ticks = forms.map(form => {
+    review = @review(form)
+    was = @answer_of(form, desk) else :unanswered
+    batch_answering.Tick { version: review.version, title: review.details.title, answer: was }
+  })
+
+  Server.batch_answering.save(@id(desk), ticks, answer)
+}
 
 // The call that a coordinator would make, who ticked these forms just now.
 pub fn Town.retiring_all(self, forms: [Text]) -> ExportCall<Outcome> {
