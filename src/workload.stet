@@ -1,10 +1,12 @@
 // What each desk has answered, and what it still has to. Retired stamps are left out.
+import fields
 import time
 import server/backend { Now, User }
 import ../share/answers { Answer, Kind }
 import ../share/trails
 import ./access
 import ./desks
+import ./history
 import ./saved_form { Form }
 import ./state { State }
 
@@ -60,6 +62,29 @@ export query of_desk(_: User, db: State, now: Now, desk_id: Text) -> List<Duty> 
   })
 
   duties.sorted_by(urgency)
+}
+
+// A row on a desk's page. `words` are those of the desk's reason, for the search to find, and
+// `named` is the desk in its referral.
+pub data Answered { duty: Duty, revision: Int, answer: Answer, words: Text, named: Text? }
+
+pub Duty is fields.Fields
+pub Answered is fields.Fields
+
+// Those that the desk has yet to answer come first.
+export query with_answers(user: User, db: State, now: Now, desk_id: Text) -> List<Answered> {
+  rows = of_desk(user, db, now, desk_id).map(duty => {
+    answer = db.forms.get(duty.form_id)?.answers.get(desk_id) else panic("this desk is on it")
+    Answered {
+      duty,
+      revision: history.version(db, duty.form_id).revision,
+      answer,
+      words: if answer is :own_reason(reason) { reason.words } else { "" },
+      named: if answer is :because_of(id) { desks.name_of(db, id) } else { none },
+    }
+  })
+
+  rows.sorted_by(row => row.answer is not :unanswered)
 }
 
 fn urgency(duty: Duty) -> (Bool, Text, Int) {

@@ -31,17 +31,47 @@ test "a desk's page lists its forms, the most urgent first, with who waits on it
   play(() => {
     town = busy_town()
     tab = town.coordinator.open_tab("/desks/{town.id("Tax")}")
-    expect tab.texts(css(".to-answer a, .to-answer small")) == [
+    expect tab.texts(css(".duties tbody a, .duties tbody small")) == [
       "Child allowance claim",
       "Waiting on this desk: Childcare",
       "After-school club application",
+      "Overpaid tax refund",
+      "Public housing lease",
+      "Direct debit request",
     ]
+    expect tab.is_visible("This desk has 2 forms to answer.")
     tab.visit("/desks/{town.id("Housing")}")
     expect tab.is_visible("Nothing is waiting for this desk.")
-    expect tab.texts(css(".answered a, .answered small, .answered .muted")) == [
-      "Public housing lease", "Waiting on this desk: Tax and Water", "Has its own reason",
-      "Overpaid tax refund", "Only because of another desk",
+    expect tab.texts(css(".duties tbody a, .duties tbody small, .desk-answer p")) == [
+      "Public housing lease",
+      "Waiting on this desk: Tax and Water",
+      "Has its own reason",
+      "National law: The guarantor's registered seal is checked against their certificate.",
+      "Overpaid tax refund",
+      "Only because Tax does",
     ]
+  })
+}
+
+test "a desk's forms are searched by title or by its reason, and narrowed by answer"
+    with test_tabs {
+  play(() => {
+    town = busy_town()
+    tab = town.clerk("Tax").open_tab("/desks/{town.id("Accounts")}")
+    searches: List<(Str, List<Text>)> = [
+      ("REFUND", ["Overpaid tax refund"]),
+      ("bank compares", ["Direct debit request"]),
+      ("guarantor", []),  // That's in another desk's reason.
+      ("own reason", []),
+    ]
+    for (search, titles) in searches {
+      tab.type("Search", search)
+      wait(1s)
+      expect tab.texts(css(".duties tbody a")) == titles
+    }
+
+    tab.visit("/desks/{town.id("Accounts")}?filter=duty.kind:referral")
+    expect tab.texts(css(".duties tbody a")) == ["Overpaid tax refund", "Public housing lease"]
   })
 }
 
@@ -49,7 +79,7 @@ test "a clerk works through their forms one after another" with test_tabs {
   play(() => {
     town = busy_town()
     tab = town.clerk("Childcare").open_tab("/desks/{town.id("Childcare")}")
-    expect tab.texts(css(".to-answer a"))
+    expect tab.texts(css(".duties tr:has(.unanswered) a"))
       == ["After-school club application", "Public housing lease"]
     for link in ["After-school club application", "Next: Public housing lease"] {
       tab.click(link)

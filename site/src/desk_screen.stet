@@ -3,6 +3,7 @@ import calls
 import editing { Draft }
 import icons { Icon }
 import router
+import extra/data_table { Query }
 import widgets/dialog
 import widgets/menus { Menu, MenuItem }
 import ../../src/account
@@ -14,9 +15,16 @@ import ./duties { Duties }
 import ./layout { Field, Shell }
 import ./parts { DialogButtons, History, TitledDialog }
 
-view DeskScreen(id: Text) at "/desks/{id}" in Shell {
+view DeskScreen(
+  id: Text,
+  edit search: Text = "",
+  edit filter: Text = "",
+  edit sort: Text = "",
+  edit page: Int = 1,
+  edit page_size: Int = 25,
+) at "/desks/{id}" in Shell {
   live desk = await Server.desks.one(id)
-  live duties = await Server.workload.of_desk(id)
+  live rows = await Server.workload.with_answers(id)
   live clerks = await Server.seats.at_desk(id)
   live seat_changes = await Server.seats.changes(id)
   live is_coordinator = await Server.account.is_coordinator()
@@ -27,7 +35,17 @@ view DeskScreen(id: Text) at "/desks/{id}" in Shell {
     if @is_coordinator { <DeskMenu desk={@desk}/> }
   </header>
   <div class="with-aside">
-    <Duties duties={@duties}/>
+    <Duties
+      rows={@rows}
+      query={Query {
+        search: @search,
+        filter: @filter,
+        sort: @sort,
+        page: @page,
+        page_size: @page_size,
+      }}
+      on.query={(@search, @filter, @sort, @page, @page_size) = value.parts()}
+    />
     <div class="sections">
       <Clerks desk_id={id} clerks={@clerks} may_change={@is_coordinator}/>
       <History title="Seat changes" lines={@seat_changes} empty="None have been recorded."/>

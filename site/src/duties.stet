@@ -1,41 +1,64 @@
 // The forms that a desk is on.
 import locale
-import ../../src/workload { Duty }
-import ./parts { DueDay, Shortlist }
+import extra/data_table { DataTable, FilterOption, Query, column }
+import ../../share/answers { Kind }
+import ../../src/workload { Answered, Duty }
+import ./parts { DueDay }
+import ./positions { ReasonQuote }
+import ./ticking { form_count }
 
-pub view Duties(duties: List<Duty>) {
-  live unanswered = duties.filter(duty => duty.kind is :unanswered)
-  live answered = duties.filter(duty => duty.kind is not :unanswered)
+pub view Duties(rows: List<Answered>, query: Query, on.query: Query) {
+  live unanswered = rows.count(row => row.answer is :unanswered)
+  live kinds = Kind.all.map(it => FilterOption { value: it.name, label: it.label })
+  live columns = [
+    column("duty.title", "Form", cell_class: "wrap", also_shows: ["words"]),
+    column("duty.kind", "Answer", options: @kinds, cell_class: "wrap", searchable: false),
+    column("duty.answer_by", "Answer by", searchable: false),
+  ]
+  live table =
+    data_table.table(rows, row => row.duty.form_id, @columns, query, on.query: on.query(value))
 
-  <div class="sections">
-    <section class="stack to-answer">
-      <h2>"To answer"</h2>
-      <Shortlist items={@unanswered} empty="Nothing is waiting for this desk.">
-        view row(duty) {
-          <DutyRow duty={duty}/>
-          if duty.answer_by is some(day) { <DueDay day={day} is_overdue={duty.is_overdue}/> }
+  <section class="stack duties">
+    <h2>"Forms under review"</h2>
+    <p class="muted">
+      if @unanswered == 0 {
+        "Nothing is waiting for this desk."
+      } else {
+        "This desk has {form_count(@unanswered)} to answer."
+      }
+    </p>
+    <DataTable table={@table} label="Forms under review" empty="There are none.">
+      view cell(row, field) {
+        match field {
+          "duty.title" => <DutyTitle duty={row.duty}/>
+          "duty.kind" => <DeskAnswer row={row}/>
+          else => if row.duty.answer_by is some(day) {
+            <DueDay day={day} is_overdue={row.duty.is_overdue and row.answer is :unanswered}/>
+          }
         }
-      </Shortlist>
-    </section>
-    <section class="stack answered">
-      <h2>"Answered, and still under review"</h2>
-      <Shortlist items={@answered} empty="There are none.">
-        view row(duty) {
-          <DutyRow duty={duty}/>
-          <span class="muted wide-only">{duty.kind.label}</span>
-        }
-      </Shortlist>
-    </section>
+      }
+    </DataTable>
+  </section>
+}
+
+view DutyTitle(duty: Duty) {
+  <div class="duty">
+    <a href="/forms/{duty.form_id}">{duty.title}</a>
+    if not duty.waiting.is_empty() {
+      <small class="muted second-line">"Waiting on this desk: {locale.list(duty.waiting)}"</small>
+    }
   </div>
 }
 
-view DutyRow(duty: Duty) {
-  <span class="mark {duty.kind.name}"></span>
-  <div>
-    <a href="/forms/{duty.form_id}">{duty.title}</a>
-    if not duty.waiting.is_empty() {
-      <small>"Waiting on this desk: {locale.list(duty.waiting)}"</small>
-    }
+view DeskAnswer(row: Answered) {
+  <div class="desk-answer">
+    <span class="mark {row.duty.kind.name}"></span>
+    <div>
+      <p>
+        if row.named is some(desk) { "Only because {desk} does" } else { {row.duty.kind.label} }
+      </p>
+      if row.answer is :own_reason(reason) { <ReasonQuote reason={reason}/> }
+    </div>
   </div>
 }
 
