@@ -10,6 +10,10 @@ import ./answering
 import ./history { Version }
 import ./state { State }
 
+export query is_offered(user: User, db: State, desk_id: Text) -> Bool {
+  access.may_answer(db, user, desk_id)
+}
+
 // A form, and the desk's answer on it, as they were when it was ticked.
 pub data Tick { version: Version, title: Text, answer: Answer }
 

@@ -1,5 +1,6 @@
 import tasks
-import server/scenarios { kill, start }
+import test_tabs { BrowserTab, css }
+import server/scenarios { kill, start, wait }
 import ../share/details { Details }
 import ./account { signed_in }
 import ./forms
@@ -157,5 +158,140 @@ test "a crash or a disk's failure leaves all of a batch's answers saved, or none
     found = ids.map(id => (town.review(id).standing, Int(town.lines(id).size)))
     is_saved = reply.end is :status(200) or found[0].0 is :ready
     expect found.all(it => it == if is_saved { (:ready, 2) } else { (:waiting, 1) })
+  })
+}
+
+fn open_tax_desk(town: Town) -> BrowserTab { town.clerk("Tax").open_tab("/desks/{town.id("Tax")}") }
+
+const confirmation = "dialog form > p, dialog li strong:not(.ground), dialog li p"
+
+test "the confirmation quotes each reason that would go, and the count leaves out the unchanged"
+    with test_tabs {
+  play(() => {
+    town = open_town()
+    ids = add_forms(town, ["A", "B", "C"], ["Tax"])
+    town.refer(ids[0], "Tax", "Water")
+    town.answer(ids[1], "Tax", reason("Article 9"))
+    for outsider in [town.clerk("Water"), copy town.coordinator] {
+      seen = outsider.open_tab("/desks/{town.id("Tax")}")
+      expect seen.count(css("tbody a")) == 3 and seen.count(css("tbody input, .answer-form")) == 0
+    }
+
+    tab = open_tax_desk(town)
+    expect tab.is_disabled("Answer the ticked forms")
+    for title in ["A", "B", "C"] { tab.click("Tick {title}") }
+    tab.click("Only because another desk does")
+    tab.type("Which desk?", "Water")
+    tab.click("Answer the ticked forms")
+    expect tab.texts(css(confirmation)) == [
+      "Tax needs the stamp only because Water does, which will be asked too wherever it isn't yet.",
+      "B",
+      "This reason would be replaced:",
+      "National law: Article 9",
+      "A",
+      "Already has this answer.",
+      "C",
+    ]
+    tab.click("Save for 3 forms")
+    expect tab.is_visible("2 forms changed.") and tab.is_visible("0 forms ticked")
+    expect tax_answers(town, ids).all(it => it == :because_of(town.id("Water")))
+  })
+}
+
+test "when a rule is repealed, a search finds the forms that rested on it" with test_tabs {
+  play(() => {
+    town = open_town()
+    ids = List.filled_by(30, n => town.add_form("Permit {n}", ["Tax"]))
+    other = town.add_form("Direct debit", ["Tax"])
+    town.answer(other, "Tax", reason("The bank asks"))
+    tab = open_tax_desk(town)
+    tab.visit("/desks/{town.id("Tax")}?filter=duty.kind:unanswered")
+    tab.click("Tick all that match")
+    tab.click("We have a reason of our own")
+    tab.type("What does it rest on?", "National law")
+    tab.type("Your reason", "Accounting rule 42")
+    tab.click("Answer the ticked forms")
+    tab.click("Save for 30 forms")
+    expect tax_answers(town, ids) == List.filled(30, reason("Accounting rule 42"))
+
+    tab.visit("/desks/{town.id("Tax")}")
+    tab.type("Search", "rule 42")
+    wait(1s)
+    tab.click("Tick all that match")
+    tab.click("We have no need of it")
+    tab.click("Answer the ticked forms")
+    expect tab.count(css("dialog li p", text: "National law: Accounting rule 42")) == 30
+    tab.click("Save for 30 forms")
+    expect tab.is_visible("30 forms changed.")
+    for id in ids {
+      expect town.lines(id)[2..] == ["Tanaka answered that Tax has no need of the stamp"]
+    }
+
+    expect tax_answers(town, ids + [other])
+      == List.filled(30, Answer.no_need) + [reason("The bank asks")]
+  })
+}
+
+test "the forms that stop a batch lose their ticks, and the rest can be sent again" with test_tabs {
+  play(() => {
+    town = open_town()
+    ids = add_forms(town, ["A", "B", "C"], ["Tax", "Water"])
+    (colleague, tab) = (town.seat("Tax", "Toda"), open_tax_desk(town))
+    for title in ["A", "B", "C"] { tab.click("Tick {title}") }
+    town.answer(ids[0], "Water", :no_need)
+    _ = colleague.send(town.answering(ids[1], "Tax", reason("Article 9")))
+    retitle(town, ids[2], "D")
+    wait(5s)
+    tab.click("We have no need of it")
+    tab.click("Answer the ticked forms")
+    tab.click("Save for 3 forms")
+    expect tab.texts(css(".refusal li"))
+      == ["B: The answer of Tax on it has changed.", "C: It has been retitled “D”."]
+    expect tax_answers(town, ids) == [:unanswered, reason("Article 9"), :unanswered]
+    expect ["A", "B", "D"].map(title => tab.is_checked("Tick {title}")) == [true, false, false]
+
+    tab.click("Answer the ticked forms")
+    tab.click("Save for 1 form")
+    expect tab.is_visible("1 form changed.")
+    expect tax_answers(town, ids) == [:no_need, reason("Article 9"), :unanswered]
+  })
+}
+
+test "a form that has left the list still stops the batch, and a typed reason stays"
+    with test_tabs {
+  play(() => {
+    town = open_town()
+    ids = add_forms(town, ["A", "B"], ["Tax"])
+    town.answer(ids[1], "Tax", :no_need)
+    tab = open_tax_desk(town)
+    tab.click("Tick all that match")
+    tab.click("We have a reason of our own")
+    tab.type("What does it rest on?", "National law")
+    tab.type("Your reason", "Article 9")
+    town.retire(ids[1])
+    wait(5s)
+    tab.click("Answer the ticked forms")
+    tab.click("Save for 2 forms")
+    expect tab.texts(css(".refusal li")) == ["B: Its stamp has been retired."]
+    expect tab.value("Your reason") == "Article 9"
+
+    // A reply that's lost doesn't turn a saved batch into a refused one.
+    tab.click("Answer the ticked forms")
+    tab.set_network(:lost_reply(1))
+    tab.click("Save for 1 form")
+    expect test_tabs.becomes_true(10s, () => tab.is_visible("1 form changed."))
+    expect not tab.is_checked("We have a reason of our own") and tab.count(css("#notices *")) == 0
+
+    tab.click("Tick A")
+    tab.click("Take back our answers")
+    tab.click("Answer the ticked forms")
+    expect tab.texts(css(confirmation)) == [
+      "Tax takes its answers back.",
+      "A",
+      "This reason would be taken back:",
+      "National law: Article 9",
+    ]
+    tab.click("Save for 1 form")
+    expect tax_answers(town, ids) == [:unanswered, :no_need] and town.lines(ids[0]).size == 3
   })
 }

@@ -31,56 +31,60 @@ pub view AnswerForm(
     if not @naming_us.is_empty() {
       <p class="muted">"{locale.list(@naming_us)} would keep it only for your sake."</p>
     }
-    <div class="choices" role="radiogroup" aria-label="Your answer">
-      <label>
-        <input type="radio" name="answer" value="no_need" checked={edit @draft} required/>
-        "We have no need of it"
-      </label>
-      <label>
-        <input type="radio" name="answer" value="because_of" checked={edit @draft}/>
-        "Only because another desk does"
-      </label>
-      <label>
-        <input type="radio" name="answer" value="own_reason" checked={edit @draft}/>
-        "We have a reason of our own"
-      </label>
-      if own.answer is not :unanswered {
-        <label>
-          <input type="radio" name="answer" value="unanswered" checked={edit @draft}/>
-          "Take back our answer"
-        </label>
-      }
-    </div>
-    if @draft.because_of.is_on() {
-      <ReferralField
-        named={edit @draft.because_of}
-        others={all_desks.filter(desk => desk.id != own.desk_id)}
-        on_form={positions.map(it => it.desk_id)}
+    <AnswerFields
+      draft={edit @draft}
+      take_back={if own.answer is not :unanswered { "Take back our answer" } else { none }}
+    >
+      others = all_desks.filter(desk => desk.id != own.desk_id)
+      on_form = positions.map(it => it.desk_id)
+      <DeskOptions label="On this form" offered={others.filter(desk => on_form.has(desk.id))}/>
+      <DeskOptions
+        label="Not yet on this form, and would be asked too"
+        offered={others.filter(desk => not on_form.has(desk.id))}
       />
-    }
-    if @draft.own_reason.is_on() { <ReasonFields reason={edit @draft.own_reason}/> }
+    </AnswerFields>
     <footer><button class="primary">"Save answer"</button></footer>
     if own.answer is not :unanswered { <NextDuty desk_id={own.desk_id}/> }
   </form>
 }
 
-view ReferralField(edit named: Draft<Text>, others: List<Desk>, on_form: List<Text>) {
-  <div>
+// `children` are the desks that can be named, and `take_back` labels that choice if it's offered.
+pub view AnswerFields(edit draft: Draft<Answer>, take_back: Str?, children: view()) {
+  <div class="choices" role="radiogroup" aria-label="Your answer">
     <label>
-      "Which desk?"
-      <select value={edit @named} required>
-        <option value="">"Choose a desk"</option>
-        <DeskOptions label="On this form" offered={others.filter(desk => on_form.has(desk.id))}/>
-        <DeskOptions
-          label="Not yet on this form, and would be asked too"
-          offered={others.filter(desk => not on_form.has(desk.id))}
-        />
-      </select>
+      <input type="radio" name="answer" value="no_need" checked={edit @draft} required/>
+      "We have no need of it"
     </label>
+    <label>
+      <input type="radio" name="answer" value="because_of" checked={edit @draft}/>
+      "Only because another desk does"
+    </label>
+    <label>
+      <input type="radio" name="answer" value="own_reason" checked={edit @draft}/>
+      "We have a reason of our own"
+    </label>
+    if take_back is some(words) {
+      <label>
+        <input type="radio" name="answer" value="unanswered" checked={edit @draft}/>
+        {words}
+      </label>
+    }
   </div>
+  if @draft.because_of.is_on() {
+    <div>
+      <label>
+        "Which desk?"
+        <select value={edit @draft.because_of} required>
+          <option value="">"Choose a desk"</option>
+          children()
+        </select>
+      </label>
+    </div>
+  }
+  if @draft.own_reason.is_on() { <ReasonFields reason={edit @draft.own_reason}/> }
 }
 
-view DeskOptions(label: Str, offered: List<Desk>) {
+pub view DeskOptions(label: Str, offered: List<Desk>) {
   if not offered.is_empty() {
     <optgroup label={label}>
       for desk in offered { <option value={desk.id}>{desk.name}</option> }

@@ -7,13 +7,16 @@ import extra/data_table { Query }
 import widgets/dialog
 import widgets/menus { Menu, MenuItem }
 import ../../src/account
+import ../../src/batch_answering
 import ../../src/desks { Desk }
 import ../../src/seats
-import ../../src/workload
+import ../../src/workload { Answered }
+import ./batch_answer_form { BatchAnswerForm }
 import ./clerks { Clerks }
 import ./duties { Duties }
 import ./layout { Field, Shell }
 import ./parts { DialogButtons, History, TitledDialog }
+import ./ticking
 
 view DeskScreen(
   id: Text,
@@ -28,6 +31,9 @@ view DeskScreen(
   live clerks = await Server.seats.at_desk(id)
   live seat_changes = await Server.seats.changes(id)
   live is_coordinator = await Server.account.is_coordinator()
+  live may_answer = await Server.batch_answering.is_offered(id)
+  live all_desks = await Server.desks.list()
+  live ticks = ticking.ticks<Answered>(row => row.duty.form_id)
 
   <title>{@desk.name}</title>
   <header>
@@ -37,6 +43,8 @@ view DeskScreen(
   <div class="with-aside">
     <Duties
       rows={@rows}
+      ticks={@ticks}
+      may_tick={@may_answer}
       query={Query {
         search: @search,
         filter: @filter,
@@ -47,6 +55,9 @@ view DeskScreen(
       on.query={(@search, @filter, @sort, @page, @page_size) = value.parts()}
     />
     <div class="sections">
+      if @may_answer {
+        <BatchAnswerForm desk={@desk} all_desks={@all_desks} ticks={@ticks}/>
+      }
       <Clerks desk_id={id} clerks={@clerks} may_change={@is_coordinator}/>
       <History title="Seat changes" lines={@seat_changes} empty="None have been recorded."/>
     </div>

@@ -5,9 +5,15 @@ import ../../share/answers { Kind }
 import ../../src/workload { Answered, Duty }
 import ./parts { DueDay }
 import ./positions { ReasonQuote }
-import ./ticking { form_count }
+import ./ticking { TickBar, TickBox, form_count, ticks }
 
-pub view Duties(rows: List<Answered>, query: Query, on.query: Query) {
+pub view Duties(
+  rows: List<Answered>,
+  ticks: ticks<Answered>,
+  may_tick: Bool,
+  query: Query,
+  on.query: Query,
+) {
   live unanswered = rows.count(row => row.answer is :unanswered)
   live kinds = Kind.all.map(it => FilterOption { value: it.name, label: it.label })
   live columns = [
@@ -27,10 +33,22 @@ pub view Duties(rows: List<Answered>, query: Query, on.query: Query) {
         "This desk has {form_count(@unanswered)} to answer."
       }
     </p>
+    if may_tick {
+      <TickBar
+        ticks={ticks}
+        label="Tick all that match"
+        on.tick_all={ticks.add(@table.matching_rows())}
+      />
+    }
     <DataTable table={@table} label="Forms under review" empty="There are none.">
       view cell(row, field) {
         match field {
-          "duty.title" => <DutyTitle duty={row.duty}/>
+          "duty.title" => <div class="ticked">
+            if may_tick {
+              <TickBox ticks={ticks} row={row} title={row.duty.title}/>
+            }
+            <DutyTitle duty={row.duty}/>
+          </div>
           "duty.kind" => <DeskAnswer row={row}/>
           else => if row.duty.answer_by is some(day) {
             <DueDay day={day} is_overdue={row.duty.is_overdue and row.answer is :unanswered}/>
