@@ -66,7 +66,7 @@ None.
 - A coordinator can only tick a form that's ready. Any change to it since then refuses the retirements, whose confirmation adds up the forms a year.
 
 ### Importing
-- A coordinator pastes rows with tabs between the cells, and a cell with a line break in quotes. Empty rows and spaces around a cell are ignored. A line break in a title becomes a space.
+- A coordinator pastes rows with tabs between the cells, and a cell with a line break in quotes. Quotes round a whole cell are dropped, and any others stay. Empty rows and spaces around a cell are ignored. A line break in a title becomes a space.
 - The headings are Form, one or more of Desk, and optionally Note, Forms a year and Answer by, spelled just so and in any order. Any other is refused, and so is a second of any but Desk. A column with no heading has to be empty.
 - A desk is found by any name that looks like its own, and is never created. Of two that an earlier build let in, only the exact name finds one.
 - A number may have commas or wide digits. A day reads 2027-03-01 or 2027/3/1.

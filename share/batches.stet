@@ -15,3 +15,14 @@ pub fn check_size(forms: Int) {
     fail calls.invalid("Nothing was saved. A batch can have up to {max_forms.with_commas()} forms.")
   }
 }
+
+// That's room for 1,000 forms with the longest titles and notes.
+pub const max_paste_characters = 2_000_000
+
+// The page asks this too, since the server won't even read a far larger paste.
+pub fn check_paste_size(paste: Str) {
+  if paste.char_count() > max_paste_characters {
+    limit = max_paste_characters.with_commas()
+    fail calls.invalid("That's too much to paste at once. The limit is {limit} characters.")
+  }
+}

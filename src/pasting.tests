@@ -1,0 +1,95 @@
+// In these, | stands for a tab.
+fn rows(text: Str) -> List<Row> { read(text.replace("|", "\t")) }
+
+test "cells are found by their headings, and a row has its number in the spreadsheet" {
+  ending = each("\n", "\r\n")
+  lines: [Str] = [
+    "",
+    " Desk |Form|Forms a year|Desk|Answer by|Note|",
+    "Tax|Refund|1,800|ｗａｔｅｒ|2099/3/1|\"First line",
+    "second \"\"line\"\"\"",
+    "|||\u{3000}||",
+    "",
+    "Water|The \"blue\" form|４０",
+    "|\u{3000}Dog licence ||Tax|||",
+    "Tax|\"Blue\" form|||||stray",
+    "Tax| \"Two",
+    "lines\" ",
+    "",
+  ]
+  expect rows(each("", "\u{feff}") + lines.join(ending)) == [
+    Row {
+      number: 3,
+      title: "Refund",
+      desks: ["Tax", "ｗａｔｅｒ"],
+      note: "First line\nsecond \"line\"",
+      yearly_count: "1,800",
+      answer_by: "2099/3/1",
+    },
+    Row { number: 6, title: `The "blue" form`, desks: ["Water"], yearly_count: "４０" },
+    Row { number: 7, title: "Dog licence", desks: ["Tax"] },
+    Row { number: 8, title: `"Blue" form`, desks: ["Tax"], has_stray_cell: true },
+    Row { number: 9, title: "Two lines", desks: ["Tax"] },
+  ]
+}
+
+test "a paste that can't be read is refused in plain words" {
+  (text, message) = each(
+    (
+      "Form|Desk|Desk 2\nA|Tax|",
+      "“Desk 2” isn't one of the headings, which are Form, Desk, Note, Forms a year, Answer by.",
+    ),
+    ("Form|Note\nA|B", "The first row needs the heading Desk."),
+    ("Desk\nTax", "The first row needs the heading Form."),
+    ("Form|Desk|Note|Note\nA|Tax", "The first row can only have the heading Note once."),
+    (
+      "Form|Desk\n\"A\nB\"|Tax\n\"C|Tax\nD|Tax",
+      "Row 3 can't be read. Look for a quote that isn't closed.",
+    ),
+    ("Form|Desk\n", "Paste a row of headings, and a row for each form."),
+    ("", "Paste a row of headings, and a row for each form."),
+  )
+  expect rows(text) fails e and e.message == message
+}
+
+test "a paste can have 2,000,000 characters and 10,000 rows, and no more" {
+  longest = "Form|Desk\nA|" + "税".repeat(2_000_000 - 12)
+  expect rows(longest).size == 1
+  expect rows(longest + "税") fails e and e.message.ends_with("The limit is 2,000,000 characters.")
+  tallest = "Form|Desk\n" + "A|Tax\n\n".repeat(10_000)
+  expect rows(tallest).size == 10_000
+  expect rows(tallest + "B") fails e and e.message.ends_with("The limit is 10,000 rows.")
+}
+
+type Piece = letter | kanji | space | quote | tab | line_break
+
+table Piece.text(self) -> Str {
+  :letter     => "a"
+  :kanji      => "税"
+  :space      => " "
+  :quote      => "\""
+  :tab        => "\t"
+  :line_break => "\n"
+}
+
+test "any notes come back as a spreadsheet copied them" (notes: List<List<Piece>>) {
+  texts = notes.map(pieces => "<{pieces.map(piece => piece.text()).join("")}>") + ["last"]
+  cells = texts.map(text => {
+    if text.has('\n') or text.has('\t') { "\"{text.replace("\"", "\"\"")}\"" } else { text }
+  })
+
+  found = read("Note\tForm\tDesk\n" + cells.map(cell => "{cell}\tA\tTax\n").join(""))
+  expect found.map(row => row.note) == texts
+  for index, row in found { expect row.number == index + 2 and row.desks == ["Tax"] }
+}
+
+expect read_number(each("1800", "1,800", "１，８００", "0１8００")) == 1_800
+
+expect read_number(each("", ",", "1,", "1,,800", "-5", "+5", "1.5", "1 800", "10²", "9".repeat(30)))
+  is none
+
+expect read_day(each("2027-03-01", "2027/3/1", "2027/03/01", "２０２７\u{ff0f}３\u{ff0f}１"))
+  == time.Date.of(2027, 3, 1)
+
+expect read_day(each("", "27/3/1", "3/1/2027", "2027-3/1", "2027/2/30", "2027/3", "2027/3/1/1"))
+  is none
