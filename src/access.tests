@@ -54,6 +54,7 @@ test "no request breaks a rule" (seed: request_search.Seed) with scenarios {
 const only_for_coordinators: List<Text> = [
   "/_calls/people/*",
   "/_calls/forms/*",
+  "/_calls/importing/*",
   "/_calls/retiring/*",
   "/_calls/desks/* except /_calls/desks/list /_calls/desks/one",
   "/_calls/seats/* except /_calls/seats/at_desk /_calls/seats/changes",
@@ -105,6 +106,7 @@ fn review_a_form(coordinator: TestClient, clerk: TestClient, name: Str) {
   coordinator.send(Server.retiring.bring_back(town.seen(form), "Asked again by {name}"))
   town.desk_ids["Tax"] = desk_ids[0]
   _ = clerk.send(town.answering_all([form], "Tax", :no_need))
+  _ = coordinator.send(town.importing("Form\tDesk\nImported {name}\tTax {name}"))
 }
 
 fn correct_mistakes(coordinator: TestClient, name: Str) {

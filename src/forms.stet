@@ -2,6 +2,7 @@
 must only panic explicitly
 
 import calls { Edit, Seen }
+import time
 import server/backend { Staff, Tx }
 import ../share/answers { Answer }
 import ../share/details { Details, why_title_is_fixed }
@@ -35,7 +36,7 @@ export mutation add(
 
   id = tx.new_id()
   check_title(db, id, details.title)
-  check_day(details, tx.now)
+  check_day(details.answer_by, tx.now)
 
   answers = Map.of(desk_ids, desk_id => (desk_id, Answer.unanswered))
   desk_names = answers.keys().map(desk_id => Text(access.desk(db, desk_id).name))
@@ -72,7 +73,7 @@ export mutation update(
     check_title(db, id, details.title)
   }
 
-  if details.answer_by != form.details.answer_by { check_day(details, tx.now) }
+  if details.answer_by != form.details.answer_by { check_day(details.answer_by, tx.now) }
 
   db.forms.put(id, Form { ..form, details })
   history.record(edit db, edit tx, id, describe_change(form.details, details))
@@ -192,8 +193,8 @@ fn check_title(db: State, id: Str, title: Str) {
   }
 }
 
-fn check_day(details: Details, now: Moment) {
-  if details.answer_by is some(day) and day < calendar.day_of(now) {
+pub fn check_day(answer_by: time.Date?, now: Moment) {
+  if answer_by is some(day) and day < calendar.day_of(now) {
     fail calls.invalid("The day to answer by has already passed.")
   }
 }

@@ -9,6 +9,7 @@ import ./deleted
 import ./desks
 import ./forms
 import ./history
+import ./importing
 import ./overview
 import ./people
 import ./referrals
@@ -28,7 +29,8 @@ pub fn config() -> http.Config {
   }
 }
 
-// A batch may quote 1,000 reasons of 1,000 characters, each of which JSON may write as six bytes.
+// A paste may have two million characters, and a batch may quote 1,000 reasons of 1,000. JSON
+// writes a character in up to six bytes.
 const for_batches = http.Options { max_body: 16 << 20 }
 
 // A file's add_routes serves its queries and mutations.
@@ -49,7 +51,11 @@ pub fn add(edit router: backend.Router) {
   review.add_routes(edit router)
   seats.add_routes(edit router)
   workload.add_routes(edit router)
-  router.with(for_batches, group => batch_answering.add_routes(edit group))
+  router.with(for_batches, group => {
+    batch_answering.add_routes(edit group)
+    importing.add_routes(edit group)
+  })
+
   backend.add_sign_out(edit router, database)
   router.background(() => account_mail.send_codes(database))
   router.background(() => account_mail.send_links(database))

@@ -10,6 +10,7 @@ import ./batch_answering
 import ./desks
 import ./forms
 import ./history { Version }
+import ./importing
 import ./people { invited }
 import ./retiring
 import ./review { Review }
@@ -90,6 +91,16 @@ pub fn Town.refer(self, form: Str, desk: Str, named: Str) {
 
 pub fn Town.seen(self, form: Str) -> Seen<Version> { Seen.of(@review(form).version) }
 pub fn Town.retire(self, form: Str) { @coordinator.send(Server.retiring.retire(@seen(form))) }
+
+// The call that a coordinator would make, who previewed this just now.
+pub fn Town.importing(self, paste: Str) -> ExportCall<Outcome> {
+  shown = @coordinator.send(Server.importing.preview(paste)).filter_map(row => {
+    :add(form) = row.verdict else return none
+    importing.Shown { number: row.number, title: row.title, desk_ids: form.desks.map(it => it.id) }
+  })
+
+  Server.importing.confirm(paste, shown)
+}
 
 // The call that someone at this desk would make, who ticked these forms just now.
 pub fn Town.answering_all(self, forms: [Text], desk: Str, answer: Answer) -> ExportCall<Outcome> {

@@ -1,0 +1,158 @@
+// A coordinator adds many forms at once, from a spreadsheet.
+must only panic explicitly
+
+import calls
+import server/backend { Now, Staff, Tx }
+import ../share/batches { Outcome, Stop }
+import ../share/details { Details, Note, Title, YearlyCount }
+import ./desks { Desk }
+import ./forms
+import ./pasting
+import ./state { State }
+import ./wording { name_key }
+
+pub data NewForm { details: Details, desks: List<Desk> }
+
+pub type Verdict = add(NewForm) | already_listed | problems(List<Text>)
+
+// What would become of one row. `number` is the one that it has in the spreadsheet.
+pub data Row { key number: Int, title: Text, verdict: Verdict }
+
+export query preview(_: Staff, db: State, now: Now, paste: Text) -> List<Row> {
+  plan(db, now, paste)
+}
+
+fn plan(db: State, now: Moment, paste: Str) -> List<Row> {
+  var rows = List<Row>(), first_rows = Map<Text, Int>(), batch_size = 0
+  for row in pasting.read(paste) {
+    title_key = name_key(row.title)
+    if not row.title.is_empty() and db.forms.count_by(it => it.title, title_key) > 0 {
+      rows.push(Row { number: row.number, title: row.title, verdict: :already_listed })
+      continue
+    }
+
+    batch_size += 1
+    batches.check_size(batch_size)
+    verdict = judge(db, now, row, first_rows.get(title_key))
+    rows.push(Row { number: row.number, title: row.title, verdict })
+    if not row.title.is_empty() { _ = first_rows.get_or_insert(title_key, row.number) }
+  }
+
+  rows
+}
+
+// `earlier_row` is the first whose title looks like this one's.
+fn judge(db: State, now: Moment, row: pasting.Row, earlier_row: Int?) -> Verdict {
+  var problems = List<Text>()
+  if earlier_row is some(number) {
+    problems.push("Its title looks like the one in row {number}.")
+  }
+
+  found = find_desks(db, row.desks, edit problems)
+  details = read_details(row, now, edit problems)
+  if row.has_stray_cell {
+    problems.push("It has something in a column with no heading.")
+  }
+
+  if details is some(valid) and problems.is_empty() {
+    :add(NewForm { details: valid, desks: found })
+  } else {
+    :problems(problems)
+  }
+}
+
+fn find_desks(db: State, names: [Text], edit problems: List<Text>) -> List<Desk> {
+  if names.is_empty() { problems.push("It needs at least one desk.") }
+  var found = List<Desk>()
+  for name in Set.of(names) {
+    alike = db.desks
+      .all_with_key(it => it.name, name_key(name))
+      .to_list()
+      .map(((id, desk)) => Desk { id, name: desk.name })
+
+    // An earlier build let in desks whose names look alike.
+    if alike.first_where(desk => alike.size == 1 or desk.name == name) is some(desk) {
+      if not found.has(desk) { found.push(desk) }
+    } else if alike.is_empty() {
+      problems.push("There's no desk called {name}.")
+    } else {
+      problems.push("More than one desk looks like {name}. Give its exact name.")
+    }
+  }
+
+  found
+}
+
+fn read_details(row: pasting.Row, now: Moment, edit problems: List<Text>) -> Details? {
+  (title, note) = (Title.of(row.title), Note.of(row.note))
+  if title is none { problems.push("It needs a title of up to 120 characters.") }
+  if note is none { problems.push("Its note is over 1,000 characters.") }
+
+  yearly_count = if pasting.read_number(row.yearly_count) is some(n) {
+    YearlyCount.of(n)
+  } else {
+    none
+  }
+
+  if yearly_count is none and not row.yearly_count.is_empty() {
+    problems.push("“{row.yearly_count}” isn't a whole number from 0 to 10,000,000.")
+  }
+
+  answer_by = pasting.read_day(row.answer_by)
+  if answer_by is none and not row.answer_by.is_empty() {
+    problems.push("“{row.answer_by}” isn't a day such as 2027-03-01 or 2027/3/1.")
+  }
+
+  forms.check_day(answer_by, now) catch e { problems.push(e.message) }
+  Details { title: try title, note: try note, yearly_count, answer_by }
+}
+
+// A form that the preview said would be added. Its other details depend on the paste alone.
+pub data Shown { number: Int, title: Text, desk_ids: List<Text> }
+
+// Each form goes through `forms.add`, so a batch can do nothing that that can't.
+export mutation confirm(
+  staff: Staff,
+  edit db: State,
+  edit tx: Tx,
+  paste: Text,
+  shown: List<Shown>,
+) -> Outcome {
+  rows = plan(db, tx.now, paste)
+  by_number = Map.of(shown, it => (it.number, copy it))
+  stops = rows.filter_map(row => {
+    some(Stop {
+      id: "{row.number}",
+      title: row.title,
+      why: try obstacle(row, by_number.get(row.number)),
+    })
+  })
+
+  if not stops.is_empty() { return :refused(stops) }
+
+  added = rows.filter_map(row => if row.verdict is :add(form) { some(copy form) } else { none })
+  if added.size != shown.size {
+    fail calls.invalid("That isn't the paste that was previewed.")
+  }
+
+  for form in added {
+    _ = forms.add(staff, edit db, edit tx, form.details, form.desks.map(desk => desk.id))
+  }
+
+  :saved(added.size)
+}
+
+fn obstacle(row: Row, shown: Shown?) -> Text? {
+  match row.verdict {
+    :problems(found) => found.join(" ")
+    :already_listed if shown is none => none
+    :already_listed => "A form whose title looks like it has been listed since the preview."
+    :add(form) => {
+      was = shown else return "The preview skipped it, but it's no longer listed."
+      if form.details.title != was.title { return "The preview had another title in its row." }
+      has_same_desks = form.desks.all(desk => was.desk_ids.has(desk.id))
+        and was.desk_ids.all(id => form.desks.any(desk => desk.id == id))
+      if has_same_desks { none } else { "Its desks would differ from those in the preview." }
+    }
+  }
+}

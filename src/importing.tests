@@ -1,0 +1,229 @@
+import tasks
+import time
+import server/scenarios { kill, start, wait }
+import ./main { play }
+import ./people { invited }
+import ./register
+import ./town { Town, open_town, stops }
+
+with scenarios
+
+// In these, | stands for a tab.
+fn pasted(lines: [Str]) -> Text { lines.join("\n").replace("|", "\t") }
+
+const three_forms = pasted([
+  "Desk|Form|Forms a year|Desk|Answer by|Note",
+  "Tax|Refund|1,800|ｗａｔｅｒ|2099/3/1|\"First line",
+  "second line\"",
+  "|||||",
+  "Water|The \"blue\" form|４０|Water||",
+  "Tax| Dog licence ||||",
+])
+
+const two_forms = pasted(["Form|Desk", "Leak report|Water", "Parking|Tax"])
+
+fn listed(town: Town) -> List<register.Row> { town.coordinator.send(Server.register.rows()) }
+
+fn titles(town: Town) -> List<Text> { listed(town).map(row => row.title) }
+
+fn previewed(town: Town, paste: Str) -> List<Text> {
+  town.coordinator.send(Server.importing.preview(paste)).map(row => match row.verdict {
+    :add(form) => "{row.number} for {form.desks.map(desk => desk.name).join(", ")}"
+    :already_listed => "{row.number} listed"
+    :problems(found) => "{row.number} {found.join(" ")}"
+  })
+}
+
+test "a coordinator imports forms, which are then as if each had been added singly" {
+  play(() => {
+    town = open_town()
+    expect previewed(town, three_forms) == ["2 for Tax, Water", "4 for Water", "5 for Tax"]
+    (batch, clerk) = (town.importing(three_forms), town.clerk("Tax"))
+    expect clerk.send(Server.importing.preview(three_forms)) fails e and e.kind is :forbidden
+    expect clerk.send(batch) fails e and e.kind is :forbidden
+    expect titles(town).is_empty()
+
+    expect town.coordinator.send(batch) == :saved(3)
+    reviews = listed(town).map(row => town.review(row.id))
+    expect reviews.map(it => it.details) == [
+      Details { title: "Dog licence" },
+      Details {
+        title: "Refund",
+        note: "First line\nsecond line",
+        yearly_count: 1_800,
+        answer_by: time.Date.of(2099, 3, 1),
+      },
+      Details { title: `The "blue" form`, yearly_count: 40 },
+    ]
+    expect reviews.map(it => it.positions.map(at => at.desk))
+      == [["Tax"], ["Tax", "Water"], ["Water"]]
+    expect reviews.all(it => it.positions.all(at => at.answer is :unanswered))
+    expect reviews.map(it => town.lines(it.version.id)) == [
+      ["Kondo added the form, and asked Tax"],
+      ["Kondo added the form, and asked Tax, Water"],
+      ["Kondo added the form, and asked Water"],
+    ]
+  })
+}
+
+const with_problems: List<Str> = [
+  "Form|Desk|Answer by",
+  "REFUND|Roads|",
+  "Leak report|Roads|",
+  "Meter change|Water|",
+  "meter change|Tax|",
+  "Bus pass||",
+  "Parking|Tax|2020-01-01",
+]
+
+test "any problem blocks an import, and a form that's already listed is skipped unchecked" {
+  play(() => {
+    town = open_town()
+    refund = town.add_form("Refund", ["Tax"])
+    if each(false, true) {
+      town.answer(refund, "Tax", :no_need)
+      town.retire(refund)
+    }
+
+    before = town.review(refund)
+    expect previewed(town, pasted(with_problems)) == [
+      "2 listed",
+      "3 There's no desk called Roads.",
+      "4 for Water",
+      "5 Its title looks like the one in row 4.",
+      "6 It needs at least one desk.",
+      "7 The day to answer by has already passed.",
+    ]
+    expect stops(town.coordinator.send(town.importing(pasted(with_problems)))).size == 4
+    expect titles(town) == ["Refund"]
+
+    mended = pasted([0, 1, 3, 1].map(index => with_problems[index]))
+    expect town.coordinator.send(town.importing(mended)) == :saved(1)
+    expect titles(town) == ["Meter change", "Refund"] and town.review(refund) == before
+  })
+}
+
+test "a row shows all of its problems, and the longest details are taken" {
+  play(() => {
+    town = open_town()
+    paste = pasted([
+      "Form|Desk|Desk|Note|Forms a year|Answer by",
+      "{"税".repeat(121)}|Roads|Parks|{"税".repeat(1_001)}|10,000,001|2027/2/30|x",
+      "\u{200b}|Tax",
+      "|Tax",
+      "{"税".repeat(120)}|Tax||{"税".repeat(1_000)}|10,000,000|2027/3/1",
+    ])
+    first_row: [Str] = [
+      "2 There's no desk called Roads. There's no desk called Parks.",
+      "It needs a title of up to 120 characters. Its note is over 1,000 characters.",
+      "“10,000,001” isn't a whole number from 0 to 10,000,000.",
+      "“2027/2/30” isn't a day such as 2027-03-01 or 2027/3/1.",
+      "It has something in a column with no heading.",
+    ]
+    expect previewed(town, paste) == [
+      first_row.join(" "),
+      "3 It needs a title of up to 120 characters.",
+      "4 It needs a title of up to 120 characters.",
+      "5 for Tax",
+    ]
+  })
+}
+
+fn swap_tax_and_water(town: Town) {
+  for (desk, name) in [("Tax", "Spare"), ("Water", "Tax"), ("Tax", "Water")] {
+    town.rename(desk, name)
+  }
+}
+
+test "confirming is refused if the forms to be added, or their desks, would differ" {
+  play(() => {
+    town = open_town()
+    (skipped, differs) =
+      (town.add_form("Old", ["Tax"]), "Its desks would differ from those in the preview.")
+    batch = town.importing(pasted([
+      "Form|Desk|Desk|Answer by",
+      "A|Water",
+      "B|Tax||2027/3/1",
+      "C|Tax|Water",
+      "D|Housing",
+      "old|Tax",
+      "E|Accounts",
+    ]))
+    swap_tax_and_water(town)
+    town.rename("Housing", "HOUSING")
+    town.edit_details(skipped, Details { title: "e" })
+    wait(7h)
+    expect stops(town.coordinator.send(batch)) == [
+      "A: {differs}",
+      "B: The day to answer by has already passed.",
+      "old: The preview skipped it, but it's no longer listed.",
+      "E: A form whose title looks like it has been listed since the preview.",
+    ]
+    expect titles(town) == ["e"]
+  })
+}
+
+test "nor is a paste imported under another's preview" {
+  play(() => {
+    town = open_town()
+    shown = [(2, "A"), (3, "B")].map(((number, title)) => Shown {
+      number,
+      title,
+      desk_ids: [town.id("Tax")],
+    })
+
+    retitled = Server.importing.confirm(pasted(["Form|Desk", "A|Tax", "C|Tax"]), shown)
+    expect stops(town.coordinator.send(retitled))
+      == ["C: The preview had another title in its row."]
+    shorter = Server.importing.confirm(pasted(["Form|Desk", "A|Tax"]), shown)
+    expect town.coordinator.send(shorter) fails e and e.kind is :invalid
+    expect titles(town).is_empty()
+  })
+}
+
+test "only the forms to be added count toward the limit" {
+  play(() => {
+    town = open_town()
+    paste = "Form\tDesk\n" + List.filled_by(1_001, n => "Form {n}\tTax\n").join("")
+    expect previewed(town, paste) fails e and e.message.ends_with("up to 1,000 forms.")
+    _ = town.add_form("Form 7", ["Tax"])
+    expect previewed(town, paste).count(row => row.ends_with("for Tax")) == 1_000
+  })
+}
+
+test "of two desks that an earlier build let look alike, only the exact name finds one" {
+  var db = State {}, problems = List<Text>()
+  for (id, name) in [("a", "Tax"), ("b", "ｔａｘ")] { db.desks.insert(id, state.Desk { name }) }
+  expect find_desks(db, ["ｔａｘ", "TAX"], edit problems).map(desk => desk.id) == ["b"]
+  expect problems == ["More than one desk looks like TAX. Give its exact name."]
+}
+
+test "when two imports share a title, just one of them is saved" {
+  set_time_limit(2m)
+  play(() => {
+    town = open_town()
+    senders = [copy town.coordinator, invited("Kato", :coordinator).0]
+    sent = [two_forms, pasted(["Form|Desk", "Bus pass|Tax", "parking|Tax"])].map(
+      it => town.importing(it)
+    )
+    simulate(only: [], () => {
+      are_saved = tasks.map_index(2, index => senders[index].send(sent[index]) is :saved(_))
+      expect are_saved[0] != are_saved[1]
+      expect titles(town)
+        == if are_saved[0] { ["Leak report", "Parking"] } else { ["Bus pass", "parking"] }
+    })
+  })
+}
+
+test "a crash or a disk's failure leaves all of an import's forms added, or none" {
+  set_time_limit(2m)
+  play(() => {
+    town = open_town()
+    batch = town.importing(three_forms)
+    reply = simulate(() => town.coordinator.post_call(batch))
+    kill()
+    start([])
+    revisions = listed(town).map(row => row.revision)
+    expect revisions == [1, 1, 1] or (revisions.is_empty() and reply.end is not :status(200))
+  })
+}
