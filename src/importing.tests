@@ -1,4 +1,5 @@
 import tasks
+import test_tabs { BrowserTab, css }
 import time
 import server/scenarios { kill, start, wait }
 import ./main { play }
@@ -225,5 +226,88 @@ test "a crash or a disk's failure leaves all of an import's forms added, or none
     start([])
     revisions = listed(town).map(row => row.revision)
     expect revisions == [1, 1, 1] or (revisions.is_empty() and reply.end is not :status(200))
+  })
+}
+
+fn show_preview(tab: BrowserTab, paste: Str) {
+  tab.type("Pasted rows", paste)
+  tab.click(test_tabs.role(:button, "Preview"))
+}
+
+test "the page previews each form with its desks and details, and then adds them" with test_tabs {
+  play(() => {
+    town = open_town()
+    clerk_tab = town.clerk("Tax").open_tab("/forms")
+    expect not clerk_tab.is_visible("Import forms")
+    clerk_tab.visit("/forms/import")
+    expect not clerk_tab.is_visible("Pasted rows")
+
+    tab = town.coordinator.open_tab("/forms")
+    tab.click("Import forms")
+    show_preview(tab, three_forms)
+    expect tab.texts(css(".preview tbody td")) == [
+      "Refund First line second line", "2", "To be added", "Tax, Water", "Mar 1, 2099", "1,800",
+      `The "blue" form`, "4", "To be added", "Water", "", "40",
+      "Dog licence", "5", "To be added", "Tax", "", "",
+    ]
+    expect titles(town).is_empty()
+    tab.click("Add 3 forms")
+    expect tab.is_visible("3 forms added.")
+    expect tab.texts(css("tbody a")) == ["Dog licence", "Refund", `The "blue" form`]
+  })
+}
+
+test "the page shows every problem by its row, and only confirms the paste that it previewed"
+    with test_tabs {
+  play(() => {
+    town = open_town()
+    _ = town.add_form("Refund", ["Tax"])
+    tab = town.coordinator.open_tab("/forms/import")
+    show_preview(tab, pasted(with_problems))
+    expect tab.texts(css(".refusal li")) == [
+      "Row 3: There's no desk called Roads.",
+      "Row 5: Its title looks like the one in row 4.",
+      "Row 6: It needs at least one desk.",
+      "Row 7: The day to answer by has already passed.",
+    ]
+    expect tab.texts(css(".preview .badge"))[..3]
+      == ["Already listed", "Has a problem", "To be added"]
+    expect tab.is_disabled("Add 1 form")
+
+    show_preview(tab, pasted(["Form|Desk|Desk 2", "Parking|Tax|Water"]))
+    expect tab.has_text(css("form"), "“Desk 2” isn't one of the headings")
+    show_preview(tab, two_forms)
+    expect tab.is_enabled("Add 2 forms")
+    tab.type("Pasted rows", pasted([0, 1, 3].map(index => with_problems[index])))
+    expect tab.count(css(".preview")) == 0
+    tab.click("Preview")
+    expect tab.is_visible("1 form to add, and 1 already listed. Nothing has been saved yet.")
+    tab.click("Add 1 form")
+    expect titles(town) == ["Meter change", "Refund"]
+  })
+}
+
+test "a refused confirmation names its forms, and leaves the paste there" with test_tabs {
+  play(() => {
+    town = open_town()
+    tab = town.coordinator.open_tab("/forms/import")
+    show_preview(tab, two_forms)
+    is_swapped = each(false, true)
+    if is_swapped {
+      swap_tax_and_water(town)
+    } else {
+      kato = Town { ..town, coordinator: invited("Kato", :coordinator).0 }
+      _ = kato.add_form("leak report", ["Water"])
+    }
+
+    wait(5s)
+    tab.click("Add 2 forms")
+    expect tab.texts(css(".refusal li strong"))
+      == if is_swapped { ["Leak report:", "Parking:"] } else { ["Leak report:"] }
+    expect not titles(town).has("Parking") and tab.value("Pasted rows") == two_forms
+
+    tab.click("Preview")
+    tab.click(if is_swapped { "Add 2 forms" } else { "Add 1 form" })
+    expect titles(town).has("Parking")
   })
 }

@@ -11,6 +11,7 @@ import ./form_editors
 import ./form_screen
 import ./forms_screen
 import ./history_screen
+import ./import_screen
 import ./map_screen
 import ./overview_screen
 import ./people_screen

@@ -52,7 +52,12 @@ view FormsScreen(
       <a class="button ghost" href="/answers.csv" download>
         <Icon name={icons.download}/>"Download answers"
       </a>
-      if @is_coordinator { <a class="button primary" href="/forms/new">"Add a form"</a> }
+      if @is_coordinator {
+        <a class="button ghost" href="/forms/import">
+          <Icon name={icons.clipboard_paste}/>"Import forms"
+        </a>
+        <a class="button primary" href="/forms/new">"Add a form"</a>
+      }
     </div>
   </header>
   if @is_coordinator {

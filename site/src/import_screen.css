@@ -1,0 +1,2 @@
+form { max-width: none }
+textarea { height: 12rem; field-sizing: fixed; white-space: pre; overflow: auto }
