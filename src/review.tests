@@ -25,10 +25,10 @@ test "the drawing shows who is waiting on whom, and follows each new answer" wit
       "An empty circle",
       "Tax and Water only point at each other. 1 desk waits on them.",
       "No answer yet",
-      "Accounts has yet to answer.",
+      "Nobody waits on this desk.",
     ]
     expect tab.texts(css(".ends-in-circle .seal.referral span")) == ["Housing", "Tax", "Water"]
-    expect tab.texts(css(".seal.unanswered span")) == ["Accounts"]
+    expect tab.texts(css(".lone li")) == ["Accounts"]
     expect tab.count(css(".arrow")) == 3
     for (desk, named) in referrals { expect points_at(tab, desk, named) }
 
@@ -44,5 +44,23 @@ test "the drawing shows who is waiting on whom, and follows each new answer" wit
     expect tab.texts(css(".seal.own_reason span")) == ["Water"]
     expect tab.count(css(".arrow")) == 2
     expect points_at(tab, "Housing", "Tax") and points_at(tab, "Tax", "Water")
+  })
+}
+
+test "the silent desks that nobody waits on share one card" with test_tabs {
+  play(() => {
+    town = open_town()
+    form = town.add_form("Refund", ["Accounts", "Housing", "Tax", "Water"])
+    tab = town.coordinator.open_tab("/forms/{form}")
+    expect tab.texts(css("figcaption > *")) == ["No answer yet", "Nobody waits on these desks."]
+    expect tab.texts(css(".lone li")) == ["Accounts", "Housing", "Tax", "Water"]
+    expect tab.count(css(".seal")) == 0
+
+    town.refer(form, "Tax", "Housing")
+    wait(5s)
+    expect tab.texts(css("figcaption > span"))
+      == ["Housing has yet to answer. 1 desk waits on them.", "Nobody waits on these desks."]
+    expect tab.texts(css(".seal.unanswered span")) == ["Housing"]
+    expect tab.texts(css(".lone li")) == ["Accounts", "Water"]
   })
 }

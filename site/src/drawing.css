@@ -11,5 +11,9 @@ strong { font-size: 1rem }
 .ends-in-silence strong { color: var(--warning) }
 .ends-in-no_need strong { color: var(--success) }
 
-.legend { display: flex; flex-wrap: wrap; gap: .25rem 1.25rem; padding: 0; font-size: .8125rem; color: var(--muted-foreground) }
-.legend li { display: flex; align-items: center; gap: .4rem; margin: 0 }
+.lone { flex: 0 1 auto; align-self: start; min-width: 14rem }
+
+.legend, .lone ul { display: flex; flex-wrap: wrap; gap: .25rem 1.25rem; padding: 0; font-size: .8125rem }
+.legend { color: var(--muted-foreground) }
+.lone ul { margin: 0; font-weight: 600; overflow-wrap: anywhere }
+.legend li, .lone li { display: flex; align-items: center; gap: .4rem; margin: 0 }

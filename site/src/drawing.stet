@@ -9,15 +9,40 @@ import ./seals { ArrowShape, Canvas, Seal }
 
 pub view Drawing(positions: List<Position>) {
   live groups = trails.groups(Map.of(positions, position => (position.desk_id, position.answer)))
+  live apart = Set.of(@groups.filter(is_lone_silence).map(group => group.heads[0]))
 
   <div class="figures">
-    for group in @groups key group.heads[0] { <Figure group={group} positions={positions}/> }
+    for group in @groups if not is_lone_silence(group) key group.heads[0] {
+      <Figure group={group} positions={positions}/>
+    }
+    if not @apart.is_empty() {
+      <LoneSilences positions={positions.filter(it => @apart.has(it.desk_id))}/>
+    }
   </div>
   <ul class="legend">
     for kind in Kind.all {
       <li><span class="mark {kind.name}"></span>{kind.label}</li>
     }
   </ul>
+}
+
+fn is_lone_silence(group: Group) -> Bool { group.ending is :silence and group.followers.is_empty() }
+
+// These have no arrows to draw, and on a new form that's every desk.
+view LoneSilences(positions: List<Position>) {
+  <figure class="card ends-in-silence lone">
+    <figcaption>
+      <strong>{heading(:silence)}</strong>
+      <span>
+        "Nobody waits on {if positions.size == 1 { "this desk" } else { "these desks" }}."
+      </span>
+    </figcaption>
+    <ul>
+      for position in positions {
+        <li><span class="mark unanswered"></span>{position.desk}</li>
+      }
+    </ul>
+  </figure>
 }
 
 view Figure(group: Group, positions: List<Position>) {
