@@ -54,7 +54,7 @@ None.
 - A coordinator can take a silent desk off a form, or delete a form whose desks are all silent, and has to say why. As when a stamp is brought back, that can't be blank or over 1,000 characters. "Deleted forms" shows the explanation, though an earlier build's deletions have none.
 - A desk can't be taken off a form while another desk names it, or deleted while it's on a form.
 - The map, the desks' counts and the overview's lists leave out retired stamps. The list of forms and the spreadsheet have them.
-- On a form's page, the silent desks that nobody waits on share one small card. The map's names can be read without zooming, however many desks it has.
+- On a form's page, the silent desks that nobody waits on share one small card. A map of over ten desks has them in two columns, where their names stay full size.
 
 ### Batches
 - A batch imports, answers or retires up to 1,000 forms, and says how many it changed. A larger one is refused whole.

@@ -1,5 +1,8 @@
 // A review that's well under way, for the scenes that read figures back, and for screenshots.
 import ../share/answers { Reason }
+import ./desks
+import ./people { invited }
+import ./seats
 import ./town { Town, open_town, reason }
 
 pub fn busy_town() -> Town {
@@ -12,6 +15,26 @@ pub fn busy_town() -> Town {
   add_objected_forms(town)
   add_waiting_forms(town)
   add_retired_forms(town)
+  town
+}
+
+// Each of 32 desks names the next on one form, and the ninth after it on another.
+pub fn crowded_town() -> Town {
+  var town = Town { coordinator: invited("Kondo", :coordinator).0 }
+  (clerk, clerk_id) = invited("Abe")
+  kinds: [Str] = ["Tax", "Elderly Care", "National Health Insurance", "Water"]
+  names = List.filled_by(32, n => "{kinds[n / 8]} {n % 8 + 1}")
+  for name in names {
+    town.desk_ids[name] = town.coordinator.send(Server.desks.add(name))
+    town.coordinator.send(Server.seats.give(town.id(name), clerk_id))
+    town.clerks[name] = clerk
+  }
+
+  for (title, step) in [("Refund", 1), ("Lease", 9)] {
+    form = town.add_form(title, names.map(name => name[..]))
+    for n, name in names { town.refer(form, name, names[(n + step) % 32]) }
+  }
+
   town
 }
 

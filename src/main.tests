@@ -1,6 +1,6 @@
 // Scenes run the real main on a simulated network, disk and clock.
 import server/scenarios
-import ./busy_town { busy_town }  // so that stet eval has it
+import ./busy_town { busy_town, crowded_town }  // so that stet eval has them
 
 // Starts the server and runs a scene. Put any settings that the server needs here, as in "LIMIT=5".
 pub fn play(scene: fn()) {

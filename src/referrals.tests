@@ -1,7 +1,7 @@
 import test_tabs { css }
 import server/scenarios
 import ./account { signed_in }
-import ./busy_town { busy_town }
+import ./busy_town { busy_town, crowded_town }
 import ./main { play }
 import ./review { points_at }
 
@@ -30,5 +30,37 @@ test "the map says so if there's nothing to draw" with scenarios, test_tabs {
   play(() => {
     tab = signed_in("admin").open_tab("/map")
     expect tab.is_visible("No desk is keeping a stamp for another's sake.")
+  })
+}
+
+test "with 32 desks, each name is drawn full size beside its own arrows, even on a phone"
+    with scenarios, test_tabs {
+  set_time_limit(2m)
+  play(() => {
+    tab = crowded_town().coordinator.open_tab("/map")
+    for (width, picture) in [(1280, ".roomy"), (390, ".tight")] {
+      tab.resize(width, 800)
+      tab.type("Desk", "All desks")
+
+      // This comes first, since it moves the test to Chromium, which shows just one of the
+      // pictures.
+      names = tab.bounding_boxes(css(".facing span"))
+      expect [".roomy", ".tight"].filter(it => tab.is_visible(css(it))) == [picture]
+      expect tab.count(css("{picture} .arrow")) == 64
+      expect names.size == 32 and not tab.overflows_horizontally(css("html"))
+      for index, box in names {
+        expect box.height >= 14.0 and not names[..index].any(other => other.overlaps(box))
+      }
+
+      tab.type("Desk", "Tax 3")
+      expect tab.texts(css(".facing li:not(.faded)"))
+        == ["Elderly Care 4", "Tax 2", "Tax 3", "Tax 4", "Water 2"]
+      for named in ["Elderly Care 4", "Tax 4"] {
+        head = tab.bounding_box(css("{picture} [aria-label='Tax 3 names {named}'] .head"))
+        row = tab.bounding_box(css(".facing li", text: named))
+        expect row.y < head.y + head.height / 2.0 < row.y + row.height
+        expect row.x - 50.0 < head.x < row.x + row.width + 50.0
+      }
+    }
   })
 }

@@ -3,6 +3,9 @@
 pub const seal_radius = 50.0
 pub const full_turn = 6.283185307179586
 
+// On a crowded map, a desk is a dot with its name beside it.
+pub const dot_radius = 6.0
+
 // The least distance between the centers of two seals.
 pub const spacing = 116.0
 
@@ -38,12 +41,25 @@ pub fn chord(from: Point, to: Point) -> Arrow {
   curve(from, dip.moved(leftward(from, to), 32.0), to)
 }
 
+// An arrow between dots in two columns, which are on either side of the origin. Within a column it
+// bows toward the other, and further for a longer way or an upward one, so that none hides another.
+pub fn link(from: Point, to: Point) -> Arrow {
+  middle = halfway(from, to)
+  if from.x != to.x {
+    return curve(from, middle.moved(leftward(from, to), 32.0), to, dot_radius)
+  }
+
+  length = from.distance_to(to)
+  bow = 0.4 + 2.0 * length / (length + 400.0) + if to.y < from.y { 0.3 } else { 0.0 }
+  curve(from, Point { x: (1.0 - bow) * middle.x, y: middle.y }, to, dot_radius)
+}
+
 fn leftward(from: Point, to: Point) -> F64 { from.angle_to(to) - full_turn / 4.0 }
 
-fn curve(from: Point, control: Point, to: Point) -> Arrow {
-  start = from.moved(from.angle_to(control), seal_radius + 3.0)
+fn curve(from: Point, control: Point, to: Point, radius: F64 = seal_radius) -> Arrow {
+  start = from.moved(from.angle_to(control), radius + 3.0)
   backward = to.angle_to(control)
-  tip = to.moved(backward, seal_radius + 4.0)
+  tip = to.moved(backward, radius + 4.0)
   end = tip.moved(backward, 10.0)
   Arrow {
     shaft: "M {start.text()} Q {control.text()} {end.text()}",

@@ -7,6 +7,9 @@ import ./parts { Shortlist }
 import ./placing
 import ./seals { ArrowShape, Canvas, Seal }
 
+// A ring of more would have to shrink so far that its names couldn't be read.
+const most_in_ring = 10
+
 view MapScreen(edit desk: Text = "") at "/map" in Shell {
   live reliances = await Server.referrals.all()
   live names = desk_names(@reliances)
@@ -31,7 +34,11 @@ view MapScreen(edit desk: Text = "") at "/map" in Shell {
   } else {
     <div class="with-aside">
       <div class="card">
-        <Ring names={@names} reliances={@shown}/>
+        if @names.size <= most_in_ring {
+          <Ring names={@names} reliances={@shown}/>
+        } else {
+          <Columns names={@names} reliances={@shown}/>
+        }
         <small class="muted">
           "Arrows make an empty circle only when they're all about the same form."
         </small>
@@ -51,14 +58,13 @@ fn desk_names(reliances: [Reliance]) -> List<Text> {
   Set.of(names).keys().sorted()
 }
 
+const label = "The desks, with an arrow for each referral in the list"
+
 view Ring(names: List<Text>, reliances: List<Reliance>) {
   live centers = placing.place_evenly(names)
   live involved = desk_names(reliances)
 
-  <Canvas
-    label="The desks, with an arrow for each referral in the list"
-    centers={@centers.values()}
-  >
+  <Canvas label={label} centers={@centers.values()}>
     for reliance in reliances key (reliance.desk, reliance.named) {
       (some(from), some(to)) =
         (@centers.get(reliance.desk), @centers.get(reliance.named)) else continue
@@ -72,6 +78,54 @@ view Ring(names: List<Text>, reliances: List<Reliance>) {
       <Seal name={name} kind={:referral} center={center} is_faded={not @involved.has(name)}/>
     }
   </Canvas>
+}
+
+const row_height = 44.0
+
+// The names are outside the picture, so they keep their size, and more desks only make it taller.
+view Columns(names: List<Text>, reliances: List<Reliance>) {
+  live involved = desk_names(reliances)
+
+  <div class="facing" style.--row-height="{row_height}px">
+    for side, desks in names.chunks(names.size.ceil_div(2)) key side {
+      <ul>
+        for name in desks {
+          <li class.faded={not @involved.has(name)} title={name}><span>{name}</span></li>
+        }
+      </ul>
+    }
+
+    // The style sheet shows whichever of these there's room for.
+    <Links class="roomy" gap={340.0} names={names} reliances={reliances}/>
+    <Links class="tight" gap={110.0} names={names} reliances={reliances}/>
+  </div>
+}
+
+view Links(gap: F64, names: List<Text>, reliances: List<Reliance>, ...svg) {
+  live centers = placing.place_facing(names, gap, row_height)
+  live width = gap + 4.0 * geometry.dot_radius
+  live height = F64(names.size.ceil_div(2)) * row_height
+
+  <svg
+    viewBox="{-@width / 2.0} 0 {@width} {@height}"
+    width={@width}
+    role="img"
+    aria-label={label}
+    ...
+  >
+    for reliance in reliances key (reliance.desk, reliance.named) {
+      (some(from), some(to)) =
+        (@centers.get(reliance.desk), @centers.get(reliance.named)) else continue
+      <ArrowShape
+        arrow={geometry.link(from, to)}
+        label="{reliance.desk} names {reliance.named}"
+        count={reliance.forms.size}
+      />
+    }
+    for _name, center in @centers {
+      <circle class="dot" cx={center.x} cy={center.y} r={geometry.dot_radius}/>
+    }
+  </svg>
 }
 
 view RelianceRow(reliance: Reliance) {

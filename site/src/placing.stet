@@ -26,6 +26,19 @@ pub fn place_evenly(desks: [Text]) -> Map<Text, Point> {
   centers
 }
 
+// Puts the first half of the desks down the left of the origin, and the rest down the right. Each
+// is in the middle of its row.
+pub fn place_facing(desks: [Text], gap: F64, row_height: F64) -> Map<Text, Point> {
+  rows = desks.size.ceil_div(2)
+  var centers = Map<Text, Point>()
+  for index, desk in desks {
+    x = if index < rows { -gap / 2.0 } else { gap / 2.0 }
+    centers[desk] = Point { x, y: (F64(index % rows) + 0.5) * row_height }
+  }
+
+  centers
+}
+
 // The head is on the right, so that a chain reads as its sentence does.
 fn place_in_columns(group: Group) -> Map<Text, Point> {
   (slots, lanes) = tree(group, group.heads[0])
