@@ -25,7 +25,7 @@ export query preview(_: Staff, db: State, now: Now, paste: Text) -> List<Row> {
 fn plan(db: State, now: Moment, paste: Str) -> List<Row> {
   var rows = List<Row>(), first_rows = Map<Text, Int>(), batch_size = 0
   for row in pasting.read(paste) {
-    title_key = name_key(row.title)
+    title_key = key_of(row.title)
     if not row.title.is_empty() and db.forms.count_by(it => it.title, title_key) > 0 {
       rows.push(Row { number: row.number, title: row.title, verdict: :already_listed })
       continue
@@ -40,6 +40,10 @@ fn plan(db: State, now: Moment, paste: Str) -> List<Row> {
 
   rows
 }
+
+// A cell that's far longer than any name looks like none. Its key could take more memory than a
+// request has.
+fn key_of(cell: Str) -> Text { if cell.char_count() > 1_000 { cell } else { name_key(cell) } }
 
 // `earlier_row` is the first whose title looks like this one's.
 fn judge(db: State, now: Moment, row: pasting.Row, earlier_row: Int?) -> Verdict {
@@ -66,7 +70,7 @@ fn find_desks(db: State, names: [Text], edit problems: List<Text>) -> List<Desk>
   var found = List<Desk>()
   for name in Set.of(names) {
     alike = db.desks
-      .all_with_key(it => it.name, name_key(name))
+      .all_with_key(it => it.name, key_of(name))
       .to_list()
       .map(((id, desk)) => Desk { id, name: desk.name })
 

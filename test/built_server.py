@@ -55,7 +55,8 @@ class Client:
             self.call("account/sign_in", email=f"{name}@example.com", password=PASSWORD)
 
     def call(self, export, **arguments):
-        self.connection.request("POST", f"/_calls/{export}", json.dumps(arguments), self.headers)
+        sent = json.dumps(arguments, ensure_ascii=False).encode()
+        self.connection.request("POST", f"/_calls/{export}", sent, self.headers)
         reply = self.connection.getresponse()
         body = reply.read()
         assert reply.status == 200, (export, reply.status, body)
