@@ -1,9 +1,10 @@
 // The three kinds of batch together.
 import test_tabs { BrowserTab, css }
 import server/scenarios
+import ../share/answers { Answer, Standing }
 import ./main { play }
 import ./register
-import ./town { open_town }
+import ./town { Town, open_town, reason }
 
 with scenarios
 
@@ -63,4 +64,84 @@ test "the pages take 1,000 forms through the review, and refuse 1,001" with test
     expect rows.count(row => row.standing is :retired and row.revision == 4) == 1_000
     expect town.review(extra).standing is :ready
   })
+}
+
+type Desk = tax | water
+type Choice = silence | no_need | own_reason | refer
+type Action = answer(Desk, Choice) | retire
+data Batch { action: Action, has_form: [Bool; 3] }
+type Batches = List<Batch> where it.size <= 10
+
+table Desk.title(self) -> Str {
+  :tax   => "Tax"
+  :water => "Water"
+}
+
+fn answer_for(town: Town, desk: Desk, choice: Choice) -> Answer {
+  match choice {
+    :silence => :unanswered
+    :no_need => :no_need
+    :own_reason => reason("Article 9")
+    :refer => :because_of(town.id(if desk is :tax { "Water" } else { "Tax" }))
+  }
+}
+
+// Each form has a twin, on which the same person takes the same steps singly.
+test "batches leave the same answers and lines as single saves" (sent: Batches) {
+  set_time_limit(5m)
+  play(() => {
+    town = open_town()
+    _ = town.coordinator.send(
+      town.importing("Form\tDesk\tDesk\nA\tTax\nB\tWater\tTax\nC\tTax\tWater")
+    )
+    ids = town.coordinator.send(Server.register.rows()).map(row => row.id)
+    twins = [
+      town.add_form("D", ["Tax"]),
+      town.add_form("E", ["Water", "Tax"]),
+      town.add_form("F", ["Tax", "Water"]),
+    ]
+
+    // Generated answers would seldom get as far as a retirement.
+    start = Desk.all.map(desk => Batch {
+      action: :answer(desk, :no_need),
+      has_form: [desk is :tax, true, true],
+    })
+
+    for batch in start + sent {
+      chosen = [0, 1, 2].filter(index => batch.has_form[index])
+      (forms, their_twins) = (chosen.map(index => ids[index]), chosen.map(index => twins[index]))
+      match batch.action {
+        :answer(desk, choice) => {
+          (name, answer) = (desk.title(), answer_for(town, desk, choice))
+          outcome = town.clerk(name).send(town.answering_all(forms, name, answer))
+          expect (outcome is :saved(_)) == their_twins.all(twin => {
+            town.review(twin).standing is not :retired and town.answer_of(twin, name) is not none
+          })
+
+          if outcome is :saved(changed) {
+            expect changed == their_twins.count(twin => town.answer_of(twin, name) != answer)
+            for twin in their_twins { town.answer(twin, name, answer) }
+          }
+        }
+        :retire => {
+          is_saved = town.coordinator.send(town.retiring_all(forms)) == :saved(forms.size)
+          expect is_saved == their_twins.all(twin => town.review(twin).standing is :ready)
+          if is_saved {
+            for twin in their_twins { town.retire(twin) }
+          }
+        }
+      }
+
+      for index, id in ids { expect outline(town, id) == outline(town, twins[index]) }
+    }
+  })
+}
+
+fn outline(town: Town, form: Str) -> (Standing, List<(Text, Answer, Text?)>, List<Text>) {
+  review = town.review(form)
+  (
+    review.standing,
+    review.positions.map(it => (it.desk, it.answer, it.given?.words)),
+    town.lines(form),
+  )
 }

@@ -43,7 +43,9 @@ fn plan(db: State, now: Moment, paste: Str) -> List<Row> {
 
 // A cell that's far longer than any name looks like none. Its key could take more memory than a
 // request has.
-fn key_of(cell: Str) -> Text { if cell.char_count() > 1_000 { cell } else { name_key(cell) } }
+fn key_of(cell: Str) -> Text {
+  if cell.char_count() > 1_000 { cell } else { name_key(cell) }
+}
 
 // `earlier_row` is the first whose title looks like this one's.
 fn judge(db: State, now: Moment, row: pasting.Row, earlier_row: Int?) -> Verdict {

@@ -5,6 +5,7 @@ import server/scenarios { TestClient, kill, start }
 import ../share/answers { Answer, Standing }
 import ../share/details { Details }
 import ./account { signed_in }
+import ./batch_answering { Tick }
 import ./desks
 import ./history { Version }
 import ./main { play }
@@ -27,6 +28,9 @@ type Step =
   | answer_own(Desk, Choice)
   | retire(is_fresh: Bool)  // If it isn't fresh, it comes from the coordinator's last screen.
   | bring_back(is_fresh: Bool)
+  | answer_in_batch(clerk: Desk, desk: Desk, choice: Choice, is_fresh: Bool)  // or as last ticked
+  | retire_in_batch(is_fresh: Bool)
+  | import_again
   | edit_details(title: Title, has_note: Bool)
   | ask(Desk)
   | take_off(Desk)
@@ -50,6 +54,8 @@ data Model {
   is_retired: Bool = false,
   changes: Int = 0,
   changes_seen: Int = 0,
+  ticked: Map<Desk, Choice> = Map(),  // Each desk's answer when it last ticked the form.
+  spoiled: Set<Desk> = Set(),  // Those for whom it has since been retired, retitled or taken away.
 }
 
 // Returns whether the step is accepted.
@@ -64,16 +70,29 @@ fn Model.apply(edit self, step: Step) -> Bool {
       @answers[desk] = choice
       if choice is :refer(named) and not @answers.has(named) { @answers[named] = :silence }
     }
+    :answer_in_batch(clerk, desk, choice, is_fresh) => {
+      if is_fresh or not @ticked.has(desk) {
+        @ticked[desk] = @answers.get(desk) else :silence
+        _ = @spoiled.swap_remove(desk)
+      }
+
+      if @spoiled.has(desk) or @answers.get(desk) != @ticked[desk] { return false }
+      return @apply(:answer(clerk, desk, choice))
+    }
+    :retire_in_batch(is_fresh) => return @apply(:retire(is_fresh))
+    :import_again => {}
     :retire(is_fresh) | :bring_back(is_fresh) => {
       if is_fresh { @changes_seen = @changes }
       needed: Standing = if step is :retire(_) { :ready } else { :retired }
       if @standing() != needed or @changes_seen != @changes { return false }
       @is_retired = not @is_retired
+      if @is_retired { @spoiled = Set.of(Desk.all) }
     }
     :edit_details(title, has_note) => {
       if @is_retired { return false }
       if title != @details.0 and @giving(:silence).size < @answers.size { return false }
       if @details != (title, has_note) { @changes += 1 }
+      if title != @details.0 { @spoiled = Set.of(Desk.all) }
       @details = (title, has_note)
     }
     :ask(desk) => {
@@ -88,6 +107,7 @@ fn Model.apply(edit self, step: Step) -> Bool {
       }
 
       _ = @answers.swap_remove(desk)
+      _ = @spoiled.add(desk)
       @taken_off.push((desk, @names[desk]))
     }
     :rename(desk, name) => {
@@ -146,7 +166,7 @@ fn Model.leads(self, from: Desk, to: Desk) -> Bool {
   [1, 2, 3].any(referrals => @after(from, referrals) == to)
 }
 
-data Real { town: Town, form: Text, screen: Seen<Version> }
+data Real { town: Town, form: Text, screen: Seen<Version>, ticks: Map<Desk, Tick> = Map() }
 
 fn Real.answer(self, choice: Choice) -> Answer {
   match choice {
@@ -164,11 +184,27 @@ fn details_of(title: Title, has_note: Bool) -> Details {
 // Returns the reply's status.
 fn Real.apply(edit self, step: Step, model: Model) -> Int {
   kondo = copy @town.coordinator
-  if step is :retire(true) | :bring_back(true) { @screen = @town.seen(@form) }
+  if step is :retire(true) | :retire_in_batch(true) | :bring_back(true) {
+    @screen = @town.seen(@form)
+  }
+
   reply = match step {
     :answer_own(desk, choice) => return @apply(:answer(desk, desk, choice), model)
     :answer(clerk, desk, choice) => {
       @town.clerk(clerk.name).post_call(@town.answering(@form, desk.name, @answer(choice)))
+    }
+    :answer_in_batch(clerk, desk, choice, is_fresh) => {
+      if is_fresh or not @ticks.has(desk) { @ticks[desk] = @town.tick(@form, desk.name) }
+      batch = Server.batch_answering.save(@town.id(desk.name), [@ticks[desk]], @answer(choice))
+      @town.clerk(clerk.name).post_call(batch)
+    }
+    :retire_in_batch(_) => {
+      kondo.post_call(Server.retiring.retire_all([
+        retiring.Tick { version: @screen.value, title: "" },
+      ]))
+    }
+    :import_again => {
+      kondo.post_call(@town.importing("Form\tDesk\n{model.details.0.name.upper_ascii()}\twater"))
     }
     :retire(_) => kondo.post_call(Server.retiring.retire(@screen))
     :bring_back(_) => kondo.post_call(Server.retiring.bring_back(@screen, "Let's ask again."))
@@ -203,7 +239,8 @@ fn Real.apply(edit self, step: Step, model: Model) -> Int {
     }
   }
 
-  reply.status()
+  // A batch that a form has stopped says so in its result.
+  if reply.body.starts_with(`{"refused"`) { 409 } else { reply.status() }
 }
 
 fn Real.expect_to_show(self, model: Model) {
@@ -302,5 +339,19 @@ test "an answer keeps the name that it was saved under, through any number of re
       :crash,
     ]
     expect compare(make_circle + steps).answered_as(:water) == "water"
+  })
+}
+
+test "a form that was retitled or lost its desk stops a batch until it's ticked again"
+    with scenarios {
+  play(() => {
+    changes: List<Step> = each(
+      [:edit_details(:rebate, false), :edit_details(:refund, false)],
+      [:ask(:water), :take_off(:tax), :ask(:tax)],
+    )
+    is_fresh = each(false, true)
+    ticking: List<Step> = [:answer_in_batch(:tax, :tax, :silence, true)]
+    sending: List<Step> = [:answer_in_batch(:tax, :tax, :no_need, is_fresh)]
+    expect (compare(ticking + changes + sending).answers[:tax] is :no_need) == is_fresh
   })
 }

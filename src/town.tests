@@ -102,15 +102,14 @@ pub fn Town.importing(self, paste: Str) -> ExportCall<Outcome> {
   Server.importing.confirm(paste, shown)
 }
 
+pub fn Town.tick(self, form: Str, desk: Str) -> batch_answering.Tick {
+  (review, answer) = (@review(form), @answer_of(form, desk) else :unanswered)
+  batch_answering.Tick { version: review.version, title: review.details.title, answer }
+}
+
 // The call that someone at this desk would make, who ticked these forms just now.
 pub fn Town.answering_all(self, forms: [Text], desk: Str, answer: Answer) -> ExportCall<Outcome> {
-  ticks = forms.map(form => {
-    review = @review(form)
-    was = @answer_of(form, desk) else :unanswered
-    batch_answering.Tick { version: review.version, title: review.details.title, answer: was }
-  })
-
-  Server.batch_answering.save(@id(desk), ticks, answer)
+  Server.batch_answering.save(@id(desk), forms.map(form => @tick(form, desk)), answer)
 }
 
 // The call that a coordinator would make, who ticked these forms just now.
