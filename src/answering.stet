@@ -56,6 +56,17 @@ export mutation save(
 
   claim db.keeps_other_forms(old db, form_id)
 
+  // The form gains a line just if its answer changes, and no other form does.
+  claim if succeeds {
+    if sent.now == sent.was {
+      identical(db, old db)
+    } else {
+      db.line_count(form_id) > (old db).line_count(form_id)
+    }
+  }
+
+  claim every other: Text { other == form_id or db.keeps_form(old db, other) }
+
   desk = access.own_desk(db, user, desk_id)
   form = access.open_form(db, form_id)
   saved = form.answers.get(desk_id) else fail calls.invalid("{desk.name} isn't on this form.")

@@ -32,6 +32,14 @@ export mutation add(
     }
   }
 
+  // It's a new form, with one line, and no other form changes.
+  claim if succeeds {
+    (old db).forms.row(result) is none
+      and desk_ids.all(desk_id => (old db).desks.row(desk_id) is not none)
+      and db.line_count(result) == (old db).line_count(result) + 1
+      and every other: Text { other == result or db.keeps_form(old db, other) }
+  }
+
   if desk_ids.is_empty() { fail calls.invalid("Choose at least one desk.") }
 
   id = tx.new_id()

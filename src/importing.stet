@@ -8,7 +8,8 @@ import ../share/details { Details, Note, Title, YearlyCount }
 import ./desks { Desk }
 import ./forms
 import ./pasting
-import ./state { State }
+import ./saved_form { Form }
+import ./state { Entry, State }
 import ./wording { name_key }
 
 pub data NewForm { details: Details, desks: List<Desk> }
@@ -116,6 +117,38 @@ fn read_details(row: pasting.Row, now: Moment, edit problems: List<Text>) -> Det
 // A form that the preview said would be added. Its other details depend on the paste alone.
 pub data Shown { number: Int, title: Text, desk_ids: List<Text> }
 
+spec fn is_as_shown(form: Form, shown: Shown) -> Bool {
+  form.details.title == shown.title
+    and every desk_id: Text { form.answers.has(desk_id) == shown.desk_ids.has(desk_id) }
+}
+
+spec fn is_newly_added(db: State, before: State, id: Text, shown: [Shown]) -> Bool {
+  before.forms.row(id) is none
+    and db.line_count(id) == before.line_count(id) + 1
+    and db.forms.row(id) is some(form)
+    and form.answers.all((desk_id, _) => before.desks.row(desk_id) is not none)
+    and wording.is_visible(form.details.title)
+    and not form.has_an_answer()
+    and not form.is_retired
+    and any previewed in shown { is_as_shown(form, previewed) }
+}
+
+// The proofs of `State.rules` know `confirm` by its claims, so they need this of its history too.
+spec fn only_adds_plain_lines(db: State, before: State, tx: Tx) -> Bool {
+  every key: (Text, Text) {
+    identical(db.history.row(key), before.history.row(key))
+      or (before.history.row(key) is none
+        and db.history.row(key) is some(line)
+        and line == Entry { author_id: tx.user_id, at: tx.now, words: line.words })
+  }
+}
+
+spec fn NewForm.is_as(self, shown: Shown) -> Bool {
+  @details.title == shown.title and every desk_id: Text {
+    @desks.any(desk => desk.id == desk_id) == shown.desk_ids.has(desk_id)
+  }
+}
+
 // Each form goes through `forms.add`, so a batch can do nothing that that can't.
 export mutation confirm(
   staff: Staff,
@@ -124,6 +157,21 @@ export mutation confirm(
   paste: Text,
   shown: List<Shown>,
 ) -> Outcome {
+  // No saved form changes, and each new one has a title and the desks that the preview showed.
+  claim if succeeds {
+    every id: Text {
+      db.keeps_form(old db, id) or is_newly_added(db, old db, id, shown)
+    }
+  }
+
+  claim if succeeds and result is :saved(count) {
+    count == shown.size and db.forms.size() == (old db).forms.size() + count
+  }
+
+  claim if succeeds and result is :refused(_) { identical(db, old db) }
+  claim if succeeds { only_adds_plain_lines(db, old db, tx) }
+  claim identical(db.desks, (old db).desks)
+
   rows = plan(db, tx.now, paste)
   by_number = Map.of(shown, it => (it.number, copy it))
   stops = rows.filter_map(row => {
@@ -141,14 +189,32 @@ export mutation confirm(
     fail calls.invalid("That isn't the paste that was previewed.")
   }
 
-  for form in added {
-    _ = forms.add(staff, edit db, edit tx, form.details, form.desks.map(desk => desk.id))
+  prove every form in added {
+    any previewed in shown { form.is_as(previewed) }
+  }
+
+  for done, form in added {
+    invariant identical(db.desks, (old db).desks)
+    invariant only_adds_plain_lines(db, old db, tx)
+    invariant db.forms.size() == (old db).forms.size() + done
+    invariant every id: Text {
+      db.keeps_form(old db, id) or is_newly_added(db, old db, id, shown)
+    }
+
+    new_id = forms.add(staff, edit db, edit tx, form.details, form.desks.map(desk => desk.id))
+    prove db.forms.row(new_id) is some(new) and every previewed in shown {
+      if form.is_as(previewed) { is_as_shown(new, previewed) }
+    }
+
+    prove is_newly_added(db, old db, new_id, shown)
   }
 
   :saved(added.size)
 }
 
 fn obstacle(row: Row, shown: Shown?) -> Text? {
+  claim if result is none and row.verdict is :add(form) { shown is some(was) and form.is_as(was) }
+
   match row.verdict {
     :problems(found) => found.join(" ")
     :already_listed if shown is none => none

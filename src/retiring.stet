@@ -23,6 +23,8 @@ export mutation retire(_: Staff, edit db: State, edit tx: Tx, seen: Seen<Version
       and seen.value.revision == (old db).history.count_under(seen.value.id))
   claim if succeeds { db.forms.row(seen.value.id)?.is_retired == true }
   claim db.keeps_other_forms(old db, seen.value.id)
+  claim if succeeds { is_newly_retired(db, old db, seen.value.id) }
+  claim every other: Text { other == seen.value.id or db.keeps_form(old db, other) }
 
   id = seen.value.id
   form = access.open_form(db, id)
@@ -52,6 +54,20 @@ fn check_nobody_needs(db: State, form: Form) {
 // A ready form, as it was when it was ticked.
 pub data Tick { version: Version, title: Text }
 
+spec fn may_go(db: State, seen: Version) -> Bool {
+  db.forms.row(seen.id) is some(saved)
+    and not saved.is_retired
+    and saved.nobody_needs_stamp()
+    and seen.revision == db.line_count(seen.id)
+}
+
+spec fn is_newly_retired(db: State, before: State, id: Text) -> Bool {
+  before.forms.row(id) is some(was)
+    and db.forms.row(id) is some(now)
+    and identical(now, Form { ..was, is_retired: true })
+    and db.line_count(id) == before.line_count(id) + 1
+}
+
 // Each stamp goes through `retire`, so a batch can do nothing that that can't.
 export mutation retire_all(
   staff: Staff,
@@ -59,6 +75,27 @@ export mutation retire_all(
   edit tx: Tx,
   ticks: List<Tick>,
 ) -> Outcome {
+  claim (succeeds and result is :saved(_))
+    == (ticks.size <= 1_000
+      and ticks.all_distinct(tick => tick.version.id)
+      and every tick in ticks { may_go(old db, tick.version) })
+
+  // Each ticked stamp is retired, with one new line, and no other form changes.
+  claim if succeeds and result is :saved(count) {
+    count == ticks.size and every tick in ticks { is_newly_retired(db, old db, tick.version.id) }
+  }
+
+  claim every id: Text {
+    ticks.any(tick => tick.version.id == id) or db.keeps_form(old db, id)
+  }
+
+  // A refusal changes nothing, and names each form that couldn't go.
+  claim if succeeds and result is :refused(stops) {
+    identical(db, old db) and every tick in ticks {
+      may_go(db, tick.version) or stops.any(stop => stop.id == tick.version.id)
+    }
+  }
+
   batches.check_size(ticks.size)
   stops = ticks.filter_map(tick => {
     some(Stop { id: tick.version.id, title: tick.title, why: try obstacle(db, tick.version) })
@@ -66,11 +103,27 @@ export mutation retire_all(
 
   if not stops.is_empty() { return :refused(stops) }
 
-  for tick in ticks { retire(staff, edit db, edit tx, Seen.of(tick.version)) }
+  prove every tick in ticks { may_go(db, tick.version) }
+  for done, tick in ticks {
+    invariant every id: Text {
+      if ticks[..done].any(it => it.version.id == id) {
+        is_newly_retired(db, old db, id)
+      } else {
+        db.keeps_form(old db, id)
+      }
+    }
+
+    invariant ticks[..done].all_distinct(it => it.version.id)
+
+    retire(staff, edit db, edit tx, Seen.of(tick.version))
+  }
+
   :saved(ticks.size)
 }
 
 fn obstacle(db: State, seen: Version) -> Text? {
+  claim (result is none) == may_go(db, seen)
+
   form = db.forms.get(seen.id) else return "It has been deleted."
   match form.standing() {
     :retired => "Its stamp has already been retired."

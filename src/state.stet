@@ -120,6 +120,14 @@ pub spec fn State.keeps_other_forms(self, before: State, form_id: Str) -> Bool {
   }
 }
 
+pub spec fn State.line_count(self, form_id: Text) -> Int { @history.count_in(:under(form_id)) }
+
+// Whether this form is as it was, and its history has gained no line.
+pub spec fn State.keeps_form(self, before: State, form_id: Text) -> Bool {
+  identical(@forms.row(form_id), before.forms.row(form_id))
+    and @line_count(form_id) == before.line_count(form_id)
+}
+
 pub spec fn State.keeps_other_seats(self, before: State, seat: (Text, Text)) -> Bool {
   every key: (Text, Text) { key == seat or @seats.row(key) == before.seats.row(key) }
 }
