@@ -1,7 +1,7 @@
 # Notes
 
 ## Open questions
-None.
+- **Should a change that's been undone stop a batch of answers?** Here it does: a form that was retired and brought back, retitled and changed back, or lost the desk and got it again, has to be ticked again. Only the desk's own answer is compared as it is now.
 
 ## Rules that must always hold
 | Who | May see | May do |
@@ -59,7 +59,7 @@ None.
 ### Batches
 - A batch imports, answers or retires up to 1,000 forms, and says how many it changed. A larger one is refused whole.
 - A refused batch names each form that stopped it, and says why. Those lose their ticks. The other ticks stay, and so does whatever was typed or pasted.
-- A tick stays through a search, a change of page and any change to its form, and the confirmation shows the form as it was when it was ticked.
+- A tick stays through a search, a change of page and any change to its form, though not a reload or a move to another screen, and the confirmation shows the form as it was when it was ticked.
 - A desk's page lists its answer on each form under review, with those that it has yet to answer first. A search finds the forms that have each of its words in their title or in the desk's reason.
 - Someone who sits at a desk can give the ticked forms one answer, or take their answers back. The confirmation quotes each reason that would go. A form that already has that answer gains no line, and isn't counted as changed.
 - Those answers are refused if a form was retired, deleted or retitled since it was ticked, or lost the desk, even if that has been undone. They're also refused if the desk's own answer now differs. Other desks' answers don't stop them.

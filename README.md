@@ -6,6 +6,12 @@ A town hall's desks decide together which forms can do without a personal seal. 
 
 Sign in, add the desks, invite and seat their clerks, and add the forms. Nobody joins by themselves, and `stet run` prints each invitation in place of mailing it. Admins give roles, and can demote or disable each other. It needs Node 22.15 or later.
 
+## Many forms at a time
+A batch has up to 1,000 forms, and is saved whole or not at all.
+- **To import,** a coordinator chooses "Import forms" in the list of forms, pastes rows from a spreadsheet and confirms the preview. The first row has the headings: Form, one or more of Desk, and optionally Note, Forms a year and Answer by. A paste can have up to 2,000,000 characters, and 10,000 rows below its headings, not counting empty ones. At most 1,000 of those can be forms that aren't listed yet.
+- **To answer,** a clerk ticks forms on their desk's page, where a search also finds a reason's words.
+- **To retire,** a coordinator ticks ready forms in the list of forms.
+
 ## What's proved, and what's tested
     stet prove --thorough
     stet test --thorough --scripts    # This also needs Chromium and Python 3.
@@ -40,6 +46,12 @@ A proof covers the calls that return, and takes Stet's store and accounts at the
 - A form has a desk, and each referral names another desk on it. That's proved for each call that builds a form, and it's also checked on every change (src/saved_form.stet).
 - A coordinator can seat anyone else whose account is enabled, and take any seat away (src/seats.stet). Disabling an account or withdrawing its invitation frees all its seats, and no other call can do either (src/people.stet and src/main.stet). An earlier build could seat someone who was already disabled, and such a seat is still listed until a coordinator takes it away or enables the account. An account that's newly enabled has no seat.
 
+**Proved for batches,** as far as the ticks or the preview that the server is sent. Every rule above holds for them too.
+- A batch that names forms as having stopped it changes nothing. Any other refusal is a failure, which the store undoes.
+- A batch of retirements goes through exactly when it has at most 1,000 forms, none twice, each ready and at the revision that was ticked. Each is then retired with one new line, and no other form changes or gains a line. Any form that couldn't go is named (src/retiring.stet).
+- A batch of answers is only saved if it has at most 1,000 forms, each still under review, with the title and the desk's answer that were ticked. Any that isn't so is named. Each form then holds the new answer. No other desk's answer changes, and a form that wasn't ticked, or already had that answer, doesn't change or gain a line (src/batch_answering.stet). No form stops it if none has changed. That an undone change stops it, that other desks' answers don't, and its count are only tested.
+- An import changes no saved form and no desk. It adds as many forms as were previewed, each with a previewed form's title and desks, all silent, and one line by the coordinator (src/importing.stet). Reading the paste, and so each form's other details, the preview's problems, the limits and when an import is accepted, are only tested.
+
 **Proved for what's shown,** as far as the server's reply or the groups that a drawing starts from:
 - A trail follows the desks' own referrals. Each desk on a form is in just one group, whose heads are the reason, the circle, the silence or the "no need" that its referrals lead to (share/trails.stet).
 - The overview lists every reason, every circle and every ready form among the stamps still in use, under the right titles and desks, and no others (src/overview.stet). That each comes once, their order and the overview's counts are only tested.
@@ -49,19 +61,21 @@ A proof covers the calls that return, and takes Stet's store and accounts at the
 
 **Only tested:**
 - Everything on the page, including where a drawing puts things, and that the page sends the answer that was chosen and the revision that it showed.
+- That a confirmation or a preview shows what the page then sends, and that a batch leaves the same lines as single saves. Each kind calls the single save for each form, and src/batches.tests compares the two.
 - The counts, the map, the work lists, the spreadsheet, how the saved histories, seat changes and renames are listed and worded, that they can still be found after a deletion, which name an answer is shown to have been given under, days to answer by, and that visitors see nothing.
 - When an invitation is refused, that it then sends no mail, and that an admin who is added at a start gets in under the first free name.
 - That clerks can't learn email addresses. A scene is played with two different addresses, and every reply to a clerk has to be the same. The compiler also limits which files can look an account up (package.stet).
 
-The scenes include older screens, races, lost replies and crashes. src/model.tests compares the server with a plain model over generated steps, test/large_town.py runs the built server with 2,000 forms, and test/release.sh builds a release.
+The scenes include older screens, races, lost replies and crashes. src/model.tests compares the server with a plain model over generated steps, test/large_town.py runs the built server with 2,000 forms, test/large_batches.py sends it the largest batches and pastes, and test/release.sh builds a release.
 
 ## Reading the code
 - share/answers.stet and share/trails.stet say what the answers add up to. The lemmas about trails are in share/proofs/.
+- share/batches.stet has the batches' limits, src/pasting.stet reads a paste, and site/src/ticking.stet keeps the ticks.
 - src/state.stet has the saved data and its rules, and src/access.stet says who may do what. The other files in src/ export what the screens call. No table is private, since everyone who is signed in may read the whole review.
 - site/src/app.stet imports each screen. placing.stet lays the drawings out.
 - src/town.tests and src/busy_town.tests set the scenes up. To look at a screen with data in it, give `stet eval src/main.stet` the line `busy_town().coordinator.open_tab("/").screenshot("overview")`.
 
-The page uses Stet's look, data table, zoomable picture, comboboxes, dialogs, menus, toasts and tooltips. It leaves out tabs, since a coordinator compares objections and circles side by side, and shortcuts, since there are few commands and none is frequent. A clerk names a desk in a plain select, which can group those on the form apart from the rest. No part draws graphs, so the drawings are SVG of our own.
+The page uses Stet's look, data table, zoomable picture, comboboxes, dialogs, menus, toasts and tooltips. It leaves out tabs, since a coordinator compares objections and circles side by side, and shortcuts, since there are few commands and none is frequent. A clerk names a desk in a plain select, which can group those on the form apart from the rest. The ticks aren't the data table's own, which drops a row that leaves the list, when such a form has to stop its batch. A paste is read with `csv`, since the table's clipboard reader splits a quoted cell if another has a bare quote. No part draws graphs, so the drawings are SVG of our own, and a map of over ten desks needs no zooming.
 
 ## Putting it online
 Stet's pages are experimental, and `stet doc KNOWN.pages` lists their known bugs.
