@@ -40,6 +40,10 @@ test "only a coordinator can tell what a colleague's email address is" with scen
     ann = admin.send(Server.seats.candidates()).first_where(it => it.name == "Ann")
     admin.send(Server.seats.give(desk, ann?.id else panic("she was invited")))
     _ = admin.send(Server.forms.add(Details { title: "Refund" }, [desk]))
+
+    // The test finds no arguments for this one by itself.
+    importing = Town { coordinator: admin }.importing("Form\tDesk\nParking\tTax")
+    for outsider in [copy bo, anonymous()] { expect outsider.post_call(importing).status() >= 400 }
   })
 }
 
