@@ -1,7 +1,8 @@
 # Notes
 
 ## Open questions
-- **Should a change that's been undone stop a batch of answers?** Here it does: a form that was retired and brought back, retitled and changed back, or lost the desk and got it again, has to be ticked again. Only the desk's own answer is compared as it is now.
+- **Should a pasted row that differs from a retired form block the import?** Here it doesn't. Rule 5 keeps the form as it is, so the row stays "already listed", and the preview says that its stamp is retired.
+- **May a paste of updates alone leave out the Desk heading?** Here it's still needed, though its column can be empty.
 
 ## Rules that must always hold
 | Who | May see | May do |
@@ -28,6 +29,8 @@
 15. A person's name never changes, so a history keeps its authors' names. No new one looks like another account's, even one that's invited or disabled.
 16. A batch is saved whole or not at all, even in a crash, and changes no form that its confirmation or preview didn't show.
 17. A batch does nothing that the same person couldn't do one form at a time, and leaves each form with the same answers and lines of history.
+18. An import makes just the changes that its preview showed, all of them or none.
+19. Pasting the same rows again, straight after they're saved, changes nothing and adds no line.
 
 ## Other rules
 - The screens are in English. Names and reasons can be typed in Japanese.
@@ -55,6 +58,7 @@
 - A desk can't be taken off a form while another desk names it, or deleted while it's on a form.
 - The map, the desks' counts and the overview's lists leave out retired stamps. The list of forms and the spreadsheet have them.
 - On a form's page, the silent desks that nobody waits on share one small card. A map of over ten desks has them in two columns, where their names stay full size.
+- The list beside the map says on how many forms each referral is made. A map of up to ten desks also has that count on the arrow, if it's over one and has a place that no other arrow or count touches. A larger map leaves its counts to the list.
 
 ### Batches
 - A batch imports, answers or retires up to 1,000 forms, and says how many it changed. A larger one is refused whole.
@@ -71,5 +75,10 @@
 - A desk is found by any name that looks like its own, and is never created. Of two that an earlier build let in, only the exact name finds one.
 - A number may have commas or wide digits. A day reads 2027-03-01 or 2027/3/1.
 - The preview saves nothing. It has every problem, by the spreadsheet's row: an unknown desk, a title that looks like an earlier row's, or whatever would stop the form being added singly. Any problem blocks the import.
-- A row whose title looks like a saved form's, even a retired one's, is "already listed". It's skipped unchecked, and doesn't count toward the 1,000.
-- Confirming is refused if the forms to be added, or their desks, would differ from the preview.
+- A row whose title looks like a saved form's updates that form, which keeps its title's spelling. Of two that an earlier build let in, only the exact title finds one.
+- A filled Note, Forms a year or Answer by cell replaces what's saved, and an empty cell or a missing column leaves it alone. A desk that's in the row and not on the form is put on it, silent. The form's other desks stay, so the row needn't name any.
+- Such a row is checked like a new one, even if its form is retired. A day that has passed is only a problem if it differs from the saved day.
+- The preview marks it "To be updated", with each old and new value and each desk to be asked. A row that would change nothing is "already listed", and so is a retired form's.
+- New and updated forms count toward the 1,000 together, and the message afterwards gives both numbers. A saved form's row doesn't count if it changes nothing or has a problem.
+- An updated form gains one line for its details, if they change, and then one for each desk that's asked.
+- Confirming is refused if any row would now do something other than what the preview showed, or replace a different old value. Any other change since the preview stands, and doesn't stop it.
