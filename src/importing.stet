@@ -1,10 +1,13 @@
-// A coordinator adds many forms at once, from a spreadsheet.
+// A coordinator adds or updates many forms at once, from a spreadsheet.
 must only panic explicitly
 
-import calls
+import calls { Edit }
+import time
 import server/backend { Now, Staff, Tx }
 import ../share/batches { Outcome, Stop }
 import ../share/details { Details, Note, Title, YearlyCount }
+import ./access
+import ./corrections { Correction }
 import ./desks { Desk }
 import ./forms
 import ./pasting
@@ -14,7 +17,15 @@ import ./wording { name_key }
 
 pub data NewForm { details: Details, desks: List<Desk> }
 
-pub type Verdict = add(NewForm) | already_listed | problems(List<Text>)
+// `title` is the saved one, and `desks` are those to be asked, which aren't on the form yet.
+pub data Update { form_id: Text, title: Text, correction: Correction, desks: List<Desk> }
+
+pub type Verdict =
+  | add(NewForm)
+  | update(Update)
+  | already_listed
+  | retired  // The row differs from its form, which can't change while its stamp is retired.
+  | problems(List<Text>)
 
 // What would become of one row. `number` is the one that it has in the spreadsheet.
 pub data Row { key number: Int, title: Text, verdict: Verdict }
@@ -27,14 +38,15 @@ fn plan(db: State, now: Moment, paste: Str) -> List<Row> {
   var rows = List<Row>(), first_rows = Map<Text, Int>(), batch_size = 0
   for row in pasting.read(paste) {
     title_key = key_of(row.title)
-    if not row.title.is_empty() and db.forms.count_by(it => it.title, title_key) > 0 {
-      rows.push(Row { number: row.number, title: row.title, verdict: :already_listed })
-      continue
+    alike = if row.title.is_empty() {
+      []
+    } else {
+      db.forms.all_with_key(it => it.title, title_key).to_list()
     }
 
-    batch_size += 1
+    verdict = judge(db, now, row, alike, first_rows.get(title_key))
+    if alike.is_empty() or verdict is :update(_) { batch_size += 1 }
     batches.check_size(batch_size)
-    verdict = judge(db, now, row, first_rows.get(title_key))
     rows.push(Row { number: row.number, title: row.title, verdict })
     if not row.title.is_empty() { _ = first_rows.get_or_insert(title_key, row.number) }
   }
@@ -48,28 +60,52 @@ fn key_of(cell: Str) -> Text {
   if cell.char_count() > 1_000 { cell } else { name_key(cell) }
 }
 
-// `earlier_row` is the first whose title looks like this one's.
-fn judge(db: State, now: Moment, row: pasting.Row, earlier_row: Int?) -> Verdict {
+// `alike` are the saved forms whose titles look like this row's, and `earlier_row` is the first row
+// whose title does.
+fn judge(
+  db: State,
+  now: Moment,
+  row: pasting.Row,
+  alike: [(Text, Form)],
+  earlier_row: Int?,
+) -> Verdict {
   var problems = List<Text>()
   if earlier_row is some(number) {
     problems.push("Its title looks like the one in row {number}.")
   }
 
+  // An earlier build let in forms whose titles look alike.
+  listed = alike.first_where(((_, form)) => alike.size == 1 or form.details.title == row.title)
+  if listed is none and not alike.is_empty() {
+    problems.push("More than one form looks like it. Give its exact title.")
+  }
+
+  if alike.is_empty() and row.desks.is_empty() { problems.push("It needs at least one desk.") }
   found = find_desks(db, row.desks, edit problems)
-  details = read_details(row, now, edit problems)
+  saved_day = if listed is some((_, form)) { form.details.answer_by } else { none }
+  details = read_details(row, now, saved_day, edit problems)
   if row.has_stray_cell {
     problems.push("It has something in a column with no heading.")
   }
 
-  if details is some(valid) and problems.is_empty() {
-    :add(NewForm { details: valid, desks: found })
+  valid = details else return :problems(problems)
+  if not problems.is_empty() { return :problems(problems) }
+  (form_id, form) = listed else return :add(NewForm { details: valid, desks: found })
+  compare(form_id, form, valid, found)
+}
+
+fn compare(form_id: Str, form: Form, pasted: Details, pasted_desks: [Desk]) -> Verdict {
+  correction = corrections.between(form.details, pasted)
+  to_ask = pasted_desks.filter(desk => not form.answers.has(desk.id))
+  if correction.is_empty() and to_ask.is_empty() { return :already_listed }
+  if form.is_retired {
+    :retired
   } else {
-    :problems(problems)
+    :update(Update { form_id, title: form.details.title, correction, desks: to_ask })
   }
 }
 
 fn find_desks(db: State, names: [Text], edit problems: List<Text>) -> List<Desk> {
-  if names.is_empty() { problems.push("It needs at least one desk.") }
   var found = List<Desk>()
   for name in Set.of(names) {
     alike = db.desks
@@ -90,7 +126,12 @@ fn find_desks(db: State, names: [Text], edit problems: List<Text>) -> List<Desk>
   found
 }
 
-fn read_details(row: pasting.Row, now: Moment, edit problems: List<Text>) -> Details? {
+fn read_details(
+  row: pasting.Row,
+  now: Moment,
+  saved_day: time.Date?,
+  edit problems: List<Text>,
+) -> Details? {
   (title, note) = (Title.of(row.title), Note.of(row.note))
   if title is none { problems.push("It needs a title of up to 120 characters.") }
   if note is none { problems.push("Its note is over 1,000 characters.") }
@@ -110,12 +151,21 @@ fn read_details(row: pasting.Row, now: Moment, edit problems: List<Text>) -> Det
     problems.push("“{row.answer_by}” isn't a day such as 2027-03-01 or 2027/3/1.")
   }
 
-  forms.check_day(answer_by, now) catch e { problems.push(e.message) }
+  if answer_by != saved_day {
+    forms.check_day(answer_by, now) catch e { problems.push(e.message) }
+  }
+
   Details { title: try title, note: try note, yearly_count, answer_by }
 }
 
-// A form that the preview said would be added. Its other details depend on the paste alone.
-pub data Shown { number: Int, title: Text, desk_ids: List<Text> }
+// A form that the preview said would be added or updated, and the desks that it said would be
+// asked. A new form's other details depend on the paste alone.
+pub data Shown {
+  number: Int,
+  title: Text,
+  desk_ids: List<Text>,
+  update: (Text, Correction)? = none,  // with the id of its form
+}
 
 spec fn is_as_shown(form: Form, shown: Shown) -> Bool {
   form.details.title == shown.title
@@ -149,7 +199,7 @@ spec fn NewForm.is_as(self, shown: Shown) -> Bool {
   }
 }
 
-// Each form goes through `forms.add`, so a batch can do nothing that that can't.
+// Each change goes through a mutation of forms.stet, so a batch can do nothing that those can't.
 export mutation confirm(
   staff: Staff,
   edit db: State,
@@ -175,17 +225,16 @@ export mutation confirm(
   rows = plan(db, tx.now, paste)
   by_number = Map.of(shown, it => (it.number, copy it))
   stops = rows.filter_map(row => {
-    some(Stop {
-      id: "{row.number}",
-      title: row.title,
-      why: try obstacle(row, by_number.get(row.number)),
-    })
+    was = by_number.get(row.number)
+    title = if was is some(it) and it.update is not none { it.title } else { row.title }
+    some(Stop { id: "{row.number}", title, why: try obstacle(row, was) })
   })
 
   if not stops.is_empty() { return :refused(stops) }
 
   added = rows.filter_map(row => if row.verdict is :add(form) { some(copy form) } else { none })
-  if added.size != shown.size {
+  updates = rows.filter_map(row => if row.verdict is :update(it) { some(copy it) } else { none })
+  if added.size + updates.size != shown.size {
     fail calls.invalid("That isn't the paste that was previewed.")
   }
 
@@ -209,22 +258,48 @@ export mutation confirm(
     prove is_newly_added(db, old db, new_id, shown)
   }
 
-  :saved(added.size)
+  for update in updates { apply(staff, edit db, edit tx, update) }
+
+  :saved(shown.size)
+}
+
+fn apply(staff: Staff, edit db: State, edit tx: Tx, update: Update) {
+  saved = access.form(db, update.form_id).details
+  change = Edit.of(saved, update.correction.applied_to(saved))
+  _ = forms.update(staff, edit db, edit tx, update.form_id, change)
+  for desk in update.desks {
+    forms.add_desk(staff, edit db, edit tx, update.form_id, desk.id)
+  }
 }
 
 fn obstacle(row: Row, shown: Shown?) -> Text? {
   claim if result is none and row.verdict is :add(form) { shown is some(was) and form.is_as(was) }
 
-  match row.verdict {
-    :problems(found) => found.join(" ")
-    :already_listed if shown is none => none
-    :already_listed => "A form whose title looks like it has been listed since the preview."
-    :add(form) => {
-      was = shown else return "The preview skipped it, but it's no longer listed."
-      if form.details.title != was.title { return "The preview had another title in its row." }
-      has_same_desks = form.desks.all(desk => was.desk_ids.has(desk.id))
-        and was.desk_ids.all(id => form.desks.any(desk => desk.id == id))
-      if has_same_desks { none } else { "Its desks would differ from those in the preview." }
-    }
+  if row.verdict is :problems(found) { return found.join(" ") }
+  was = shown else return match row.verdict {
+    :add(_) => "The preview skipped it, but it's no longer listed."
+    :update(_) => "The preview skipped it, but it would now be updated."
+    else => none
   }
+
+  match (row.verdict, was.update) {
+    (:add(form), none) if form.details.title != was.title =>
+      "The preview had another title in its row."
+    (:add(form), none) => desks_obstacle(form.desks, was)
+    (_, none) => "A form whose title looks like it has been listed since the preview."
+    (:update(update), some((form_id, correction))) => {
+      if update.form_id != form_id { return "Another form now has its title." }
+      if update.correction != correction { return "Its details have changed since the preview." }
+      desks_obstacle(update.desks, was)
+    }
+    (:add(_), _) => "It's no longer listed under that title."
+    (:retired, _) => "Its stamp has been retired."
+    else => "Its row would no longer change anything."
+  }
+}
+
+fn desks_obstacle(to_ask: [Desk], shown: Shown) -> Text? {
+  has_same_desks = to_ask.all(desk => shown.desk_ids.has(desk.id))
+    and shown.desk_ids.all(id => to_ask.any(desk => desk.id == id))
+  if has_same_desks { none } else { "Its desks would differ from those in the preview." }
 }

@@ -10,7 +10,7 @@ import ./town { Town, open_town, stops }
 with scenarios
 
 // In these, | stands for a tab.
-fn pasted(lines: [Str]) -> Text { lines.join("\n").replace("|", "\t") }
+pub fn pasted(lines: [Str]) -> Text { lines.join("\n").replace("|", "\t") }
 
 const three_forms = pasted([
   "Desk|Form|Forms a year|Desk|Answer by|Note",
@@ -25,12 +25,14 @@ const two_forms = pasted(["Form|Desk", "Leak report|Water", "Parking|Tax"])
 
 fn listed(town: Town) -> List<register.Row> { town.coordinator.send(Server.register.rows()) }
 
-fn titles(town: Town) -> List<Text> { listed(town).map(row => row.title) }
+pub fn titles(town: Town) -> List<Text> { listed(town).map(row => row.title) }
 
-fn previewed(town: Town, paste: Str) -> List<Text> {
+pub fn previewed(town: Town, paste: Str) -> List<Text> {
   town.coordinator.send(Server.importing.preview(paste)).map(row => match row.verdict {
     :add(form) => "{row.number} for {form.desks.map(desk => desk.name).join(", ")}"
+    :update(update) => "{row.number} updates {update.title}"
     :already_listed => "{row.number} listed"
+    :retired => "{row.number} retired"
     :problems(found) => "{row.number} {found.join(" ")}"
   })
 }
@@ -69,7 +71,7 @@ test "a coordinator imports forms, which are then as if each had been added sing
 
 const with_problems: List<Str> = [
   "Form|Desk|Answer by",
-  "REFUND|Roads|",
+  "REFUND|Tax|",
   "Leak report|Roads|",
   "Meter change|Water|",
   "meter change|Tax|",
@@ -77,7 +79,7 @@ const with_problems: List<Str> = [
   "Parking|Tax|2020-01-01",
 ]
 
-test "any problem blocks an import, and a form that's already listed is skipped unchecked" {
+test "any problem blocks an import, and a row that would change nothing is skipped" {
   play(() => {
     town = open_town()
     refund = town.add_form("Refund", ["Tax"])
@@ -98,7 +100,7 @@ test "any problem blocks an import, and a form that's already listed is skipped 
     expect stops(town.coordinator.send(town.importing(pasted(with_problems)))).size == 4
     expect titles(town) == ["Refund"]
 
-    mended = pasted([0, 1, 3, 1].map(index => with_problems[index]))
+    mended = pasted([0, 1, 3].map(index => with_problems[index]))
     expect town.coordinator.send(town.importing(mended)) == :saved(1)
     expect titles(town) == ["Meter change", "Refund"] and town.review(refund) == before
   })
@@ -182,7 +184,7 @@ test "nor is a paste imported under another's preview" {
   })
 }
 
-test "only the forms to be added count toward the limit" {
+test "a row that would change nothing doesn't count toward the limit" {
   play(() => {
     town = open_town()
     paste = "Form\tDesk\n" + List.filled_by(1_001, n => "Form {n}\tTax\n").join("")
@@ -229,7 +231,7 @@ test "a crash or a disk's failure leaves all of an import's forms added, or none
   })
 }
 
-fn show_preview(tab: BrowserTab, paste: Str) {
+pub fn show_preview(tab: BrowserTab, paste: Str) {
   tab.type("Pasted rows", paste)
   tab.click(test_tabs.role(:button, "Preview"))
 }
@@ -252,7 +254,7 @@ test "the page previews each form with its desks and details, and then adds them
     ]
     expect titles(town).is_empty()
     tab.click("Add 3 forms")
-    expect tab.is_visible("3 forms added.")
+    expect tab.is_visible("3 forms added, and 0 updated.")
     expect tab.texts(css("tbody a")) == ["Dog licence", "Refund", `The "blue" form`]
   })
 }
@@ -281,7 +283,9 @@ test "the page shows every problem by its row, and only confirms the paste that 
     tab.type("Pasted rows", pasted([0, 1, 3].map(index => with_problems[index])))
     expect tab.count(css(".preview")) == 0
     tab.click("Preview")
-    expect tab.is_visible("1 form to add, and 1 already listed. Nothing has been saved yet.")
+    expect tab.is_visible(
+      "1 form to add, 0 to update, and 1 already listed. Nothing has been saved yet."
+    )
     tab.click("Add 1 form")
     expect titles(town) == ["Meter change", "Refund"]
   })

@@ -204,7 +204,7 @@ fn Real.apply(edit self, step: Step, model: Model) -> Int {
       ]))
     }
     :import_again => {
-      kondo.post_call(@town.importing("Form\tDesk\n{model.details.0.name.upper_ascii()}\twater"))
+      kondo.post_call(@town.importing("Form\tDesk\n{model.details.0.name.upper_ascii()}\t"))
     }
     :retire(_) => kondo.post_call(Server.retiring.retire(@screen))
     :bring_back(_) => kondo.post_call(Server.retiring.bring_back(@screen, "Let's ask again."))

@@ -10,7 +10,7 @@ import ./batch_answering
 import ./desks
 import ./forms
 import ./history { Version }
-import ./importing
+import ./importing { Shown }
 import ./people { invited }
 import ./retiring
 import ./review { Review }
@@ -94,9 +94,15 @@ pub fn Town.retire(self, form: Str) { @coordinator.send(Server.retiring.retire(@
 
 // The call that a coordinator would make, who previewed this just now.
 pub fn Town.importing(self, paste: Str) -> ExportCall<Outcome> {
-  shown = @coordinator.send(Server.importing.preview(paste)).filter_map(row => {
-    :add(form) = row.verdict else return none
-    importing.Shown { number: row.number, title: row.title, desk_ids: form.desks.map(it => it.id) }
+  shown = @coordinator.send(Server.importing.preview(paste)).filter_map(row => match row.verdict {
+    :add(form) => some(Shown { number: row.number, title: row.title, desk_ids: form.desks.map(it => it.id) })
+    :update(update) => some(Shown {
+      number: row.number,
+      title: update.title,
+      desk_ids: update.desks.map(it => it.id),
+      update: (update.form_id, update.correction),
+    })
+    else => none
   })
 
   Server.importing.confirm(paste, shown)

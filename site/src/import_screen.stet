@@ -6,6 +6,7 @@ import time
 import extra/data_table { DataTable, FilterOption, column }
 import widgets/toasts
 import ../../share/batches { Stop }
+import ../../src/desks { Desk }
 import ../../src/forms
 import ../../src/importing { Row, Shown }
 import ./layout { Shell }
@@ -28,10 +29,12 @@ view ImportScreen() at "/forms/import" in Shell {
   }
 
   fn confirm(seen: Preview) {
-    match await Server.importing.confirm(seen.paste, to_add(seen.rows)) {
-      :saved(added) => {
+    shown = to_save(seen.rows)
+    match await Server.importing.confirm(seen.paste, shown) {
+      :saved(changed) => {
+        updated = shown.count(it => it.update is not none)
         @paste = ""
-        toasts.show("{form_count(added)} added.", kind: :success)
+        toasts.show("{form_count(changed - updated)} added, and {locale.number(updated)} updated.", kind: :success)
         router.push("/forms")
       }
       :refused(found) => (@preview, @stops) = (none, found)
@@ -42,7 +45,7 @@ view ImportScreen() at "/forms/import" in Shell {
   <hgroup>
     <h1>"Import forms"</h1>
     <p>
-      "Copy rows from a spreadsheet, with their headings: Form, one or more of Desk, and if you like Note, Forms a year and Answer by."
+      "Copy rows from a spreadsheet, with their headings: Form, one or more of Desk, and if you like Note, Forms a year and Answer by. A row updates its form if that's already listed, and an empty cell changes nothing."
     </p>
   </hgroup>
   if @all_desks.is_empty() {
@@ -57,7 +60,7 @@ view ImportScreen() at "/forms/import" in Shell {
     </div>
     <Refusal
       stops={@stops}
-      next="These forms stopped it. Preview again to see what would be added now."
+      next="These forms stopped it. Preview again to see what would be saved now."
     />
     <footer><button>"Preview"</button></footer>
   </form>
@@ -68,19 +71,27 @@ view ImportScreen() at "/forms/import" in Shell {
   }
 }
 
-fn to_add(rows: [Row]) -> List<Shown> {
-  rows.filter_map(row => {
-    :add(new) = row.verdict else return none
-    Shown { number: row.number, title: row.title, desk_ids: new.desks.map(desk => desk.id) }
+fn to_save(rows: [Row]) -> List<Shown> {
+  rows.filter_map(row => match row.verdict {
+    :add(new) => some(Shown { number: row.number, title: row.title, desk_ids: new.desks.map(desk => desk.id) })
+    :update(update) => some(Shown {
+      number: row.number,
+      title: update.title,
+      desk_ids: update.desks.map(desk => desk.id),
+      update: (update.form_id, update.correction),
+    })
+    else => none
   })
 }
 
 table Fate       | label: Str       | tone: Literal {
   add            | "To be added"    | "success"
+  update | "To be updated" | "warning"
   already_listed | "Already listed" | "primary"
   problem        | "Has a problem"  | "danger"
 }
 
+// If a detail is to be replaced, its `old_` field has the words for what's saved now.
 data TableRow {
   number: Int,
   title: Text,
@@ -89,6 +100,9 @@ data TableRow {
   note: Text = "",
   yearly_count: Int? = none,
   answer_by: time.Date? = none,
+  old_note: Text? = none,
+  old_yearly_count: Text? = none,
+  old_answer_by: Text? = none,
 }
 
 TableRow is fields.Fields
@@ -96,27 +110,52 @@ TableRow is fields.Fields
 fn table_row(row: Row) -> TableRow {
   match row.verdict {
     :already_listed => TableRow { number: row.number, title: row.title, fate: :already_listed }
+    :retired => TableRow { number: row.number, title: row.title, fate: :already_listed, note: "Its stamp is retired, so this row's changes won't be made." }
     :problems(_) => TableRow { number: row.number, title: row.title, fate: :problem }
     :add(new) => TableRow {
       number: row.number,
       title: row.title,
       fate: :add,
-      desks: new.desks.map(desk => Text(desk.name)).join(", "),
+      desks: names_of(new.desks),
       note: new.details.note,
       yearly_count: new.details.yearly_count,
       answer_by: new.details.answer_by,
     }
+    :update(update) => {
+      (note, count, day) = (update.correction.note, update.correction.yearly_count, update.correction.answer_by)
+      TableRow {
+        number: row.number,
+        title: update.title,
+        fate: :update,
+        desks: if update.desks.is_empty() { "" } else { "{names_of(update.desks)} will be asked" },
+        note: note?.now else "",
+        yearly_count: count?.now,
+        answer_by: day?.now,
+        old_note: note.map(it => if it.was.is_empty() { "None" } else { "“{it.was}”" }),
+        old_yearly_count: count.map(it => it.was.map(n => locale.number(n)) else "None"),
+        old_answer_by: day.map(it => it.was.map(date => locale.date(date)) else "None"),
+      }
+    }
   }
+}
+
+fn names_of(desks: [Desk]) -> Text { desks.map(desk => Text(desk.name)).join(", ") }
+
+fn confirm_label(adding: Int, updating: Int) -> Text {
+  if updating == 0 { return "Add {form_count(adding)}" }
+  if adding == 0 { return "Update {form_count(updating)}" }
+  "Add {form_count(adding)} and update {updating.with_commas()}"
 }
 
 view PreviewSection(rows: List<Row>, on.confirm) {
   live table_rows = rows.map(table_row)
   live adding = @table_rows.count(row => row.fate is :add)
+  live updating = @table_rows.count(row => row.fate is :update)
   live skipped = @table_rows.count(row => row.fate is :already_listed)
   live is_blocked = @table_rows.any(row => row.fate is :problem)
   live fates = Fate.all.map(it => FilterOption { value: it.name, label: it.label })
   live columns = [
-    column("title", "Form", cell_class: "wrap", also_shows: ["note"]),
+    column("title", "Form", cell_class: "wrap", also_shows: ["note", "old_note"]),
     column("number", "Row"),
     column("fate", "Status", options: @fates),
     column("desks", "Desks", cell_class: "wrap"),
@@ -131,11 +170,11 @@ view PreviewSection(rows: List<Row>, on.confirm) {
       <hgroup>
         <h2>"Preview"</h2>
         <p role="status">
-          "{form_count(@adding)} to add, and {locale.number(@skipped)} already listed. Nothing has been saved yet."
+          "{form_count(@adding)} to add, {locale.number(@updating)} to update, and {locale.number(@skipped)} already listed. Nothing has been saved yet."
         </p>
       </hgroup>
-      <button class="primary" disabled={@is_blocked or @adding == 0} on.click={await on.confirm()}>
-        "Add {form_count(@adding)}"
+      <button class="primary" disabled={@is_blocked or @adding + @updating == 0} on.click={await on.confirm()}>
+        {confirm_label(@adding, @updating)}
       </button>
     </header>
     if @is_blocked { <Problems rows={rows}/> }
@@ -144,22 +183,29 @@ view PreviewSection(rows: List<Row>, on.confirm) {
         match field {
           "title" => {
             <strong class="typed">{row.title}</strong>
-            if not row.note.is_empty() { <small class="muted second-line typed">{row.note}</small> }
+            if row.old_note is some(was) {
+              <small class="second-line typed new-note">"Note: "<Was words={was}/>"“{row.note}”"</small>
+            } else if not row.note.is_empty() { <small class="muted second-line typed">{row.note}</small> }
           }
           "fate" => <span class="badge {row.fate.tone}">{row.fate.label}</span>
           "number" => "{row.number}"
           "desks" => "{row.desks}"
-          "answer_by" => if row.answer_by is some(day) { {locale.date(day)} }
-          else => if row.yearly_count is some(count) { {locale.number(count)} }
+          "answer_by" => if row.answer_by is some(day) { <Was words={row.old_answer_by}/>{locale.date(day)} }
+          else => if row.yearly_count is some(count) { <Was words={row.old_yearly_count}/>{locale.number(count)} }
         }
       }
     </DataTable>
   </section>
 }
 
+// Goes before the value that will replace it.
+view Was(words: Text?) {
+  if words is some(old_value) { <span class="muted">"{old_value} → "</span> }
+}
+
 view Problems(rows: List<Row>) {
   <div class="refusal" role="alert">
-    <p><strong class="danger">"Nothing can be added until these are mended."</strong></p>
+    <p><strong class="danger">"Nothing can be saved until these are mended."</strong></p>
     <ul class="batch" tabindex="0" aria-label="Problems">
       for row in rows {
         :problems(found) = row.verdict else continue
