@@ -2,6 +2,7 @@ import tasks
 import test_tabs { BrowserTab, css }
 import time
 import server/scenarios { kill, start, wait }
+import ../share/answers { Answer }
 import ./main { play }
 import ./people { invited }
 import ./register
@@ -199,6 +200,22 @@ test "of two desks that an earlier build let look alike, only the exact name fin
   for (id, name) in [("a", "Tax"), ("b", "ｔａｘ")] { db.desks.insert(id, state.Desk { name }) }
   expect find_desks(db, ["ｔａｘ", "TAX"], edit problems).map(desk => desk.id) == ["b"]
   expect problems == ["More than one desk looks like TAX. Give its exact name."]
+}
+
+test "of two forms that an earlier build let look alike, only the exact title finds one" {
+  var db = State {}
+  for (id, title) in [("a", "Lease"), ("b", "ｌｅａｓｅ")] {
+    db.forms.insert(
+      id,
+      Form(Details { title }, Map.of(["tax"], desk => (Text(desk), Answer.unanswered))),
+    )
+  }
+
+  [exact] =
+    plan(db, Clock.now(), pasted(["Form|Desk|Note", "ｌｅａｓｅ||Blue"])) else panic("one row")
+  expect exact.verdict is :update(update) and update.form_id == "b"
+  expect plan(db, Clock.now(), pasted(["Form|Desk|Note", "LEASE||Blue"]))[0].verdict
+    == :problems(["More than one form looks like it. Give its exact title."])
 }
 
 test "when two imports share a title, just one of them is saved" {

@@ -1,11 +1,13 @@
 // Pasting the list again, which updates the forms that are already listed.
+import tasks
 import test_tabs { css }
 import time
-import server/scenarios { wait }
+import server/scenarios { kill, start, wait }
 import ../share/details { Details }
 import ./importing { pasted, previewed, show_preview, titles }
 import ./main { play }
-import ./town { Town, open_town, stops }
+import ./people { invited }
+import ./town { Town, open_town, reason, stops }
 import ./forms
 import ./register
 
@@ -169,5 +171,136 @@ test "a retired form stays as it is, and its row blocks nothing unless it has a 
     ]
     tab.click("Add 1 form")
     expect titles(town).has("Parking") and town.review(refund) == before
+  })
+}
+
+// The same town, where another coordinator does the coordinator's part.
+fn as_kato(town: Town) -> Town {
+  Town { ..town, coordinator: invited("Kato", :coordinator).0 }
+}
+
+test "confirming is refused if it would replace a different old value" with test_tabs {
+  play(() => {
+    (town, refund, _) = with_two_forms()
+    tab = town.coordinator.open_tab("/forms/import")
+    show_preview(tab, corrected_list)
+    edited = Details { ..refund_details, yearly_count: 1_900 }
+    as_kato(town).edit_details(refund, edited)
+    wait(5s)
+
+    tab.click("Add 1 form and update 1")
+    expect tab.texts(css(".refusal li")) == ["Refund: Its details have changed since the preview."]
+    expect titles(town) == ["Lease", "Refund"] and town.review(refund).details == edited
+    expect tab.value("Pasted rows") == corrected_list
+
+    tab.click("Preview")
+    expect tab.has_text(css(".preview tbody"), "1,900 → 2,000")
+  })
+}
+
+test "a note or a reason that's saved after the preview stands, and doesn't stop it"
+    with test_tabs {
+  play(() => {
+    (town, refund, _) = with_two_forms()
+    tab = town.coordinator.open_tab("/forms/import")
+    show_preview(tab, corrected_list)
+    as_kato(town).edit_details(refund, Details { ..refund_details, note: "Red paper" })
+    town.answer(refund, "Tax", reason("Article 9"))
+    wait(5s)
+
+    tab.click("Add 1 form and update 1")
+    expect titles(town).has("Parking") and town.answer_of(refund, "Tax") == reason("Article 9")
+    expect town.review(refund).details == Details {
+      title: "Refund",
+      note: "Red paper",
+      yearly_count: 2_000,
+      answer_by: time.Date.of(2099, 4, 1),
+    }
+  })
+}
+
+test "confirming is refused if any row would now do something else" {
+  play(() => {
+    town = open_town()
+    ids = Map.of(
+      ["A", "B", "C", "D", "E", "F", "G", "H", "I"],
+      title => (Text(title), town.add_form(title, ["Tax", "Water"], 1)),
+    )
+    batch = town.importing(pasted([
+      "Form|Desk|Forms a year|Note",
+      "a|Tax|1",
+      "b|Housing|2",
+      "c|Water|2",
+      "d|Tax|1|Blue",
+      "e|Tax|2",
+      "f|Tax|2",
+      "g|Tax|2",
+      "h|Tax|2",
+      "i|Tax|2",
+    ]))
+
+    town.edit_details(ids["A"], Details { title: "A", yearly_count: 3 })
+    town.refer(ids["B"], "Tax", "Housing")
+    town.coordinator.send(Server.forms.remove_desk(ids["C"], town.id("Water"), "A slip"))
+    town.edit_details(ids["D"], Details { title: "D", yearly_count: 3 })
+    town.edit_details(ids["E"], Details { title: "E", yearly_count: 2 })
+    for desk in ["Tax", "Water"] { town.answer(ids["F"], desk, :no_need) }
+    town.retire(ids["F"])
+    for title in ["G", "H"] {
+      town.coordinator.send(Server.forms.delete(town.seen(ids[title]), "A slip"))
+    }
+
+    _ = town.add_form("H", ["Tax", "Water"], 1)
+
+    // This one is changed back, so its row does just what the preview showed.
+    for count in [3, 1] {
+      town.edit_details(ids["I"], Details { title: "I", yearly_count: count })
+    }
+
+    before = town.coordinator.send(Server.register.rows())
+    expect stops(town.coordinator.send(batch)) == [
+      "a: The preview skipped it, but it would now be updated.",
+      "B: Its desks would differ from those in the preview.",
+      "C: Its desks would differ from those in the preview.",
+      "D: Its details have changed since the preview.",
+      "E: Its row would no longer change anything.",
+      "F: Its stamp has been retired.",
+      "G: It's no longer listed under that title.",
+      "H: Another form now has its title.",
+    ]
+    expect town.coordinator.send(Server.register.rows()) == before
+  })
+}
+
+test "when two imports update the same detail, just one of them is saved" {
+  set_time_limit(2m)
+  play(() => {
+    (town, refund, _) = with_two_forms()
+    towns = [copy town, as_kato(town)]
+    sent = [corrected_list, pasted(["Form|Desk|Forms a year", "Refund|Housing|1,900"])].map(
+      it => town.importing(it)
+    )
+    simulate(only: [], () => {
+      are_saved =
+        tasks.map_index(2, index => towns[index].coordinator.send(sent[index]) is :saved(_))
+      expect are_saved[0] != are_saved[1]
+      expect town.review(refund).details.yearly_count == if are_saved[0] { 2_000 } else { 1_900 }
+      expect titles(town).has("Parking") == are_saved[0]
+      expect desks_on(town, refund).has("Housing") == are_saved[1]
+    })
+  })
+}
+
+test "a crash or a disk's failure leaves all of an import's changes made, or none" {
+  set_time_limit(2m)
+  play(() => {
+    (town, _, _) = with_two_forms()
+    batch =
+      town.importing(pasted(["Form|Desk|Note", "Refund|Housing|Green", "Parking|Tax", "Lease|Tax"]))
+    reply = simulate(() => town.coordinator.post_call(batch))
+    kill()
+    start([])
+    revisions = town.coordinator.send(Server.register.rows()).map(row => row.revision)
+    expect revisions == [2, 1, 3] or (revisions == [1, 1] and reply.end is not :status(200))
   })
 }
