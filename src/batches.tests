@@ -2,6 +2,8 @@
 import test_tabs { BrowserTab, css }
 import server/scenarios
 import ../share/answers { Answer, Standing }
+import ../share/details { Details }
+import ./forms
 import ./main { play }
 import ./register
 import ./town { Town, open_town, reason }
@@ -68,7 +70,7 @@ test "the pages take 1,000 forms through the review, and refuse 1,001" with test
 
 type Desk = tax | water
 type Choice = silence | no_need | own_reason | refer
-type Action = answer(Desk, Choice) | retire
+type Action = answer(Desk, Choice) | retire | update(Desk, count: u8?, has_note: Bool)
 data Batch { action: Action, has_form: [Bool; 3] }
 type Batches = List<Batch> where it.size <= 10
 
@@ -87,7 +89,7 @@ fn answer_for(town: Town, desk: Desk, choice: Choice) -> Answer {
 }
 
 // Each form has a twin, on which the same person takes the same steps singly.
-test "batches leave the same answers and lines as single saves" (sent: Batches) {
+test "batches leave the same details, answers and lines as single saves" (sent: Batches) {
   set_time_limit(5m)
   play(() => {
     town = open_town()
@@ -130,6 +132,16 @@ test "batches leave the same answers and lines as single saves" (sent: Batches) 
             for twin in their_twins { town.retire(twin) }
           }
         }
+        :update(desk, count, has_note) => {
+          if forms.is_empty() { continue }
+          cells =
+            "{desk.title()}\t{count.map(n => "{n}") else ""}\t{if has_note { "Blue" } else { "" }}"
+          rows = forms.map(form => "{town.review(form).details.title}\t{cells}\n")
+          paste = "Form\tDesk\tForms a year\tNote\n" + rows.join("")
+          changed = their_twins.count(twin => update_singly(town, twin, desk, count, has_note))
+          expect town.coordinator.send(town.importing(paste)) == :saved(changed)
+          expect town.coordinator.send(town.importing(paste)) == :saved(0)
+        }
       }
 
       for index, id in ids { expect outline(town, id) == outline(town, twins[index]) }
@@ -137,10 +149,23 @@ test "batches leave the same answers and lines as single saves" (sent: Batches) 
   })
 }
 
-fn outline(town: Town, form: Str) -> (Standing, List<(Text, Answer, Text?)>, List<Text>) {
+// Returns whether the form changed.
+fn update_singly(town: Town, form: Str, desk: Desk, count: u8?, has_note: Bool) -> Bool {
+  before = town.review(form)
+  if before.standing is :retired { return false }
+  var details = copy before.details
+  if count is some(n) { details.yearly_count = Int(n) }
+  if has_note { details.note = "Blue" }
+  town.edit_details(form, details)
+  town.coordinator.send(Server.forms.add_desk(form, town.id(desk.title())))
+  town.review(form) != before
+}
+
+fn outline(town: Town, form: Str) -> (Standing, Details, List<(Text, Answer, Text?)>, List<Text>) {
   review = town.review(form)
   (
     review.standing,
+    Details { ..review.details, title: "Twin" },
     review.positions.map(it => (it.desk, it.answer, it.given?.words)),
     town.lines(form),
   )

@@ -1,8 +1,9 @@
 // Plays generated steps on the real server and on a plain model of one form's review, which is
 // written from SPEC.md and NOTES.md. They have to accept the same steps, and show the same things.
-import calls { Edit, Seen }
+import calls { Edit, ExportCall, Seen }
 import server/scenarios { TestClient, kill, start }
 import ../share/answers { Answer, Standing }
+import ../share/batches { Outcome }
 import ../share/details { Details }
 import ./account { signed_in }
 import ./batch_answering { Tick }
@@ -30,7 +31,7 @@ type Step =
   | bring_back(is_fresh: Bool)
   | answer_in_batch(clerk: Desk, desk: Desk, choice: Choice, is_fresh: Bool)  // or as last ticked
   | retire_in_batch(is_fresh: Bool)
-  | import_again
+  | import_again(has_note: Bool, desk: Desk?, is_fresh: Bool)  // or as last previewed
   | edit_details(title: Title, has_note: Bool)
   | ask(Desk)
   | take_off(Desk)
@@ -41,6 +42,10 @@ type Step =
   | crash
 
 type Steps = List<Step> where it.size <= 24
+
+// The form's row in a paste, and what importing it would do.
+data Pasted { title: Title, has_note: Bool, desk_name: Text? }
+data Effect { sets_note: Bool = false, asks: Desk? = none }
 
 data Model {
   details: (Title, Bool) = (:refund, false),
@@ -56,6 +61,7 @@ data Model {
   changes_seen: Int = 0,
   ticked: Map<Desk, Choice> = Map(),  // Each desk's answer when it last ticked the form.
   spoiled: Set<Desk> = Set(),  // Those for whom it has since been retired, retitled or taken away.
+  previewed: (Pasted, Effect?)? = none,
 }
 
 // Returns whether the step is accepted.
@@ -80,7 +86,17 @@ fn Model.apply(edit self, step: Step) -> Bool {
       return @apply(:answer(clerk, desk, choice))
     }
     :retire_in_batch(is_fresh) => return @apply(:retire(is_fresh))
-    :import_again => {}
+    :import_again(has_note, desk, is_fresh) => {
+      if is_fresh or @previewed is none {
+        row = Pasted { title: @details.0, has_note, desk_name: desk.map(it => @names[it]) }
+        @previewed = (row, @effect_of(row))
+      }
+
+      some((pasted, some(shown))) = copy @previewed else panic("a fresh row has no problem")
+      if @effect_of(pasted) != shown { return false }
+      if shown.sets_note { _ = @apply(:edit_details(@details.0, true)) }
+      if shown.asks is some(asked) { @answers[asked] = :silence }
+    }
     :retire(is_fresh) | :bring_back(is_fresh) => {
       if is_fresh { @changes_seen = @changes }
       needed: Standing = if step is :retire(_) { :ready } else { :retired }
@@ -140,6 +156,18 @@ fn Model.apply(edit self, step: Step) -> Bool {
   true
 }
 
+// Returns none if the row's title or desk is no longer there.
+fn Model.effect_of(self, row: Pasted) -> Effect? {
+  if row.title != @details.0 { return none }
+  named = Desk.all.first_where(desk => row.desk_name == @names[desk])
+  if named is none and row.desk_name is not none { return none }
+  if @is_retired { return Effect {} }
+  Effect {
+    sets_note: row.has_note and not @details.1,
+    asks: if named is some(desk) and not @answers.has(desk) { named } else { none },
+  }
+}
+
 fn Model.giving(self, choice: Choice) -> List<Desk> {
   Desk.all.filter(desk => @answers.get(desk) == choice)
 }
@@ -166,7 +194,13 @@ fn Model.leads(self, from: Desk, to: Desk) -> Bool {
   [1, 2, 3].any(referrals => @after(from, referrals) == to)
 }
 
-data Real { town: Town, form: Text, screen: Seen<Version>, ticks: Map<Desk, Tick> = Map() }
+data Real {
+  town: Town,
+  form: Text,
+  screen: Seen<Version>,
+  ticks: Map<Desk, Tick> = Map(),
+  previewed: ExportCall<Outcome>? = none,
+}
 
 fn Real.answer(self, choice: Choice) -> Answer {
   match choice {
@@ -203,8 +237,14 @@ fn Real.apply(edit self, step: Step, model: Model) -> Int {
         retiring.Tick { version: @screen.value, title: "" },
       ]))
     }
-    :import_again => {
-      kondo.post_call(@town.importing("Form\tDesk\n{model.details.0.name.upper_ascii()}\t"))
+    :import_again(has_note, desk, is_fresh) => {
+      if is_fresh or @previewed is none {
+        Details { title, note, .. } = details_of(model.details.0, has_note)
+        name = desk.map(it => model.names[it]) else ""
+        @previewed = @town.importing("Form\tDesk\tNote\n{title.upper_ascii()}\t{name}\t{note}")
+      }
+
+      kondo.post_call(@previewed else panic("it was just set"))
     }
     :retire(_) => kondo.post_call(Server.retiring.retire(@screen))
     :bring_back(_) => kondo.post_call(Server.retiring.bring_back(@screen, "Let's ask again."))
@@ -353,5 +393,18 @@ test "a form that was retitled or lost its desk stops a batch until it's ticked 
     ticking: List<Step> = [:answer_in_batch(:tax, :tax, :silence, true)]
     sending: List<Step> = [:answer_in_batch(:tax, :tax, :no_need, is_fresh)]
     expect (compare(ticking + changes + sending).answers[:tax] is :no_need) == is_fresh
+  })
+}
+
+test "an update from a paste stops an older screen's retirement, even if it's sent again"
+    with scenarios {
+  play(() => {
+    steps: List<Step> = [
+      :bring_back(true),  // This is refused, but the coordinator has now seen the circle.
+      :import_again(true, each(Desk.tax, :housing), true),
+      :import_again(true, :housing, each(false, true)),
+      :retire(false),
+    ]
+    expect not compare(make_circle + steps).is_retired
   })
 }
