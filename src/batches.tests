@@ -68,6 +68,27 @@ test "the pages take 1,000 forms through the review, and refuse 1,001" with test
   })
 }
 
+test "a paste of 1,500 listed forms updates 1,000, and is refused with one new form too"
+    with test_tabs {
+  set_time_limit(5m)
+  play(() => {
+    town = open_town()
+    for forms in [1_000, 1_500] { _ = town.coordinator.send(town.importing(paste_of(forms))) }
+    rows = List.filled_by(1_500, n => "Form {n}\tTax\t{if n < 1_000 { "2099/4/1" } else { "" }}\n")
+    paste = "Form\tDesk\tAnswer by\n" + rows.join("")
+
+    tab = town.coordinator.open_tab("/forms/import")
+    preview(tab, paste + "Parking\tTax")
+    expect shows_limit(tab)
+    preview(tab, paste)
+    tab.click("Update 1,000 forms")
+    expect tab.is_visible("0 forms added, and 1,000 updated.")
+    saved = town.coordinator.send(Server.register.rows())
+    expect saved.count(row => row.answer_by is not none and row.revision == 2) == 1_000
+    expect saved.count(row => row.answer_by is none and row.revision == 1) == 500
+  })
+}
+
 type Desk = tax | water
 type Choice = silence | no_need | own_reason | refer
 type Action = answer(Desk, Choice) | retire | update(Desk, count: u8?, has_note: Bool)

@@ -29,9 +29,11 @@ pub fn config() -> http.Config {
   }
 }
 
-// A paste may have two million characters, and a batch may quote 1,000 reasons of 1,000. JSON
-// writes a character in up to six bytes.
-const for_batches = http.Options { max_body: 16 << 20 }
+// A batch may quote 1,000 reasons of 1,000 characters. JSON writes a character in up to six bytes.
+const for_answers = http.Options { max_body: 16 << 20 }
+
+// A paste may have two million characters, and its confirmation as many again in old and new notes.
+const for_imports = http.Options { max_body: 32 << 20 }
 
 // A file's add_routes serves its queries and mutations.
 pub fn add(edit router: backend.Router) {
@@ -51,10 +53,8 @@ pub fn add(edit router: backend.Router) {
   review.add_routes(edit router)
   seats.add_routes(edit router)
   workload.add_routes(edit router)
-  router.with(for_batches, group => {
-    batch_answering.add_routes(edit group)
-    importing.add_routes(edit group)
-  })
+  router.with(for_answers, group => batch_answering.add_routes(edit group))
+  router.with(for_imports, group => importing.add_routes(edit group))
 
   backend.add_sign_out(edit router, database)
   router.background(() => account_mail.send_codes(database))

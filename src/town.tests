@@ -95,7 +95,8 @@ pub fn Town.retire(self, form: Str) { @coordinator.send(Server.retiring.retire(@
 // The call that a coordinator would make, who previewed this just now.
 pub fn Town.importing(self, paste: Str) -> ExportCall<Outcome> {
   shown = @coordinator.send(Server.importing.preview(paste)).filter_map(row => match row.verdict {
-    :add(form) => some(Shown { number: row.number, title: row.title, desk_ids: form.desks.map(it => it.id) })
+    :add(form) =>
+      some(Shown { number: row.number, title: row.title, desk_ids: form.desks.map(it => it.id) })
     :update(update) => some(Shown {
       number: row.number,
       title: update.title,

@@ -1,6 +1,6 @@
 #!/usr/bin/env python3
 """Takes 1,000 forms through the built server a batch at a time, first with short texts and then
-with the longest, and tries the most awkward pastes that fit."""
+with the longest. It updates as many from a paste, and tries the most awkward pastes that fit."""
 import os
 import tempfile
 import time
@@ -34,11 +34,17 @@ def paste_of(titles, note=""):
     return "Form\tDesk\tDesk\tNote\n" + "".join(f"{title}\tTax\tWater\t{note}\n" for title in titles)
 
 
-def import_all(admin, paste):
+def shown_of(row):
+    [(fate, form)] = row["verdict"].items()
+    return {"number": row["number"], "title": form.get("title", row["title"]),
+            "desk_ids": [desk["id"] for desk in form["desks"]],
+            "update": [form["form_id"], form["correction"]] if fate == "update" else None}
+
+
+def import_all(admin, paste, changed=FORMS):
     rows = timed("The preview", admin, "importing/preview", paste=paste)
-    shown = [{"number": row["number"], "title": row["title"],
-              "desk_ids": [desk["id"] for desk in row["verdict"]["add"]["desks"]]} for row in rows]
-    assert timed("The import", admin, "importing/confirm", paste=paste, shown=shown) == {"saved": FORMS}
+    shown = [shown_of(row) for row in rows if row["verdict"] != "already_listed"]
+    assert timed("The import", admin, "importing/confirm", paste=paste, shown=shown) == {"saved": changed}
 
 
 def answer_all(clerk, desk, answer):
@@ -90,6 +96,37 @@ def review_longest_forms(admin, clerk, desks):
     retire_all(admin)
 
 
+def put_off_the_day(admin):
+    titles = [f"届 {number}" for number in range(1500)]
+    import_all(admin, paste_of(titles[:FORMS]))
+    import_all(admin, paste_of(titles[FORMS:]), 500)
+    paste = "Form\tDesk\tAnswer by\n" + "".join(
+        f"{title}\tTax\t{'2099/4/1' if number % 3 else ''}\n" for number, title in enumerate(titles))
+    shown = [shown_of(row) for row in admin.call("importing/preview", paste=paste) if "update" in row["verdict"]]
+    too_many = paste + "Parking\tTax\n"
+    expect_refusal("up to 1,000 forms", admin, "importing/preview", paste=too_many)
+    expect_refusal("up to 1,000 forms", admin, "importing/confirm", paste=too_many, shown=shown)
+    import_all(admin, paste)
+    import_all(admin, paste, 0)
+    saved = {row["title"]: (row["revision"], row.get("answer_by")) for row in admin.call("register/rows")}
+    assert "Parking" not in saved
+    assert [saved[title] for title in titles] == [(1, None), (2, "2099-04-01"), (2, "2099-04-01")] * 500
+
+
+def update_longest_forms(admin):
+    """Each form's longest note is replaced with another, and it gains 30 desks. JSON writes U+0001
+    in six bytes, and the paste is padded to its limit with that."""
+    names = [f"課 {number}" for number in range(30)]
+    for name in names:
+        admin.call("desks/add", name=name)
+    titles = [str(number).rjust(120, "𠀋") for number in range(FORMS)]
+    import_all(admin, paste_of(titles, "a".ljust(1000, "\x01")))
+    cells = "\t".join(["b".ljust(1000, "\x01")] + names)
+    paste = "Form\tNote" + "\tDesk" * len(names) + "\n" + "".join(f"{title}\t{cells}\n" for title in titles)
+    import_all(admin, paste.ljust(MAX_PASTE, "\x01"))
+    assert sum(row["revision"] == 2 + len(names) for row in admin.call("register/rows")) == FORMS
+
+
 def try_awkward_pastes(admin):
     def filled(start, piece):
         return start + piece * ((MAX_PASTE - len(start)) // len(piece))
@@ -119,4 +156,6 @@ with tempfile.TemporaryDirectory() as temporary:
         kondo = Client(town_hall, "admin")
         read_back(kondo)
         review_longest_forms(kondo, Client(town_hall, "tanaka"), desk_ids)
+        put_off_the_day(kondo)
+        update_longest_forms(kondo)
         try_awkward_pastes(kondo)

@@ -34,7 +34,10 @@ view ImportScreen() at "/forms/import" in Shell {
       :saved(changed) => {
         updated = shown.count(it => it.update is not none)
         @paste = ""
-        toasts.show("{form_count(changed - updated)} added, and {locale.number(updated)} updated.", kind: :success)
+        toasts.show(
+          "{form_count(changed - updated)} added, and {locale.number(updated)} updated.",
+          kind: :success,
+        )
         router.push("/forms")
       }
       :refused(found) => (@preview, @stops) = (none, found)
@@ -73,7 +76,8 @@ view ImportScreen() at "/forms/import" in Shell {
 
 fn to_save(rows: [Row]) -> List<Shown> {
   rows.filter_map(row => match row.verdict {
-    :add(new) => some(Shown { number: row.number, title: row.title, desk_ids: new.desks.map(desk => desk.id) })
+    :add(new) =>
+      some(Shown { number: row.number, title: row.title, desk_ids: new.desks.map(desk => desk.id) })
     :update(update) => some(Shown {
       number: row.number,
       title: update.title,
@@ -86,7 +90,7 @@ fn to_save(rows: [Row]) -> List<Shown> {
 
 table Fate       | label: Str       | tone: Literal {
   add            | "To be added"    | "success"
-  update | "To be updated" | "warning"
+  update         | "To be updated"  | "warning"
   already_listed | "Already listed" | "primary"
   problem        | "Has a problem"  | "danger"
 }
@@ -110,7 +114,12 @@ TableRow is fields.Fields
 fn table_row(row: Row) -> TableRow {
   match row.verdict {
     :already_listed => TableRow { number: row.number, title: row.title, fate: :already_listed }
-    :retired => TableRow { number: row.number, title: row.title, fate: :already_listed, note: "Its stamp is retired, so this row's changes won't be made." }
+    :retired => TableRow {
+      number: row.number,
+      title: row.title,
+      fate: :already_listed,
+      note: "Its stamp is retired, so this row's changes won't be made.",
+    }
     :problems(_) => TableRow { number: row.number, title: row.title, fate: :problem }
     :add(new) => TableRow {
       number: row.number,
@@ -122,7 +131,8 @@ fn table_row(row: Row) -> TableRow {
       answer_by: new.details.answer_by,
     }
     :update(update) => {
-      (note, count, day) = (update.correction.note, update.correction.yearly_count, update.correction.answer_by)
+      (note, count, day) =
+        (update.correction.note, update.correction.yearly_count, update.correction.answer_by)
       TableRow {
         number: row.number,
         title: update.title,
@@ -173,7 +183,11 @@ view PreviewSection(rows: List<Row>, on.confirm) {
           "{form_count(@adding)} to add, {locale.number(@updating)} to update, and {locale.number(@skipped)} already listed. Nothing has been saved yet."
         </p>
       </hgroup>
-      <button class="primary" disabled={@is_blocked or @adding + @updating == 0} on.click={await on.confirm()}>
+      <button
+        class="primary"
+        disabled={@is_blocked or @adding + @updating == 0}
+        on.click={await on.confirm()}
+      >
         {confirm_label(@adding, @updating)}
       </button>
     </header>
@@ -184,14 +198,22 @@ view PreviewSection(rows: List<Row>, on.confirm) {
           "title" => {
             <strong class="typed">{row.title}</strong>
             if row.old_note is some(was) {
-              <small class="second-line typed new-note">"Note: "<Was words={was}/>"“{row.note}”"</small>
-            } else if not row.note.is_empty() { <small class="muted second-line typed">{row.note}</small> }
+              <small class="second-line typed new-note">
+                "Note: "<Was words={was}/>"“{row.note}”"
+              </small>
+            } else if not row.note.is_empty() {
+              <small class="muted second-line typed">{row.note}</small>
+            }
           }
           "fate" => <span class="badge {row.fate.tone}">{row.fate.label}</span>
           "number" => "{row.number}"
           "desks" => "{row.desks}"
-          "answer_by" => if row.answer_by is some(day) { <Was words={row.old_answer_by}/>{locale.date(day)} }
-          else => if row.yearly_count is some(count) { <Was words={row.old_yearly_count}/>{locale.number(count)} }
+          "answer_by" => if row.answer_by is some(day) {
+            <Was words={row.old_answer_by}/>{locale.date(day)}
+          }
+          else => if row.yearly_count is some(count) {
+            <Was words={row.old_yearly_count}/>{locale.number(count)}
+          }
         }
       }
     </DataTable>
