@@ -58,7 +58,7 @@
 - A desk can't be taken off a form while another desk names it, or deleted while it's on a form.
 - The map, the desks' counts and the overview's lists leave out retired stamps. The list of forms and the spreadsheet have them.
 - On a form's page, the silent desks that nobody waits on share one small card. A map of over ten desks has them in two columns, where their names stay full size.
-- The list beside the map says on how many forms each referral is made. A map of up to ten desks also has that count on the arrow, if it's over one and has a place that no other arrow or count touches. A larger map leaves its counts to the list.
+- The list beside the map says on how many forms each referral is made. A map of up to ten desks also has that count on the arrow, if it's from 2 to 999 and has a place that no other arrow or count touches. A larger map leaves its counts to the list.
 
 ### Batches
 - A batch imports, answers or retires up to 1,000 forms, and says how many it changed. A larger one is refused whole.

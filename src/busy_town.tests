@@ -20,6 +20,17 @@ pub fn busy_town() -> Town {
 
 // Each of 32 desks names the next on one form, and the ninth after it on another.
 pub fn crowded_town() -> Town {
+  town = town_of_32_desks()
+  names = town.desk_ids.keys()
+  for (title, step) in [("Refund", 1), ("Lease", 9)] {
+    form = town.add_form(title, names.map(name => name[..]))
+    for n, name in names { town.refer(form, name, names[(n + step) % 32]) }
+  }
+
+  town
+}
+
+pub fn town_of_32_desks() -> Town {
   var town = Town { coordinator: invited("Kondo", :coordinator).0 }
   (clerk, clerk_id) = invited("Abe")
   kinds: [Str] = ["Tax", "Elderly Care", "National Health Insurance", "Water"]
@@ -30,12 +41,15 @@ pub fn crowded_town() -> Town {
     town.clerks[name] = clerk
   }
 
-  for (title, step) in [("Refund", 1), ("Lease", 9)] {
-    form = town.add_form(title, names.map(name => name[..]))
-    for n, name in names { town.refer(form, name, names[(n + step) % 32]) }
-  }
-
   town
+}
+
+// Each of these desks names the same one, on four new forms.
+pub fn name_one_desk(town: Town, desks: [Str], named: Str) {
+  for number in 1..=4 {
+    form = town.add_form("Claim {number}", desks)
+    for desk in desks { town.refer(form, desk, named) }
+  }
 }
 
 fn add_ready_forms(town: Town) {

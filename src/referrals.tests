@@ -1,7 +1,7 @@
 import test_tabs { css }
 import server/scenarios
 import ./account { signed_in }
-import ./busy_town { busy_town, crowded_town }
+import ./busy_town { busy_town, crowded_town, name_one_desk, town_of_32_desks }
 import ./main { play }
 import ./review { points_at }
 
@@ -14,6 +14,7 @@ test "the map has every referral but the retired ones, or just one desk's"
     expect tab.count(css(".arrow")) == 10 and tab.count(css(".seal")) == 8
     expect tab.texts(css(".arrow text")) == ["2", "2"]
     expect tab.texts(css(".reliances strong"))[..2] == ["Accounts → Residents", "Tax → Accounts"]
+    expect tab.texts(css(".reliances .count"))[..3] == ["2 forms", "2 forms", "1 form"]
 
     tab.type("Desk", "Housing")
     expect tab.count(css(".arrow")) == 2
@@ -62,5 +63,26 @@ test "with 32 desks, each name is drawn full size beside its own arrows, even on
         expect row.x - 50.0 < head.x < row.x + row.width + 50.0
       }
     }
+  })
+}
+
+// Only the desks that refer or are named are drawn, so these make a ring unless there are others.
+test "when eight of 32 desks name Tax on four forms each, no count covers another"
+    with scenarios, test_tabs {
+  set_time_limit(2m)
+  play(() => {
+    is_crowded = each(false, true)
+    town = if is_crowded { crowded_town() } else { town_of_32_desks() }
+    desks = List.filled_by(8, n => "Elderly Care {n + 1}")
+    name_one_desk(town, desks.map(desk => desk[..]), "Tax 5")
+    tab = town.coordinator.open_tab("/map")
+    tab.click(css(".reliances .more"))
+    expect tab.texts(css(".reliances strong"))[..8] == desks.map(desk => "{desk} → Tax 5")
+    expect tab.texts(css(".reliances .count"))[..8] == List.filled(8, Text("4 forms"))
+    expect tab.texts(css(".arrow text")) == List.filled(if is_crowded { 0 } else { 8 }, Text("4"))
+    if is_crowded { return }
+
+    discs = tab.bounding_boxes(css(".arrow circle"))
+    for index, disc in discs { expect not discs[..index].any(other => other.overlaps(disc)) }
   })
 }

@@ -6,6 +6,9 @@ pub const full_turn = 6.283185307179586
 // On a crowded map, a desk is a dot with its name beside it.
 pub const dot_radius = 6.0
 
+// An arrow's count is written on a disc.
+pub const count_radius = 12.0
+
 // The least distance between the centers of two seals.
 pub const spacing = 116.0
 
@@ -25,8 +28,14 @@ fn Point.text(self) -> Text { "{@x.to_fixed(1)} {@y.to_fixed(1)}" }
 // The radius at which points that are `angle` apart on a ring are `distance` from each other.
 pub fn ring_radius(angle: F64, distance: F64) -> F64 { distance / (2.0 * (angle / 2.0).sin()) }
 
-// `shaft` and `head` are SVG paths.
-pub data Arrow { shaft: Text, head: Text, middle: Point }
+// `shaft` and `head` are SVG paths. The shaft curves from `start` toward `control`, and on to
+// `end`.
+pub data Arrow { shaft: Text, head: Text, start: Point, control: Point, end: Point }
+
+// The point that's this part of the way along the shaft, from 0 to 1.
+pub fn Arrow.at(self, part: F64) -> Point {
+  along(along(@start, @control, part), along(@control, @end, part), part)
+}
 
 // An arrow from the edge of one seal to the edge of another. It bows to its left by `bend` times
 // its length, so two that go opposite ways don't lie on each other.
@@ -64,11 +73,17 @@ fn curve(from: Point, control: Point, to: Point, radius: F64 = seal_radius) -> A
   Arrow {
     shaft: "M {start.text()} Q {control.text()} {end.text()}",
     head: "M {tip.text()} L {tip.moved(backward - 0.45, 14.0).text()} L {tip.moved(backward + 0.45, 14.0).text()} Z",
-    middle: halfway(halfway(start, end), control),
+    start,
+    control,
+    end,
   }
 }
 
-fn halfway(a: Point, b: Point) -> Point { Point { x: (a.x + b.x) / 2.0, y: (a.y + b.y) / 2.0 } }
+fn along(a: Point, b: Point, part: F64) -> Point {
+  Point { x: a.x + part * (b.x - a.x), y: a.y + part * (b.y - a.y) }
+}
+
+fn halfway(a: Point, b: Point) -> Point { along(a, b, 0.5) }
 
 pub data Frame { left: F64, top: F64, width: F64, height: F64 }
 

@@ -1,6 +1,6 @@
 select { width: auto; max-width: 100% }
-.instance { display: flex; justify-content: space-between; gap: 1rem }
-.instance span { flex: none }
+.referral-pair, .instance { display: flex; justify-content: space-between; gap: 1rem }
+.count, .instance span { flex: none }
 .reliances .instance a { color: var(--primary-text); font-weight: normal }
 
 .card { container-type: inline-size }

@@ -6,6 +6,7 @@ import ./layout { Shell }
 import ./parts { Shortlist }
 import ./placing
 import ./seals { ArrowShape, Canvas, Seal }
+import ./ticking { form_count }
 
 // A ring of more would have to shrink so far that its names couldn't be read.
 const most_in_ring = 10
@@ -40,7 +41,7 @@ view MapScreen(edit desk: Text = "") at "/map" in Shell {
           <Columns names={@names} reliances={@shown}/>
         }
         <small class="muted">
-          "Arrows make an empty circle only when they're all about the same form."
+          "A thicker arrow stands for more forms, and the list says how many. Arrows make an empty circle only when they're all about the same form."
         </small>
       </div>
       <aside class="stack reliances">
@@ -63,15 +64,17 @@ const label = "The desks, with an arrow for each referral in the list"
 view Ring(names: List<Text>, reliances: List<Reliance>) {
   live centers = placing.place_evenly(names)
   live involved = desk_names(reliances)
+  live counted =
+    reliances.map(it => (geometry.chord(@centers[it.desk], @centers[it.named]), Int(it.forms.size)))
+  live count_places = placing.place_counts(@counted, @centers.values())
 
   <Canvas label={label} centers={@centers.values()}>
-    for reliance in reliances key (reliance.desk, reliance.named) {
-      (some(from), some(to)) =
-        (@centers.get(reliance.desk), @centers.get(reliance.named)) else continue
+    for index, reliance in reliances key (reliance.desk, reliance.named) {
       <ArrowShape
-        arrow={geometry.chord(from, to)}
+        arrow={@counted[index].0}
         label="{reliance.desk} names {reliance.named}"
         count={reliance.forms.size}
+        count_at={@count_places[index]}
       />
     }
     for name, center in @centers {
@@ -101,6 +104,7 @@ view Columns(names: List<Text>, reliances: List<Reliance>) {
   </div>
 }
 
+// These arrows run too close together for counts, which are left to the list.
 view Links(gap: F64, names: List<Text>, reliances: List<Reliance>, ...svg) {
   live centers = placing.place_facing(names, gap, row_height)
   live width = gap + 4.0 * geometry.dot_radius
@@ -130,7 +134,10 @@ view Links(gap: F64, names: List<Text>, reliances: List<Reliance>, ...svg) {
 
 view RelianceRow(reliance: Reliance) {
   <div>
-    <strong>"{reliance.desk} → {reliance.named}"</strong>
+    <p class="referral-pair">
+      <strong>"{reliance.desk} → {reliance.named}"</strong>
+      <span class="count">{form_count(reliance.forms.size)}</span>
+    </p>
     for instance in reliance.forms {
       <p class="instance">
         <a href="/forms/{instance.form_id}">{instance.title}</a>

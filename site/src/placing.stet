@@ -1,6 +1,8 @@
-// Decides where each desk is drawn.
+// Decides where each desk and each count is drawn.
 import ../../share/trails { Group }
-import ./geometry { Point, full_turn, origin, ring_radius, spacing }
+import ./geometry {
+  Arrow, Point, count_radius, full_turn, origin, ring_radius, seal_radius, spacing,
+}
 
 // The distance between two seals that have an arrow between them.
 const step = 150.0
@@ -37,6 +39,35 @@ pub fn place_facing(desks: [Text], gap: F64, row_height: F64) -> Map<Text, Point
   }
 
   centers
+}
+
+// Returns where on each arrow its count goes, which is as near the middle as nothing touches it.
+// There may be no such place. A count of one isn't written, and four digits wouldn't fit the disc.
+pub fn place_counts(counted: [(Arrow, Int)], seals: [Point]) -> List<Point?> {
+  shafts = counted.map(((arrow, _)) => List.filled_by(61, n => arrow.at(F64(n) / 60.0)))
+  var places = List<Point?>()
+  for index, (arrow, count) in counted {
+    if count < 2 or count > 999 {
+      places.push(none)
+      continue
+    }
+
+    // Each is a point and how far it reaches, with a margin. A shaft is up to 5 wide, and its head
+    // reaches 10 from its end.
+    var obstacles = seals.map(center => (center, seal_radius + 2.0))
+    obstacles += places.filter_map(place => some((try place, count_radius + 2.0)))
+    obstacles += counted.map(((other, _)) => (other.end, 12.0))
+    for other, shaft in shafts {
+      if other != index { obstacles += shaft.map(point => (point, 5.0)) }
+    }
+
+    candidates = [0.5, 0.4, 0.6, 0.3, 0.7, 0.2, 0.8].map(part => arrow.at(part))
+    places.push(candidates.first_where(place => {
+      obstacles.all(((point, reach)) => place.distance_to(point) > reach + count_radius)
+    }))
+  }
+
+  places
 }
 
 // The head is on the right, so that a chain reads as its sentence does.

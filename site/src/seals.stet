@@ -1,7 +1,7 @@
 // The pieces that the drawings are made of.
 import extra/zoomable { Zoomable }
 import ../../share/answers { Kind }
-import ./geometry { Arrow, Frame, Point, frame_around, seal_radius }
+import ./geometry { Arrow, Frame, Point, count_radius, frame_around, seal_radius }
 
 // A drawing that's wider than this is too small to read on a phone, unless it can be zoomed.
 const widest_plain = 450.0
@@ -49,14 +49,14 @@ pub view Seal(name: Str, kind: Kind, center: Point, is_faded: Bool = false) {
   </g>
 }
 
-// An arrow that stands for several referrals is thicker, and says how many.
-pub view ArrowShape(arrow: Arrow, label: Str, count: Int = 1) {
+// An arrow that stands for several referrals is thicker, and says how many if it has a place to.
+pub view ArrowShape(arrow: Arrow, label: Str, count: Int = 1, count_at: Point? = none) {
   <g class="arrow" aria-label={label}>
     <path class="shaft" d={arrow.shaft} stroke-width={1 + min(count, 4)}/>
     <path class="head" d={arrow.head}/>
-    if count > 1 {
-      <circle cx={arrow.middle.x} cy={arrow.middle.y} r="12"/>
-      <text x={arrow.middle.x} y={arrow.middle.y}>"{count}"</text>
+    if count_at is some(at) {
+      <circle cx={at.x} cy={at.y} r={count_radius}/>
+      <text x={at.x} y={at.y}>"{count}"</text>
     }
   </g>
 }
