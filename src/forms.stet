@@ -35,6 +35,8 @@ export mutation add(
   // It's a new form, with one line, and no other form changes.
   claim if succeeds {
     (old db).forms.row(result) is none
+      and db.forms.row(result)?.is_retired == false
+      and wording.is_visible(details.title)
       and desk_ids.all(desk_id => (old db).desks.row(desk_id) is not none)
       and db.line_count(result) == (old db).line_count(result) + 1
       and every other: Text { other == result or db.keeps_form(old db, other) }

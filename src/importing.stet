@@ -4,6 +4,7 @@ must only panic explicitly
 import calls { Edit }
 import time
 import server/backend { Now, Staff, Tx }
+import ../share/answers { Answer }
 import ../share/batches { Outcome, Stop }
 import ../share/details { Details, Note, Title, YearlyCount }
 import ./access
@@ -20,6 +21,14 @@ pub data NewForm { details: Details, desks: List<Desk> }
 // `title` is the saved one, and `desks` are those to be asked, which aren't on the form yet.
 pub data Update { form_id: Text, title: Text, correction: Correction, desks: List<Desk> }
 
+// Whether it starts from its form as that's saved, and would change it.
+spec fn Update.fits(self, db: State) -> Bool {
+  db.forms.row(@form_id) is some(form)
+    and @correction.starts_from(form.details)
+    and @desks.all(desk => not form.answers.has(desk.id))
+    and (@correction.applied_to(form.details) != form.details or not @desks.is_empty())
+}
+
 pub type Verdict =
   | add(NewForm)
   | update(Update)
@@ -35,8 +44,18 @@ export query preview(_: Staff, db: State, now: Now, paste: Text) -> List<Row> {
 }
 
 fn plan(db: State, now: Moment, paste: Str) -> List<Row> {
+  claim if succeeds {
+    every row in result {
+      if row.verdict is :update(update) { update.fits(db) }
+    }
+  }
+
   var rows = List<Row>(), first_rows = Map<Text, Int>(), batch_size = 0
   for row in pasting.read(paste) {
+    invariant every earlier in rows {
+      if earlier.verdict is :update(update) { update.fits(db) }
+    }
+
     title_key = key_of(row.title)
     alike = if row.title.is_empty() {
       []
@@ -168,8 +187,32 @@ pub data Shown {
 }
 
 spec fn is_as_shown(form: Form, shown: Shown) -> Bool {
-  form.details.title == shown.title
+  shown.update is none
+    and form.details.title == shown.title
     and every desk_id: Text { form.answers.has(desk_id) == shown.desk_ids.has(desk_id) }
+}
+
+// Whether the form had the old values that were shown and now has the new ones, and those desks
+// have been put on it, silent. All else about it is as it was.
+spec fn is_updated_as_shown(db: State, before: State, id: Text, shown: Shown) -> Bool {
+  shown.update is some((form_id, correction))
+    and form_id == id
+    and before.forms.row(id) is some(was)
+    and db.forms.row(id) is some(now)
+    and not was.is_retired
+    and not now.is_retired
+    and db.line_count(id) > before.line_count(id)
+    and correction.starts_from(was.details)
+    and now.details == correction.applied_to(was.details)
+    and every desk_id: Text {
+      if shown.desk_ids.has(desk_id) {
+        before.desks.row(desk_id) is not none
+          and not was.answers.has(desk_id)
+          and now.answers.get(desk_id) is some(:unanswered)
+      } else {
+        now.answers.get(desk_id) == was.answers.get(desk_id)
+      }
+    }
 }
 
 spec fn is_newly_added(db: State, before: State, id: Text, shown: [Shown]) -> Bool {
@@ -194,7 +237,13 @@ spec fn only_adds_plain_lines(db: State, before: State, tx: Tx) -> Bool {
 }
 
 spec fn NewForm.is_as(self, shown: Shown) -> Bool {
-  @details.title == shown.title and every desk_id: Text {
+  shown.update is none and @details.title == shown.title and every desk_id: Text {
+    @desks.any(desk => desk.id == desk_id) == shown.desk_ids.has(desk_id)
+  }
+}
+
+spec fn Update.is_as(self, shown: Shown) -> Bool {
+  shown.update == (@form_id, @correction) and every desk_id: Text {
     @desks.any(desk => desk.id == desk_id) == shown.desk_ids.has(desk_id)
   }
 }
@@ -207,15 +256,35 @@ export mutation confirm(
   paste: Text,
   shown: List<Shown>,
 ) -> Outcome {
-  // No saved form changes, and each new one has a title and the desks that the preview showed.
+  // A saved form only changes as the preview showed, and each new one has a title and the desks
+  // that it showed.
   claim if succeeds {
     every id: Text {
-      db.keeps_form(old db, id) or is_newly_added(db, old db, id, shown)
+      db.keeps_form(old db, id)
+        or is_newly_added(db, old db, id, shown)
+        or any previewed in shown { is_updated_as_shown(db, old db, id, previewed) }
     }
   }
 
+  // Nothing that it showed is left out.
   claim if succeeds and result is :saved(count) {
-    count == shown.size and db.forms.size() == (old db).forms.size() + count
+    count == shown.size
+      and db.forms.size() == (old db).forms.size() + shown.count(it => it.update is none)
+      and every previewed in shown {
+        if previewed.update is some((id, _)) { is_updated_as_shown(db, old db, id, previewed) }
+      }
+  }
+
+  // No paste costs a desk its answer or its place, or touches a title or a retired stamp.
+  claim if succeeds {
+    every id: Text {
+      if (old db).forms.row(id) is some(was) {
+        db.forms.row(id) is some(now)
+          and now.details.title == was.details.title
+          and (if was.is_retired { db.keeps_form(old db, id) })
+          and every desk_id, answer in was.answers { now.answers.get(desk_id) == answer }
+      }
+    }
   }
 
   claim if succeeds and result is :refused(_) { identical(db, old db) }
@@ -234,12 +303,19 @@ export mutation confirm(
 
   added = rows.filter_map(row => if row.verdict is :add(form) { some(copy form) } else { none })
   updates = rows.filter_map(row => if row.verdict is :update(it) { some(copy it) } else { none })
-  if added.size + updates.size != shown.size {
+  by_form = Map.of(updates, it => (it.form_id, copy it))
+  if added.size + by_form.size != shown.size
+      or added.size != shown.count(it => it.update is none)
+      or not shown.all(it => it.update is none or is_planned(by_form, it)) {
     fail calls.invalid("That isn't the paste that was previewed.")
   }
 
   prove every form in added {
     any previewed in shown { form.is_as(previewed) }
+  }
+
+  prove every id, update in by_form {
+    update.form_id == id and update.fits(db) and any previewed in shown { update.is_as(previewed) }
   }
 
   for done, form in added {
@@ -258,22 +334,80 @@ export mutation confirm(
     prove is_newly_added(db, old db, new_id, shown)
   }
 
-  for update in updates { apply(staff, edit db, edit tx, update) }
+  spec after_adding = db
+  for _, update in by_form {
+    invariant identical(db.desks, (old db).desks)
+    invariant only_adds_plain_lines(db, old db, tx)
+    invariant db.forms.size() == after_adding.forms.size()
+    invariant every id: Text {
+      if by_form.get(id) is some(done) and not _rest.has(id) {
+        every previewed in shown {
+          if done.is_as(previewed) { is_updated_as_shown(db, old db, id, previewed) }
+        }
+      } else {
+        db.keeps_form(after_adding, id)
+      }
+    }
+
+    apply(staff, edit db, edit tx, update)
+  }
 
   :saved(shown.size)
 }
 
 fn apply(staff: Staff, edit db: State, edit tx: Tx, update: Update) {
+  claim if succeeds and update.fits(old db) {
+    every shown: Shown {
+      if update.is_as(shown) { is_updated_as_shown(db, old db, update.form_id, shown) }
+    }
+  }
+
+  claim if succeeds {
+    db.forms.size() == (old db).forms.size()
+      and every id: Text { id == update.form_id or db.keeps_form(old db, id) }
+  }
+
+  claim if succeeds { only_adds_plain_lines(db, old db, tx) }
+  claim identical(db.desks, (old db).desks)
+
   saved = access.form(db, update.form_id).details
   change = Edit.of(saved, update.correction.applied_to(saved))
   _ = forms.update(staff, edit db, edit tx, update.form_id, change)
-  for desk in update.desks {
+  spec (id, edited) = (update.form_id, db)
+  for done, desk in update.desks {
+    invariant identical(db.desks, (old db).desks) and db.forms.size() == (old db).forms.size()
+    invariant only_adds_plain_lines(db, old db, tx)
+    invariant every other: Text { other == id or db.keeps_form(old db, other) }
+    invariant db.line_count(id) >= edited.line_count(id)
+    invariant if done > 0 and update.fits(old db) { db.line_count(id) > edited.line_count(id) }
+    invariant update.desks[..done].all(it => db.desks.row(it.id) is not none)
+    invariant edited.forms.row(id) is some(was)
+      and db.forms.row(id) is some(now)
+      and now.details == was.details
+      and not now.is_retired
+      and every desk_id: Text {
+        now.answers.get(desk_id)
+          == if not was.answers.has(desk_id) and update.desks[..done].any(it => it.id == desk_id) {
+            some(Answer.unanswered)
+          } else {
+            was.answers.get(desk_id)
+          }
+      }
+
     forms.add_desk(staff, edit db, edit tx, update.form_id, desk.id)
   }
 }
 
+fn is_planned(by_form: Map<Text, Update>, shown: Shown) -> Bool {
+  (form_id, _) = shown.update else return false
+  by_form.get(form_id) is some(update) and update_obstacle(update, shown) is none
+}
+
 fn obstacle(row: Row, shown: Shown?) -> Text? {
   claim if result is none and row.verdict is :add(form) { shown is some(was) and form.is_as(was) }
+  claim if result is none and row.verdict is :update(update) {
+    shown is some(was) and update.is_as(was)
+  }
 
   if row.verdict is :problems(found) { return found.join(" ") }
   was = shown else return match row.verdict {
@@ -287,15 +421,19 @@ fn obstacle(row: Row, shown: Shown?) -> Text? {
       "The preview had another title in its row."
     (:add(form), none) => desks_obstacle(form.desks, was)
     (_, none) => "A form whose title looks like it has been listed since the preview."
-    (:update(update), some((form_id, correction))) => {
-      if update.form_id != form_id { return "Another form now has its title." }
-      if update.correction != correction { return "Its details have changed since the preview." }
-      desks_obstacle(update.desks, was)
-    }
+    (:update(update), _) => update_obstacle(update, was)
     (:add(_), _) => "It's no longer listed under that title."
     (:retired, _) => "Its stamp has been retired."
     else => "Its row would no longer change anything."
   }
+}
+
+fn update_obstacle(update: Update, shown: Shown) -> Text? {
+  claim (result is none) == update.is_as(shown)
+
+  if shown.update?.0 != update.form_id { return "Another form now has its title." }
+  if shown.update?.1 != update.correction { return "Its details have changed since the preview." }
+  desks_obstacle(update.desks, shown)
 }
 
 fn desks_obstacle(to_ask: [Desk], shown: Shown) -> Text? {

@@ -2,7 +2,6 @@ import tasks
 import test_tabs { BrowserTab, css }
 import time
 import server/scenarios { kill, start, wait }
-import ../share/answers { Answer }
 import ./main { play }
 import ./people { invited }
 import ./register
