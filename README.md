@@ -8,7 +8,8 @@ Sign in, add the desks, invite and seat their clerks, and add the forms. Nobody 
 
 ## Many forms at a time
 A batch has up to 1,000 forms, and is saved whole or not at all.
-- **To import,** a coordinator chooses "Import forms" in the list of forms, pastes rows from a spreadsheet and confirms the preview. The first row has the headings: Form, one or more of Desk, and optionally Note, Forms a year and Answer by. A paste can have up to 2,000,000 characters, and 10,000 rows below its headings, not counting empty ones. At most 1,000 of those can be forms that aren't listed yet.
+- **To import,** a coordinator chooses "Import forms" in the list of forms, pastes rows from a spreadsheet and confirms the preview. The first row has the headings: Form, one or more of Desk, and optionally Note, Forms a year and Answer by. A paste can have up to 2,000,000 characters, and 10,000 rows below its headings, not counting empty ones. At most 1,000 of those can add or update a form.
+- **To update,** they paste the list again. A filled cell replaces a listed form's detail, an empty one leaves it, and a desk that's new to the row is asked. A retired form stays as it is.
 - **To answer,** a clerk ticks forms on their desk's page, where a search also finds a reason's words.
 - **To retire,** a coordinator ticks ready forms in the list of forms.
 
@@ -50,7 +51,9 @@ A proof covers the calls that return, and takes Stet's store and accounts at the
 - A batch that names forms as having stopped it changes nothing. Any other refusal is a failure, which the store undoes.
 - A batch of retirements goes through exactly when it has at most 1,000 forms, none twice, each ready and at the revision that was ticked. Each is then retired with one new line, and no other form changes or gains a line. Any form that couldn't go is named (src/retiring.stet).
 - A batch of answers is only saved if it has at most 1,000 forms, each still under review, with the title and the desk's answer that were ticked. Any that isn't so is named. Each form then holds the new answer. No other desk's answer changes, and a form that wasn't ticked, or already had that answer, doesn't change or gain a line (src/batch_answering.stet). No form stops it if none has changed. That an undone change stops it, that other desks' answers don't, and its count are only tested.
-- An import changes no saved form and no desk. It adds as many forms as were previewed, each with a previewed form's title and desks, all silent, and one line by the coordinator (src/importing.stet). Reading the paste, and so each form's other details, the preview's problems, the limits and when an import is accepted, are only tested.
+- An import adds as many forms as were previewed, each with a previewed form's title and desks, all silent, and one line by the coordinator. It changes no desk (src/importing.stet).
+- It makes every update that was previewed, and no other saved form changes or gains a line. An updated form had the old values that were shown, and now has the new ones and the desks that were shown, silent. Its title, its other details and its answers stay, and a retired form never changes.
+- A filled cell replaces a detail and an empty one leaves it, and the same cells then have nothing left to change (src/corrections.stet). That a whole paste, with its desks and new forms, changes nothing the second time is only tested. So are reading the paste, and thus a new form's other details, finding a row's form and desks, an update's lines of history, the preview's problems, the limits and when an import is accepted.
 
 **Proved for what's shown,** as far as the server's reply or the groups that a drawing starts from:
 - A trail follows the desks' own referrals. Each desk on a form is in just one group, whose heads are the reason, the circle, the silence or the "no need" that its referrals lead to (share/trails.stet).
@@ -60,7 +63,7 @@ A proof covers the calls that return, and takes Stet's store and accounts at the
 **Checked on every change, and not proved:** only an admin makes someone a coordinator or an admin, and no new name of a desk or title of a form looks like another's. That only an admin demotes, and which names look alike, are only tested. Letters from different alphabets count as different, however alike they look.
 
 **Only tested:**
-- Everything on the page, including where a drawing puts things, and that the page sends the answer that was chosen and the revision that it showed.
+- Everything on the page, including where a drawing puts things and which counts it has room for, and that the page sends the answer that was chosen and the revision that it showed.
 - That a confirmation or a preview shows what the page then sends, and that a batch leaves the same lines as single saves. Each kind calls the single save for each form, and src/batches.tests compares the two.
 - The counts, the map, the work lists, the spreadsheet, how the saved histories, seat changes and renames are listed and worded, that they can still be found after a deletion, which name an answer is shown to have been given under, days to answer by, and that visitors see nothing.
 - When an invitation is refused, that it then sends no mail, and that an admin who is added at a start gets in under the first free name.
@@ -70,7 +73,7 @@ The scenes include older screens, races, lost replies and crashes. src/model.tes
 
 ## Reading the code
 - share/answers.stet and share/trails.stet say what the answers add up to. The lemmas about trails are in share/proofs/.
-- share/batches.stet has the batches' limits, src/pasting.stet reads a paste, and site/src/ticking.stet keeps the ticks.
+- share/batches.stet has the batches' limits, src/pasting.stet reads a paste, src/corrections.stet says what a row changes in a form's details, and site/src/ticking.stet keeps the ticks.
 - src/state.stet has the saved data and its rules, and src/access.stet says who may do what. The other files in src/ export what the screens call. No table is private, since everyone who is signed in may read the whole review.
 - site/src/app.stet imports each screen. placing.stet lays the drawings out.
 - src/town.tests and src/busy_town.tests set the scenes up. To look at a screen with data in it, give `stet eval src/main.stet` the line `busy_town().coordinator.open_tab("/").screenshot("overview")`.
