@@ -20,47 +20,57 @@ A batch has up to 1,000 forms, and is saved whole or not at all.
     slow/earlier_data.py              # This starts today's build on earlier data that it would refuse to save.
     slow/long_history.py              # This opens and deletes a form that has 40,000 long lines of history.
 
-A proof covers the calls that return, and takes Stet's store and accounts at their word. A call that panics saves nothing.
+The proofs take Stet's store and accounts at their word, and don't cover a call that panics, which saves nothing.
 
-**Proved for every mutation,** and also checked as each change is saved (src/state.stet):
-- No stamp is retired while a desk on its form is silent or has a reason of its own. The form has to be ready before the change that retires it, and that change leaves its desks, answers and details alone.
+Several rules speak of text that's blank or that looks like another. Which characters count as invisible, and which names look alike, are only tested (src/wording.stet). Two names that read the same can still get in, by letters from another alphabet or by invisible characters that reverse a name (REVIEWS.md).
+
+**Proved for every change,** and also checked as it's saved (src/state.stet):
+- No stamp is retired while a desk on its form is silent or has a reason of its own. The form has to be ready beforehand, and retiring it leaves its desks, answers and details alone.
 - Only someone who sits at a desk gives, changes or removes its answer.
-- A person's name never changes, and is only removed along with their account. Only withdrawing an invitation removes an account, so a history keeps its authors' names. That a withdrawal did remove the account is checked on every call, and that it's refused for someone who has signed in is only tested.
-- Nobody's new name looks like another account's, even one that's invited or disabled. Which names look alike is only tested.
-- Nobody seats their own account, and a seat is only given to an account that's enabled.
-- No seat is given or lost without a new line for that desk and person. It has the time, who did it, both their names and whether the seat was given or lost. No such line is made up, changed or removed.
-- No desk is renamed without a new line for that desk, which has the time, who did it, the old name and the new. No such line is made up, changed or removed.
+- Nobody seats their own account, and only an enabled account is given a seat. A coordinator can still invite a second address of their own, and seat that.
+- A person's name never changes, and only goes when their invitation is withdrawn, so a history keeps its authors' names. That a withdrawal also removes the account is checked on every call. That it's refused for someone who has signed in is only tested.
+- Nobody's new name looks like another account's, even one that's invited or disabled.
+- Each seat that's given or lost gets a line that says when, who did it, whose seat it was and whether it was given or lost. Each rename of a desk gets one that says when, who did it and both names. No such line is made up, changed or removed.
 - Only a coordinator or an admin retires a stamp or brings it back, changes the desks, the seats or a form's details, gives someone else a name, or takes a desk off a form. A clerk can only put a desk on a form by naming it in a referral, and it starts out silent.
-- No desk is taken off a form unless the same change adds a line to that form's history, with the desk and an explanation that isn't blank. Nor is a form deleted without a line that has an explanation.
+- No desk is taken off a form, and no form is deleted, without an explanation in that form's history.
 - A form's title doesn't change while any desk on it has an answer, nor in a change that gives or takes back one.
 - A form's details and answers don't change while its stamp is retired.
 - A desk that's put on a form exists, and isn't deleted while it's there. A deleted desk's name is kept.
-- No new name, title or reason is wholly invisible, and nor is the explanation for taking a desk off or deleting a form. Which characters count as invisible is only tested (src/wording.stet).
-- Each change to a form adds a line to its history, with the time and whoever made it, and no line is ever changed. A line only counts as a desk's answer if its author sits there. A line's words are only tested, except when a stamp is brought back.
+- No new name, title or reason is blank, and nor is the explanation for taking a desk off or deleting a form.
+- Each change to a form adds a line to its history, with the time and whoever made it, and no line is ever changed. A line only counts as a desk's answer if its author sits there. What a line says is only tested, apart from a coordinator's explanation.
 
-**Proved for the calls that change things:**
-- A clerk's answer is accepted exactly when they sit at the desk, it's on a form whose stamp is still in use, its saved answer is the one that they saw, any new reason can be seen, and any new referral names another desk that exists. The form then holds the answer that they sent, and no other answer changes (src/answering.stet).
-- A coordinator's retirement goes through exactly when the stamp is still in use, every desk has answered "no need" or with a referral, and the form is at the revision that they sent. So a circle blocks nothing. Once a reason is accepted, a retirement that comes next is refused, whatever its revision (src/retiring.stet).
-- A stamp is brought back exactly when it's retired, it's at the revision that was sent, and the explanation can be seen. Its answers stand, and the history has the coordinator's explanation. None of these three calls changes another form.
-- A new form has just the desks that were chosen, an edit saves the details that were sent, and putting a desk on or taking one off leaves the others alone (src/forms.stet). When these are refused is only tested, except for putting a desk on. The explanation that's saved for taking one off, or for deleting a form, is the one that was sent.
+**Proved for single changes:**
+- An answer is accepted exactly when the clerk sits at the desk, the desk is on the form, the stamp isn't retired, and the desk's saved answer is the one that the clerk saw. A new reason also can't be blank, and a new referral has to name another desk that exists. So an answer is taken even if the form was retitled after the clerk saw it.
+- The form then holds the answer that was sent, and no other answer changes (src/answering.stet).
+- A coordinator's retirement goes through exactly when the stamp isn't retired yet, every desk has answered "no need" or with a referral, and the form is at the revision that they sent. A revision is the number of lines in the form's history, so any change makes a new one. A circle blocks nothing, and a retirement that comes straight after a saved reason is always refused (src/retiring.stet).
+- A stamp is brought back exactly when it's retired, the form is at the revision that was sent, and the explanation isn't blank. Its answers stand.
+- Answering, retiring and bringing back change no other form.
+- A new form has just the desks that were chosen, an edit saves the details that were sent, and putting a desk on or taking one off leaves the others alone (src/forms.stet). When these are refused is only tested, except for putting a desk on.
+- The history has the coordinator's own explanation for bringing a stamp back, taking a desk off or deleting a form.
 - Renaming a desk changes no form and no form's history, so it stops no retirement (src/desks.stet).
 - A form has a desk, and each referral names another desk on it. That's proved for each call that builds a form, and it's also checked on every change (src/saved_form.stet).
-- A coordinator can seat anyone else whose account is enabled, and take any seat away (src/seats.stet). Disabling an account or withdrawing its invitation frees all its seats, and no other call can do either (src/people.stet and src/main.stet). An earlier build could seat someone who was already disabled, and such a seat is still listed until a coordinator takes it away or enables the account. An account that's newly enabled has no seat.
+- A coordinator can seat anyone else whose account is enabled, and take any seat away (src/seats.stet).
+- However an account is disabled or its invitation withdrawn, it loses all its seats, and it has none when it's enabled again (src/people.stet and src/main.stet). An earlier build could seat someone who was already disabled. Such a seat stays listed until a coordinator takes it away or enables the account.
 
-**Proved for batches,** as far as the ticks or the preview that the server is sent. Every rule above holds for them too.
-- A batch that names forms as having stopped it changes nothing. Any other refusal is a failure, which the store undoes.
+**Proved for batches,** starting from the ticks or the preview that the server is sent. The rules for every change hold for them too.
+- A batch that's refused with a list of the forms that stopped it changes nothing. After any other refusal, the store undoes the whole call.
 - A batch of retirements goes through exactly when it has at most 1,000 forms, none twice, each ready and at the revision that was ticked. Each is then retired with one new line, and no other form changes or gains a line. Any form that couldn't go is named (src/retiring.stet).
-- A batch of answers is only saved if it has at most 1,000 forms, each still under review, with the title and the desk's answer that were ticked. Any that isn't so is named. Each form then holds the new answer. No other desk's answer changes, and a form that wasn't ticked, or already had that answer, doesn't change or gain a line (src/batch_answering.stet). No form stops it if none has changed. That an undone change stops it, that other desks' answers don't, and its count are only tested.
-- An import adds as many forms as were previewed, each with a previewed form's title and desks, all silent, and one line by the coordinator. It changes no desk (src/importing.stet).
-- It makes every update that was previewed, and no other saved form changes or gains a line. An updated form had the old values that were shown, and now has the new ones and the desks that were shown, silent. Its title, its other details and its answers stay, and a retired form never changes.
-- A filled cell replaces a detail and an empty one leaves it, and the same cells then have nothing left to change (src/corrections.stet). That a whole paste, with its desks and new forms, changes nothing the second time is only tested. So are reading the paste, and thus a new form's other details, finding a row's form and desks, an update's lines of history, the preview's problems, the limits and when an import is accepted.
+- A batch of answers is only saved if it has at most 1,000 forms, each still under review, with the title and the desk's answer that were ticked. Any that isn't so is named, and none is if nothing has happened to any of them. Each form then holds the new answer, and no other desk's answer changes. A form that wasn't ticked, or already had that answer, doesn't change or gain a line (src/batch_answering.stet).
+- An import adds as many forms as were previewed, each with a previewed form's title and desks, all silent, and one line by the coordinator. It adds or changes no desk (src/importing.stet).
+- An import makes every update that was previewed, and no other saved form changes or gains a line. An updated form had the old values that were shown, and now has the new ones. The desks that were shown are put on it, silent. Its title, its other details and its answers stay, and a retired form never changes.
+- In the step that compares a row with its form's details, a filled cell replaces a detail and an empty one leaves it. The same cells then have nothing left to change (src/corrections.stet).
+
+These parts of a batch are only tested:
+- That a preview matches the paste. That takes in reading its rows, finding their forms and desks, and listing every change and problem. So an import can follow its preview and still differ from the spreadsheet, as when two stray quotes run rows together (REVIEWS.md).
+- A new form's note, number and day, an update's lines of history, an import's limits, and that pasting the same rows again changes nothing.
+- That a valid import or batch of answers is accepted. For answers, that also goes for the count afterwards, and for being stopped by a change that was undone but not by other desks' answers.
 
 **Proved for what's shown,** as far as the server's reply or the groups that a drawing starts from:
-- A trail follows the desks' own referrals. Each desk on a form is in just one group, whose heads are the reason, the circle, the silence or the "no need" that its referrals lead to (share/trails.stet).
+- A trail follows the desks' own referrals. Each desk on a form is in just one group, with the reason, the circle, the silence or the "no need" that its referrals lead to (share/trails.stet).
 - The overview lists every reason, every circle and every ready form among the stamps still in use, under the right titles and desks, and no others (src/overview.stet). That each comes once, their order and the overview's counts are only tested.
-- A form's screen is sent its saved desks and answers with their revision, and is told that it's ready exactly when it is (src/review.stet). It's sent at most 100 lines of history. The rest of that reply is only tested.
+- A form's screen is sent its saved desks and answers with their revision, and is told that it's ready exactly when it is (src/review.stet). It's sent at most 100 lines of history. The rest, such as who is said to have given each answer, is only tested.
 
-**Checked on every change, and not proved:** only an admin makes someone a coordinator or an admin, and no new name of a desk or title of a form looks like another's. That only an admin demotes, and which names look alike, are only tested. Letters from different alphabets count as different, however alike they look.
+**Checked on every change, and not proved:** only an admin makes someone a coordinator or an admin, and no new name of a desk or title of a form looks like another's. That only an admin demotes is only tested.
 
 **Only tested:**
 - Everything on the page, including where a drawing puts things and which counts it has room for, and that the page sends the answer that was chosen and the revision that it showed.
