@@ -83,6 +83,36 @@ test "any notes come back as a spreadsheet copied them" (notes: List<List<Piece>
   for index, row in found { expect row.number == index + 2 and row.desks == ["Tax"] }
 }
 
+// What someone might put in a cell. A quote at its start that it doesn't close is stray.
+table Typed    | text: Str  | is_stray: Bool {
+  empty        | ""         | false
+  word         | "a"        | false
+  inches       | `5"`       | false
+  quoted       | `"a"`      | false
+  quoted_start | `"a" b`    | false
+  two_lines    | "\"a\nb\"" | false
+  ditto        | `"`        | true
+  spaced_ditto | ` " `      | true
+  unclosed     | `"a`       | true
+}
+
+test "whatever quotes a paste has, it's refused or each form keeps its own row and cells" (
+  sheet: List<(Typed, Typed)>,
+) {
+  typed = sheet + [(Typed.word, Typed.word)]
+  var text = "Form|Note|Desk|Forms a year\n"
+  for index, (note, desk) in typed { text.add("F{index}|{note.text}|{desk.text}|{index}\n") }
+  found = rows(text) catch e {
+    first = typed.find_where(((note, desk)) => note.is_stray or desk.is_stray)
+    expect first is some(index) and e.message.starts_with("Row {index + 2} ")
+    return
+  }
+
+  expect found.map(row => (row.number, row.title, row.yearly_count))
+    == List.filled_by(typed.size, index => (index + 2, "F{index}", "{index}"))
+  expect found.all(row => not row.has_stray_cell)
+}
+
 expect read_number(each("1800", "1,800", "１，８００", "0１8００")) == 1_800
 
 expect read_number(each("", ",", "1,", "1,,800", "-5", "+5", "1.5", "1 800", "10²", "9".repeat(30)))
