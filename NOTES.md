@@ -31,6 +31,7 @@
 17. A batch does nothing that the same person couldn't do one form at a time, and leaves each form with the same answers and lines of history.
 18. An import makes just the changes that its preview showed, all of them or none.
 19. Pasting the same rows again, straight after they're saved, changes nothing and adds no line.
+20. No paste is saved that has a tab inside a cell.
 
 ## Other rules
 - The screens are in English. Names and reasons can be typed in Japanese.
@@ -71,6 +72,7 @@
 
 ### Importing
 - A coordinator pastes rows with tabs between the cells, and a cell with a line break in quotes. Quotes round a whole cell are dropped, and any others stay. Empty rows and spaces around a cell are ignored. A line break in a title becomes a space.
+- A tab inside a cell refuses the whole paste, even if the cell holds nothing else. The message names the row where that cell starts, and says to look for a stray quote.
 - The headings are Form, one or more of Desk, and optionally Note, Forms a year and Answer by, spelled just so and in any order. Any other is refused, and so is a second of any but Desk. A column with no heading has to be empty.
 - A desk is found by any name that looks like its own, and is never created. Of two that an earlier build let in, only the exact name finds one.
 - A number may have commas or wide digits. A day reads 2027-03-01 or 2027/3/1.

@@ -8,7 +8,7 @@ Sign in, add the desks, invite and seat their clerks, and add the forms. Nobody 
 
 ## Many forms at a time
 A batch has up to 1,000 forms, and is saved whole or not at all.
-- **To import,** a coordinator chooses "Import forms" in the list of forms, pastes rows from a spreadsheet and confirms the preview. The first row has the headings: Form, one or more of Desk, and optionally Note, Forms a year and Answer by. A paste can have up to 2,000,000 characters, and 10,000 rows below its headings, not counting empty ones. At most 1,000 of those can add or update a form.
+- **To import,** a coordinator chooses "Import forms" in the list of forms, pastes rows from a spreadsheet and confirms the preview. The first row has the headings: Form, one or more of Desk, and optionally Note, Forms a year and Answer by. A paste can have up to 2,000,000 characters, and 10,000 rows below its headings, not counting empty ones. At most 1,000 of those can add or update a form. No cell can hold a tab, even in quotes, since a paste can't tell that from two stray quotes, such as ditto marks, that run cells or rows together.
 - **To update,** they paste the list again. A filled cell replaces a listed form's detail, an empty one leaves it, and a desk that's new to the row is asked. A retired form stays as it is.
 - **To answer,** a clerk ticks forms on their desk's page, where a search also finds a reason's words.
 - **To retire,** a coordinator ticks ready forms in the list of forms.
@@ -61,7 +61,7 @@ Several rules speak of text that's blank or that looks like another. Which chara
 - In the step that compares a row with its form's details, a filled cell replaces a detail and an empty one leaves it. The same cells then have nothing left to change (src/corrections.stet).
 
 These parts of a batch are only tested:
-- That a preview matches the paste. That takes in reading its rows, finding their forms and desks, and listing every change and problem. So an import can follow its preview and still differ from the spreadsheet, as when two stray quotes run rows together (REVIEWS.md).
+- That a preview matches the paste. That takes in reading its rows, refusing a tab inside a cell, finding their forms and desks, and listing every change and problem.
 - A new form's note, number and day, an update's lines of history, an import's limits, and that pasting the same rows again changes nothing.
 - That a valid import or batch of answers is accepted. For answers, that also goes for the count afterwards, and for being stopped by a change that was undone but not by other desks' answers.
 

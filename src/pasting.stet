@@ -44,6 +44,12 @@ pub fn read(paste: Str) -> List<Row> {
     }
 
     if not has_row { break }
+
+    // Two stray quotes, such as ditto marks, make one cell of all the cells and rows between them.
+    if reader.row.any(cell => cell.has('\t')) {
+      fail calls.invalid("Row {number} has a tab inside a cell. Look for a stray quote.")
+    }
+
     if not reader.row.any(cell => is_visible(cell)) { continue }
     if headings is some(found) {
       rows.push(read_row(number, found, reader.row))

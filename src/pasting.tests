@@ -46,6 +46,12 @@ test "a paste that can't be read is refused in plain words" {
       "Form|Desk\n\"A\nB\"|Tax\n\"C|Tax\nD|Tax",
       "Row 3 can't be read. Look for a quote that isn't closed.",
     ),
+    ("Form|\"|\"|Desk\nA||Tax", "Row 1 has a tab inside a cell. Look for a stray quote."),
+    (
+      "Form|Desk\n\"A\nB\"|Tax\n\n\"|\"\nC|Tax",
+      "Row 4 has a tab inside a cell. Look for a stray quote.",
+    ),
+    ("Form|Desk\n\"A|B\" form|Tax", "Row 2 has a tab inside a cell. Look for a stray quote."),
     ("Form|Desk\n", "Paste a row of headings, and a row for each form."),
     ("", "Paste a row of headings, and a row for each form."),
   )
@@ -72,13 +78,22 @@ table Piece.text(self) -> Str {
   :line_break => "\n"
 }
 
-test "any notes come back as a spreadsheet copied them" (notes: List<List<Piece>>) {
-  texts = notes.map(pieces => "<{pieces.map(piece => piece.text()).join("")}>") + ["last"]
+test "any notes come back as a spreadsheet copied them, unless one has a tab" (
+  notes: List<List<Piece>>,
+) {
+  drawn = notes.map(pieces => "<{pieces.map(piece => piece.text()).join("")}>") + ["last"]
+  texts = each(drawn, drawn.map(text => text.replace("\t", "")))
   cells = texts.map(text => {
     if text.has('\n') or text.has('\t') { "\"{text.replace("\"", "\"\"")}\"" } else { text }
   })
 
-  found = read("Note\tForm\tDesk\n" + cells.map(cell => "{cell}\tA\tTax\n").join(""))
+  paste = "Note\tForm\tDesk\n" + cells.map(cell => "{cell}\tA\tTax\n").join("")
+  if texts.find_where(text => text.has('\t')) is some(index) {
+    expect read(paste) fails e and e.message.starts_with("Row {index + 2} has a tab inside a cell.")
+    return
+  }
+
+  found = read(paste)
   expect found.map(row => row.note) == texts
   for index, row in found { expect row.number == index + 2 and row.desks == ["Tax"] }
 }
