@@ -101,3 +101,51 @@ test "a person, a desk or a form can't take a name that looks like another's" (d
     expect replies.map(it => it.status()) == List.filled(5, if is_free { 200 } else { 400 })
   })
 }
+
+// Pieces of a title, and how a reader would copy each one out.
+table Glyph      | text: Str | read_as: Str {
+  one            | "1"       | "1"
+  wide_one       | "１"      | "1"
+  circled_one    | "①"       | "①"
+  raised_one     | "¹"       | "¹"
+  lowered_one    | "₁"       | "₁"
+  circled_eleven | "⑪"       | "⑪"
+  two            | "2"       | "2"
+  raised_two     | "²"       | "²"
+  kanji_one      | "一"      | "一"
+  circled_kanji  | "㊀"      | "㊀"
+  meter          | "M"       | "m"
+  square_meter   | "㎡"      | "m²"
+}
+
+type Glyphs = List<Glyph> where it.size <= 3
+
+test "two titles have the same key just if they read the same" (start: Glyphs, end: Glyphs) {
+  middles: List<List<Glyph>> = Glyph.all.flat_map(a => Glyph.all.map(b => List<Glyph>() + [a, b]))
+    + Glyph.all.map(a => List<Glyph>() + [a])
+  titles = middles.map(middle => start + middle + end).map(glyphs => {
+    (name_key(glyphs.map(it => it.text).join("")), glyphs.map(it => it.read_as).join(""))
+  })
+
+  (by_key, by_reading) = (Map.of(titles, it => copy it), Map.of(titles, it => (it.1, it.0)))
+  for (key, reading) in titles {
+    expect by_key[key] == reading
+    expect by_reading[reading] == key
+  }
+}
+
+test "a character counts as its plain form unless it has a circled, raised or lowered number" {
+  for code in 0..0x20000 {
+    c = Char.of(code) else continue
+    plain = unicode.nfkc("{c}")
+    if plain == "{c}" or not is_visible("{c}") { continue }
+
+    // Unicode's other numbers also include those with punctuation, such as ⑴, ⒈ and ½.
+    is_bare_number = unicode.category(c) is :other_number and plain.chars.all(unicode.is_word_char)
+    has_power = "㍸㍹㎟㎠㎡㎢㎣㎤㎥㎦㎨㎯".contains("{c}")
+    expect (c, name_key("{c}") != name_key(plain)) == (c, is_bare_number or has_power)
+    if has_power {
+      expect name_key("{c}") == name_key(plain.replace("2", "²").replace("3", "³"))
+    }
+  }
+}
