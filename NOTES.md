@@ -32,6 +32,7 @@
 18. An import makes just the changes that its preview showed, all of them or none.
 19. Pasting the same rows again, straight after they're saved, changes nothing and adds no line.
 20. No paste is saved that has a tab inside a cell.
+21. No pasted row changes a form whose title differs from its own by a circled, raised or lowered digit.
 
 ## Other rules
 - The screens are in English. Names and reasons can be typed in Japanese.
@@ -54,6 +55,7 @@
 - A form may have a day to answer by, which ends at midnight in Japan and can't be set in the past. Late answers are taken, and silence never counts as an answer.
 - A name, a title, a reason or an explanation counts as blank if none of it can be seen, as with a zero-width space. Any that an earlier build saved stay as they are.
 - No two people or desks have the same name, and no two forms the same title, whatever their case, the width of their letters, the length of their spaces or any invisible characters. Two that an earlier build let in can stay, and either of two such invitees can be invited again.
+- In a name or a title, a circled, raised or lowered digit or number never counts as a plain one, or as one in another of those styles. So 11, 1①, ⑪ and 1¹ all differ, and ㎡ looks like m² but not m2. Other characters count as their plain forms, as Ⅱ does as II, ⑴ as (1) and Ⓐ as A.
 - An admin who is added at a start gets the first free name of "Admin", "Admin 2" and so on.
 - A coordinator can take a silent desk off a form, or delete a form whose desks are all silent, and has to say why. As when a stamp is brought back, that can't be blank or over 1,000 characters. "Deleted forms" shows the explanation, though an earlier build's deletions have none.
 - A desk can't be taken off a form while another desk names it, or deleted while it's on a form.

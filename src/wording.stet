@@ -17,9 +17,25 @@ pub fn name_key(name: Str) -> Text {
   var shown = ""
   for c in name.chars {
     if c.is_space() or not is_hidden(c) { shown.push_char(c) }
+
+    // `nfkc` makes 1① into 11, so a tag keeps the two apart, and they still sort side by side.
+    // Nobody can type a tag, since U+0000 is hidden.
+    if styled_number(c) is some(number) { shown.add("\u{0}{Int(number)}\u{0}") }
   }
 
   unicode.words(unicode.name_key(unicode.nfkc(shown))).join(" ")
+}
+
+// The circled, raised or lowered number that a character shows. Some, such as ❶, are left out
+// because `nfkc` leaves them alone.
+fn styled_number(c: Char) -> Char? {
+  match c {
+    '⓪' | '①'..='⑳' | '㉑'..='㉟' | '㊱'..='㊿' | '㊀'..='㊉' => c
+    '⁰' | '¹' | '²' | '³' | '⁴'..='⁹' | '㆒'..='㆕' | '₀'..='₉' => c
+    '㍸' | '㎟'..='㎢' | '㎨' | '㎯' => '²'
+    '㍹' | '㎣'..='㎦' => '³'
+    else => none
+  }
 }
 
 pub fn check_visible(text: Str) {
