@@ -82,7 +82,7 @@
 - A row whose title looks like a saved form's updates that form, which keeps its title's spelling. Of two that an earlier build let in, only the exact title finds one.
 - A filled Note, Forms a year or Answer by cell replaces what's saved, and an empty cell or a missing column leaves it alone. A desk that's in the row and not on the form is put on it, silent. The form's other desks stay, so the row needn't name any.
 - Such a row is checked like a new one, even if its form is retired. A day that has passed is only a problem if it differs from the saved day.
-- The preview marks it "To be updated", with each old and new value and each desk to be asked. A row that would change nothing is "already listed", and so is a retired form's.
+- The preview marks it "To be updated", with each old and new value and each desk to be asked, and the pasted title too if that's spelled differently. A row that would change nothing is "already listed", and so is a retired form's.
 - New and updated forms count toward the 1,000 together, and the message afterwards gives both numbers. A saved form's row doesn't count if it changes nothing or has a problem.
 - An updated form gains one line for its details, if they change, and then one for each desk that's asked.
 - Confirming is refused if any row would now do something other than what the preview showed, or replace a different old value. Any other change since the preview stands, and doesn't stop it.

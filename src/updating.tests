@@ -44,7 +44,8 @@ test "a paste updates one form and adds another, and then has nothing left to do
     tab = town.coordinator.open_tab("/forms/import")
     show_preview(tab, corrected_list)
     expect tab.texts(css(".preview tbody td")) == [
-      "Refund", "2", "To be updated", "", "Mar 1, 2099 → Apr 1, 2099", "1,800 → 2,000",
+      "Refund Pasted as “REFUND”", "2", "To be updated", "", "Mar 1, 2099 → Apr 1, 2099",
+      "1,800 → 2,000",
       "Lease", "3", "Already listed", "", "", "",
       "Parking", "4", "To be added", "Tax", "", "40",
     ]
@@ -331,5 +332,29 @@ test "a row with a circled or raised digit is another form than one with a plain
     _ = town.add_form("Sheet ₁", ["Tax"])
     expect town.add_form("ＰＥＲＭＩＴ １①", ["Tax"]) fails e
       and e.message == "There's already a form called Permit 1①."
+  })
+}
+
+test "the preview has both spellings of a title, and the saved one stays" with test_tabs {
+  play(() => {
+    town = open_town()
+    permit = town.coordinator.send(Server.forms.add(permit_details, [town.id("Tax")]))
+    for title in ["Annex II", "ロッカー申請"] { _ = town.add_form(title, ["Tax"]) }
+    tab = town.coordinator.open_tab("/forms/import")
+    show_preview(tab, pasted([
+      "Form|Desk|Note",
+      "ＰＥＲＭＩＴ １１|Tax|Green paper",
+      "Annex Ⅱ|Tax|",
+      "ﾛｯｶｰ申請|Tax|",
+    ]))
+    expect tab.texts(css(".preview tbody td:first-child")) == [
+      "Permit 11 Pasted as “ＰＥＲＭＩＴ １１” Note: “Blue paper” → “Green paper”",
+      "Annex Ⅱ",
+      "ﾛｯｶｰ申請",
+    ]
+    expect tab.texts(css(".preview .badge"))
+      == ["To be updated", "Already listed", "Already listed"]
+    tab.click("Update 1 form")
+    expect town.review(permit).details == Details { ..permit_details, note: "Green paper" }
   })
 }

@@ -99,6 +99,7 @@ table Fate       | label: Str       | tone: Literal {
 data TableRow {
   number: Int,
   title: Text,
+  pasted_title: Text? = none,  // if the row updates a form whose title is spelled differently
   fate: Fate,
   desks: Text = "",
   note: Text = "",
@@ -136,6 +137,7 @@ fn table_row(row: Row) -> TableRow {
       TableRow {
         number: row.number,
         title: update.title,
+        pasted_title: if row.title == update.title { none } else { row.title },
         fate: :update,
         desks: if update.desks.is_empty() { "" } else { "{names_of(update.desks)} will be asked" },
         note: note?.now else "",
@@ -165,7 +167,7 @@ view PreviewSection(rows: List<Row>, on.confirm) {
   live is_blocked = @table_rows.any(row => row.fate is :problem)
   live fates = Fate.all.map(it => FilterOption { value: it.name, label: it.label })
   live columns = [
-    column("title", "Form", cell_class: "wrap", also_shows: ["note", "old_note"]),
+    column("title", "Form", cell_class: "wrap", also_shows: ["pasted_title", "note", "old_note"]),
     column("number", "Row"),
     column("fate", "Status", options: @fates),
     column("desks", "Desks", cell_class: "wrap"),
@@ -197,6 +199,9 @@ view PreviewSection(rows: List<Row>, on.confirm) {
         match field {
           "title" => {
             <strong class="typed">{row.title}</strong>
+            if row.pasted_title is some(pasted) {
+              <small class="muted second-line typed">"Pasted as “{pasted}”"</small>
+            }
             if row.old_note is some(was) {
               <small class="second-line typed new-note">
                 "Note: "<Was words={was}/>"“{row.note}”"
