@@ -1,6 +1,7 @@
 import calls { Edit }
-import server/scenarios { Reply }
+import server/scenarios { Reply, checkpoint, wait }
 import ../share/details { Details }
+import ./importing { pasted, previewed, titles }
 import ./main { play }
 import ./town { Town, open_town, reason }
 import ./people
@@ -148,4 +149,36 @@ test "a character counts as its plain form unless it has a circled, raised or lo
       expect name_key("{c}") == name_key(plain.replace("2", "²").replace("3", "³"))
     }
   }
+}
+
+test "a name or a title that's drawn in another order is refused, but a reason isn't"
+    with scenarios {
+  play(() => {
+    town = open_town()
+    (kondo, tax, form) = (copy town.coordinator, town.id("Tax"), town.add_form("Refund", ["Tax"]))
+    if each(false, true) { _ = town.add_form("Form 21", ["Tax"]) }
+    (before, since) = (titles(town), checkpoint())
+    for text in ["\u{202e}ebA\u{202c}", "Form \u{200f}1\u{200f}2"] {
+      retitling = Edit.of(Details { title: "Refund" }, Details { title: text })
+      replies = [
+        kondo.post_call(Server.people.invite(text, "ann@example.com", :clerk)),
+        kondo.post_call(Server.desks.add(text)),
+        kondo.post_call(Server.desks.rename(tax, Edit.of("Tax", text))),
+        kondo.post_call(Server.forms.add(Details { title: text }, [tax])),
+        kondo.post_call(Server.forms.update(form, retitling)),
+      ]
+      expect replies.map(it => it.status()) == List.filled(5, 400)
+      expect replies.all(it => it.contains("That has an invisible character. Type it afresh."))
+
+      paste = pasted(["Form|Desk", "{text}|Tax"])
+      expect previewed(town, paste) == ["2 Its title has an invisible character. Type it afresh."]
+      expect kondo.send(town.importing(paste)) is :refused(_)
+    }
+
+    wait(1m)
+    expect since.outgoing_calls("MAIL ann@example.com").is_empty() and titles(town) == before
+
+    town.answer(form, "Tax", reason("\u{202a}Article 9\u{202c}"))
+    expect town.answer_of(form, "Tax") == reason("\u{202a}Article 9\u{202c}")
+  })
 }
