@@ -6,7 +6,7 @@ import server/store
 import ../share/words { DeskName, Explanation, UserName }
 import ./roles { Role }
 import ./saved_form { Form }
-import ./wording { is_visible, name_key }
+import ./wording { has_direction_control, is_visible, name_key }
 
 // An earlier build let in some names and titles that look alike. So a rule keeps new ones apart,
 // and not a unique index, which would refuse that data.
@@ -341,6 +341,26 @@ pub State is saved_state.Stored {
 
     kept_readable = tx.keeps_rule("no new name, title or reason is invisible", can_be_read)
     proved require kept_readable
+
+    // `name_key` takes a name's letters in the order that they were typed.
+    reads_as_typed = names.all_new_values(
+      before.names,
+      name => name,
+      name => not has_direction_control(name),
+    )
+      and desks.all_new_values(
+        before.desks,
+        desk => desk.name,
+        name => not has_direction_control(name),
+      )
+      and forms.all_new_values(
+        before.forms,
+        form => form.details.title,
+        title => not has_direction_control(title),
+      )
+
+    kept_order = tx.keeps_rule("no new name or title has a direction control", reads_as_typed)
+    proved require kept_order
 
     // This one is only checked.
     names_apart = desks.all_new_values(

@@ -437,6 +437,20 @@ test "no new name, title or reason is invisible" {
   expect may_change("ann", 0, was, now)
 }
 
+test "no new name or title has a direction control, but earlier ones may stay" {
+  (text, is_fair) = each(("X", true), ("אב", true), ("X\u{200b}", true), ("X\u{202e}", false))
+  verdicts = [
+    is_allowed("ann", current => current.names.put("ann", text)),
+    is_allowed("bo", coordinator, current => rename_desk(edit current, "bo", text)),
+    may_change("bo", coordinator, none, form_with([:unanswered], title: text)),
+    may_change("bo", coordinator, form_with([:unanswered]), form_with([:unanswered], title: text)),
+  ]
+  expect verdicts.all(it => it == is_fair)
+
+  earlier = form_with([:unanswered], title: text)
+  expect may_change("bo", coordinator, earlier, with_note(earlier))
+}
+
 test "no new name or title looks like another, but earlier ones may stay" {
   expect not is_allowed("bo", coordinator, current => rename_desk(edit current, "bo", "C"))
   twin = form_with([:unanswered], title: "An  old form")

@@ -11,6 +11,13 @@ fn is_hidden(c: Char) -> Bool {
   unicode.is_default_ignorable(c) or unicode.category(c) is :control or c == '\u{2800}'
 }
 
+// These can't be seen, and can change the order in which the rest is drawn, so that ebA reads Abe.
+pub fn has_direction_control(text: Str) -> Bool {
+  text.chars.any(c => {
+    c is '\u{61c}' | '\u{200e}' | '\u{200f}' | '\u{202a}'..='\u{202e}' | '\u{2066}'..='\u{2069}'
+  })
+}
+
 // Two names have the same key if a reader would take them for the same, as with Tax and ｔａｘ. The
 // page draws any run of spaces as one.
 pub fn name_key(name: Str) -> Text {

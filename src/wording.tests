@@ -182,3 +182,16 @@ test "a name or a title that's drawn in another order is refused, but a reason i
     expect town.answer_of(form, "Tax") == reason("\u{202a}Article 9\u{202c}")
   })
 }
+
+// Whether Unicode gives a character this property.
+fn has_property(c: Char, ranges: [Int]) -> Bool {
+  ranges.chunks(2).any(range => range[0] <= Int(c) <= range[1])
+}
+
+test "the direction controls are just those that Unicode lists" {
+  controls = unicode.property_ranges("Bidi_Control") else panic("no such property")
+  for code in 0..0x110000 {
+    c = Char.of(code) else continue
+    expect (c, has_direction_control("a{c}b")) == (c, has_property(c, controls))
+  }
+}
