@@ -33,6 +33,7 @@
 19. Pasting the same rows again, straight after they're saved, changes nothing and adds no line.
 20. No paste is saved that has a tab inside a cell.
 21. No pasted row changes a form whose title differs from its own by a circled, raised or lowered digit.
+22. No invisible character makes a new name or title read as another's, or a blank count as text.
 
 ## Other rules
 - The screens are in English. Names and reasons can be typed in Japanese.
@@ -55,6 +56,7 @@
 - A form may have a day to answer by, which ends at midnight in Japan and can't be set in the past. Late answers are taken, and silence never counts as an answer.
 - A name, a title, a reason or an explanation counts as blank if none of it can be seen, as with a zero-width space. Any that an earlier build saved stay as they are.
 - No two people or desks have the same name, and no two forms the same title, whatever their case, the width of their letters, the length of their spaces or any invisible characters. Two that an earlier build let in can stay, and either of two such invitees can be invited again.
+- A new name or title is refused if it has any of Unicode's direction controls, and the message says to type it afresh. Reasons, notes and explanations may have them. A name or a title that an earlier build saved with one can still be used as it is.
 - In a name or a title, a circled, raised or lowered digit or number never counts as a plain one, or as one in another of those styles. So 11, 1①, ⑪ and 1¹ all differ, and ㎡ looks like m² but not m2. Other characters count as their plain forms, as Ⅱ does as II, ⑴ as (1) and Ⓐ as A.
 - An admin who is added at a start gets the first free name of "Admin", "Admin 2" and so on.
 - A coordinator can take a silent desk off a form, or delete a form whose desks are all silent, and has to say why. As when a stamp is brought back, that can't be blank or over 1,000 characters. "Deleted forms" shows the explanation, though an earlier build's deletions have none.
@@ -80,6 +82,7 @@
 - A number may have commas or wide digits. A day reads 2027-03-01 or 2027/3/1.
 - The preview saves nothing. It has every problem, by the spreadsheet's row: an unknown desk, a title that looks like an earlier row's, or whatever would stop the form being added singly. Any problem blocks the import.
 - A row whose title looks like a saved form's updates that form, which keeps its title's spelling. Of two that an earlier build let in, only the exact title finds one.
+- A direction control in a title is its row's problem, unless that's exactly a saved title. One in a Desk cell is ignored, like any invisible character.
 - A filled Note, Forms a year or Answer by cell replaces what's saved, and an empty cell or a missing column leaves it alone. A desk that's in the row and not on the form is put on it, silent. The form's other desks stay, so the row needn't name any.
 - Such a row is checked like a new one, even if its form is retired. A day that has passed is only a problem if it differs from the saved day.
 - The preview marks it "To be updated", with each old and new value and each desk to be asked, and the pasted title too if that's spelled differently. A row that would change nothing is "already listed", and so is a retired form's.

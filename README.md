@@ -22,7 +22,7 @@ A batch has up to 1,000 forms, and is saved whole or not at all.
 
 The proofs take Stet's store and accounts at their word, and don't cover a call that panics, which saves nothing.
 
-Several rules speak of text that's blank or that looks like another. Which characters count as invisible, and which names look alike, are only tested (src/wording.stet). Two names that read the same can still get in, by letters from another alphabet or by invisible characters that reverse a name (REVIEWS.md).
+Several rules speak of text that's blank or that looks like another. Which characters count as invisible or as direction controls, and which names look alike, are only tested (src/wording.stet). Two names that read the same can still get in, by letters from another alphabet. And a name that an earlier build saved with a direction control is compared as it was typed, and not as it's drawn.
 
 **Proved for every change,** and also checked as it's saved (src/state.stet):
 - No stamp is retired while a desk on its form is silent or has a reason of its own. The form has to be ready beforehand, and retiring it leaves its desks, answers and details alone.
@@ -37,6 +37,7 @@ Several rules speak of text that's blank or that looks like another. Which chara
 - A form's details and answers don't change while its stamp is retired.
 - A desk that's put on a form exists, and isn't deleted while it's there. A deleted desk's name is kept.
 - No new name, title or reason is blank, and nor is the explanation for taking a desk off or deleting a form.
+- No new name or title has a direction control, which could draw it backwards.
 - Each change to a form adds a line to its history, with the time and whoever made it, and no line is ever changed. A line only counts as a desk's answer if its author sits there. What a line says is only tested, apart from a coordinator's explanation.
 
 **Proved for single changes:**

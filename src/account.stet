@@ -40,6 +40,7 @@ export mutation join(
   account_mail.check_can_send()
   backend.sign_up_with_code(edit session, email, password, code, database, (draft, user) => {
     if not wording.is_visible(name) { fail error.new(400, "Enter a name.") }
+    if wording.has_direction_control(name) { fail error.new(400, wording.retype_name) }
     if namesake(draft.state, name) is not none {
       fail error.new(400, "That name is taken. Add something, as in “Sato (Tax)”.")
     }

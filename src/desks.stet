@@ -50,8 +50,8 @@ export mutation rename(
 
   old_name = access.desk(db, id).name
   name = change.over(old_name)
-  check_name(db, id, name)
   if name == old_name { return name }
+  check_name(db, id, name)
 
   db.desks.put(id, state.Desk { name })
   line = Rename {
@@ -83,7 +83,7 @@ export mutation delete(_: Staff, edit db: State, edit tx: Tx, seen: Seen<Desk>) 
 }
 
 fn check_name(db: State, id: Str, name: Str) {
-  wording.check_visible(name)
+  wording.check_name(name)
   alike = db.desks.all_with_key(it => it.name, wording.name_key(name)).to_list()
   for (other_id, other) in alike {
     if other_id != id {

@@ -37,6 +37,7 @@ export mutation add(
     (old db).forms.row(result) is none
       and db.forms.row(result)?.is_retired == false
       and wording.is_visible(details.title)
+      and not wording.has_direction_control(details.title)
       and desk_ids.all(desk_id => (old db).desks.row(desk_id) is not none)
       and db.line_count(result) == (old db).line_count(result) + 1
       and every other: Text { other == result or db.keeps_form(old db, other) }
@@ -194,7 +195,7 @@ export mutation delete(
 }
 
 fn check_title(db: State, id: Str, title: Str) {
-  wording.check_visible(title)
+  wording.check_name(title)
   alike = db.forms.all_with_key(it => it.title, wording.name_key(title)).to_list()
   for (other_id, other) in alike {
     if other_id != id {

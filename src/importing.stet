@@ -99,6 +99,12 @@ fn judge(
     problems.push("More than one form looks like it. Give its exact title.")
   }
 
+  // It also let in titles with direction controls.
+  is_saved_title = alike.any(((_, form)) => form.details.title == row.title)
+  if wording.has_direction_control(row.title) and not is_saved_title {
+    problems.push("Its title has an invisible character. Type it afresh.")
+  }
+
   if alike.is_empty() and row.desks.is_empty() { problems.push("It needs at least one desk.") }
   found = find_desks(db, row.desks, edit problems)
   saved_day = if listed is some((_, form)) { form.details.answer_by } else { none }
@@ -221,6 +227,7 @@ spec fn is_newly_added(db: State, before: State, id: Text, shown: [Shown]) -> Bo
     and db.forms.row(id) is some(form)
     and form.answers.all((desk_id, _) => before.desks.row(desk_id) is not none)
     and wording.is_visible(form.details.title)
+    and not wording.has_direction_control(form.details.title)
     and not form.has_an_answer()
     and not form.is_retired
     and any previewed in shown { is_as_shown(form, previewed) }

@@ -217,6 +217,21 @@ test "of two forms that an earlier build let look alike, only the exact title fi
     == :problems(["More than one form looks like it. Give its exact title."])
 }
 
+test "a pasted title can only have a direction control if it's exactly a saved one" {
+  var db = State {}
+  reversed = "\u{202e}esaeL\u{202c}"
+  for title in [reversed, "Refund"] {
+    answers = Map.of(["tax"], desk => (Text(desk), Answer.unanswered))
+    db.forms.insert(title, Form(Details { title }, answers))
+  }
+
+  exact = plan(db, Clock.now(), pasted(["Form|Desk|Note", "{reversed}||Blue"]))
+  expect exact[0].verdict is :update(update) and update.form_id == reversed
+  title = each("\u{202e}ESAEL\u{202c}", "\u{202e}esaeL", "Refund\u{200e}")
+  expect plan(db, Clock.now(), pasted(["Form|Desk|Note", "{title}||Blue"]))[0].verdict
+    == :problems(["Its title has an invisible character. Type it afresh."])
+}
+
 test "when two imports share a title, just one of them is saved" {
   set_time_limit(2m)
   play(() => {

@@ -83,11 +83,13 @@ data Invitation { name: UserName, email: Text, role: Role }
 Invitation is backend.Change {
   fn save(self, staff: Staff, edit db: State, edit tx: Tx) {
     if @role is not :clerk { roles.check_at_least(staff.role, :admin) }
-    wording.check_visible(@name)
     member = password_reset.invite(edit tx, @email, members.as_staff(staff), database)
     members.set_role(edit tx, member.id, @role.rank(), members.as_staff(staff), database)
+
+    // A name that an earlier build saved may be one that's now refused.
+    if db.names.get(member.id) == @name { return }
+    wording.check_name(@name)
     if db.names.get(member.id) is some(saved) {
-      if saved == @name { return }
       fail calls.invalid(
         "That address was invited as {saved}. To use another name, withdraw the invitation first."
       )

@@ -50,3 +50,11 @@ pub fn check_visible(text: Str) {
     fail calls.invalid("That's blank. Type something that can be seen.")
   }
 }
+
+pub const retype_name = "That has an invisible character. Type it afresh."
+
+// For a new name of a person or a desk, or a new title.
+pub fn check_name(name: Str) {
+  check_visible(name)
+  if has_direction_control(name) { fail calls.invalid(retype_name) }
+}

@@ -50,7 +50,11 @@ test "a text is taken just if some of it can be seen" (first: Blank, more: Blank
     blank = "{first.text} {more.map(it => it.text).join("")}"
     expect type_everywhere(town, blank, form, retired, spare).map(it => it.status())
       == List.filled(9, 400)
-    expect type_everywhere(town, "{blank}印", form, retired, spare).all(it => it.status() == 200)
+
+    // The first five are names and titles.
+    for_names = if blank.contains(Blank.direction_mark.text) { 400 } else { 200 }
+    expect type_everywhere(town, "{blank}印", form, retired, spare).map(it => it.status())
+      == List.filled(5, for_names) + List.filled(4, 200)
   })
 }
 
@@ -99,7 +103,8 @@ test "a person, a desk or a form can't take a name that looks like another's" (d
       kondo.post_call(Server.forms.add(Details { title: text }, [tax])),
       kondo.post_call(Server.forms.update(form, retitling)),
     ]
-    expect replies.map(it => it.status()) == List.filled(5, if is_free { 200 } else { 400 })
+    is_fair = is_free and not text.contains(Blank.direction_mark.text)
+    expect replies.map(it => it.status()) == List.filled(5, if is_fair { 200 } else { 400 })
   })
 }
 
