@@ -200,3 +200,39 @@ test "the direction controls are just those that Unicode lists" {
     expect (c, has_direction_control("a{c}b")) == (c, has_property(c, controls))
   }
 }
+
+test "U+FFFC is a blank, but a reason may have it after its words" with scenarios {
+  play(() => {
+    town = open_town()
+    (form, retired) = (town.add_form("Refund", ["Tax", "Water"]), town.add_form("Old", ["Tax"]))
+    town.edit_details(form, Details { title: "Refund", note: "Blue paper" })
+    town.answer(retired, "Tax", :no_need)
+    town.retire(retired)
+    replies = type_everywhere(town, "\u{fffc}", form, retired, town.add_form("Spare", ["Tax"]))
+    expect replies.map(it => it.status()) == List.filled(9, 400)
+    expect replies.all(it => it.contains("That's blank."))
+    expect previewed(town, pasted(["Form|Desk|Note", "Refund||\u{fffc}", "\u{fffc}|Tax|"]))
+      == ["2 listed", "3 It needs a title of up to 120 characters."]
+
+    town.answer(form, "Tax", reason("See the picture\u{fffc}"))
+    expect town.answer_of(form, "Tax") == reason("See the picture\u{fffc}")
+  })
+}
+
+test "U+FFF9 to U+FFFC and the hair space don't make a second Abe, Tax or Refund" with scenarios {
+  play(() => {
+    town = open_town()
+    (kondo, _) = (copy town.coordinator, town.add_form("Refund", ["Tax"]))
+    for unseen in ["\u{fffc}", "\u{fff9}", "\u{fffa}", "\u{fffb}", "\u{200a}"] {
+      for (inside, after) in [(unseen, ""), ("", unseen)] {
+        expect kondo.send(
+          Server.people.invite("Ab{inside}e{after}", "ann@example.com", :clerk)
+        ) fails e and e.message.starts_with("There's already someone called Abe.")
+        expect kondo.send(Server.desks.add("Ta{inside}x{after}")) fails e
+          and e.message == "There's already a desk called Tax."
+        expect town.add_form("Re{inside}fund{after}", ["Tax"]) fails e
+          and e.message == "There's already a form called Refund."
+      }
+    }
+  })
+}
