@@ -9,7 +9,7 @@ import ./desks
 import ./forms
 import ./retiring
 
-// Each of these draws nothing.
+// Each of these draws nothing, or too little to notice.
 table Blank      | text: Str {
   zero_width     | "\u{200b}"
   soft_hyphen    | "\u{ad}"
@@ -19,6 +19,11 @@ table Blank      | text: Str {
   hangul_filler  | "\u{3164}"
   braille        | "\u{2800}"
   control        | "\u{1}"
+  ruby_start     | "\u{fff9}"
+  ruby_middle    | "\u{fffa}"
+  ruby_end       | "\u{fffb}"
+  lost_picture   | "\u{fffc}"
+  hair_space     | "\u{200a}"
 }
 
 // Sends this text as each thing that someone has to type.
@@ -60,6 +65,34 @@ test "a text is taken just if some of it can be seen" (first: Blank, more: Blank
 
 // A town hall writes some names with characters of its own, from the private use area.
 expect is_visible(each("a", "。", "𠮷", "\u{e000}", "葛\u{e0100}"))
+
+// Unicode's controls and format characters have no shape of their own. The exceptions are Arabic,
+// Syriac and Kaithi signs that span a number or a word, and the joiners of Egyptian hieroglyphs.
+fn draws_nothing(c: Char) -> Bool {
+  if Blank.all.any(it => it.text == "{c}") { return true }
+  if c.is_space() or c is '\u{600}'..='\u{605}' | '\u{6dd}' | '\u{70f}' | '\u{890}'..='\u{8e2}' {
+    return false
+  }
+
+  if c is '\u{110bd}' | '\u{110cd}' | '\u{13430}'..='\u{1343f}' { return false }
+  unicode.category(c) is :control | :format or unicode.is_default_ignorable(c)
+}
+
+// The code points of all the characters that fit.
+fn codes_where(fits: fn(Char) -> Bool) -> List<Text> {
+  var codes = List<Text>()
+  for code in 0..0x110000 {
+    if Char.of(code) is some(c) and fits(c) { codes.push(code.hex(4)) }
+  }
+
+  codes
+}
+
+test "a character leaves a name as it was just if it draws nothing, and is then no text" {
+  set_time_limit(2m)
+  expect codes_where(c => (name_key("Ab{c}e") == "abe") != draws_nothing(c)) == []
+  expect codes_where(c => is_visible("{c}") == (draws_nothing(c) or c.is_space())) == []
+}
 
 // A way to type a name that leaves it looking the same.
 type Disguise = hide(Blank, at: u8) | double_spaces | break_lines | pad | capitals | widen
@@ -149,7 +182,7 @@ test "a character counts as its plain form unless it has a circled, raised or lo
     // Unicode's other numbers also include those with punctuation, such as ⑴, ⒈ and ½.
     is_bare_number = unicode.category(c) is :other_number and plain.chars.all(unicode.is_word_char)
     has_power = "㍸㍹㎟㎠㎡㎢㎣㎤㎥㎦㎨㎯".contains("{c}")
-    expect (c, name_key("{c}") != name_key(plain)) == (c, is_bare_number or has_power)
+    expect (name_key("{c}") != name_key(plain)) == (is_bare_number or has_power)
     if has_power {
       expect name_key("{c}") == name_key(plain.replace("2", "²").replace("3", "³"))
     }
@@ -188,17 +221,10 @@ test "a name or a title that's drawn in another order is refused, but a reason i
   })
 }
 
-// Whether Unicode gives a character this property.
-fn has_property(c: Char, ranges: [Int]) -> Bool {
-  ranges.chunks(2).any(range => range[0] <= Int(c) <= range[1])
-}
-
 test "the direction controls are just those that Unicode lists" {
-  controls = unicode.property_ranges("Bidi_Control") else panic("no such property")
-  for code in 0..0x110000 {
-    c = Char.of(code) else continue
-    expect (c, has_direction_control("a{c}b")) == (c, has_property(c, controls))
-  }
+  ranges = unicode.property_ranges("Bidi_Control") else panic("no such property")
+  expect codes_where(c => has_direction_control("a{c}b"))
+    == codes_where(c => ranges.chunks(2).any(range => range[0] <= Int(c) <= range[1]))
 }
 
 test "U+FFFC is a blank, but a reason may have it after its words" with scenarios {
