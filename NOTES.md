@@ -54,7 +54,7 @@
 - Any change to a form since the coordinator saw it stops their retirement once, even if the stamp can still go.
 - A reason that arrives after the retirement is refused. A coordinator can bring the stamp back, and has to say why. The answers then stand as they were.
 - A form may have a day to answer by, which ends at midnight in Japan and can't be set in the past. Late answers are taken, and silence never counts as an answer.
-- A name, a title, a reason or an explanation counts as blank if none of it can be seen, as with a zero-width space. Any that an earlier build saved stay as they are.
+- A name, a title, a reason or an explanation counts as blank if none of it can be seen, as with a zero-width space. U+FFF9 to U+FFFC and the hair space, U+200A, count as invisible wherever that does. Any that an earlier build saved stay as they are.
 - No two people or desks have the same name, and no two forms the same title, whatever their case, the width of their letters, the length of their spaces or any invisible characters. Two that an earlier build let in can stay, and either of two such invitees can be invited again.
 - A new name or title is refused if it has any of Unicode's direction controls, and the message says to type it afresh. Reasons, notes and explanations may have them. A name or a title that an earlier build saved with one can still be used as it is.
 - In a name or a title, a circled, raised or lowered digit or number never counts as a plain one, or as one in another of those styles. So 11, 1①, ⑪ and 1¹ all differ, and ㎡ looks like m² but not m2. Other characters count as their plain forms, as Ⅱ does as II, ⑴ as (1) and Ⓐ as A.

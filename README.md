@@ -22,7 +22,7 @@ A batch has up to 1,000 forms, and is saved whole or not at all.
 
 The proofs take Stet's store and accounts at their word, and don't cover a call that panics, which saves nothing.
 
-Several rules speak of text that's blank or that looks like another. Which characters count as invisible or as direction controls, and which names look alike, are only tested (src/wording.stet). Two names that read the same can still get in, by letters from another alphabet. And a name that an earlier build saved with a direction control is compared as it was typed, and not as it's drawn.
+Several rules speak of text that's blank or that looks like another. Which characters count as invisible or as direction controls, and which names look alike, are only tested (src/wording.stet). Two names that read the same can still get in, by look-alike letters from another alphabet, or by a narrow space other than the hair space. And a name that an earlier build saved with a direction control is compared as it was typed, and not as it's drawn.
 
 **Proved for every change,** and also checked as it's saved (src/state.stet):
 - No stamp is retired while a desk on its form is silent or has a reason of its own. The form has to be ready beforehand, and retiring it leaves its desks, answers and details alone.

@@ -6,9 +6,12 @@ import unicode
 // Whether a reader would see anything at all.
 pub fn is_visible(text: Str) -> Bool { text.chars.any(c => not c.is_space() and not is_hidden(c)) }
 
-// U+2800 is a braille cell with no dots.
+// U+200A is a space too thin to notice, and U+2800 is a braille cell with no dots. U+FFF9 to U+FFFC
+// mark readings and pictures in copied text, and are drawn as nothing.
 fn is_hidden(c: Char) -> Bool {
-  unicode.is_default_ignorable(c) or unicode.category(c) is :control or c == '\u{2800}'
+  c is '\u{200a}' | '\u{2800}' | '\u{fff9}'..='\u{fffc}'
+    or unicode.is_default_ignorable(c)
+    or (unicode.category(c) is :control and not c.is_space())
 }
 
 // These can't be seen, and can change the order in which the rest is drawn, so that ebA reads Abe.
@@ -23,7 +26,7 @@ pub fn has_direction_control(text: Str) -> Bool {
 pub fn name_key(name: Str) -> Text {
   var shown = ""
   for c in name.chars {
-    if c.is_space() or not is_hidden(c) { shown.push_char(c) }
+    if not is_hidden(c) { shown.push_char(c) }
 
     // `nfkc` makes 1① into 11, so a tag keeps the two apart, and they still sort side by side.
     // Nobody can type a tag, since U+0000 is hidden.
