@@ -1,3 +1,5 @@
+import ../share/details { YearlyCount }
+
 // In these, | stands for a tab.
 fn rows(text: Str) -> List<Row> { read(text.replace("|", "\t")) }
 
@@ -132,6 +134,23 @@ expect read_number(each("1800", "1,800", "１，８００", "0１8００")) == 1
 
 expect read_number(each("", ",", "1,", "1,,800", "-5", "+5", "1.5", "1 800", "10²", "9".repeat(30)))
   is none
+
+test "a number is only read with no commas, or with just those that it's printed with" (
+  count: YearlyCount,
+) {
+  digits = "{count}"
+  for places in 0..1 << digits.size {
+    var cell = ""
+    for index, digit in digits.bytes {
+      if places & (1 << index) != 0 { cell.push(',') }
+      cell.push(digit)
+    }
+
+    is_fair = cell == digits or cell == count.with_commas()
+    expect read_number(cell) == if is_fair { some(count) } else { none }
+    expect read_number(cell.replace(",", "，")) == read_number(cell)
+  }
+}
 
 expect read_day(each("2027-03-01", "2027/3/1", "2027/03/01", "２０２７\u{ff0f}３\u{ff0f}１"))
   == time.Date.of(2027, 3, 1)
