@@ -79,7 +79,7 @@
 - A tab inside a cell refuses the whole paste, even if the cell holds nothing else. The message names the row where that cell starts, and says to look for a stray quote.
 - The headings are Form, one or more of Desk, and optionally Note, Forms a year and Answer by, spelled just so and in any order. Any other is refused, and so is a second of any but Desk. A column with no heading has to be empty.
 - A desk is found by any name that looks like its own, and is never created. Of two that an earlier build let in, only the exact name finds one.
-- A number may have commas or wide digits. A day reads 2027-03-01 or 2027/3/1.
+- A number may have wide digits, and commas between its thousands, as in 1,800. Any other comma, as in 1,5 or 0,800, is the row's problem. A day reads 2027-03-01 or 2027/3/1.
 - The preview saves nothing. It has every problem, by the spreadsheet's row: an unknown desk, a title that looks like an earlier row's, or whatever would stop the form being added singly. Any problem blocks the import.
 - A row whose title looks like a saved form's updates that form, which keeps its title's spelling. Of two that an earlier build let in, only the exact title finds one.
 - A direction control in a title is its row's problem, unless that's exactly a saved title. One in a Desk cell is ignored, like any invisible character.

@@ -118,10 +118,15 @@ fn read_row(number: Int, headings: [Heading?], cells: [Text]) -> Row {
   row
 }
 
-// Reads a whole number, which may have commas between its digits.
+// Reads a whole number, which may have commas between its thousands. Any other comma, as in 1,5 or
+// 0,800, may be a decimal point.
 pub fn read_number(cell: Str) -> Int? {
   groups = narrowed(cell).split(',').list().map(group => Text(group))
-  if groups.any(group => group.is_empty()) { return none }
+  if groups.size > 1 {
+    starts_well = groups[0].size <= 3 and (try groups[0].parse_digits(10)) > 0
+    if not starts_well or groups[1..].any(group => group.size != 3) { return none }
+  }
+
   groups.join("").parse_digits(10)
 }
 

@@ -152,6 +152,8 @@ test "a number is only read with no commas, or with just those that it's printed
   }
 }
 
+expect read_number(each("0,800", "000,800", "1,800,", "1,+80")) is none
+
 expect read_day(each("2027-03-01", "2027/3/1", "2027/03/01", "２０２７\u{ff0f}３\u{ff0f}１"))
   == time.Date.of(2027, 3, 1)
 
