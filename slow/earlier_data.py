@@ -7,11 +7,15 @@ from pathlib import Path
 
 PROJECT = Path(__file__).resolve().parent.parent
 sys.path.insert(0, str(PROJECT / "test"))
-from built_server import Client, Server, free_port, seat_one_clerk
+from built_server import Client, Server, expect_refusal, free_port, seat_one_clerk, shown_of
 
 SEATS_THE_DISABLED = "7f514f8"
 FORGETS_DELETED_DESKS = "43b86dd"  # It also takes invisible texts, and names that look alike.
 LETS_NAMESAKES_IN = "4e00215"  # It also keeps no renames, and deletes a form with no explanation.
+TAKES_UNSEEN_CHARACTERS = "26346f6"  # U+FFFC, the hair space and the direction controls
+
+BACKWARDS = "\u202eesaeL\u202c"
+ODD_NAMES = ["Abe", "Abe\ufffc", "Ab\u200ae", "\ufffc", "\u202eadaW\u202c"]
 
 
 def build(project):
@@ -91,6 +95,43 @@ def use_untraced_changes(admin, water, meter):
     assert admin.call("review/of_form", id=meter)["positions"][0]["answered_as"] == "Water"
 
 
+def invite_under_odd_names(admin):
+    for number, name in enumerate(ODD_NAMES):
+        admin.call("people/invite", name=name, email=f"odd{number}@example.com", role="clerk")
+
+
+def save_unseen_characters(server):
+    admin = Client(server, "admin")
+    desks = [admin.call("desks/add", name=name) for name in ODD_NAMES]
+    clerk = seat_one_clerk(server, admin, desks[:1])
+    invite_under_odd_names(admin)
+    form = admin.call("forms/add", details={"title": BACKWARDS}, desk_ids=desks[:1])
+    reason = {"own_reason": {"ground": "town_rule", "words": "\ufffc"}}
+    clerk.call("answering/save", form_id=form, desk_id=desks[0], change={"was": "unanswered", "now": reason})
+    return admin.call("review/of_form", id=form)
+
+
+def use_unseen_characters(admin, review):
+    form = review["version"]["id"]
+    assert admin.call("review/of_form", id=form) == review and review["standing"] == "objected"
+    expect_refusal("reason", admin, "retiring/retire", seen=review["version"])
+    invite_under_odd_names(admin)
+    assert sorted(it["name"] for it in admin.call("people/list")) == sorted(ODD_NAMES + ["Admin", "田中"])
+    desks = admin.call("desks/list")
+    assert sorted(it["name"] for it in desks) == sorted(ODD_NAMES)
+    for desk in desks:
+        admin.call("desks/rename", id=desk["id"], change={"was": desk["name"], "now": desk["name"]})
+
+    was = review["details"]
+    admin.call("forms/update", id=form, change={"was": was, "now": {**was, "note": "Blue paper"}})
+    paste = f"Form\tDesk\tNote\n{BACKWARDS}\tAbe\ufffc\tGreen paper"
+    shown = [shown_of(row) for row in admin.call("importing/preview", paste=paste)]
+    assert admin.call("importing/confirm", paste=paste, shown=shown) == {"saved": 1}
+    updated = admin.call("review/of_form", id=form)
+    assert updated["details"] == {**was, "note": "Green paper"}
+    assert sorted(it["desk"] for it in updated["positions"]) == ["Abe", "Abe\ufffc"]
+
+
 with tempfile.TemporaryDirectory() as temporary:
     top = Path(temporary)
     town_hall = Server(build_at(SEATS_THE_DISABLED, top), free_port(), top)
@@ -111,4 +152,12 @@ with tempfile.TemporaryDirectory() as temporary:
     later_hall.program = town_hall.program
     with later_hall:
         use_untraced_changes(Client(later_hall, "admin"), water_id, meter_id)
+
+    (top / "latest").mkdir()
+    latest_hall = Server(build_at(TAKES_UNSEEN_CHARACTERS, top), free_port(), top / "latest")
+    with latest_hall:
+        saved_review = save_unseen_characters(latest_hall)
+    latest_hall.program = town_hall.program
+    with latest_hall:
+        use_unseen_characters(Client(latest_hall, "admin"), saved_review)
     print("Today's build works on what earlier ones saved.")

@@ -76,3 +76,20 @@ def seat_one_clerk(server, admin, desks):
     for desk in desks:
         admin.call("seats/give", desk_id=desk, person_id=person["id"])
     return Client(server, "tanaka")
+
+
+def expect_refusal(words, client, export, **arguments):
+    try:
+        client.call(export, **arguments)
+    except AssertionError as refusal:
+        _, status, body = refusal.args[0]
+        assert status == 400 and words in body.decode(), (status, body[:300])
+    else:
+        raise AssertionError(f"{export} wasn't refused")
+
+
+def shown_of(row):
+    [(fate, form)] = row["verdict"].items()
+    return {"number": row["number"], "title": form.get("title", row["title"]),
+            "desk_ids": [desk["id"] for desk in form["desks"]],
+            "update": [form["form_id"], form["correction"]] if fate == "update" else None}

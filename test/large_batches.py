@@ -6,7 +6,7 @@ import tempfile
 import time
 from pathlib import Path
 
-from built_server import Client, Server, seat_one_clerk
+from built_server import Client, Server, expect_refusal, seat_one_clerk, shown_of
 
 FORMS, MAX_PASTE = 1000, 2_000_000
 
@@ -20,25 +20,8 @@ def timed(what, client, export, **arguments):
     return result
 
 
-def expect_refusal(words, client, export, **arguments):
-    try:
-        client.call(export, **arguments)
-    except AssertionError as refusal:
-        _, status, body = refusal.args[0]
-        assert status == 400 and words in body.decode(), (status, body[:300])
-    else:
-        raise AssertionError(f"{export} wasn't refused")
-
-
 def paste_of(titles, note=""):
     return "Form\tDesk\tDesk\tNote\n" + "".join(f"{title}\tTax\tWater\t{note}\n" for title in titles)
-
-
-def shown_of(row):
-    [(fate, form)] = row["verdict"].items()
-    return {"number": row["number"], "title": form.get("title", row["title"]),
-            "desk_ids": [desk["id"] for desk in form["desks"]],
-            "update": [form["form_id"], form["correction"]] if fate == "update" else None}
 
 
 def import_all(admin, paste, changed=FORMS):
@@ -137,6 +120,8 @@ def try_awkward_pastes(admin):
         "One long title": filled("Desk\tForm\nTax\t", "\ufdfa"),  # Its key is 18 times as long.
         "One long desk": filled("Form\tDesk\nA\t", "\ufdfa"),
         "Many long names": "Form\tDesk\n" + ("\ufdfa" * 990 + "\t" + "\ufdfa" * 990 + "\n") * FORMS,
+        "Circled numbers": "Form\tDesk\n" + ("㊿" * 990 + "\t" + "㎯" * 990 + "\n") * FORMS,
+        "Commas": filled("Form\tDesk\tForms a year\nA\tTax\t1", ",000"),
         "Empty cells": filled("Form\tDesk\nA\tTax", "\t"),
         "Empty rows": filled("Form\tDesk\nA\tTax", "\n"),
         "Quotes": filled("Form\tDesk\nA\tT", '"'),
@@ -145,6 +130,7 @@ def try_awkward_pastes(admin):
     }
     for what, paste in pastes.items():
         assert timed(what, admin, "importing/preview", paste=paste)
+    expect_refusal("stray quote", admin, "importing/preview", paste=filled("Form\tDesk\n", '"\t"\t'))
     expect_refusal("2,000,000 characters", admin, "importing/preview", paste="税" * (MAX_PASTE + 1))
 
 
