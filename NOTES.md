@@ -1,8 +1,7 @@
 # Notes
 
 ## Open questions
-- **Should a pasted row that differs from a retired form block the import?** Here it doesn't. Rule 5 keeps the form as it is, so the row stays "already listed", and the preview says that its stamp is retired.
-- **May a paste of updates alone leave out the Desk heading?** Here it's still needed, though its column can be empty.
+None.
 
 ## Rules that must always hold
 | Who | May see | May do |
@@ -38,7 +37,8 @@
 ## Other rules
 - The screens are in English. Names and reasons can be typed in Japanese.
 - Nobody joins without an invitation.
-- An address is only invited again under exactly the same name, and keeps its seats. For another name, the invitation has to be withdrawn, which frees the address and the name. A refused invitation sends no mail, and the last link still works.
+- An address is only invited again under exactly the same name, and keeps its seats. For another name, the invitation has to be withdrawn, which frees the address and the name. A refused invitation sends no mail, and the last link still works. If the relay refuses the mail, only the server's log says so.
+- A history says which details were changed, but only keeps the old value of a title.
 - A form's page has the newest 100 lines of its history, and links to the rest, which come 100 at a time.
 - A desk's page lists its seat changes and its renames together, newest first, with no email addresses. A line keeps the names that both people had at the time. An action that changes no seat or name adds no line, and nothing is listed from before such lines were kept.
 - If an answer was saved while its desk had a name other than today's, even in its case alone, the desk's card says "answered as" that name, and the spreadsheet's last column has it. That goes for retired stamps too. A rename by an earlier build isn't known, so an answer from before one counts as saved under the name that the desk had at the upgrade. Its line in the history has the true name.
@@ -52,7 +52,7 @@
 - Retitling a silent form needs no explanation, and a single answer is taken even if the form was retitled after its clerk last saw it.
 - A form with both a reason and a silent desk counts as having an objection, and not as waiting.
 - Any change to a form since the coordinator saw it stops their retirement once, even if the stamp can still go.
-- A reason that arrives after the retirement is refused. A coordinator can bring the stamp back, and has to say why. The answers then stand as they were.
+- A reason that arrives after the retirement is refused. A coordinator can bring the stamp back, and has to say why. The answers then stand as they were, so it's ready again at once.
 - A form may have a day to answer by, which ends at midnight in Japan and can't be set in the past. Late answers are taken, and silence never counts as an answer.
 - A name, a title, a reason or an explanation counts as blank if none of it can be seen, as with a zero-width space. U+FFF9 to U+FFFC and the hair space, U+200A, count as invisible wherever that does. Any that an earlier build saved stay as they are.
 - No two people or desks have the same name, and no two forms the same title, whatever their case, the width of their letters, the length of their spaces or any invisible characters. Two that an earlier build let in can stay, and either of two such invitees can be invited again.
@@ -60,6 +60,7 @@
 - In a name or a title, a circled, raised or lowered digit or number never counts as a plain one, or as one in another of those styles. So 11, 1①, ⑪ and 1¹ all differ, and ㎡ looks like m² but not m2. Other characters count as their plain forms, as Ⅱ does as II, ⑴ as (1) and Ⓐ as A.
 - An admin who is added at a start gets the first free name of "Admin", "Admin 2" and so on.
 - A coordinator can take a silent desk off a form, or delete a form whose desks are all silent, and has to say why. As when a stamp is brought back, that can't be blank or over 1,000 characters. "Deleted forms" shows the explanation, though an earlier build's deletions have none.
+- A desk that a referral brought in stays on the form when that referral is changed.
 - A desk can't be taken off a form while another desk names it, or deleted while it's on a form.
 - The map, the desks' counts and the overview's lists leave out retired stamps. The list of forms and the spreadsheet have them.
 - On a form's page, the silent desks that nobody waits on share one small card. A map of over ten desks has them in two columns, where their names stay full size.
@@ -77,15 +78,15 @@
 ### Importing
 - A coordinator pastes rows with tabs between the cells, and a cell with a line break in quotes. Quotes round a whole cell are dropped, and any others stay. Empty rows and spaces around a cell are ignored. A line break in a title becomes a space.
 - A tab inside a cell refuses the whole paste, even if the cell holds nothing else. The message names the row where that cell starts, and says to look for a stray quote.
-- The headings are Form, one or more of Desk, and optionally Note, Forms a year and Answer by, spelled just so and in any order. Any other is refused, and so is a second of any but Desk. A column with no heading has to be empty.
+- The headings are Form, one or more of Desk, and optionally Note, Forms a year and Answer by, spelled just so and in any order. Any other is refused, and so is a second of any but Desk. A paste of updates alone still needs a Desk heading, though that column can be empty. A column with no heading has to be empty.
 - A desk is found by any name that looks like its own, and is never created. Of two that an earlier build let in, only the exact name finds one.
 - A number may have wide digits, and commas between its thousands, as in 1,800. Any other comma, as in 1,5 or 0,800, is the row's problem. A day reads 2027-03-01 or 2027/3/1.
 - The preview saves nothing. It has every problem, by the spreadsheet's row: an unknown desk, a title that looks like an earlier row's, or whatever would stop the form being added singly. Any problem blocks the import.
-- A row whose title looks like a saved form's updates that form, which keeps its title's spelling. Of two that an earlier build let in, only the exact title finds one.
+- A row whose title looks like a saved form's updates that form, which keeps its title's spelling. Of two that an earlier build let in, only the exact title finds one. A title that a form used to have finds nothing.
 - A direction control in a title is its row's problem, unless that's exactly a saved title. One in a Desk cell is ignored, like any invisible character.
 - A filled Note, Forms a year or Answer by cell replaces what's saved, and an empty cell or a missing column leaves it alone. A desk that's in the row and not on the form is put on it, silent. The form's other desks stay, so the row needn't name any.
 - Such a row is checked like a new one, even if its form is retired. A day that has passed is only a problem if it differs from the saved day.
-- The preview marks it "To be updated", with each old and new value and each desk to be asked, and the pasted title too if that's spelled differently. A row that would change nothing is "already listed", and so is a retired form's.
+- The preview marks it "To be updated", with each old and new value and each desk to be asked, and the pasted title too if that's spelled differently. A row that would change nothing is "already listed", and so is a retired form's, which blocks nothing. If that row differs, the preview says that its stamp is retired.
 - New and updated forms count toward the 1,000 together, and the message afterwards gives both numbers. A saved form's row doesn't count if it changes nothing or has a problem.
 - An updated form gains one line for its details, if they change, and then one for each desk that's asked.
 - Confirming is refused if any row would now do something other than what the preview showed, or replace a different old value. Any other change since the preview stands, and doesn't stop it.

@@ -22,7 +22,7 @@ A batch has up to 1,000 forms, and is saved whole or not at all.
 
 The proofs take Stet's store and accounts at their word, and don't cover a call that panics, which saves nothing.
 
-Several rules speak of text that's blank or that looks like another. Which characters count as invisible or as direction controls, and which names look alike, are only tested (src/wording.stet). Two names that read the same can still get in, by look-alike letters from another alphabet, or by a narrow space other than the hair space. And a name that an earlier build saved with a direction control is compared as it was typed, and not as it's drawn.
+Several rules speak of text that's blank or that looks like another. Which characters count as invisible or as direction controls, and which names look alike, are only tested (src/wording.stet). Look-alike letters from other alphabets, and narrow spaces other than the hair space, can still make two names read the same. And a name that an earlier build saved with a direction control is compared as it was typed, and not as it's drawn.
 
 **Proved for every change,** and also checked as it's saved (src/state.stet):
 - No stamp is retired while a desk on its form is silent or has a reason of its own. The form has to be ready beforehand, and retiring it leaves its desks, answers and details alone.
@@ -62,7 +62,7 @@ Several rules speak of text that's blank or that looks like another. Which chara
 - In the step that compares a row with its form's details, a filled cell replaces a detail and an empty one leaves it. The same cells then have nothing left to change (src/corrections.stet).
 
 These parts of a batch are only tested:
-- That a preview matches the paste. That takes in reading its rows, refusing a tab inside a cell, finding their forms and desks, and listing every change and problem.
+- That a preview matches the paste. That takes in reading its rows and numbers, finding their forms and desks, and listing every change and problem. So it's only tested that a tab inside a cell is refused, and that a row for Permit 1① leaves Permit 11 alone.
 - A new form's note, number and day, an update's lines of history, an import's limits, and that pasting the same rows again changes nothing.
 - That a valid import or batch of answers is accepted. For answers, that also goes for the count afterwards, and for being stopped by a change that was undone but not by other desks' answers.
 

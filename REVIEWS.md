@@ -1,5 +1,7 @@
 # Reviews
 
+The four bugs below are mended, and so is "1,5" in a paste. The owner has settled each question below as the app stands.
+
 ## 2027-01-08, at 9539e51
 I found two bugs. Neither breaks a claim.
 
