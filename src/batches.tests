@@ -5,19 +5,12 @@ import ../share/answers { Answer, Standing }
 import ../share/details { Details }
 import ./forms
 import ./main { play }
-import ./register
-import ./town { Town, open_town, reason }
+import ./town { Town, open_town, reason, show_preview }
 
 with scenarios
 
 fn paste_of(forms: Int) -> Text {
   "Form\tDesk\tDesk\n" + List.filled_by(forms, n => "Form {n}\tTax\tWater\n").join("")
-}
-
-fn preview(tab: BrowserTab, paste: Str) {
-  tab.type("Pasted rows", "")
-  tab.paste("Pasted rows", paste)
-  tab.click("Preview")
 }
 
 fn shows_limit(tab: BrowserTab) -> Bool {
@@ -29,11 +22,11 @@ test "the pages take 1,000 forms through the review, and refuse 1,001" with test
   play(() => {
     town = open_town()
     tab = town.coordinator.open_tab("/forms/import")
-    preview(tab, "税".repeat(2_000_001))
+    show_preview(tab, "税".repeat(2_000_001))
     expect tab.has_text(css(".form-error"), "The limit is 2,000,000 characters.")
-    preview(tab, paste_of(1_001))
+    show_preview(tab, paste_of(1_001))
     expect shows_limit(tab)
-    preview(tab, paste_of(1_000))
+    show_preview(tab, paste_of(1_000))
     tab.click("Add 1,000 forms")
 
     extra = town.add_form("Extra", ["Tax", "Water"])
@@ -62,7 +55,7 @@ test "the pages take 1,000 forms through the review, and refuse 1,001" with test
     tab.click("Retire the ticked stamps")
     tab.click("Retire them")
     expect tab.is_visible("1,000 forms retired.")
-    rows = town.coordinator.send(Server.register.rows())
+    rows = town.listed()
     expect rows.count(row => row.standing is :retired and row.revision == 4) == 1_000
     expect town.review(extra).standing is :ready
   })
@@ -78,12 +71,12 @@ test "a paste of 1,500 listed forms updates 1,000, and is refused with one new f
     paste = "Form\tDesk\tAnswer by\n" + rows.join("")
 
     tab = town.coordinator.open_tab("/forms/import")
-    preview(tab, paste + "Parking\tTax")
+    show_preview(tab, paste + "Parking\tTax")
     expect shows_limit(tab)
-    preview(tab, paste)
+    show_preview(tab, paste)
     tab.click("Update 1,000 forms")
     expect tab.is_visible("0 forms added, and 1,000 updated.")
-    saved = town.coordinator.send(Server.register.rows())
+    saved = town.listed()
     expect saved.count(row => row.answer_by is not none and row.revision == 2) == 1_000
     expect saved.count(row => row.answer_by is none and row.revision == 1) == 500
   })
@@ -117,7 +110,7 @@ test "batches leave the same details, answers and lines as single saves" (sent: 
     _ = town.coordinator.send(
       town.importing("Form\tDesk\tDesk\nA\tTax\nB\tWater\tTax\nC\tTax\tWater")
     )
-    ids = town.coordinator.send(Server.register.rows()).map(row => row.id)
+    ids = town.listed().map(row => row.id)
     twins = [
       town.add_form("D", ["Tax"]),
       town.add_form("E", ["Water", "Tax"]),

@@ -4,7 +4,6 @@ import test_tabs { css }
 import server/scenarios { wait }
 import ./main { play }
 import ./town { open_town, reason }
-import ./register
 
 with scenarios
 
@@ -41,7 +40,7 @@ test "a form can't have another's title, or a desk that isn't there" {
       and e.message == "There's already a form called Moving in."
     expect town.coordinator.send(Server.forms.add(Details { title: "Other" }, ["gone"])) fails e
       and e.kind is :not_found
-    expect town.coordinator.send(Server.register.rows()).map(row => row.desk_names) == ["Tax"]
+    expect town.listed().map(row => row.desk_names) == ["Tax"]
   })
 }
 
@@ -50,9 +49,9 @@ test "the day to answer by is Japan's, and can't have passed" {
     town = open_town()  // It's 18:00 on March 1 in Japan.
     _ = town.add_form("Moving in", ["Tax"], answer_by: "2027-03-01")
     wait(5h)
-    expect not town.coordinator.send(Server.register.rows())[0].is_overdue
+    expect not town.listed()[0].is_overdue
     wait(1h)
-    expect town.coordinator.send(Server.register.rows())[0].is_overdue
+    expect town.listed()[0].is_overdue
     expect town.add_form("Moving out", ["Tax"], answer_by: "2027-03-01") fails e
       and e.message == "The day to answer by has already passed."
   })
@@ -326,6 +325,6 @@ test "a form isn't deleted without an explanation that can be seen, of up to 1,0
     body = "\{\"seen\": \{\"id\": \"{form}\", \"revision\": 1}{field}}"
     expect town.coordinator.post("/_calls/forms/delete", body).status()
       == if is_fair { 200 } else { 400 }
-    expect town.coordinator.send(Server.register.rows()).is_empty() == is_fair
+    expect town.listed().is_empty() == is_fair
   })
 }

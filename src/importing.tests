@@ -1,16 +1,11 @@
 import tasks
-import test_tabs { BrowserTab, css }
+import test_tabs { css }
 import time
 import server/scenarios { kill, start, wait }
 import ./main { play }
-import ./people { invited }
-import ./register
-import ./town { Town, open_town, stops }
+import ./town { Town, open_town, pasted, show_preview, stops }
 
 with scenarios
-
-// In these, | stands for a tab.
-pub fn pasted(lines: [Str]) -> Text { lines.join("\n").replace("|", "\t") }
 
 const three_forms = pasted([
   "Desk|Form|Forms a year|Desk|Answer by|Note",
@@ -23,31 +18,17 @@ const three_forms = pasted([
 
 const two_forms = pasted(["Form|Desk", "Leak report|Water", "Parking|Tax"])
 
-fn listed(town: Town) -> List<register.Row> { town.coordinator.send(Server.register.rows()) }
-
-pub fn titles(town: Town) -> List<Text> { listed(town).map(row => row.title) }
-
-pub fn previewed(town: Town, paste: Str) -> List<Text> {
-  town.coordinator.send(Server.importing.preview(paste)).map(row => match row.verdict {
-    :add(form) => "{row.number} for {form.desks.map(desk => desk.name).join(", ")}"
-    :update(update) => "{row.number} updates {update.title}"
-    :already_listed => "{row.number} listed"
-    :retired => "{row.number} retired"
-    :problems(found) => "{row.number} {found.join(" ")}"
-  })
-}
-
 test "a coordinator imports forms, which are then as if each had been added singly" {
   play(() => {
     town = open_town()
-    expect previewed(town, three_forms) == ["2 for Tax, Water", "4 for Water", "5 for Tax"]
+    expect town.previewed(three_forms) == ["2 for Tax, Water", "4 for Water", "5 for Tax"]
     (batch, clerk) = (town.importing(three_forms), town.clerk("Tax"))
     expect clerk.send(Server.importing.preview(three_forms)) fails e and e.kind is :forbidden
     expect clerk.send(batch) fails e and e.kind is :forbidden
-    expect titles(town).is_empty()
+    expect town.titles().is_empty()
 
     expect town.coordinator.send(batch) == :saved(3)
-    reviews = listed(town).map(row => town.review(row.id))
+    reviews = town.listed().map(row => town.review(row.id))
     expect reviews.map(it => it.details) == [
       Details { title: "Dog licence" },
       Details {
@@ -89,7 +70,7 @@ test "any problem blocks an import, and a row that would change nothing is skipp
     }
 
     before = town.review(refund)
-    expect previewed(town, pasted(with_problems)) == [
+    expect town.previewed(pasted(with_problems)) == [
       "2 listed",
       "3 There's no desk called Roads.",
       "4 for Water",
@@ -98,11 +79,11 @@ test "any problem blocks an import, and a row that would change nothing is skipp
       "7 The day to answer by has already passed.",
     ]
     expect stops(town.coordinator.send(town.importing(pasted(with_problems)))).size == 4
-    expect titles(town) == ["Refund"]
+    expect town.titles() == ["Refund"]
 
     mended = pasted([0, 1, 3].map(index => with_problems[index]))
     expect town.coordinator.send(town.importing(mended)) == :saved(1)
-    expect titles(town) == ["Meter change", "Refund"] and town.review(refund) == before
+    expect town.titles() == ["Meter change", "Refund"] and town.review(refund) == before
   })
 }
 
@@ -123,7 +104,7 @@ test "a row shows all of its problems, and the longest details are taken" {
       "“2027/2/30” isn't a day such as 2027-03-01 or 2027/3/1.",
       "It has something in a column with no heading.",
     ]
-    expect previewed(town, paste) == [
+    expect town.previewed(paste) == [
       first_row.join(" "),
       "3 It needs a title of up to 120 characters.",
       "4 It needs a title of up to 120 characters.",
@@ -162,7 +143,7 @@ test "confirming is refused if the forms to be added, or their desks, would diff
       "old: The preview skipped it, but it's no longer listed.",
       "E: A form whose title looks like it has been listed since the preview.",
     ]
-    expect titles(town) == ["e"]
+    expect town.titles() == ["e"]
   })
 }
 
@@ -180,7 +161,7 @@ test "nor is a paste imported under another's preview" {
       == ["C: The preview had another title in its row."]
     shorter = Server.importing.confirm(pasted(["Form|Desk", "A|Tax"]), shown)
     expect town.coordinator.send(shorter) fails e and e.kind is :invalid
-    expect titles(town).is_empty()
+    expect town.titles().is_empty()
   })
 }
 
@@ -188,9 +169,9 @@ test "a row that would change nothing doesn't count toward the limit" {
   play(() => {
     town = open_town()
     paste = "Form\tDesk\n" + List.filled_by(1_001, n => "Form {n}\tTax\n").join("")
-    expect previewed(town, paste) fails e and e.message.ends_with("up to 1,000 forms.")
+    expect town.previewed(paste) fails e and e.message.ends_with("up to 1,000 forms.")
     _ = town.add_form("Form 7", ["Tax"])
-    expect previewed(town, paste).count(row => row.ends_with("for Tax")) == 1_000
+    expect town.previewed(paste).count(row => row.ends_with("for Tax")) == 1_000
   })
 }
 
@@ -236,14 +217,14 @@ test "when two imports share a title, just one of them is saved" {
   set_time_limit(2m)
   play(() => {
     town = open_town()
-    senders = [copy town.coordinator, invited("Kato", :coordinator).0]
+    senders = [copy town.coordinator, town.as_kato().coordinator]
     sent = [two_forms, pasted(["Form|Desk", "Bus pass|Tax", "parking|Tax"])].map(
       it => town.importing(it)
     )
     simulate(only: [], () => {
       are_saved = tasks.map_index(2, index => senders[index].send(sent[index]) is :saved(_))
       expect are_saved[0] != are_saved[1]
-      expect titles(town)
+      expect town.titles()
         == if are_saved[0] { ["Leak report", "Parking"] } else { ["Bus pass", "parking"] }
     })
   })
@@ -257,14 +238,9 @@ test "a crash or a disk's failure leaves all of an import's forms added, or none
     reply = simulate(() => town.coordinator.post_call(batch))
     kill()
     start([])
-    revisions = listed(town).map(row => row.revision)
+    revisions = town.listed().map(row => row.revision)
     expect revisions == [1, 1, 1] or (revisions.is_empty() and reply.end is not :status(200))
   })
-}
-
-pub fn show_preview(tab: BrowserTab, paste: Str) {
-  tab.type("Pasted rows", paste)
-  tab.click(test_tabs.role(:button, "Preview"))
 }
 
 test "the page previews each form with its desks and details, and then adds them" with test_tabs {
@@ -283,7 +259,7 @@ test "the page previews each form with its desks and details, and then adds them
       `The "blue" form`, "4", "To be added", "Water", "", "40",
       "Dog licence", "5", "To be added", "Tax", "", "",
     ]
-    expect titles(town).is_empty()
+    expect town.titles().is_empty()
     tab.click("Add 3 forms")
     expect tab.is_visible("3 forms added, and 0 updated.")
     expect tab.texts(css("tbody a")) == ["Dog licence", "Refund", `The "blue" form`]
@@ -318,7 +294,7 @@ test "the page shows every problem by its row, and only confirms the paste that 
       "1 form to add, 0 to update, and 1 already listed. Nothing has been saved yet."
     )
     tab.click("Add 1 form")
-    expect titles(town) == ["Meter change", "Refund"]
+    expect town.titles() == ["Meter change", "Refund"]
   })
 }
 
@@ -331,19 +307,18 @@ test "a refused confirmation names its forms, and leaves the paste there" with t
     if is_swapped {
       swap_tax_and_water(town)
     } else {
-      kato = Town { ..town, coordinator: invited("Kato", :coordinator).0 }
-      _ = kato.add_form("leak report", ["Water"])
+      _ = town.as_kato().add_form("leak report", ["Water"])
     }
 
     wait(5s)
     tab.click("Add 2 forms")
     expect tab.texts(css(".refusal li strong"))
       == if is_swapped { ["Leak report:", "Parking:"] } else { ["Leak report:"] }
-    expect not titles(town).has("Parking") and tab.value("Pasted rows") == two_forms
+    expect not town.titles().has("Parking") and tab.value("Pasted rows") == two_forms
 
     tab.click("Preview")
     tab.click(if is_swapped { "Add 2 forms" } else { "Add 1 form" })
-    expect titles(town).has("Parking")
+    expect town.titles().has("Parking")
   })
 }
 
@@ -361,7 +336,7 @@ test "nothing is saved from a paste in which stray quotes put a tab inside a cel
       for title in ["Refund", "Lease", "Parking"] { _ = town.add_form(title, ["Tax"]) }
     }
 
-    before = listed(town)
+    before = town.listed()
     pastes = [
       (dittoed, 3),
       (pasted(["Form|Desk|Desk|Desk", "Refund|Tax|Housing|", `Lease|"|"|Water`]), 3),
@@ -370,12 +345,12 @@ test "nothing is saved from a paste in which stray quotes put a tab inside a cel
     ]
     for (paste, number) in pastes {
       message = "Row {number} has a tab inside a cell. Look for a stray quote."
-      expect previewed(town, paste) fails e and e.message == message
+      expect town.previewed(paste) fails e and e.message == message
       expect town.coordinator.send(Server.importing.confirm(paste, [])) fails e
         and e.message == message
     }
 
-    expect listed(town) == before
+    expect town.listed() == before
   })
 }
 
@@ -389,8 +364,8 @@ test "the page says where the stray quote is, and takes the paste once it's mend
 
     show_preview(tab, dittoed.replace("\"", "Blue paper"))
     tab.click("Add 3 forms")
-    expect titles(town) == ["Lease", "Parking", "Refund"]
-    lease = town.review(listed(town)[0].id)
+    expect town.titles() == ["Lease", "Parking", "Refund"]
+    lease = town.review(town.listed()[0].id)
     expect lease.details.yearly_count == 12 and lease.positions.map(it => it.desk) == ["Housing"]
   })
 }
@@ -400,7 +375,7 @@ test "a note can still have two lines, or end in a quote" {
     town = open_town()
     paste = pasted(["Form|Desk|Note", `Refund|Tax|"First`, `Second"`, `Lease|Water|seal 1/2"`])
     expect town.coordinator.send(town.importing(paste)) == :saved(2)
-    expect listed(town).map(row => Text(town.review(row.id).details.note))
+    expect town.listed().map(row => Text(town.review(row.id).details.note))
       == [`seal 1/2"`, "First\nSecond"]
   })
 }

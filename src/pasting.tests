@@ -1,7 +1,5 @@
 import ../share/details { YearlyCount }
-
-// In these, | stands for a tab.
-fn rows(text: Str) -> List<Row> { read(text.replace("|", "\t")) }
+import ./town { pasted }
 
 test "cells are found by their headings, and a row has its number in the spreadsheet" {
   ending = each("\n", "\r\n")
@@ -19,7 +17,7 @@ test "cells are found by their headings, and a row has its number in the spreads
     "lines\" ",
     "",
   ]
-  expect rows(each("", "\u{feff}") + lines.join(ending)) == [
+  expect read(each("", "\u{feff}") + pasted(lines).replace("\n", ending)) == [
     Row {
       number: 3,
       title: "Refund",
@@ -57,16 +55,16 @@ test "a paste that can't be read is refused in plain words" {
     ("Form|Desk\n", "Paste a row of headings, and a row for each form."),
     ("", "Paste a row of headings, and a row for each form."),
   )
-  expect rows(text) fails e and e.message == message
+  expect read(pasted([text])) fails e and e.message == message
 }
 
 test "a paste can have 2,000,000 characters and 10,000 rows, and no more" {
-  longest = "Form|Desk\nA|" + "税".repeat(2_000_000 - 12)
-  expect rows(longest).size == 1
-  expect rows(longest + "税") fails e and e.message.ends_with("The limit is 2,000,000 characters.")
-  tallest = "Form|Desk\n" + "A|Tax\n\n".repeat(10_000)
-  expect rows(tallest).size == 10_000
-  expect rows(tallest + "B") fails e and e.message.ends_with("The limit is 10,000 rows.")
+  longest = "Form\tDesk\nA\t" + "税".repeat(2_000_000 - 12)
+  expect read(longest).size == 1
+  expect read(longest + "税") fails e and e.message.ends_with("The limit is 2,000,000 characters.")
+  tallest = "Form\tDesk\n" + "A\tTax\n\n".repeat(10_000)
+  expect read(tallest).size == 10_000
+  expect read(tallest + "B") fails e and e.message.ends_with("The limit is 10,000 rows.")
 }
 
 type Piece = letter | kanji | space | quote | tab | line_break
@@ -119,7 +117,7 @@ test "whatever quotes a paste has, it's refused or each form keeps its own row a
   typed = sheet + [(Typed.word, Typed.word)]
   var text = "Form|Note|Desk|Forms a year\n"
   for index, (note, desk) in typed { text.add("F{index}|{note.text}|{desk.text}|{index}\n") }
-  found = rows(text) catch e {
+  found = read(pasted([text])) catch e {
     first = typed.find_where(((note, desk)) => note.is_stray or desk.is_stray)
     expect first is some(index) and e.message.starts_with("Row {index + 2} ")
     return

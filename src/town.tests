@@ -1,5 +1,6 @@
-// A small town hall for the scenes to play in.
+// A small town hall for the scenes to play in, and the helpers that they share.
 import calls { Edit, ExportCall, Seen }
+import test_tabs { BrowserTab }
 import time
 import server/scenarios { TestClient }
 import ../share/answers { Answer, Reason }
@@ -12,6 +13,7 @@ import ./forms
 import ./history { Version }
 import ./importing { Shown }
 import ./people { invited }
+import ./register
 import ./retiring
 import ./review { Review }
 import ./seats
@@ -51,6 +53,11 @@ pub fn Town.seat(self, desk: Str, name: Str) -> TestClient {
   clerk
 }
 
+// The same town, where another coordinator does the coordinator's part.
+pub fn Town.as_kato(self) -> Town {
+  Town { ..self, coordinator: invited("Kato", :coordinator).0 }
+}
+
 pub fn Town.id(self, desk: Str) -> Text { @desk_ids.get(desk) else panic("no such desk") }
 pub fn Town.clerk(self, desk: Str) -> TestClient { @clerks.get(desk) else panic("no such desk") }
 
@@ -64,6 +71,11 @@ pub fn Town.add_form(
   details = Details { title, yearly_count, answer_by: time.Date.parse(answer_by) }
   @coordinator.send(Server.forms.add(details, desks.map(desk => @id(desk))))
 }
+
+// The list of forms, in the order of their titles.
+pub fn Town.listed(self) -> List<register.Row> { @coordinator.send(Server.register.rows()) }
+
+pub fn Town.titles(self) -> List<Text> { @listed().map(row => row.title) }
 
 pub fn Town.review(self, form: Str) -> Review { @coordinator.send(Server.review.of_form(form)) }
 
@@ -91,6 +103,17 @@ pub fn Town.refer(self, form: Str, desk: Str, named: Str) {
 
 pub fn Town.seen(self, form: Str) -> Seen<Version> { Seen.of(@review(form).version) }
 pub fn Town.retire(self, form: Str) { @coordinator.send(Server.retiring.retire(@seen(form))) }
+
+// Each row's number, and what the preview says of it.
+pub fn Town.previewed(self, paste: Str) -> List<Text> {
+  @coordinator.send(Server.importing.preview(paste)).map(row => match row.verdict {
+    :add(form) => "{row.number} for {form.desks.map(desk => desk.name).join(", ")}"
+    :update(update) => "{row.number} updates {update.title}"
+    :already_listed => "{row.number} listed"
+    :retired => "{row.number} retired"
+    :problems(found) => "{row.number} {found.join(" ")}"
+  })
+}
 
 // The call that a coordinator would make, who previewed this just now.
 pub fn Town.importing(self, paste: Str) -> ExportCall<Outcome> {
@@ -141,3 +164,13 @@ pub fn stops(outcome: Outcome) -> List<Text> {
 }
 
 pub fn reason(words: Str) -> Answer { :own_reason(Reason { ground: :national_law, words }) }
+
+// Rows as a spreadsheet copies them. In `lines`, | stands for a tab.
+pub fn pasted(lines: [Str]) -> Text { lines.join("\n").replace("|", "\t") }
+
+// Pastes over whatever is on the import screen, and presses Preview.
+pub fn show_preview(tab: BrowserTab, paste: Str) {
+  tab.type("Pasted rows", "")
+  tab.paste("Pasted rows", paste)
+  tab.click(test_tabs.role(:button, "Preview"))
+}

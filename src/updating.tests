@@ -4,12 +4,9 @@ import test_tabs { css }
 import time
 import server/scenarios { kill, start, wait }
 import ../share/details { Details }
-import ./importing { pasted, previewed, show_preview, titles }
 import ./main { play }
-import ./people { invited }
-import ./town { Town, open_town, reason, stops }
+import ./town { Town, open_town, pasted, reason, show_preview, stops }
 import ./forms
-import ./register
 
 with scenarios
 
@@ -56,20 +53,20 @@ test "a paste updates one form and adds another, and then has nothing left to do
 
     tab.click("Add 1 form and update 1")
     expect tab.is_visible("1 form added, and 1 updated.")
-    expect titles(town) == ["Lease", "Parking", "Refund"]
+    expect town.titles() == ["Lease", "Parking", "Refund"]
     expect town.review(refund).details
       == Details { ..refund_details, yearly_count: 2_000, answer_by: time.Date.of(2099, 4, 1) }
     expect desks_on(town, refund) == ["Tax", "Water"]
     expect town.lines(refund)[1..] == ["Kondo changed the number a year and the day to answer by"]
     expect town.lines(lease).size == 1
 
-    saved = town.coordinator.send(Server.register.rows())
+    saved = town.listed()
     tab.click("Import forms")
     show_preview(tab, corrected_list)
     expect tab.texts(css(".preview .badge")) == List.filled(3, Text("Already listed"))
     expect tab.is_disabled("Add 0 forms")
     expect town.coordinator.send(town.importing(corrected_list)) == :saved(0)
-    expect town.coordinator.send(Server.register.rows()) == saved
+    expect town.listed() == saved
   })
 }
 
@@ -116,7 +113,7 @@ test "a listed form's row is checked like a new one, but needn't name a desk" {
     (town, _, lease) = with_two_forms()
     headings = "Form|Desk|Forms a year"
     faulty = pasted([headings, "Refund|Roads|", "Lease||many", "lease||12"])
-    expect previewed(town, faulty) == [
+    expect town.previewed(faulty) == [
       "2 There's no desk called Roads.",
       "3 “many” isn't a whole number from 0 to 10,000,000.",
       "4 Its title looks like the one in row 3.",
@@ -140,7 +137,7 @@ test "a day that has passed is only a problem if it differs from the saved day" 
     wait(55h)
     headings = "Form|Desk|Forms a year|Answer by"
     for day in ["2027/2/28", "2027/3/2"] {
-      expect previewed(town, pasted([headings, "Refund||2,000|{day}"]))
+      expect town.previewed(pasted([headings, "Refund||2,000|{day}"]))
         == ["2 The day to answer by has already passed."]
     }
 
@@ -159,8 +156,8 @@ test "a retired form stays as it is, and its row blocks nothing unless it has a 
     for desk in ["Tax", "Water"] { town.answer(refund, desk, :no_need) }
     town.retire(refund)
     before = town.review(refund)
-    expect previewed(town, pasted(["Form|Desk", "Refund|Housing"])) == ["2 retired"]
-    expect previewed(town, pasted(["Form|Desk", "Refund|Roads"]))
+    expect town.previewed(pasted(["Form|Desk", "Refund|Housing"])) == ["2 retired"]
+    expect town.previewed(pasted(["Form|Desk", "Refund|Roads"]))
       == ["2 There's no desk called Roads."]
 
     tab = town.coordinator.open_tab("/forms/import")
@@ -171,13 +168,8 @@ test "a retired form stays as it is, and its row blocks nothing unless it has a 
       "Already listed",
     ]
     tab.click("Add 1 form")
-    expect titles(town).has("Parking") and town.review(refund) == before
+    expect town.titles().has("Parking") and town.review(refund) == before
   })
-}
-
-// The same town, where another coordinator does the coordinator's part.
-fn as_kato(town: Town) -> Town {
-  Town { ..town, coordinator: invited("Kato", :coordinator).0 }
 }
 
 test "confirming is refused if it would replace a different old value" with test_tabs {
@@ -186,12 +178,12 @@ test "confirming is refused if it would replace a different old value" with test
     tab = town.coordinator.open_tab("/forms/import")
     show_preview(tab, corrected_list)
     edited = Details { ..refund_details, yearly_count: 1_900 }
-    as_kato(town).edit_details(refund, edited)
+    town.as_kato().edit_details(refund, edited)
     wait(5s)
 
     tab.click("Add 1 form and update 1")
     expect tab.texts(css(".refusal li")) == ["Refund: Its details have changed since the preview."]
-    expect titles(town) == ["Lease", "Refund"] and town.review(refund).details == edited
+    expect town.titles() == ["Lease", "Refund"] and town.review(refund).details == edited
     expect tab.value("Pasted rows") == corrected_list
 
     tab.click("Preview")
@@ -205,12 +197,12 @@ test "a note or a reason that's saved after the preview stands, and doesn't stop
     (town, refund, _) = with_two_forms()
     tab = town.coordinator.open_tab("/forms/import")
     show_preview(tab, corrected_list)
-    as_kato(town).edit_details(refund, Details { ..refund_details, note: "Red paper" })
+    town.as_kato().edit_details(refund, Details { ..refund_details, note: "Red paper" })
     town.answer(refund, "Tax", reason("Article 9"))
     wait(5s)
 
     tab.click("Add 1 form and update 1")
-    expect titles(town).has("Parking") and town.answer_of(refund, "Tax") == reason("Article 9")
+    expect town.titles().has("Parking") and town.answer_of(refund, "Tax") == reason("Article 9")
     expect town.review(refund).details == Details {
       title: "Refund",
       note: "Red paper",
@@ -258,7 +250,7 @@ test "confirming is refused if any row would now do something else" {
       town.edit_details(ids["I"], Details { title: "I", yearly_count: count })
     }
 
-    before = town.coordinator.send(Server.register.rows())
+    before = town.listed()
     expect stops(town.coordinator.send(batch)) == [
       "a: The preview skipped it, but it would now be updated.",
       "B: Its desks would differ from those in the preview.",
@@ -269,7 +261,7 @@ test "confirming is refused if any row would now do something else" {
       "G: It's no longer listed under that title.",
       "H: Another form now has its title.",
     ]
-    expect town.coordinator.send(Server.register.rows()) == before
+    expect town.listed() == before
   })
 }
 
@@ -277,7 +269,7 @@ test "when two imports update the same detail, just one of them is saved" {
   set_time_limit(2m)
   play(() => {
     (town, refund, _) = with_two_forms()
-    towns = [copy town, as_kato(town)]
+    towns = [copy town, town.as_kato()]
     sent = [corrected_list, pasted(["Form|Desk|Forms a year", "Refund|Housing|1,900"])].map(
       it => town.importing(it)
     )
@@ -286,7 +278,7 @@ test "when two imports update the same detail, just one of them is saved" {
         tasks.map_index(2, index => towns[index].coordinator.send(sent[index]) is :saved(_))
       expect are_saved[0] != are_saved[1]
       expect town.review(refund).details.yearly_count == if are_saved[0] { 2_000 } else { 1_900 }
-      expect titles(town).has("Parking") == are_saved[0]
+      expect town.titles().has("Parking") == are_saved[0]
       expect desks_on(town, refund).has("Housing") == are_saved[1]
     })
   })
@@ -301,7 +293,7 @@ test "a crash or a disk's failure leaves all of an import's changes made, or non
     reply = simulate(() => town.coordinator.post_call(batch))
     kill()
     start([])
-    revisions = town.coordinator.send(Server.register.rows()).map(row => row.revision)
+    revisions = town.listed().map(row => row.revision)
     expect revisions == [2, 1, 3] or (revisions == [1, 1] and reply.end is not :status(200))
   })
 }
@@ -323,11 +315,11 @@ test "a row with a circled or raised digit is another form than one with a plain
       "様式2①|Tax||",
       "様式21|Tax||",
     ])
-    expect previewed(town, paste)
+    expect town.previewed(paste)
       == ["2 for Water", "3 for Water", "4 for Water", "5 for Water", "6 for Tax", "7 for Tax"]
     expect town.coordinator.send(town.importing(paste)) == :saved(6)
     expect saved.map(form => town.review(form)) == before
-    expect previewed(town, paste) == List.filled_by(6, index => "{index + 2} listed")
+    expect town.previewed(paste) == List.filled_by(6, index => "{index + 2} listed")
 
     _ = town.add_form("Sheet ₁", ["Tax"])
     expect town.add_form("ＰＥＲＭＩＴ １①", ["Tax"]) fails e
@@ -364,7 +356,7 @@ test "a comma that isn't between thousands is its row's problem" {
     (town, refund, _) = with_two_forms()
     for cell in ["1,5", "1,80", "12,3456", "1800,000"] {
       paste = pasted(["Form|Desk|Forms a year", "Refund||{cell}"])
-      expect previewed(town, paste) == ["2 “{cell}” isn't a whole number from 0 to 10,000,000."]
+      expect town.previewed(paste) == ["2 “{cell}” isn't a whole number from 0 to 10,000,000."]
       expect town.coordinator.send(town.importing(paste)) is :refused(_)
     }
 

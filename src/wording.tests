@@ -2,9 +2,8 @@ import calls { Edit }
 import server/scenarios { Reply, checkpoint, wait }
 import ../share/details { Details }
 import ../share/words { has_words }
-import ./importing { pasted, previewed, titles }
 import ./main { play }
-import ./town { Town, open_town, reason }
+import ./town { Town, open_town, pasted, reason }
 import ./people
 import ./desks
 import ./forms
@@ -200,7 +199,7 @@ test "a name or a title that's drawn in another order is refused, but a reason i
     town = open_town()
     (kondo, tax, form) = (copy town.coordinator, town.id("Tax"), town.add_form("Refund", ["Tax"]))
     if each(false, true) { _ = town.add_form("Form 21", ["Tax"]) }
-    (before, since) = (titles(town), checkpoint())
+    (before, since) = (town.titles(), checkpoint())
     for text in ["\u{202e}ebA\u{202c}", "Form \u{200f}1\u{200f}2"] {
       retitling = Edit.of(Details { title: "Refund" }, Details { title: text })
       replies = [
@@ -214,12 +213,12 @@ test "a name or a title that's drawn in another order is refused, but a reason i
       expect replies.all(it => it.contains("That has an invisible character. Type it afresh."))
 
       paste = pasted(["Form|Desk", "{text}|Tax"])
-      expect previewed(town, paste) == ["2 Its title has an invisible character. Type it afresh."]
+      expect town.previewed(paste) == ["2 Its title has an invisible character. Type it afresh."]
       expect kondo.send(town.importing(paste)) is :refused(_)
     }
 
     wait(1m)
-    expect since.outgoing_calls("MAIL ann@example.com").is_empty() and titles(town) == before
+    expect since.outgoing_calls("MAIL ann@example.com").is_empty() and town.titles() == before
 
     town.answer(form, "Tax", reason("\u{202a}Article 9\u{202c}"))
     expect town.answer_of(form, "Tax") == reason("\u{202a}Article 9\u{202c}")
@@ -242,7 +241,7 @@ test "U+FFFC is a blank, but a reason may have it after its words" with scenario
     replies = type_everywhere(town, "\u{fffc}", form, retired, town.add_form("Spare", ["Tax"]))
     expect replies.map(it => it.status()) == List.filled(9, 400)
     expect replies.all(it => it.contains("That's blank."))
-    expect previewed(town, pasted(["Form|Desk|Note", "Refund||\u{fffc}", "\u{fffc}|Tax|"]))
+    expect town.previewed(pasted(["Form|Desk|Note", "Refund||\u{fffc}", "\u{fffc}|Tax|"]))
       == ["2 listed", "3 It needs a title of up to 120 characters."]
 
     town.answer(form, "Tax", reason("See the picture\u{fffc}"))
