@@ -321,61 +321,3 @@ test "a refused confirmation names its forms, and leaves the paste there" with t
     expect town.titles().has("Parking")
   })
 }
-
-const dittoed = pasted([
-  "Form|Note|Desk|Forms a year",
-  "Refund|Blue paper|Tax|1800",
-  "Lease|\"|Housing|12",
-  "Parking|\"|Water|40",
-])
-
-test "nothing is saved from a paste in which stray quotes put a tab inside a cell" {
-  play(() => {
-    town = open_town()
-    if each(false, true) {
-      for title in ["Refund", "Lease", "Parking"] { _ = town.add_form(title, ["Tax"]) }
-    }
-
-    before = town.listed()
-    pastes = [
-      (dittoed, 3),
-      (pasted(["Form|Desk|Desk|Desk", "Refund|Tax|Housing|", `Lease|"|"|Water`]), 3),
-      (pasted(["Form|Desk|Note", `Refund|Tax|"Blue paper`, `Lease|Water|seal 1/2"`]), 2),
-      (pasted(["Form|Desk", `"Blue form|Tax`, `Next 5"|Water`]), 2),
-    ]
-    for (paste, number) in pastes {
-      message = "Row {number} has a tab inside a cell. Look for a stray quote."
-      expect town.previewed(paste) fails e and e.message == message
-      expect town.coordinator.send(Server.importing.confirm(paste, [])) fails e
-        and e.message == message
-    }
-
-    expect town.listed() == before
-  })
-}
-
-test "the page says where the stray quote is, and takes the paste once it's mended" with test_tabs {
-  play(() => {
-    town = open_town()
-    tab = town.coordinator.open_tab("/forms/import")
-    show_preview(tab, dittoed)
-    expect tab.has_text(css("form"), "Row 3 has a tab inside a cell. Look for a stray quote.")
-    expect tab.count(css(".preview")) == 0
-
-    show_preview(tab, dittoed.replace("\"", "Blue paper"))
-    tab.click("Add 3 forms")
-    expect town.titles() == ["Lease", "Parking", "Refund"]
-    lease = town.review(town.listed()[0].id)
-    expect lease.details.yearly_count == 12 and lease.positions.map(it => it.desk) == ["Housing"]
-  })
-}
-
-test "a note can still have two lines, or end in a quote" {
-  play(() => {
-    town = open_town()
-    paste = pasted(["Form|Desk|Note", `Refund|Tax|"First`, `Second"`, `Lease|Water|seal 1/2"`])
-    expect town.coordinator.send(town.importing(paste)) == :saved(2)
-    expect town.listed().map(row => Text(town.review(row.id).details.note))
-      == [`seal 1/2"`, "First\nSecond"]
-  })
-}

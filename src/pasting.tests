@@ -1,5 +1,9 @@
+import test_tabs { css }
+import server/scenarios
 import ../share/details { YearlyCount }
-import ./town { pasted }
+import ./importing
+import ./main { play }
+import ./town { open_town, pasted, show_preview }
 
 test "cells are found by their headings, and a row has its number in the spreadsheet" {
   ending = each("\n", "\r\n")
@@ -128,6 +132,65 @@ test "whatever quotes a paste has, it's refused or each form keeps its own row a
   expect found.all(row => not row.has_stray_cell)
 }
 
+const dittoed = pasted([
+  "Form|Note|Desk|Forms a year",
+  "Refund|Blue paper|Tax|1800",
+  "Lease|\"|Housing|12",
+  "Parking|\"|Water|40",
+])
+
+test "nothing is saved from a paste in which stray quotes put a tab inside a cell" with scenarios {
+  play(() => {
+    town = open_town()
+    if each(false, true) {
+      for title in ["Refund", "Lease", "Parking"] { _ = town.add_form(title, ["Tax"]) }
+    }
+
+    before = town.listed()
+    pastes = [
+      (dittoed, 3),
+      (pasted(["Form|Desk|Desk|Desk", "Refund|Tax|Housing|", `Lease|"|"|Water`]), 3),
+      (pasted(["Form|Desk|Note", `Refund|Tax|"Blue paper`, `Lease|Water|seal 1/2"`]), 2),
+      (pasted(["Form|Desk", `"Blue form|Tax`, `Next 5"|Water`]), 2),
+    ]
+    for (paste, number) in pastes {
+      message = "Row {number} has a tab inside a cell. Look for a stray quote."
+      expect town.previewed(paste) fails e and e.message == message
+      expect town.coordinator.send(Server.importing.confirm(paste, [])) fails e
+        and e.message == message
+    }
+
+    expect town.listed() == before
+  })
+}
+
+test "the page says where the stray quote is, and takes the paste once it's mended"
+    with scenarios, test_tabs {
+  play(() => {
+    town = open_town()
+    tab = town.coordinator.open_tab("/forms/import")
+    show_preview(tab, dittoed)
+    expect tab.has_text(css("form"), "Row 3 has a tab inside a cell. Look for a stray quote.")
+    expect tab.count(css(".preview")) == 0
+
+    show_preview(tab, dittoed.replace("\"", "Blue paper"))
+    tab.click("Add 3 forms")
+    expect town.titles() == ["Lease", "Parking", "Refund"]
+    lease = town.review(town.listed()[0].id)
+    expect lease.details.yearly_count == 12 and lease.positions.map(it => it.desk) == ["Housing"]
+  })
+}
+
+test "a note can still have two lines, or end in a quote" with scenarios {
+  play(() => {
+    town = open_town()
+    paste = pasted(["Form|Desk|Note", `Refund|Tax|"First`, `Second"`, `Lease|Water|seal 1/2"`])
+    expect town.coordinator.send(town.importing(paste)) == :saved(2)
+    expect town.listed().map(row => Text(town.review(row.id).details.note))
+      == [`seal 1/2"`, "First\nSecond"]
+  })
+}
+
 expect read_number(each("1800", "1,800", "１，８００", "0１8００")) == 1_800
 
 expect read_number(each("", ",", "1,", "1,,800", "-5", "+5", "1.5", "1 800", "10²", "9".repeat(30)))
@@ -151,6 +214,30 @@ test "a number is only read with no commas, or with just those that it's printed
 }
 
 expect read_number(each("0,800", "000,800", "1,800,", "1,+80")) is none
+
+test "a comma that isn't between thousands is its row's problem" with scenarios {
+  play(() => {
+    town = open_town()
+    refund = town.add_form("Refund", ["Tax", "Water"], 1_800, "2099-03-01")
+    before = town.review(refund)
+    for cell in ["1,5", "1,80", "12,3456", "1800,000"] {
+      paste = pasted(["Form|Desk|Forms a year", "Refund||{cell}"])
+      expect town.previewed(paste) == ["2 “{cell}” isn't a whole number from 0 to 10,000,000."]
+      expect town.coordinator.send(town.importing(paste)) is :refused(_)
+    }
+
+    expect town.review(refund) == before
+    for (cell, count) in [
+      ("1,234,567", 1_234_567), ("1800", 1_800), ("1,800", 1_800), ("１，８００", 1_800),
+    ] {
+      _ = town.coordinator.send(town.importing(pasted([
+        "Form|Desk|Forms a year",
+        "Refund||{cell}",
+      ])))
+      expect town.review(refund).details.yearly_count == count
+    }
+  })
+}
 
 expect read_day(each("2027-03-01", "2027/3/1", "2027/03/01", "２０２７\u{ff0f}３\u{ff0f}１"))
   == time.Date.of(2027, 3, 1)

@@ -350,25 +350,3 @@ test "the preview has both spellings of a title, and the saved one stays" with t
     expect town.review(permit).details == Details { ..permit_details, note: "Green paper" }
   })
 }
-
-test "a comma that isn't between thousands is its row's problem" {
-  play(() => {
-    (town, refund, _) = with_two_forms()
-    for cell in ["1,5", "1,80", "12,3456", "1800,000"] {
-      paste = pasted(["Form|Desk|Forms a year", "Refund||{cell}"])
-      expect town.previewed(paste) == ["2 “{cell}” isn't a whole number from 0 to 10,000,000."]
-      expect town.coordinator.send(town.importing(paste)) is :refused(_)
-    }
-
-    expect town.review(refund).details == refund_details
-    for (cell, count) in [
-      ("1,234,567", 1_234_567), ("1800", 1_800), ("1,800", 1_800), ("１，８００", 1_800),
-    ] {
-      _ = town.coordinator.send(town.importing(pasted([
-        "Form|Desk|Forms a year",
-        "Refund||{cell}",
-      ])))
-      expect town.review(refund).details.yearly_count == count
-    }
-  })
-}
