@@ -40,26 +40,6 @@ test "a desk is renamed, but not to another's name, and then deleted" with test_
   })
 }
 
-test "no two desks have the same name, however it's typed" {
-  play(() => {
-    admin = signed_in("admin")
-    _ = admin.send(Server.desks.add("Tax"))
-    for name in ["Tax", " tax ", "Ｔａｘ"] {
-      expect admin.send(Server.desks.add(name)) fails e
-        and e.message == "There's already a desk called Tax."
-    }
-  })
-}
-
-test "a doubled space or a pasted zero-width one doesn't make a second desk of the same name" {
-  play(() => {
-    admin = signed_in("admin")
-    _ = admin.send(Server.desks.add("Elderly Care"))
-    expect admin.send(Server.desks.add(each("Elderly  Care", "Elderly Care\u{200b}"))) fails e
-      and e.message == "There's already a desk called Elderly Care."
-  })
-}
-
 test "a clerk can't add a desk" with test_tabs {
   play(() => {
     clerk = joined("ann")

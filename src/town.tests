@@ -2,7 +2,7 @@
 import calls { Edit, ExportCall, Seen }
 import test_tabs { BrowserTab }
 import time
-import server/scenarios { TestClient }
+import server/scenarios { Reply, TestClient }
 import ../share/answers { Answer, Reason }
 import ../share/batches { Outcome }
 import ../share/details { Details }
@@ -81,6 +81,19 @@ pub fn Town.review(self, form: Str) -> Review { @coordinator.send(Server.review.
 
 pub fn Town.edit_details(self, form: Str, details: Details) {
   _ = @coordinator.send(Server.forms.update(form, Edit.of(@review(form).details, details)))
+}
+
+// Tries each of the five ways to give a name. `name` goes to an invitee at amy@example.com, a new
+// desk and a new form. `renamed` goes to the desk Housing and to this form.
+pub fn Town.name_everything(self, form: Str, name: Str, renamed: Str) -> List<Reply> {
+  retitling = Edit.of(@review(form).details, Details { title: renamed })
+  [
+    @coordinator.post_call(Server.people.invite(name, "amy@example.com", :clerk)),
+    @coordinator.post_call(Server.desks.add(name)),
+    @coordinator.post_call(Server.desks.rename(@id("Housing"), Edit.of("Housing", renamed))),
+    @coordinator.post_call(Server.forms.add(Details { title: name }, [@id("Tax")])),
+    @coordinator.post_call(Server.forms.update(form, retitling)),
+  ]
 }
 
 pub fn Town.answer_of(self, form: Str, desk: Str) -> Answer? {

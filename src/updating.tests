@@ -297,56 +297,3 @@ test "a crash or a disk's failure leaves all of an import's changes made, or non
     expect revisions == [2, 1, 3] or (revisions == [1, 1] and reply.end is not :status(200))
   })
 }
-
-const permit_details = Details { title: "Permit 11", note: "Blue paper", yearly_count: 1_800 }
-
-test "a row with a circled or raised digit is another form than one with a plain digit" {
-  play(() => {
-    town = open_town()
-    permit = town.coordinator.send(Server.forms.add(permit_details, [town.id("Tax")]))
-    saved = [permit, town.add_form("Form 12", ["Tax"]), town.add_form("Sheet 1", ["Tax"])]
-    before = saved.map(form => town.review(form))
-    paste = pasted([
-      "Form|Desk|Note|Forms a year",
-      "Permit 1①|Water|Green paper|40",
-      "Form 1²|Water||",
-      "Sheet ①|Water||",
-      "Permit ⑪|Water||",
-      "様式2①|Tax||",
-      "様式21|Tax||",
-    ])
-    expect town.previewed(paste)
-      == ["2 for Water", "3 for Water", "4 for Water", "5 for Water", "6 for Tax", "7 for Tax"]
-    expect town.coordinator.send(town.importing(paste)) == :saved(6)
-    expect saved.map(form => town.review(form)) == before
-    expect town.previewed(paste) == List.filled_by(6, index => "{index + 2} listed")
-
-    _ = town.add_form("Sheet ₁", ["Tax"])
-    expect town.add_form("ＰＥＲＭＩＴ １①", ["Tax"]) fails e
-      and e.message == "There's already a form called Permit 1①."
-  })
-}
-
-test "the preview has both spellings of a title, and the saved one stays" with test_tabs {
-  play(() => {
-    town = open_town()
-    permit = town.coordinator.send(Server.forms.add(permit_details, [town.id("Tax")]))
-    for title in ["Annex II", "ロッカー申請"] { _ = town.add_form(title, ["Tax"]) }
-    tab = town.coordinator.open_tab("/forms/import")
-    show_preview(tab, pasted([
-      "Form|Desk|Note",
-      "ＰＥＲＭＩＴ １１|Tax|Green paper",
-      "Annex Ⅱ|Tax|",
-      "ﾛｯｶｰ申請|Tax|",
-    ]))
-    expect tab.texts(css(".preview tbody td:first-child")) == [
-      "Permit 11 Pasted as “ＰＥＲＭＩＴ １１” Note: “Blue paper” → “Green paper”",
-      "Annex Ⅱ",
-      "ﾛｯｶｰ申請",
-    ]
-    expect tab.texts(css(".preview .badge"))
-      == ["To be updated", "Already listed", "Already listed"]
-    tab.click("Update 1 form")
-    expect town.review(permit).details == Details { ..permit_details, note: "Green paper" }
-  })
-}

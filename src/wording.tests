@@ -1,16 +1,13 @@
-import calls { Edit }
 import server/scenarios { Reply, checkpoint, wait }
 import ../share/details { Details }
 import ../share/words { has_words }
 import ./main { play }
 import ./town { Town, open_town, pasted, reason }
-import ./people
-import ./desks
 import ./forms
 import ./retiring
 
 // Each of these draws nothing, or too little to notice.
-table Blank      | text: Str {
+pub table Blank  | text: Str {
   zero_width     | "\u{200b}"
   soft_hyphen    | "\u{ad}"
   word_joiner    | "\u{2060}"
@@ -28,13 +25,8 @@ table Blank      | text: Str {
 
 // Sends this text as each thing that someone has to type.
 fn type_everywhere(town: Town, text: Str, form: Str, retired: Str, spare: Str) -> List<Reply> {
-  (kondo, details) = (copy town.coordinator, Details { title: text })
-  [
-    kondo.post_call(Server.people.invite(text, "ann@example.com", :clerk)),
-    kondo.post_call(Server.desks.add(text)),
-    kondo.post_call(Server.desks.rename(town.id("Housing"), Edit.of("Housing", text + text))),
-    kondo.post_call(Server.forms.add(Details { title: text + text }, [town.id("Tax")])),
-    kondo.post_call(Server.forms.update(form, Edit.of(town.review(form).details, details))),
+  kondo = copy town.coordinator
+  town.name_everything(form, text, text + text) + [
     kondo.post_call(Server.forms.remove_desk(form, town.id("Water"), text)),
     kondo.post_call(Server.forms.delete(town.seen(spare), text)),
     kondo.post_call(Server.retiring.bring_back(town.seen(retired), text)),
@@ -98,53 +90,6 @@ test "a character leaves a name as it was just if it draws nothing, and is then 
   expect codes_where(c => is_visible("{c}") == (draws_nothing(c) or c.is_space())) == []
 }
 
-// A way to type a name that leaves it looking the same.
-type Disguise = hide(Blank, at: u8) | double_spaces | break_lines | pad | capitals | widen
-type Disguises = List<Disguise> where it.size <= 4
-
-fn disguised(name: Str, disguises: [Disguise]) -> Text {
-  var text = Text(name)
-  for disguise in disguises {
-    text = match disguise {
-      :hide(blank, at) => {
-        start = text.first_bytes(Int(at) % (text.size + 1))
-        start + blank.text + text[start.size..]
-      }
-      :double_spaces => text.replace(" ", "  ")
-      :break_lines => text.replace(" ", "\n")
-      :pad => " {text}\u{3000}"
-      :capitals => unicode.upper(text)
-      :widen => text.replace("A", "Ａ").replace(" ", "\u{3000}")
-    }
-  }
-
-  text
-}
-
-test "a person, a desk or a form can't take a name that looks like another's" (disguises: Disguises)
-    with scenarios {
-  set_time_limit(2m)
-  play(() => {
-    town = open_town()
-    (kondo, tax, form) = (copy town.coordinator, town.id("Tax"), town.add_form("Refund", ["Tax"]))
-    _ = (kondo.send(Server.desks.add("Annex 2")), town.add_form("Annex 2", ["Tax"]))
-    kondo.send(Server.people.invite("Annex 2", "ann@example.com", :clerk))
-
-    (name, is_free) = each(("Annex 2", false), ("Annex 3", true))
-    (text, other_text) = (disguised(name, disguises), disguised(name.replace("3", "4"), disguises))
-    retitling = Edit.of(Details { title: "Refund" }, Details { title: other_text })
-    replies = [
-      kondo.post_call(Server.people.invite(text, "amy@example.com", :clerk)),
-      kondo.post_call(Server.desks.add(text)),
-      kondo.post_call(Server.desks.rename(tax, Edit.of("Tax", other_text))),
-      kondo.post_call(Server.forms.add(Details { title: text }, [tax])),
-      kondo.post_call(Server.forms.update(form, retitling)),
-    ]
-    is_fair = is_free and not text.contains(Blank.direction_mark.text)
-    expect replies.map(it => it.status()) == List.filled(5, if is_fair { 200 } else { 400 })
-  })
-}
-
 // Pieces of a title, and how a reader would copy each one out.
 table Glyph      | text: Str | read_as: Str {
   one            | "1"       | "1"
@@ -197,18 +142,11 @@ test "a name or a title that's drawn in another order is refused, but a reason i
     with scenarios {
   play(() => {
     town = open_town()
-    (kondo, tax, form) = (copy town.coordinator, town.id("Tax"), town.add_form("Refund", ["Tax"]))
+    (kondo, form) = (copy town.coordinator, town.add_form("Refund", ["Tax"]))
     if each(false, true) { _ = town.add_form("Form 21", ["Tax"]) }
     (before, since) = (town.titles(), checkpoint())
     for text in ["\u{202e}ebA\u{202c}", "Form \u{200f}1\u{200f}2"] {
-      retitling = Edit.of(Details { title: "Refund" }, Details { title: text })
-      replies = [
-        kondo.post_call(Server.people.invite(text, "ann@example.com", :clerk)),
-        kondo.post_call(Server.desks.add(text)),
-        kondo.post_call(Server.desks.rename(tax, Edit.of("Tax", text))),
-        kondo.post_call(Server.forms.add(Details { title: text }, [tax])),
-        kondo.post_call(Server.forms.update(form, retitling)),
-      ]
+      replies = town.name_everything(form, text, text)
       expect replies.map(it => it.status()) == List.filled(5, 400)
       expect replies.all(it => it.contains("That has an invisible character. Type it afresh."))
 
@@ -218,7 +156,7 @@ test "a name or a title that's drawn in another order is refused, but a reason i
     }
 
     wait(1m)
-    expect since.outgoing_calls("MAIL ann@example.com").is_empty() and town.titles() == before
+    expect since.outgoing_calls("MAIL amy@example.com").is_empty() and town.titles() == before
 
     town.answer(form, "Tax", reason("\u{202a}Article 9\u{202c}"))
     expect town.answer_of(form, "Tax") == reason("\u{202a}Article 9\u{202c}")
@@ -246,23 +184,5 @@ test "U+FFFC is a blank, but a reason may have it after its words" with scenario
 
     town.answer(form, "Tax", reason("See the picture\u{fffc}"))
     expect town.answer_of(form, "Tax") == reason("See the picture\u{fffc}")
-  })
-}
-
-test "U+FFF9 to U+FFFC and the hair space don't make a second Abe, Tax or Refund" with scenarios {
-  play(() => {
-    town = open_town()
-    (kondo, _) = (copy town.coordinator, town.add_form("Refund", ["Tax"]))
-    for unseen in ["\u{fffc}", "\u{fff9}", "\u{fffa}", "\u{fffb}", "\u{200a}"] {
-      for (inside, after) in [(unseen, ""), ("", unseen)] {
-        expect kondo.send(
-          Server.people.invite("Ab{inside}e{after}", "ann@example.com", :clerk)
-        ) fails e and e.message.starts_with("There's already someone called Abe.")
-        expect kondo.send(Server.desks.add("Ta{inside}x{after}")) fails e
-          and e.message == "There's already a desk called Tax."
-        expect town.add_form("Re{inside}fund{after}", ["Tax"]) fails e
-          and e.message == "There's already a form called Refund."
-      }
-    }
   })
 }
