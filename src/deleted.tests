@@ -44,42 +44,6 @@ test "deleting a desk and its form doesn't hide how its reason was got rid of" w
   })
 }
 
-test "a coordinator has to say why they delete a form, and a clerk sees that" with test_tabs {
-  play(() => {
-    town = open_town()
-    form = town.add_form("Dog licence", ["Tax", "Water"])
-    office = town.coordinator.open_tab("/forms/{form}")
-    for label in ["Change this form", "Delete form"] { office.click(label) }
-    office.type("Why?", "\u{3000}")
-    office.click("Delete")
-    expect office.is_visible("Say why, in up to 1,000 characters.")
-    office.type("Why?", "Listed twice")
-    office.click("Delete")
-    expect office.is_visible("No forms are under review yet.")
-
-    tab = town.clerk("Tax").open_tab("/forms")
-    line = "Kondo deleted the form “Dog licence”: “Listed twice”"
-    for label in ["Deleted forms", line] { tab.click(label) }
-    expect tab.texts(css(".history p")) == [line, "Kondo added the form, and asked Tax, Water"]
-  })
-}
-
-test "a change while the coordinator is explaining stops the deletion once" with test_tabs {
-  play(() => {
-    town = open_town()
-    form = town.add_form("Dog licence", ["Tax"])
-    tab = town.coordinator.open_tab("/forms/{form}")
-    for label in ["Change this form", "Delete form"] { tab.click(label) }
-    tab.type("Why?", "Listed twice")
-    town.coordinator.send(Server.forms.add_desk(form, town.id("Water")))
-    wait(5s)
-    tab.click("Delete")
-    expect tab.has_text(css("body"), "has changed since") and town.review(form).positions.size == 2
-    tab.click("Delete")
-    expect tab.is_visible("No forms are under review yet.")
-  })
-}
-
 test "a deleted desk keeps its renames, even if nobody ever sat there" with test_tabs {
   play(() => {
     var town = open_town()

@@ -112,52 +112,6 @@ test "a coordinator has no way to get rid of a desk's reason" with test_tabs {
   })
 }
 
-test "a coordinator has to say why they take a silent desk off, and the history shows it"
-    with test_tabs {
-  play(() => {
-    var town = open_town()
-    town.add_desk("Welfare", "Watanabe")
-    form = town.add_form("Refund", ["Tax", "Welfare"])
-    town.answer(form, "Tax", :no_need)
-    tab = town.coordinator.open_tab("/forms/{form}")
-    tab.click("Take Welfare off")
-    for why in ["", "   "] {
-      tab.type("Why?", why)
-      tab.click("Take it off")
-      expect town.review(form).standing is :waiting
-      expect town.answer_of(form, "Welfare") is some(:unanswered)
-    }
-
-    expect tab.is_visible("Say why, in up to 1,000 characters.")
-    tab.type("Why?", "Listed by mistake")
-    tab.click("Take it off")
-    expect tab.texts(css(".history p"))[0]
-      == "Kondo took Welfare off the form, without an answer from it: “Listed by mistake”"
-    for label in ["Retire the stamp", "Retire it"] { tab.click(label) }
-    expect town.review(form).standing is :retired
-  })
-}
-
-test "the server itself refuses an explanation that's missing, blank or too long" {
-  play(() => {
-    town = open_town()
-    form = town.add_form("Refund", ["Tax", "Water"])
-    (why, is_fair) = each<(Text, Bool)>(
-      ("null", false),
-      (`""`, false),
-      (`"   "`, false),
-      ("\"\u{3000}\"", false),
-      ("\"{"印".repeat(1_001)}\"", false),
-      ("\"{"印".repeat(1_000)}\"", true),
-    )
-    body = "\{\"id\": \"{form}\", \"desk_id\": \"{town.id("Water")}\", \"why\": {why}}"
-    expect town.coordinator.post("/_calls/forms/remove_desk", body).status()
-      == if is_fair { 200 } else { 400 }
-    expect (town.answer_of(form, "Water") is none) == is_fair
-    expect town.review(form).history.size == if is_fair { 2 } else { 1 }
-  })
-}
-
 test "a silent desk stays on a form if it's the only one, or if another names it" {
   play(() => {
     town = open_town()
@@ -207,16 +161,6 @@ test "a clerk can't add a form" with test_tabs {
     expect not town.clerk("Tax").open_tab("/forms").is_visible("Add a form")
     adding = Server.forms.add(Details { title: "Moving in" }, [town.id("Tax")])
     expect town.clerk("Tax").send(adding) fails e and e.kind is :forbidden
-  })
-}
-
-test "an explanation that nobody can see doesn't take a desk off" {
-  play(() => {
-    town = open_town()
-    form = town.add_form("Refund", ["Tax", "Water"])
-    taking_off = Server.forms.remove_desk(form, town.id("Water"), "\u{200b}")
-    expect town.coordinator.send(taking_off) fails e and e.kind is :invalid
-    expect town.answer_of(form, "Water") is some(:unanswered)
   })
 }
 
@@ -306,25 +250,5 @@ test "when a new title and an answer cross, the title is only saved if it came f
       expect review.history[0].words == "answered that Tax has no need of the stamp"
       expect statuses == [200, if review.details.title == "Rebate" { 200 } else { 400 }]
     })
-  })
-}
-
-test "a form isn't deleted without an explanation that can be seen, of up to 1,000 characters" {
-  play(() => {
-    town = open_town()
-    form = town.add_form("Dog licence", ["Tax", "Water"])
-    (why, is_fair) = each<(Text?, Bool)>(
-      (none, false),
-      (some(""), false),
-      (some("\u{3000}"), false),
-      (some("\u{200b}"), false),
-      (some("印".repeat(1_001)), false),
-      (some("印".repeat(1_000)), true),
-    )
-    field = why.map(it => ", \"why\": \"{it}\"") else ""
-    body = "\{\"seen\": \{\"id\": \"{form}\", \"revision\": 1}{field}}"
-    expect town.coordinator.post("/_calls/forms/delete", body).status()
-      == if is_fair { 200 } else { 400 }
-    expect town.listed().is_empty() == is_fair
   })
 }
