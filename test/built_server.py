@@ -54,14 +54,18 @@ class Client:
         if name:
             self.call("account/sign_in", email=f"{name}@example.com", password=PASSWORD)
 
-    def call(self, export, **arguments):
+    def post(self, export, **arguments):
+        """Returns the reply's status and its body."""
         sent = json.dumps(arguments, ensure_ascii=False).encode()
         self.connection.request("POST", f"/_calls/{export}", sent, self.headers)
         reply = self.connection.getresponse()
-        body = reply.read()
-        assert reply.status == 200, (export, reply.status, body)
         if cookies := reply.headers.get_all("set-cookie"):
             self.headers["cookie"] = "; ".join(cookie.split(";")[0] for cookie in cookies)
+        return reply.status, reply.read().decode()
+
+    def call(self, export, **arguments):
+        status, body = self.post(export, **arguments)
+        assert status == 200, (export, status, body)
         return json.loads(body)
 
     def download(self, path):
@@ -79,13 +83,8 @@ def seat_one_clerk(server, admin, desks):
 
 
 def expect_refusal(words, client, export, **arguments):
-    try:
-        client.call(export, **arguments)
-    except AssertionError as refusal:
-        _, status, body = refusal.args[0]
-        assert status == 400 and words in body.decode(), (status, body[:300])
-    else:
-        raise AssertionError(f"{export} wasn't refused")
+    status, body = client.post(export, **arguments)
+    assert status == 400 and words in body, (export, status, body[:300])
 
 
 def shown_of(row):
