@@ -3,7 +3,8 @@ import test_tabs { css }
 import server/scenarios { wait }
 import ./forms
 import ./main { play }
-import ./town { open_town }
+import ./retiring
+import ./town { Town, open_town }
 
 with scenarios
 
@@ -50,6 +51,39 @@ test "a coordinator has to say why they delete a form, and a clerk sees that" wi
     line = "Kondo deleted the form “Dog licence”: “Listed twice”"
     for label in ["Deleted forms", line] { tab.click(label) }
     expect tab.texts(css(".history p")) == [line, "Kondo added the form, and asked Tax, Water"]
+  })
+}
+
+fn add_retired_form(town: Town) -> Text {
+  form = town.add_form("Refund", ["Tax"])
+  town.answer(form, "Tax", :no_need)
+  town.retire(form)
+  form
+}
+
+test "a coordinator has to say why they bring a stamp back, and Cancel forgets it" with test_tabs {
+  play(() => {
+    town = open_town()
+    form = add_retired_form(town)
+    tab = town.coordinator.open_tab("/forms/{form}")
+    tab.click("Bring it back")
+    for (why, message) in [
+      ("\u{3000}", "Say why, in up to 1,000 characters."),
+      ("\u{200b}", "That's blank. Type something that can be seen."),
+    ] {
+      tab.type("Why?", why)
+      tab.click("Bring back")
+      expect tab.has_text(css("dialog"), message)
+    }
+
+    tab.click("Cancel")
+    expect town.review(form).standing is :retired
+    tab.click("Bring it back")
+    expect tab.value("Why?") == ""
+    tab.type("Why?", "Too soon")
+    tab.click("Bring back")
+    expect not tab.is_visible("Why?") and town.review(form).standing is :ready
+    expect tab.texts(css(".history p"))[0] == "Kondo brought the stamp back: “Too soon”"
   })
 }
 
@@ -116,5 +150,52 @@ test "a change while the coordinator is explaining stops the deletion once" with
     expect tab.has_text(css("body"), "has changed since") and town.review(form).positions.size == 2
     tab.click("Delete")
     expect tab.is_visible("No forms are under review yet.")
+  })
+}
+
+test "a change from before its dialog opened doesn't stop a deletion" with test_tabs {
+  play(() => {
+    town = open_town()
+    form = town.add_form("Dog licence", ["Tax"])
+    tab = town.coordinator.open_tab("/forms/{form}")
+    town.coordinator.send(Server.forms.add_desk(form, town.id("Water")))
+    wait(5s)
+    for label in ["Change this form", "Delete form"] { tab.click(label) }
+    tab.type("Why?", "Listed twice")
+    tab.click("Delete")
+    expect town.titles().is_empty()
+  })
+}
+
+test "a change while the coordinator is explaining doesn't stop a desk being taken off"
+    with test_tabs {
+  play(() => {
+    town = open_town()
+    form = town.add_form("Refund", ["Tax", "Housing"])
+    tab = town.coordinator.open_tab("/forms/{form}")
+    tab.click("Take Housing off")
+    tab.type("Why?", "Listed by mistake")
+    town.answer(form, "Tax", :no_need)
+    wait(each(0s, 5s))  // The page may or may not have heard of the answer.
+    tab.click("Take it off")
+    expect town.answer_of(form, "Housing") is none and not tab.is_visible("Why?")
+  })
+}
+
+test "any change since the page opened stops a stamp being brought back, once" with test_tabs {
+  play(() => {
+    town = open_town()
+    (form, is_explaining) = (add_retired_form(town), each(false, true))
+    tab = town.coordinator.open_tab("/forms/{form}")
+    if is_explaining { tab.click("Bring it back") }
+    town.coordinator.send(Server.retiring.bring_back(town.seen(form), "A slip"))
+    town.retire(form)
+    wait(5s)
+    if not is_explaining { tab.click("Bring it back") }
+    tab.type("Why?", "Too soon")
+    tab.click("Bring back")
+    expect tab.has_text(css("body"), "has changed since") and town.review(form).standing is :retired
+    tab.click("Bring back")
+    expect town.review(form).standing is :ready
   })
 }
