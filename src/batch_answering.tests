@@ -6,7 +6,7 @@ import ./account { signed_in }
 import ./forms
 import ./main { play }
 import ./retiring
-import ./town { Town, open_town, reason, stops }
+import ./town { Town, open_town, pasted, reason, stops }
 
 with scenarios
 
@@ -101,6 +101,25 @@ test "no other change stops a batch, and nor does one from before the tick" {
     town.answer(form, "Water", reason("retired the stamp"))
     town.rename("Tax", "Revenue")
     expect town.clerk("Tax").send(batch) == :saved(1)
+  })
+}
+
+test "after a restart, a retitling among other edits stops a batch, and typed words don't" {
+  play(() => {
+    town = open_town()
+    [refund, lease] = add_forms(town, ["Refund", "Lease"], ["Tax", "Water"]) else panic("two forms")
+    batch = town.answering_all([refund, lease], "Tax", :no_need)
+    town.edit_details(refund, Details { title: "Rebate", note: "Blue paper" })
+    town.edit_details(refund, Details { title: "Refund", note: "Blue paper", yearly_count: 5 })
+    town.coordinator.send(Server.forms.remove_desk(lease, town.id("Water"), "retired the stamp"))
+    paste = pasted(["Form|Desk|Note", "Lease|Water|changed the title"])
+    expect town.coordinator.send(town.importing(paste)) == :saved(1)
+
+    kill()
+    start([])
+    expect stops(town.clerk("Tax").send(batch)) == ["Refund: It was retitled, and changed back."]
+    expect town.lines(refund).last()
+      == "Kondo changed the title from “Rebate” to “Refund” and the number a year"
   })
 }
 

@@ -113,6 +113,30 @@ test "a row shows all of its problems, and the longest details are taken" {
   })
 }
 
+test "a title's problems come before those of its desks and its number" {
+  play(() => {
+    town = open_town()
+    _ = town.add_form("Refund", ["Tax"])
+    paste = pasted([
+      "Form|Desk|Forms a year",
+      "Refund|Tax|",
+      "Refund\u{200e}|Roads|1,5",
+      "Lease\u{200e}||",
+    ])
+    second_refund: [Str] = [
+      "3 Its title looks like the one in row 2.",
+      "Its title has an invisible character. Type it afresh.",
+      "There's no desk called Roads.",
+      "“1,5” isn't a whole number from 0 to 10,000,000.",
+    ]
+    expect town.previewed(paste) == [
+      "2 listed",
+      second_refund.join(" "),
+      "4 Its title has an invisible character. Type it afresh. It needs at least one desk.",
+    ]
+  })
+}
+
 fn swap_tax_and_water(town: Town) {
   for (desk, name) in [("Tax", "Spare"), ("Water", "Tax"), ("Tax", "Water")] {
     town.rename(desk, name)

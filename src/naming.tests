@@ -4,6 +4,7 @@ import unicode
 import server/scenarios
 import ../share/details { Details }
 import ./account { signed_in }
+import ./deleted
 import ./desks
 import ./forms
 import ./main { play }
@@ -89,6 +90,51 @@ test "a person, a desk or a form can't take a name that looks like another's" (
     replies = town.name_everything(form, text, other_text)
     is_fair = is_free and not text.contains(Blank.direction_mark.text)
     expect replies.map(it => it.status()) == List.filled(5, if is_fair { 200 } else { 400 })
+  })
+}
+
+test "a form's own title doesn't stand in its way, a retired one's does, and a deleted one's is free" {
+  play(() => {
+    town = open_town()
+    (refund, lease) = (town.add_form("Refund", ["Tax"]), town.add_form("Lease", ["Tax"]))
+    town.edit_details(refund, Details { title: "REFUND" })
+    town.answer(refund, "Tax", :no_need)
+    town.retire(refund)
+    expect town.add_form("Refund", ["Tax"]) fails e
+      and e.message == "There's already a form called REFUND."
+
+    town.coordinator.send(Server.forms.delete(town.seen(lease), "A mistake"))
+    expect town.lines(town.add_form("Lease", ["Tax"])).size == 1
+    expect town.coordinator.send(Server.deleted.forms()).map(form => form.id) == [lease]
+  })
+}
+
+test "a name is refused for being blank or having a direction control, before it's called taken" {
+  play(() => {
+    town = open_town()
+    (kondo, form) = (copy town.coordinator, town.add_form("Refund", ["Tax"]))
+    _ = (kondo.send(Server.desks.add("Abe")), town.add_form("Abe", ["Tax"]))
+    kondo.send(Server.people.invite("Ann", "ann@example.com", :clerk))
+
+    (blank, retype) = (
+      "That's blank. Type something that can be seen.",
+      "That has an invisible character. Type it afresh.",
+    )
+    for (name, message) in [("\u{200f}", blank), ("Abe\u{200f}", retype)] {
+      expect town.name_everything(form, name, name).all(reply => reply.contains(message))
+    }
+
+    for (name, message) in [
+      ("\u{200f}", blank),
+      ("Ann\u{200f}", retype),
+      (
+        "Abe",
+        "That address was invited as Ann. To use another name, withdraw the invitation first.",
+      ),
+    ] {
+      expect kondo.send(Server.people.invite(name, "ann@example.com", :clerk)) fails e
+        and e.message == message
+    }
   })
 }
 

@@ -7,6 +7,7 @@ import ../share/details { Details }
 import ./main { play }
 import ./town { Town, open_town, pasted, reason, show_preview, stops }
 import ./forms
+import ./retiring
 
 with scenarios
 
@@ -262,6 +263,27 @@ test "confirming is refused if any row would now do something else" {
       "H: Another form now has its title.",
     ]
     expect town.listed() == before
+  })
+}
+
+test "confirming is refused if a skipped row's stamp has been brought back" {
+  play(() => {
+    town = open_town()
+    refund = town.add_form("Refund", ["Tax"], 1_800)
+    town.answer(refund, "Tax", :no_need)
+    town.retire(refund)
+    paste = pasted(["Form|Desk|Forms a year", "refund||2,000", "Parking|Tax|40"])
+    expect town.previewed(paste) == ["2 retired", "3 for Tax"]
+    batch = town.importing(paste)
+
+    town.coordinator.send(Server.retiring.bring_back(town.seen(refund), "Too soon"))
+    expect stops(town.coordinator.send(batch))
+      == ["refund: The preview skipped it, but it would now be updated."]
+    expect town.titles() == ["Refund"]
+
+    expect town.coordinator.send(town.importing(paste)) == :saved(2)
+    expect town.listed().map(row => (row.title, row.yearly_count))
+      == [("Parking", some(40)), ("Refund", some(2_000))]
   })
 }
 
