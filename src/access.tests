@@ -5,7 +5,7 @@ import server/scenarios { TestClient, anonymous }
 import server/two_worlds
 import ../share/answers { Answer }
 import ../share/details { Details }
-import ./account { joined, signed_in }
+import ./account { signed_in }
 import ./answering
 import ./desks
 import ./forms
@@ -69,15 +69,13 @@ const only_for_admins = """
   /_calls/people/set_disabled
   """
 
-const needs_account = """
-  /* except /_calls/account/join /_calls/account/sign_in /_calls/reset/* /_calls/session
-  /_calls/sign_out
-  """
+const needs_account =
+  "/* except /_calls/account/sign_in /_calls/reset/* /_calls/session /_calls/sign_out"
 
 // This is called for each of two users, on one server. If the test can't make an export work, it
 // prints a line to add here, and a release waits for that.
 fn set_up_users(name: Str) -> Customer {
-  (user, signed_out, admin) = (joined(name), joined("old-{name}"), signed_in("admin"))
+  (user, signed_out, admin) = (invited(name).0, invited("old-{name}").0, signed_in("admin"))
   expect signed_out.post("/_calls/sign_out", "").status() == 204
   (coordinator, _) = invited("coordinator-{name}", :coordinator)
   (leaver, leaver_id) = invited("left-{name}", :coordinator)

@@ -1,15 +1,9 @@
-// Joining, signing in, and a user's own account.
-import calls
-import error
+// Signing in, and a user's own account. An account is made by an invitation, or for an admin at a
+// start (people.stet).
 import server/backend { Password, Session, User }
-import ../share/joining { anyone_may_join }
-import ../share/words
-import ./account_mail
 import ./roles { Role }
 import ./state { database, State }
 import ./wording
-
-pub type UserName = words.UserName
 
 pub fn name_of(db: State, user_id: Str) -> Text { db.names.get(user_id) else "" }
 
@@ -22,32 +16,6 @@ export query my_name(user: User, db: State) -> Text { name_of(db, user.id) }
 
 export query is_coordinator(user: User) -> Bool { user.role >= Role.coordinator.rank() }
 export query is_admin(user: User) -> Bool { user.role >= Role.admin.rank() }
-
-// The page calls this twice: the first call mails a code, and the second brings it. Without that, a
-// stranger could take someone's address, and be given their records by staff who go by it. The
-// function that's passed last runs in the transaction that adds the user. It can refuse them or
-// save rows.
-export mutation join(
-  edit session: Session,
-  name: UserName,
-  email: Text,
-  password: Password,
-  code: Text?,
-) by anyone {
-  safe to repeat
-
-  if not anyone_may_join { fail calls.forbidden("You need an invitation to join.") }
-  account_mail.check_can_send()
-  backend.sign_up_with_code(edit session, email, password, code, database, (draft, user) => {
-    if not wording.is_visible(name) { fail error.new(400, "Enter a name.") }
-    if wording.has_direction_control(name) { fail error.new(400, wording.retype_name) }
-    if namesake(draft.state, name) is not none {
-      fail error.new(400, "That name is taken. Add something, as in “Sato (Tax)”.")
-    }
-
-    draft.state.names.insert(user.id, name)
-  })
-}
 
 export mutation sign_in(edit session: Session, email: Text, password: Password) by anyone {
   safe to repeat

@@ -1,7 +1,8 @@
 import test_tabs { css }
 import server/scenarios { kill, start, wait }
-import ./account { joined, signed_in }
+import ./account { signed_in }
 import ./main { play }
+import ./people { invited }
 import ./town { Town, open_town }
 
 with scenarios
@@ -42,7 +43,7 @@ test "a desk is renamed, but not to another's name, and then deleted" with test_
 
 test "a clerk can't add a desk" with test_tabs {
   play(() => {
-    clerk = joined("ann")
+    clerk = invited("ann").0
     expect not clerk.open_tab("/desks").is_visible("Add desk")
     expect clerk.send(Server.desks.add("Tax")) fails e and e.kind is :forbidden
   })

@@ -9,8 +9,8 @@ import fields
 import server/backend { After, Staff, Tx }
 import server/members
 import server/password_reset
+import ../share/words { UserName }
 import ./account
-import ./account { UserName }
 import ./account_mail
 import ./roles
 import ./roles { Role }
@@ -18,8 +18,8 @@ import ./seats
 import ./state { database, State }
 import ./wording
 
-// If the role went to whoever joined first, a stranger could take over a new server. If no admin
-// can sign in, a new ADMIN_EMAIL adds another, who can then disable the old ones.
+// The first admin comes from the settings, since there's nobody to invite them. If no admin can
+// sign in, a new ADMIN_EMAIL adds another, who can then disable the old ones.
 pub fn add_first_admin() {
   members.add_admin_from_env_with(
     "ADMIN_EMAIL",

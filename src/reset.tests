@@ -1,11 +1,12 @@
 import test_tabs { open_tab }
 import server/scenarios { anonymous, checkpoint, wait }
-import ./account { joined, mailed_code, sign_in_by_form }
+import ./account { mailed_code, sign_in_by_form }
 import ./main { play }
+import ./people { invited }
 
 test "a mailed link replaces a forgotten password, and works once" with scenarios, test_tabs {
   play(() => {
-    (old_session, tab, since) = (joined("ann"), open_tab("/"), checkpoint())
+    (old_session, tab, since) = (invited("ann").0, open_tab("/"), checkpoint())
     tab.click("Forgot your password?")
     tab.type("Email", "ann@example.com")
     tab.click("Send a link")
@@ -25,7 +26,7 @@ test "a mailed link replaces a forgotten password, and works once" with scenario
 test "any address gets the same reply, and only one with an account gets a link"
     with scenarios, test_tabs {
   play(() => {
-    (_, tab, since) = (joined("abe"), open_tab("/forgot-password"), checkpoint())
+    (_, tab, since) = (invited("abe"), open_tab("/forgot-password"), checkpoint())
     (address, links) = each(("abe@example.com", 1), ("sato@example.com", 0))
     tab.type("Email", address)
     tab.click("Send a link")

@@ -22,7 +22,6 @@ import ./seats
 import ./state { database }
 import ./workload
 
-// To keep one user from filling the server, add `calls_per_tenant` (`stet doc OVERLOAD`).
 pub fn config() -> http.Config {
   http.Config {
     logged_params: ["id"],  // The log shows each mutation's id, so it mustn't be a secret.
@@ -57,7 +56,6 @@ pub fn add(edit router: backend.Router) {
   router.with(for_imports, group => importing.add_routes(edit group))
 
   backend.add_sign_out(edit router, database)
-  router.background(() => account_mail.send_codes(database))
   router.background(() => account_mail.send_links(database))
 }
 

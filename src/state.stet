@@ -149,7 +149,7 @@ pub State is saved_state.Stored {
   keeps_jobs = true
   staff_role = Role.coordinator.rank()  // The lowest rank for an export that takes `Staff`.
 
-  // This runs after every change, whichever mutation, job or sign-up made it. If a rule is broken,
+  // This runs after every change, whichever mutation or job made it. If a rule is broken,
   // nothing is saved. state.tests breaks each on purpose.
   fn rules(before: State, after: State, edit tx: saved_state.Tx) {
     State { names, desks, deleted_desks, seats, seat_changes, renames, forms, history } = after

@@ -54,10 +54,10 @@ pub fn check_visible(text: Str) {
   }
 }
 
-pub const retype_name = "That has an invisible character. Type it afresh."
-
 // For a new name of a person or a desk, or a new title.
 pub fn check_name(name: Str) {
   check_visible(name)
-  if has_direction_control(name) { fail calls.invalid(retype_name) }
+  if has_direction_control(name) {
+    fail calls.invalid("That has an invisible character. Type it afresh.")
+  }
 }
