@@ -59,13 +59,13 @@ def use_odd_rows(admin, form):
     admin.call("forms/update", id=form, change={"was": was, "now": {**was, "note": "The green one."}})
     [gone] = admin.call("deleted/desks")
     assert "name" not in gone
-    assert [line["words"] for line in gone["seat_changes"]] == ["unseated Ann", "seated Ann"]
+    assert [line["words"] for line in gone["history"]] == ["unseated Ann", "seated Ann"]
 
 
 def enable(admin, tax, person):
     admin.call("people/set_disabled", id=person, is_disabled=False)
     assert admin.call("seats/at_desk", desk_id=tax) == [], "enabling an account gave it a seat"
-    assert [line["words"] for line in admin.call("seats/changes", desk_id=tax)] == ["unseated 田中"]
+    assert [line["words"] for line in admin.call("desk_history/of_desk", desk_id=tax)] == ["unseated 田中"]
 
 
 def save_untraced_changes(server):

@@ -72,9 +72,9 @@ def start_on_earlier_data(earlier, program, folder):
     with server:
         assert shown(server, tax, forms) == ([seat], reviews)
         admin = Client(server, "admin")
-        assert admin.call("seats/changes", desk_id=tax) == []
+        assert admin.call("desk_history/of_desk", desk_id=tax) == []
         admin.call("seats/take_away", desk_id=tax, person_id=seat["id"])
-        assert [line["words"] for line in admin.call("seats/changes", desk_id=tax)] == ["unseated 田中"]
+        assert [line["words"] for line in admin.call("desk_history/of_desk", desk_id=tax)] == ["unseated 田中"]
 
 
 with tempfile.TemporaryDirectory() as temporary:

@@ -61,7 +61,7 @@ const only_for_coordinators: List<Text> = [
   "/_calls/importing/*",
   "/_calls/retiring/*",
   "/_calls/desks/* except /_calls/desks/list /_calls/desks/one",
-  "/_calls/seats/* except /_calls/seats/at_desk /_calls/seats/changes",
+  "/_calls/seats/* except /_calls/seats/at_desk",
 ]
 
 const only_for_admins = """

@@ -1,11 +1,11 @@
 // What's left of the desks and forms that have been deleted. The most recently added come first.
 import server/backend { User }
+import ./desk_history
 import ./history { Line }
-import ./seats
 import ./state { State }
 
 // An earlier build didn't keep the name of a desk that it deleted.
-pub data DeletedDesk { key id: Text, name: Text?, seat_changes: List<Line> }
+pub data DeletedDesk { key id: Text, name: Text?, history: List<Line> }
 
 // Only those that were renamed, or where someone once sat.
 export query desks(_: User, db: State) -> List<DeletedDesk> {
@@ -15,7 +15,7 @@ export query desks(_: User, db: State) -> List<DeletedDesk> {
   ids.filter(id => not db.desks.has(id)).map(id => DeletedDesk {
     id,
     name: db.deleted_desks.get(id)?.name,
-    seat_changes: seats.changes_at(db, id),
+    history: desk_history.lines(db, id),
   })
 }
 

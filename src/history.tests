@@ -7,7 +7,7 @@ import ./overview
 import ./referrals
 import ./register
 import ./review
-import ./seats
+import ./desk_history
 import ./workload
 import ../share/answers { Answer }
 import ./answering
@@ -44,7 +44,7 @@ fn reply_sizes(reader: TestClient, form: Str, desk: Str) -> List<Int> {
     reader.post_call(Server.register.rows()),
     reader.post_call(Server.workload.tallies()),
     reader.post_call(Server.workload.of_desk(desk)),
-    reader.post_call(Server.seats.changes(desk)),
+    reader.post_call(Server.desk_history.of_desk(desk)),
     reader.get("/answers.csv"),
   ]
   expect replies.all(reply => reply.status() == 200)

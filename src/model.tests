@@ -7,6 +7,7 @@ import ../share/batches { Outcome }
 import ../share/details { Details }
 import ./account { signed_in }
 import ./batch_answering { Tick }
+import ./desk_history
 import ./desks
 import ./history { Version }
 import ./main { play }
@@ -314,7 +315,7 @@ fn Real.expect_to_show(self, model: Model) {
     == circle.map(desk => model.names[desk]).sorted()
 
   for desk in Desk.all {
-    lines = @town.coordinator.send(Server.seats.changes(@town.id(desk.name)))
+    lines = @town.coordinator.send(Server.desk_history.of_desk(@town.id(desk.name)))
     expect lines.map(it => "{it.author} {it.words}").reversed()
       == model.seat_lines.filter(it => it.0 == desk).map(it => it.1)
   }

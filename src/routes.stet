@@ -6,6 +6,7 @@ import ./account_mail
 import ./answering
 import ./batch_answering
 import ./deleted
+import ./desk_history
 import ./desks
 import ./forms
 import ./history
@@ -39,6 +40,7 @@ pub fn add(edit router: backend.Router) {
   account.add_routes(edit router)
   answering.add_routes(edit router)
   deleted.add_routes(edit router)
+  desk_history.add_routes(edit router)
   desks.add_routes(edit router)
   forms.add_routes(edit router)
   history.add_routes(edit router)

@@ -4,7 +4,6 @@ import server/backend { Staff, Tx, User }
 import server/members
 import ./access
 import ./account
-import ./history { Line }
 import ./state { Seat, SeatChange, State }
 
 pub data Clerk { key id: Text, name: Text, seated_by: Text }
@@ -20,28 +19,6 @@ export query at_desk(_: User, db: State, desk_id: Text) -> List<Clerk> {
     name: account.name_of(db, row.key().1),
     seated_by: account.name_of(db, row.value().given_by),
   })
-}
-
-export query changes(_: User, db: State, desk_id: Text) -> List<Line> {
-  claim never uses members.Members.get
-  claim never uses members.Members.list
-
-  changes_at(db, desk_id)
-}
-
-// Each seat that was given or lost at this desk, and each of its renames. The newest comes first.
-pub fn changes_at(db: State, desk_id: Str) -> List<Line> {
-  seatings = db.seat_changes.all().under(desk_id).to_list().map(((key, change)) => {
-    words = if change.is_given { "seated {change.holder}" } else { "unseated {change.holder}" }
-    (key.2, Line { author: change.author, at: change.at, words })
-  })
-
-  renames = db.renames.all().under(desk_id).to_list().map(((key, rename)) => {
-    words = "renamed the desk from “{rename.old_name}” to “{rename.new_name}”"
-    (key.1, Line { author: rename.author, at: rename.at, words })
-  })
-
-  (seatings + renames).sorted_by(((id, _)) => id).reversed().map(((_, line)) => line)
 }
 
 // The people whom this coordinator could seat. The address tells apart any namesakes that an

@@ -3,6 +3,7 @@ import tasks
 import test_tabs { css, role }
 import server/scenarios { TestClient, wait }
 import ./account { signed_in }
+import ./desk_history
 import ./desks { Desk }
 import ./main { play }
 import ./people { id_of, invited }
@@ -16,7 +17,7 @@ fn own_desks(clerk: TestClient) -> List<Text> {
 }
 
 fn lines_at(reader: TestClient, desk_id: Str) -> List<Text> {
-  reader.send(Server.seats.changes(desk_id)).map(line => "{line.author} {line.words}")
+  reader.send(Server.desk_history.of_desk(desk_id)).map(line => "{line.author} {line.words}")
 }
 
 test "a coordinator seats a clerk at a desk, and later takes the seat away" with test_tabs {

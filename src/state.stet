@@ -76,7 +76,7 @@ pub type State {
   // By user id. Show these to others, and not email addresses.
   pub names: store.Table<Text, UserName, store.InMemory, NameIndexes> = store.Table(),
   pub desks: store.Table<Text, Desk, store.InMemory, DeskIndexes> = store.Table(),
-  pub deleted_desks: store.Table<Text, Desk> = store.Table(),  // to name their seat changes by
+  pub deleted_desks: store.Table<Text, Desk> = store.Table(),  // to name their histories by
   pub seats: store.Table<(Text, Text), Seat> = store.Table(),  // by desk id and user id
   // By desk id and user id, and then in order. These stay when their desk is deleted.
   pub seat_changes: store.Table<(Text, Text, Text), SeatChange> = store.Table(),

@@ -47,9 +47,9 @@ def read_back(server, desks):
     assert sum(tally["unanswered"] for tally in clerk.call("workload/tallies")) == 500
     assert sum(len(pair["forms"]) for pair in clerk.call("referrals/all")) == 3000
     print(f"The four largest queries took {time.monotonic() - started:.2f} seconds in all.")
-    lines = [line["words"] for line in clerk.call("seats/changes", desk_id=desks[0])]
+    lines = [line["words"] for line in clerk.call("desk_history/of_desk", desk_id=desks[0])]
     assert lines == ["seated 田中", "unseated 田中"] * RESEATINGS + ["seated 田中"]
-    assert len(clerk.call("seats/changes", desk_id=desks[1])) == RENAMES + 1
+    assert len(clerk.call("desk_history/of_desk", desk_id=desks[1])) == RENAMES + 1
 
     started = time.monotonic()
     rows = list(csv.DictReader(clerk.download("/answers.csv").splitlines()))

@@ -34,7 +34,7 @@ view DeletedDesksScreen() at "/desks/deleted" in Shell {
   <div class="sections">
     for desk in @desks {
       name = desk.name else "a desk whose name wasn't kept"
-      <History title="Seat changes at {name}" lines={desk.seat_changes}/>
+      <History title="Seat changes at {name}" lines={desk.history}/>
     }
   </div>
 }

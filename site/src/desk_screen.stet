@@ -8,6 +8,7 @@ import widgets/dialog
 import widgets/menus { Menu, MenuItem }
 import ../../src/account
 import ../../src/batch_answering
+import ../../src/desk_history
 import ../../src/desks { Desk }
 import ../../src/seats
 import ../../src/workload { Answered }
@@ -29,7 +30,7 @@ view DeskScreen(
   live desk = await Server.desks.one(id)
   live rows = await Server.workload.with_answers(id)
   live clerks = await Server.seats.at_desk(id)
-  live seat_changes = await Server.seats.changes(id)
+  live history = await Server.desk_history.of_desk(id)
   live is_coordinator = await Server.account.is_coordinator()
   live may_answer = await Server.batch_answering.is_offered(id)
   live all_desks = await Server.desks.list()
@@ -59,7 +60,7 @@ view DeskScreen(
         <BatchAnswerForm desk={@desk} all_desks={@all_desks} ticks={@ticks}/>
       }
       <Clerks desk_id={id} clerks={@clerks} may_change={@is_coordinator}/>
-      <History title="Seat changes" lines={@seat_changes} empty="None have been recorded."/>
+      <History title="Seat changes" lines={@history} empty="None have been recorded."/>
     </div>
   </div>
 }
