@@ -5,7 +5,7 @@ import calls { Edit }
 import server/backend { Tx, User }
 import ../share/answers { Answer }
 import ./access
-import ./history
+import ./events
 import ./state { State }
 import ./wording
 
@@ -76,7 +76,8 @@ export mutation save(
 
   var answers = copy form.answers
   answers[desk_id] = answer
-  history.record(edit db, edit tx, form_id, describe(db, desk.name, answer), answered_for: desk_id)
+  named: Text = if answer is :because_of(id) { access.desk(db, id).name } else { "" }
+  events.record(edit db, edit tx, form_id, :answered(desk_id, desk.name, answer, named))
 
   if answer is :because_of(named_id) {
     if named_id == desk_id { fail calls.invalid("Name a desk other than your own.") }
@@ -84,20 +85,10 @@ export mutation save(
     // The desk that's said to need the stamp has to be heard before it can go.
     if not answers.has(named_id) {
       answers[named_id] = :unanswered
-      words = "brought in {access.desk(db, named_id).name}, by naming it"
-      history.record(edit db, edit tx, form_id, words)
+      events.record(edit db, edit tx, form_id, :brought_in(named))
     }
   }
 
   db.forms.put(form_id, form.with_answers(answers))
   answer
-}
-
-fn describe(db: State, desk: Str, answer: Answer) -> Text {
-  match answer {
-    :unanswered => "took back the answer of {desk}"
-    :no_need => "answered that {desk} has no need of the stamp"
-    :own_reason(reason) => "gave a reason for {desk} ({reason.ground.label}): “{reason.words}”"
-    :because_of(id) => "answered that {desk} needs it only because {access.desk(db, id).name} does"
-  }
 }

@@ -7,6 +7,7 @@ import ../share/answers { Answer }
 import ../share/batches { Outcome, Stop }
 import ./access
 import ./answering
+import ./events
 import ./history { Version }
 import ./state { State }
 
@@ -133,9 +134,12 @@ fn obstacle(db: State, desk_id: Str, desk: Str, tick: Tick) -> Text? {
 // The form looks as it did, but these stop a batch even once they've been undone.
 fn undone_change(db: State, desk_id: Str, desk: Str, seen: Version) -> Text? {
   for entry in history.since(db, seen) {
-    if entry.words == history.retired { return "Its stamp was retired, and brought back." }
-    if entry.words.starts_with(history.retitled) { return "It was retitled, and changed back." }
-    if entry.removal?.desk_id == desk_id { return "{desk} was taken off it, and put back." }
+    match events.kind_of(entry) {
+      :retirement => return "Its stamp was retired, and brought back."
+      :retitling => return "It was retitled, and changed back."
+      :removal(id) if id == desk_id => return "{desk} was taken off it, and put back."
+      :removal(_) | :other => {}
+    }
   }
 
   none

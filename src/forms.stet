@@ -10,6 +10,7 @@ import ../share/words { Explanation }
 import ./access
 import ./calendar
 import ./desks { Desk }
+import ./events
 import ./history { Version }
 import ./saved_form { Form }
 import ./state { Removal, State }
@@ -52,7 +53,7 @@ export mutation add(
   answers = Map.of(desk_ids, desk_id => (desk_id, Answer.unanswered))
   desk_names = answers.keys().map(desk_id => Text(access.desk(db, desk_id).name))
   db.forms.insert(id, Form(details, answers))
-  history.record(edit db, edit tx, id, "added the form, and asked {desk_names.join(", ")}")
+  events.record(edit db, edit tx, id, :added(desk_names))
   id
 }
 
@@ -87,19 +88,8 @@ export mutation update(
   if details.answer_by != form.details.answer_by { check_day(details.answer_by, tx.now) }
 
   db.forms.put(id, Form { ..form, details })
-  history.record(edit db, edit tx, id, describe_change(form.details, details))
+  events.record(edit db, edit tx, id, :edited(form.details, details))
   details
-}
-
-fn describe_change(was: Details, now: Details) -> Text {
-  var parts = List<Text>()
-
-  // This comes first, so that the line begins with `history.retitled`.
-  if now.title != was.title { parts.push("the title from “{was.title}” to “{now.title}”") }
-  if now.note != was.note { parts.push("the note") }
-  if now.yearly_count != was.yearly_count { parts.push("the number a year") }
-  if now.answer_by != was.answer_by { parts.push("the day to answer by") }
-  "changed {parts.join(" and ")}"
 }
 
 // Whether every desk but this one is on the form just if it was, with the answer that it had.
@@ -124,7 +114,7 @@ export mutation add_desk(_: Staff, edit db: State, edit tx: Tx, id: Text, desk_i
   var answers = copy form.answers
   answers[desk_id] = :unanswered
   db.forms.put(id, form.with_answers(answers))
-  history.record(edit db, edit tx, id, "asked {desk.name} too")
+  events.record(edit db, edit tx, id, :asked(desk.name))
 }
 
 export mutation remove_desk(
@@ -160,8 +150,7 @@ export mutation remove_desk(
   var answers = copy form.answers
   answers.retain((other_id, _) => other_id != desk_id)
   db.forms.put(id, form.with_answers(answers))
-  words = "took {desk.name} off the form, without an answer from it"
-  history.record(edit db, edit tx, id, words, removal: Removal { desk_id, why })
+  events.record(edit db, edit tx, id, :took_off(desk_id, desk.name, why))
 }
 
 export mutation delete(
@@ -191,7 +180,7 @@ export mutation delete(
   seen.check_unchanged(history.version(db, id))
 
   db.forms.remove(id)
-  history.record(edit db, edit tx, id, "deleted the form “{form.details.title}”", why_deleted: why)
+  events.record(edit db, edit tx, id, :deleted(form.details.title, why))
 }
 
 fn check_title(db: State, id: Str, title: Str) {

@@ -1,24 +1,10 @@
-// What has happened to each form.
+// What has happened to each form. events.stet writes the lines, and knows their kinds.
 import calls
-import server/backend { Tx, User }
+import server/backend { User }
 import ../share/answers { Answer }
-import ../share/words { Explanation }
 import ./account
-import ./state { Entry, Removal, State }
-
-// `words` go on from the person's name, as in "retired the stamp".
-pub fn record(
-  edit db: State,
-  edit tx: Tx,
-  form_id: Str,
-  words: Str,
-  answered_for: Text? = none,
-  removal: Removal? = none,
-  why_deleted: Explanation? = none,
-) {
-  entry = Entry { author_id: tx.user_id, at: tx.now, words, answered_for, removal, why_deleted }
-  db.history.insert((form_id, tx.new_id()), entry)
-}
+import ./events
+import ./state { Entry, State }
 
 // A form as someone saw it. Each change adds to its history, whose length is the revision.
 pub data Version { key id: Text, revision: Int }
@@ -34,17 +20,10 @@ pub fn since(db: State, seen: Version) -> List<Entry> {
   db.history.all().under(seen.id).reversed().limit(count - seen.revision).values()
 }
 
-// A batch of answers knows these two kinds of line by how they begin. No line begins with anything
-// that a person has typed.
-pub const retired = "retired the stamp"
-pub const retitled = "changed the title"
-
 pub data Line { author: Text, at: Moment, words: Text }
 
 pub fn shown(db: State, entry: Entry) -> Line {
-  explanation = entry.removal?.why else entry.why_deleted
-  words = if explanation is some(why) { "{entry.words}: “{why}”" } else { entry.words }
-  Line { author: account.name_of(db, entry.author_id), at: entry.at, words }
+  Line { author: account.name_of(db, entry.author_id), at: entry.at, words: events.words_of(entry) }
 }
 
 // `earlier` is the cursor of the lines that came before these, if any did.

@@ -9,6 +9,7 @@ import ../share/words { Explanation }
 import ./access
 import ./answering
 import ./desks
+import ./events
 import ./history { Version }
 import ./saved_form { Form }
 import ./state { State }
@@ -34,7 +35,7 @@ export mutation retire(_: Staff, edit db: State, edit tx: Tx, seen: Seen<Version
   seen.check_unchanged(history.version(db, id))
 
   db.forms.put(id, Form { ..form, is_retired: true })
-  history.record(edit db, edit tx, id, history.retired)
+  events.record(edit db, edit tx, id, :retired)
 }
 
 fn check_nobody_needs(db: State, form: Form) {
@@ -204,5 +205,5 @@ export mutation bring_back(
   seen.check_unchanged(history.version(db, id))
 
   db.forms.put(id, Form { ..form, is_retired: false })
-  history.record(edit db, edit tx, id, "brought the stamp back: “{why}”")
+  events.record(edit db, edit tx, id, :brought_back(why))
 }

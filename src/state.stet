@@ -49,17 +49,17 @@ pub FormIndexes is store.Indexes<Text, Form> {
 }
 
 // One line of a form's history. It's saved in words, so that it still says what happened after a
-// desk has been renamed or deleted. `answered_for` is a desk's id, if the line is about its answer.
+// desk has been renamed or deleted. events.stet says what each kind of line puts in these fields.
 pub data Entry {
   author_id: Text,
   at: Moment,
   words: Text,
-  answered_for: Text? = none,
+  answered_for: Text? = none,  // a desk's id
   removal: Removal? = none,
-  why_deleted: Explanation? = none,  // The history shows this after the line's words.
+  why_deleted: Explanation? = none,
 }
 
-// Which desk was taken off the form, and why. The history shows `why` after the line's words.
+// Which desk was taken off the form, and why.
 pub data Removal { desk_id: Text, why: Explanation }
 
 // The lines about each desk's answer, by form id and desk id.
