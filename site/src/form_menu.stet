@@ -7,7 +7,7 @@ import ../../src/desks { Desk }
 import ../../src/forms
 import ../../src/review { Review }
 import ./form_editors { DetailsDialog }
-import ./parts { DialogButtons, TitledDialog }
+import ./parts { ExplanationDialog }
 
 pub view FormMenu(review: Review, all_desks: List<Desk>) {
   live id = review.version.id
@@ -43,19 +43,19 @@ pub view FormMenu(review: Review, all_desks: List<Desk>) {
   }
 }
 
+// The decision starts with the dialog, so only a change while that's open stops the deletion.
 view DeleteDialog(review: Review, on.close) {
   live decision = calls.deciding_on(review.version)
 
-  <TitledDialog title="Delete “{review.details.title}”" on.close={on.close()}>
-    <form
-      on.submit={
-        await Server.forms.delete(@decision.seen, form)
-        router.push("/forms")
-      }
-    >
-      <p class="muted">"Everyone will see your explanation under “Deleted forms”."</p>
-      <div><label>"Why?" <textarea name="why" required></textarea></label></div>
-      <DialogButtons accept="Delete" is_destructive={true} on.cancel={on.close()}/>
-    </form>
-  </TitledDialog>
+  <ExplanationDialog
+    title="Delete “{review.details.title}”"
+    hint="Everyone will see your explanation under “Deleted forms”."
+    accept="Delete"
+    is_destructive={true}
+    on.explain={
+      await Server.forms.delete(@decision.seen, value)
+      router.push("/forms")
+    }
+    on.close={on.close()}
+  />
 }

@@ -4,6 +4,7 @@ import time
 import widgets/dialog
 import widgets/relative_time { RelativeTime }
 import ../../share/answers { Standing }
+import ../../share/words { Explanation }
 import ../../src/history { Line }
 
 pub view TitledDialog(title: Str, children: view(), on.close) {
@@ -18,6 +19,26 @@ pub view DialogButtons(accept: Str, is_destructive: Bool = false, on.cancel) {
     <button type="button" on.click={on.cancel()}>"Cancel"</button>
     <button class="primary" class.danger={is_destructive}>{accept}</button>
   </footer>
+}
+
+// Asks a coordinator why. `on.explain` saves their answer, and what it fails with is shown here.
+pub view ExplanationDialog(
+  title: Str,
+  hint: Str,
+  accept: Str,
+  is_destructive: Bool = false,
+  on.explain: Explanation,
+  on.close,
+) {
+  fn explain(why: Explanation) { await on.explain(why) }
+
+  <TitledDialog title={title} on.close={on.close()}>
+    <form on.submit={await explain(form)}>
+      <p class="muted">{hint}</p>
+      <div><label>"Why?" <textarea name="why" required></textarea></label></div>
+      <DialogButtons accept={accept} is_destructive={is_destructive} on.cancel={on.close()}/>
+    </form>
+  </TitledDialog>
 }
 
 pub view StandingBadge(standing: Standing) {

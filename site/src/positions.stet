@@ -3,7 +3,7 @@ import ../../share/answers { Reason }
 import ../../share/trails { Ending }
 import ../../src/forms
 import ../../src/review { Position }
-import ./parts { DialogButtons, TitledDialog, When }
+import ./parts { ExplanationDialog, When }
 
 pub view PositionRow(form_id: Text, position: Position) {
   var is_taking_off = false
@@ -35,26 +35,18 @@ pub view PositionRow(form_id: Text, position: Position) {
       </button>
     }
     if @is_taking_off {
-      <TakeOffDialog form_id={form_id} position={position} on.close={@is_taking_off = false}/>
+      <ExplanationDialog
+        title="Take {position.desk} off this form"
+        hint="Do this only if it doesn't handle the form, since the stamp could then go without its answer."
+        accept="Take it off"
+        on.explain={
+          await Server.forms.remove_desk(form_id, position.desk_id, value)
+          @is_taking_off = false
+        }
+        on.close={@is_taking_off = false}
+      />
     }
   </li>
-}
-
-view TakeOffDialog(form_id: Text, position: Position, on.close) {
-  <TitledDialog title="Take {position.desk} off this form" on.close={on.close()}>
-    <form
-      on.submit={
-        await Server.forms.remove_desk(form_id, position.desk_id, form)
-        on.close()
-      }
-    >
-      <p class="muted">
-        "Do this only if it doesn't handle the form, since the stamp could then go without its answer."
-      </p>
-      <div><label>"Why?" <textarea name="why" required></textarea></label></div>
-      <DialogButtons accept="Take it off" on.cancel={on.close()}/>
-    </form>
-  </TitledDialog>
 }
 
 pub view ReasonQuote(reason: Reason) {

@@ -6,7 +6,7 @@ import widgets/dialog
 import ../../share/answers { Kind }
 import ../../src/retiring
 import ../../src/review { Review }
-import ./parts { DialogButtons, TitledDialog }
+import ./parts { ExplanationDialog }
 
 pub view Verdict(review: Review, is_coordinator: Bool) {
   live decision = calls.deciding_on(review.version)
@@ -37,18 +37,16 @@ pub view Verdict(review: Review, is_coordinator: Bool) {
     }
   </div>
   if @is_bringing_back {
-    <TitledDialog title="Bring this stamp back" on.close={@is_bringing_back = false}>
-      <form
-        on.submit={
-          await Server.retiring.bring_back(@decision.seen, form)
-          @is_bringing_back = false
-        }
-      >
-        <p class="muted">"The desks' answers will stand, and each can change its own again."</p>
-        <div><label>"Why?" <textarea name="why" required></textarea></label></div>
-        <DialogButtons accept="Bring back" on.cancel={@is_bringing_back = false}/>
-      </form>
-    </TitledDialog>
+    <ExplanationDialog
+      title="Bring this stamp back"
+      hint="The desks' answers will stand, and each can change its own again."
+      accept="Bring back"
+      on.explain={
+        await Server.retiring.bring_back(@decision.seen, value)
+        @is_bringing_back = false
+      }
+      on.close={@is_bringing_back = false}
+    />
   }
 }
 
