@@ -3,14 +3,8 @@
 import server/backend { Password, Session, User }
 import ./roles { Role }
 import ./state { database, State }
-import ./wording
 
 pub fn name_of(db: State, user_id: Str) -> Text { db.names.get(user_id) else "" }
-
-// The name of an account that looks like this one, even if it's only invited or is disabled.
-pub fn namesake(db: State, name: Str) -> Text? {
-  db.names.all_with_key(it => it.name, wording.name_key(name)).values().first()
-}
 
 export query my_name(user: User, db: State) -> Text { name_of(db, user.id) }
 

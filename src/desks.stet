@@ -5,10 +5,10 @@ import ../share/answers { Kind }
 import ../share/words { DeskName }
 import ./access
 import ./account
+import ./naming
 import ./saved_form { Form }
 import ./seats
 import ./state { Rename, State }
-import ./wording
 
 pub data Desk { key id: Text, name: DeskName }
 
@@ -33,7 +33,7 @@ export query one(_: User, db: State, id: Text) -> Desk {
 
 export mutation add(_: Staff, edit db: State, edit tx: Tx, name: DeskName) -> Text {
   id = tx.new_id()
-  check_name(db, id, name)
+  naming.check_new(db, :desk, id, name)
   db.desks.insert(id, state.Desk { name })
   id
 }
@@ -51,7 +51,7 @@ export mutation rename(
   old_name = access.desk(db, id).name
   name = change.over(old_name)
   if name == old_name { return name }
-  check_name(db, id, name)
+  naming.check_new(db, :desk, id, name)
 
   db.desks.put(id, state.Desk { name })
   line = Rename {
@@ -80,14 +80,4 @@ export mutation delete(_: Staff, edit db: State, edit tx: Tx, seen: Seen<Desk>) 
   seats.vacate(edit db, edit tx, db.seats.all().under(id).keys())
   db.desks.remove(id)
   db.deleted_desks.insert(id, saved)
-}
-
-fn check_name(db: State, id: Str, name: Str) {
-  wording.check_name(name)
-  alike = db.desks.all_with_key(it => it.name, wording.name_key(name)).to_list()
-  for (other_id, other) in alike {
-    if other_id != id {
-      fail calls.invalid("There's already a desk called {other.name}.")
-    }
-  }
 }

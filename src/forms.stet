@@ -12,6 +12,7 @@ import ./calendar
 import ./desks { Desk }
 import ./events
 import ./history { Version }
+import ./naming
 import ./saved_form { Form }
 import ./state { Removal, State }
 import ./wording
@@ -47,7 +48,7 @@ export mutation add(
   if desk_ids.is_empty() { fail calls.invalid("Choose at least one desk.") }
 
   id = tx.new_id()
-  check_title(db, id, details.title)
+  naming.check_new(db, :form, id, details.title)
   check_day(details.answer_by, tx.now)
 
   answers = Map.of(desk_ids, desk_id => (desk_id, Answer.unanswered))
@@ -82,7 +83,7 @@ export mutation update(
       fail calls.invalid("Nothing was saved. {why_title_is_fixed}")
     }
 
-    check_title(db, id, details.title)
+    naming.check_new(db, :form, id, details.title)
   }
 
   if details.answer_by != form.details.answer_by { check_day(details.answer_by, tx.now) }
@@ -181,16 +182,6 @@ export mutation delete(
 
   db.forms.remove(id)
   events.record(edit db, edit tx, id, :deleted(form.details.title, why))
-}
-
-fn check_title(db: State, id: Str, title: Str) {
-  wording.check_name(title)
-  alike = db.forms.all_with_key(it => it.title, wording.name_key(title)).to_list()
-  for (other_id, other) in alike {
-    if other_id != id {
-      fail calls.invalid("There's already a form called {other.details.title}.")
-    }
-  }
 }
 
 pub fn check_day(answer_by: time.Date?, now: Moment) {

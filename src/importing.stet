@@ -9,17 +9,17 @@ import ../share/batches { Outcome, Stop }
 import ../share/details { Details, Note, Title, YearlyCount }
 import ./access
 import ./corrections { Correction }
-import ./desks { Desk }
 import ./forms
+import ./naming { Cell, Found, Named }
 import ./pasting
 import ./saved_form { Form }
 import ./state { Entry, State }
-import ./wording { name_key }
+import ./wording
 
-pub data NewForm { details: Details, desks: List<Desk> }
+pub data NewForm { details: Details, desks: List<Named> }
 
 // `title` is the saved one, and `desks` are those to be asked, which aren't on the form yet.
-pub data Update { form_id: Text, title: Text, correction: Correction, desks: List<Desk> }
+pub data Update { form_id: Text, title: Text, correction: Correction, desks: List<Named> }
 
 // Whether it starts from its form as that's saved, and would change it.
 spec fn Update.fits(self, db: State) -> Bool {
@@ -56,70 +56,53 @@ fn plan(db: State, now: Moment, paste: Str) -> List<Row> {
       if earlier.verdict is :update(update) { update.fits(db) }
     }
 
-    title_key = key_of(row.title)
-    alike = if row.title.is_empty() {
-      []
-    } else {
-      db.forms.all_with_key(it => it.title, title_key).to_list()
-    }
-
-    verdict = judge(db, now, row, alike, first_rows.get(title_key))
-    if alike.is_empty() or verdict is :update(_) { batch_size += 1 }
+    title = Cell(row.title)
+    listed = naming.find(db, :form, title)
+    verdict = judge(db, now, row, listed, first_rows.get(title.key))
+    if listed is :nothing or verdict is :update(_) { batch_size += 1 }
     batches.check_size(batch_size)
     rows.push(Row { number: row.number, title: row.title, verdict })
-    if not row.title.is_empty() { _ = first_rows.get_or_insert(title_key, row.number) }
+    if not row.title.is_empty() { _ = first_rows.get_or_insert(title.key, row.number) }
   }
 
   rows
 }
 
-// A cell that's far longer than any name looks like none. Its key could take more memory than a
-// request has.
-fn key_of(cell: Str) -> Text {
-  if cell.char_count() > 1_000 { cell } else { name_key(cell) }
-}
-
-// `alike` are the saved forms whose titles look like this row's, and `earlier_row` is the first row
-// whose title does.
-fn judge(
-  db: State,
-  now: Moment,
-  row: pasting.Row,
-  alike: [(Text, Form)],
-  earlier_row: Int?,
-) -> Verdict {
-  var problems = List<Text>()
-  if earlier_row is some(number) {
-    problems.push("Its title looks like the one in row {number}.")
-  }
-
-  // An earlier build let in forms whose titles look alike.
-  listed = alike.first_where(((_, form)) => alike.size == 1 or form.details.title == row.title)
-  if listed is none and not alike.is_empty() {
-    problems.push("More than one form looks like it. Give its exact title.")
-  }
-
-  // It also let in titles with direction controls.
-  is_saved_title = alike.any(((_, form)) => form.details.title == row.title)
-  if wording.has_direction_control(row.title) and not is_saved_title {
-    problems.push("Its title has an invisible character. Type it afresh.")
-  }
-
-  if alike.is_empty() and row.desks.is_empty() { problems.push("It needs at least one desk.") }
-  found = find_desks(db, row.desks, edit problems)
-  saved_day = if listed is some((_, form)) { form.details.answer_by } else { none }
-  details = read_details(row, now, saved_day, edit problems)
+// `listed` is what the row's title finds, and `earlier_row` is the first row with a title like it.
+fn judge(db: State, now: Moment, row: pasting.Row, listed: Found, earlier_row: Int?) -> Verdict {
+  var problems = title_problems(row.title, listed, earlier_row)
+  if listed is :nothing and row.desks.is_empty() { problems.push("It needs at least one desk.") }
+  desks = find_desks(db, row.desks, edit problems)
+  saved = if listed is :one(it) { db.forms.get(it.id) } else { none }
+  details = read_details(row, now, saved?.details.answer_by, edit problems)
   if row.has_stray_cell {
     problems.push("It has something in a column with no heading.")
   }
 
   valid = details else return :problems(problems)
   if not problems.is_empty() { return :problems(problems) }
-  (form_id, form) = listed else return :add(NewForm { details: valid, desks: found })
-  compare(form_id, form, valid, found)
+  if listed is :one(it) and saved is some(form) { return compare(it.id, form, valid, desks) }
+  :add(NewForm { details: valid, desks })
 }
 
-fn compare(form_id: Str, form: Form, pasted: Details, pasted_desks: [Desk]) -> Verdict {
+fn title_problems(title: Str, listed: Found, earlier_row: Int?) -> List<Text> {
+  var problems = List<Text>()
+  if earlier_row is some(number) {
+    problems.push("Its title looks like the one in row {number}.")
+  }
+
+  if listed is :several {
+    problems.push("More than one form looks like it. Give its exact title.")
+  }
+
+  if naming.needs_retyping(title, listed) {
+    problems.push("Its title has an invisible character. Type it afresh.")
+  }
+
+  problems
+}
+
+fn compare(form_id: Str, form: Form, pasted: Details, pasted_desks: [Named]) -> Verdict {
   correction = corrections.between(form.details, pasted)
   to_ask = pasted_desks.filter(desk => not form.answers.has(desk.id))
   if correction.is_empty() and to_ask.is_empty() { return :already_listed }
@@ -130,21 +113,13 @@ fn compare(form_id: Str, form: Form, pasted: Details, pasted_desks: [Desk]) -> V
   }
 }
 
-fn find_desks(db: State, names: [Text], edit problems: List<Text>) -> List<Desk> {
-  var found = List<Desk>()
+fn find_desks(db: State, names: [Text], edit problems: List<Text>) -> List<Named> {
+  var found = List<Named>()
   for name in Set.of(names) {
-    alike = db.desks
-      .all_with_key(it => it.name, key_of(name))
-      .to_list()
-      .map(((id, desk)) => Desk { id, name: desk.name })
-
-    // An earlier build let in desks whose names look alike.
-    if alike.first_where(desk => alike.size == 1 or desk.name == name) is some(desk) {
-      if not found.has(desk) { found.push(desk) }
-    } else if alike.is_empty() {
-      problems.push("There's no desk called {name}.")
-    } else {
-      problems.push("More than one desk looks like {name}. Give its exact name.")
+    match naming.find(db, :desk, Cell(name)) {
+      :one(desk) => if not found.has(desk) { found.push(desk) }
+      :nothing => problems.push("There's no desk called {name}.")
+      :several => problems.push("More than one desk looks like {name}. Give its exact name.")
     }
   }
 
@@ -443,7 +418,7 @@ fn update_obstacle(update: Update, shown: Shown) -> Text? {
   desks_obstacle(update.desks, shown)
 }
 
-fn desks_obstacle(to_ask: [Desk], shown: Shown) -> Text? {
+fn desks_obstacle(to_ask: [Named], shown: Shown) -> Text? {
   has_same_desks = to_ask.all(desk => shown.desk_ids.has(desk.id))
     and shown.desk_ids.all(id => to_ask.any(desk => desk.id == id))
   if has_same_desks { none } else { "Its desks would differ from those in the preview." }

@@ -1,4 +1,3 @@
-// Names and titles that look alike.
 import test_tabs { css }
 import unicode
 import server/scenarios
@@ -189,4 +188,36 @@ test "the preview has both spellings of a title, and the saved one stays" with t
     tab.click("Update 1 form")
     expect town.review(permit).details == Details { ..permit_details, note: "Green paper" }
   })
+}
+
+// What an earlier build could have saved.
+fn with_odd_desks() -> State {
+  var db = State {}
+  for (id, name) in [("a", "Tax"), ("b", "ｔａｘ"), ("c", "Water"), ("d", "\u{200b}")] {
+    db.desks.insert(id, state.Desk { name })
+  }
+
+  db
+}
+
+test "a cell finds the only one like it, or else the exact one, and an empty cell finds none" {
+  (text, found) = each<(Text, Found)>(
+    ("WATER", :one(Named { id: "c", name: "Water" })),
+    ("ｔａｘ", :one(Named { id: "b", name: "ｔａｘ" })),
+    ("TAX", :several),
+    ("Roads", :nothing),
+    ("", :nothing),
+  )
+  expect find(with_odd_desks(), :desk, Cell(text)) == found
+}
+
+test "one of two that look alike can't be respelled while the other is there" {
+  expect check_new(with_odd_desks(), :desk, "a", "TAX") fails e
+    and e.message == "There's already a desk called ｔａｘ."
+}
+
+test "an invitee whose name would now be refused is invited again under just that name" {
+  backwards = "\u{202e}ebA\u{202c}"
+  check_same_invitee(backwards, backwards)
+  expect check_same_invitee(backwards, "ebA") fails e and e.kind is :invalid
 }

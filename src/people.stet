@@ -12,6 +12,7 @@ import server/password_reset
 import ../share/words { UserName }
 import ./account
 import ./account_mail
+import ./naming
 import ./roles
 import ./roles { Role }
 import ./seats
@@ -27,15 +28,15 @@ pub fn add_first_admin() {
     database,
     Role.admin.rank(),
     (draft, admin) => {
-      draft.state.names.insert(admin.id, free_admin_name(draft.state))
+      draft.state.names.insert(admin.id, free_admin_name(draft.state, admin.id))
     },
   )
 }
 
 // The first of Admin, Admin 2 and so on that looks like nobody's name.
-fn free_admin_name(db: State) -> UserName {
+fn free_admin_name(db: State, admin_id: Str) -> UserName {
   var name: UserName = "Admin", number = 1
-  while account.namesake(db, name) is not none {
+  while naming.look_alike(db, :person, admin_id, name) is not none {
     invariant wording.is_visible(name)
 
     number += 1
@@ -86,22 +87,12 @@ Invitation is backend.Change {
     member = password_reset.invite(edit tx, @email, members.as_staff(staff), database)
     members.set_role(edit tx, member.id, @role.rank(), members.as_staff(staff), database)
 
-    // A name that an earlier build saved may be one that's now refused.
-    if db.names.get(member.id) == @name { return }
-    wording.check_name(@name)
     if db.names.get(member.id) is some(saved) {
-      fail calls.invalid(
-        "That address was invited as {saved}. To use another name, withdraw the invitation first."
-      )
+      naming.check_same_invitee(saved, @name)
+    } else {
+      naming.check_new(db, :person, member.id, @name)
+      db.names.insert(member.id, @name)
     }
-
-    if account.namesake(db, @name) is some(taken) {
-      fail calls.invalid(
-        "There's already someone called {taken}. Add something, as in “Sato (Tax)”."
-      )
-    }
-
-    db.names.insert(member.id, @name)
   }
 }
 

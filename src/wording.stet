@@ -54,7 +54,7 @@ pub fn check_visible(text: Str) {
   }
 }
 
-// For a new name of a person or a desk, or a new title.
+// What any new name or title has to pass. `naming.check_new` also compares it with the saved ones.
 pub fn check_name(name: Str) {
   check_visible(name)
   if has_direction_control(name) {

@@ -6,9 +6,9 @@ import time
 import extra/data_table { DataTable, FilterOption, column }
 import widgets/toasts
 import ../../share/batches { Stop }
-import ../../src/desks { Desk }
 import ../../src/forms
 import ../../src/importing { Row, Shown }
+import ../../src/naming { Named }
 import ./layout { Shell }
 import ./ticking { Refusal, form_count }
 
@@ -151,7 +151,7 @@ fn table_row(row: Row) -> TableRow {
   }
 }
 
-fn names_of(desks: [Desk]) -> Text { desks.map(desk => Text(desk.name)).join(", ") }
+fn names_of(desks: [Named]) -> Text { desks.map(desk => desk.name).join(", ") }
 
 fn confirm_label(adding: Int, updating: Int) -> Text {
   if updating == 0 { return "Add {form_count(adding)}" }
