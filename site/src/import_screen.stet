@@ -7,7 +7,8 @@ import extra/data_table { DataTable, FilterOption, column }
 import widgets/toasts
 import ../../share/batches { Stop }
 import ../../src/forms
-import ../../src/importing { Row, Shown }
+import ../../src/import_plan { Row }
+import ../../src/importing { Shown }
 import ../../src/naming { Named }
 import ./layout { Shell }
 import ./ticking { Refusal, form_count }

@@ -1,0 +1,150 @@
+// Works out what each pasted row would do, or what's wrong with it. Nothing here saves anything.
+must only panic explicitly
+
+import time
+import ../share/batches
+import ../share/details { Details, Note, Title, YearlyCount }
+import ./corrections { Correction }
+import ./forms
+import ./naming { Cell, Found, Named }
+import ./pasting
+import ./saved_form { Form }
+import ./state { State }
+
+pub data NewForm { details: Details, desks: List<Named> }
+
+// `title` is the saved one, and `desks` are those to be asked, which aren't on the form yet.
+pub data Update { form_id: Text, title: Text, correction: Correction, desks: List<Named> }
+
+// Whether it starts from its form as that's saved, and would change it.
+pub spec fn Update.fits(self, db: State) -> Bool {
+  db.forms.row(@form_id) is some(form)
+    and @correction.starts_from(form.details)
+    and @desks.all(desk => not form.answers.has(desk.id))
+    and (@correction.applied_to(form.details) != form.details or not @desks.is_empty())
+}
+
+pub type Verdict =
+  | add(NewForm)
+  | update(Update)
+  | already_listed
+  | retired  // The row differs from its form, which can't change while its stamp is retired.
+  | problems(List<Text>)
+
+// What would become of one row. `number` is the one that it has in the spreadsheet.
+pub data Row { key number: Int, title: Text, verdict: Verdict }
+
+pub fn plan(db: State, now: Moment, paste: Str) -> List<Row> {
+  claim if succeeds {
+    every row in result {
+      if row.verdict is :update(update) { update.fits(db) }
+    }
+  }
+
+  var rows = List<Row>(), first_rows = Map<Text, Int>(), batch_size = 0
+  for row in pasting.read(paste) {
+    invariant every earlier in rows {
+      if earlier.verdict is :update(update) { update.fits(db) }
+    }
+
+    title = Cell(row.title)
+    listed = naming.find(db, :form, title)
+    verdict = judge(db, now, row, listed, first_rows.get(title.key))
+    if listed is :nothing or verdict is :update(_) { batch_size += 1 }
+    batches.check_size(batch_size)
+    rows.push(Row { number: row.number, title: row.title, verdict })
+    if not row.title.is_empty() { _ = first_rows.get_or_insert(title.key, row.number) }
+  }
+
+  rows
+}
+
+// `listed` is what the row's title finds, and `earlier_row` is the first row with a title like it.
+fn judge(db: State, now: Moment, row: pasting.Row, listed: Found, earlier_row: Int?) -> Verdict {
+  var problems = title_problems(row.title, listed, earlier_row)
+  if listed is :nothing and row.desks.is_empty() { problems.push("It needs at least one desk.") }
+  desks = find_desks(db, row.desks, edit problems)
+  saved = if listed is :one(it) { db.forms.get(it.id) } else { none }
+  details = read_details(row, now, saved?.details.answer_by, edit problems)
+  if row.has_stray_cell {
+    problems.push("It has something in a column with no heading.")
+  }
+
+  valid = details else return :problems(problems)
+  if not problems.is_empty() { return :problems(problems) }
+  if listed is :one(it) and saved is some(form) { return compare(it.id, form, valid, desks) }
+  :add(NewForm { details: valid, desks })
+}
+
+fn title_problems(title: Str, listed: Found, earlier_row: Int?) -> List<Text> {
+  var problems = List<Text>()
+  if earlier_row is some(number) {
+    problems.push("Its title looks like the one in row {number}.")
+  }
+
+  if listed is :several {
+    problems.push("More than one form looks like it. Give its exact title.")
+  }
+
+  if naming.needs_retyping(title, listed) {
+    problems.push("Its title has an invisible character. Type it afresh.")
+  }
+
+  problems
+}
+
+fn compare(form_id: Str, form: Form, pasted: Details, pasted_desks: [Named]) -> Verdict {
+  correction = corrections.between(form.details, pasted)
+  to_ask = pasted_desks.filter(desk => not form.answers.has(desk.id))
+  if correction.is_empty() and to_ask.is_empty() { return :already_listed }
+  if form.is_retired {
+    :retired
+  } else {
+    :update(Update { form_id, title: form.details.title, correction, desks: to_ask })
+  }
+}
+
+fn find_desks(db: State, names: [Text], edit problems: List<Text>) -> List<Named> {
+  var found = List<Named>()
+  for name in Set.of(names) {
+    match naming.find(db, :desk, Cell(name)) {
+      :one(desk) => if not found.has(desk) { found.push(desk) }
+      :nothing => problems.push("There's no desk called {name}.")
+      :several => problems.push("More than one desk looks like {name}. Give its exact name.")
+    }
+  }
+
+  found
+}
+
+fn read_details(
+  row: pasting.Row,
+  now: Moment,
+  saved_day: time.Date?,
+  edit problems: List<Text>,
+) -> Details? {
+  (title, note) = (Title.of(row.title), Note.of(row.note))
+  if title is none { problems.push("It needs a title of up to 120 characters.") }
+  if note is none { problems.push("Its note is over 1,000 characters.") }
+
+  yearly_count = if pasting.read_number(row.yearly_count) is some(n) {
+    YearlyCount.of(n)
+  } else {
+    none
+  }
+
+  if yearly_count is none and not row.yearly_count.is_empty() {
+    problems.push("“{row.yearly_count}” isn't a whole number from 0 to 10,000,000.")
+  }
+
+  answer_by = pasting.read_day(row.answer_by)
+  if answer_by is none and not row.answer_by.is_empty() {
+    problems.push("“{row.answer_by}” isn't a day such as 2027-03-01 or 2027/3/1.")
+  }
+
+  if answer_by != saved_day {
+    forms.check_day(answer_by, now) catch e { problems.push(e.message) }
+  }
+
+  Details { title: try title, note: try note, yearly_count, answer_by }
+}
