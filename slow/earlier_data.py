@@ -7,7 +7,7 @@ from pathlib import Path
 
 PROJECT = Path(__file__).resolve().parent.parent
 sys.path.insert(0, str(PROJECT / "test"))
-from built_server import Client, Server, expect_refusal, free_port, seat_one_clerk, shown_of
+from built_server import Client, Server, effects_of, expect_refusal, free_port, seat_one_clerk
 
 SEATS_THE_DISABLED = "7f514f8"
 FORGETS_DELETED_DESKS = "43b86dd"  # It also takes invisible texts, and names that look alike.
@@ -125,7 +125,7 @@ def use_unseen_characters(admin, review):
     was = review["details"]
     admin.call("forms/update", id=form, change={"was": was, "now": {**was, "note": "Blue paper"}})
     paste = f"Form\tDesk\tNote\n{BACKWARDS}\tAbe\ufffc\tGreen paper"
-    shown = [shown_of(row) for row in admin.call("importing/preview", paste=paste)]
+    shown = effects_of(admin.call("importing/preview", paste=paste))
     assert admin.call("importing/confirm", paste=paste, shown=shown) == {"saved": 1}
     updated = admin.call("review/of_form", id=form)
     assert updated["details"] == {**was, "note": "Green paper"}

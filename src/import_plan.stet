@@ -3,54 +3,50 @@ must only panic explicitly
 
 import time
 import ../share/batches
+import ../share/corrections
 import ../share/details { Details, Note, Title, YearlyCount }
-import ./corrections { Correction }
+import ../share/imports { Effect, Planned, Row, Update, Verdict }
 import ./forms
 import ./naming { Cell, Found, Named }
 import ./pasting
 import ./saved_form { Form }
 import ./state { State }
 
-pub data NewForm { details: Details, desks: List<Named> }
-
-// `title` is the saved one, and `desks` are those to be asked, which aren't on the form yet.
-pub data Update { form_id: Text, title: Text, correction: Correction, desks: List<Named> }
-
-// Whether it starts from its form as that's saved, and would change it.
-pub spec fn Update.fits(self, db: State) -> Bool {
-  db.forms.row(@form_id) is some(form)
-    and @correction.starts_from(form.details)
-    and @desks.all(desk => not form.answers.has(desk.id))
-    and (@correction.applied_to(form.details) != form.details or not @desks.is_empty())
+// Whether it's an update that starts from its form as that's saved, and would change it.
+pub spec fn fits_its_form(db: State, effect: Effect) -> Bool {
+  effect.update is some(update)
+    and db.forms.row(update.form_id) is some(form)
+    and update.correction.starts_from(form.details)
+    and effect.desk_ids.all(id => not form.answers.has(id))
+    and (update.correction.applied_to(form.details) != form.details
+      or not effect.desk_ids.is_empty())
 }
 
-pub type Verdict =
-  | add(NewForm)
-  | update(Update)
-  | already_listed
-  | retired  // The row differs from its form, which can't change while its stamp is retired.
-  | problems(List<Text>)
-
-// What would become of one row. `number` is the one that it has in the spreadsheet.
-pub data Row { key number: Int, title: Text, verdict: Verdict }
+pub spec fn is_sound(db: State, planned: Planned) -> Bool {
+  if planned.effect.update is none {
+    planned.new_details?.title == planned.effect.title
+  } else {
+    fits_its_form(db, planned.effect)
+  }
+}
 
 pub fn plan(db: State, now: Moment, paste: Str) -> List<Row> {
   claim if succeeds {
     every row in result {
-      if row.verdict is :update(update) { update.fits(db) }
+      if row.verdict is :save(planned) { is_sound(db, planned) }
     }
   }
 
   var rows = List<Row>(), first_rows = Map<Text, Int>(), batch_size = 0
   for row in pasting.read(paste) {
     invariant every earlier in rows {
-      if earlier.verdict is :update(update) { update.fits(db) }
+      if earlier.verdict is :save(planned) { is_sound(db, planned) }
     }
 
     title = Cell(row.title)
     listed = naming.find(db, :form, title)
     verdict = judge(db, now, row, listed, first_rows.get(title.key))
-    if listed is :nothing or verdict is :update(_) { batch_size += 1 }
+    if listed is :nothing or verdict is :save(_) { batch_size += 1 }
     batches.check_size(batch_size)
     rows.push(Row { number: row.number, title: row.title, verdict })
     if not row.title.is_empty() { _ = first_rows.get_or_insert(title.key, row.number) }
@@ -72,8 +68,12 @@ fn judge(db: State, now: Moment, row: pasting.Row, listed: Found, earlier_row: I
 
   valid = details else return :problems(problems)
   if not problems.is_empty() { return :problems(problems) }
-  if listed is :one(it) and saved is some(form) { return compare(it.id, form, valid, desks) }
-  :add(NewForm { details: valid, desks })
+  if listed is :one(it) and saved is some(form) {
+    return compare(row.number, it.id, form, valid, desks)
+  }
+
+  effect = Effect { number: row.number, title: row.title, desk_ids: desks.map(desk => desk.id) }
+  :save(Planned { effect, desk_names: desks.map(desk => desk.name), new_details: valid })
 }
 
 fn title_problems(title: Str, listed: Found, earlier_row: Int?) -> List<Text> {
@@ -93,15 +93,26 @@ fn title_problems(title: Str, listed: Found, earlier_row: Int?) -> List<Text> {
   problems
 }
 
-fn compare(form_id: Str, form: Form, pasted: Details, pasted_desks: [Named]) -> Verdict {
+fn compare(
+  number: Int,
+  form_id: Str,
+  form: Form,
+  pasted: Details,
+  pasted_desks: [Named],
+) -> Verdict {
   correction = corrections.between(form.details, pasted)
   to_ask = pasted_desks.filter(desk => not form.answers.has(desk.id))
   if correction.is_empty() and to_ask.is_empty() { return :already_listed }
-  if form.is_retired {
-    :retired
-  } else {
-    :update(Update { form_id, title: form.details.title, correction, desks: to_ask })
+  if form.is_retired { return :retired }
+
+  effect = Effect {
+    number,
+    title: form.details.title,
+    desk_ids: to_ask.map(desk => desk.id),
+    update: Update { form_id, correction },
   }
+
+  :save(Planned { effect, desk_names: to_ask.map(desk => desk.name) })
 }
 
 fn find_desks(db: State, names: [Text], edit problems: List<Text>) -> List<Named> {

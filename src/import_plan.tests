@@ -83,7 +83,7 @@ test "of two forms that an earlier build let look alike, only the exact title fi
 
   [exact] =
     plan(db, Clock.now(), pasted(["Form|Desk|Note", "ｌｅａｓｅ||Blue"])) else panic("one row")
-  expect exact.verdict is :update(update) and update.form_id == "b"
+  expect exact.verdict is :save(planned) and planned.effect.update?.form_id == "b"
   expect plan(db, Clock.now(), pasted(["Form|Desk|Note", "LEASE||Blue"]))[0].verdict
     == :problems(["More than one form looks like it. Give its exact title."])
 }
@@ -97,7 +97,7 @@ test "a pasted title can only have a direction control if it's exactly a saved o
   }
 
   exact = plan(db, Clock.now(), pasted(["Form|Desk|Note", "{reversed}||Blue"]))
-  expect exact[0].verdict is :update(update) and update.form_id == reversed
+  expect exact[0].verdict is :save(planned) and planned.effect.update?.form_id == reversed
   title = each("\u{202e}ESAEL\u{202c}", "\u{202e}esaeL", "Refund\u{200e}")
   expect plan(db, Clock.now(), pasted(["Form|Desk|Note", "{title}||Blue"]))[0].verdict
     == :problems(["Its title has an invisible character. Type it afresh."])

@@ -125,7 +125,7 @@ test "confirming is refused if the forms to be added, or their desks, would diff
 test "nor is a paste imported under another's preview" {
   play(() => {
     town = open_town()
-    shown = [(2, "A"), (3, "B")].map(((number, title)) => Shown {
+    shown = [(2, "A"), (3, "B")].map(((number, title)) => Effect {
       number,
       title,
       desk_ids: [town.id("Tax")],

@@ -6,12 +6,13 @@ import server/scenarios { Reply, TestClient }
 import ../share/answers { Answer, Reason }
 import ../share/batches { Outcome }
 import ../share/details { Details }
+import ../share/imports
 import ./answering
 import ./batch_answering
 import ./desks
 import ./forms
 import ./history { Version }
-import ./importing { Shown }
+import ./importing
 import ./people { invited }
 import ./register
 import ./retiring
@@ -120,8 +121,8 @@ pub fn Town.retire(self, form: Str) { @coordinator.send(Server.retiring.retire(@
 // Each row's number, and what the preview says of it.
 pub fn Town.previewed(self, paste: Str) -> List<Text> {
   @coordinator.send(Server.importing.preview(paste)).map(row => match row.verdict {
-    :add(form) => "{row.number} for {form.desks.map(desk => desk.name).join(", ")}"
-    :update(update) => "{row.number} updates {update.title}"
+    :save(it) if it.effect.update is none => "{row.number} for {it.desk_names.join(", ")}"
+    :save(it) => "{row.number} updates {it.effect.title}"
     :already_listed => "{row.number} listed"
     :retired => "{row.number} retired"
     :problems(found) => "{row.number} {found.join(" ")}"
@@ -130,19 +131,8 @@ pub fn Town.previewed(self, paste: Str) -> List<Text> {
 
 // The call that a coordinator would make, who previewed this just now.
 pub fn Town.importing(self, paste: Str) -> ExportCall<Outcome> {
-  shown = @coordinator.send(Server.importing.preview(paste)).filter_map(row => match row.verdict {
-    :add(form) =>
-      some(Shown { number: row.number, title: row.title, desk_ids: form.desks.map(it => it.id) })
-    :update(update) => some(Shown {
-      number: row.number,
-      title: update.title,
-      desk_ids: update.desks.map(it => it.id),
-      update: (update.form_id, update.correction),
-    })
-    else => none
-  })
-
-  Server.importing.confirm(paste, shown)
+  rows = @coordinator.send(Server.importing.preview(paste))
+  Server.importing.confirm(paste, imports.effects_of(rows))
 }
 
 pub fn Town.tick(self, form: Str, desk: Str) -> batch_answering.Tick {

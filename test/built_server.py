@@ -87,8 +87,6 @@ def expect_refusal(words, client, export, **arguments):
     assert status == 400 and words in body, (export, status, body[:300])
 
 
-def shown_of(row):
-    [(fate, form)] = row["verdict"].items()
-    return {"number": row["number"], "title": form.get("title", row["title"]),
-            "desk_ids": [desk["id"] for desk in form["desks"]],
-            "update": [form["form_id"], form["correction"]] if fate == "update" else None}
+def effects_of(rows):
+    """What the page sends back from a preview, to confirm it."""
+    return [row["verdict"]["save"]["effect"] for row in rows if "save" in row["verdict"]]

@@ -6,7 +6,7 @@ import tempfile
 import time
 from pathlib import Path
 
-from built_server import Client, Server, expect_refusal, seat_one_clerk, shown_of
+from built_server import Client, Server, effects_of, expect_refusal, seat_one_clerk
 
 FORMS, MAX_PASTE = 1000, 2_000_000
 
@@ -26,7 +26,8 @@ def paste_of(titles, note=""):
 
 def import_all(admin, paste, changed=FORMS):
     rows = timed("The preview", admin, "importing/preview", paste=paste)
-    shown = [shown_of(row) for row in rows if row["verdict"] != "already_listed"]
+    shown = effects_of(rows)
+    assert sum(row["verdict"] == "already_listed" for row in rows) == len(rows) - len(shown)
     assert timed("The import", admin, "importing/confirm", paste=paste, shown=shown) == {"saved": changed}
 
 
@@ -85,7 +86,7 @@ def put_off_the_day(admin):
     import_all(admin, paste_of(titles[FORMS:]), 500)
     paste = "Form\tDesk\tAnswer by\n" + "".join(
         f"{title}\tTax\t{'2099/4/1' if number % 3 else ''}\n" for number, title in enumerate(titles))
-    shown = [shown_of(row) for row in admin.call("importing/preview", paste=paste) if "update" in row["verdict"]]
+    shown = effects_of(admin.call("importing/preview", paste=paste))
     too_many = paste + "Parking\tTax\n"
     expect_refusal("up to 1,000 forms", admin, "importing/preview", paste=too_many)
     expect_refusal("up to 1,000 forms", admin, "importing/confirm", paste=too_many, shown=shown)

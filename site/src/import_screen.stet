@@ -6,10 +6,10 @@ import time
 import extra/data_table { DataTable, FilterOption, column }
 import widgets/toasts
 import ../../share/batches { Stop }
+import ../../share/corrections { Correction }
+import ../../share/imports { Planned, Row }
 import ../../src/forms
-import ../../src/import_plan { Row }
-import ../../src/importing { Shown }
-import ../../src/naming { Named }
+import ../../src/importing
 import ./layout { Shell }
 import ./ticking { Refusal, form_count }
 
@@ -30,7 +30,7 @@ view ImportScreen() at "/forms/import" in Shell {
   }
 
   fn confirm(seen: Preview) {
-    shown = to_save(seen.rows)
+    shown = imports.effects_of(seen.rows)
     match await Server.importing.confirm(seen.paste, shown) {
       :saved(changed) => {
         updated = shown.count(it => it.update is not none)
@@ -75,20 +75,6 @@ view ImportScreen() at "/forms/import" in Shell {
   }
 }
 
-fn to_save(rows: [Row]) -> List<Shown> {
-  rows.filter_map(row => match row.verdict {
-    :add(new) =>
-      some(Shown { number: row.number, title: row.title, desk_ids: new.desks.map(desk => desk.id) })
-    :update(update) => some(Shown {
-      number: row.number,
-      title: update.title,
-      desk_ids: update.desks.map(desk => desk.id),
-      update: (update.form_id, update.correction),
-    })
-    else => none
-  })
-}
-
 table Fate       | label: Str       | tone: Literal {
   add            | "To be added"    | "success"
   update         | "To be updated"  | "warning"
@@ -123,36 +109,44 @@ fn table_row(row: Row) -> TableRow {
       note: "Its stamp is retired, so this row's changes won't be made.",
     }
     :problems(_) => TableRow { number: row.number, title: row.title, fate: :problem }
-    :add(new) => TableRow {
-      number: row.number,
-      title: row.title,
-      fate: :add,
-      desks: names_of(new.desks),
-      note: new.details.note,
-      yearly_count: new.details.yearly_count,
-      answer_by: new.details.answer_by,
-    }
-    :update(update) => {
-      (note, count, day) =
-        (update.correction.note, update.correction.yearly_count, update.correction.answer_by)
-      TableRow {
-        number: row.number,
-        title: update.title,
-        pasted_title: if row.title == update.title { none } else { row.title },
-        fate: :update,
-        desks: if update.desks.is_empty() { "" } else { "{names_of(update.desks)} will be asked" },
-        note: note?.now else "",
-        yearly_count: count?.now,
-        answer_by: day?.now,
-        old_note: note.map(it => if it.was.is_empty() { "None" } else { "“{it.was}”" }),
-        old_yearly_count: count.map(it => it.was.map(n => locale.number(n)) else "None"),
-        old_answer_by: day.map(it => it.was.map(date => locale.date(date)) else "None"),
-      }
+    :save(planned) => if planned.effect.update is some(update) {
+      updated_row(row, planned, update.correction)
+    } else {
+      added_row(row, planned)
     }
   }
 }
 
-fn names_of(desks: [Named]) -> Text { desks.map(desk => desk.name).join(", ") }
+fn added_row(row: Row, planned: Planned) -> TableRow {
+  details = planned.new_details else panic("a new form has details")
+  TableRow {
+    number: row.number,
+    title: row.title,
+    fate: :add,
+    desks: planned.desk_names.join(", "),
+    note: details.note,
+    yearly_count: details.yearly_count,
+    answer_by: details.answer_by,
+  }
+}
+
+fn updated_row(row: Row, planned: Planned, correction: Correction) -> TableRow {
+  (title, to_ask) = (planned.effect.title, planned.desk_names)
+  (note, count, day) = (correction.note, correction.yearly_count, correction.answer_by)
+  TableRow {
+    number: row.number,
+    title,
+    pasted_title: if row.title == title { none } else { row.title },
+    fate: :update,
+    desks: if to_ask.is_empty() { "" } else { "{to_ask.join(", ")} will be asked" },
+    note: note?.now else "",
+    yearly_count: count?.now,
+    answer_by: day?.now,
+    old_note: note.map(it => if it.was.is_empty() { "None" } else { "“{it.was}”" }),
+    old_yearly_count: count.map(it => it.was.map(n => locale.number(n)) else "None"),
+    old_answer_by: day.map(it => it.was.map(date => locale.date(date)) else "None"),
+  }
+}
 
 fn confirm_label(adding: Int, updating: Int) -> Text {
   if updating == 0 { return "Add {form_count(adding)}" }
