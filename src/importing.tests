@@ -140,6 +140,30 @@ test "nor is a paste imported under another's preview" {
   })
 }
 
+test "an effect that's sent twice, or has no row in the paste, refuses the import" {
+  play(() => {
+    town = open_town()
+    _ = town.add_form("Refund", ["Tax"])
+    lines: List<Str> = ["Form|Desk", "Parking|Tax", "Refund|Water"]
+    [add, update] = imports.effects_of(
+      town.coordinator.send(Server.importing.preview(pasted(lines)))
+    ) else panic("two rows")
+    before = town.listed()
+    for (rows, shown) in [
+      (2, List<Effect>() + [add, update]),
+      (3, List<Effect>() + [add, add, update]),
+      (3, List<Effect>() + [add, update, update]),
+    ] {
+      expect town.coordinator.send(Server.importing.confirm(pasted(lines[..rows]), shown)) fails e
+        and e.message == "That isn't the paste that was previewed."
+    }
+
+    expect town.listed() == before
+    expect town.coordinator.send(Server.importing.confirm(pasted(lines), [update, add]))
+      == :saved(2)
+  })
+}
+
 test "when two imports share a title, just one of them is saved" {
   set_time_limit(2m)
   play(() => {
