@@ -54,9 +54,7 @@ export mutation save(
       }
   }
 
-  claim db.keeps_other_forms(old db, form_id)
-
-  // The form gains a line just if its answer changes, and no other form does.
+  // The form gains a line just if its answer changes, and no other form changes or gains one.
   claim if succeeds {
     if sent.now == sent.was {
       identical(db, old db)

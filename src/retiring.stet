@@ -21,9 +21,7 @@ export mutation retire(_: Staff, edit db: State, edit tx: Tx, seen: Seen<Version
     == ((old db).forms.row(seen.value.id) is some(saved)
       and not saved.is_retired
       and every _, answer in saved.answers { answer is :no_need | :because_of(_) }
-      and seen.value.revision == (old db).history.count_under(seen.value.id))
-  claim if succeeds { db.forms.row(seen.value.id)?.is_retired == true }
-  claim db.keeps_other_forms(old db, seen.value.id)
+      and seen.value.revision == (old db).line_count(seen.value.id))
   claim if succeeds { is_newly_retired(db, old db, seen.value.id) }
   claim every other: Text { other == seen.value.id or db.keeps_form(old db, other) }
 
@@ -180,7 +178,7 @@ export mutation bring_back(
   claim succeeds
     == ((old db).forms.row(seen.value.id)?.is_retired == true
       and wording.is_visible(why)
-      and seen.value.revision == (old db).history.count_under(seen.value.id))
+      and seen.value.revision == (old db).line_count(seen.value.id))
 
   // The stamp is under review again, and the details and answers stand as they were.
   claim if succeeds {

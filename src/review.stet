@@ -40,7 +40,7 @@ export query of_form(user: User, db: State, now: Now, id: Text) -> Review {
   // A coordinator decides on this, so it has the saved answers, and the revision that they belong
   // to.
   claim if succeeds {
-    result.version == Version { id, revision: db.history.count_under(id) }
+    result.version.id == id and result.version.revision == db.line_count(id)
   }
 
   claim if succeeds and db.forms.row(id) is some(saved) {

@@ -115,6 +115,7 @@ pub spec fn State.keeps_other_forms(self, before: State, form_id: Str) -> Bool {
   }
 }
 
+// The length of the form's history, which is its revision.
 pub spec fn State.line_count(self, form_id: Text) -> Int { @history.count_in(:under(form_id)) }
 
 // Whether this form is as it was, and its history has gained no line.
