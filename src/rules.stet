@@ -325,6 +325,12 @@ fn rules_about_history(before: State, after: State, edit tx: saved_state.Tx) {
 
 // Whether the form's history has gained such a line.
 fn gains_line(before: State, after: State, form_id: Str, fits: fn(Entry) -> Bool) -> Bool {
+  claim result == any line_id: Text {
+    before.history.row((form_id, line_id)) is none
+      and after.history.row((form_id, line_id)) is some(entry)
+      and fits(entry)
+  }
+
   after.history.all().under(form_id).keys().any(key => {
     not before.history.has(key) and after.history.get(key) is some(entry) and fits(entry)
   })
