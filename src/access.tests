@@ -115,6 +115,7 @@ fn correct_mistakes(coordinator: TestClient, name: Str) {
   desk = coordinator.send(Server.desks.add("Spare {name}"))
   _ = coordinator.send(Server.desks.rename(desk, Edit.of("Spare {name}", "Extra {name}")))
   form = coordinator.send(Server.forms.add(Details { title: "Spare {name}" }, [desk]))
+  Town { coordinator }.edit_details(form, Details { title: "Extra {name}" })
   other_desk = coordinator.send(Server.desks.add("Other {name}"))
   coordinator.send(Server.forms.add_desk(form, other_desk))
   coordinator.send(Server.forms.remove_desk(form, other_desk, "Listed by {name}"))

@@ -10,7 +10,9 @@ import ../share/imports { Effect, Planned, Row, Verdict }
 import ./access
 import ./forms
 import ./import_plan { fits_its_form, plan }
-import ./importing_spec { is_added_as_shown, is_as, is_updated_as_shown, only_adds_plain_lines }
+import ./importing_spec {
+  is_added_as_shown, is_among, is_as, is_updated_as_shown, only_adds_plain_lines,
+}
 import ./state { State }
 
 export query preview(_: Staff, db: State, now: Now, paste: Text) -> List<Row> {
@@ -71,13 +73,9 @@ export mutation confirm(
     fail calls.invalid("That isn't the paste that was previewed.")
   }
 
-  prove every it in batch.new_forms {
-    any previewed in shown { is_as(it.effect, previewed) }
-  }
-
-  prove every _, effect in batch.updates {
-    any previewed in shown { is_as(effect, previewed) }
-  }
+  // The two calls below say what they did with the batch. The steps carry that over to `shown`.
+  prove every it in batch.new_forms { is_among(it.effect, shown) }
+  prove every _, effect in batch.updates { is_among(effect, shown) }
 
   add_forms(staff, edit db, edit tx, batch.new_forms)
   prove every id: Text {
@@ -103,9 +101,7 @@ export mutation confirm(
 fn find_stops(rows: [Row], shown: [Effect]) -> List<Stop> {
   claim if result.is_empty() {
     every row in rows {
-      if row.verdict is :save(planned) {
-        any previewed in shown { is_as(planned.effect, previewed) }
-      }
+      if row.verdict is :save(planned) { is_among(planned.effect, shown) }
     }
   }
 
@@ -229,19 +225,7 @@ fn update_forms(staff: Staff, edit db: State, edit tx: Tx, updates: Map<Text, Ef
   claim if succeeds { only_adds_plain_lines(db, old db, tx) }
   claim identical(db.desks, (old db).desks)
 
-  for form_id, effect in updates {
-    invariant identical(db.desks, (old db).desks) and db.forms.size() == (old db).forms.size()
-    invariant only_adds_plain_lines(db, old db, tx)
-    invariant every id: Text {
-      if updates.get(id) is some(done) and not _rest.has(id) {
-        is_updated_as_shown(db, old db, id, done)
-      } else {
-        db.keeps_form(old db, id)
-      }
-    }
-
-    update_form(staff, edit db, edit tx, form_id, effect)
-  }
+  for form_id, effect in updates { update_form(staff, edit db, edit tx, form_id, effect) }
 }
 
 fn update_form(staff: Staff, edit db: State, edit tx: Tx, id: Text, effect: Effect) {
@@ -262,7 +246,6 @@ fn update_form(staff: Staff, edit db: State, edit tx: Tx, id: Text, effect: Effe
   spec edited = db
   for done, asked in effect.desk_ids {
     invariant identical(db.desks, (old db).desks) and db.forms.size() == (old db).forms.size()
-    invariant only_adds_plain_lines(db, old db, tx)
     invariant every other: Text { other == id or db.keeps_form(old db, other) }
     invariant db.line_count(id) >= edited.line_count(id)
     invariant if done > 0 { db.line_count(id) > edited.line_count(id) }

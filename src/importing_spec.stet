@@ -12,6 +12,10 @@ pub spec fn is_as(effect: Effect, shown: Effect) -> Bool {
     and every desk_id: Text { effect.desk_ids.has(desk_id) == shown.desk_ids.has(desk_id) }
 }
 
+pub spec fn is_among(effect: Effect, shown: [Effect]) -> Bool {
+  any previewed in shown { is_as(effect, previewed) }
+}
+
 // Whether this is a new form, with one line. It has the title and the desks that were shown, and
 // they're all silent.
 pub spec fn is_added_as_shown(db: State, before: State, id: Text, shown: Effect) -> Bool {
