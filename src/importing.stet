@@ -157,13 +157,18 @@ fn difference(effect: Effect, shown: Effect) -> Text? {
 // The rows that are to be saved. The updates are by their form's id.
 data Batch { new_forms: List<Planned>, updates: Map<Text, Effect> }
 
-fn batch_of(rows: [Row]) -> Batch {
-  planned = rows.filter_map(row => if row.verdict is :save(it) { some(copy it) } else { none })
-  updates = planned.filter_map(it => some(((try it.effect.update).form_id, copy it.effect)))
-  Batch {
-    new_forms: planned.filter(it => it.effect.update is none),
-    updates: Map.of(updates, it => copy it),
+fn batch_of(take rows: List<Row>) -> Batch {
+  var batch = Batch { new_forms: [], updates: Map() }
+  for row in take rows {
+    :save(planned) = take row.verdict else continue
+    if planned.effect.update?.form_id is some(id) {
+      batch.updates[id] = planned.effect
+    } else {
+      batch.new_forms.push(planned)
+    }
   }
+
+  batch
 }
 
 // `find_stops` only goes through the paste's rows. So it misses an effect that has no row there, or

@@ -14,18 +14,16 @@ pub type Kind = person | desk | form
 pub data Named { id: Text, name: Text }
 
 // A person counts even if they're only invited or are disabled, and a form even if it's retired.
-fn with_key(db: State, kind: Kind, key: Str) -> List<Named> {
+fn with_key(db: State, kind: Kind, take key: Text) -> List<Named> {
   match kind {
     :person =>
       db.names.all_with_key(it => it.name, key).to_list().map(((id, name)) => Named { id, name })
     :desk => db.desks
       .all_with_key(it => it.name, key)
-      .to_list()
-      .map(((id, desk)) => Named { id, name: desk.name })
+      .map(row => Named { id: row.key(), name: row.value().name })
     :form => db.forms
       .all_with_key(it => it.title, key)
-      .to_list()
-      .map(((id, form)) => Named { id, name: form.details.title })
+      .map(row => Named { id: row.key(), name: row.read(form => Text(form.details.title)) })
   }
 }
 
@@ -60,18 +58,19 @@ pub data Cell { text: Str, key: Text }
 pub fn Cell.new(text: Str) -> Cell {
   // One that's far longer than any name looks like none. Its key could take more memory than a
   // request has.
-  Cell { text, key: if text.char_count() > 1_000 { text } else { name_key(text) } }
+  if text.char_count() > 1_000 { return Cell { text, key: text } }
+  Cell { text, key: name_key(text) }
 }
 
 pub type Found = nothing | one(Named) | several
 
 // Finds the only one whose name looks like the cell, or else the one that has exactly that name.
-pub fn find(db: State, kind: Kind, cell: Cell) -> Found {
+pub fn find(db: State, kind: Kind, take cell: Cell) -> Found {
   if cell.text.is_empty() { return :nothing }  // It would look like a name that's invisible.
-  alike = with_key(db, kind, cell.key)
+  var alike = with_key(db, kind, cell.key)
   if alike.is_empty() { return :nothing }
-  meant = alike.first_where(it => alike.size == 1 or it.name == cell.text) else return :several
-  :one(meant)
+  meant = alike.find_where(it => alike.size == 1 or it.name == cell.text) else return :several
+  :one(alike.swap_remove(meant))
 }
 
 // Whether a pasted name has a direction control, and isn't exactly the one that it found.
