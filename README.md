@@ -1,100 +1,103 @@
 # Who Needs This Stamp
 
-A town hall's desks decide together which forms can do without a personal seal. Each desk on a form says that it has no need of the stamp, has a reason of its own, or needs it only because another desk does. The app follows those referrals and draws who is waiting on whom. A coordinator sees the real objections and the empty circles, and retires the stamps that nobody needs. NOTES.md has the rules and the open questions.
+This app helps a town hall find the forms that residents no longer need to stamp with a personal seal.
 
-    ADMIN_EMAIL=you@example.com ADMIN_PASSWORD=… stet run --watch    # then open http://127.0.0.1:8081
+Each desk that handles a form gives one of three answers: it has no need of the stamp, it has a reason of its own, or it needs the stamp only because another desk does. The app follows those referrals and draws who is waiting on whom. Sometimes they make an empty circle, in which each desk only points at the next. Once every desk has answered and none has a reason of its own, a coordinator can retire the stamp.
 
-Sign in, add the desks, invite and seat their clerks, and add the forms. Nobody joins by themselves, and `stet run` prints each invitation in place of mailing it. Admins give roles, and can demote or disable each other. It needs Node 22.15 or later.
+Clerks answer for the desks that they sit at. Coordinators keep the desks and forms, invite and seat the clerks, and retire stamps. Admins can do all that a coordinator can, and also give roles.
+
+## Try it
+You need Stet, and Node 22.15 or later. Start the server from this folder. It saves in data/, which a new checkout doesn't have, so it starts empty.
+
+    ADMIN_EMAIL=admin@example.com ADMIN_PASSWORD=try-the-stamps stet run
+
+1. Open http://127.0.0.1:8080, and sign in as `admin@example.com` with the password `try-the-stamps`.
+2. Under **Desks**, add `Tax` and then `Water`.
+3. Under **People**, press **Invite someone**, and invite `Abe` at `abe@example.com` as a clerk. No mail is sent. The terminal prints it instead, with a link.
+4. Under **Desks**, open Tax, choose Abe as someone to seat, and press **Seat**. Do the same for Water. Abe will answer for both, since nobody can seat themselves.
+5. Under **Forms**, press **Import forms**, and paste these rows, which have a tab between their cells. Press **Preview**, and then **Add 2 forms**.
+
+```
+Form	Desk	Desk	Forms a year
+Refund	Tax	Water	1,800
+Leak report	Water		40
+```
+
+6. In a private window, open the link from the terminal, without its quotes. Choose a password, and sign in with it as `abe@example.com`.
+7. As Abe, open Refund under **Forms**. For Tax, choose **Only because another desk does**, name Water, and press **Save answer**. For Water, do the same and name Tax. The page now draws a circle of two desks, and says "Ready to retire".
+8. Back in the admin's window, open Refund under **Forms**. Press **Retire the stamp**, and then **Retire it**.
+
+The **Overview** now says "1 of 2 stamps retired, which spares residents 1,800 stampings a year." Leak report is still waiting for Water's answer.
 
 ## Many forms at a time
-A batch has up to 1,000 forms, and is saved whole or not at all.
-- **To import,** a coordinator chooses "Import forms" in the list of forms, pastes rows from a spreadsheet and confirms the preview. The first row has the headings: Form, one or more of Desk, and optionally Note, Forms a year and Answer by. A paste can have up to 2,000,000 characters, and 10,000 rows below its headings, not counting empty ones. At most 1,000 of those can add or update a form. No cell can hold a tab, even in quotes, since a paste can't tell that from two stray quotes, such as ditto marks, that run cells or rows together.
-- **To update,** they paste the list again. A filled cell replaces a listed form's detail, an empty one leaves it, and a desk that's new to the row is asked. A retired form stays as it is.
-- **To answer,** a clerk ticks forms on their desk's page, where a search also finds a reason's words.
-- **To retire,** a coordinator ticks ready forms in the list of forms.
+- **To import forms,** a coordinator pastes rows from a spreadsheet, as above. The first row has the headings, in any order: Form, one or more of Desk, and optionally Note, Forms a year and Answer by. A day is written 2027-03-01 or 2027/3/1.
+- **To update forms,** they paste the list again. A filled cell replaces what's saved, an empty one leaves it alone, and a desk that's new to the row is asked too. A retired form stays as it is.
+- **To answer on many forms,** a clerk ticks them on their desk's page.
+- **To retire many stamps,** a coordinator ticks the ready ones in the list of forms.
 
-## What's proved, and what's tested
+## Limits
+- **A replaced note, number or day isn't kept.** The history says which of them changed, but only keeps the old value of a title. So after a paste of an outdated spreadsheet, only a backup can bring the old values back.
+- A batch can add, update, answer or retire up to 1,000 forms. A paste can have up to 2,000,000 characters, and 10,000 rows below its headings, not counting empty ones.
+- No pasted cell can hold a tab, even in quotes. That looks just like two stray quotes, such as ditto marks, which would run cells or rows together.
+- The app refuses a name that looks like another, but it doesn't catch them all. Look-alike letters from other alphabets, and narrow spaces other than the hair space, can still make two names read the same. A name that an earlier build saved with a direction control is compared as it was typed, and not as it's drawn.
+- A coordinator can invite a second address of their own, seat it and answer with it. The histories show that account's name, and who seated it.
+- Histories are kept in the server's memory, and nothing limits how often a clerk answers. If someone floods one, disable their account under People. The lines that they've added stay.
+
+## What's proved, and what's only tested
+Any new version of the code has to pass the first two of these commands. The other three are run by hand.
+
     stet prove --thorough
     stet test --thorough --scripts    # This also needs Chromium and Python 3.
     slow/release.py                   # This releases the last commit, and starts that on an earlier build's data.
     slow/earlier_data.py              # This starts today's build on earlier data that it would refuse to save.
     slow/long_history.py              # This opens and deletes a form that has 40,000 long lines of history.
 
-The proofs take Stet's store and accounts at their word, and don't cover a call that panics, which saves nothing.
+A proof covers every input. These ones stop short of what the page draws. They take Stet's store and accounts at their word, and they don't cover a call that panics, which saves nothing.
 
-Several rules speak of text that's blank or that looks like another. Which characters count as invisible or as direction controls, and which names look alike, are only tested (src/wording.stet). Look-alike letters from other alphabets, and narrow spaces other than the hair space, can still make two names read the same. And a name that an earlier build saved with a direction control is compared as it was typed, and not as it's drawn.
+### Proved of every change
+No request can break these rules, and the server checks them again as it saves (src/rules.stet).
+- A stamp is only retired if every desk on its form had already answered, and none had a reason of its own. The form's details and answers then stay as they are while it's retired.
+- Only someone who sits at a desk gives, changes or removes its answer. A form's title doesn't change while it has an answer.
+- Only a coordinator or an admin changes the desks or the seats, or does more to a form than answer and bring in a desk by naming it.
+- Nobody seats their own account, and a disabled account is never given a seat.
+- Each change to a form, each seat that's given or lost and each rename of a desk adds a line with its author and its time. No line is ever changed or removed.
+- No desk is taken off a form, and no form is deleted, without an explanation. No desk is deleted while it's on a form.
+- A person's name never changes, and no new one looks like another account's. No new name, title or reason is blank, and no new name or title has a direction control.
 
-**Proved for every change,** and also checked as it's saved (src/state.stet):
-- No stamp is retired while a desk on its form is silent or has a reason of its own. The form has to be ready beforehand, and retiring it leaves its desks, answers and details alone.
-- Only someone who sits at a desk gives, changes or removes its answer.
-- Nobody seats their own account, and only an enabled account is given a seat. A coordinator can still invite a second address of their own, and seat that.
-- A person's name never changes, and only goes when their invitation is withdrawn, so a history keeps its authors' names. That a withdrawal also removes the account is checked on every call. That it's refused for someone who has signed in is only tested.
-- Nobody's new name looks like another account's, even one that's invited or disabled.
-- Each seat that's given or lost gets a line that says when, who did it, whose seat it was and whether it was given or lost. Each rename of a desk gets one that says when, who did it and both names. No such line is made up, changed or removed.
-- Only a coordinator or an admin retires a stamp or brings it back, changes the desks, the seats or a form's details, gives someone else a name, or takes a desk off a form. A clerk can only put a desk on a form by naming it in a referral, and it starts out silent.
-- No desk is taken off a form, and no form is deleted, without an explanation in that form's history.
-- A form's title doesn't change while any desk on it has an answer, nor in a change that gives or takes back one.
-- A form's details and answers don't change while its stamp is retired.
-- A desk that's put on a form exists, and isn't deleted while it's there. A deleted desk's name is kept.
-- No new name, title or reason is blank, and nor is the explanation for taking a desk off or deleting a form.
-- No new name or title has a direction control, which could draw it backwards.
-- Each change to a form adds a line to its history, with the time and whoever made it, and no line is ever changed. A line only counts as a desk's answer if its author sits there. What a line says is only tested, apart from a coordinator's explanation.
+Two more rules are checked on every change, but aren't proved. Only an admin makes someone a coordinator or an admin, and no desk or form is given a name that looks like another's. That withdrawing an invitation also removes its account is checked on every call.
 
-**Proved for single changes:**
-- An answer is accepted exactly when the clerk sits at the desk, the desk is on the form, the stamp isn't retired, and the desk's saved answer is the one that the clerk saw. A new reason also can't be blank, and a new referral has to name another desk that exists. So an answer is taken even if the form was retitled after the clerk saw it.
-- The form then holds the answer that was sent, and no other answer changes (src/answering.stet).
-- A coordinator's retirement goes through exactly when the stamp isn't retired yet, every desk has answered "no need" or with a referral, and the form is at the revision that they sent. A revision is the number of lines in the form's history, so any change makes a new one. A circle blocks nothing, and a retirement that comes straight after a saved reason is always refused (src/retiring.stet).
-- A stamp is brought back exactly when it's retired, the form is at the revision that was sent, and the explanation isn't blank. Its answers stand.
-- Answering, retiring and bringing back change no other form.
-- A new form has just the desks that were chosen, an edit saves the details that were sent, and putting a desk on or taking one off leaves the others alone (src/forms.stet). When these are refused is only tested, except for putting a desk on.
-- The history has the coordinator's own explanation for bringing a stamp back, taking a desk off or deleting a form.
-- Renaming a desk changes no form and no form's history, so it stops no retirement (src/desks.stet).
-- A form has a desk, and each referral names another desk on it. That's proved for each call that builds a form, and it's also checked on every change (src/saved_form.stet).
-- A coordinator can seat anyone else whose account is enabled, and take any seat away (src/seats.stet).
-- However an account is disabled or its invitation withdrawn, it loses all its seats, and it has none when it's enabled again (src/people.stet and src/main.stet). An earlier build could seat someone who was already disabled. Such a seat stays listed until a coordinator takes it away or enables the account.
+### Proved of particular steps
+- **Answering.** A clerk's valid answer for their own desk is always saved, unless the stamp is retired or the desk's answer has changed since they saw it. No other desk's answer changes (src/answering.stet).
+- **Retiring.** A retirement goes through exactly when the form is ready and its history has gained no line since the coordinator saw it. So a circle blocks nothing, and a newly saved reason stops an older screen. A stamp that's brought back keeps its answers (src/retiring.stet).
+- **Keeping forms.** A new form has just the desks that were chosen, and an edit saves the details that were sent. The history has a coordinator's own words for taking a desk off, deleting a form or bringing a stamp back.
+- **Leaving.** Someone who is disabled, or whose invitation is withdrawn, loses all their seats (src/people.stet).
+- **Batches.** A batch of answers or retirements that's saved has done its job on every ticked form, and changed no other. One that's refused with a list of forms has changed nothing.
+- **Imports.** An import makes every update that its preview showed, and changes no other saved form. It adds as many forms as were shown, each with a title and the desks that were shown. It never changes a title, an answer or a retired form (src/importing.stet).
+- **Following referrals.** Each desk is grouped with the reason, circle, silence or "no need" that its referrals really lead to (share/trails.stet). The overview is sent every reason, circle and ready form among the stamps in use, and no others. A form's screen is sent its saved answers, and is told that it's ready exactly when it is.
 
-**Proved for batches,** starting from the ticks or the preview that the server is sent. The rules for every change hold for them too.
-- A batch that's refused with a list of the forms that stopped it changes nothing. After any other refusal, the store undoes the whole call.
-- A batch of retirements goes through exactly when it has at most 1,000 forms, none twice, each ready and at the revision that was ticked. Each is then retired with one new line, and no other form changes or gains a line. Any form that couldn't go is named (src/retiring.stet).
-- A batch of answers is only saved if it has at most 1,000 forms, each still under review, with the title and the desk's answer that were ticked. Any that isn't so is named, and none is if nothing has happened to any of them. Each form then holds the new answer, and no other desk's answer changes. A form that wasn't ticked, or already had that answer, doesn't change or gain a line (src/batch_answering.stet).
-- An import adds as many forms as were previewed, each with a previewed form's title and desks, all silent, and one line by the coordinator. It adds or changes no desk (src/importing.stet).
-- An import makes every update that was previewed, and no other saved form changes or gains a line. An updated form had the old values that were shown, and now has the new ones. The desks that were shown are put on it, silent. Its title, its other details and its answers stay, and a retired form never changes.
-- In the step that compares a row with its form's details, a filled cell replaces a detail and an empty one leaves it. The same cells then have nothing left to change (src/corrections.stet).
+### Only tested
+- Everything on the page is only tested. That includes the drawings, and that the page sends what it showed and what was chosen.
+- So is reading a paste, and working out its preview. For an import, so are a new form's note, number and day, the limits, and that pasting the same rows again changes nothing.
+- So are which characters count as invisible or as direction controls, and which names look alike. The proofs above take those as given.
+- It's only tested that a valid import or batch of answers is accepted, that a change which was undone stops a batch of answers, and that a batch leaves the same lines as single saves.
+- The wording of the histories is only tested, and so are the counts, the map, the work lists, the spreadsheet and the days to answer by.
+- So are most refusals of a coordinator's edits and invitations, that only an admin demotes, that visitors see nothing, and that clerks can't learn email addresses.
 
-These parts of a batch are only tested:
-- That a preview matches the paste. That takes in reading its rows and numbers, finding their forms and desks, and listing every change and problem. So it's only tested that a tab inside a cell is refused, and that a row for Permit 1① leaves Permit 11 alone.
-- A new form's note, number and day, an update's lines of history, an import's limits, and that pasting the same rows again changes nothing.
-- That a valid import or batch of answers is accepted. For answers, that also goes for the count afterwards, and for being stopped by a change that was undone but not by other desks' answers.
-
-**Proved for what's shown,** as far as the server's reply or the groups that a drawing starts from:
-- A trail follows the desks' own referrals. Each desk on a form is in just one group, with the reason, the circle, the silence or the "no need" that its referrals lead to (share/trails.stet).
-- The overview lists every reason, every circle and every ready form among the stamps still in use, under the right titles and desks, and no others (src/overview.stet). That each comes once, their order and the overview's counts are only tested.
-- A form's screen is sent its saved desks and answers with their revision, and is told that it's ready exactly when it is (src/review.stet). It's sent at most 100 lines of history. The rest, such as who is said to have given each answer, is only tested.
-
-**Checked on every change, and not proved:** only an admin makes someone a coordinator or an admin, and no new name of a desk or title of a form looks like another's. That only an admin demotes is only tested.
-
-**Only tested:**
-- Everything on the page, including where a drawing puts things and which counts it has room for, and that the page sends the answer that was chosen and the revision that it showed.
-- That a confirmation or a preview shows what the page then sends, and that a batch leaves the same lines as single saves. Each kind calls the single save for each form, and src/batches.tests compares the two.
-- The counts, the map, the work lists, the spreadsheet, how the saved histories, seat changes and renames are listed and worded, that they can still be found after a deletion, which name an answer is shown to have been given under, days to answer by, and that visitors see nothing.
-- When an invitation is refused, that it then sends no mail, and that an admin who is added at a start gets in under the first free name.
-- That clerks can't learn email addresses. A scene is played with two different addresses, and every reply to a clerk has to be the same. The compiler also limits which files can look an account up (package.stet).
-
-The scenes include older screens, races, lost replies and crashes. src/model.tests compares the server with a plain model over generated steps, test/large_town.py runs the built server with 2,000 forms, test/large_batches.py sends it the largest batches and pastes, and test/release.sh builds a release.
+Most tests are scenes, which run the real page and server on a simulated network and disk, with races, lost replies and crashes. src/model.tests compares the server with a plain model, and the scripts in test/ run the built server at full size.
 
 ## Reading the code
-- share/answers.stet and share/trails.stet say what the answers add up to. The lemmas about trails are in share/proofs/.
-- share/batches.stet has the batches' limits, src/pasting.stet reads a paste, src/corrections.stet says what a row changes in a form's details, and site/src/ticking.stet keeps the ticks.
-- src/state.stet has the saved data and its rules, and src/access.stet says who may do what. The other files in src/ export what the screens call. No table is private, since everyone who is signed in may read the whole review.
-- site/src/app.stet imports each screen. placing.stet lays the drawings out.
-- src/town.tests and src/busy_town.tests set the scenes up. To look at a screen with data in it, give `stet eval src/main.stet` the line `busy_town().coordinator.open_tab("/").screenshot("overview")`.
+The server is in src/, the page is in site/, and what both use is in share/. SPEC.md is the owner's brief, NOTES.md has the detailed rules, and AGENTS.md says how to change things safely.
+- Start with share/answers.stet and share/trails.stet, which say what the answers add up to.
+- src/state.stet has the saved data, src/rules.stet says how it may change, and src/access.stet says who may do what. No table is private, since everyone who is signed in may read the whole review.
+- src/events.stet has the kinds of line in a form's history, and src/naming.stet finds a name's look-alikes.
+- For an import, src/pasting.stet reads the rows, src/import_plan.stet judges them and src/importing.stet saves them.
+- site/src/app.stet imports each screen, and site/src/placing.stet lays the drawings out.
+- src/town.tests has the helpers that the scenes share. To look at a screen with data in it, give `stet eval src/main.stet` the line `busy_town().coordinator.open_tab("/").screenshot("overview")`.
 
 The page uses Stet's look, data table, zoomable picture, comboboxes, dialogs, menus, toasts and tooltips. It leaves out tabs, since a coordinator compares objections and circles side by side, and shortcuts, since there are few commands and none is frequent. A clerk names a desk in a plain select, which can group those on the form apart from the rest. The ticks aren't the data table's own, which drops a row that leaves the list, when such a form has to stop its batch. A paste is read with `csv`, since the table's clipboard reader splits a quoted cell if another has a bare quote. No part draws graphs, so the drawings are SVG of our own, and a map of over ten desks needs no zooming.
 
 ## Putting it online
 Stet's pages are experimental, and `stet doc KNOWN.pages` lists their known bugs.
-
-Histories are kept in the server's memory, and nothing limits how often a clerk answers. If someone floods one, the remedy is to disable their account under People. The lines that they've added stay.
 
 For a hosting service, run `stet release --verify --target x86_64-linux-gnu` and then `stet deploy docker`, which adds a Dockerfile and out/backup. Ship everything in out/, and give it these settings. `stet doc DEPLOY BACKUPS` has the rest.
 - HOST=0.0.0.0 serves other machines, and PORT is 8080 by default. HOSTS lists the names that people call it by, separated by commas, such as notes.example.com or a router's nas.lan or nas.fritz.box. The server refuses any other, apart from an address or a local name such as localhost.
