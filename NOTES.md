@@ -30,7 +30,7 @@ None.
 ## Other rules
 ### People and desks
 - An address is only invited again under exactly the same name, and keeps its seats. Withdrawing the invitation frees the address and the name. A refused invitation sends no mail, and the last link still works. If the relay refuses a mail, only the server's log says so.
-- A desk can have several people. They share one answer, and none of them overwrites another's unseen.
+- A person can sit at several desks, and a desk can have several people. They share one answer, and none of them overwrites another's unseen.
 - The answers of someone whose account is disabled stand. Enabling it again doesn't give their seats back.
 - A desk's page lists its seat changes and renames together, newest first, under the names that people had at the time. An action that changes nothing adds no line.
 - Renaming a desk changes no form, and stops no retirement. If an answer was saved under a name other than today's, even in its case alone, the desk's card says "answered as" that name, and the spreadsheet's last column has it. That goes for retired stamps too.
@@ -42,7 +42,7 @@ None.
 - A form may have a day to answer by, which ends at midnight in Japan and can't be set in the past. Late answers are taken, and silence never counts as an answer.
 - An edit that changes the title of a form with an answer is refused whole. The other details can still be edited, and the title can be once every answer has been taken back.
 - A reason that arrives after the retirement is refused. A stamp that's brought back is ready again at once.
-- A coordinator can take a silent desk off a form unless another desk names it, and can delete a form whose desks are all silent. Those need an explanation of up to 1,000 characters, and so does bringing a stamp back. A deleted form's history is under "Deleted forms".
+- A coordinator can take a silent desk off a form unless another desk names it, and can delete a form whose desks are all silent. Those need an explanation of up to 1,000 characters, and so does bringing a stamp back. A deleted form's history and explanation are under "Deleted forms".
 
 ### Text that's blank or looks alike
 - A name, a title, a reason or an explanation is blank, and is refused, if none of it can be seen. Invisible characters include the zero-width space, the hair space (U+200A) and U+FFF9 to U+FFFC.
@@ -77,6 +77,6 @@ None.
 - Confirming is refused if any row would now do something other than what the preview showed, or replace a different old value. Any other change since the preview stands, and doesn't stop it.
 
 ### What earlier builds saved
-- A name or a title that would now be refused can still be used as it is, in a paste or a second invitation too. Of two that look alike, a paste only finds one by its exact spelling.
+- Any text that would now be refused stays as it is. Such a name or title can still be used, in a paste or a second invitation too. Of two that look alike, a paste only finds one by its exact spelling.
 - Earlier builds kept no seat changes, renames, names of deleted desks or explanations of deletions, so those are missing from their time. An answer from before such a rename counts as saved under the name that its desk had at the upgrade.
 - A seat that was given to someone who was already disabled stays listed until it's taken away, or their account is enabled.

@@ -22,6 +22,7 @@ pub spec fn fits_its_form(db: State, effect: Effect) -> Bool {
       or not effect.desk_ids.is_empty())
 }
 
+// Whether a new form has its details, or an update fits its form.
 pub spec fn is_sound(db: State, planned: Planned) -> Bool {
   if planned.effect.update is none {
     planned.new_details?.title == planned.effect.title
@@ -93,6 +94,7 @@ fn title_problems(title: Str, listed: Found, earlier_row: Int?) -> List<Text> {
   problems
 }
 
+// What a row with no problem would do to the form that it found.
 fn compare(
   number: Int,
   form_id: Str,
